@@ -20,3 +20,15 @@ pub data Stay { destination: u32, start: Date, end: Date }
 
 // The id is the caller's, for finding the offer's details again. The join only hands it back.
 pub data Offer { id: u64, stay: Stay, price: Price }
+
+// The offer that a trip uses for its flight, room or transfer.
+pub data Part { id: u64, price: Price }
+
+pub data Trip { stay: Stay, total: Money, flight: Part, room: Part, transfer: Part }
+
+// The other two kinds that a trip needs.
+internal table Kind.partners(self) -> (Kind, Kind) {
+  :flight   => (:room, :transfer)
+  :room     => (:flight, :transfer)
+  :transfer => (:flight, :room)
+}

@@ -1,7 +1,7 @@
 // Short ways to make the values that tests need.
 
 import time { Date }
-import ../rankjoin { Money, Offer, Stay }
+import ../rankjoin { Kind, Money, Offer, Stay }
 
 // Each number gives a different stay. Neighbors differ in only a date or the destination.
 pub fn stay_number(number: Int) -> Stay {
@@ -15,3 +15,20 @@ pub fn stay_number(number: Int) -> Stay {
 pub fn offer(id: Int, stay: Int, cents: Int) -> Offer {
   Offer { id: u64(id), stay: stay_number(stay), price: Money.units(cents) }
 }
+
+// There are few stays and small rises, so that matches and ties are common.
+pub type StayNumber = Int where 0 <= it <= 2
+pub type Rise = Int where 0 <= it <= 6
+
+// An offer that costs `rise` cents more than the last one of its kind.
+pub data Arrival { kind: Kind, stay: StayNumber, rise: Rise }
+
+// Puts the arrival's offer at the end of its list, and returns it.
+pub fn Arrival.add_to(self, edit lists: [List<Offer>]) -> Offer {
+  edit list = lists[Int(@kind)]
+  made = offer(list.size * 10 + Int(@kind), @stay, (list.last()?.price.units else 0) + @rise)
+  list.push(made)
+  made
+}
+
+pub fn empty_lists() -> List<List<Offer>> { [[], [], []] }
