@@ -1,0 +1,87 @@
+// Tracks the least that a trip could cost if it uses an offer that hasn't been read.
+//
+// An unread offer costs at least as much as the last one read from its list. Its two partners are
+// either a pair that's already known to match, or one known offer and another unread one. (Three
+// unread offers can't beat that.) Some way for the lists to go on reaches each of those sums, so no
+// higher bound is safe. The textbook bound, which adds the other lists' first prices whether or not
+// they match, is lower and so reads further.
+
+import ../rankjoin { Kind, Money, Price }
+
+// The price of something that can't be had. It's above every real total, and three of it still fit
+// in a Money, so the sums need no special cases.
+const unavailable: Money = 20_000_000_000_000_000
+
+type Floor = Money where 0 <= it <= unavailable
+
+// What's known about one list.
+type Progress {
+  offers_read: Size = 0,
+  // No offer in the list costs less than this.
+  any_offer: Floor = 0,
+  // No unread offer in the list costs less than this.
+  unread_offer: Floor = 0,
+  // No two matching offers that were read from the other two lists cost less than this together.
+  partners: Floor = unavailable,
+}
+
+// `lists` is indexed by Kind.
+pub type Bound { lists: [Progress; 3] }
+
+// No trip with an unread offer costs less than `total`, and reading this list could raise that.
+pub data Limit { total: Money, list: Kind }
+
+pub fn Bound.new() -> Bound { Bound { lists: [Progress {}; 3] } }
+
+pub fn Bound.offers_read(self, kind: Kind) -> Size { @lists[Int(kind)].offers_read }
+
+pub fn Bound.is_closed(self, kind: Kind) -> Bool { @lists[Int(kind)].unread_offer == unavailable }
+
+// For an open list, returns the last price that was read, or 0 if none was.
+pub fn Bound.last_price(self, kind: Kind) -> Money { @lists[Int(kind)].unread_offer }
+
+pub fn Bound.record_offer(edit self, kind: Kind, price: Price) {
+  require price >= @last_price(kind)
+
+  edit list = @lists[Int(kind)]
+  if list.offers_read == 0 { list.any_offer = price }
+  list.unread_offer = price
+  list.offers_read += 1
+}
+
+// Records two offers that match, and that would make a trip with one of the missing kind.
+pub fn Bound.record_pair(edit self, missing: Kind, a: Price, b: Price) {
+  edit list = @lists[Int(missing)]
+  list.partners = min(list.partners, a + b)
+}
+
+pub fn Bound.close(edit self, kind: Kind) {
+  edit list = @lists[Int(kind)]
+  if list.offers_read == 0 { list.any_offer = unavailable }
+  list.unread_offer = unavailable
+}
+
+// Returns none if no unread offer could be part of a trip.
+//
+// If several lists hold the bound down equally, it names the one that has been read least. Reading
+// just one of them could go on through a long run of equal prices, when the other would end it.
+pub fn Bound.limit(self) -> Limit? {
+  var best = Limit { total: @lowest_with_unread(:flight), list: :flight }
+  for list in [Kind.room, :transfer] {
+    total = @lowest_with_unread(list)
+    if total < best.total
+        or (total == best.total and @offers_read(list) < @offers_read(best.list)) {
+      best = Limit { total, list }
+    }
+  }
+
+  if best.total < unavailable { best } else { none }
+}
+
+// The least that a trip could cost if its offer of this kind is unread.
+inline fn Bound.lowest_with_unread(self, kind: Kind) -> Money {
+  (one, other) = kind.partners()
+  (own, a, b) = (@lists[Int(kind)], @lists[Int(one)], @lists[Int(other)])
+  with_another_unread = min(a.any_offer + b.unread_offer, a.unread_offer + b.any_offer)
+  own.unread_offer + min(own.partners, with_another_unread)
+}

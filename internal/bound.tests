@@ -1,0 +1,50 @@
+// Flights have been read from 100 to 130, rooms from 200 to 210, and transfers from 10 to 50.
+fn partly_read() -> Bound {
+  var bound = Bound.new()
+  for price in [Price(100), 120, 130] { bound.record_offer(:flight, price) }
+  for price in [Price(200), 210] { bound.record_offer(:room, price) }
+  for price in [Price(10), 50] { bound.record_offer(:transfer, price) }
+  bound
+}
+
+test "at first, anything is possible and each list is read in turn" {
+  var bound = Bound.new()
+  expect bound.limit() == Limit { total: 0, list: :flight }
+  bound.record_offer(:flight, 100)
+  expect bound.limit() == Limit { total: 100, list: :room }
+  bound.record_offer(:room, 200)
+  expect bound.limit() == Limit { total: 300, list: :transfer }
+}
+
+test "while no two offers match, a trip needs two unread ones" {
+  expect partly_read().limit() == Limit { total: 130 + 210 + 10, list: :room }
+}
+
+test "a cheap matching pair sends the join to the list that would complete it" {
+  var bound = partly_read()
+  bound.record_pair(:flight, 200, 10)
+  bound.record_pair(:flight, 210, 50)
+  expect bound.limit() == Limit { total: 130 + 200 + 10, list: :flight }
+}
+
+test "a closed list has no unread offers" {
+  var bound = partly_read()
+  bound.close(:room)
+  expect bound.limit() == Limit { total: 130 + 200 + 50, list: :transfer }
+  bound.close(:transfer)
+  expect bound.limit() is none
+  bound.record_pair(:flight, 210, 50)
+  expect bound.limit() == Limit { total: 130 + 210 + 50, list: :flight }
+}
+
+test "an empty list rules out every trip" {
+  var bound = Bound.new()
+  bound.close(each(Kind.all))
+  expect bound.limit() is none
+}
+
+test "the highest prices aren't mistaken for unavailable ones" {
+  var bound = Bound.new()
+  for kind in Kind.all { bound.record_offer(kind, 1_000_000_000_000_000) }
+  expect bound.limit()?.total == Money(3_000_000_000_000_000)
+}
