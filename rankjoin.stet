@@ -4,6 +4,9 @@
 pub module
 
 import time { Date }
+import ./internal/bound { Bound }
+import ./internal/offer_table { OfferTable, no_entry }
+import ./internal/trip_queue { TripQueue }
 
 // An exact amount, in whichever one currency all the suppliers quote.
 pub type Money = Decimal(2)
@@ -31,4 +34,106 @@ internal table Kind.partners(self) -> (Kind, Kind) {
   :flight   => (:room, :transfer)
   :room     => (:flight, :transfer)
   :transfer => (:flight, :room)
+}
+
+// What the join can do next: release a trip, ask for more of one list, or end.
+pub type Step = trip(Trip) | needs(Kind) | done
+
+// Why a join has stopped. From then on, every call that could give a trip fails in the same way.
+pub type Problem = out_of_order(OutOfOrder) | too_many_offers(Int)
+
+// `position` counts from 0 in the list. Trips that were released before this was found may not have
+// been the cheapest.
+pub data OutOfOrder { list: Kind, position: Int, id: u64, price: Money, previous_price: Money }
+
+Problem is Shown {
+  fn text(self) -> Text {
+    match self {
+      :out_of_order(e) => "the {e.list.name} list is out of order at position {e.position}: "
+        + "offer {e.id} costs {e.price}, after one at {e.previous_price}"
+      :too_many_offers(limit) => "the join can't keep more than {limit} offers (max_offers)"
+    }
+  }
+}
+
+// One search. It does no input or output, so the caller reads the suppliers' lists.
+pub type RankJoin {
+  table: OfferTable,
+  queue: TripQueue,
+  bound: Bound,
+  max_offers: u32,
+  problem: Problem?,
+}
+
+// `max_offers` limits how many offers are kept in memory, and by default is as many as can be
+// indexed. The seed changes no result. Pass a random one if a supplier might choose its stays to
+// collide in the hash table.
+pub fn RankJoin.new(max_offers: u32 = 0xffff_ffff, seed: u64 = 0) -> RankJoin {
+  RankJoin {
+    table: OfferTable.new(seed),
+    queue: TripQueue.new(),
+    bound: Bound.new(),
+    max_offers,
+    problem: none,
+  }
+}
+
+// Releases the next trip if no unread offer could make a cheaper one. Otherwise it names the list
+// to read, which the caller answers with `add` or `close`. It never names a closed list.
+pub fn RankJoin.step(edit self) -> Step fails Problem {
+  if @problem is some(problem) { fail problem }
+
+  if @bound.limit() is some(limit) {
+    is_certain = @queue.lowest_total() is some(total) and total <= limit.total
+    if not is_certain { return :needs(limit.list) }
+  }
+
+  if @queue.pop(@table) is some(trip) { :trip(trip) } else { :done }
+}
+
+// Takes the next offer of a list. It needn't be the list that `step` asked for.
+pub fn RankJoin.add(edit self, list: Kind, offer: Offer) fails Problem {
+  require not @is_closed(list)
+
+  if @problem is none { @problem = @refusal(list, offer) }
+  if @problem is some(problem) { fail problem }
+
+  @bound.record_offer(list, offer.price)
+  group = @table.find_or_add_group(offer.stay)
+  entry = @table.append(group, list, offer)
+  if @table.cheapest(group, list) == entry { @record_pairs(group, list, offer.price) }
+  @queue.match_newest(@table, group, list, entry)
+}
+
+// Says that a list has no more offers. Don't call it for a supplier that merely failed to answer,
+// since the join would then release trips that the rest of the list could beat.
+pub fn RankJoin.close(edit self, list: Kind) { @bound.close(list) }
+
+pub fn RankJoin.is_closed(self, list: Kind) -> Bool { @bound.is_closed(list) }
+
+// How many of a list's offers have been accepted, which is also the position of its next one.
+pub fn RankJoin.offers_read(self, list: Kind) -> Size { @bound.offers_read(list) }
+
+fn RankJoin.refusal(self, list: Kind, offer: Offer) -> Problem? {
+  previous_price = @bound.last_price(list)
+  if offer.price < previous_price {
+    position = @offers_read(list)
+    :out_of_order(OutOfOrder { list, position, id: offer.id, price: offer.price, previous_price })
+  } else if @table.entries.size >= @max_offers {
+    :too_many_offers(@max_offers)
+  } else {
+    none
+  }
+}
+
+// Pairs a group's first offer of one kind with its cheapest of each other kind. Later offers can't
+// make cheaper pairs.
+fn RankJoin.record_pairs(edit self, group: u32, kind: Kind, price: Price) {
+  (one, other) = kind.partners()
+  for (present, missing) in [(one, other), (other, one)] {
+    partner = @table.cheapest(group, present)
+    if partner != no_entry {
+      @bound.record_pair(missing, price, @table.entries[partner].price)
+    }
+  }
 }

@@ -1,0 +1,124 @@
+import random
+import ./tests/plain { full_join, ids, imagined, possible_trips }
+import ./tests/samples { Arrival, empty_lists, offer, stay_number }
+
+test "a trip waits until no unread offer could beat it" {
+  var join = RankJoin.new()
+  join.add(:flight, offer(1, 0, 100_00))
+  join.add(:room, offer(2, 1, 50_00))
+  join.add(:room, offer(3, 0, 80_00))
+  join.add(:transfer, offer(4, 0, 10_01))
+
+  // A flight and a transfer for the cheaper room could still come.
+  expect join.step() == :needs(:flight)
+  join.add(:flight, offer(5, 2, 129_99))
+  expect join.step() == :needs(:transfer)
+  join.add(:transfer, offer(6, 2, 10_02))
+  expect join.step() == :trip(Trip {
+    stay: stay_number(0),
+    total: 190.01,
+    flight: Part { id: 1, price: 100 },
+    room: Part { id: 3, price: 80 },
+    transfer: Part { id: 4, price: 10.01 },
+  })
+}
+
+test "totals are exact at the highest prices" {
+  var join = RankJoin.new()
+  for kind in Kind.all {
+    join.add(kind, offer(0, 0, 100_000_000_000_000_000 - Int(kind)))
+  }
+
+  expect join.step() is :trip(trip) and trip.total == 2_999_999_999_999_999.97
+}
+
+test "a price that's negative or too high can't be made" {
+  expect Price.of(Money.units(each(-1, 100_000_000_000_000_001))) is none
+}
+
+test "a list that goes out of order by a cent is reported, and stops the join" {
+  list = each(Kind.all)
+  var join = RankJoin.new()
+  for kind in Kind.all { join.add(kind, offer(1, 0, 500)) }
+  join.add(list, offer(2, 0, 500))
+
+  problem =
+    Problem.out_of_order(OutOfOrder { list, position: 2, id: 3, price: 4.99, previous_price: 5 })
+
+  expect join.add(list, offer(3, 1, 499)) fails problem
+  expect join.step() fails problem
+  expect join.add(each(Kind.all), offer(4, 0, 900)) fails problem
+  for kind in Kind.all { join.close(kind) }
+  expect join.step() fails problem
+  expect "{problem}"
+    == "the {list.name} list is out of order at position 2: offer 3 costs 4.99, after one at 5.00"
+}
+
+test "an offer that there's no room for stops the join" {
+  var join = RankJoin.new(max_offers: 3)
+  for kind in Kind.all { join.add(kind, offer(1, 0, 500)) }
+  expect join.add(:room, offer(2, 0, 500)) fails :too_many_offers(3)
+  expect join.step() fails :too_many_offers(3)
+  expect "{Problem.too_many_offers(3)}" == "the join can't keep more than 3 offers (max_offers)"
+}
+
+type Action = add(Arrival) | close(Kind) | step
+
+// Checks each step against every trip that's known, and every trip that could still come.
+fn check_against_plain(actions: [Action]) {
+  var join = RankJoin.new(), lists = empty_lists(), is_closed = [false; 3], released = Set<Trip>()
+  stays = List.filled_by(4, stay_number)  // No offer has the last of these.
+  for action in actions {
+    match action {
+      :add(arrival) => if not is_closed[Int(arrival.kind)] {
+        join.add(arrival.kind, arrival.add_to(edit lists))
+      }
+      :close(kind) => {
+        join.close(kind)
+        is_closed[Int(kind)] = true
+      }
+      :step => {
+        known = full_join(lists).filter(trip => not released.has(trip))
+        possible = possible_trips(lists, is_closed, stays)
+        step = join.step()
+        expect is_right(step, known, possible)
+        if step is :trip(trip) { released.add(trip) }
+      }
+    }
+
+    expect Kind.all.all(kind => join.offers_read(kind) == lists[Int(kind)].size)
+  }
+}
+
+fn is_right(step: Step, known: [Trip], possible: [Trip]) -> Bool {
+  match step {
+    :trip(trip) => known.has(trip)
+      and known.all(other => trip.total <= other.total)
+      and possible.all(other => trip.total <= other.total)
+
+    // The list could supply a cheapest possible trip, and that would beat all the known ones.
+    :needs(list) => possible.any(trip => {
+      trip.total == possible[0].total
+        and ids(trip)[Int(list)] == imagined
+        and known.all(other => trip.total < other.total)
+    })
+    :done => known.is_empty() and possible.is_empty()
+  }
+}
+
+test "a trip is released exactly when it's certain" (actions: List<Action>) {
+  check_against_plain(actions)
+}
+
+// Generated lists close a list early, which leaves most of their steps with little to check.
+test "a trip is released exactly when it's certain, in a long search" (seed: u64) {
+  var rng = random.new(seed), actions = List<Action>()
+  for _ in 0..24 {
+    kind = Kind.all[rng.below(3)]
+    arrival = Arrival { kind, stay: rng.below(3), rise: rng.below(7) }
+    actions.push(if rng.below(20) == 0 { :close(kind) } else { :add(arrival) })
+    actions.grow_by(rng.below(3), :step)
+  }
+
+  check_against_plain(actions)
+}
