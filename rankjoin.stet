@@ -78,6 +78,19 @@ pub fn RankJoin.new(max_offers: u32 = 0xffff_ffff, seed: u64 = 0) -> RankJoin {
   }
 }
 
+// Returns the cheapest trip that hasn't been returned, or none if there are no more. It calls
+// `draw` for each offer that it needs, which returns that list's next one, or none at its end. If
+// `draw` fails, nothing is lost, and calling this again asks for the same offer.
+pub fn RankJoin.next<E>(edit self, draw: fn(Kind) -> Offer? fails E) -> Trip? fails Problem | E {
+  loop {
+    match @step() {
+      :trip(trip) => return trip
+      :needs(list) => if draw(list) is some(offer) { @add(list, offer) } else { @close(list) }
+      :done => return none
+    }
+  }
+}
+
 // Releases the next trip if no unread offer could make a cheaper one. Otherwise it names the list
 // to read, which the caller answers with `add` or `close`. It never names a closed list.
 pub fn RankJoin.step(edit self) -> Step fails Problem {
@@ -108,6 +121,15 @@ pub fn RankJoin.add(edit self, list: Kind, offer: Offer) fails Problem {
 // Says that a list has no more offers. Don't call it for a supplier that merely failed to answer,
 // since the join would then release trips that the rest of the list could beat.
 pub fn RankJoin.close(edit self, list: Kind) { @bound.close(list) }
+
+// Returns the least that the next trip could cost, or none if there can't be one. A caller of
+// `step` can stop reading once this is over the traveler's budget.
+pub fn RankJoin.lowest_possible(self) -> Money? fails Problem {
+  if @problem is some(problem) { fail problem }
+
+  limit = @bound.limit() else return @queue.lowest_total()
+  min(limit.total, @queue.lowest_total() else limit.total)
+}
 
 pub fn RankJoin.is_closed(self, list: Kind) -> Bool { @bound.is_closed(list) }
 

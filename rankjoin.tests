@@ -47,6 +47,7 @@ test "a list that goes out of order by a cent is reported, and stops the join" {
 
   expect join.add(list, offer(3, 1, 499)) fails problem
   expect join.step() fails problem
+  expect join.lowest_possible() fails problem
   expect join.add(each(Kind.all), offer(4, 0, 900)) fails problem
   for kind in Kind.all { join.close(kind) }
   expect join.step() fails problem
@@ -80,6 +81,7 @@ fn check_against_plain(actions: [Action]) {
       :step => {
         known = full_join(lists).filter(trip => not released.has(trip))
         possible = possible_trips(lists, is_closed, stays)
+        expect join.lowest_possible() == (known + possible).map(trip => trip.total).min()
         step = join.step()
         expect is_right(step, known, possible)
         if step is :trip(trip) { released.add(trip) }

@@ -1,0 +1,119 @@
+// Whole searches, through the calls that a user has.
+
+import random
+import ../rankjoin { Kind, Offer, OutOfOrder, RankJoin, Trip }
+import ./plain { full_join, same_ranking }
+import ./samples { Arrival, empty_lists, offer }
+
+type Suppliers { lists: List<List<Offer>>, drawn: [Int; 3] = [0; 3] }
+
+// It panics if a list is asked again after it has ended.
+fn Suppliers.draw(edit self, kind: Kind) -> Offer? {
+  at = @drawn[Int(kind)]
+  if at > @lists[Int(kind)].size { panic("the list has ended") }
+  @drawn[Int(kind)] += 1
+  @lists[Int(kind)].get(at)
+}
+
+fn Suppliers.cheapest(edit self, count: Int = Int.max_value()) -> List<Trip> {
+  var join = RankJoin.new(), trips = List<Trip>()
+  while trips.size < count and join.next(kind => @draw(kind)) is some(trip) { trips.push(trip) }
+  trips
+}
+
+fn random_lists(seed: u64) -> List<List<Offer>> {
+  var rng = random.new(seed), lists = empty_lists()
+  stays = rng.between(10, 100)
+  for edit list in lists {
+    var cents = rng.below(1000)
+    widest_rise = rng.between(1, 50)
+    for id in 0..rng.below(80) {
+      cents += rng.below(widest_rise)
+      list.push(offer(id, rng.below(stays), cents))
+    }
+  }
+
+  lists
+}
+
+test "the trips are those of a full join" (arrivals: List<Arrival>) {
+  var lists = empty_lists()
+  for arrival in arrivals { _ = arrival.add_to(edit lists) }
+  var suppliers = Suppliers { lists }
+  expect same_ranking(suppliers.cheapest(), full_join(lists))
+}
+
+test "the trips are those of a full join, on longer and uneven lists" (seed: u64) {
+  var suppliers = Suppliers { lists: random_lists(seed) }
+  expect same_ranking(suppliers.cheapest(), full_join(suppliers.lists))
+}
+
+test "ten trips are found in lists that never end" {
+  var join = RankJoin.new(), drawn = [0; 3]
+  for n in 0..10 {
+    trip = join.next(kind => {
+      at = drawn[Int(kind)]
+      drawn[Int(kind)] += 1
+      offer(at, at, at * 100)
+    })
+
+    expect trip?.total.units == n * 300
+  }
+
+  // The tenth costs 27, and until a list reaches that, it could complete the first stay for less.
+  expect drawn == [28, 28, 28]
+}
+
+test "equal prices don't make it read on" {
+  var suppliers = Suppliers { lists: List.filled(3, List.filled_by(1000, id => offer(id, 0, 50))) }
+  expect suppliers.cheapest(8).size == 8
+  expect suppliers.drawn == [2, 2, 2]
+}
+
+test "a list whose prices climb steeply is hardly read" {
+  var suppliers = Suppliers {
+    lists: [
+      List.filled_by(1000, id => offer(id, id, id * 1000)),
+      List.filled_by(1000, id => offer(id, 50 - id % 51, id)),
+      List.filled_by(1000, id => offer(id, 50 - id % 51, id)),
+    ],
+  }
+
+  expect suppliers.cheapest(1)[0].total == 1.00
+  expect suppliers.drawn == [2, 51, 51]
+}
+
+test "an empty list ends the search" {
+  var suppliers = Suppliers { lists: List.filled(3, List.filled_by(1000, id => offer(id, 0, id))) }
+  suppliers.lists[each(0..3)].clear()
+  expect suppliers.cheapest().is_empty()
+  expect suppliers.drawn.all(count => count <= 1)
+}
+
+test "a list that goes out of order fails the search" {
+  var suppliers = Suppliers {
+    lists: [[offer(1, 0, 100)], [offer(2, 0, 300), offer(3, 0, 200)], [offer(4, 0, 100)]],
+  }
+
+  expect suppliers.cheapest() fails :out_of_order(OutOfOrder { list: :room, position: 1, .. })
+}
+
+data Unreachable {}
+
+test "a search can go on after a supplier has failed" (seed: u64) {
+  var suppliers = Suppliers { lists: random_lists(seed) }, rng = random.new(seed)
+  var join = RankJoin.new(), trips = List<Trip>()
+  loop {
+    found = join.next(kind => if rng.chance(0.3) {
+      fail Unreachable {}
+    } else {
+      suppliers.draw(kind)
+    }) catch Unreachable(_) {
+      continue
+    }
+
+    trips.push(found else break)
+  }
+
+  expect same_ranking(trips, full_join(suppliers.lists))
+}
