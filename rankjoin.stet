@@ -112,6 +112,7 @@ pub fn RankJoin.add(edit self, list: Kind, offer: Offer) fails Problem {
   if @problem is some(problem) { fail problem }
 
   @bound.record_offer(list, offer.price)
+  if not @could_match(list, offer.stay) { return }
   group = @table.find_or_add_group(offer.stay)
   entry = @table.append(group, list, offer)
   if @table.cheapest(group, list) == entry { @record_pairs(group, list, offer.price) }
@@ -141,11 +142,18 @@ fn RankJoin.refusal(self, list: Kind, offer: Offer) -> Problem? {
   if offer.price < previous_price {
     position = @offers_read(list)
     :out_of_order(OutOfOrder { list, position, id: offer.id, price: offer.price, previous_price })
-  } else if @table.entries.size >= @max_offers {
+  } else if @table.entries.size >= @max_offers and @could_match(list, offer.stay) {
     :too_many_offers(@max_offers)
   } else {
     none
   }
+}
+
+// An offer is of no use if another list has ended without one for its stay. Dropping it lets one
+// short list keep the whole table small.
+fn RankJoin.could_match(self, kind: Kind, stay: Stay) -> Bool {
+  (one, other) = kind.partners()
+  [one, other].all(partner => not @is_closed(partner) or @table.has(stay, partner))
 }
 
 // Pairs a group's first offer of one kind with its cheapest of each other kind. Later offers can't

@@ -63,6 +63,23 @@ test "an offer that there's no room for stops the join" {
   expect "{Problem.too_many_offers(3)}" == "the join can't keep more than 3 offers (max_offers)"
 }
 
+test "an offer isn't kept if a list has ended without a match for it" {
+  var join = RankJoin.new(max_offers: 4)
+  join.add(:flight, offer(1, 0, 100))
+  join.add(:transfer, offer(2, 1, 100))
+  join.close(:flight)
+  for stay in 1..100 { join.add(:room, offer(3, stay, 100)) }
+  expect join.table.entries.size == 2 and join.offers_read(:room) == 99
+
+  join.add(:room, offer(4, 0, 100))
+  join.add(:transfer, offer(5, 0, 100))
+  expect join.step() is :trip(trip) and ids(trip) == [1, 4, 5]
+
+  // It needs no room, but its price is still checked.
+  join.add(:room, offer(6, 7, 100))
+  expect join.add(:room, offer(7, 7, 99)) fails :out_of_order(_)
+}
+
 type Action = add(Arrival) | close(Kind) | step
 
 // Checks each step against every trip that's known, and every trip that could still come.

@@ -43,6 +43,13 @@ pub fn OfferTable.new(seed: u64) -> OfferTable {
   }
 }
 
+// Whether an offer of this kind has been filed for the stay.
+pub fn OfferTable.has(self, stay: Stay, kind: Kind) -> Bool {
+  dates = pack_dates(stay)
+  slot = @slots[@probe(@tag(dates, stay.destination), dates, stay.destination)]
+  slot != 0 and @cheapest(group_in(slot), kind) != no_entry
+}
+
 // Returns the stay's group, and starts an empty one if the stay is new.
 pub fn OfferTable.find_or_add_group(edit self, stay: Stay) -> u32 {
   dates = pack_dates(stay)

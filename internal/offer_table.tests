@@ -38,6 +38,9 @@ test "each chain has the offers of its stay and kind, in order" (offers: List<(K
   }
 
   for number in 0..4 {
+    expect Kind.all.all(
+      kind => table.has(stay_number(number), kind) == model.has((u8(number), kind))
+    )
     group = table.find_or_add_group(stay_number(number))
     for kind in Kind.all {
       expect table.ids_in_chain(group, kind) == (model.get((u8(number), kind)) else [])
