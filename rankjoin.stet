@@ -8,6 +8,9 @@ import ./internal/bound { Bound }
 import ./internal/offer_table { OfferTable, no_entry }
 import ./internal/trip_queue { TripQueue }
 
+// How many offers ahead `add_page` starts its lookups.
+const lookahead = 16
+
 // An exact amount, in whichever one currency all the suppliers quote.
 pub type Money = Decimal(2)
 
@@ -92,7 +95,8 @@ pub fn RankJoin.next<E>(edit self, draw: fn(Kind) -> Offer? fails E) -> Trip? fa
 }
 
 // Releases the next trip if no unread offer could make a cheaper one. Otherwise it names the list
-// to read, which the caller answers with `add` or `close`. It never names a closed list.
+// to read, which the caller answers with `add`, `add_page` or `close`. It never names a closed
+// list.
 pub fn RankJoin.step(edit self) -> Step fails Problem {
   if @problem is some(problem) { fail problem }
 
@@ -117,6 +121,16 @@ pub fn RankJoin.add(edit self, list: Kind, offer: Offer) fails Problem {
   entry = @table.append(group, list, offer)
   if @table.cheapest(group, list) == entry { @record_pairs(group, list, offer.price) }
   @queue.match_newest(@table, group, list, entry)
+}
+
+// Takes a list's next offers, as `add` would one at a time. It's faster once the table has outgrown
+// the cache, since the lookups overlap.
+pub fn RankJoin.add_page(edit self, list: Kind, page: [Offer]) fails Problem {
+  for offer in page.first_items(lookahead) { @table.prefetch(offer.stay) }
+  for at, offer in page {
+    if page.get(at + lookahead) is some(later) { @table.prefetch(later.stay) }
+    @add(list, offer)
+  }
 }
 
 // Says that a list has no more offers. Don't call it for a supplier that merely failed to answer,

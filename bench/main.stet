@@ -25,25 +25,44 @@ fn stay_number(number: Int) -> Stay {
   Stay { destination: u32(number / 512), start, end: Date { ..start, day: 20 + number / 64 % 8 } }
 }
 
-fn search(name: Str, market: Market, wanted: Int) {
-  start = Clock.monotonic()
-  var join = RankJoin.new(), drawn = [0; 3], trips = 0, last_total = Money(0)
-  while trips < wanted {
-    trip = join.next(list => {
-      position = drawn[Int(list)]
-      if position == market.size_of(list) { return none }
-      drawn[Int(list)] += 1
-      market.offer(list, position)
-    }) else break
-
-    if trip.total < last_total { panic("the trips came out of order") }
-    last_total = trip.total
-    trips += 1
+// Gives the join a list's next offers, singly if page_size is 1.
+fn Market.supply(self, edit join: RankJoin, list: Kind, page_size: Int, edit page: List<Offer>) {
+  from = join.offers_read(list)
+  to = min(from + page_size, @size_of(list))
+  if page_size == 1 {
+    join.add(list, @offer(list, from))
+  } else {
+    page.clear()
+    for position in from..to { page.push(@offer(list, position)) }
+    join.add_page(list, page)
   }
 
-  Console.print(
-    "{name}: {trips} trips up to {last_total} from {drawn.sum()} offers in {Clock.monotonic() - start}"
-  )
+  if to == @size_of(list) { join.close(list) }
+}
+
+fn search(market: Market, wanted: Int, page_size: Int) -> Text {
+  var join = RankJoin.new(), page = List<Offer>(), trips = 0, last_total = Money(0)
+  while trips < wanted {
+    match join.step() {
+      :trip(trip) => {
+        if trip.total < last_total { panic("the trips came out of order") }
+        last_total = trip.total
+        trips += 1
+      }
+      :needs(list) => market.supply(edit join, list, page_size, edit page)
+      :done => break
+    }
+  }
+
+  "{trips} trips up to {last_total} from {Kind.all.sum(list => Int(join.offers_read(list)))} offers"
+}
+
+fn report(name: Str, market: Market, wanted: Int) {
+  for page_size in [1, 256] {
+    start = Clock.monotonic()
+    outcome = search(market, wanted, page_size)
+    Console.print("{name}, {page_size} at a time: {outcome} in {Clock.monotonic() - start}")
+  }
 }
 
 fn main() -> u8 {
@@ -56,10 +75,10 @@ fn main() -> u8 {
     }
   }
 
-  search("typical", Market { size, stays: 100_000, run: 10 }, 10)
-  search("sparse", Market { size, stays: 10_000_000, run: 10 }, 10)
-  search("one stay", Market { size, stays: 1, run: 1 }, size)
-  search("no early match", Market { size, stays: size, run: 10, is_apart: true }, 10)
-  search("few flights", Market { size, stays: size, run: 10, is_apart: true, flights: 100 }, 10)
+  report("typical", Market { size, stays: 100_000, run: 10 }, 10)
+  report("sparse", Market { size, stays: 10_000_000, run: 10 }, 10)
+  report("one stay", Market { size, stays: 1, run: 1 }, size)
+  report("no early match", Market { size, stays: size, run: 10, is_apart: true }, 10)
+  report("few flights", Market { size, stays: size, run: 10, is_apart: true, flights: 100 }, 10)
   0
 }

@@ -70,6 +70,11 @@ pub fn OfferTable.find_or_add_group(edit self, stay: Stay) -> u32 {
   group
 }
 
+// Starts to load the memory that looking up this stay will read first.
+pub fn OfferTable.prefetch(self, stay: Stay) {
+  @slots.prefetch(@home(@tag(pack_dates(stay), stay.destination)))
+}
+
 // Puts an offer at the end of its chain in the group, and returns its entry's index.
 pub fn OfferTable.append(edit self, group: u32, kind: Kind, offer: Offer) -> u32 {
   require @entries.size < no_entry

@@ -48,6 +48,34 @@ test "the trips are those of a full join, on longer and uneven lists" (seed: u64
   expect same_ranking(suppliers.cheapest(), full_join(suppliers.lists))
 }
 
+test "the trips are the same when the lists come in pages" (seed: u64) {
+  lists = random_lists(seed)
+  var rng = random.new(seed), join = RankJoin.new(seed: seed), trips = List<Trip>()
+  loop {
+    match join.step() {
+      :trip(trip) => trips.push(trip)
+      :needs(list) => {
+        rest = lists[Int(list)][join.offers_read(list)..]
+        page = rest.first_items(rng.below(40))
+        join.add_page(list, page)
+        if page.size == rest.size { join.close(list) }
+      }
+      :done => break
+    }
+  }
+
+  expect same_ranking(trips, full_join(lists))
+}
+
+test "a page is checked within itself, and against the page before" {
+  var join = RankJoin.new()
+  join.add_page(:room, [offer(0, 0, 100), offer(1, 0, 200)])
+  (prices, position) = each(([199, 300], 2), ([300, 299], 3))
+  expect join.add_page(:room, prices.map(cents => offer(2, 0, cents))) fails :out_of_order(_)
+  expect join.step() fails :out_of_order(OutOfOrder { list: :room, .. })
+  expect join.offers_read(:room) == position
+}
+
 test "ten trips are found in lists that never end" {
   var join = RankJoin.new(), drawn = [0; 3]
   for n in 0..10 {
