@@ -126,9 +126,10 @@ pub fn RankJoin.add(edit self, list: Kind, offer: Offer) fails Problem {
 // Takes a list's next offers, as `add` would one at a time. It's faster once the table has outgrown
 // the cache, since the lookups overlap.
 pub fn RankJoin.add_page(edit self, list: Kind, page: [Offer]) fails Problem {
-  for offer in page.first_items(lookahead) { @table.prefetch(offer.stay) }
+  for offer in page.first_items(lookahead) { @table.prefetch_slot(offer.stay) }
   for at, offer in page {
-    if page.get(at + lookahead) is some(later) { @table.prefetch(later.stay) }
+    if page.get(at + lookahead) is some(later) { @table.prefetch_slot(later.stay) }
+    if page.get(at + lookahead / 2) is some(sooner) { @table.prefetch_group(sooner.stay) }
     @add(list, offer)
   }
 }

@@ -70,9 +70,15 @@ pub fn OfferTable.find_or_add_group(edit self, stay: Stay) -> u32 {
   group
 }
 
-// Starts to load the memory that looking up this stay will read first.
-pub fn OfferTable.prefetch(self, stay: Stay) {
+// A lookup waits for memory twice: for a slot, and then for its group. These two hints start each
+// load early, so the second should follow a few offers after the first.
+pub fn OfferTable.prefetch_slot(self, stay: Stay) {
   @slots.prefetch(@home(@tag(pack_dates(stay), stay.destination)))
+}
+
+pub fn OfferTable.prefetch_group(self, stay: Stay) {
+  slot = @slots[@home(@tag(pack_dates(stay), stay.destination))]
+  @groups.prefetch(Int(u32.wrap(slot)) - 1)
 }
 
 // Puts an offer at the end of its chain in the group, and returns its entry's index.
