@@ -1,0 +1,62 @@
+// Takes every trip from three lists of 300,000 offers, and compares them with a full join.
+
+import random
+import time { Date }
+import ../rankjoin { Kind, Money, Offer, RankJoin, Stay }
+
+const list_size = 300_000
+
+// An offer's id is its position.
+fn random_list(seed: u64) -> List<Offer> {
+  var rng = random.new(seed), offers = List<Offer>(), cents = 0
+  for id in 0..list_size {
+    cents += rng.below(3)
+    start = Date { year: 2027, month: rng.between(1, 10), day: rng.between(1, 10) }
+    end = Date { ..start, day: rng.between(20, 24) }
+    stay = Stay { destination: u32(rng.below(400)), start, end }
+    offers.push(Offer { id: u64(id), stay, price: Money.units(cents) })
+  }
+
+  offers
+}
+
+// A trip's total, and the ids of its flight, room and transfer.
+type Row = (Money, u64, u64, u64)
+
+fn full_join(lists: [List<Offer>]) -> List<Row> {
+  rooms = lists[1].group_by(offer => offer.stay)
+  transfers = lists[2].group_by(offer => offer.stay)
+  var rows = List<Row>()
+  for flight in lists[0] {
+    for room in rooms.get(flight.stay) else continue {
+      for transfer in transfers.get(flight.stay) else continue {
+        rows.push((flight.price + room.price + transfer.price, flight.id, room.id, transfer.id))
+      }
+    }
+  }
+
+  rows.sorted()
+}
+
+fn rank_join(lists: [List<Offer>]) -> List<Row> {
+  var join = RankJoin.new(), drawn = [0; 3], rows = List<Row>()
+  loop {
+    trip = join.next(list => {
+      drawn[Int(list)] += 1
+      lists[Int(list)].get(drawn[Int(list)] - 1)
+    }) else return rows
+
+    if trip.stay != lists[0][Int(trip.flight.id)].stay { panic("a trip has the wrong stay") }
+    rows.push((trip.total, trip.flight.id, trip.room.id, trip.transfer.id))
+  }
+}
+
+fn main() {
+  lists = Kind.all.map(kind => random_list(u64(Int(kind))))
+  expected = full_join(lists)
+  found = rank_join(lists)
+  if expected.size < list_size { panic("the lists make too few trips to be a large test") }
+  if not found.map(row => row.0).is_sorted() { panic("the trips are out of order") }
+  if found.sorted() != expected { panic("the trips aren't those of a full join") }
+  Console.print("{found.size} trips agree")
+}
