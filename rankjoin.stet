@@ -4,7 +4,7 @@
 pub module
 
 import time { Date }
-import ./internal/bound { Bound }
+import ./internal/bound { Bound, Prospect }
 import ./internal/offer_table { OfferTable, no_entry }
 import ./internal/trip_queue { TripQueue }
 
@@ -67,6 +67,10 @@ pub type RankJoin {
   max_offers: u32,
   problem: Problem?,
 }
+  // A join that has stopped stays stopped.
+  claim every pub method {
+    if old @problem is not none { @problem == old @problem }
+  }
 
 // `max_offers` limits how many offers are kept in memory, and by default is as many as can be
 // indexed. The seed changes no result. Pass a random one if a supplier might choose its stays to
@@ -85,6 +89,8 @@ pub fn RankJoin.new(max_offers: u32 = 0xffff_ffff, seed: u64 = 0) -> RankJoin {
 // `draw` for each offer that it needs, which returns that list's next one, or none at its end. If
 // `draw` fails, nothing is lost, and calling this again asks for the same offer.
 pub fn RankJoin.next<E>(edit self, draw: fn(Kind) -> Offer? fails E) -> Trip? fails Problem | E {
+  claim if old @problem is not none { fails }
+
   loop {
     match @step() {
       :trip(trip) => return trip
@@ -98,6 +104,15 @@ pub fn RankJoin.next<E>(edit self, draw: fn(Kind) -> Offer? fails E) -> Trip? fa
 // to read, which the caller answers with `add`, `add_page` or `close`. It never names a closed
 // list.
 pub fn RankJoin.step(edit self) -> Step fails Problem {
+  claim fails == (old @problem is not none)
+  claim @problem == old @problem and @bound == old @bound
+  claim if succeeds and result is :needs(list) { not @is_closed(list) }
+  claim if succeeds and result is :trip(trip) {
+    every prospect: Prospect {
+      if @bound.allows(prospect) { trip.total <= prospect.total() }
+    }
+  }
+
   if @problem is some(problem) { fail problem }
 
   if @bound.limit() is some(limit) {
@@ -111,6 +126,17 @@ pub fn RankJoin.step(edit self) -> Step fails Problem {
 // Takes the next offer of a list. It needn't be the list that `step` asked for.
 pub fn RankJoin.add(edit self, list: Kind, offer: Offer) fails Problem {
   require not @is_closed(list)
+  claim fails == (@problem is not none)
+  claim if old @problem is not none {
+    @problem == old @problem
+  } else {
+    (@problem is some(:out_of_order(_))) == (offer.price < old @bound.last_price(list))
+  }
+
+  claim if succeeds { @bound.last_price(list) == offer.price }
+  claim every other: Kind {
+    other == list or @bound.last_price(other) == (old @bound).last_price(other)
+  }
 
   if @problem is none { @problem = @refusal(list, offer) }
   if @problem is some(problem) { fail problem }
@@ -136,11 +162,20 @@ pub fn RankJoin.add_page(edit self, list: Kind, page: [Offer]) fails Problem {
 
 // Says that a list has no more offers. Don't call it for a supplier that merely failed to answer,
 // since the join would then release trips that the rest of the list could beat.
-pub fn RankJoin.close(edit self, list: Kind) { @bound.close(list) }
+pub fn RankJoin.close(edit self, list: Kind) {
+  claim @is_closed(list)
+  claim every other: Kind {
+    other == list or @bound.last_price(other) == (old @bound).last_price(other)
+  }
+
+  @bound.close(list)
+}
 
 // Returns the least that the next trip could cost, or none if there can't be one. A caller of
 // `step` can stop reading once this is over the traveler's budget.
 pub fn RankJoin.lowest_possible(self) -> Money? fails Problem {
+  claim fails == (@problem is not none)
+
   if @problem is some(problem) { fail problem }
 
   limit = @bound.limit() else return @queue.lowest_total()

@@ -24,6 +24,7 @@ type Progress {
   // No two matching offers that were read from the other two lists cost less than this together.
   partners: Floor = unavailable,
 }
+  claim @any_offer <= @unread_offer
 
 // `lists` is indexed by Kind.
 pub type Bound { lists: [Progress; 3] }
@@ -44,8 +45,8 @@ pub fn Bound.record_offer(edit self, kind: Kind, price: Price) {
   require price >= @last_price(kind)
 
   edit list = @lists[Int(kind)]
-  if list.offers_read == 0 { list.any_offer = price }
   list.unread_offer = price
+  if list.offers_read == 0 { list.any_offer = price }
   list.offers_read += 1
 }
 
@@ -57,8 +58,8 @@ pub fn Bound.record_pair(edit self, missing: Kind, a: Price, b: Price) {
 
 pub fn Bound.close(edit self, kind: Kind) {
   edit list = @lists[Int(kind)]
-  if list.offers_read == 0 { list.any_offer = unavailable }
   list.unread_offer = unavailable
+  if list.offers_read == 0 { list.any_offer = unavailable }
 }
 
 // Returns none if no unread offer could be part of a trip.
@@ -66,6 +67,12 @@ pub fn Bound.close(edit self, kind: Kind) {
 // If several lists hold the bound down equally, it names the one that has been read least. Reading
 // just one of them could go on through a long run of equal prices, when the other would end it.
 pub fn Bound.limit(self) -> Limit? {
+  claim every prospect: Prospect {
+    if @allows(prospect) { result is some(limit) and limit.total <= prospect.total() }
+  }
+
+  claim if result is some(limit) { not @is_closed(limit.list) }
+
   var best = Limit { total: @lowest_with_unread(:flight), list: :flight }
   for list in [Kind.room, :transfer] {
     total = @lowest_with_unread(list)
@@ -84,4 +91,28 @@ inline fn Bound.lowest_with_unread(self, kind: Kind) -> Money {
   (own, a, b) = (@lists[Int(kind)], @lists[Int(one)], @lists[Int(other)])
   with_another_unread = min(a.any_offer + b.unread_offer, a.unread_offer + b.any_offer)
   own.unread_offer + min(own.partners, with_another_unread)
+}
+
+// The claims are written in terms of these definitions, which are never compiled.
+
+// A trip that might turn up. Both fields are indexed by Kind.
+pub data Prospect { prices: [Price; 3], is_unread: [Bool; 3] }
+
+pub spec fn Prospect.total(self) -> Money { @prices[0] + @prices[1] + @prices[2] }
+
+// Whether the trip has an unread offer, and agrees with all that has been recorded.
+pub spec fn Bound.allows(self, trip: Prospect) -> Bool {
+  (trip.is_unread[0] or trip.is_unread[1] or trip.is_unread[2])
+    and @allows_offer(trip, 0, 1, 2)
+    and @allows_offer(trip, 1, 0, 2)
+    and @allows_offer(trip, 2, 0, 1)
+}
+
+spec fn Bound.allows_offer(self, trip: Prospect, own: Int, a: Int, b: Int) -> Bool {
+  require 0 <= own < 3, 0 <= a < 3, 0 <= b < 3
+
+  list = @lists[own]
+  if not trip.is_unread[own] { return trip.prices[own] >= list.any_offer }
+  trip.prices[own] >= list.unread_offer
+    and (trip.is_unread[a] or trip.is_unread[b] or trip.prices[a] + trip.prices[b] >= list.partners)
 }

@@ -31,6 +31,8 @@ pub fn TripQueue.match_newest(edit self, table: OfferTable, group: u32, kind: Ki
 pub fn TripQueue.lowest_total(self) -> Money? { @heap.peek()?.total }
 
 pub fn TripQueue.pop(edit self, table: OfferTable) -> Trip? {
+  claim result?.total == (old self).lowest_total()
+
   Candidate { total, entries } = try @heap.pop(is_cheaper)
   group = table.entries[entries[0]].group
   newest = newest_kind(entries)
