@@ -100,6 +100,9 @@ pub fn OfferTable.append(edit self, group: u32, kind: Kind, offer: Offer) -> u32
 // Returns the entry of the group's cheapest offer of this kind, or no_entry if it has none.
 pub fn OfferTable.cheapest(self, group: u32, kind: Kind) -> u32 { @groups[group].first[Int(kind)] }
 
+// The same for all three kinds, indexed by Kind.
+pub fn OfferTable.cheapest_of_each(self, group: u32) -> [u32; 3] { @groups[group].first }
+
 pub fn OfferTable.stay(self, group: u32) -> Stay {
   dates = @groups[group].dates
   Stay {

@@ -8,7 +8,6 @@
 // That reaches each trip once, and never after a dearer one. The heap grows by at most one for each
 // offer filed and each trip taken, even if a stay has billions of trips.
 
-import arrays
 import ./offer_table { OfferTable, no_entry }
 import ../rankjoin { Kind, Money, Part, Trip }
 
@@ -21,7 +20,7 @@ pub fn TripQueue.new() -> TripQueue { TripQueue { heap: Heap() } }
 
 // Queues the trips that the table's newest entry completes, if there are any.
 pub fn TripQueue.match_newest(edit self, table: OfferTable, group: u32, kind: Kind, entry: u32) {
-  var entries = arrays.map([Kind.flight, :room, :transfer], each => table.cheapest(group, each))
+  var entries = table.cheapest_of_each(group)
   if entries.has(no_entry) { return }
   entries[Int(kind)] = entry
   @push(table, entries)
@@ -42,7 +41,7 @@ pub fn TripQueue.pop(edit self, table: OfferTable) -> Trip? {
     @push_next(table, entries, row, newest)
   }
 
-  [flight, room, transfer] = arrays.map(entries, at => part(table, at))
+  (flight, room, transfer) = parts(table, entries)
   Trip { stay: table.stay(group), total, flight, room, transfer }
 }
 
@@ -54,13 +53,17 @@ fn TripQueue.push_next(edit self, table: OfferTable, from: [u32; 3], kind: Kind,
 }
 
 fn TripQueue.push(edit self, table: OfferTable, entries: [u32; 3]) {
-  [flight, room, transfer] = arrays.map(entries, at => table.entries[at].price)
-  @heap.push(Candidate { total: flight + room + transfer, entries }, is_cheaper)
+  (flight, room, transfer) = parts(table, entries)
+  @heap.push(Candidate { total: flight.price + room.price + transfer.price, entries }, is_cheaper)
 }
 
 fn newest_kind(entries: [u32; 3]) -> Kind {
   [flight, room, transfer] = entries
   if flight > max(room, transfer) { :flight } else if room > transfer { :room } else { :transfer }
+}
+
+fn parts(table: OfferTable, entries: [u32; 3]) -> (Part, Part, Part) {
+  (part(table, entries[0]), part(table, entries[1]), part(table, entries[2]))
 }
 
 fn part(table: OfferTable, at: u32) -> Part {
