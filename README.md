@@ -37,7 +37,7 @@ fn main() {
 
 That prints `423.60: flight 2, room 3` and `436.24: flight 1, room 4`. demo/main.stet does the same with lists of a billion offers, and reads about a thousand of each.
 
-You choose the numbers for destinations and ids. A price is an exact decimal from 0 to 10^15, and `Price.of(try Money.read(text))` makes one from a supplier's text.
+You choose the numbers for destinations and ids. A price is an exact decimal from 0 to 10^15, which you can make from a supplier's text with `Money.read` and then `Price.of`. If either gives none, fail in your closure, since returning none would end the list.
 
 If your suppliers send pages, drive the join yourself. Here `fetch` is your own function, which returns a list's offers from a position on, and an empty page at the end.
 
