@@ -1,0 +1,126 @@
+// A rank join with no tricks, for the real one to be compared with call by call. It files every
+// offer in a Map, lists every trip at once, and calls none of the package's code.
+
+import time { Date }
+import ../rankjoin { Kind, Money, Offer, OutOfOrder, Part, Problem, Stay, Step, Trip }
+
+// A trip, and the positions of its offers among those of their stay and kind.
+type Listed { trip: Trip, positions: (Int, Int, Int) }
+
+// The arrays are indexed by Kind. `cheapest_pair` is for the two kinds other than its index.
+pub type PlainJoin {
+  max_offers: u32,
+  by_stay: Map<Stay, List<List<Part>>>,
+  trips: Heap<Listed>,
+  kept: Int = 0,
+  pub readonly offers_read: [Int; 3] = [0; 3],
+  pub readonly is_closed: [Bool; 3] = [false; 3],
+  first_price: [Money; 3] = [0; 3],
+  last_price: [Money; 3] = [0; 3],
+  cheapest_pair: [Money?; 3] = [none; 3],
+  pub readonly problem: Problem? = none,
+}
+
+pub fn PlainJoin.new(max_offers: u32) -> PlainJoin {
+  PlainJoin { max_offers, by_stay: Map(), trips: Heap() }
+}
+
+// An offer that's refused sets `problem`.
+pub fn PlainJoin.add(edit self, list: Kind, offer: Offer) {
+  own = Int(list)
+  if @problem is not none { return }
+  if offer.price < @last_price[own] {
+    @problem = :out_of_order(OutOfOrder {
+      list,
+      position: @offers_read[own],
+      id: offer.id,
+      price: offer.price,
+      previous_price: @last_price[own],
+    })
+
+    return
+  }
+
+  edit parts = @by_stay.get_or_insert(offer.stay, [[], [], []])
+  is_kept = others(own).all(other => not @is_closed[other] or not parts[other].is_empty())
+  if is_kept and @kept == @max_offers {
+    @problem = :too_many_offers(@max_offers)
+    return
+  }
+
+  if @offers_read[own] == 0 { @first_price[own] = offer.price }
+  @last_price[own] = offer.price
+  @offers_read[own] += 1
+  if not is_kept { return }
+
+  @kept += 1
+  parts[own].push(Part { id: offer.id, price: offer.price })
+  for other in others(own) {
+    pair = offer.price + (parts[other].first() else continue).price
+    @cheapest_pair[3 - own - other] = min(pair, @cheapest_pair[3 - own - other] else pair)
+  }
+
+  for listed in trips_with_last(offer.stay, parts, own) { @trips.push(listed, is_before) }
+}
+
+pub fn PlainJoin.close(edit self, list: Kind) { @is_closed[Int(list)] = true }
+
+pub fn PlainJoin.step(edit self) -> Step {
+  if @limit() is some((total, list)) and total < (@trips.peek()?.trip.total else total + 1) {
+    return :needs(list)
+  }
+
+  if @trips.pop(is_before) is some(listed) { :trip(listed.trip) } else { :done }
+}
+
+pub fn PlainJoin.lowest_possible(self) -> Money? {
+  [@limit()?.0, @trips.peek()?.trip.total].filter_map(total => total).min()
+}
+
+// The least that a trip with an unread offer could cost, and the least read list that could have
+// it.
+fn PlainJoin.limit(self) -> (Money, Kind)? {
+  var ways = List<(Money, Int, Int)>()
+  for own in 0..3 {
+    if @is_closed[own] { continue }
+    if @cheapest_pair[own] is some(pair) {
+      ways.push((@last_price[own] + pair, @offers_read[own], own))
+    }
+
+    for unread in others(own) {
+      third = 3 - own - unread
+      if @is_closed[unread] or (@is_closed[third] and @offers_read[third] == 0) { continue }
+      total = @last_price[own] + @last_price[unread] + @first_price[third]
+      ways.push((total, @offers_read[own], own))
+    }
+  }
+
+  (total, _, own) = try ways.min()
+  (total, Kind.all[own])
+}
+
+fn others(own: Int) -> [Int; 2] { [(own + 1) % 3, (own + 2) % 3] }
+
+// Returns the stay's trips that use its last offer of one kind.
+fn trips_with_last(stay: Stay, parts: [List<Part>], own: Int) -> List<Listed> {
+  var trips = List<Listed>(), from = [0; 3]
+  from[own] = parts[own].size - 1
+  for f in from[0]..parts[0].size {
+    for r in from[1]..parts[1].size {
+      for t in from[2]..parts[2].size {
+        (flight, room, transfer) = (parts[0][f], parts[1][r], parts[2][t])
+        total = flight.price + room.price + transfer.price
+        trip = Trip { stay, total, flight, room, transfer }
+        trips.push(Listed { trip, positions: (f, r, t) })
+      }
+    }
+  }
+
+  trips
+}
+
+fn is_before(a: Listed, b: Listed) -> Bool { a.rank() < b.rank() }
+
+fn Listed.rank(self) -> (Money, Date, Date, u32, (Int, Int, Int)) {
+  (@trip.total, @trip.stay.start, @trip.stay.end, @trip.stay.destination, @positions)
+}
