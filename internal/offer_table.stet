@@ -7,7 +7,7 @@
 // Each kind of offer arrives in rising price order, so a chain is sorted without any work.
 
 import splitmix
-import time { Date }
+import ./dates { pack_date, unpack_date }
 import ../rankjoin { Kind, Offer, Price, Stay }
 
 // Ends a chain. It's greater than every entry's index.
@@ -160,10 +160,4 @@ fn group_in(slot: u64) -> u32 { u32.wrap(slot) - 1 }
 
 fn pack_dates(stay: Stay) -> u64 {
   (u64(pack_date(stay.start)) << 32) | u64(pack_date(stay.end))
-}
-
-fn pack_date(date: Date) -> u32 { u32(date.year * 512 + date.month * 32 + date.day) }
-
-fn unpack_date(packed: u32) -> Date {
-  Date.of(packed / 512, packed / 32 % 16, packed % 32) else panic("only real dates are packed")
 }

@@ -1,3 +1,4 @@
+import time { Date }
 import ../tests/samples { offer, stay_number }
 
 fn OfferTable.ids_in_chain(self, group: u32, kind: Kind) -> List<u64> {

@@ -1,0 +1,193 @@
+// Holds offers as cheaply as it can, until they might matter. Most never do.
+//
+// A stay hashes to a bucket, and an offer is just linked into its bucket's chain for its kind,
+// without comparing stays. Each chain has a floor, which is its first price. No trip in a bucket
+// can cost less than its three floors together, so nobody need look inside until the search reaches
+// that sum. The bucket is then opened: its offers are handed over to be matched exactly, and it
+// holds no more.
+//
+//     log      one item for each offer, in the order of arrival, linked to the last in its chain
+//     chains   three for each bucket
+//     states   one byte for each bucket, which says what kinds it has and whether it's open
+//     ready    a heap of the buckets that have all three kinds, by the sum of their floors
+
+import splitmix
+import ./dates { pack_date, unpack_date }
+import ../rankjoin { Kind, Money, Offer, Stay }
+
+// A set of kinds has a bit for each. A bucket's state is such a set, or else `opened`.
+pub type Kinds = u8 where it <= 7
+const all_kinds: u8 = 7
+const opened: u8 = 8
+
+// A link has 30 bits. It's 0 at the end of a chain, and otherwise an index in the log plus one.
+pub const max_held = (1 << 30) - 1
+
+// An offer in a third of its usual space. `link_and_kind` has the kind in its low two bits.
+type Held { key: u64, id: u64, cents: u32, link_and_kind: u32 }
+
+const no_floor: u32 = 0xffff_ffff
+
+type Chain { link: u32 = 0, floor: u32 = no_floor }
+
+// An item of `ready` has the sum of the floors above the bucket's number.
+pub const max_bucket_bits = 28
+
+pub type Backlog {
+  log: List<Held>,
+  chains: List<Chain>,
+  states: List<u8>,
+  ready: Heap<u64>,
+  pub readonly bucket_bits: Int where 1 <= it <= max_bucket_bits,
+  hash_keys: (u64, u64),
+}
+
+pub fn Backlog.new(bucket_bits: Int, seed: u64) -> Backlog {
+  var state = ~seed
+  Backlog {
+    log: [],
+    chains: List.filled(3 << bucket_bits, Chain {}),
+    states: List.filled(1 << bucket_bits, u8(0)),
+    ready: Heap(),
+    bucket_bits,
+    hash_keys: (splitmix.next(edit state), splitmix.next(edit state)),
+  }
+}
+
+// How many offers it has been given, including those that it has handed over.
+pub fn Backlog.size(self) -> Size { @log.size }
+
+// Whether the offer fits in the log, as it does if it costs less than about 42 million and is for
+// less than a year.
+pub fn can_hold(offer: Offer) -> Bool {
+  offer.price.units < no_floor and u32.wrap(span(offer.stay)) < 512
+}
+
+pub fn Backlog.bucket(self, stay: Stay) -> Int { @bucket_of_key(key(stay)) }
+
+pub fn Backlog.is_open(self, bucket: Int) -> Bool { @states[bucket] == opened }
+
+// Whether a bucket that isn't open has offers of all these kinds.
+pub fn Backlog.has_all(self, bucket: Int, kinds: Kinds) -> Bool {
+  (@states[bucket] & kinds) == kinds
+}
+
+// Returns the least that a bucket's offers of this kind cost, if it has any and isn't open.
+pub fn Backlog.floor(self, bucket: Int, kind: Kind) -> Money? {
+  if not @has_all(bucket, only(kind)) { return none }
+  Money.units(@chains[@chain_at(bucket, kind)].floor)
+}
+
+// Takes an offer for its bucket, which isn't open. Each kind has to come in rising price order.
+pub fn Backlog.hold(edit self, bucket: Int, kind: Kind, offer: Offer) {
+  require can_hold(offer), not @is_open(bucket), @size() < max_held
+
+  cents = u32(offer.price.units)
+  link_and_kind = @link(bucket, kind, cents, u32(@log.size + 1))
+  @log.push(Held { key: key(offer.stay), id: offer.id, cents, link_and_kind })
+}
+
+// No trip of held offers costs less than this, and there's none if this is none.
+pub fn Backlog.lowest_total(self) -> Money? {
+  Money.units(Int((try @ready.peek()) >> max_bucket_bits))
+}
+
+// Removes the bucket that `lowest_total` is for from the heap, so that the caller can open it. It
+// may be open already.
+pub fn Backlog.pop_ready(edit self) -> Int? {
+  Int((try @ready.pop(is_less)) & ((1 << max_bucket_bits) - 1))
+}
+
+// Opens a bucket, and passes each of its offers to `receive` with its place in the log. The kinds
+// come in the order that's given, and the offers of each kind in the order of their arrival.
+pub fn Backlog.open(edit self, bucket: Int, order: [Kind; 3], receive: fn(Kind, Offer, Int)) {
+  if replace(edit @states[bucket], opened) == opened { return }
+
+  for kind in order {
+    var link = @reverse_chain(@chains[@chain_at(bucket, kind)].link)
+    while link != 0 {
+      held = @log[link - 1]
+      receive(kind, held.offer(), link - 1)
+      link = held.link_and_kind >> 2
+    }
+  }
+}
+
+// Spreads the offers over more buckets. Those that have one of the stays in `handed_over` are open.
+// That has to list every stay that has offers outside the backlog, and only stays of open buckets.
+pub fn Backlog.grow(edit self, bucket_bits: Int, stays: Int, handed_over: fn(Int) -> Stay) {
+  require @bucket_bits <= bucket_bits <= max_bucket_bits
+
+  @bucket_bits = bucket_bits
+  @chains = []
+  @chains = List.filled(3 << bucket_bits, Chain {})
+  @states = List.filled(1 << bucket_bits, u8(0))
+  @ready.clear()
+  for number in 0..stays { @states[@bucket(handed_over(number))] = opened }
+  for at in 0..@log.size {
+    held = @log[at]
+    bucket = @bucket_of_key(held.key)
+    if @is_open(bucket) { continue }
+    kind = Kind.all[held.link_and_kind & 3]
+    @log[at].link_and_kind = @link(bucket, kind, held.cents, u32(at + 1))
+  }
+}
+
+// Makes room in the log for this many offers in all.
+pub fn Backlog.reserve(edit self, size: Int) { @log.reserve_exact(size - @log.size) }
+
+pub fn only(kind: Kind) -> Kinds { u8(1) << Int(kind) }
+
+// Puts a link at the head of a chain, and returns the `link_and_kind` for its offer.
+inline fn Backlog.link(edit self, bucket: Int, kind: Kind, cents: u32, link: u32) -> u32 {
+  at = @chain_at(bucket, kind)
+  chain = @chains[at]
+  @chains[at] = Chain { link, floor: min(chain.floor, cents) }
+  state = @states[bucket]
+  @states[bucket] = state | only(kind)
+  if state == all_kinds ^ only(kind) { @make_ready(bucket) }
+  (chain.link << 2) | u32(Int(kind))
+}
+
+fn Backlog.make_ready(edit self, bucket: Int) {
+  total = Kind.all.sum(kind => u64(@chains[@chain_at(bucket, kind)].floor))
+  @ready.push((total << max_bucket_bits) | u64(bucket), is_less)
+}
+
+// Turns a chain around, so that it starts at its oldest offer, and returns its new first link.
+fn Backlog.reverse_chain(edit self, first: u32) -> u32 {
+  var link = first, newer: u32 = 0
+  while link != 0 {
+    edit field = @log[link - 1].link_and_kind
+    older = field >> 2
+    field = (newer << 2) | (field & 3)
+    (link, newer) = (older, link)
+  }
+
+  newer
+}
+
+fn Backlog.chain_at(self, bucket: Int, kind: Kind) -> Int { (Int(kind) << @bucket_bits) + bucket }
+
+// A bucket comes from the top bits of the hash, so growing splits each one and merges none.
+fn Backlog.bucket_of_key(self, key: u64) -> Int {
+  (a, b) = (key ^ @hash_keys.0, @hash_keys.1 | 1)
+  Int(((a.mul_high(b) ^ (a *% b)) *% splitmix.increment) >> (64 - @bucket_bits))
+}
+
+// A key has 32 bits of destination, 23 of first day and 9 of span. A longer span spills over the
+// other fields, which leaves the key good only for choosing a bucket.
+fn key(stay: Stay) -> u64 {
+  (u64(stay.destination) << 32) ^ (u64(pack_date(stay.start)) << 9) ^ u64.wrap(span(stay))
+}
+
+fn span(stay: Stay) -> Int { Int(pack_date(stay.end)) - pack_date(stay.start) }
+
+fn Held.offer(self) -> Offer {
+  start = u32.wrap(@key) >> 9
+  end = start + u32(@key & 511)
+  stay = Stay { destination: u32(@key >> 32), start: unpack_date(start), end: unpack_date(end) }
+  Offer { id: @id, stay, price: Money.units(@cents) }
+}
+
+fn is_less(a: u64, b: u64) -> Bool { a < b }

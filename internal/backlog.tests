@@ -1,0 +1,71 @@
+import time { Date }
+import ../tests/plain { full_join }
+import ../tests/samples { Arrival, empty_lists, offer, stay_number }
+
+fn Backlog.put(edit self, kind: Kind, held: Offer) { @hold(@bucket(held.stay), kind, held) }
+
+// Opens a bucket, and returns its flights, rooms and transfers.
+fn Backlog.take_lists(edit self, bucket: Int) -> List<List<Offer>> {
+  var lists = empty_lists()
+  @open(bucket, [:flight, :room, :transfer], (kind, held, _) => lists[Int(kind)].push(held))
+  lists
+}
+
+test "an offer comes back as it was held" (
+  id: u64,
+  stay: Stay,
+  nights: u8,
+  cents: u32,
+  kind: Kind,
+) {
+  end = stay.start.plus_days(nights) else stay.start
+  held = Offer { id, stay: Stay { ..stay, end }, price: Money.units(min(cents, no_floor - 1)) }
+  var backlog = Backlog.new(4, id)
+  backlog.put(kind, held)
+  expect backlog.take_lists(backlog.bucket(held.stay))[Int(kind)] == [held]
+}
+
+test "an offer can't be held if it would lose a digit or a date" {
+  expect can_hold(offer(0, 0, (1 << 32) - 2)) and not can_hold(offer(0, 0, (1 << 32) - 1))
+
+  start = Date { year: 2027, month: 3, day: 2 }
+  (end, fits) = each(
+    (Date { ..start, day: 1 }, false),
+    (start, true),
+    (Date { ..start, year: 2028, day: 1 }, true),
+    (Date { ..start, year: 2028 }, false),
+  )
+
+  expect can_hold(Offer { id: 0, stay: Stay { destination: 0, start, end }, price: 0 }) == fits
+}
+
+test "no trip is cheaper than the bucket that has it" (arrivals: List<Arrival>, seed: u64) {
+  var backlog = Backlog.new(1, seed), lists = empty_lists()
+  for at, arrival in arrivals {
+    if at == 9 { backlog.grow(2, 0, stay_number) }
+    backlog.put(arrival.kind, arrival.add_to(edit lists))
+  }
+
+  var found = 0
+  while backlog.lowest_total() is some(lowest) and backlog.pop_ready() is some(bucket) {
+    opened_lists = backlog.take_lists(bucket)
+    expect opened_lists
+      == lists.map(list => list.filter(held => backlog.bucket(held.stay) == bucket))
+    expect lowest == opened_lists.sum(list => Money(list[0].price))
+    expect lowest <= (backlog.lowest_total() else lowest)
+    found += full_join(opened_lists).size
+  }
+
+  expect found == full_join(lists).size
+}
+
+test "after it grows, no offer is handed over twice, and none is lost" (seed: u64) {
+  var backlog = Backlog.new(2, seed)
+  for number in 0..100 { backlog.put(:room, offer(number, number, 100)) }
+  early = backlog.take_lists(0)[1]
+  backlog.grow(6, early.size, at => early[at].stay)
+  expect early.all(held => backlog.is_open(backlog.bucket(held.stay)))
+
+  late = List.filled_by(64, bucket => backlog.take_lists(bucket)[1]).flatten()
+  expect (early + late).map(held => held.id).sorted() == List.filled_by(100, id => u64(id))
+}
