@@ -5,8 +5,8 @@ pub module
 
 import time { Date }
 import ./internal/bound { Bound, Prospect }
-import ./internal/offer_table { OfferTable, no_entry }
-import ./internal/trip_queue { TripQueue }
+import ./internal/matcher { Matcher }
+import ./internal/offer_table { no_entry }
 
 // How many offers ahead `add_page` starts its lookups.
 const lookahead = 16
@@ -60,13 +60,8 @@ Problem is Shown {
 }
 
 // One search. It does no input or output, so the caller reads the suppliers' lists.
-pub type RankJoin {
-  table: OfferTable,
-  queue: TripQueue,
-  bound: Bound,
-  max_offers: u32,
-  problem: Problem?,
-}
+// Between calls the matcher has caught up with the bound, so its queue has the next certain trip.
+pub type RankJoin { matcher: Matcher, bound: Bound, problem: Problem? }
   // A join that has stopped stays stopped.
   claim every pub method {
     if old @problem is not none { @problem == old @problem }
@@ -76,20 +71,14 @@ pub type RankJoin {
 // indexed. The seed changes no result. Pass a random one if a supplier might choose its stays to
 // collide in the hash table.
 pub fn RankJoin.new(max_offers: u32 = 0xffff_ffff, seed: u64 = 0) -> RankJoin {
-  RankJoin {
-    table: OfferTable.new(seed),
-    queue: TripQueue.new(),
-    bound: Bound.new(),
-    max_offers,
-    problem: none,
-  }
+  RankJoin { matcher: Matcher.new(max_offers, seed), bound: Bound.new(), problem: none }
 }
 
 // Returns the cheapest trip that hasn't been returned, or none if there are no more. It calls
 // `draw` for each offer that it needs, which returns that list's next one, or none at its end. If
 // `draw` fails, nothing is lost, and calling this again asks for the same offer.
 pub fn RankJoin.next<E>(edit self, draw: fn(Kind) -> Offer? fails E) -> Trip? fails Problem | E {
-  claim if old @problem is not none { fails }
+  tested claim if old @problem is not none { fails }
 
   loop {
     match @step() {
@@ -104,10 +93,10 @@ pub fn RankJoin.next<E>(edit self, draw: fn(Kind) -> Offer? fails E) -> Trip? fa
 // to read, which the caller answers with `add`, `add_page` or `close`. It never names a closed
 // list.
 pub fn RankJoin.step(edit self) -> Step fails Problem {
-  claim fails == (old @problem is not none)
-  claim @problem == old @problem and @bound == old @bound
-  claim if succeeds and result is :needs(list) { not @is_closed(list) }
-  claim if succeeds and result is :trip(trip) {
+  tested claim fails == (old @problem is not none)
+  tested claim @problem == old @problem and @bound == old @bound
+  tested claim if succeeds and result is :needs(list) { not @is_closed(list) }
+  tested claim if succeeds and result is :trip(trip) {
     every prospect: Prospect {
       if @bound.allows(prospect) { trip.total <= prospect.total() }
     }
@@ -116,25 +105,27 @@ pub fn RankJoin.step(edit self) -> Step fails Problem {
   if @problem is some(problem) { fail problem }
 
   if @bound.limit() is some(limit) {
-    is_certain = @queue.lowest_total() is some(total) and total <= limit.total
+    is_certain = @matcher.queue.lowest_total() is some(total) and total <= limit.total
     if not is_certain { return :needs(limit.list) }
   }
 
-  if @queue.pop(@table) is some(trip) { :trip(trip) } else { :done }
+  trip = @matcher.pop() else return :done
+  @catch_up()
+  :trip(trip)
 }
 
 // Takes the next offer of a list. It needn't be the list that `step` asked for.
 pub fn RankJoin.add(edit self, list: Kind, offer: Offer) fails Problem {
   require not @is_closed(list)
-  claim fails == (@problem is not none)
-  claim if old @problem is not none {
+  tested claim fails == (@problem is not none)
+  tested claim if old @problem is not none {
     @problem == old @problem
   } else {
     (@problem is some(:out_of_order(_))) == (offer.price < old @bound.last_price(list))
   }
 
-  claim if succeeds { @bound.last_price(list) == offer.price }
-  claim every other: Kind {
+  tested claim if succeeds { @bound.last_price(list) == offer.price }
+  tested claim every other: Kind {
     other == list or @bound.last_price(other) == (old @bound).last_price(other)
   }
 
@@ -142,20 +133,17 @@ pub fn RankJoin.add(edit self, list: Kind, offer: Offer) fails Problem {
   if @problem is some(problem) { fail problem }
 
   @bound.record_offer(list, offer.price)
-  if not @could_match(list, offer.stay) { return }
-  group = @table.find_or_add_group(offer.stay)
-  entry = @table.append(group, list, offer)
-  if @table.cheapest(group, list) == entry { @record_pairs(group, list, offer.price) }
-  @queue.match_newest(@table, group, list, entry)
+  if @matcher.add(list, offer, @bound) is some(group) { @record_pairs(group, list, offer.price) }
+  @catch_up()
 }
 
 // Takes a list's next offers, as `add` would one at a time. It's faster once the table has outgrown
 // the cache, since the lookups overlap.
 pub fn RankJoin.add_page(edit self, list: Kind, page: [Offer]) fails Problem {
-  for offer in page.first_items(lookahead) { @table.prefetch_slot(offer.stay) }
+  for offer in page.first_items(lookahead) { @matcher.table.prefetch_slot(offer.stay) }
   for at, offer in page {
-    if page.get(at + lookahead) is some(later) { @table.prefetch_slot(later.stay) }
-    if page.get(at + lookahead / 2) is some(sooner) { @table.prefetch_group(sooner.stay) }
+    if page.get(at + lookahead) is some(later) { @matcher.table.prefetch_slot(later.stay) }
+    if page.get(at + lookahead / 2) is some(sooner) { @matcher.table.prefetch_group(sooner.stay) }
     @add(list, offer)
   }
 }
@@ -163,23 +151,25 @@ pub fn RankJoin.add_page(edit self, list: Kind, page: [Offer]) fails Problem {
 // Says that a list has no more offers. Don't call it for a supplier that merely failed to answer,
 // since the join would then release trips that the rest of the list could beat.
 pub fn RankJoin.close(edit self, list: Kind) {
-  claim @is_closed(list)
-  claim every other: Kind {
+  tested claim @is_closed(list)
+  tested claim every other: Kind {
     other == list or @bound.last_price(other) == (old @bound).last_price(other)
   }
 
   @bound.close(list)
+  @matcher.close(list)
+  @catch_up()
 }
 
 // Returns the least that the next trip could cost, or none if there can't be one. A caller of
 // `step` can stop reading once this is over the traveler's budget.
 pub fn RankJoin.lowest_possible(self) -> Money? fails Problem {
-  claim fails == (@problem is not none)
+  tested claim fails == (@problem is not none)
 
   if @problem is some(problem) { fail problem }
 
-  limit = @bound.limit() else return @queue.lowest_total()
-  min(limit.total, @queue.lowest_total() else limit.total)
+  limit = @bound.limit() else return @matcher.queue.lowest_total()
+  min(limit.total, @matcher.queue.lowest_total() else limit.total)
 }
 
 pub fn RankJoin.is_closed(self, list: Kind) -> Bool { @bound.is_closed(list) }
@@ -187,23 +177,18 @@ pub fn RankJoin.is_closed(self, list: Kind) -> Bool { @bound.is_closed(list) }
 // How many of a list's offers have been accepted, which is also the position of its next one.
 pub fn RankJoin.offers_read(self, list: Kind) -> Size { @bound.offers_read(list) }
 
-fn RankJoin.refusal(self, list: Kind, offer: Offer) -> Problem? {
+fn RankJoin.catch_up(edit self) { @matcher.catch_up(@bound.limit()?.total) }
+
+fn RankJoin.refusal(edit self, list: Kind, offer: Offer) -> Problem? {
   previous_price = @bound.last_price(list)
   if offer.price < previous_price {
     position = @offers_read(list)
     :out_of_order(OutOfOrder { list, position, id: offer.id, price: offer.price, previous_price })
-  } else if @table.entries.size >= @max_offers and @could_match(list, offer.stay) {
-    :too_many_offers(@max_offers)
+  } else if not @matcher.make_room(list, offer.stay) {
+    :too_many_offers(@matcher.max_offers)
   } else {
     none
   }
-}
-
-// An offer is of no use if another list has ended without one for its stay. Dropping it lets one
-// short list keep the whole table small.
-fn RankJoin.could_match(self, kind: Kind, stay: Stay) -> Bool {
-  (one, other) = kind.partners()
-  [one, other].all(partner => not @is_closed(partner) or @table.has(stay, partner))
 }
 
 // Pairs a group's first offer of one kind with its cheapest of each other kind. Later offers can't
@@ -211,9 +196,9 @@ fn RankJoin.could_match(self, kind: Kind, stay: Stay) -> Bool {
 fn RankJoin.record_pairs(edit self, group: u32, kind: Kind, price: Price) {
   (one, other) = kind.partners()
   for (present, missing) in [(one, other), (other, one)] {
-    partner = @table.cheapest(group, present)
+    partner = @matcher.table.cheapest(group, present)
     if partner != no_entry {
-      @bound.record_pair(missing, price, @table.entries[partner].price)
+      @bound.record_pair(missing, price, @matcher.table.entries[partner].price)
     }
   }
 }

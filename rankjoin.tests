@@ -69,11 +69,15 @@ test "an offer isn't kept if a list has ended without a match for it" {
   join.add(:transfer, offer(2, 1, 100))
   join.close(:flight)
   for stay in 1..100 { join.add(:room, offer(3, stay, 100)) }
-  expect join.table.entries.size == 2 and join.offers_read(:room) == 99
+  expect join.offers_read(:room) == 99
 
   join.add(:room, offer(4, 0, 100))
   join.add(:transfer, offer(5, 0, 100))
   expect join.step() is :trip(trip) and ids(trip) == [1, 4, 5]
+
+  // That makes exactly four.
+  var full = copy join
+  expect full.add(:room, offer(6, 0, 100)) fails :too_many_offers(4)
 
   // It needs no room, but its price is still checked.
   join.add(:room, offer(6, 7, 100))

@@ -41,6 +41,10 @@ pub fn Bound.is_closed(self, kind: Kind) -> Bool { @lists[Int(kind)].unread_offe
 // For an open list, returns the last price that was read, or 0 if none was.
 pub fn Bound.last_price(self, kind: Kind) -> Money { @lists[Int(kind)].unread_offer }
 
+// Returns the least that two matching offers of the other kinds cost. If no two match, it's more
+// than any could.
+pub fn Bound.cheapest_pair(self, missing: Kind) -> Money { @lists[Int(missing)].partners }
+
 pub fn Bound.record_offer(edit self, kind: Kind, price: Price) {
   require price >= @last_price(kind)
 

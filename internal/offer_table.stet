@@ -43,6 +43,8 @@ pub fn OfferTable.new(seed: u64) -> OfferTable {
   }
 }
 
+pub fn OfferTable.group_count(self) -> Size { @groups.size }
+
 // Whether an offer of this kind has been filed for the stay.
 pub fn OfferTable.has(self, stay: Stay, kind: Kind) -> Bool {
   dates = pack_dates(stay)

@@ -1,0 +1,177 @@
+// Matches offers into trips, as late as it can.
+//
+// An offer starts in the backlog, which is cheap. It's only filed in the table, and its trips
+// queued, once its bucket could have the next trip or a cheapest pair. From then on that bucket's
+// offers are filed as they come. The answers are just as if every offer had been.
+
+import ./backlog { Backlog, Kinds, can_hold, max_bucket_bits, max_held, only }
+import ./bound { Bound }
+import ./offer_table { OfferTable }
+import ./trip_queue { TripQueue }
+import ../rankjoin { Kind, Money, Offer, Stay, Trip }
+
+const initial_bucket_bits = 8
+
+// The buckets of a backlog of this size still fit in a processor's second-level cache.
+const cached_bucket_bits = 16
+
+const still_open = Int.max_value()
+
+pub type Matcher {
+  backlog: Backlog,
+  pub readonly table: OfferTable,
+  pub readonly queue: TripQueue,
+  pub readonly max_offers: u32,
+  // How many offers have been filed without being held first.
+  filed_directly: Size = 0,
+  // Whether it has given up on the backlog, whose buckets are then all open.
+  is_eager: Bool = false,
+  ended: Kinds = 0,
+  // For each Kind, the size of the backlog when its list ended.
+  ended_at: [Int; 3] = [still_open; 3],
+  // The lists that have ended come first, in the order that they did.
+  ending_order: [Kind; 3] = [:flight, :room, :transfer],
+}
+
+pub fn Matcher.new(max_offers: u32, seed: u64) -> Matcher {
+  Matcher {
+    backlog: Backlog.new(initial_bucket_bits, seed),
+    table: OfferTable.new(seed),
+    queue: TripQueue.new(),
+    max_offers,
+  }
+}
+
+// Gets ready for an offer, and returns false if keeping it would go over `max_offers`.
+pub fn Matcher.make_room(edit self, kind: Kind, stay: Stay) -> Bool {
+  if not @is_eager {
+    // This count includes held offers that can't match, so only the table can refuse one.
+    if @admitted() >= @max_offers { @turn_eager() } else if @is_crowded() { @grow() }
+  }
+
+  @table.entries.size < @max_offers or not @could_match(kind, stay, @backlog.size())
+}
+
+// Takes an offer that there's room for. If it's the first of its kind for its stay, and might make
+// a cheaper pair than the bound has, this returns its group in the table.
+pub fn Matcher.add(edit self, kind: Kind, offer: Offer, bound: Bound) -> u32? {
+  bucket = @backlog.bucket(offer.stay)
+  if not @backlog.is_open(bucket) {
+    if not @backlog.has_all(bucket, @ended) { return none }
+    if can_hold(offer) and not @might_pair(bucket, kind, offer, bound) {
+      @backlog.hold(bucket, kind, offer)
+      return none
+    }
+
+    @open(bucket)
+  }
+
+  if not @could_match(kind, offer.stay, @backlog.size()) { return none }
+  @filed_directly += 1
+  file(edit @table, edit @queue, kind, offer)
+}
+
+pub fn Matcher.close(edit self, kind: Kind) {
+  if @ended_at[Int(kind)] != still_open { return }
+
+  place = @ending_order.find(kind) else panic("every kind is listed")
+  @ending_order.swap(place, @ended.count_ones())
+  @ended |= only(kind)
+  @ended_at[Int(kind)] = @backlog.size()
+}
+
+// Opens buckets until the queue has every trip that ties for cheapest, or until none that's held
+// could cost `limit` or less.
+pub inline fn Matcher.catch_up(edit self, limit: Money?) {
+  while @backlog.lowest_total() is some(lowest)
+      and lowest <= (limit else lowest)
+      and lowest <= (@queue.lowest_total() else lowest) {
+    @open(@backlog.pop_ready() else panic("a bucket is ready"))
+  }
+}
+
+pub fn Matcher.pop(edit self) -> Trip? {
+  tested claim result?.total == (old self).queue.lowest_total()
+
+  @queue.pop(@table)
+}
+
+fn Matcher.admitted(self) -> Int { @backlog.size() + @filed_directly }
+
+// Whether the offer and one that's held might be the cheapest pair of their kinds.
+fn Matcher.might_pair(self, bucket: Int, kind: Kind, offer: Offer, bound: Bound) -> Bool {
+  (one, other) = kind.partners()
+  [(one, other), (other, one)].any(((present, missing)) => {
+    @backlog.floor(bucket, present) is some(floor)
+      and offer.price + floor < bound.cheapest_pair(missing)
+  })
+}
+
+fn Matcher.could_match(self, kind: Kind, stay: Stay, arrival: Int) -> Bool {
+  could_match(@table, @ended_at, kind, stay, arrival)
+}
+
+// An offer is of no use if another list had ended without one for its stay. Dropping it lets one
+// short list keep the whole table small. `arrival` is the size of the backlog when the offer came.
+fn could_match(
+  table: OfferTable,
+  ended_at: [Int; 3],
+  kind: Kind,
+  stay: Stay,
+  arrival: Int,
+) -> Bool {
+  (one, other) = kind.partners()
+  [one, other].all(partner => arrival < ended_at[Int(partner)] or table.has(stay, partner))
+}
+
+// Lists that have ended are filed first, so that `could_match` finds their offers.
+fn Matcher.open(edit self, bucket: Int) {
+  @backlog.open(bucket, @ending_order, (kind, offer, arrival) => {
+    if could_match(@table, @ended_at, kind, offer.stay, arrival) {
+      _ = file(edit @table, edit @queue, kind, offer)
+    }
+  })
+}
+
+// Returns the offer's group if it's the first of its kind there.
+fn file(edit table: OfferTable, edit queue: TripQueue, kind: Kind, offer: Offer) -> u32? {
+  group = table.find_or_add_group(offer.stay)
+  entry = table.append(group, kind, offer)
+  queue.match_newest(table, group, kind, entry)
+  if table.cheapest(group, kind) == entry { group } else { none }
+}
+
+// The more stays share a bucket, the more buckets are opened for nothing.
+fn Matcher.is_crowded(self) -> Bool {
+  @backlog.size() >= capacity(@backlog.bucket_bits)
+    or @table.group_count() * 2 > 1 << @backlog.bucket_bits
+}
+
+// Buckets cost little while they're cached, so until then there's one for each offer.
+fn capacity(bucket_bits: Int) -> Int {
+  if bucket_bits < cached_bucket_bits { 1 << bucket_bits } else { min(8 << bucket_bits, max_held) }
+}
+
+fn Matcher.grow(edit self) {
+  bits = @backlog.bucket_bits
+  is_mostly_filed = @table.entries.size * 2 > @admitted()
+  if bits == max_bucket_bits or (bits >= cached_bucket_bits and is_mostly_filed) {
+    @turn_eager()
+    return
+  }
+
+  more_bits = if bits < cached_bucket_bits { bits + 4 } else { bits + 2 }
+  @backlog.grow(more_bits, @table.group_count(), group => @table.stay(u32(group)))
+  @backlog.reserve(capacity(more_bits))
+}
+
+fn Matcher.turn_eager(edit self) {
+  for bucket in 0..1 << @backlog.bucket_bits { @open(bucket) }
+  @backlog = Backlog.new(1, 0)
+  for bucket in 0..2 { @open(bucket) }
+  for edit size in @ended_at {
+    if size != still_open { size = 0 }
+  }
+
+  @is_eager = true
+}

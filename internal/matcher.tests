@@ -1,0 +1,36 @@
+import ../tests/samples { offer }
+
+// Adds an offer for each stay, as if a pair that costs nothing had been found for every kind.
+fn Matcher.add_each(edit self, kind: Kind, from: Int, to: Int, cents: Int) {
+  var bound = Bound.new()
+  for missing in Kind.all { bound.record_pair(missing, 0, 0) }
+  for stay in from..to {
+    added = offer(stay, stay, cents)
+    expect @make_room(kind, added.stay)
+    _ = @add(kind, added, bound)
+  }
+}
+
+test "offers aren't filed until the limit reaches their trips" {
+  var matcher = Matcher.new(0xffff_ffff, 0)
+  for kind in Kind.all { matcher.add_each(kind, 0, 2000, 100) }
+  matcher.catch_up(Money(2.99))
+  expect matcher.table.entries.is_empty()
+  matcher.catch_up(Money(3.00))
+  expect matcher.table.entries.size == 6000
+}
+
+test "a short list that has ended keeps the backlog small" {
+  var matcher = Matcher.new(0xffff_ffff, u64(each(0..4)))
+  matcher.add_each(:flight, 0, 10, 100)
+  matcher.close(:flight)
+  matcher.add_each(:room, 10, 20_000, 100)
+  expect matcher.admitted() < 500
+}
+
+test "it gives up on the backlog if most offers are filed anyway" {
+  set_time_limit(120s)
+  var matcher = Matcher.new(0xffff_ffff, 0)
+  matcher.add_each(:flight, 0, 40_000, 1 << 40)
+  expect matcher.is_eager and matcher.table.entries.size == 40_000
+}
