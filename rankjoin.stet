@@ -8,8 +8,8 @@ import ./internal/bound { Bound, Prospect }
 import ./internal/matcher { Matcher }
 import ./internal/offer_table { no_entry }
 
-// How many offers ahead `add_page` starts its lookups.
-const lookahead = 16
+// How many offers ahead `add_page` starts to load its page.
+const lookahead = 24
 
 // An exact amount, in whichever one currency all the suppliers quote.
 pub type Money = Decimal(2)
@@ -129,23 +129,34 @@ pub fn RankJoin.add(edit self, list: Kind, offer: Offer) fails Problem {
     other == list or @bound.last_price(other) == (old @bound).last_price(other)
   }
 
-  if @problem is none { @problem = @refusal(list, offer) }
-  if @problem is some(problem) { fail problem }
+  if @problem is none
+      and offer.price >= @bound.last_price(list)
+      and @matcher.try_hold(list, offer) {
+    @bound.record_offer(list, offer.price)
+  } else {
+    @add_with_care(list, offer)
+  }
 
-  @bound.record_offer(list, offer.price)
-  if @matcher.add(list, offer, @bound) is some(group) { @record_pairs(group, list, offer.price) }
   @catch_up()
 }
 
-// Takes a list's next offers, as `add` would one at a time. It's faster once the table has outgrown
-// the cache, since the lookups overlap.
+// Takes a list's next offers, as `add` would one at a time, but faster.
 pub fn RankJoin.add_page(edit self, list: Kind, page: [Offer]) fails Problem {
-  for offer in page.first_items(lookahead) { @matcher.table.prefetch_slot(offer.stay) }
-  for at, offer in page {
-    if page.get(at + lookahead) is some(later) { @matcher.table.prefetch_slot(later.stay) }
-    if page.get(at + lookahead / 2) is some(sooner) { @matcher.table.prefetch_group(sooner.stay) }
-    @add(list, offer)
+  require page.is_empty() or not @is_closed(list)
+
+  var at = 0
+  while at < page.size {
+    if @matcher.is_eager {
+      @matcher.table.prefetch(page[at..])
+    } else if @problem is none {
+      at += @hold_routine(list, page[at..])
+    }
+
+    @add_with_care(list, page.get(at) else break)
+    at += 1
   }
+
+  @catch_up()
 }
 
 // Says that a list has no more offers. Don't call it for a supplier that merely failed to answer,
@@ -177,7 +188,33 @@ pub fn RankJoin.is_closed(self, list: Kind) -> Bool { @bound.is_closed(list) }
 // How many of a list's offers have been accepted, which is also the position of its next one.
 pub fn RankJoin.offers_read(self, list: Kind) -> Size { @bound.offers_read(list) }
 
-fn RankJoin.catch_up(edit self) { @matcher.catch_up(@bound.limit()?.total) }
+// Takes any offer, and leaves it to the caller to catch up.
+fn RankJoin.add_with_care(edit self, list: Kind, offer: Offer) fails Problem {
+  if @problem is none { @problem = @refusal(list, offer) }
+  if @problem is some(problem) { fail problem }
+
+  @bound.record_offer(list, offer.price)
+  if @matcher.add(list, offer, @bound) is some(group) { @record_pairs(group, list, offer.price) }
+  @matcher.plan(list, @bound)
+}
+
+// Takes offers up to the first that needs more than to be held, and returns how many it took.
+fn RankJoin.hold_routine(edit self, list: Kind, offers: [Offer]) -> Size {
+  var price = @bound.last_price(list), count = 0
+  for at, offer in offers {
+    offers.prefetch(at + lookahead)
+    if offer.price < price or not @matcher.try_hold(list, offer) { break }
+    (price, count) = (offer.price, at + 1)
+  }
+
+  if count > 0 {
+    @bound.record_offers(list, count, offers[0].price, offers[count - 1].price)
+  }
+
+  count
+}
+
+inline fn RankJoin.catch_up(edit self) { @matcher.catch_up(@bound.limit()?.total) }
 
 fn RankJoin.refusal(edit self, list: Kind, offer: Offer) -> Problem? {
   previous_price = @bound.last_price(list)

@@ -89,8 +89,8 @@ fn search_in_pages(lists: [List<Offer>], wanted: Int) -> Outcome {
 
 type Way = singly | paged
 
-// The sums for one sort of search.
-type Tally { searches: Int = 0, offers_read: Int = 0, total: Money = 0, time: Duration = 0s }
+// The record of one sort of search.
+type Tally { offers_read: Int = 0, total: Money = 0, times: List<Duration> = [] }
 
 fn main() -> u8 {
   searches = match Env.args() {
@@ -121,18 +121,18 @@ fn main() -> u8 {
     }
 
     edit tally = tallies.get_or_insert((wanted, way), Tally {})
-    tally.time += Clock.monotonic() - start
-    tally.searches += 1
+    tally.times.push(Clock.monotonic() - start)
     tally.offers_read += found.offers_read
     for trip in found.trips { tally.total += trip.total }
   }
 
   var time = 0s
   for (wanted, way), tally in tallies {
-    offers = tally.offers_read / tally.searches
+    offers = tally.offers_read / tally.times.size
     Console.print("{wanted} trips, {way}: {offers} offers a search, and {tally.total} in all")
-    Log.line("{wanted} trips, {way}: {tally.time / tally.searches} a search")
-    time += tally.time
+    times = tally.times.sorted()
+    Log.line("{wanted} trips, {way}: median {times[times.size / 2]}, best {times[0]}")
+    for each in times { time += each }
   }
 
   Log.line("{searches} searches in {time}")

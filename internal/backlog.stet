@@ -20,11 +20,21 @@ pub type Kinds = u8 where it <= 7
 const all_kinds: u8 = 7
 const opened: u8 = 8
 
+type State = u8 where it <= 15
+
+// A set of states, with the bit `1 << state` for each.
+pub type States = u32
+pub const all_states: States = 0xffff
+
 // A link has 30 bits. It's 0 at the end of a chain, and otherwise an index in the log plus one.
 pub const max_held = (1 << 30) - 1
 
-// An offer in a third of its usual space. `link_and_kind` has the kind in its low two bits.
-type Held { key: u64, id: u64, cents: u32, link_and_kind: u32 }
+// An offer in a third of its usual space. Until it's linked, `place` is the index of its chain.
+// Afterward it has a link to the offer before it, and its kind in the low two bits.
+type Held { key: u64, id: u64, cents: u32, place: u32 }
+
+// How many offers ahead `link_all` starts to load a chain.
+const lookahead = 16
 
 const no_floor: u32 = 0xffff_ffff
 
@@ -35,22 +45,25 @@ pub const max_bucket_bits = 28
 
 pub type Backlog {
   log: List<Held>,
+  // The log is linked this far. Linking a batch at a time lets the waits for memory overlap.
+  pub readonly linked: Size = 0,
+  // For each Kind, the price of its last linked offer. None that's unlinked costs less.
+  linked_cents: [u32; 3] = [0; 3],
   chains: List<Chain>,
-  states: List<u8>,
+  states: List<State>,
   ready: Heap<u64>,
   pub readonly bucket_bits: Int where 1 <= it <= max_bucket_bits,
-  hash_keys: (u64, u64),
+  multiplier: u64,
 }
 
 pub fn Backlog.new(bucket_bits: Int, seed: u64) -> Backlog {
-  var state = ~seed
   Backlog {
     log: [],
     chains: List.filled(3 << bucket_bits, Chain {}),
-    states: List.filled(1 << bucket_bits, u8(0)),
+    states: List.filled(1 << bucket_bits, State(0)),
     ready: Heap(),
     bucket_bits,
-    hash_keys: (splitmix.next(edit state), splitmix.next(edit state)),
+    multiplier: splitmix.mix(~seed *% splitmix.increment +% 1) | 1,
   }
 }
 
@@ -60,10 +73,10 @@ pub fn Backlog.size(self) -> Size { @log.size }
 // Whether the offer fits in the log, as it does if it costs less than about 42 million and is for
 // less than a year.
 pub fn can_hold(offer: Offer) -> Bool {
-  offer.price.units < no_floor and u32.wrap(span(offer.stay)) < 512
+  offer.price.units < no_floor and u64.wrap(span(offer.stay)) < 512
 }
 
-pub fn Backlog.bucket(self, stay: Stay) -> Int { @bucket_of_key(key(stay)) }
+pub fn Backlog.bucket(self, stay: Stay) -> Int { @bucket_of_key(key_of(stay)) }
 
 pub fn Backlog.is_open(self, bucket: Int) -> Bool { @states[bucket] == opened }
 
@@ -72,19 +85,42 @@ pub fn Backlog.has_all(self, bucket: Int, kinds: Kinds) -> Bool {
   (@states[bucket] & kinds) == kinds
 }
 
-// Returns the least that a bucket's offers of this kind cost, if it has any and isn't open.
+// If a bucket that isn't open has offers of this kind, none of them costs less than this.
 pub fn Backlog.floor(self, bucket: Int, kind: Kind) -> Money? {
-  if not @has_all(bucket, only(kind)) { return none }
-  Money.units(@chains[@chain_at(bucket, kind)].floor)
+  if @has_all(bucket, only(kind)) { Money.units(@floor_cents(bucket, kind)) } else { none }
 }
 
 // Takes an offer for its bucket, which isn't open. Each kind has to come in rising price order.
 pub fn Backlog.hold(edit self, bucket: Int, kind: Kind, offer: Offer) {
   require can_hold(offer), not @is_open(bucket), @size() < max_held
 
-  cents = u32(offer.price.units)
-  link_and_kind = @link(bucket, kind, cents, u32(@log.size + 1))
-  @log.push(Held { key: key(offer.stay), id: offer.id, cents, link_and_kind })
+  @push(key_of(offer.stay), bucket, kind, offer)
+  @mark(bucket, kind, u32(offer.price.units))
+}
+
+// Holds an offer and returns true, unless it doesn't fit or its bucket's state is one of `alerts`.
+// Those have to include what `needing_care` returns. Nearly every offer comes this way.
+pub inline fn Backlog.try_hold(edit self, kind: Kind, offer: Offer, alerts: States) -> Bool {
+  if not can_hold(offer) { return false }
+
+  key = key_of(offer.stay)
+  bucket = @bucket_of_key(key)
+  state = @states[bucket]
+  if ((alerts >> Int(state)) & 1) != 0 { return false }
+
+  @states[bucket] = state | only(kind)
+  @push(key, bucket, kind, offer)
+  true
+}
+
+// Links the offers that have come since the last call, which makes their floors exact.
+pub fn Backlog.link_all(edit self) {
+  for at in @linked..@log.size {
+    if @log.get(at + lookahead) is some(later) { @chains.prefetch(later.place) }
+    @link(at, @log[at].place)
+  }
+
+  @linked = @log.size
 }
 
 // No trip of held offers costs less than this, and there's none if this is none.
@@ -103,12 +139,13 @@ pub fn Backlog.pop_ready(edit self) -> Int? {
 pub fn Backlog.open(edit self, bucket: Int, order: [Kind; 3], receive: fn(Kind, Offer, Int)) {
   if replace(edit @states[bucket], opened) == opened { return }
 
+  @link_all()
   for kind in order {
     var link = @reverse_chain(@chains[@chain_at(bucket, kind)].link)
     while link != 0 {
       held = @log[link - 1]
       receive(kind, held.offer(), link - 1)
-      link = held.link_and_kind >> 2
+      link = held.place >> 2
     }
   }
 }
@@ -118,18 +155,20 @@ pub fn Backlog.open(edit self, bucket: Int, order: [Kind; 3], receive: fn(Kind, 
 pub fn Backlog.grow(edit self, bucket_bits: Int, stays: Int, handed_over: fn(Int) -> Stay) {
   require @bucket_bits <= bucket_bits <= max_bucket_bits
 
+  @link_all()
   @bucket_bits = bucket_bits
   @chains = []
   @chains = List.filled(3 << bucket_bits, Chain {})
-  @states = List.filled(1 << bucket_bits, u8(0))
+  @states = List.filled(1 << bucket_bits, State(0))
   @ready.clear()
   for number in 0..stays { @states[@bucket(handed_over(number))] = opened }
   for at in 0..@log.size {
     held = @log[at]
     bucket = @bucket_of_key(held.key)
     if @is_open(bucket) { continue }
-    kind = Kind.all[held.link_and_kind & 3]
-    @log[at].link_and_kind = @link(bucket, kind, held.cents, u32(at + 1))
+    kind = Kind.all[held.place & 3]
+    @link(at, u32(@chain_at(bucket, kind)))
+    @mark(bucket, kind, held.cents)
   }
 }
 
@@ -138,27 +177,53 @@ pub fn Backlog.reserve(edit self, size: Int) { @log.reserve_exact(size - @log.si
 
 pub fn only(kind: Kind) -> Kinds { u8(1) << Int(kind) }
 
-// Puts a link at the head of a chain, and returns the `link_and_kind` for its offer.
-inline fn Backlog.link(edit self, bucket: Int, kind: Kind, cents: u32, link: u32) -> u32 {
-  at = @chain_at(bucket, kind)
-  chain = @chains[at]
-  @chains[at] = Chain { link, floor: min(chain.floor, cents) }
-  state = @states[bucket]
-  @states[bucket] = state | only(kind)
-  if state == all_kinds ^ only(kind) { @make_ready(bucket) }
-  (chain.link << 2) | u32(Int(kind))
+// The states of the buckets that have an offer of this kind.
+pub table having(kind: Kind) -> States {
+  :flight   => 0b1010_1010
+  :room     => 0b1100_1100
+  :transfer => 0b1111_0000
 }
 
-fn Backlog.make_ready(edit self, bucket: Int) {
-  total = Kind.all.sum(kind => u64(@chains[@chain_at(bucket, kind)].floor))
-  @ready.push((total << max_bucket_bits) | u64(bucket), is_less)
+// The states in which a bucket is open, or an offer of this kind would make it ready.
+pub fn needing_care(kind: Kind) -> States {
+  (States(1) << Int(opened)) | (States(1) << Int(all_kinds ^ only(kind)))
+}
+
+inline fn Backlog.push(edit self, key: u64, bucket: Int, kind: Kind, offer: Offer) {
+  place = u32(@chain_at(bucket, kind))
+  @log.push(Held { key, id: offer.id, cents: u32(offer.price.units), place })
+}
+
+// Puts an offer at the head of a chain.
+inline fn Backlog.link(edit self, at: Int, chain_index: u32) {
+  edit held = @log[at]
+  edit chain = @chains[chain_index]
+  kind = chain_index >> @bucket_bits
+  held.place = (chain.link << 2) | kind
+  chain = Chain { link: u32(at + 1), floor: min(chain.floor, held.cents) }
+  @linked_cents[kind] = held.cents
+}
+
+// Notes that a bucket has an offer of this kind, and queues it if it now has all three.
+inline fn Backlog.mark(edit self, bucket: Int, kind: Kind, cents: u32) {
+  state = @states[bucket]
+  @states[bucket] = state | only(kind)
+  if state == all_kinds ^ only(kind) {
+    (one, other) = kind.partners()
+    total = u64(cents) + @floor_cents(bucket, one) + @floor_cents(bucket, other)
+    @ready.push((total << max_bucket_bits) | u64(bucket), is_less)
+  }
+}
+
+fn Backlog.floor_cents(self, bucket: Int, kind: Kind) -> u32 {
+  min(@chains[@chain_at(bucket, kind)].floor, @linked_cents[Int(kind)])
 }
 
 // Turns a chain around, so that it starts at its oldest offer, and returns its new first link.
 fn Backlog.reverse_chain(edit self, first: u32) -> u32 {
   var link = first, newer: u32 = 0
   while link != 0 {
-    edit field = @log[link - 1].link_and_kind
+    edit field = @log[link - 1].place
     older = field >> 2
     field = (newer << 2) | (field & 3)
     (link, newer) = (older, link)
@@ -170,18 +235,15 @@ fn Backlog.reverse_chain(edit self, first: u32) -> u32 {
 fn Backlog.chain_at(self, bucket: Int, kind: Kind) -> Int { (Int(kind) << @bucket_bits) + bucket }
 
 // A bucket comes from the top bits of the hash, so growing splits each one and merges none.
-fn Backlog.bucket_of_key(self, key: u64) -> Int {
-  (a, b) = (key ^ @hash_keys.0, @hash_keys.1 | 1)
-  Int(((a.mul_high(b) ^ (a *% b)) *% splitmix.increment) >> (64 - @bucket_bits))
-}
+fn Backlog.bucket_of_key(self, key: u64) -> Int { Int((key *% @multiplier) >> (64 - @bucket_bits)) }
 
 // A key has 32 bits of destination, 23 of first day and 9 of span. A longer span spills over the
 // other fields, which leaves the key good only for choosing a bucket.
-fn key(stay: Stay) -> u64 {
+fn key_of(stay: Stay) -> u64 {
   (u64(stay.destination) << 32) ^ (u64(pack_date(stay.start)) << 9) ^ u64.wrap(span(stay))
 }
 
-fn span(stay: Stay) -> Int { Int(pack_date(stay.end)) - pack_date(stay.start) }
+fn span(stay: Stay) -> Int { pack_date(stay.end) - pack_date(stay.start) }
 
 fn Held.offer(self) -> Offer {
   start = u32.wrap(@key) >> 9

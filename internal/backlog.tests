@@ -2,7 +2,9 @@ import time { Date }
 import ../tests/plain { full_join }
 import ../tests/samples { Arrival, empty_lists, offer, stay_number }
 
-fn Backlog.put(edit self, kind: Kind, held: Offer) { @hold(@bucket(held.stay), kind, held) }
+fn Backlog.put(edit self, kind: Kind, held: Offer) {
+  if not @try_hold(kind, held, needing_care(kind)) { @hold(@bucket(held.stay), kind, held) }
+}
 
 // Opens a bucket, and returns its flights, rooms and transfers.
 fn Backlog.take_lists(edit self, bucket: Int) -> List<List<Offer>> {
@@ -40,10 +42,12 @@ test "an offer can't be held if it would lose a digit or a date" {
 }
 
 test "no trip is cheaper than the bucket that has it" (arrivals: List<Arrival>, seed: u64) {
+  batch = each(1, 5)
   var backlog = Backlog.new(1, seed), lists = empty_lists()
   for at, arrival in arrivals {
     if at == 9 { backlog.grow(2, 0, stay_number) }
     backlog.put(arrival.kind, arrival.add_to(edit lists))
+    if at % batch == 0 { backlog.link_all() }
   }
 
   var found = 0
@@ -51,7 +55,8 @@ test "no trip is cheaper than the bucket that has it" (arrivals: List<Arrival>, 
     opened_lists = backlog.take_lists(bucket)
     expect opened_lists
       == lists.map(list => list.filter(held => backlog.bucket(held.stay) == bucket))
-    expect lowest == opened_lists.sum(list => Money(list[0].price))
+    floors = opened_lists.sum(list => Money(list[0].price))
+    expect lowest == floors or (batch > 1 and lowest < floors)
     expect lowest <= (backlog.lowest_total() else lowest)
     found += full_join(opened_lists).size
   }
@@ -68,4 +73,9 @@ test "after it grows, no offer is handed over twice, and none is lost" (seed: u6
 
   late = List.filled_by(64, bucket => backlog.take_lists(bucket)[1]).flatten()
   expect (early + late).map(held => held.id).sorted() == List.filled_by(100, id => u64(id))
+}
+
+test "each set of states has the states that it names" {
+  (kind, state) = (each(Kind.all), each(0..8))
+  expect ((having(kind) >> state) & 1) == (state >> Int(kind)) & 1
 }

@@ -45,13 +45,23 @@ pub fn Bound.last_price(self, kind: Kind) -> Money { @lists[Int(kind)].unread_of
 // than any could.
 pub fn Bound.cheapest_pair(self, missing: Kind) -> Money { @lists[Int(missing)].partners }
 
-pub fn Bound.record_offer(edit self, kind: Kind, price: Price) {
-  require price >= @last_price(kind)
+// Whether an unread offer of one kind, with any offer of another, could beat their cheapest pair.
+pub fn Bound.could_pair(self, unread: Kind, other: Kind, missing: Kind) -> Bool {
+  @last_price(unread) + @lists[Int(other)].any_offer < @cheapest_pair(missing)
+}
+
+// Records a list's next offers, given the prices of the first and the last.
+pub inline fn Bound.record_offers(edit self, kind: Kind, count: Size, first: Price, last: Price) {
+  require count > 0, @last_price(kind) <= first <= last
 
   edit list = @lists[Int(kind)]
-  list.unread_offer = price
-  if list.offers_read == 0 { list.any_offer = price }
-  list.offers_read += 1
+  list.unread_offer = last
+  if list.offers_read == 0 { list.any_offer = first }
+  list.offers_read += count
+}
+
+pub fn Bound.record_offer(edit self, kind: Kind, price: Price) {
+  @record_offers(kind, 1, price, price)
 }
 
 // Records two offers that match, and that would make a trip with one of the missing kind.

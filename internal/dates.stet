@@ -2,7 +2,9 @@
 
 import time { Date }
 
-pub fn pack_date(date: Date) -> u32 { u32(date.year * 512 + date.month * 32 + date.day) }
+pub type PackedDate = Int where 0 <= it < 1 << 23
+
+pub fn pack_date(date: Date) -> PackedDate { date.year * 512 + date.month * 32 + date.day }
 
 pub fn unpack_date(packed: u32) -> Date {
   Date.of(packed / 512, packed / 32 % 16, packed % 32) else panic("only real dates are packed")

@@ -4,7 +4,7 @@
 // queued, once its bucket could have the next trip or a cheapest pair. From then on that bucket's
 // offers are filed as they come. The answers are just as if every offer had been.
 
-import ./backlog { Backlog, Kinds, can_hold, max_bucket_bits, max_held, only }
+import ./backlog { Backlog, Kinds, States, all_states, can_hold, max_bucket_bits, max_held, only }
 import ./bound { Bound }
 import ./offer_table { OfferTable }
 import ./trip_queue { TripQueue }
@@ -14,6 +14,10 @@ const initial_bucket_bits = 8
 
 // The buckets of a backlog of this size still fit in a processor's second-level cache.
 const cached_bucket_bits = 16
+
+// How many offers may be held between two calls of `add`, at least and at most.
+const smallest_batch = 64
+const largest_batch = 2048
 
 const still_open = Int.max_value()
 
@@ -25,7 +29,11 @@ pub type Matcher {
   // How many offers have been filed without being held first.
   filed_directly: Size = 0,
   // Whether it has given up on the backlog, whose buckets are then all open.
-  is_eager: Bool = false,
+  pub readonly is_eager: Bool = false,
+  // For each Kind, the states of a bucket in which its offer might need more than to be held.
+  alerts: [States; 3] = [all_states; 3],
+  // The size at which the backlog next needs the care of `make_room`.
+  routine_size: Int = 0,
   ended: Kinds = 0,
   // For each Kind, the size of the backlog when its list ended.
   ended_at: [Int; 3] = [still_open; 3],
@@ -71,12 +79,44 @@ pub fn Matcher.add(edit self, kind: Kind, offer: Offer, bound: Bound) -> u32? {
   file(edit @table, edit @queue, kind, offer)
 }
 
+// Takes an offer and returns true, if all that it needs is to be held. It then makes no cheaper
+// pair, and no trip below `lowest_total`. Otherwise the offer has to go to `make_room` and `add`.
+pub inline fn Matcher.try_hold(edit self, kind: Kind, offer: Offer) -> Bool {
+  @backlog.size() < @routine_size and @backlog.try_hold(kind, offer, @alerts[Int(kind)])
+}
+
+// Works out what `try_hold` may take, and has to follow each `add`. Prices only rise and pairs only
+// get cheaper, so an older plan for another kind is just more careful than it need be.
+pub fn Matcher.plan(edit self, kind: Kind, bound: Bound) {
+  if @is_eager { return }
+
+  // Floors are loose until they're linked, so the batch is a small part of the whole.
+  batch = min(@backlog.size() / 16, largest_batch)
+  if @backlog.size() >= @backlog.linked + batch { @backlog.link_all() }
+  room = min(capacity(@backlog.bucket_bits), @max_offers - @filed_directly)
+  @routine_size = min(room, @backlog.linked + max(batch, smallest_batch))
+
+  (one, other) = kind.partners()
+  var alerts = backlog.needing_care(kind)
+  for (present, missing) in [(one, other), (other, one)] {
+    // Only a bucket's first offer of a kind can lower its floors.
+    if bound.could_pair(kind, present, missing) {
+      alerts |= backlog.having(present) & ~backlog.having(kind)
+    }
+
+    if bound.is_closed(present) { alerts |= ~backlog.having(present) }
+  }
+
+  @alerts[Int(kind)] = alerts
+}
+
 pub fn Matcher.close(edit self, kind: Kind) {
   if @ended_at[Int(kind)] != still_open { return }
 
   place = @ending_order.find(kind) else panic("every kind is listed")
   @ending_order.swap(place, @ended.count_ones())
   @ended |= only(kind)
+  @alerts = [all_states; 3]
   @ended_at[Int(kind)] = @backlog.size()
 }
 
@@ -102,7 +142,8 @@ fn Matcher.admitted(self) -> Int { @backlog.size() + @filed_directly }
 fn Matcher.might_pair(self, bucket: Int, kind: Kind, offer: Offer, bound: Bound) -> Bool {
   (one, other) = kind.partners()
   [(one, other), (other, one)].any(((present, missing)) => {
-    @backlog.floor(bucket, present) is some(floor)
+    bound.could_pair(kind, present, missing)
+      and @backlog.floor(bucket, present) is some(floor)
       and offer.price + floor < bound.cheapest_pair(missing)
   })
 }
@@ -155,7 +196,7 @@ fn capacity(bucket_bits: Int) -> Int {
 fn Matcher.grow(edit self) {
   bits = @backlog.bucket_bits
   is_mostly_filed = @table.entries.size * 2 > @admitted()
-  if bits == max_bucket_bits or (bits >= cached_bucket_bits and is_mostly_filed) {
+  if bits + 2 > max_bucket_bits or (bits >= cached_bucket_bits and is_mostly_filed) {
     @turn_eager()
     return
   }
@@ -174,4 +215,5 @@ fn Matcher.turn_eager(edit self) {
   }
 
   @is_eager = true
+  @routine_size = 0
 }

@@ -19,6 +19,9 @@ pub const no_entry: u32 = 0xffff_ffff
 const tag_mask: u64 = 0xffff_ffff_0000_0000
 const initial_slot_bits = 6
 
+// How many offers ahead `prefetch` starts a lookup.
+const lookahead = 16
+
 pub data Entry { id: u64, price: Price, next: u32 }
 
 // `first` and `last` are indexed by Kind.
@@ -72,15 +75,13 @@ pub fn OfferTable.find_or_add_group(edit self, stay: Stay) -> u32 {
   group
 }
 
-// A lookup waits for memory twice: for a slot, and then for its group. These two hints start each
-// load early, so the second should follow a few offers after the first.
-pub fn OfferTable.prefetch_slot(self, stay: Stay) {
-  @slots.prefetch(@home(@tag(pack_dates(stay), stay.destination)))
-}
-
-pub fn OfferTable.prefetch_group(self, stay: Stay) {
-  slot = @slots[@home(@tag(pack_dates(stay), stay.destination))]
-  @groups.prefetch(Int(u32.wrap(slot)) - 1)
+// Starts the loads for offers that will soon be filed, and is called before each one with those
+// that are left. A lookup waits for memory twice: for a slot, and then for its group.
+pub fn OfferTable.prefetch(self, offers: [Offer]) {
+  if offers.get(lookahead) is some(later) { @slots.prefetch(@home_of(later.stay)) }
+  if offers.get(lookahead / 2) is some(sooner) {
+    @groups.prefetch(Int(u32.wrap(@slots[@home_of(sooner.stay)])) - 1)
+  }
 }
 
 // Puts an offer at the end of its chain in the group, and returns its entry's index.
@@ -155,6 +156,8 @@ fn OfferTable.tag(self, dates: u64, destination: u32) -> u64 {
 }
 
 fn OfferTable.home(self, tag: u64) -> Int { Int(tag >> (64 - @slot_bits)) }
+
+fn OfferTable.home_of(self, stay: Stay) -> Int { @home(@tag(pack_dates(stay), stay.destination)) }
 
 fn OfferTable.after(self, at: Int) -> Int { (at + 1) & (@slots.size - 1) }
 

@@ -1,7 +1,7 @@
 // Whole searches, through the calls that a user has.
 
 import random
-import ../rankjoin { Kind, Offer, OutOfOrder, RankJoin, Trip }
+import ../rankjoin { Kind, Money, Offer, OutOfOrder, RankJoin, Trip }
 import ./plain { full_join, same_ranking }
 import ./samples { Arrival, empty_lists, offer }
 
@@ -74,6 +74,15 @@ test "a page is checked within itself, and against the page before" {
   expect join.add_page(:room, prices.map(cents => offer(2, 0, cents))) fails :out_of_order(_)
   expect join.step() fails :out_of_order(OutOfOrder { list: :room, .. })
   expect join.offers_read(:room) == position
+}
+
+test "disorder is found wherever it is in a long page" {
+  position = each(1, 63, 64, 255, 256, 999)
+  var page = List.filled_by(1000, id => offer(id, id, 100 + id)), join = RankJoin.new()
+  page[position].price = Money.units(98 + position)
+  expect join.add_page(:room, page) fails :out_of_order(_)
+  expect join.offers_read(:room) == position
+  expect join.add_page(:room, page[position + 1..] + [offer(0, 0, 5000)]) fails :out_of_order(_)
 }
 
 test "ten trips are found in lists that never end" {
