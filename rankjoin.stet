@@ -83,7 +83,7 @@ pub fn RankJoin.next<E>(edit self, draw: fn(Kind) -> Offer? fails E) -> Trip? fa
   loop {
     match @step() {
       :trip(trip) => return trip
-      :needs(list) => if draw(list) is some(offer) { @add(list, offer) } else { @close(list) }
+      :needs(_) => @draw_routine(draw)
       :done => return none
     }
   }
@@ -196,6 +196,54 @@ fn RankJoin.add_with_care(edit self, list: Kind, offer: Offer) fails Problem {
   @bound.record_offer(list, offer.price)
   if @matcher.add(list, offer, @bound) is some(group) { @record_pairs(group, list, offer.price) }
   @matcher.plan(list, @bound)
+}
+
+// Draws the offers that `step` would ask for, until a trip might be certain, or an offer needs more
+// than to be held. If `draw` fails, there's nothing to catch up with.
+fn RankJoin.draw_routine<E>(edit self, draw: fn(Kind) -> Offer? fails E) fails Problem | E {
+  lowest = @matcher.lowest_total()
+  loop {
+    turn = @bound.turn()
+    if turn.total >= lowest { break }
+
+    // With a loop for each list, the processor can tell their runs apart.
+    was_routine = match turn.list {
+      :flight => @draw_run(:flight, turn.offers, draw)
+      :room => @draw_run(:room, turn.offers, draw)
+      :transfer => @draw_run(:transfer, turn.offers, draw)
+    }
+
+    if not was_routine { break }
+  }
+
+  @catch_up()
+}
+
+// Draws up to `count` offers from one list, and stops when its price rises, since nothing else can
+// move the limit. Returns false if the last one needed more than to be held, or the list ended.
+inline fn RankJoin.draw_run<E>(
+  edit self,
+  list: Kind,
+  count: Int,
+  draw: fn(Kind) -> Offer? fails E,
+) -> Bool fails Problem | E {
+  price = @bound.last_price(list)
+  for _ in 0..count {
+    offer = draw(list) else {
+      @close(list)
+      return false
+    }
+
+    if offer.price < price or not @matcher.try_hold(list, offer) {
+      @add_with_care(list, offer)
+      return false
+    }
+
+    @bound.record_offer(list, offer.price)
+    if offer.price != price { break }
+  }
+
+  true
 }
 
 // Takes offers up to the first that needs more than to be held, and returns how many it took.

@@ -10,7 +10,7 @@ import ../rankjoin { Kind, Money, Price }
 
 // The price of something that can't be had. It's above every real total, and three of it still fit
 // in a Money, so the sums need no special cases.
-const unavailable: Money = 20_000_000_000_000_000
+pub const unavailable: Money = 20_000_000_000_000_000
 
 type Floor = Money where 0 <= it <= unavailable
 
@@ -31,6 +31,10 @@ pub type Bound { lists: [Progress; 3] }
 
 // No trip with an unread offer costs less than `total`, and reading this list could raise that.
 pub data Limit { total: Money, list: Kind }
+
+// A limit, which may be unavailable, and how many offers its list can give at its last price before
+// it's another list's turn.
+pub data Turn { total: Money, list: Kind, offers: Int }
 
 pub fn Bound.new() -> Bound { Bound { lists: [Progress {}; 3] } }
 
@@ -60,7 +64,7 @@ pub inline fn Bound.record_offers(edit self, kind: Kind, count: Size, first: Pri
   list.offers_read += count
 }
 
-pub fn Bound.record_offer(edit self, kind: Kind, price: Price) {
+pub inline fn Bound.record_offer(edit self, kind: Kind, price: Price) {
   @record_offers(kind, 1, price, price)
 }
 
@@ -77,26 +81,36 @@ pub fn Bound.close(edit self, kind: Kind) {
 }
 
 // Returns none if no unread offer could be part of a trip.
-//
-// If several lists hold the bound down equally, it names the one that has been read least. Reading
-// just one of them could go on through a long run of equal prices, when the other would end it.
-pub fn Bound.limit(self) -> Limit? {
+pub inline fn Bound.limit(self) -> Limit? {
   claim every prospect: Prospect {
     if @allows(prospect) { result is some(limit) and limit.total <= prospect.total() }
   }
 
   claim if result is some(limit) { not @is_closed(limit.list) }
 
-  var best = Limit { total: @lowest_with_unread(:flight), list: :flight }
-  for list in [Kind.room, :transfer] {
-    total = @lowest_with_unread(list)
-    if total < best.total
-        or (total == best.total and @offers_read(list) < @offers_read(best.list)) {
-      best = Limit { total, list }
-    }
-  }
+  turn = @turn()
+  if turn.total < unavailable { Limit { total: turn.total, list: turn.list } } else { none }
+}
 
-  if best.total < unavailable { best } else { none }
+// If several lists hold the bound down equally, it names the one that has been read least. Reading
+// just one of them could go on through a long run of equal prices, when the other would end it.
+pub inline fn Bound.turn(self) -> Turn {
+  total = min(
+    @lowest_with_unread(:flight),
+    min(@lowest_with_unread(:room), @lowest_with_unread(:transfer)),
+  )
+
+  (flight, room, transfer) = (@rank(:flight, total), @rank(:room, total), @rank(:transfer, total))
+  first = min(flight, min(room, transfer))
+  second = max(min(flight, room), min(max(flight, room), transfer))
+  list = if first == flight { Kind.flight } else if first == room { :room } else { :transfer }
+  Turn { total, list, offers: (second - first + 3) / 4 }
+}
+
+// The list with the lowest rank is read next, and each offer raises its rank by 4. Ranks are
+// numbers so that comparing them takes no branch, which would often be mispredicted.
+inline fn Bound.rank(self, kind: Kind, total: Money) -> Int {
+  Int(@lowest_with_unread(kind) != total) * (1 << 60) + @offers_read(kind) * 4 + Int(kind)
 }
 
 // The least that a trip could cost if its offer of this kind is unread.

@@ -48,3 +48,19 @@ test "the highest prices aren't mistaken for unavailable ones" {
   for kind in Kind.all { bound.record_offer(kind, 1_000_000_000_000_000) }
   expect bound.limit()?.total == Money(3_000_000_000_000_000)
 }
+
+test "a turn lasts as long as the limit would name its list" (reads: [u8; 3], rises: [Bool; 3]) {
+  var bound = Bound.new()
+  for kind in Kind.all {
+    bound.record_offer(kind, 1)
+    last = Price(if rises[Int(kind)] { 2 } else { 1 })
+    bound.record_offers(kind, 1 + reads[Int(kind)] % 8, 1, last)
+    bound.record_pair(kind, 1, 1)
+  }
+
+  turn = bound.turn()
+  for taken in 0..20 {
+    expect (bound.limit()?.list == turn.list) == (taken < turn.offers)
+    bound.record_offer(turn.list, Price(bound.last_price(turn.list)))
+  }
+}

@@ -5,7 +5,7 @@
 // offers are filed as they come. The answers are just as if every offer had been.
 
 import ./backlog { Backlog, Kinds, States, all_states, can_hold, max_bucket_bits, max_held, only }
-import ./bound { Bound }
+import ./bound { Bound, unavailable }
 import ./offer_table { OfferTable }
 import ./trip_queue { TripQueue }
 import ../rankjoin { Kind, Money, Offer, Stay, Trip }
@@ -128,6 +128,11 @@ pub inline fn Matcher.catch_up(edit self, limit: Money?) {
       and lowest <= (@queue.lowest_total() else lowest) {
     @open(@backlog.pop_ready() else panic("a bucket is ready"))
   }
+}
+
+// No trip of the offers so far costs less than this, which is `unavailable` if there are none.
+pub fn Matcher.lowest_total(self) -> Money {
+  min(@backlog.lowest_total() else unavailable, @queue.lowest_total() else unavailable)
 }
 
 pub fn Matcher.pop(edit self) -> Trip? {
