@@ -24,7 +24,9 @@ type State = u8 where it <= 15
 
 // A set of states, with the bit `1 << state` for each.
 pub type States = u32
-pub const all_states: States = 0xffff
+
+// The states of a bucket in which `try_hold` may hold an offer, and those in which it may drop one.
+pub data Plan { hold: States = 0, drop: States = 0 }
 
 // A link has 30 bits. It's 0 at the end of a chain, and otherwise an index in the log plus one.
 pub const max_held = (1 << 30) - 1
@@ -98,15 +100,15 @@ pub fn Backlog.hold(edit self, bucket: Int, kind: Kind, offer: Offer) {
   @mark(bucket, kind, u32(offer.price.units))
 }
 
-// Holds an offer and returns true, unless it doesn't fit or its bucket's state is one of `alerts`.
-// Those have to include what `needing_care` returns. Nearly every offer comes this way.
-pub inline fn Backlog.try_hold(edit self, kind: Kind, offer: Offer, alerts: States) -> Bool {
+// Holds or drops an offer and returns true, unless it doesn't fit or the plan says that it needs
+// more care. Nearly every offer comes this way.
+pub inline fn Backlog.try_hold(edit self, kind: Kind, offer: Offer, plan: Plan) -> Bool {
   if not can_hold(offer) { return false }
 
   key = key_of(offer.stay)
   bucket = @bucket_of_key(key)
   state = @states[bucket]
-  if ((alerts >> Int(state)) & 1) != 0 { return false }
+  if not includes(plan.hold, state) { return includes(plan.drop, state) }
 
   @states[bucket] = state | only(kind)
   @push(key, bucket, kind, offer)
@@ -184,10 +186,17 @@ pub table having(kind: Kind) -> States {
   :transfer => 0b1111_0000
 }
 
-// The states in which a bucket is open, or an offer of this kind would make it ready.
-pub fn needing_care(kind: Kind) -> States {
-  (States(1) << Int(opened)) | (States(1) << Int(all_kinds ^ only(kind)))
+// The states of the buckets that aren't open, and have no offer of this kind.
+pub fn lacking(kind: Kind) -> States { having(kind) ^ 0xff }
+
+// The states in which an offer of this kind wouldn't make a bucket ready, and it isn't open. A plan
+// mustn't hold in any other.
+pub fn quiet_for(kind: Kind) -> States {
+  (one, other) = kind.partners()
+  having(kind) | lacking(one) | lacking(other)
 }
+
+fn includes(states: States, state: State) -> Bool { ((states >> Int(state)) & 1) != 0 }
 
 inline fn Backlog.push(edit self, key: u64, bucket: Int, kind: Kind, offer: Offer) {
   place = u32(@chain_at(bucket, kind))

@@ -3,7 +3,9 @@ import ../tests/plain { full_join }
 import ../tests/samples { Arrival, empty_lists, offer, stay_number }
 
 fn Backlog.put(edit self, kind: Kind, held: Offer) {
-  if not @try_hold(kind, held, needing_care(kind)) { @hold(@bucket(held.stay), kind, held) }
+  if not @try_hold(kind, held, Plan { hold: quiet_for(kind) }) {
+    @hold(@bucket(held.stay), kind, held)
+  }
 }
 
 // Opens a bucket, and returns its flights, rooms and transfers.
@@ -77,5 +79,8 @@ test "after it grows, no offer is handed over twice, and none is lost" (seed: u6
 
 test "each set of states has the states that it names" {
   (kind, state) = (each(Kind.all), each(0..8))
-  expect ((having(kind) >> state) & 1) == (state >> Int(kind)) & 1
+  expect includes(having(kind), State(state)) == (((state >> Int(kind)) & 1) == 1)
+  expect includes(lacking(kind), State(state)) != includes(having(kind), State(state))
+  expect includes(quiet_for(kind), State(state)) == (state != all_kinds ^ only(kind))
+  expect not includes(having(kind) | lacking(kind) | quiet_for(kind), opened)
 }

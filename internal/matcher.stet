@@ -4,7 +4,7 @@
 // queued, once its bucket could have the next trip or a cheapest pair. From then on that bucket's
 // offers are filed as they come. The answers are just as if every offer had been.
 
-import ./backlog { Backlog, Kinds, States, all_states, can_hold, max_bucket_bits, max_held, only }
+import ./backlog { Backlog, Kinds, Plan, can_hold, max_bucket_bits, max_held, only }
 import ./bound { Bound, unavailable }
 import ./offer_table { OfferTable }
 import ./trip_queue { TripQueue }
@@ -30,8 +30,8 @@ pub type Matcher {
   filed_directly: Size = 0,
   // Whether it has given up on the backlog, whose buckets are then all open.
   pub readonly is_eager: Bool = false,
-  // For each Kind, the states of a bucket in which its offer might need more than to be held.
-  alerts: [States; 3] = [all_states; 3],
+  // For each Kind, what `try_hold` may do with its offers.
+  plans: [Plan; 3] = [Plan {}; 3],
   // The size at which the backlog next needs the care of `make_room`.
   routine_size: Int = 0,
   ended: Kinds = 0,
@@ -79,10 +79,10 @@ pub fn Matcher.add(edit self, kind: Kind, offer: Offer, bound: Bound) -> u32? {
   file(edit @table, edit @queue, kind, offer)
 }
 
-// Takes an offer and returns true, if all that it needs is to be held. It then makes no cheaper
+// Takes an offer and returns true, if it only has to be held or dropped. It then makes no cheaper
 // pair, and no trip below `lowest_total`. Otherwise the offer has to go to `make_room` and `add`.
 pub inline fn Matcher.try_hold(edit self, kind: Kind, offer: Offer) -> Bool {
-  @backlog.size() < @routine_size and @backlog.try_hold(kind, offer, @alerts[Int(kind)])
+  @backlog.size() < @routine_size and @backlog.try_hold(kind, offer, @plans[Int(kind)])
 }
 
 // Works out what `try_hold` may take, and has to follow each `add`. Prices only rise and pairs only
@@ -97,17 +97,17 @@ pub fn Matcher.plan(edit self, kind: Kind, bound: Bound) {
   @routine_size = min(room, @backlog.linked + max(batch, smallest_batch))
 
   (one, other) = kind.partners()
-  var alerts = backlog.needing_care(kind)
+  var hold = backlog.quiet_for(kind), drop: backlog.States = 0
   for (present, missing) in [(one, other), (other, one)] {
     // Only a bucket's first offer of a kind can lower its floors.
     if bound.could_pair(kind, present, missing) {
-      alerts |= backlog.having(present) & ~backlog.having(kind)
+      hold &= backlog.having(kind) | backlog.lacking(present)
     }
 
-    if bound.is_closed(present) { alerts |= ~backlog.having(present) }
+    if bound.is_closed(present) { drop |= backlog.lacking(present) }
   }
 
-  @alerts[Int(kind)] = alerts
+  @plans[Int(kind)] = Plan { hold: hold & ~drop, drop }
 }
 
 pub fn Matcher.close(edit self, kind: Kind) {
@@ -116,7 +116,7 @@ pub fn Matcher.close(edit self, kind: Kind) {
   place = @ending_order.find(kind) else panic("every kind is listed")
   @ending_order.swap(place, @ended.count_ones())
   @ended |= only(kind)
-  @alerts = [all_states; 3]
+  @plans = [Plan {}; 3]
   @ended_at[Int(kind)] = @backlog.size()
 }
 
