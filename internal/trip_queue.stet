@@ -72,7 +72,14 @@ fn part(table: OfferTable, at: u32) -> Part {
 // Ties go by stay, and then by the offers' places in their lists. So the order of the trips doesn't
 // depend on when each stay's offers were filed.
 inline fn is_before(table: OfferTable, a: Candidate, b: Candidate) -> Bool {
-  if a.total != b.total { return a.total < b.total }
-  if a.group != b.group { return table.key(a.group) < table.key(b.group) }
-  (a.entries[0], a.entries[1], a.entries[2]) < (b.entries[0], b.entries[1], b.entries[2])
+  is_tie = a.total == b.total
+  if is_tie & (a.group != b.group) { return table.key(a.group) < table.key(b.group) }
+
+  // The rest is too hard to predict for branches.
+  (a.total < b.total) | (is_tie & (places(a) < places(b)))
+}
+
+fn places(candidate: Candidate) -> i128 {
+  [flight, room, transfer] = candidate.entries
+  (i128(flight) << 64) | i128((u64(room) << 32) | u64(transfer))
 }
