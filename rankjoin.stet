@@ -60,7 +60,6 @@ Problem is Shown {
 }
 
 // One search. It does no input or output, so the caller reads the suppliers' lists.
-// Between calls the matcher has caught up with the bound, so its queue has the next certain trip.
 pub type RankJoin { matcher: Matcher, bound: Bound, problem: Problem? }
   // A join that has stopped stays stopped.
   claim every pub method {
@@ -78,7 +77,7 @@ pub fn RankJoin.new(max_offers: u32 = 0xffff_ffff, seed: u64 = 0) -> RankJoin {
 // `draw` for each offer that it needs, which returns that list's next one, or none at its end. If
 // `draw` fails, nothing is lost, and calling this again asks for the same offer.
 pub fn RankJoin.next<E>(edit self, draw: fn(Kind) -> Offer? fails E) -> Trip? fails Problem | E {
-  tested claim if old @problem is not none { fails }
+  claim if old @problem is not none { fails }
 
   loop {
     match @step() {
@@ -93,10 +92,10 @@ pub fn RankJoin.next<E>(edit self, draw: fn(Kind) -> Offer? fails E) -> Trip? fa
 // to read, which the caller answers with `add`, `add_page` or `close`. It never names a closed
 // list.
 pub fn RankJoin.step(edit self) -> Step fails Problem {
-  tested claim fails == (old @problem is not none)
-  tested claim @problem == old @problem and @bound == old @bound
-  tested claim if succeeds and result is :needs(list) { not @is_closed(list) }
-  tested claim if succeeds and result is :trip(trip) {
+  claim fails == (old @problem is not none)
+  claim @problem == old @problem and @bound == old @bound
+  claim if succeeds and result is :needs(list) { not @is_closed(list) }
+  claim if succeeds and result is :trip(trip) {
     every prospect: Prospect {
       if @bound.allows(prospect) { trip.total <= prospect.total() }
     }
@@ -117,15 +116,15 @@ pub fn RankJoin.step(edit self) -> Step fails Problem {
 // Takes the next offer of a list. It needn't be the list that `step` asked for.
 pub fn RankJoin.add(edit self, list: Kind, offer: Offer) fails Problem {
   require not @is_closed(list)
-  tested claim fails == (@problem is not none)
-  tested claim if old @problem is not none {
+  claim fails == (@problem is not none)
+  claim if old @problem is not none {
     @problem == old @problem
   } else {
     (@problem is some(:out_of_order(_))) == (offer.price < old @bound.last_price(list))
   }
 
-  tested claim if succeeds { @bound.last_price(list) == offer.price }
-  tested claim every other: Kind {
+  claim if succeeds { @bound.last_price(list) == offer.price }
+  claim every other: Kind {
     other == list or @bound.last_price(other) == (old @bound).last_price(other)
   }
 
@@ -162,8 +161,8 @@ pub fn RankJoin.add_page(edit self, list: Kind, page: [Offer]) fails Problem {
 // Says that a list has no more offers. Don't call it for a supplier that merely failed to answer,
 // since the join would then release trips that the rest of the list could beat.
 pub fn RankJoin.close(edit self, list: Kind) {
-  tested claim @is_closed(list)
-  tested claim every other: Kind {
+  claim @is_closed(list)
+  claim every other: Kind {
     other == list or @bound.last_price(other) == (old @bound).last_price(other)
   }
 
@@ -175,7 +174,7 @@ pub fn RankJoin.close(edit self, list: Kind) {
 // Returns the least that the next trip could cost, or none if there can't be one. A caller of
 // `step` can stop reading once this is over the traveler's budget.
 pub fn RankJoin.lowest_possible(self) -> Money? fails Problem {
-  tested claim fails == (@problem is not none)
+  claim fails == (@problem is not none)
 
   if @problem is some(problem) { fail problem }
 
@@ -262,6 +261,7 @@ fn RankJoin.hold_routine(edit self, list: Kind, offers: [Offer]) -> Size {
   count
 }
 
+// Every call that changes the join ends with this, so that a trip that's certain is in the queue.
 inline fn RankJoin.catch_up(edit self) { @matcher.catch_up(@bound.limit()?.total) }
 
 fn RankJoin.refusal(edit self, list: Kind, offer: Offer) -> Problem? {

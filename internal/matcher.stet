@@ -136,7 +136,7 @@ pub fn Matcher.lowest_total(self) -> Money {
 }
 
 pub fn Matcher.pop(edit self) -> Trip? {
-  tested claim result?.total == (old self).queue.lowest_total()
+  claim result?.total == (old self).queue.lowest_total()
 
   @queue.pop(@table)
 }
@@ -208,7 +208,7 @@ fn Matcher.grow(edit self) {
 
   more_bits = if bits < cached_bucket_bits { bits + 4 } else { bits + 2 }
   @backlog.grow(more_bits, @table.group_count(), group => @table.stay(u32(group)))
-  @backlog.reserve(capacity(more_bits))
+  @backlog.reserve(min(capacity(more_bits), @max_offers))
 }
 
 fn Matcher.turn_eager(edit self) {

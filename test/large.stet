@@ -1,4 +1,5 @@
-// Takes every trip from three lists of 300,000 offers, and compares them with a full join.
+// Takes every trip from three lists of 300,000 offers, and compares them with a full join. It does
+// that twice, since a join that's given whole lists holds far more offers before it matches any.
 
 import random
 import time { Date }
@@ -38,8 +39,13 @@ fn full_join(lists: [List<Offer>]) -> List<Row> {
   rows.sorted()
 }
 
-fn rank_join(lists: [List<Offer>]) -> List<Row> {
+fn rank_join(lists: [List<Offer>], given_whole: [Kind]) -> List<Row> {
   var join = RankJoin.new(), drawn = [0; 3], rows = List<Row>()
+  for list in given_whole {
+    join.add_page(list, lists[Int(list)])
+    join.close(list)
+  }
+
   loop {
     trip = join.next(list => {
       drawn[Int(list)] += 1
@@ -54,9 +60,11 @@ fn rank_join(lists: [List<Offer>]) -> List<Row> {
 fn main() {
   lists = Kind.all.map(kind => random_list(u64(Int(kind))))
   expected = full_join(lists)
-  found = rank_join(lists)
   if expected.size < list_size { panic("the lists make too few trips to be a large test") }
-  if not found.map(row => row.0).is_sorted() { panic("the trips are out of order") }
-  if found.sorted() != expected { panic("the trips aren't those of a full join") }
-  Console.print("{found.size} trips agree")
+  for count in [0, 2] {
+    found = rank_join(lists, Kind.all[..count])
+    if not found.map(row => row.0).is_sorted() { panic("the trips are out of order") }
+    if found.sorted() != expected { panic("the trips aren't those of a full join") }
+    Console.print("{found.size} trips agree")
+  }
 }
