@@ -6,12 +6,11 @@
 // that sum. The bucket is then opened: its offers are handed over to be matched exactly, and it
 // holds no more.
 //
-//     log      one item for each offer, in the order of arrival, linked to the last in its chain
+//     log      one item for each offer, in order of arrival, linked to the one before it
 //     chains   three for each bucket
 //     states   one byte for each bucket, which says what kinds it has and whether it's open
 //     ready    a heap of the buckets that have all three kinds, by the sum of their floors
 
-import splitmix
 import ./dates { pack_date, unpack_date }
 import ../rankjoin { Kind, Money, Offer, Stay }
 
@@ -38,6 +37,9 @@ type Held { key: u64, id: u64, cents: u32, place: u32 }
 // How many offers ahead `link_all` starts to load a chain.
 const lookahead = 16
 
+// This is one of MurmurHash3's. It spreads runs of destinations and days evenly.
+const multiplier: u64 = 0xff51_afd7_ed55_8ccd
+
 const no_floor: u32 = 0xffff_ffff
 
 type Chain { link: u32 = 0, floor: u32 = no_floor }
@@ -55,17 +57,15 @@ pub type Backlog {
   states: List<State>,
   ready: Heap<u64>,
   pub readonly bucket_bits: Int where 1 <= it <= max_bucket_bits,
-  multiplier: u64,
 }
 
-pub fn Backlog.new(bucket_bits: Int, seed: u64) -> Backlog {
+pub fn Backlog.new(bucket_bits: Int) -> Backlog {
   Backlog {
     log: [],
     chains: List.filled(3 << bucket_bits, Chain {}),
     states: List.filled(1 << bucket_bits, State(0)),
     ready: Heap(),
     bucket_bits,
-    multiplier: splitmix.mix(~seed *% splitmix.increment +% 1) | 1,
   }
 }
 
@@ -244,7 +244,11 @@ fn Backlog.reverse_chain(edit self, first: u32) -> u32 {
 fn Backlog.chain_at(self, bucket: Int, kind: Kind) -> Int { (Int(kind) << @bucket_bits) + bucket }
 
 // A bucket comes from the top bits of the hash, so growing splits each one and merges none.
-fn Backlog.bucket_of_key(self, key: u64) -> Int { Int((key *% @multiplier) >> (64 - @bucket_bits)) }
+//
+// The hash mustn't have a seed, since the order of tied trips depends on when buckets open. Nor
+// does it need one: stays that are chosen to collide only get filed sooner, and each chain is read
+// once.
+fn Backlog.bucket_of_key(self, key: u64) -> Int { Int((key *% multiplier) >> (64 - @bucket_bits)) }
 
 // A key has 32 bits of destination, 23 of first day and 9 of span. A longer span spills over the
 // other fields, which leaves the key good only for choosing a bucket.

@@ -24,7 +24,7 @@ test "an offer comes back as it was held" (
 ) {
   end = stay.start.plus_days(nights) else stay.start
   held = Offer { id, stay: Stay { ..stay, end }, price: Money.units(min(cents, no_floor - 1)) }
-  var backlog = Backlog.new(4, id)
+  var backlog = Backlog.new(4)
   backlog.put(kind, held)
   expect backlog.take_lists(backlog.bucket(held.stay))[Int(kind)] == [held]
 }
@@ -43,9 +43,9 @@ test "an offer can't be held if it would lose a digit or a date" {
   expect can_hold(Offer { id: 0, stay: Stay { destination: 0, start, end }, price: 0 }) == fits
 }
 
-test "no trip is cheaper than the bucket that has it" (arrivals: List<Arrival>, seed: u64) {
+test "no trip is cheaper than the bucket that has it" (arrivals: List<Arrival>) {
   batch = each(1, 5)
-  var backlog = Backlog.new(1, seed), lists = empty_lists()
+  var backlog = Backlog.new(1), lists = empty_lists()
   for at, arrival in arrivals {
     if at == 9 { backlog.grow(2, 0, stay_number) }
     backlog.put(arrival.kind, arrival.add_to(edit lists))
@@ -66,9 +66,9 @@ test "no trip is cheaper than the bucket that has it" (arrivals: List<Arrival>, 
   expect found == full_join(lists).size
 }
 
-test "after it grows, no offer is handed over twice, and none is lost" (seed: u64) {
-  var backlog = Backlog.new(2, seed)
-  for number in 0..100 { backlog.put(:room, offer(number, number, 100)) }
+test "after it grows, no offer is handed over twice, and none is lost" (first: u16) {
+  var backlog = Backlog.new(2)
+  for number in 0..100 { backlog.put(:room, offer(number, first + number, 100)) }
   early = backlog.take_lists(0)[1]
   backlog.grow(6, early.size, at => early[at].stay)
   expect early.all(held => backlog.is_open(backlog.bucket(held.stay)))

@@ -2,7 +2,7 @@
 //
 // An offer starts in the backlog, which is cheap. It's only filed in the table, and its trips
 // queued, once its bucket could have the next trip or a cheapest pair. From then on that bucket's
-// offers are filed as they come. The answers are just as if every offer had been.
+// offers are filed as they come. Only the order of ties shows that any offer had to wait.
 
 import ./backlog { Backlog, Kinds, Plan, can_hold, max_bucket_bits, max_held, only }
 import ./bound { Bound, unavailable }
@@ -15,7 +15,7 @@ const initial_bucket_bits = 8
 // The buckets of a backlog of this size still fit in a processor's second-level cache.
 const cached_bucket_bits = 16
 
-// How many offers may be held between two calls of `add`, at least and at most.
+// The limits on how many offers `try_hold` takes before `plan` links them.
 const smallest_batch = 64
 const largest_batch = 2048
 
@@ -43,7 +43,7 @@ pub type Matcher {
 
 pub fn Matcher.new(max_offers: u32, seed: u64) -> Matcher {
   Matcher {
-    backlog: Backlog.new(initial_bucket_bits, seed),
+    backlog: Backlog.new(initial_bucket_bits),
     table: OfferTable.new(seed),
     queue: TripQueue.new(),
     max_offers,
@@ -213,7 +213,7 @@ fn Matcher.grow(edit self) {
 
 fn Matcher.turn_eager(edit self) {
   for bucket in 0..1 << @backlog.bucket_bits { @open(bucket) }
-  @backlog = Backlog.new(1, 0)
+  @backlog = Backlog.new(1)
   for bucket in 0..2 { @open(bucket) }
   for edit size in @ended_at {
     if size != still_open { size = 0 }

@@ -21,8 +21,9 @@ test "offers aren't filed until the limit reaches their trips" {
 }
 
 test "a short list that has ended keeps the backlog small" {
-  var matcher = Matcher.new(0xffff_ffff, u64(each(0..4)))
-  matcher.add_each(:flight, 0, 10, 100)
+  var matcher = Matcher.new(0xffff_ffff, 0)
+  first = each(0, 30_000, 70_001)
+  matcher.add_each(:flight, first, first + 10, 100)
   matcher.close(:flight)
   matcher.add_each(:room, 10, 20_000, 100)
   expect matcher.admitted() < 500

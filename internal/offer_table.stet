@@ -22,7 +22,7 @@ const initial_slot_bits = 6
 // How many offers ahead `prefetch` starts a lookup.
 const lookahead = 16
 
-pub data Entry { id: u64, price: Price, next: u32 }
+pub data Entry { id: u64, price: Price, group: u32, next: u32 }
 
 // `first` and `last` are indexed by Kind.
 type Group { dates: u64, destination: u32, first: [u32; 3], last: [u32; 3] }
@@ -89,7 +89,7 @@ pub fn OfferTable.append(edit self, group: u32, kind: Kind, offer: Offer) -> u32
   require @entries.size < no_entry
 
   entry = u32(@entries.size)
-  @entries.push(Entry { id: offer.id, price: offer.price, next: no_entry })
+  @entries.push(Entry { id: offer.id, price: offer.price, group, next: no_entry })
   previous = replace(edit @groups[group].last[Int(kind)], entry)
   if previous == no_entry {
     @groups[group].first[Int(kind)] = entry
@@ -105,11 +105,6 @@ pub fn OfferTable.cheapest(self, group: u32, kind: Kind) -> u32 { @groups[group]
 
 // The same for all three kinds, indexed by Kind.
 pub fn OfferTable.cheapest_of_each(self, group: u32) -> [u32; 3] { @groups[group].first }
-
-// Puts the groups in order, by their dates and then their destinations.
-pub fn OfferTable.key(self, group: u32) -> (u64, u32) {
-  (@groups[group].dates, @groups[group].destination)
-}
 
 pub fn OfferTable.stay(self, group: u32) -> Stay {
   dates = @groups[group].dates

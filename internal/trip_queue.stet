@@ -12,7 +12,7 @@ import ./offer_table { OfferTable, no_entry }
 import ../rankjoin { Kind, Money, Part, Trip }
 
 // `entries` is indexed by Kind.
-type Candidate { total: Money, group: u32, entries: [u32; 3] }
+type Candidate { total: Money, entries: [u32; 3] }
 
 pub type TripQueue { heap: Heap<Candidate> }
 
@@ -23,7 +23,7 @@ pub fn TripQueue.match_newest(edit self, table: OfferTable, group: u32, kind: Ki
   var entries = table.cheapest_of_each(group)
   if entries.has(no_entry) { return }
   entries[Int(kind)] = entry
-  @push(table, group, entries)
+  @push(table, entries)
 }
 
 // Returns the total of the trip that `pop` would return.
@@ -32,28 +32,29 @@ pub fn TripQueue.lowest_total(self) -> Money? { @heap.peek()?.total }
 pub fn TripQueue.pop(edit self, table: OfferTable) -> Trip? {
   claim result?.total == (old self).lowest_total()
 
-  taken = try @heap.pop((a, b) => is_before(table, a, b))
-  Candidate { total, group, entries } = taken
+  Candidate { total, entries } = try @heap.pop(is_cheaper)
+  group = table.entries[entries[0]].group
   newest = newest_kind(entries)
   (row, column) = newest.partners()
-  @push_next(table, taken, column, newest)
-  if entries[Int(column)] == table.cheapest(group, column) { @push_next(table, taken, row, newest) }
+  @push_next(table, entries, column, newest)
+  if entries[Int(column)] == table.cheapest(group, column) {
+    @push_next(table, entries, row, newest)
+  }
 
   (flight, room, transfer) = parts(table, entries)
   Trip { stay: table.stay(group), total, flight, room, transfer }
 }
 
 // Queues the trip that has the next offer of one kind, unless that's beyond the grid's edge.
-fn TripQueue.push_next(edit self, table: OfferTable, from: Candidate, kind: Kind, newest: Kind) {
-  var entries = from.entries
-  entries[Int(kind)] = table.entries[entries[Int(kind)]].next
-  if entries[Int(kind)] < entries[Int(newest)] { @push(table, from.group, entries) }
+fn TripQueue.push_next(edit self, table: OfferTable, from: [u32; 3], kind: Kind, newest: Kind) {
+  var entries = from
+  entries[Int(kind)] = table.entries[from[Int(kind)]].next
+  if entries[Int(kind)] < entries[Int(newest)] { @push(table, entries) }
 }
 
-fn TripQueue.push(edit self, table: OfferTable, group: u32, entries: [u32; 3]) {
+fn TripQueue.push(edit self, table: OfferTable, entries: [u32; 3]) {
   (flight, room, transfer) = parts(table, entries)
-  total = flight.price + room.price + transfer.price
-  @heap.push(Candidate { total, group, entries }, (a, b) => is_before(table, a, b))
+  @heap.push(Candidate { total: flight.price + room.price + transfer.price, entries }, is_cheaper)
 }
 
 fn newest_kind(entries: [u32; 3]) -> Kind {
@@ -69,17 +70,4 @@ fn part(table: OfferTable, at: u32) -> Part {
   Part { id: table.entries[at].id, price: table.entries[at].price }
 }
 
-// Ties go by stay, and then by the offers' places in their lists. So the order of the trips doesn't
-// depend on when each stay's offers were filed.
-inline fn is_before(table: OfferTable, a: Candidate, b: Candidate) -> Bool {
-  is_tie = a.total == b.total
-  if is_tie & (a.group != b.group) { return table.key(a.group) < table.key(b.group) }
-
-  // The rest is too hard to predict for branches.
-  (a.total < b.total) | (is_tie & (places(a) < places(b)))
-}
-
-fn places(candidate: Candidate) -> i128 {
-  [flight, room, transfer] = candidate.entries
-  (i128(flight) << 64) | i128((u64(room) << 32) | u64(transfer))
-}
+fn is_cheaper(a: Candidate, b: Candidate) -> Bool { a.total < b.total }

@@ -1,17 +1,15 @@
 // A rank join with no tricks, for the real one to be compared with call by call. It files every
 // offer in a Map, lists every trip at once, and calls none of the package's code.
 
-import time { Date }
 import ../rankjoin { Kind, Money, Offer, OutOfOrder, Part, Problem, Stay, Step, Trip }
-
-// A trip, and the positions of its offers among those of their stay and kind.
-type Listed { trip: Trip, positions: (Int, Int, Int) }
 
 // The arrays are indexed by Kind. `cheapest_pair` is for the two kinds other than its index.
 pub type PlainJoin {
   max_offers: u32,
   by_stay: Map<Stay, List<List<Part>>>,
-  trips: Heap<Listed>,
+  // The trips that haven't been released, and their totals.
+  trips: Set<Trip>,
+  totals: Heap<Money>,
   kept: Int = 0,
   pub readonly offers_read: [Int; 3] = [0; 3],
   pub readonly is_closed: [Bool; 3] = [false; 3],
@@ -22,7 +20,7 @@ pub type PlainJoin {
 }
 
 pub fn PlainJoin.new(max_offers: u32) -> PlainJoin {
-  PlainJoin { max_offers, by_stay: Map(), trips: Heap() }
+  PlainJoin { max_offers, by_stay: Map(), trips: Set(), totals: Heap() }
 }
 
 // An offer that's refused sets `problem`.
@@ -60,21 +58,29 @@ pub fn PlainJoin.add(edit self, list: Kind, offer: Offer) {
     @cheapest_pair[3 - own - other] = min(pair, @cheapest_pair[3 - own - other] else pair)
   }
 
-  for listed in trips_with_last(offer.stay, parts, own) { @trips.push(listed, is_before) }
+  for trip in trips_with_last(offer.stay, parts, own) {
+    @trips.add(trip)
+    @totals.push(trip.total, (a, b) => a < b)
+  }
 }
 
 pub fn PlainJoin.close(edit self, list: Kind) { @is_closed[Int(list)] = true }
 
-pub fn PlainJoin.step(edit self) -> Step {
-  if @limit() is some((total, list)) and total < (@trips.peek()?.trip.total else total + 1) {
-    return :needs(list)
+// Returns whether this is a right step, and takes it. Of trips that tie, any can be next.
+pub fn PlainJoin.follow(edit self, step: Step) -> Bool {
+  if @limit() is some((total, list)) and total < (@totals.peek() else total + 1) {
+    return step == :needs(list)
   }
 
-  if @trips.pop(is_before) is some(listed) { :trip(listed.trip) } else { :done }
+  total = @totals.pop((a, b) => a < b) else return step == :done
+  :trip(trip) = step else return false
+  is_known = @trips.has(trip)
+  _ = @trips.swap_remove(trip)
+  is_known and trip.total == total
 }
 
 pub fn PlainJoin.lowest_possible(self) -> Money? {
-  [@limit()?.0, @trips.peek()?.trip.total].filter_map(total => total).min()
+  [@limit()?.0, @totals.peek()].filter_map(total => total).min()
 }
 
 // The least that a trip with an unread offer could cost, and the least read list that could have
@@ -102,25 +108,18 @@ fn PlainJoin.limit(self) -> (Money, Kind)? {
 fn others(own: Int) -> [Int; 2] { [(own + 1) % 3, (own + 2) % 3] }
 
 // Returns the stay's trips that use its last offer of one kind.
-fn trips_with_last(stay: Stay, parts: [List<Part>], own: Int) -> List<Listed> {
-  var trips = List<Listed>(), from = [0; 3]
+fn trips_with_last(stay: Stay, parts: [List<Part>], own: Int) -> List<Trip> {
+  var trips = List<Trip>(), from = [0; 3]
   from[own] = parts[own].size - 1
   for f in from[0]..parts[0].size {
     for r in from[1]..parts[1].size {
       for t in from[2]..parts[2].size {
         (flight, room, transfer) = (parts[0][f], parts[1][r], parts[2][t])
         total = flight.price + room.price + transfer.price
-        trip = Trip { stay, total, flight, room, transfer }
-        trips.push(Listed { trip, positions: (f, r, t) })
+        trips.push(Trip { stay, total, flight, room, transfer })
       }
     }
   }
 
   trips
-}
-
-fn is_before(a: Listed, b: Listed) -> Bool { a.rank() < b.rank() }
-
-fn Listed.rank(self) -> (Money, Date, Date, u32, (Int, Int, Int)) {
-  (@trip.total, @trip.stay.start, @trip.stay.end, @trip.stay.destination, @positions)
 }

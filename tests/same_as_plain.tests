@@ -2,7 +2,7 @@
 
 import random
 import time { Date }
-import ../rankjoin { Kind, Money, Offer, RankJoin, Stay, Step }
+import ../rankjoin { Kind, Money, Offer, RankJoin, Stay }
 import ./plain_join { PlainJoin }
 import ./samples { stay_number }
 
@@ -64,7 +64,7 @@ fn Rivals.supply(edit self, list: Kind, count: Int) {
 
 fn Rivals.step(edit self, page_size: Int) {
   step = @join.step()
-  expect step == @plain.step()
+  expect @plain.follow(step)
   if step is :needs(list) { @supply(list, page_size) }
 }
 
@@ -74,7 +74,7 @@ data Unreachable {}
 fn Rivals.next(edit self, draws: Int) {
   var left = draws
   trip = @join.next(list => {
-    expect @plain.problem is none and @plain.step() == :needs(list)
+    expect @plain.problem is none and @plain.follow(:needs(list))
     if left == 0 { fail Unreachable {} }
     left -= 1
     offer = @lists[Int(list)].get(@plain.offers_read[Int(list)])
@@ -84,7 +84,7 @@ fn Rivals.next(edit self, draws: Int) {
     return
   }
 
-  expect @plain.step() == if trip is some(found) { Step.trip(found) } else { :done }
+  expect @plain.follow(if trip is some(found) { :trip(found) } else { :done })
 }
 
 // Makes one call of any sort, and returns false once the search is over.

@@ -15,8 +15,8 @@ fn Suppliers.draw(edit self, kind: Kind) -> Offer? {
   @lists[Int(kind)].get(at)
 }
 
-fn Suppliers.cheapest(edit self, count: Int = Int.max_value()) -> List<Trip> {
-  var join = RankJoin.new(), trips = List<Trip>()
+fn Suppliers.cheapest(edit self, count: Int = Int.max_value(), seed: u64 = 0) -> List<Trip> {
+  var join = RankJoin.new(seed: seed), trips = List<Trip>()
   while trips.size < count and join.next(kind => @draw(kind)) is some(trip) { trips.push(trip) }
   trips
 }
@@ -46,6 +46,13 @@ test "the trips are those of a full join" (arrivals: List<Arrival>) {
 test "the trips are those of a full join, on longer and uneven lists" (seed: u64) {
   var suppliers = Suppliers { lists: random_lists(seed) }
   expect same_ranking(suppliers.cheapest(), full_join(suppliers.lists))
+}
+
+test "the seed doesn't even change the order of ties" (seed: u64) {
+  var rng = random.new(seed)
+  lists = List.filled_by(3, _ => List.filled_by(400, id => offer(id, rng.below(500), id / 40)))
+  var plain = Suppliers { lists }, seeded = Suppliers { lists }
+  expect plain.cheapest() == seeded.cheapest(seed: seed)
 }
 
 test "the trips are the same when the lists come in pages" (seed: u64) {
