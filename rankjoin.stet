@@ -194,7 +194,7 @@ fn RankJoin.add_with_care(edit self, list: Kind, offer: Offer) fails Problem {
 
   @bound.record_offer(list, offer.price)
   if @matcher.add(list, offer, @bound) is some(group) { @record_pairs(group, list, offer.price) }
-  @matcher.plan(list, @bound)
+  if not @matcher.is_eager { @matcher.plan(list, @bound) }
 }
 
 // Draws the offers that `step` would ask for, until a trip might be certain, or an offer needs more
@@ -264,7 +264,7 @@ fn RankJoin.hold_routine(edit self, list: Kind, offers: [Offer]) -> Size {
 // Every call that changes the join ends with this, so that a trip that's certain is in the queue.
 inline fn RankJoin.catch_up(edit self) { @matcher.catch_up(@bound.limit()?.total) }
 
-fn RankJoin.refusal(edit self, list: Kind, offer: Offer) -> Problem? {
+inline fn RankJoin.refusal(edit self, list: Kind, offer: Offer) -> Problem? {
   previous_price = @bound.last_price(list)
   if offer.price < previous_price {
     position = @offers_read(list)

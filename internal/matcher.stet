@@ -28,7 +28,7 @@ pub type Matcher {
   pub readonly max_offers: u32,
   // How many offers have been filed without being held first.
   filed_directly: Size = 0,
-  // Whether it has given up on the backlog, whose buckets are then all open.
+  // Whether it has given up on the backlog, which then stays empty.
   pub readonly is_eager: Bool = false,
   // For each Kind, what `try_hold` may do with its offers.
   plans: [Plan; 3] = [Plan {}; 3],
@@ -51,7 +51,7 @@ pub fn Matcher.new(max_offers: u32, seed: u64) -> Matcher {
 }
 
 // Gets ready for an offer, and returns false if keeping it would go over `max_offers`.
-pub fn Matcher.make_room(edit self, kind: Kind, stay: Stay) -> Bool {
+pub inline fn Matcher.make_room(edit self, kind: Kind, stay: Stay) -> Bool {
   if not @is_eager {
     // This count includes held offers that can't match, so only the table can refuse one.
     if @admitted() >= @max_offers { @turn_eager() } else if @is_crowded() { @grow() }
@@ -62,19 +62,9 @@ pub fn Matcher.make_room(edit self, kind: Kind, stay: Stay) -> Bool {
 
 // Takes an offer that there's room for. If it's the first of its kind for its stay, and might make
 // a cheaper pair than the bound has, this returns its group in the table.
-pub fn Matcher.add(edit self, kind: Kind, offer: Offer, bound: Bound) -> u32? {
-  bucket = @backlog.bucket(offer.stay)
-  if not @backlog.is_open(bucket) {
-    if not @backlog.has_all(bucket, @ended) { return none }
-    if can_hold(offer) and not @might_pair(bucket, kind, offer, bound) {
-      @backlog.hold(bucket, kind, offer)
-      return none
-    }
-
-    @open(bucket)
-  }
-
-  if not @could_match(kind, offer.stay, @backlog.size()) { return none }
+pub inline fn Matcher.add(edit self, kind: Kind, offer: Offer, bound: Bound) -> u32? {
+  if not @is_eager and @hold_or_open(kind, offer, bound) { return none }
+  if @ended != 0 and not @could_match(kind, offer.stay, @backlog.size()) { return none }
   @filed_directly += 1
   file(edit @table, edit @queue, kind, offer)
 }
@@ -85,10 +75,11 @@ pub inline fn Matcher.try_hold(edit self, kind: Kind, offer: Offer) -> Bool {
   @backlog.size() < @routine_size and @backlog.try_hold(kind, offer, @plans[Int(kind)])
 }
 
-// Works out what `try_hold` may take, and has to follow each `add`. Prices only rise and pairs only
-// get cheaper, so an older plan for another kind is just more careful than it need be.
+// Works out what `try_hold` may take, and has to follow each `add` until the matcher is eager.
+// Prices only rise and pairs only get cheaper, so an older plan for another kind is just more
+// careful than it need be.
 pub fn Matcher.plan(edit self, kind: Kind, bound: Bound) {
-  if @is_eager { return }
+  require not @is_eager
 
   // Floors are loose until they're linked, so the batch is a small part of the whole.
   batch = min(@backlog.size() / 16, largest_batch)
@@ -139,6 +130,20 @@ pub fn Matcher.pop(edit self) -> Trip? {
   claim result?.total == (old self).queue.lowest_total()
 
   @queue.pop(@table)
+}
+
+// Returns true if the offer has been held or dropped, and otherwise leaves its bucket open.
+fn Matcher.hold_or_open(edit self, kind: Kind, offer: Offer, bound: Bound) -> Bool {
+  bucket = @backlog.bucket(offer.stay)
+  if @backlog.is_open(bucket) { return false }
+  if not @backlog.has_all(bucket, @ended) { return true }
+  if can_hold(offer) and not @might_pair(bucket, kind, offer, bound) {
+    @backlog.hold(bucket, kind, offer)
+    return true
+  }
+
+  @open(bucket)
+  false
 }
 
 fn Matcher.admitted(self) -> Int { @backlog.size() + @filed_directly }
@@ -214,7 +219,6 @@ fn Matcher.grow(edit self) {
 fn Matcher.turn_eager(edit self) {
   for bucket in 0..1 << @backlog.bucket_bits { @open(bucket) }
   @backlog = Backlog.new(1)
-  for bucket in 0..2 { @open(bucket) }
   for edit size in @ended_at {
     if size != still_open { size = 0 }
   }
