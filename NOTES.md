@@ -17,4 +17,4 @@
 - Trips with equal totals come in no promised order, but the same calls always give the same order, whatever the seed.
 - An offer that's listed twice counts as two offers, as in a full join. Ids are never compared.
 - Dates are only compared for equality, so a stay that ends before it starts isn't refused.
-- Once a list has ended, later offers for stays that it lacks are checked for order but not kept, so they don't use up `max_offers`.
+- Once a list has ended, later offers for stays that it lacks are checked for order but don't use up `max_offers`. Most are dropped at once, and the rest before they could reach that limit.

@@ -69,24 +69,41 @@ while trips.size < 10 {
 
 ## How it works
 
-- internal/offer_table.stet files offers by stay, in flat lists under an open-addressing index.
-- internal/trip_queue.stet matches each new offer, but queues only its cheapest trip until that one is taken.
+Most offers that are read never end up in a trip, so the join puts off matching them.
+
+- internal/backlog.stet holds each offer in 24 bytes, under the hash of its stay, and knows the least that a trip in each hash bucket could cost.
+- internal/matcher.stet opens a bucket once the search reaches that price, or once the bucket might have a cheapest pair. If most offers turn out to need matching, it stops using the backlog.
+- internal/offer_table.stet files an open bucket's offers by stay, in flat lists under an open-addressing index.
+- internal/trip_queue.stet matches each filed offer, but queues only its cheapest trip until that one is taken.
 - internal/bound.stet tracks the cheapest trip that unread offers could make, and names a list that could supply it.
 
-Its memory grows with the offers read and the trips taken. bench/main.stet times it on lists of ten million offers each (`stet build bench/main.stet -o tmp/bench && tmp/bench`). These times, from a noisy virtual machine, include making the offers.
+An offer that costs over about 42 million, or whose stay is backward or a year or longer, is filed at once. That's only slower.
+
+## Speed and memory
+
+Memory grows with the offers read and the trips taken. A search that keeps over 4,000 offers has 1.6 MB of buckets, and one that reads 336,000 takes about 10 MB in all. The times below are from a noisy virtual machine.
+
+bench/booking.stet runs 1,000 searches over 500,000 flights, a million rooms and 200,000 transfers, in about 2 s (`stet build bench/booking.stet -o tmp/booking && tmp/booking`).
 
 | Search | Offers read | One at a time | In pages of 256 |
 |-|-:|-:|-:|
-| Ten trips among 100,000 stays | 16,000 | 3 ms | 3 ms |
-| Ten trips among ten million stays | 600,000 | 0.17 s | 0.11 s |
-| Ten million trips for one stay | 1,200 to 1,500 | 0.7 s | 0.7 s |
-| Only the very last offers match (2 GB) | 30 million | 11 s | 5 s |
-| The same, with just 100 flights | 20 million | 0.9 s | 0.9 s |
+| Ten trips | 101,000 | 1.8 ms | 1.2 ms |
+| A thousand trips | 336,000 | 9 ms | 6 ms |
+
+bench/main.stet tries extremes, on lists of ten million offers each. Its times include making the offers.
+
+| Search | Offers read | One at a time | In pages of 256 |
+|-|-:|-:|-:|
+| Ten trips among 100,000 stays | 16,000 | 2 ms | 1 ms |
+| Ten trips among ten million stays | 600,000 | 0.08 s | 0.06 s |
+| Ten million trips for one stay | 1,200 to 1,500 | 0.8 s | 0.8 s |
+| Only the very last offers match (2 GB) | 30 million | 16 s | 5 s |
+| The same, with just 100 flights | 20 million | 0.6 s | 0.7 s |
 
 ## What's proved
 
-- A trip that `step` releases costs no more than any trip with an unread offer could, given what the join has recorded: each list's first and last price, and the cheapest matching pairs. That it records the right first prices and pairs is only tested.
-- A running join's `add` reports an offer as out of order exactly when it costs less than its list's last price, and an offer that's accepted becomes that last price.
+- A trip that `step` releases costs no more than any trip with an unread offer could, given what the join has recorded: each list's first and last price, and the cheapest matching pairs. That it records the right first prices and pairs, and has no cheaper trip among the offers that it has read, is only tested.
+- A running join's `add` reports an offer as out of order exactly when it costs less than its list's last price, and an offer that's accepted becomes that last price. `next` and `add_page` have faster paths that do the same, and those are only tested.
 - A join that has stopped stays stopped, and `step` fails exactly when it has.
 - `step` never asks for a closed list.
 
@@ -94,5 +111,6 @@ Its memory grows with the offers read and the trips taken. bench/main.stet times
 
 - The trips are those of a full join, in the same price order, with matching stays and exact totals. That's compared on generated lists, and on lists of 300,000 offers in test/large.stet.
 - A trip is released as soon as it's certain and no sooner, and a list is only asked for if it could supply the cheapest trip still possible. Each step is compared with a brute-force search of how the lists could go on.
+- Putting off the matching changes no answer, apart from the order of ties. Every call is compared with a plain rank join (tests/plain_join.tests), on generated searches with odd dates, huge prices, disorder, failing suppliers and `max_offers`.
 
 Indexes and arithmetic that aren't proved safe are checked at run time, and adding to a closed list panics.

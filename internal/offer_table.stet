@@ -1,4 +1,4 @@
-// Files the offers that have been read, by their stay, in three flat lists that only grow.
+// Files the offers that are being matched, by their stay, in three flat lists that only grow.
 //
 //     slots     an open-addressing hash index, which leads from a stay to its group
 //     groups    one for each stay, with the two ends of a chain for each kind of offer
