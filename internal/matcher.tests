@@ -35,3 +35,16 @@ test "it gives up on the backlog if most offers are filed anyway" {
   matcher.add_each(:flight, 0, 40_000, 1 << 40)
   expect matcher.is_eager and matcher.table.entries.size == 40_000
 }
+
+test "offers that are waiting when it gives up on the backlog still make their trips" {
+  set_time_limit(120s)
+  var matcher = Matcher.new(0xffff_ffff, 0)
+  for kind in Kind.all { matcher.add_each(kind, 50_000, 50_100, 100) }
+  matcher.add_each(:flight, 0, 30_000, 1 << 40)
+  expect not matcher.is_eager and matcher.table.entries.size < 30_300
+
+  matcher.add_each(:flight, 30_000, 40_000, 1 << 40)
+  expect matcher.is_eager and matcher.table.entries.size == 40_300
+  rooms = List.filled_by(101, _ => matcher.pop()).filter_map(trip => trip?.room.id)
+  expect rooms.sorted() == List.filled_by(100, n => u64(50_000 + n))
+}
