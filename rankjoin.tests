@@ -1,4 +1,6 @@
 import random
+import sim
+import tasks
 import ./tests/plain { full_join, ids, imagined, possible_trips }
 import ./tests/samples { Arrival, empty_lists, offer, stay_number }
 
@@ -82,6 +84,25 @@ test "an offer isn't kept if a list has ended without a match for it" {
   // It needs no room, but its price is still checked.
   join.add(:room, offer(6, 7, 100))
   expect join.add(:room, offer(7, 7, 99)) fails :out_of_order(_)
+}
+
+test "adding to a closed list panics, and isn't mistaken for disorder" {
+  sim.allow_panics(1)
+  (list, is_page, has_offer) = (each(Kind.all), each(false, true), each(false, true))
+  expect tasks.isolated(() => {
+    var join = RankJoin.new()
+    if has_offer { join.add(list, offer(1, 0, 100)) }
+    join.close(list)
+    late = offer(2, 0, 200)
+    if is_page { join.add_page(list, [late]) } else { join.add(list, late) }
+  }) fails tasks.StopReport { reason: :panic, .. }
+}
+
+test "an empty page for a closed list is harmless" {
+  var join = RankJoin.new()
+  join.close(:room)
+  join.add_page(:room, [])
+  expect join.step() == :done
 }
 
 type Action = add(Arrival) | close(Kind) | step
