@@ -5,6 +5,7 @@ pub module
 
 import time { Date }
 import ./internal/bound { Bound, Prospect }
+import ./internal/history { Listing, is_followed_by, is_in_order, next_listing, offers_of }
 import ./internal/matcher { Matcher }
 import ./internal/offer_table { no_entry }
 
@@ -60,7 +61,16 @@ Problem is Shown {
 }
 
 // One search. It does no input or output, so the caller reads the suppliers' lists.
-pub type RankJoin { matcher: Matcher, bound: Bound, problem: Problem? }
+pub type RankJoin {
+  matcher: Matcher,
+  bound: Bound,
+  problem: Problem?,
+  // The offers that `draw` gave in the latest call of `next`.
+  drawn: ProofOnly<List<Listing>> = proof_only([]),
+}
+  // No call accepts an offer that's out of order.
+  claim is_in_order(@matcher.history)
+  claim @bound.describes(@matcher.history)
   // A join that has stopped stays stopped.
   claim every pub method {
     if old @problem is not none { @problem == old @problem }
@@ -78,8 +88,13 @@ pub fn RankJoin.new(max_offers: u32 = 0xffff_ffff, seed: u64 = 0) -> RankJoin {
 // `draw` fails, nothing is lost, and calling this again asks for the same offer.
 pub fn RankJoin.next<E>(edit self, draw: fn(Kind) -> Offer? fails E) -> Trip? fails Problem | E {
   claim if old @problem is not none { fails }
+  claim if @problem is not none { fails }
+  claim if old @problem is none { @has_taken((old self).history() + @drawn) }
 
+  @drawn = proof_only([])
   loop {
+    invariant @problem == old @problem and @history() == (old self).history() + @drawn
+
     match @step() {
       :trip(trip) => return trip
       :needs(_) => @draw_routine(draw)
@@ -123,6 +138,10 @@ pub fn RankJoin.add(edit self, list: Kind, offer: Offer) fails Problem {
     (@problem is some(:out_of_order(_))) == (offer.price < old @bound.last_price(list))
   }
 
+  claim if old @problem is none {
+    @has_taken((old self).history() + [next_listing((old self).history(), list, offer)])
+  }
+
   claim if succeeds { @bound.last_price(list) == offer.price }
   claim every other: Kind {
     other == list or @bound.last_price(other) == (old @bound).last_price(other)
@@ -142,9 +161,27 @@ pub fn RankJoin.add(edit self, list: Kind, offer: Offer) fails Problem {
 // Takes a list's next offers, as `add` would one at a time, but faster.
 pub fn RankJoin.add_page(edit self, list: Kind, page: [Offer]) fails Problem {
   require page.is_empty() or not @is_closed(list)
+  claim if succeeds {
+    @has_added(old self, list, page) and @problem == old @problem
+  }
+
+  claim if old @problem is not none {
+    fails == (page.size > 0) and @history() == (old self).history()
+  }
+
+  claim if old @problem is none and fails {
+    count = @history().size - (old self).history().size
+    0 <= count < page.size
+      and @has_added(old self, list, page[..count])
+      and @has_refused(next_listing(@history(), list, page[count]))
+  }
 
   var at = 0
   while at < page.size {
+    invariant 0 <= at <= page.size and @has_added(old self, list, page[..at])
+    invariant @problem == old @problem and (at == 0 or @problem is none)
+    invariant page.is_empty() or not @is_closed(list)
+
     if @matcher.is_eager {
       @matcher.table.prefetch(page[at..])
     } else if @problem is none {
@@ -189,6 +226,23 @@ pub fn RankJoin.offers_read(self, list: Kind) -> Size { @bound.offers_read(list)
 
 // Takes any offer, and leaves it to the caller to catch up.
 fn RankJoin.add_with_care(edit self, list: Kind, offer: Offer) fails Problem {
+  proved require not @is_closed(list)
+  claim not @is_closed(list) and @drawn == old @drawn
+  claim fails == (@problem is not none)
+  claim if old @problem is not none { @problem == old @problem }
+  claim if old @problem is none and fails { @has_refused(next_listing(@history(), list, offer)) }
+  claim if fails { @history() == (old self).history() and @bound == old @bound }
+  claim if succeeds {
+    @history() == (old self).history() + [next_listing((old self).history(), list, offer)]
+      and @offers_read(list) == (old self).offers_read(list) + 1
+      and old @bound.last_price(list) <= offer.price
+      and @bound.last_price(list) == offer.price
+  }
+
+  claim every other: Kind {
+    other == list or @bound.last_price(other) == (old @bound).last_price(other)
+  }
+
   if @problem is none { @problem = @refusal(list, offer) }
   if @problem is some(problem) { fail problem }
 
@@ -200,8 +254,14 @@ fn RankJoin.add_with_care(edit self, list: Kind, offer: Offer) fails Problem {
 // Draws the offers that `step` would ask for, until a trip might be certain, or an offer needs more
 // than to be held. If `draw` fails, there's nothing to catch up with.
 fn RankJoin.draw_routine<E>(edit self, draw: fn(Kind) -> Offer? fails E) fails Problem | E {
+  proved require @problem is none
+  claim if @problem is not none { fails }
+  claim @has_drawn_since(old self)
+
   lowest = @matcher.lowest_total()
   loop {
+    invariant @problem is none and @has_drawn_since(old self)
+
     turn = @bound.turn()
     if turn.total >= lowest { break }
 
@@ -226,9 +286,17 @@ inline fn RankJoin.draw_run<E>(
   count: Int,
   draw: fn(Kind) -> Offer? fails E,
 ) -> Bool fails Problem | E {
+  proved require not @is_closed(list)
+  proved require @problem is none
+  claim if @problem is not none { fails }
+  claim @has_drawn_since(old self)
+
   price = @bound.last_price(list)
   for _ in 0..count {
-    offer = draw(list) else {
+    invariant @problem is none and @has_drawn_since(old self)
+    invariant @bound.last_price(list) == price
+
+    offer = @draw_one(list, draw) else {
       @close(list)
       return false
     }
@@ -245,10 +313,36 @@ inline fn RankJoin.draw_run<E>(
   true
 }
 
+// This is the only call of `draw`, so that the claims know of every offer that it gives.
+inline fn RankJoin.draw_one<E>(edit self, list: Kind, draw: fn(Kind) -> Offer? fails E) -> Offer?
+    fails E {
+  offer = try draw(list)
+  @drawn = proof_only(@drawn + [next_listing(@history(), list, offer)])
+  offer
+}
+
 // Takes offers up to the first that needs more than to be held, and returns how many it took.
 fn RankJoin.hold_routine(edit self, list: Kind, offers: [Offer]) -> Size {
+  proved require not @is_closed(list)
+  claim not @is_closed(list) and @problem == old @problem
+  claim result <= offers.size and @has_added(old self, list, offers[..result])
+
   var price = @bound.last_price(list), count = 0
+
   for at, offer in offers {
+    invariant count == at
+      and price == if at == 0 { @bound.last_price(list) } else { offers[at - 1].price }
+    invariant every i in 0..at {
+      @bound.last_price(list) <= offers[0].price <= offers[i].price <= price
+    }
+
+    invariant is_in_order(@matcher.history)
+      and is_followed_by((old self).history(), @matcher.history, list, offers[..at])
+    invariant every kind: Kind {
+      offers_of(@matcher.history, kind)
+        == offers_of((old self).history(), kind) + offers[..if kind == list { at } else { 0 }]
+    }
+
     offers.prefetch(at + lookahead)
     if offer.price < price or not @matcher.try_hold(list, offer) { break }
     (price, count) = (offer.price, at + 1)
@@ -286,4 +380,40 @@ fn RankJoin.record_pairs(edit self, group: u32, kind: Kind, price: Price) {
       @bound.record_pair(missing, price, @matcher.table.entries[partner].price)
     }
   }
+}
+
+// The claims are written in terms of these definitions, which are never compiled.
+
+// The offers that it has accepted, in the order that they came.
+spec fn RankJoin.history(self) -> [Listing] { @matcher.history }
+
+// Whether it has accepted just these offers, or else all but the last, which stopped it.
+spec fn RankJoin.has_taken(self, offers: [Listing]) -> Bool {
+  if @problem is none { return @history() == offers }
+  offers.last() is some(last) and @history() + [last] == offers and @has_refused(last)
+}
+
+// Whether it has stopped at this offer, and reports disorder exactly if the price fell.
+spec fn RankJoin.has_refused(self, refused: Listing) -> Bool {
+  previous_price = @bound.last_price(refused.kind)
+  match @problem {
+    some(:out_of_order(report)) => refused.offer.price < previous_price
+      and report.list == refused.kind
+      and report.position == @offers_read(refused.kind)
+      and report.id == refused.offer.id
+      and report.price == refused.offer.price
+      and report.previous_price == previous_price
+    some(:too_many_offers(_)) => refused.offer.price >= previous_price
+    none => false
+  }
+}
+
+spec fn RankJoin.has_drawn_since(self, before: RankJoin) -> Bool {
+  before.drawn.is_prefix_of(@drawn) and @has_taken(before.history() + @drawn[before.drawn.size..])
+}
+
+// Whether these are just the offers that it has accepted since it was `before`.
+spec fn RankJoin.has_added(self, before: RankJoin, list: Kind, offers: [Offer]) -> Bool {
+  @offers_read(list) == before.offers_read(list) + offers.size
+    and is_followed_by(before.history(), @history(), list, offers)
 }

@@ -6,6 +6,7 @@
 // higher bound is safe. The textbook bound, which adds the other lists' first prices whether or not
 // they match, is lower and so reads further.
 
+import ./history { Listing, offers_of }
 import ../rankjoin { Kind, Money, Price }
 
 // The price of something that can't be had. It's above every real total, and three of it still fit
@@ -122,6 +123,22 @@ inline fn Bound.lowest_with_unread(self, kind: Kind) -> Money {
 }
 
 // The claims are written in terms of these definitions, which are never compiled.
+
+// Whether it has the right count, first price and last price for each list.
+pub spec fn Bound.describes(self, history: [Listing]) -> Bool {
+  (every each in history {
+    @first_price(each.kind) <= each.offer.price <= @last_price(each.kind)
+  }) and (every kind: Kind { @describes_list(kind, history) })
+}
+
+spec fn Bound.describes_list(self, kind: Kind, history: [Listing]) -> Bool {
+  list = offers_of(history, kind)
+  @offers_read(kind) == list.size
+    and (list.size == 0 or @first_price(kind) == list[0].price)
+    and (@is_closed(kind) or @last_price(kind) == (list.last()?.price else 0))
+}
+
+pub spec fn Bound.first_price(self, kind: Kind) -> Money { @lists[Int(kind)].any_offer }
 
 // A trip that might turn up. Both fields are indexed by Kind.
 pub data Prospect { prices: [Price; 3], is_unread: [Bool; 3] }

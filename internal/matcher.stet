@@ -6,6 +6,7 @@
 
 import ./backlog { Backlog, Kinds, Plan, can_hold, max_bucket_bits, max_held, only }
 import ./bound { Bound, unavailable }
+import ./history { Listing, next_listing }
 import ./offer_table { OfferTable }
 import ./trip_queue { TripQueue }
 import ../rankjoin { Kind, Money, Offer, Stay, Trip }
@@ -39,6 +40,8 @@ pub type Matcher {
   ended_at: [Int; 3] = [still_open; 3],
   // The lists that have ended come first, in the order that they did.
   ending_order: [Kind; 3] = [:flight, :room, :transfer],
+  // Every offer that it has taken, in the order that they came.
+  pub readonly history: ProofOnly<List<Listing>> = proof_only([]),
 }
 
 pub fn Matcher.new(max_offers: u32, seed: u64) -> Matcher {
@@ -52,6 +55,8 @@ pub fn Matcher.new(max_offers: u32, seed: u64) -> Matcher {
 
 // Gets ready for an offer, and returns false if keeping it would go over `max_offers`.
 pub inline fn Matcher.make_room(edit self, kind: Kind, stay: Stay) -> Bool {
+  claim @history == old @history
+
   if not @is_eager {
     // This count includes held offers that can't match, so only the table can refuse one.
     if @admitted() >= @max_offers { @turn_eager() } else if @is_crowded() { @grow() }
@@ -63,6 +68,9 @@ pub inline fn Matcher.make_room(edit self, kind: Kind, stay: Stay) -> Bool {
 // Takes an offer that there's room for. If it's the first of its kind for its stay, and might make
 // a cheaper pair than the bound has, this returns its group in the table.
 pub inline fn Matcher.add(edit self, kind: Kind, offer: Offer, bound: Bound) -> u32? {
+  claim @history == old @history + [next_listing(old @history, kind, offer)]
+
+  @history = proof_only(@history + [next_listing(@history, kind, offer)])
   if not @is_eager and @hold_or_open(kind, offer, bound) { return none }
   if @ended != 0 and not @could_match(kind, offer.stay, @backlog.size()) { return none }
   @filed_directly += 1
@@ -72,7 +80,12 @@ pub inline fn Matcher.add(edit self, kind: Kind, offer: Offer, bound: Bound) -> 
 // Takes an offer and returns true, if it only has to be held or dropped. It then makes no cheaper
 // pair, and no trip below `lowest_total`. Otherwise the offer has to go to `make_room` and `add`.
 pub inline fn Matcher.try_hold(edit self, kind: Kind, offer: Offer) -> Bool {
-  @backlog.size() < @routine_size and @backlog.try_hold(kind, offer, @plans[Int(kind)])
+  if @backlog.size() >= @routine_size or not @backlog.try_hold(kind, offer, @plans[Int(kind)]) {
+    return false
+  }
+
+  @history = proof_only(@history + [next_listing(@history, kind, offer)])
+  true
 }
 
 // Works out what `try_hold` may take, and has to follow each `add` until the matcher is eager.
@@ -80,6 +93,7 @@ pub inline fn Matcher.try_hold(edit self, kind: Kind, offer: Offer) -> Bool {
 // careful than it need be.
 pub fn Matcher.plan(edit self, kind: Kind, bound: Bound) {
   require not @is_eager
+  claim @history == old @history
 
   // Floors are loose until they're linked, so the batch is a small part of the whole.
   batch = min(@backlog.size() / 16, largest_batch)
@@ -102,6 +116,8 @@ pub fn Matcher.plan(edit self, kind: Kind, bound: Bound) {
 }
 
 pub fn Matcher.close(edit self, kind: Kind) {
+  claim @history == old @history
+
   if @ended_at[Int(kind)] != still_open { return }
 
   place = @ending_order.find(kind) else panic("every kind is listed")
@@ -114,6 +130,8 @@ pub fn Matcher.close(edit self, kind: Kind) {
 // Opens buckets until the queue has every trip that ties for cheapest, or until none that's held
 // could cost `limit` or less.
 pub inline fn Matcher.catch_up(edit self, limit: Money?) {
+  claim @history == old @history
+
   while @backlog.lowest_total() is some(lowest)
       and lowest <= (limit else lowest)
       and lowest <= (@queue.lowest_total() else lowest) {
