@@ -43,6 +43,7 @@ pub type Matcher {
   // Every offer that it has taken, in the order that they came.
   pub readonly history: ProofOnly<List<Listing>> = proof_only([]),
 }
+  claim @queue.covers(@table, @table.entries.size)
 
 pub fn Matcher.new(max_offers: u32, seed: u64) -> Matcher {
   Matcher {
@@ -196,6 +197,8 @@ fn could_match(
 // Lists that have ended are filed first, so that `could_match` finds their offers.
 fn Matcher.open(edit self, bucket: Int) {
   @backlog.open(bucket, @ending_order, (kind, offer, arrival) => {
+    invariant @queue.covers(@table, @table.entries.size)
+
     if could_match(@table, @ended_at, kind, offer.stay, arrival) {
       _ = file(edit @table, edit @queue, kind, offer)
     }
@@ -204,8 +207,12 @@ fn Matcher.open(edit self, bucket: Int) {
 
 // Returns the offer's group if it's the first of its kind there.
 fn file(edit table: OfferTable, edit queue: TripQueue, kind: Kind, offer: Offer) -> u32? {
+  proved require queue.covers(table, table.entries.size)
+  claim queue.covers(table, table.entries.size) and queue.taken == old queue.taken
+
   group = table.find_or_add_group(offer.stay)
   entry = table.append(group, kind, offer)
+  proof queue.still_covers(old table, table)
   queue.match_newest(table, group, kind, entry)
   if table.cheapest(group, kind) == entry { group } else { none }
 }

@@ -8,31 +8,66 @@
 // That reaches each trip once, and never after a dearer one. The heap grows by at most one for each
 // offer filed and each trip taken, even if a stay has billions of trips.
 
+part proofs/trip_queue
+
 import ./offer_table { OfferTable, no_entry }
 import ../rankjoin { Kind, Money, Part, Trip }
 
 // `entries` is indexed by Kind.
 type Candidate { total: Money, entries: [u32; 3] }
 
-pub type TripQueue { heap: Heap<Candidate> }
+pub type TripQueue {
+  heap: Heap<Candidate>,
+  // The entries of each trip that has been popped.
+  pub readonly taken: ProofOnly<List<[u32; 3]>> = proof_only([]),
+}
+  claim is_heap(@heap.items(), is_cheaper)
 
-pub fn TripQueue.new() -> TripQueue { TripQueue { heap: Heap() } }
+pub fn TripQueue.new() -> TripQueue {
+  claim result.taken.size == 0
+  claim every table: OfferTable { result.covers(table, 0) }
+
+  TripQueue { heap: Heap() }
+}
 
 // Queues the trips that the table's newest entry completes, if there are any.
 pub fn TripQueue.match_newest(edit self, table: OfferTable, group: u32, kind: Kind, entry: u32) {
+  proved require entry == table.entries.size - 1, @covers(table, entry)
+  proved require table.entries[entry].group == group, table.kinds[entry] == kind
+  claim @covers(table, table.entries.size) and @taken == old @taken
+
   var entries = table.cheapest_of_each(group)
-  if entries.has(no_entry) { return }
+  if entries.has(no_entry) {
+    proof covers_with_no_new_trip(self, table, entry)
+    return
+  }
+
   entries[Int(kind)] = entry
   @push(table, entries)
+  proof covers_with_corner(old self, self, table, entry, entries)
 }
 
 // Returns the total of the trip that `pop` would return.
 pub fn TripQueue.lowest_total(self) -> Money? { @heap.peek()?.total }
 
 pub fn TripQueue.pop(edit self, table: OfferTable) -> Trip? {
+  proved require @covers(table, table.entries.size)
+  claim @covers(table, table.entries.size)
   claim result?.total == (old self).lowest_total()
+  claim if result is none { @taken == old @taken }
+
+  // It's one of the table's trips, and hasn't been taken before.
+  claim if result is some(trip) {
+    @taken.last() is some(entries)
+      and @taken == old @taken + [entries]
+      and not (old @taken).has(entries)
+      and is_made_of(trip, table, entries)
+  }
 
   Candidate { total, entries } = try @heap.pop(is_cheaper)
+  proof root_is_new(old self, table)
+  spec popped = self
+  proof root_is_removed(old self, popped, table)
   group = table.entries[entries[0]].group
   newest = newest_kind(entries)
   (row, column) = newest.partners()
@@ -41,20 +76,46 @@ pub fn TripQueue.pop(edit self, table: OfferTable) -> Trip? {
     @push_next(table, entries, row, newest)
   }
 
+  prove every trip: [u32; 3] {
+    if table.is_trip(trip) {
+      leading_to(@heap.items(), table, trip) + Int(trip == entries)
+        == leading_to((old @heap).items(), table, trip)
+    }
+  } by {
+    grid_splits(table, entries, trip)
+  }
+
+  @taken = proof_only(@taken + [entries])
   (flight, room, transfer) = parts(table, entries)
   Trip { stay: table.stay(group), total, flight, room, transfer }
 }
 
 // Queues the trip that has the next offer of one kind, unless that's beyond the grid's edge.
 fn TripQueue.push_next(edit self, table: OfferTable, from: [u32; 3], kind: Kind, newest: Kind) {
+  proved require table.is_trip(from), are_trips(@heap.items(), table)
+  claim are_trips(@heap.items(), table) and @taken == old @taken
+  claim every trip: [u32; 3] {
+    leading_to(@heap.items(), table, trip)
+      == leading_to((old @heap).items(), table, trip)
+        + Int(next_leads_to(table, from, kind, newest, trip))
+  }
+
   var entries = from
   entries[Int(kind)] = table.entries[from[Int(kind)]].next
   if entries[Int(kind)] < entries[Int(newest)] { @push(table, entries) }
 }
 
 fn TripQueue.push(edit self, table: OfferTable, entries: [u32; 3]) {
+  proved require table.is_trip(entries), are_trips(@heap.items(), table)
+  claim are_trips(@heap.items(), table) and @taken == old @taken
+  claim has_one_more((old @heap).items(), @heap.items(), table, entries)
+
   (flight, room, transfer) = parts(table, entries)
   @heap.push(Candidate { total: flight.price + room.price + transfer.price, entries }, is_cheaper)
+  proof one_more((old @heap).items(), @heap.items(), table, Candidate {
+    total: table.total(entries),
+    entries,
+  })
 }
 
 fn newest_kind(entries: [u32; 3]) -> Kind {
@@ -71,3 +132,28 @@ fn part(table: OfferTable, at: u32) -> Part {
 }
 
 fn is_cheaper(a: Candidate, b: Candidate) -> Bool { a.total < b.total }
+
+// Other modules' claims are written in terms of these definitions, which are never compiled.
+
+// Whether each trip of the table's first `size` entries has either been taken once, or will be
+// reached from just one candidate.
+pub spec fn TripQueue.covers(self, table: OfferTable, size: Int) -> Bool {
+  opaque
+
+  are_trips(@heap.items(), table)
+    and (every trip in @taken { table.is_trip(trip) })
+    and (every trip: [u32; 3] {
+      if table.is_trip(trip) {
+        leading_to(@heap.items(), table, trip) + @taken.count_of(trip) == Int(is_within(trip, size))
+      }
+    })
+}
+
+pub spec fn is_made_of(trip: Trip, table: OfferTable, entries: [u32; 3]) -> Bool {
+  table.is_trip(entries)
+    and trip.stay == table.stay_of(entries[0])
+    and trip.total == table.total(entries)
+    and trip.flight == part(table, entries[0])
+    and trip.room == part(table, entries[1])
+    and trip.transfer == part(table, entries[2])
+}
