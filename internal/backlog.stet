@@ -136,20 +136,20 @@ pub fn Backlog.pop_ready(edit self) -> Int? {
   Int((try @ready.pop(is_less)) & ((1 << max_bucket_bits) - 1))
 }
 
-// Opens a bucket, and passes each of its offers to `receive` with its place in the log. The kinds
-// come in the order that's given, and the offers of each kind in the order of their arrival.
-pub fn Backlog.open(edit self, bucket: Int, order: [Kind; 3], receive: fn(Kind, Offer, Int)) {
-  if replace(edit @states[bucket], opened) == opened { return }
+// Opens a bucket, and sets `places` to where its offers are in the log. Read from the end, the
+// kinds come in the order that's given, and the offers of each kind in the order of their arrival.
+pub fn Backlog.open(edit self, bucket: Int, order: [Kind; 3], edit places: List<u32>) {
+  places.clear()
+  if @is_open(bucket) { return }
 
   @link_all()
-  for kind in order {
-    var link = @reverse_chain(@chains[@chain_at(bucket, kind)].link)
-    while link != 0 {
-      held = @log[link - 1]
-      receive(kind, held.offer(), link - 1)
-      link = held.place >> 2
-    }
-  }
+  for kind in reverse order { @list_chain(bucket, kind, edit places) }
+  @states[bucket] = opened
+}
+
+// Returns an offer that has been linked, given its place in the log.
+pub fn Backlog.get(self, at: Int) -> (Kind, Offer) {
+  (Kind.all[@log[at].place & 3], @log[at].offer())
 }
 
 // Spreads the offers over more buckets. Those that have one of the stays in `handed_over` are open.
@@ -228,17 +228,13 @@ fn Backlog.floor_cents(self, bucket: Int, kind: Kind) -> u32 {
   min(@chains[@chain_at(bucket, kind)].floor, @linked_cents[Int(kind)])
 }
 
-// Turns a chain around, so that it starts at its oldest offer, and returns its new first link.
-fn Backlog.reverse_chain(edit self, first: u32) -> u32 {
-  var link = first, newer: u32 = 0
+// Adds the places of a chain's offers, newest first.
+fn Backlog.list_chain(self, bucket: Int, kind: Kind, edit places: List<u32>) {
+  var link = @chains[@chain_at(bucket, kind)].link
   while link != 0 {
-    edit field = @log[link - 1].place
-    older = field >> 2
-    field = (newer << 2) | (field & 3)
-    (link, newer) = (older, link)
+    places.push(link - 1)
+    link = @log[link - 1].place >> 2
   }
-
-  newer
 }
 
 fn Backlog.chain_at(self, bucket: Int, kind: Kind) -> Int { (Int(kind) << @bucket_bits) + bucket }

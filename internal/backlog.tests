@@ -10,8 +10,13 @@ fn Backlog.put(edit self, kind: Kind, held: Offer) {
 
 // Opens a bucket, and returns its flights, rooms and transfers.
 fn Backlog.take_lists(edit self, bucket: Int) -> List<List<Offer>> {
-  var lists = empty_lists()
-  @open(bucket, [:flight, :room, :transfer], (kind, held, _) => lists[Int(kind)].push(held))
+  var lists = empty_lists(), places = List<u32>()
+  @open(bucket, [:flight, :room, :transfer], edit places)
+  for at in reverse places {
+    (kind, held) = @get(at)
+    lists[Int(kind)].push(held)
+  }
+
   lists
 }
 

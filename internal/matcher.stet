@@ -40,6 +40,8 @@ pub type Matcher {
   ended_at: [Int; 3] = [still_open; 3],
   // The lists that have ended come first, in the order that they did.
   ending_order: [Kind; 3] = [:flight, :room, :transfer],
+  // The offers of the bucket that was last opened. It's only kept to save allocating it again.
+  places: List<u32> = [],
   // Every offer that it has taken, in the order that they came.
   pub readonly history: ProofOnly<List<Listing>> = proof_only([]),
 }
@@ -196,13 +198,15 @@ fn could_match(
 
 // Lists that have ended are filed first, so that `could_match` finds their offers.
 fn Matcher.open(edit self, bucket: Int) {
-  @backlog.open(bucket, @ending_order, (kind, offer, arrival) => {
+  @backlog.open(bucket, @ending_order, edit @places)
+  for arrival in reverse @places {
     invariant @queue.covers(@table, @table.entries.size)
 
+    (kind, offer) = @backlog.get(arrival)
     if could_match(@table, @ended_at, kind, offer.stay, arrival) {
       _ = file(edit @table, edit @queue, kind, offer)
     }
-  })
+  }
 }
 
 // Returns the offer's group if it's the first of its kind there.
