@@ -7,7 +7,6 @@ import time { Date }
 import ./internal/bound { Bound, Prospect }
 import ./internal/history { Listing, is_followed_by, is_in_order, next_listing, offers_of }
 import ./internal/matcher { Matcher }
-import ./internal/offer_table { no_entry }
 
 // How many offers ahead `add_page` starts to load its page.
 const lookahead = 24
@@ -71,6 +70,7 @@ pub type RankJoin {
   // No call accepts an offer that's out of order.
   claim is_in_order(@matcher.history)
   claim @bound.describes(@matcher.history)
+  claim @matcher.is_valid() and @matcher.fits(@bound)
   // A join that has stopped stays stopped.
   claim every pub method {
     if old @problem is not none { @problem == old @problem }
@@ -247,7 +247,7 @@ fn RankJoin.add_with_care(edit self, list: Kind, offer: Offer) fails Problem {
   if @problem is some(problem) { fail problem }
 
   @bound.record_offer(list, offer.price)
-  if @matcher.add(list, offer, @bound) is some(group) { @record_pairs(group, list, offer.price) }
+  @matcher.add(list, offer, edit @bound)
   if not @matcher.is_eager { @matcher.plan(list, @bound) }
 }
 
@@ -301,12 +301,15 @@ inline fn RankJoin.draw_run<E>(
       return false
     }
 
+    spec before = self
     if offer.price < price or not @matcher.try_hold(list, offer) {
       @add_with_care(list, offer)
       return false
     }
 
     @bound.record_offer(list, offer.price)
+    proof @bound.describes_next(before.bound, before.history(), list, offer)
+    proof @matcher.still_fits(before.bound, @bound)
     if offer.price != price { break }
   }
 
@@ -330,6 +333,7 @@ fn RankJoin.hold_routine(edit self, list: Kind, offers: [Offer]) -> Size {
   var price = @bound.last_price(list), count = 0
 
   for at, offer in offers {
+    invariant @matcher.is_valid() and @matcher.fits(@bound)
     invariant count == at
       and price == if at == 0 { @bound.last_price(list) } else { offers[at - 1].price }
     invariant every i in 0..at {
@@ -367,18 +371,6 @@ inline fn RankJoin.refusal(edit self, list: Kind, offer: Offer) -> Problem? {
     :too_many_offers(@matcher.max_offers)
   } else {
     none
-  }
-}
-
-// Pairs a group's first offer of one kind with its cheapest of each other kind. Later offers can't
-// make cheaper pairs.
-fn RankJoin.record_pairs(edit self, group: u32, kind: Kind, price: Price) {
-  (one, other) = kind.partners()
-  for (present, missing) in [(one, other), (other, one)] {
-    partner = @matcher.table.cheapest(group, present)
-    if partner != no_entry {
-      @bound.record_pair(missing, price, @matcher.table.entries[partner].price)
-    }
   }
 }
 

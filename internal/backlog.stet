@@ -11,7 +11,10 @@
 //     states   one byte for each bucket, which says what kinds it has and whether it's open
 //     ready    a heap of the buckets that have all three kinds, by the sum of their floors
 
+part proofs/backlog
+
 import ./dates { pack_date, unpack_date }
+import ./offer_table { OfferTable }
 import ../rankjoin { Kind, Money, Offer, Stay }
 
 // A set of kinds has a bit for each. A bucket's state is such a set, or else `opened`.
@@ -19,7 +22,7 @@ pub type Kinds = u8 where it <= 7
 const all_kinds: u8 = 7
 const opened: u8 = 8
 
-type State = u8 where it <= 15
+pub type State = u8 where it <= 15
 
 // A set of states, with the bit `1 << state` for each.
 pub type States = u32
@@ -57,15 +60,23 @@ pub type Backlog {
   states: List<State>,
   ready: Heap<u64>,
   pub readonly bucket_bits: Int where 1 <= it <= max_bucket_bits,
+  // What each item of the log was given as, and where each chain's first offer is in the log.
+  pub readonly kinds: ProofOnly<List<Kind>> = proof_only([]),
+  pub readonly offers: ProofOnly<List<Offer>> = proof_only([]),
+  firsts: ProofOnly<List<Int>>,
 }
 
 pub fn Backlog.new(bucket_bits: Int) -> Backlog {
+  claim result.is_valid() and result.size() == 0
+  claim every stay: Stay { not result.is_open_for(stay) }
+
   Backlog {
     log: [],
     chains: List.filled(3 << bucket_bits, Chain {}),
     states: List.filled(1 << bucket_bits, State(0)),
     ready: Heap(),
     bucket_bits,
+    firsts: proof_only(List.filled(3 << bucket_bits, 0)),
   }
 }
 
@@ -78,7 +89,11 @@ pub fn can_hold(offer: Offer) -> Bool {
   offer.price.units < no_floor and u64.wrap(span(offer.stay)) < 512
 }
 
-pub fn Backlog.bucket(self, stay: Stay) -> Int { @bucket_of_key(key_of(stay)) }
+pub fn Backlog.bucket(self, stay: Stay) -> Int {
+  claim result == @bucket_for(stay)
+
+  @bucket_of_key(key_of(stay))
+}
 
 pub fn Backlog.is_open(self, bucket: Int) -> Bool { @states[bucket] == opened }
 
@@ -89,20 +104,35 @@ pub fn Backlog.has_all(self, bucket: Int, kinds: Kinds) -> Bool {
 
 // If a bucket that isn't open has offers of this kind, none of them costs less than this.
 pub fn Backlog.floor(self, bucket: Int, kind: Kind) -> Money? {
+  proved require @is_valid(), 0 <= bucket < @bucket_count(), not @is_open(bucket)
+  claim every at, offer in @offers {
+    if @is_in(at, bucket, kind) { result is some(floor) and floor <= offer.price }
+  }
+
   if @has_all(bucket, only(kind)) { Money.units(@floor_cents(bucket, kind)) } else { none }
 }
 
 // Takes an offer for its bucket, which isn't open. Each kind has to come in rising price order.
 pub fn Backlog.hold(edit self, bucket: Int, kind: Kind, offer: Offer) {
   require can_hold(offer), not @is_open(bucket), @size() < max_held
+  proved require @is_valid(), bucket == @bucket_for(offer.stay), @is_next(kind, offer)
+  claim @is_valid() and @has_held(old self, kind, offer)
 
   @push(key_of(offer.stay), bucket, kind, offer)
-  @mark(bucket, kind, u32(offer.price.units))
+  @mark(bucket, kind, u32(offer.price.units), proof_only(@log.size - 1))
+  proof links_after_push(old self, self, kind, offer)
 }
 
 // Holds or drops an offer and returns true, unless it doesn't fit or the plan says that it needs
 // more care. Nearly every offer comes this way.
 pub inline fn Backlog.try_hold(edit self, kind: Kind, offer: Offer, plan: Plan) -> Bool {
+  proved require @is_valid(), @is_next(kind, offer), plan.is_quiet_for(kind)
+  spec was = (old self).state_for(offer.stay)
+  spec is_held = can_hold(offer) and includes(plan.hold, was)
+  claim @is_valid() and @lowest_total() == (old self).lowest_total()
+  claim if is_held { @has_held(old self, kind, offer) } else { identical(self, old self) }
+  claim result == (is_held or (can_hold(offer) and includes(plan.drop, was)))
+
   if not can_hold(offer) { return false }
 
   key = key_of(offer.stay)
@@ -110,14 +140,29 @@ pub inline fn Backlog.try_hold(edit self, kind: Kind, offer: Offer, plan: Plan) 
   state = @states[bucket]
   if not includes(plan.hold, state) { return includes(plan.drop, state) }
 
-  @states[bucket] = state | only(kind)
   @push(key, bucket, kind, offer)
+  @add_kind(bucket, state, kind, proof_only(@log.size - 1))
+  proof links_after_push(old self, self, kind, offer)
   true
 }
 
 // Links the offers that have come since the last call, which makes their floors exact.
 pub fn Backlog.link_all(edit self) {
+  proved require @is_whole()
+  claim @is_whole() and @linked == @log.size
+  claim every popped: Int {
+    if (old self).is_queued(popped) { @is_queued(popped) }
+  }
+
+  claim @kinds == old @kinds
+    and @offers == old @offers
+    and @states == old @states
+    and @bucket_bits == old @bucket_bits
+
   for at in @linked..@log.size {
+    invariant @has_shape() and @has_prices_of(old self) and @has_log()
+    invariant @is_linked(at) and @awaits_links(at)
+
     if @log.get(at + lookahead) is some(later) { @chains.prefetch(later.place) }
     @link(at, @log[at].place)
   }
@@ -133,29 +178,61 @@ pub fn Backlog.lowest_total(self) -> Money? {
 // Removes the bucket that `lowest_total` is for from the heap, so that the caller can open it. It
 // may be open already.
 pub fn Backlog.pop_ready(edit self) -> Int? {
+  proved require @is_valid()
+  claim @is_whole() and @is_queued(result else -1)
+  claim @kinds == old @kinds and @offers == old @offers and @has_buckets_of(old self)
+
   Int((try @ready.pop(is_less)) & ((1 << max_bucket_bits) - 1))
 }
 
 // Opens a bucket, and sets `places` to where its offers are in the log. Read from the end, the
 // kinds come in the order that's given, and the offers of each kind in the order of their arrival.
 pub fn Backlog.open(edit self, bucket: Int, order: [Kind; 3], edit places: List<u32>) {
+  proved require @is_whole(), @is_queued(bucket), is_every_kind(order)
+  claim @is_valid() and @has_opened(old self, bucket, places)
+  claim is_backward(places, @kinds, order)
+
   places.clear()
   if @is_open(bucket) { return }
 
   @link_all()
-  for kind in reverse order { @list_chain(bucket, kind, edit places) }
+  for turn, kind in reverse order {
+    invariant every at in places {
+      @is_waiting_in(at, bucket) and turn_of(order, @kinds[at]) >= turn
+    }
+
+    invariant every at in 0..@log.size {
+      if @is_waiting_in(at, bucket) and turn_of(order, @kinds[at]) >= turn {
+        any each in places { each == at }
+      }
+    }
+
+    invariant is_backward(places, @kinds, order)
+
+    @list_chain(bucket, kind, edit places)
+  }
+
   @states[bucket] = opened
 }
 
 // Returns an offer that has been linked, given its place in the log.
 pub fn Backlog.get(self, at: Int) -> (Kind, Offer) {
+  proved require @is_valid(), 0 <= at < @linked
+  claim result.0 == @kinds[at] and result.1 == @offers[at]
+
   (Kind.all[@log[at].place & 3], @log[at].offer())
 }
 
 // Spreads the offers over more buckets. Those that have one of the stays in `handed_over` are open.
-// That has to list every stay that has offers outside the backlog, and only stays of open buckets.
-pub fn Backlog.grow(edit self, bucket_bits: Int, stays: Int, handed_over: fn(Int) -> Stay) {
+// That has to have every stay that has offers outside the backlog, and only stays of open buckets.
+pub fn Backlog.grow(edit self, bucket_bits: Int, handed_over: OfferTable) {
   require @bucket_bits <= bucket_bits <= max_bucket_bits
+  proved require @is_valid()
+  claim @is_valid() and @kinds == old @kinds and @offers == old @offers
+  claim @bucket_bits == bucket_bits
+  claim every bucket in 0..@states.size {
+    @is_open(bucket) == any stay in handed_over.stays { @bucket_for(stay) == bucket }
+  }
 
   @link_all()
   @bucket_bits = bucket_bits
@@ -163,19 +240,49 @@ pub fn Backlog.grow(edit self, bucket_bits: Int, stays: Int, handed_over: fn(Int
   @chains = List.filled(3 << bucket_bits, Chain {})
   @states = List.filled(1 << bucket_bits, State(0))
   @ready.clear()
-  for number in 0..stays { @states[@bucket(handed_over(number))] = opened }
+  @firsts = proof_only(List.filled(3 << bucket_bits, 0))
+  for number in 0..handed_over.group_count() {
+    invariant @states.size == 1 << bucket_bits
+    invariant every bucket, state in @states {
+      (state == 0 or state == opened)
+        and (state == opened)
+          == any earlier in 0..number { @bucket_for(handed_over.stays[earlier]) == bucket }
+    }
+
+    @states[@bucket(handed_over.stay(u32(number)))] = opened
+  }
+
+  @spread()
+}
+
+// Links the whole log again, into empty buckets.
+fn Backlog.spread(edit self) {
+  proved require @has_shape(), @has_log(), @linked == @log.size, @awaits_links(@linked)
+  proved require @is_linked(0), @is_marked(0), @is_queued(-1)
+  claim @is_valid()
+    and @kinds == old @kinds
+    and @offers == old @offers
+    and @has_buckets_of(old self)
+
   for at in 0..@log.size {
+    invariant @has_shape() and @log.size == @linked and @has_log() and @awaits_links(@linked)
+    invariant @is_linked(at) and @is_marked(at) and @is_queued(-1) and @has_buckets_of(old self)
+
     held = @log[at]
     bucket = @bucket_of_key(held.key)
     if @is_open(bucket) { continue }
     kind = Kind.all[held.place & 3]
     @link(at, u32(@chain_at(bucket, kind)))
-    @mark(bucket, kind, held.cents)
+    @mark(bucket, kind, held.cents, proof_only(at))
   }
 }
 
 // Makes room in the log for this many offers in all.
-pub fn Backlog.reserve(edit self, size: Int) { @log.reserve_exact(size - @log.size) }
+pub fn Backlog.reserve(edit self, size: Int) {
+  claim identical(self, old self)
+
+  @log.reserve_exact(size - @log.size)
+}
 
 pub fn only(kind: Kind) -> Kinds { u8(1) << Int(kind) }
 
@@ -196,32 +303,78 @@ pub fn quiet_for(kind: Kind) -> States {
   having(kind) | lacking(one) | lacking(other)
 }
 
-fn includes(states: States, state: State) -> Bool { ((states >> Int(state)) & 1) != 0 }
+pub fn includes(states: States, state: State) -> Bool { ((states >> Int(state)) & 1) != 0 }
 
 inline fn Backlog.push(edit self, key: u64, bucket: Int, kind: Kind, offer: Offer) {
+  proved require @is_valid(), @is_next(kind, offer), can_hold(offer)
+  proved require key == key_of(offer.stay), bucket == @bucket_for(offer.stay)
+  claim @has_shape() and @has_log() and @has_pushed(old self, kind, offer)
+  claim @is_marked(old @log.size) and @is_queued(-1) and @has_floors(old @log.size)
+  claim @states == old @states
+
   place = u32(@chain_at(bucket, kind))
   @log.push(Held { key, id: offer.id, cents: u32(offer.price.units), place })
+  (@kinds, @offers) = (proof_only(@kinds + [kind]), proof_only(@offers + [offer]))
 }
 
 // Puts an offer at the head of a chain.
 inline fn Backlog.link(edit self, at: Int, chain_index: u32) {
+  proved require @has_shape(), 0 <= at < @log.size, @is_linked(at), chain_index == @chain_of(at)
+  claim @has_shape() and @is_linked(at + 1) and (@log[at].place & 3) == Int(@kinds[at])
+  claim @log == (old @log).with_item_at(at, Held { ..(old @log)[at], place: @log[at].place })
+  claim every k in 0..3 {
+    @linked_cents[k] == if k == Int(@kinds[at]) { @log[at].cents } else { (old @linked_cents)[k] }
+  }
+
+  claim identical(self, Backlog {
+    ..old self,
+    log: @log,
+    chains: @chains,
+    linked_cents: @linked_cents,
+  })
+
   edit held = @log[at]
   edit chain = @chains[chain_index]
   kind = chain_index >> @bucket_bits
+  prove kind == Int(@kinds[at]) by { cases @kinds[at] }
   held.place = (chain.link << 2) | kind
   chain = Chain { link: u32(at + 1), floor: min(chain.floor, held.cents) }
   @linked_cents[kind] = held.cents
 }
 
 // Notes that a bucket has an offer of this kind, and queues it if it now has all three.
-inline fn Backlog.mark(edit self, bucket: Int, kind: Kind, cents: u32) {
+inline fn Backlog.mark(edit self, bucket: Int, kind: Kind, cents: u32, at: ProofOnly<Int>) {
+  proved require @has_shape(), @is_in(at, bucket, kind), @is_marked(at), @is_queued(-1)
+  proved require not @is_open(bucket), cents == @log[at].cents, @has_floors(at)
+  claim @has_shape() and @is_marked(at + 1) and @is_queued(-1) and @has_buckets_of(old self)
+  claim identical(self, Backlog { ..old self, states: @states, firsts: @firsts, ready: @ready })
+
   state = @states[bucket]
-  @states[bucket] = state | only(kind)
+  @add_kind(bucket, state, kind, at)
   if state == all_kinds ^ only(kind) {
     (one, other) = kind.partners()
     total = u64(cents) + @floor_cents(bucket, one) + @floor_cents(bucket, other)
+    prove total <= @first_total(bucket)
+    proof ready_item_has_both(total, bucket)
     @ready.push((total << max_bucket_bits) | u64(bucket), is_less)
   }
+}
+
+inline fn Backlog.add_kind(edit self, bucket: Int, state: State, kind: Kind, at: ProofOnly<Int>) {
+  proved require @has_shape(), @is_in(at, bucket, kind), @is_marked(at)
+  proved require state == @states[bucket], state != opened
+  claim @has_shape() and @is_marked(at + 1)
+  claim @states == (old @states).with_item_at(bucket, state | only(kind))
+  claim every other in 0..@states.size {
+    if (old @states)[other] == all_kinds { @first_total(other) == (old self).first_total(other) }
+  }
+
+  claim identical(self, Backlog { ..old self, states: @states, firsts: @firsts })
+
+  @states[bucket] = state | only(kind)
+  @firsts = proof_only(
+    if has_kind(state, kind) { @firsts } else { @firsts.with_item_at(@chain_for(bucket, kind), at) }
+  )
 }
 
 fn Backlog.floor_cents(self, bucket: Int, kind: Kind) -> u32 {
@@ -230,14 +383,27 @@ fn Backlog.floor_cents(self, bucket: Int, kind: Kind) -> u32 {
 
 // Adds the places of a chain's offers, newest first.
 fn Backlog.list_chain(self, bucket: Int, kind: Kind, edit places: List<u32>) {
+  proved require @has_shape(),
+    @is_linked(@log.size),
+    0 <= bucket < @states.size,
+    not @is_open(bucket)
+  claim @has_listed(old places, places, bucket, kind, 0)
+
   var link = @chains[@chain_at(bucket, kind)].link
   while link != 0 {
+    invariant link == 0 or @is_in(link - 1, bucket, kind)
+    invariant @has_listed(old places, places, bucket, kind, link)
+
     places.push(link - 1)
     link = @log[link - 1].place >> 2
   }
 }
 
-fn Backlog.chain_at(self, bucket: Int, kind: Kind) -> Int { (Int(kind) << @bucket_bits) + bucket }
+fn Backlog.chain_at(self, bucket: Int, kind: Kind) -> Int {
+  claim if @states.size == 1 << @bucket_bits { result == @chain_for(bucket, kind) }
+
+  (Int(kind) << @bucket_bits) + bucket
+}
 
 // A bucket comes from the top bits of the hash, so growing splits each one and merges none.
 //
@@ -255,6 +421,12 @@ fn key_of(stay: Stay) -> u64 {
 fn span(stay: Stay) -> Int { pack_date(stay.end) - pack_date(stay.start) }
 
 fn Held.offer(self) -> Offer {
+  claim every offer: Offer {
+    if packs(@key, @id, @cents, offer) { result == offer }
+  } by {
+    key_has_all(offer.stay)
+  }
+
   start = u32.wrap(@key) >> 9
   end = start + u32(@key & 511)
   stay = Stay { destination: u32(@key >> 32), start: unpack_date(start), end: unpack_date(end) }
@@ -262,3 +434,96 @@ fn Held.offer(self) -> Offer {
 }
 
 fn is_less(a: u64, b: u64) -> Bool { a < b }
+
+// Other modules' claims are written in terms of these definitions, which are never compiled.
+
+// Whether its chains, states and heap all agree with the offers that it was given.
+pub spec fn Backlog.is_valid(self) -> Bool { @is_whole() and @is_queued(-1) }
+
+pub spec fn Backlog.bucket_count(self) -> Int { @states.size }
+
+pub spec fn Backlog.bucket_for(self, stay: Stay) -> Int { hashed_bucket(stay, @bucket_bits) }
+
+pub spec fn Backlog.state_for(self, stay: Stay) -> State { @states.get(@bucket_for(stay)) else 0 }
+
+pub spec fn Backlog.is_open_for(self, stay: Stay) -> Bool { @state_for(stay) == opened }
+
+// Whether the log has an offer of this bucket and kind at `at`.
+pub spec fn Backlog.is_in(self, at: Int, bucket: Int, kind: Kind) -> Bool {
+  0 <= at < @offers.size
+    and at < @kinds.size
+    and @bucket_for(@offers[at].stay) == bucket
+    and @kinds[at] == kind
+}
+
+pub spec fn Backlog.is_waiting_in(self, at: Int, bucket: Int) -> Bool {
+  0 <= at < @offers.size
+    and @bucket_for(@offers[at].stay) == bucket
+    and not @is_open_for(@offers[at].stay)
+}
+
+// Whether the offer costs no less than any of its kind that has been held.
+pub spec fn Backlog.is_next(self, kind: Kind, offer: Offer) -> Bool {
+  every at, held in @offers {
+    if @kinds.get(at) == kind { held.price <= offer.price }
+  }
+}
+
+pub spec fn Backlog.has_held(self, before: Backlog, kind: Kind, offer: Offer) -> Bool {
+  @kinds == before.kinds + [kind] and @offers == before.offers + [offer] and @has_buckets_of(before)
+}
+
+// Whether this bucket has been opened, and `places` has just the offers that were waiting in it.
+pub spec fn Backlog.has_opened(self, before: Backlog, bucket: Int, places: [u32]) -> Bool {
+  @kinds == before.kinds
+    and @offers == before.offers
+    and @bucket_bits == before.bucket_bits
+    and (every stay: Stay {
+      @is_open_for(stay) == (before.is_open_for(stay) or @bucket_for(stay) == bucket)
+    })
+    and (every at in places { at < @linked and before.is_waiting_in(at, bucket) })
+    and (every at in 0..@offers.size {
+      if before.is_waiting_in(at, bucket) {
+        any each in places { each == at }
+      }
+    })
+}
+
+// Whether it has the same buckets, and the same ones are open.
+pub spec fn Backlog.has_buckets_of(self, other: Backlog) -> Bool {
+  @bucket_bits == other.bucket_bits
+    and @states.size == other.states.size
+    and every bucket, state in @states { (state == opened) == (other.states[bucket] == opened) }
+}
+
+pub spec fn Plan.is_quiet_for(self, kind: Kind) -> Bool {
+  every state: State {
+    if includes(@hold, state) { state < opened and state != all_kinds ^ only(kind) }
+  }
+}
+
+pub spec fn has_kind(state: u8, kind: Kind) -> Bool {
+  match kind {
+    :flight => state is 1 | 3 | 5 | 7
+    :room => state is 2 | 3 | 6 | 7
+    :transfer => state is 4..=7
+  }
+}
+
+pub spec fn is_every_kind(order: [Kind; 3]) -> Bool {
+  order[0] != order[1] and order[0] != order[2] and order[1] != order[2]
+}
+
+pub spec fn turn_of(order: [Kind; 3], kind: Kind) -> Int {
+  if order[0] == kind { 0 } else if order[1] == kind { 1 } else { 2 }
+}
+
+// Whether the places are sorted by their kinds' turns and then by arrival, from last to first.
+pub spec fn is_backward(places: [u32], kinds: [Kind], order: [Kind; 3]) -> Bool {
+  (every at in places { at < kinds.size }) and every j in 0..places.size {
+    every i in 0..j {
+      turn_of(order, kinds[places[j]]) < turn_of(order, kinds[places[i]])
+        or (kinds[places[j]] == kinds[places[i]] and places[j] < places[i])
+    }
+  }
+}

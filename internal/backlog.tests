@@ -52,7 +52,7 @@ test "no trip is cheaper than the bucket that has it" (arrivals: List<Arrival>) 
   batch = each(1, 5)
   var backlog = Backlog.new(1), lists = empty_lists()
   for at, arrival in arrivals {
-    if at == 9 { backlog.grow(2, 0, stay_number) }
+    if at == 9 { backlog.grow(2, OfferTable.new(0)) }
     backlog.put(arrival.kind, arrival.add_to(edit lists))
     if at % batch == 0 { backlog.link_all() }
   }
@@ -75,7 +75,9 @@ test "after it grows, no offer is handed over twice, and none is lost" (first: u
   var backlog = Backlog.new(2)
   for number in 0..100 { backlog.put(:room, offer(number, first + number, 100)) }
   early = backlog.take_lists(0)[1]
-  backlog.grow(6, early.size, at => early[at].stay)
+  var table = OfferTable.new(0)
+  for held in early { _ = table.find_or_add_group(held.stay) }
+  backlog.grow(6, table)
   expect early.all(held => backlog.is_open(backlog.bucket(held.stay)))
 
   late = List.filled_by(64, bucket => backlog.take_lists(bucket)[1]).flatten()

@@ -6,8 +6,8 @@
 // higher bound is safe. The textbook bound, which adds the other lists' first prices whether or not
 // they match, is lower and so reads further.
 
-import ./history { Listing, offers_of }
-import ../rankjoin { Kind, Money, Price }
+import ./history { Listing, next_listing, offers_of }
+import ../rankjoin { Kind, Money, Offer, Price }
 
 // The price of something that can't be had. It's above every real total, and three of it still fit
 // in a Money, so the sums need no special cases.
@@ -139,6 +139,56 @@ spec fn Bound.describes_list(self, kind: Kind, history: [Listing]) -> Bool {
 }
 
 pub spec fn Bound.first_price(self, kind: Kind) -> Money { @lists[Int(kind)].any_offer }
+
+// Whether it only differs from `before` in having cheaper pairs.
+pub spec fn Bound.has_prices_of(self, before: Bound) -> Bool {
+  every kind: Kind {
+    @offers_read(kind) == before.offers_read(kind)
+      and @first_price(kind) == before.first_price(kind)
+      and @last_price(kind) == before.last_price(kind)
+      and @cheapest_pair(kind) <= before.cheapest_pair(kind)
+  }
+}
+
+pub proof fn Bound.describes_next(
+  self,
+  before: Bound,
+  history: [Listing],
+  kind: Kind,
+  offer: Offer,
+) {
+  require before.describes(history), before.last_price(kind) <= offer.price
+  require every other: Kind {
+    other == kind or @lists[Int(other)] == before.lists[Int(other)]
+  }
+
+  require @offers_read(kind) == before.offers_read(kind) + 1, @last_price(kind) == offer.price
+  require @first_price(kind)
+    == if before.offers_read(kind) == 0 { offer.price } else { before.first_price(kind) }
+  claim @describes(history + [next_listing(history, kind, offer)])
+}
+
+pub spec fn Bound.with_closed(self, kind: Kind) -> Bound {
+  var bound = self
+  bound.close(kind)
+  bound
+}
+
+// Whether two offers are of one kind, or cost at least the cheapest pair that it has for their
+// kinds.
+pub spec fn Bound.has_pair_within(self, a: Listing, b: Listing) -> Bool {
+  a.kind == b.kind or @cheapest_pair(third_kind(a.kind, b.kind)) <= a.offer.price + b.offer.price
+}
+
+pub spec fn third_kind(a: Kind, b: Kind) -> Kind {
+  if a != :flight and b != :flight {
+    :flight
+  } else if a != :room and b != :room {
+    :room
+  } else {
+    :transfer
+  }
+}
 
 // A trip that might turn up. Both fields are indexed by Kind.
 pub data Prospect { prices: [Price; 3], is_unread: [Bool; 3] }

@@ -1,10 +1,48 @@
 // The words that the claims use for the offers that a join has accepted. None of this is compiled.
 
-import ../rankjoin { Kind, Offer }
+import ../rankjoin { Kind, Money, Offer, Part, Trip }
 
 // An offer as it came from its list. Its number is its place in the history, which tells apart two
 // offers that are otherwise the same.
 pub spec data Listing { number: Int, kind: Kind, offer: Offer }
+
+// Three offers that might make a trip.
+pub spec data Choice { flight: Listing, room: Listing, transfer: Listing }
+
+// Whether they're one of each kind, for the same destination and dates.
+pub spec fn Choice.is_trip(self) -> Bool {
+  @flight.kind == :flight
+    and @room.kind == :room
+    and @transfer.kind == :transfer
+    and @room.offer.stay == @flight.offer.stay
+    and @transfer.offer.stay == @flight.offer.stay
+}
+
+pub spec fn Choice.total(self) -> Money {
+  @flight.offer.price + @room.offer.price + @transfer.offer.price
+}
+
+// Whether a full join of the history would have it.
+pub spec fn Choice.is_trip_in(self, history: [Listing]) -> Bool {
+  @is_trip() and @flight.is_in(history) and @room.is_in(history) and @transfer.is_in(history)
+}
+
+// Whether the trip has these offers' stay, ids and prices, and their sum.
+pub spec fn Choice.is_shown_by(self, trip: Trip) -> Bool {
+  trip.stay == @flight.offer.stay
+    and trip.total == @total()
+    and @flight.is_shown_by(trip.flight)
+    and @room.is_shown_by(trip.room)
+    and @transfer.is_shown_by(trip.transfer)
+}
+
+spec fn Listing.is_shown_by(self, part: Part) -> Bool {
+  part.id == @offer.id and part.price == @offer.price
+}
+
+pub spec fn Listing.is_in(self, history: [Listing]) -> Bool {
+  0 <= @number < history.size and history[@number] == self
+}
 
 pub spec fn next_listing(history: [Listing], kind: Kind, offer: Offer) -> Listing {
   Listing { number: history.size, kind, offer }

@@ -4,12 +4,16 @@
 // queued, once its bucket could have the next trip or a cheapest pair. From then on that bucket's
 // offers are filed as they come. Only the order of ties shows that any offer had to wait.
 
-import ./backlog { Backlog, Kinds, Plan, can_hold, max_bucket_bits, max_held, only }
-import ./bound { Bound, unavailable }
-import ./history { Listing, next_listing }
-import ./offer_table { OfferTable }
-import ./trip_queue { TripQueue }
-import ../rankjoin { Kind, Money, Offer, Stay, Trip }
+part proofs/matcher
+
+import ./backlog {
+  Backlog, Kinds, Plan, can_hold, has_kind, includes, max_bucket_bits, max_held, only,
+}
+import ./bound { Bound, third_kind, unavailable }
+import ./history { Choice, Listing, is_in_order, next_listing }
+import ./offer_table { OfferTable, no_entry }
+import ./trip_queue { TripQueue, is_made_of }
+import ../rankjoin { Kind, Money, Offer, Price, Stay, Trip }
 
 const initial_bucket_bits = 8
 
@@ -44,10 +48,17 @@ pub type Matcher {
   places: List<u32> = [],
   // Every offer that it has taken, in the order that they came.
   pub readonly history: ProofOnly<List<Listing>> = proof_only([]),
+  // Which of those each item of the backlog, each entry of the table and each popped trip is.
+  held: ProofOnly<List<Listing>> = proof_only([]),
+  filed: ProofOnly<List<Listing>> = proof_only([]),
+  pub readonly released: ProofOnly<List<Choice>> = proof_only([]),
 }
   claim @queue.covers(@table, @table.entries.size)
 
 pub fn Matcher.new(max_offers: u32, seed: u64) -> Matcher {
+  claim result.is_valid() and result.fits(Bound.new()) and result.is_caught_up(none)
+  claim result.history.size == 0 and result.released.size == 0
+
   Matcher {
     backlog: Backlog.new(initial_bucket_bits),
     table: OfferTable.new(seed),
@@ -58,7 +69,8 @@ pub fn Matcher.new(max_offers: u32, seed: u64) -> Matcher {
 
 // Gets ready for an offer, and returns false if keeping it would go over `max_offers`.
 pub inline fn Matcher.make_room(edit self, kind: Kind, stay: Stay) -> Bool {
-  claim @history == old @history
+  proved require @is_valid()
+  claim @is_valid() and @stands_in_for(old self)
 
   if not @is_eager {
     // This count includes held offers that can't match, so only the table can refuse one.
@@ -68,26 +80,36 @@ pub inline fn Matcher.make_room(edit self, kind: Kind, stay: Stay) -> Bool {
   @table.entries.size < @max_offers or not @could_match(kind, stay, @backlog.size())
 }
 
-// Takes an offer that there's room for. If it's the first of its kind for its stay, and might make
-// a cheaper pair than the bound has, this returns its group in the table.
-pub inline fn Matcher.add(edit self, kind: Kind, offer: Offer, bound: Bound) -> u32? {
-  claim @history == old @history + [next_listing(old @history, kind, offer)]
+// Takes an offer that there's room for, and tells the bound of any cheaper pair that it makes.
+pub inline fn Matcher.add(edit self, kind: Kind, offer: Offer, edit bound: Bound) {
+  proved require @is_valid(),
+    @is_next(kind, offer),
+    @fits(bound),
+    bound.last_price(kind) <= offer.price
+  claim @is_valid() and @has_taken(old self, kind, offer)
+  claim @fits(bound) and bound.has_prices_of(old bound)
 
-  @history = proof_only(@history + [next_listing(@history, kind, offer)])
-  if not @is_eager and @hold_or_open(kind, offer, bound) { return none }
-  if @ended != 0 and not @could_match(kind, offer.stay, @backlog.size()) { return none }
-  @filed_directly += 1
-  file(edit @table, edit @queue, kind, offer)
+  if @is_eager or not @hold_or_open(kind, offer, bound) { @file_directly(kind, offer, edit bound) }
 }
 
 // Takes an offer and returns true, if it only has to be held or dropped. It then makes no cheaper
 // pair, and no trip below `lowest_total`. Otherwise the offer has to go to `make_room` and `add`.
 pub inline fn Matcher.try_hold(edit self, kind: Kind, offer: Offer) -> Bool {
+  proved require @is_valid(), @is_next(kind, offer)
+  claim @is_valid() and @lowest_total() == (old self).lowest_total()
+  claim if result { @has_taken(old self, kind, offer) } else { identical(self, old self) }
+  claim every bound: Bound {
+    if (old self).fits(bound) and bound.last_price(kind) <= offer.price { @fits(bound) }
+  }
+
   if @backlog.size() >= @routine_size or not @backlog.try_hold(kind, offer, @plans[Int(kind)]) {
     return false
   }
 
-  @history = proof_only(@history + [next_listing(@history, kind, offer)])
+  spec listing = next_listing(@history, kind, offer)
+  @held = proof_only(if @backlog.size() > @held.size { @held + [listing] } else { @held })
+  @history = proof_only(@history + [listing])
+  proof plan_is_safe(old self, self, kind, offer)
   true
 }
 
@@ -96,13 +118,24 @@ pub inline fn Matcher.try_hold(edit self, kind: Kind, offer: Offer) -> Bool {
 // careful than it need be.
 pub fn Matcher.plan(edit self, kind: Kind, bound: Bound) {
   require not @is_eager
-  claim @history == old @history
+  proved require @is_valid(), @fits(bound)
+  claim @is_valid() and @fits(bound) and @history == old @history and @released == old @released
 
   // Floors are loose until they're linked, so the batch is a small part of the whole.
   batch = min(@backlog.size() / 16, largest_batch)
   if @backlog.size() >= @backlog.linked + batch { @backlog.link_all() }
   room = min(capacity(@backlog.bucket_bits), @max_offers - @filed_directly)
   @routine_size = min(room, @backlog.linked + max(batch, smallest_batch))
+  @plans[Int(kind)] = plan_for(kind, bound)
+}
+
+fn plan_for(kind: Kind, bound: Bound) -> Plan {
+  claim result.is_quiet_for(kind) and holds_no_pair(result, kind, bound)
+  claim every state: backlog.State {
+    if includes(result.drop, state) {
+      state < 8 and any other: Kind { bound.is_closed(other) and not has_kind(state, other) }
+    }
+  }
 
   (one, other) = kind.partners()
   var hold = backlog.quiet_for(kind), drop: backlog.States = 0
@@ -115,11 +148,15 @@ pub fn Matcher.plan(edit self, kind: Kind, bound: Bound) {
     if bound.is_closed(present) { drop |= backlog.lacking(present) }
   }
 
-  @plans[Int(kind)] = Plan { hold: hold & ~drop, drop }
+  Plan { hold: hold & ~drop, drop }
 }
 
 pub fn Matcher.close(edit self, kind: Kind) {
-  claim @history == old @history
+  proved require @is_valid()
+  claim @is_valid() and @history == old @history and @released == old @released
+  claim every bound: Bound {
+    if (old self).fits(bound) and bound.describes(@history) { @fits(bound.with_closed(kind)) }
+  }
 
   if @ended_at[Int(kind)] != still_open { return }
 
@@ -128,16 +165,26 @@ pub fn Matcher.close(edit self, kind: Kind) {
   @ended |= only(kind)
   @plans = [Plan {}; 3]
   @ended_at[Int(kind)] = @backlog.size()
+  prove every other: Kind {
+    has_kind(@ended, other) == (other == kind or has_kind(old @ended, other))
+  }
+
+  prove @has_endings()
+  proof valid_after_closing(old self, self, kind)
 }
 
 // Opens buckets until the queue has every trip that ties for cheapest, or until none that's held
 // could cost `limit` or less.
 pub inline fn Matcher.catch_up(edit self, limit: Money?) {
-  claim @history == old @history
+  proved require @is_valid()
+  claim @is_caught_up(limit)
+  claim @is_valid() and @stands_in_for(old self)
 
   while @backlog.lowest_total() is some(lowest)
       and lowest <= (limit else lowest)
       and lowest <= (@queue.lowest_total() else lowest) {
+    invariant @is_valid() and @has_only_filed_since(old self)
+
     @open(@backlog.pop_ready() else panic("a bucket is ready"))
   }
 }
@@ -148,18 +195,47 @@ pub fn Matcher.lowest_total(self) -> Money {
 }
 
 pub fn Matcher.pop(edit self) -> Trip? {
-  claim result?.total == (old self).queue.lowest_total()
+  proved require @is_valid()
+  claim @is_valid()
+  claim identical(self, Matcher { ..old self, queue: @queue, released: @released })
 
-  @queue.pop(@table)
+  claim result?.total == (old self).queue.lowest_total()
+  claim @has_released(old @released, result)
+
+  trip = try @queue.pop(@table)
+  @released = proof_only(@released + last_choice(@filed, @queue.taken))
+  proof valid_after_popping(old self, self, trip)
+  trip
 }
 
 // Returns true if the offer has been held or dropped, and otherwise leaves its bucket open.
 fn Matcher.hold_or_open(edit self, kind: Kind, offer: Offer, bound: Bound) -> Bool {
+  proved require @is_valid(),
+    @is_next(kind, offer),
+    @fits(bound),
+    bound.last_price(kind) <= offer.price
+  proved require not @is_eager
+  claim @is_valid() and @fits(bound)
+  claim if result {
+    @has_taken(old self, kind, offer)
+  } else {
+    @has_only_filed_since(old self) and @backlog.is_open_for(offer.stay)
+  }
+
   bucket = @backlog.bucket(offer.stay)
   if @backlog.is_open(bucket) { return false }
-  if not @backlog.has_all(bucket, @ended) { return true }
+  if not @backlog.has_all(bucket, @ended) {
+    proof @lacking_is_hopeless(offer.stay)
+    @note_dropped(kind, offer)
+    return true
+  }
+
   if can_hold(offer) and not @might_pair(bucket, kind, offer, bound) {
     @backlog.hold(bucket, kind, offer)
+    @held = proof_only(@held + [next_listing(@history, kind, offer)])
+    @history = proof_only(@history + [next_listing(@history, kind, offer)])
+    proof valid_after_holding(old self, self, kind, offer)
+    proof fits_after_holding(old self, self, bound, kind, offer)
     return true
   }
 
@@ -167,10 +243,67 @@ fn Matcher.hold_or_open(edit self, kind: Kind, offer: Offer, bound: Bound) -> Bo
   false
 }
 
+inline fn Matcher.file_directly(edit self, kind: Kind, offer: Offer, edit bound: Bound) {
+  proved require @is_valid(),
+    @is_next(kind, offer),
+    @fits(bound),
+    bound.last_price(kind) <= offer.price
+  proved require @is_eager or @backlog.is_open_for(offer.stay)
+  claim @is_valid() and @has_taken(old self, kind, offer)
+  claim @fits(bound) and bound.has_prices_of(old bound)
+
+  if @ended != 0 and not @could_match(kind, offer.stay, @backlog.size()) {
+    proof @live_stay_is_in_table(offer.stay)
+    @note_dropped(kind, offer)
+    return
+  }
+
+  @filed_directly += 1
+  @filed = proof_only(@filed + [next_listing(@history, kind, offer)])
+  @history = proof_only(@history + [next_listing(@history, kind, offer)])
+  first_in = file(edit @table, edit @queue, kind, offer)
+  proof valid_after_filing(old self, self, kind, offer)
+  if first_in is some(group) { record_pairs(edit bound, @table, group, kind, offer.price) }
+  proof fits_after_filing(old self, self, old bound, bound, kind, offer)
+}
+
+// Pairs a group's first offer of one kind with its cheapest of each other kind. Later offers can't
+// make cheaper pairs.
+fn record_pairs(edit bound: Bound, table: OfferTable, group: u32, kind: Kind, price: Price) {
+  proved require table.is_sorted()
+  claim bound.has_prices_of(old bound) and has_paired(bound, table, group, kind, price)
+
+  (one, other) = kind.partners()
+  for (present, missing) in [(one, other), (other, one)] {
+    partner = table.cheapest(group, present)
+    if partner != no_entry {
+      bound.record_pair(missing, price, table.entries[partner].price)
+    }
+  }
+}
+
+// This compiles to nothing. It puts an offer in the history, if no trip could have it.
+inline fn Matcher.note_dropped(edit self, kind: Kind, offer: Offer) {
+  proved require @is_valid(), @is_next(kind, offer), not @is_live(offer.stay)
+  claim @is_valid() and @has_taken(old self, kind, offer)
+  claim every bound: Bound {
+    if (old self).fits(bound) and bound.last_price(kind) <= offer.price { @fits(bound) }
+  }
+
+  claim identical(self, Matcher { ..old self, history: @history })
+
+  @history = proof_only(@history + [next_listing(@history, kind, offer)])
+  proof valid_after_dropping(old self, self, kind, offer)
+}
+
 fn Matcher.admitted(self) -> Int { @backlog.size() + @filed_directly }
 
 // Whether the offer and one that's held might be the cheapest pair of their kinds.
 fn Matcher.might_pair(self, bucket: Int, kind: Kind, offer: Offer, bound: Bound) -> Bool {
+  proved require @is_valid(), @fits(bound), bound.last_price(kind) <= offer.price
+  proved require bucket == @backlog.bucket_for(offer.stay), not @backlog.is_open_for(offer.stay)
+  claim result or @makes_no_cheaper_pair(bound, kind, offer)
+
   (one, other) = kind.partners()
   [(one, other), (other, one)].any(((present, missing)) => {
     bound.could_pair(kind, present, missing)
@@ -198,21 +331,44 @@ fn could_match(
 
 // Lists that have ended are filed first, so that `could_match` finds their offers.
 fn Matcher.open(edit self, bucket: Int) {
-  @backlog.open(bucket, @ending_order, edit @places)
-  for arrival in reverse @places {
-    invariant @queue.covers(@table, @table.entries.size)
+  proved require @has_every_offer(), @backlog.is_whole(), @backlog.is_queued(bucket)
+  claim @is_valid() and @has_only_filed_since(old self)
+  claim every stay: Stay {
+    @backlog.is_open_for(stay)
+      == ((old @backlog).is_open_for(stay) or @backlog.bucket_for(stay) == bucket)
+  }
 
+  @backlog.open(bucket, @ending_order, edit @places)
+  proof opening_starts(old self, self, bucket)
+  for left, arrival in reverse @places {
+    invariant @queue.covers(@table, @table.entries.size) and @is_opening(bucket, left)
+
+    spec before = self
     (kind, offer) = @backlog.get(arrival)
     if could_match(@table, @ended_at, kind, offer.stay, arrival) {
       _ = file(edit @table, edit @queue, kind, offer)
+      @filed = proof_only(@filed + [@held[arrival]])
+      proof opening_files(before, self, bucket, left)
+    } else {
+      proof @opening_drops(bucket, left)
     }
   }
+
+  proof @opening_ends(bucket)
 }
 
 // Returns the offer's group if it's the first of its kind there.
 fn file(edit table: OfferTable, edit queue: TripQueue, kind: Kind, offer: Offer) -> u32? {
   proved require queue.covers(table, table.entries.size)
   claim queue.covers(table, table.entries.size) and queue.taken == old queue.taken
+  claim has_appended(old table, table, kind, offer)
+  claim if result is some(group) {
+    group == table.entries[old table.entries.size].group
+  } else {
+    any at in 0..old table.entries.size {
+      table.stay_of(at) == offer.stay and table.kinds[at] == kind
+    }
+  }
 
   group = table.find_or_add_group(offer.stay)
   entry = table.append(group, kind, offer)
@@ -233,6 +389,9 @@ fn capacity(bucket_bits: Int) -> Int {
 }
 
 fn Matcher.grow(edit self) {
+  proved require @is_valid(), not @is_eager
+  claim @is_valid() and @stands_in_for(old self)
+
   bits = @backlog.bucket_bits
   is_mostly_filed = @table.entries.size * 2 > @admitted()
   if bits + 2 > max_bucket_bits or (bits >= cached_bucket_bits and is_mostly_filed) {
@@ -241,17 +400,98 @@ fn Matcher.grow(edit self) {
   }
 
   more_bits = if bits < cached_bucket_bits { bits + 4 } else { bits + 2 }
-  @backlog.grow(more_bits, @table.group_count(), group => @table.stay(u32(group)))
+  @backlog.grow(more_bits, @table)
   @backlog.reserve(min(capacity(more_bits), @max_offers))
+  proof valid_after_growing(old self, self)
 }
 
 fn Matcher.turn_eager(edit self) {
-  for bucket in 0..1 << @backlog.bucket_bits { @open(bucket) }
+  proved require @is_valid(), not @is_eager
+  claim @is_valid() and @stands_in_for(old self)
+
+  for bucket in 0..1 << @backlog.bucket_bits {
+    invariant @is_valid() and @has_only_filed_since(old self)
+    invariant every stay: Stay {
+      @backlog.bucket_for(stay) >= bucket or @backlog.is_open_for(stay)
+    }
+
+    @open(bucket)
+  }
+
+  spec emptied = self
   @backlog = Backlog.new(1)
+  @held = proof_only([])
   for edit size in @ended_at {
     if size != still_open { size = 0 }
   }
 
   @is_eager = true
   @routine_size = 0
+  proof valid_when_eager(emptied, self)
+}
+
+// Other modules' claims are written in terms of these definitions, which are never compiled.
+
+// Whether every offer that could be in a trip is either filed once, or waiting in the backlog.
+pub spec fn Matcher.is_valid(self) -> Bool { @backlog.is_valid() and @has_every_offer() }
+
+// Whether the bound knows of the cheapest pairs and the lists that have ended, and no plan would
+// hide a cheaper pair from it.
+pub spec fn Matcher.fits(self, bound: Bound) -> Bool {
+  opaque
+
+  (every kind: Kind {
+    bound.is_closed(kind) == has_kind(@ended, kind)
+      and holds_no_pair(@plans[Int(kind)], kind, bound)
+  })
+    and (every each in @history { bound.first_price(each.kind) <= each.offer.price })
+    and (every a in @history {
+      every b in @history {
+        if a.offer.stay == b.offer.stay and @is_live(a.offer.stay) { bound.has_pair_within(a, b) }
+      }
+    })
+    and (every a in @held {
+      every b in @held {
+        if @backlog.bucket_for(a.offer.stay) == @backlog.bucket_for(b.offer.stay) {
+          bound.has_pair_within(a, b)
+        }
+      }
+    })
+}
+
+// Whether every trip in the backlog costs more than the limit, or than one in the queue.
+pub spec fn Matcher.is_caught_up(self, limit: Money?) -> Bool {
+  lowest = @backlog.lowest_total() else return true
+  lowest > (limit else lowest) or lowest > (@queue.lowest_total() else lowest)
+}
+
+// Whether the offer's list is open, and has had nothing dearer.
+pub spec fn Matcher.is_next(self, kind: Kind, offer: Offer) -> Bool {
+  not has_kind(@ended, kind)
+    and every each in @history { each.kind != kind or each.offer.price <= offer.price }
+}
+
+pub spec fn Matcher.has_taken(self, before: Matcher, kind: Kind, offer: Offer) -> Bool {
+  @history == before.history + [next_listing(before.history, kind, offer)]
+    and @released == before.released
+}
+
+// Whether it only differs from `before` in where it keeps its offers.
+pub spec fn Matcher.stands_in_for(self, before: Matcher) -> Bool {
+  @history == before.history
+    and @released == before.released
+    and @ended == before.ended
+    and every bound: Bound {
+      if before.fits(bound) { @fits(bound) }
+    }
+}
+
+// Whether this is all that it has released since `before`, and is a real trip and a new one.
+pub spec fn Matcher.has_released(self, before: [Choice], given: Trip?) -> Bool {
+  trip = given else return @released == before
+  @released.last() is some(choice)
+    and @released == before + [choice]
+    and not before.has(choice)
+    and choice.is_trip_in(@history)
+    and choice.is_shown_by(trip)
 }

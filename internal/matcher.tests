@@ -7,7 +7,7 @@ fn Matcher.add_each(edit self, kind: Kind, from: Int, to: Int, cents: Int) {
   for stay in from..to {
     added = offer(stay, stay, cents)
     expect @make_room(kind, added.stay)
-    _ = @add(kind, added, bound)
+    @add(kind, added, edit bound)
   }
 }
 

@@ -1,0 +1,707 @@
+// Why the matcher loses no offer that matters, files none twice, and hides no trip or pair.
+
+part of matcher
+
+// Whether every list that has ended had an offer for the stay. If not, it can have no trip.
+spec fn Matcher.is_live(self, stay: Stay) -> Bool { is_live(@history, @ended, stay) }
+
+spec fn is_live(history: [Listing], ended: Kinds, stay: Stay) -> Bool {
+  opaque
+
+  (not has_kind(ended, :flight) or has_offer(history, :flight, stay))
+    and (not has_kind(ended, :room) or has_offer(history, :room, stay))
+    and (not has_kind(ended, :transfer) or has_offer(history, :transfer, stay))
+}
+
+spec fn has_offer(listings: [Listing], kind: Kind, stay: Stay) -> Bool {
+  any each in listings { each.kind == kind and each.offer.stay == stay }
+}
+
+spec fn Matcher.has_every_offer(self) -> Bool {
+  @is_consistent() and every each in @history {
+    not @is_live(each.offer.stay)
+      or @filed.has(each)
+      or (@held.has(each) and not @backlog.is_open_for(each.offer.stay))
+  }
+}
+
+spec fn Matcher.is_consistent(self) -> Bool {
+  is_history(@history)
+    and is_log(@held, @history, @backlog.kinds, @backlog.offers)
+    and is_table(@filed, @history, @table)
+    and are_choices(@released, @filed, @queue.taken)
+    and @has_endings()
+    and are_plans(@plans, @ended)
+    and (if @is_eager {
+      @held.size == 0 and @routine_size == 0
+    } else {
+      every stay in @table.stays { @backlog.is_open_for(stay) }
+    })
+}
+
+spec fn is_history(history: [Listing]) -> Bool {
+  opaque
+
+  is_in_order(history) and every number, each in history { each.number == number }
+}
+
+spec fn is_log(held: [Listing], history: [Listing], kinds: [Kind], offers: [Offer]) -> Bool {
+  held.size == kinds.size
+    and held.size == offers.size
+    and (every at in 0..held.size {
+      held[at].is_in(history) and held[at].kind == kinds[at] and held[at].offer == offers[at]
+    })
+    and have_rising_numbers(held)
+}
+
+spec fn have_rising_numbers(held: [Listing]) -> Bool {
+  opaque
+
+  every later in 0..held.size {
+    every at in 0..later { held[at].number < held[later].number }
+  }
+}
+
+spec fn is_table(filed: [Listing], history: [Listing], table: OfferTable) -> Bool {
+  opaque
+
+  claim if result { filed.size == table.entries.size }
+
+  filed.size == table.entries.size
+    and (every at in 0..filed.size {
+      filed[at].is_in(history) and is_entry(table, at, filed[at].kind, filed[at].offer)
+    })
+    and every later in 0..filed.size {
+      every at in 0..later { may_precede(filed[at], filed[later]) }
+    }
+}
+
+// A chain of the table has its offers in the order that they came.
+spec fn may_precede(a: Listing, b: Listing) -> Bool {
+  a.kind != b.kind or a.offer.stay != b.offer.stay or a.number < b.number
+}
+
+spec fn is_entry(table: OfferTable, at: Int, kind: Kind, offer: Offer) -> Bool {
+  0 <= at < table.entries.size
+    and table.kinds[at] == kind
+    and table.stay_of(at) == offer.stay
+    and table.entries[at].id == offer.id
+    and table.entries[at].price == offer.price
+}
+
+spec fn has_appended(before: OfferTable, now: OfferTable, kind: Kind, offer: Offer) -> Bool {
+  now.extends(before)
+    and now.entries.size == before.entries.size + 1
+    and is_entry(now, before.entries.size, kind, offer)
+    and (now.stays == before.stays or now.stays == before.stays + [offer.stay])
+}
+
+spec fn are_choices(released: [Choice], filed: [Listing], taken: [[u32; 3]]) -> Bool {
+  opaque
+
+  claim if result { released.size == taken.size }
+
+  released.size == taken.size and every at in 0..taken.size {
+    filed.get(taken[at][0]) == released[at].flight
+      and filed.get(taken[at][1]) == released[at].room
+      and filed.get(taken[at][2]) == released[at].transfer
+  }
+}
+
+spec fn Matcher.choice(self, entries: [u32; 3]) -> Choice {
+  require entries[0] < @filed.size, entries[1] < @filed.size, entries[2] < @filed.size
+
+  Choice { flight: @filed[entries[0]], room: @filed[entries[1]], transfer: @filed[entries[2]] }
+}
+
+// The offers of the trip that the queue gave last, as a list of one.
+spec fn last_choice(filed: [Listing], taken: [[u32; 3]]) -> [Choice] {
+  entries = taken.last() else return []
+  flight = filed.get(entries[0]) else return []
+  room = filed.get(entries[1]) else return []
+  transfer = filed.get(entries[2]) else return []
+  [Choice { flight, room, transfer }]
+}
+
+spec fn Matcher.has_endings(self) -> Bool {
+  are_endings(@ended, @ended_at, @ending_order, @backlog.kinds)
+}
+
+spec fn are_endings(ended: Kinds, ended_at: [Int; 3], order: [Kind; 3], kinds: [Kind]) -> Bool {
+  opaque
+
+  claim if result { backlog.is_every_kind(order) }
+
+  backlog.is_every_kind(order)
+    and ended_at[Int(order[0])] <= ended_at[Int(order[1])] <= ended_at[Int(order[2])]
+    and (every kind: Kind {
+      if has_kind(ended, kind) {
+        0 <= ended_at[Int(kind)] <= kinds.size
+      } else {
+        ended_at[Int(kind)] == still_open
+      }
+    })
+    and every at, kind in kinds { at < ended_at[Int(kind)] }
+}
+
+spec fn are_plans(plans: [Plan; 3], ended: Kinds) -> Bool {
+  opaque
+
+  every kind: Kind {
+    plans[Int(kind)].is_quiet_for(kind) and every state: backlog.State {
+      if includes(plans[Int(kind)].drop, state) { lacks_one_of(state, ended) }
+    }
+  }
+}
+
+spec fn lacks_one_of(state: u8, kinds: Kinds) -> Bool {
+  state < 8
+    and ((has_kind(kinds, :flight) and not has_kind(state, :flight))
+      or (has_kind(kinds, :room) and not has_kind(state, :room))
+      or (has_kind(kinds, :transfer) and not has_kind(state, :transfer)))
+}
+
+// Whether the plan only holds a bucket's first offer of a kind if that can't make a cheaper pair.
+spec fn holds_no_pair(plan: Plan, kind: Kind, bound: Bound) -> Bool {
+  every state: backlog.State {
+    every other: Kind {
+      if includes(plan.hold, state) and has_kind(state, other) and not has_kind(state, kind) {
+        not bound.could_pair(kind, other, third_kind(kind, other))
+      }
+    }
+  }
+}
+
+spec fn Matcher.makes_no_cheaper_pair(self, bound: Bound, kind: Kind, offer: Offer) -> Bool {
+  every each in @held {
+    if @backlog.bucket_for(each.offer.stay) == @backlog.bucket_for(offer.stay) {
+      bound.has_pair_within(next_listing(@history, kind, offer), each)
+    }
+  }
+}
+
+spec fn has_paired(bound: Bound, table: OfferTable, group: u32, kind: Kind, price: Price) -> Bool {
+  every at, entry in table.entries {
+    if entry.group == group and table.kinds[at] != kind {
+      bound.cheapest_pair(third_kind(kind, table.kinds[at])) <= price + entry.price
+    }
+  }
+}
+
+// Taking an offer
+
+proof fn history_grows(before: Matcher, now: Matcher, kind: Kind, offer: Offer) {
+  require is_history(before.history), before.is_next(kind, offer)
+  require now.has_taken(before, kind, offer), now.ended == before.ended
+  claim is_history(now.history)
+  claim every stay: Stay { now.is_live(stay) == before.is_live(stay) }
+  claim if is_table(before.filed, before.history, before.table) {
+    is_table(before.filed, now.history, before.table)
+  }
+}
+
+// Prices only rise and pairs only get cheaper, so the plans stay safe.
+pub proof fn Matcher.still_fits(self, earlier: Bound, bound: Bound) {
+  require @fits(earlier), bound.describes(@history)
+  require every kind: Kind {
+    bound.is_closed(kind) == earlier.is_closed(kind)
+      and bound.first_price(kind) >= earlier.first_price(kind)
+      and bound.last_price(kind) >= earlier.last_price(kind)
+      and bound.cheapest_pair(kind) <= earlier.cheapest_pair(kind)
+  }
+
+  claim @fits(bound)
+}
+
+// The offers for a live stay are all filed if its bucket is open, and otherwise all held.
+proof fn Matcher.offers_are_together(self, stay: Stay) {
+  require @is_valid(), @is_live(stay)
+  claim every each in @history {
+    if each.offer.stay == stay {
+      if @is_eager or @backlog.is_open_for(stay) { @filed.has(each) } else { @held.has(each) }
+    }
+  }
+
+  prove every at, each in @filed { @table.stay_of(at) == each.offer.stay }
+}
+
+proof fn Matcher.state_has_held_kinds(self, stay: Stay, kind: Kind) {
+  require @is_valid(), not @backlog.is_open_for(stay)
+  claim has_kind(@backlog.state_for(stay), kind) == any each in @held {
+    each.kind == kind and @backlog.bucket_for(each.offer.stay) == @backlog.bucket_for(stay)
+  }
+
+  @backlog.state_is_exact(stay, kind)
+}
+
+proof fn Matcher.lacking_is_hopeless(self, stay: Stay) {
+  require @is_valid(), not @is_eager, lacks_one_of(@backlog.state_for(stay), @ended)
+  claim not @is_live(stay)
+
+  if @is_live(stay) {
+    @offers_are_together(stay)
+    prove every kind: Kind {
+      if has_offer(@history, kind, stay) { has_kind(@backlog.state_for(stay), kind) }
+    } by {
+      @state_has_held_kinds(stay, kind)
+    }
+  }
+}
+
+proof fn Matcher.live_stay_is_in_table(self, stay: Stay) {
+  require @is_valid(), @is_eager or @backlog.is_open_for(stay)
+  claim every kind: Kind {
+    if @is_live(stay) and @ended_at[Int(kind)] != still_open {
+      any at in 0..@table.entries.size { @table.stay_of(at) == stay and @table.kinds[at] == kind }
+    }
+  } by {
+    @offers_are_together(stay)
+    prove has_kind(@ended, kind)
+    prove has_offer(@history, kind, stay)
+    prove has_offer(@filed, kind, stay)
+  }
+}
+
+proof fn valid_after_dropping(before: Matcher, now: Matcher, kind: Kind, offer: Offer) {
+  require before.is_valid(), before.is_next(kind, offer), not before.is_live(offer.stay)
+  require now.has_taken(before, kind, offer),
+    identical(now, Matcher { ..before, history: now.history })
+  claim now.is_valid()
+  claim every bound: Bound {
+    if before.fits(bound) and bound.last_price(kind) <= offer.price { now.fits(bound) }
+  }
+
+  history_grows(before, now, kind, offer)
+}
+
+spec fn Matcher.has_held(self, before: Matcher, kind: Kind, offer: Offer) -> Bool {
+  not @is_eager
+    and @has_taken(before, kind, offer)
+    and @backlog.is_valid()
+    and @backlog.has_held(before.backlog, kind, offer)
+    and @held == before.held + [next_listing(before.history, kind, offer)]
+    and identical(self, Matcher { ..before, backlog: @backlog, history: @history, held: @held })
+}
+
+proof fn valid_after_holding(before: Matcher, now: Matcher, kind: Kind, offer: Offer) {
+  require before.is_valid(), before.is_next(kind, offer), now.has_held(before, kind, offer)
+  require not before.backlog.is_open_for(offer.stay)
+  claim now.is_valid()
+
+  history_grows(before, now, kind, offer)
+  prove every stay: Stay {
+    now.backlog.is_open_for(stay) == before.backlog.is_open_for(stay)
+  }
+
+  prove now.has_endings()
+  prove have_rising_numbers(now.held)
+  prove now.is_consistent()
+}
+
+proof fn fits_after_holding(before: Matcher, now: Matcher, bound: Bound, kind: Kind, offer: Offer) {
+  require before.is_valid(), before.is_next(kind, offer), now.has_held(before, kind, offer)
+  require before.fits(bound), bound.last_price(kind) <= offer.price
+  require not before.backlog.is_open_for(offer.stay),
+    before.makes_no_cheaper_pair(bound, kind, offer)
+  claim now.fits(bound)
+
+  history_grows(before, now, kind, offer)
+  if before.is_live(offer.stay) {
+    before.offers_are_together(offer.stay)
+    prove every each in before.history {
+      if each.offer.stay == offer.stay {
+        bound.has_pair_within(next_listing(before.history, kind, offer), each)
+      }
+    }
+  }
+}
+
+// Whatever a plan holds or drops needs no more care.
+proof fn plan_is_safe(before: Matcher, now: Matcher, kind: Kind, offer: Offer) {
+  spec state = before.backlog.state_for(offer.stay)
+  spec plan = before.plans[Int(kind)]
+
+  require before.is_valid(), before.is_next(kind, offer), not before.is_eager
+  require now.has_taken(before, kind, offer)
+  require if includes(plan.hold, state) {
+    now.has_held(before, kind, offer)
+  } else {
+    includes(plan.drop, state) and identical(now, Matcher { ..before, history: now.history })
+  }
+
+  claim now.is_valid()
+  claim every bound: Bound {
+    if before.fits(bound) and bound.last_price(kind) <= offer.price { now.fits(bound) }
+  }
+
+  if includes(plan.hold, state) {
+    prove not before.backlog.is_open_for(offer.stay)
+    valid_after_holding(before, now, kind, offer)
+    prove every bound: Bound {
+      if before.fits(bound) and bound.last_price(kind) <= offer.price { now.fits(bound) }
+    } by {
+      before.plan_hides_no_pair(bound, kind, offer)
+      fits_after_holding(before, now, bound, kind, offer)
+    }
+  } else {
+    before.lacking_is_hopeless(offer.stay)
+    valid_after_dropping(before, now, kind, offer)
+  }
+}
+
+proof fn Matcher.plan_hides_no_pair(self, bound: Bound, kind: Kind, offer: Offer) {
+  require @is_valid(), @is_next(kind, offer), @fits(bound), bound.last_price(kind) <= offer.price
+  require not @backlog.is_open_for(offer.stay),
+    includes(@plans[Int(kind)].hold, @backlog.state_for(offer.stay))
+  claim @makes_no_cheaper_pair(bound, kind, offer)
+
+  @state_has_held_kinds(offer.stay, kind)
+  prove every each in @held {
+    if @backlog.bucket_for(each.offer.stay) == @backlog.bucket_for(offer.stay) {
+      bound.has_pair_within(next_listing(@history, kind, offer), each)
+    }
+  } by {
+    @state_has_held_kinds(offer.stay, each.kind)
+    cases has_kind(@backlog.state_for(offer.stay), kind)
+  }
+}
+
+proof fn table_grows(
+  filed: [Listing],
+  history: [Listing],
+  before: OfferTable,
+  now: OfferTable,
+  added: Listing,
+) {
+  require is_table(filed, history, before), has_appended(before, now, added.kind, added.offer)
+  require added.is_in(history), every each in filed { may_precede(each, added) }
+  claim is_table(filed + [added], history, now)
+}
+
+proof fn table_is_sorted(filed: [Listing], history: [Listing], table: OfferTable) {
+  require is_table(filed, history, table), is_history(history)
+  claim table.is_sorted()
+}
+
+spec fn Matcher.has_filed(self, before: Matcher, kind: Kind, offer: Offer) -> Bool {
+  (@is_eager or @backlog.is_open_for(offer.stay))
+    and @has_taken(before, kind, offer)
+    and has_appended(before.table, @table, kind, offer)
+    and @filed == before.filed + [next_listing(before.history, kind, offer)]
+    and @queue.taken == before.queue.taken
+    and identical(@backlog, before.backlog)
+    and @has_plans_of(before)
+}
+
+proof fn valid_after_filing(before: Matcher, now: Matcher, kind: Kind, offer: Offer) {
+  require before.is_valid(), before.is_next(kind, offer), now.has_filed(before, kind, offer)
+  claim now.is_valid() and now.table.is_sorted()
+
+  history_grows(before, now, kind, offer)
+  prove every each in before.filed { each.is_in(before.history) }
+  table_grows(
+    before.filed,
+    now.history,
+    before.table,
+    now.table,
+    next_listing(before.history, kind, offer),
+  )
+  table_is_sorted(now.filed, now.history, now.table)
+  prove are_choices(now.released, now.filed, now.queue.taken)
+  prove now.is_consistent()
+}
+
+// The offer has been paired, unless its chain had an earlier one, whose pairs are no dearer.
+proof fn fits_after_filing(
+  before: Matcher,
+  now: Matcher,
+  was: Bound,
+  bound: Bound,
+  kind: Kind,
+  offer: Offer,
+) {
+  spec entry = before.table.entries.size
+
+  require before.is_valid(), before.is_next(kind, offer), now.has_filed(before, kind, offer)
+  require before.fits(was), was.last_price(kind) <= offer.price, bound.has_prices_of(was)
+  require has_paired(bound, now.table, now.table.entries[entry].group, kind, offer.price)
+    or any at in 0..entry {
+      now.table.stay_of(at) == offer.stay and now.table.kinds[at] == kind
+    }
+
+  claim now.fits(bound)
+
+  history_grows(before, now, kind, offer)
+  prove before.fits(bound)
+  if before.is_live(offer.stay) {
+    added = next_listing(before.history, kind, offer)
+    prove every at in 0..entry {
+      before.filed[at].is_in(before.history)
+        and is_entry(now.table, at, before.filed[at].kind, before.filed[at].offer)
+    }
+
+    prove every each in before.filed {
+      if each.offer.stay == offer.stay { bound.has_pair_within(added, each) }
+    }
+
+    before.offers_are_together(offer.stay)
+    prove every each in before.history {
+      if each.offer.stay == offer.stay { bound.has_pair_within(added, each) }
+    }
+  }
+}
+
+// Opening a bucket
+
+spec fn Matcher.has_plans_of(self, before: Matcher) -> Bool {
+  @held == before.held
+    and @plans == before.plans
+    and @is_eager == before.is_eager
+    and @routine_size == before.routine_size
+    and @ended == before.ended
+    and @ended_at == before.ended_at
+    and @ending_order == before.ending_order
+}
+
+spec fn Matcher.has_only_filed_since(self, before: Matcher) -> Bool {
+  @has_plans_of(before)
+    and @history == before.history
+    and @released == before.released
+    and @backlog.bucket_bits == before.backlog.bucket_bits
+}
+
+// Whether it would be valid, but that the first `left` of `places` have yet to be filed.
+spec fn Matcher.is_opening(self, bucket: Int, left: Int) -> Bool {
+  @backlog.is_valid()
+    and @is_consistent()
+    and 0 <= left <= @places.size
+    and backlog.is_backward(@places, @backlog.kinds, @ending_order)
+    and (every at in @places {
+      @backlog.bucket_for(@held[at].offer.stay) == bucket
+        and @backlog.is_open_for(@held[at].offer.stay)
+    })
+    and (every each in @filed {
+      every i in 0..left { may_precede(each, @held[@places[i]]) }
+    })
+    and every each in @history {
+      not @is_live(each.offer.stay)
+        or @filed.has(each)
+        or (@held.has(each) and not @backlog.is_open_for(each.offer.stay))
+        or any i in 0..left { @held[@places[i]] == each }
+    }
+}
+
+proof fn opening_starts(before: Matcher, now: Matcher, bucket: Int) {
+  require before.has_every_offer(), now.backlog.is_valid()
+  require identical(now, Matcher { ..before, backlog: now.backlog, places: now.places })
+  require now.backlog.has_opened(before.backlog, bucket, now.places)
+  require backlog.is_backward(now.places, now.backlog.kinds, now.ending_order)
+  claim now.is_opening(bucket, now.places.size)
+
+  prove now.is_consistent()
+  prove every at, each in before.filed { before.table.stay_of(at) == each.offer.stay }
+}
+
+proof fn opening_files(before: Matcher, now: Matcher, bucket: Int, left: Int) {
+  require left >= 0, before.is_opening(bucket, left + 1)
+
+  spec added = before.held[before.places[left]]
+
+  require now.has_only_filed_since(before),
+    identical(now.backlog, before.backlog),
+    now.places == before.places
+  require has_appended(before.table, now.table, added.kind, added.offer)
+  require now.filed == before.filed + [added], now.queue.taken == before.queue.taken
+
+  claim now.is_opening(bucket, left)
+
+  table_grows(before.filed, now.history, before.table, now.table, added)
+  prove are_choices(now.released, now.filed, now.queue.taken)
+  prove now.is_consistent()
+  prove every i in 0..left { may_precede(added, now.held[now.places[i]]) }
+}
+
+// A list that had ended when an offer came has an earlier turn, so its offers are filed by now.
+proof fn Matcher.opening_drops(self, bucket: Int, left: Int) {
+  require left >= 0, @is_opening(bucket, left + 1)
+
+  spec arrival = @places[left]
+  spec stay = @held[arrival].offer.stay
+
+  require any kind: Kind {
+    arrival >= @ended_at[Int(kind)] and every at in 0..@table.entries.size {
+      @table.stay_of(at) != stay or @table.kinds[at] != kind
+    }
+  }
+
+  claim @is_opening(bucket, left)
+
+  prove every kind: Kind {
+    if @is_live(stay) and arrival >= @ended_at[Int(kind)] {
+      any at in 0..@table.entries.size { @table.stay_of(at) == stay and @table.kinds[at] == kind }
+    }
+  } by {
+    prove has_kind(@ended, kind)
+    prove backlog.turn_of(@ending_order, kind)
+      < backlog.turn_of(@ending_order, @backlog.kinds[arrival])
+    prove every i in 0..=left { @held[@places[i]].kind != kind }
+    prove has_offer(@history, kind, stay)
+    prove has_offer(@filed, kind, stay)
+  }
+
+  prove not @is_live(stay)
+}
+
+proof fn Matcher.opening_ends(self, bucket: Int) {
+  require @is_opening(bucket, 0)
+  claim @is_valid()
+}
+
+// Other changes
+
+// Growing splits buckets, so an offer that was waiting still is.
+proof fn valid_after_growing(before: Matcher, now: Matcher) {
+  require before.is_valid(),
+    not before.is_eager,
+    identical(now, Matcher { ..before, backlog: now.backlog })
+  require now.backlog.is_valid(), now.backlog.bucket_bits >= before.backlog.bucket_bits
+  require now.backlog.kinds == before.backlog.kinds, now.backlog.offers == before.backlog.offers
+  require every stay: Stay {
+    now.backlog.is_open_for(stay) == any other in now.table.stays {
+      now.backlog.bucket_for(other) == now.backlog.bucket_for(stay)
+    }
+  }
+
+  claim now.is_valid() and now.stands_in_for(before)
+
+  prove every a: Stay {
+    every b: Stay {
+      if now.backlog.bucket_for(a) == now.backlog.bucket_for(b) {
+        before.backlog.bucket_for(a) == before.backlog.bucket_for(b)
+      }
+    }
+  } by {
+    backlog.growing_merges_no_buckets(before.backlog, now.backlog, a, b)
+  }
+
+  prove every stay: Stay {
+    if now.backlog.is_open_for(stay) { before.backlog.is_open_for(stay) }
+  }
+}
+
+proof fn valid_when_eager(before: Matcher, now: Matcher) {
+  require before.is_valid(), every stay: Stay { before.backlog.is_open_for(stay) }
+  require now.backlog.is_valid(), now.backlog.size() == 0, now.held.size == 0
+  require every k in 0..3 {
+    now.ended_at[k] == if before.ended_at[k] == still_open { still_open } else { 0 }
+  }
+
+  require identical(now, Matcher {
+    ..before,
+    backlog: now.backlog,
+    held: now.held,
+    ended_at: now.ended_at,
+    is_eager: true,
+    routine_size: 0,
+  })
+
+  claim now.is_valid() and now.stands_in_for(before)
+
+  prove now.has_endings()
+}
+
+proof fn valid_after_closing(before: Matcher, now: Matcher, kind: Kind) {
+  require before.is_valid(), now.has_endings()
+  require every other: Kind {
+    has_kind(now.ended, other) == (other == kind or has_kind(before.ended, other))
+  }
+
+  require identical(now, Matcher {
+    ..before,
+    plans: [Plan {}; 3],
+    ended: now.ended,
+    ended_at: now.ended_at,
+    ending_order: now.ending_order,
+  })
+
+  claim now.is_valid()
+  claim every bound: Bound {
+    if before.fits(bound) and bound.describes(now.history) { now.fits(bound.with_closed(kind)) }
+  }
+
+  prove every state: backlog.State { not includes(0, state) }
+  prove every stay: Stay {
+    if now.is_live(stay) { before.is_live(stay) }
+  }
+
+  prove are_plans(now.plans, now.ended)
+}
+
+// Trips
+
+proof fn valid_after_popping(before: Matcher, now: Matcher, trip: Trip) {
+  require before.is_valid(), now.queue.taken.size > before.released.size
+
+  spec entries = now.queue.taken[before.released.size]
+
+  require now.queue.taken == before.queue.taken + [entries], not before.queue.taken.has(entries)
+  require is_made_of(trip, before.table, entries)
+  require now.released == before.released + [before.choice(entries)]
+  require now.has_plans_of(before), now.history == before.history, now.filed == before.filed
+  require identical(now.backlog, before.backlog), identical(now.table, before.table)
+
+  claim now.is_valid() and now.has_released(before.released, trip)
+
+  prove are_choices(now.released, now.filed, now.queue.taken)
+  prove every a in 0..now.filed.size {
+    every b in 0..now.filed.size {
+      if now.filed[a] == now.filed[b] { a == b }
+    }
+  }
+
+  prove every at in 0..before.released.size { before.released[at] != before.choice(entries) } by {
+    prove before.queue.taken[at] != entries
+  }
+
+  prove before.choice(entries).is_trip_in(now.history)
+  prove before.choice(entries).is_shown_by(trip)
+}
+
+// No trip that's still to be released costs less than `lowest_total`, wherever its offers are.
+pub proof fn Matcher.hides_no_trip(self, choice: Choice) {
+  require @is_valid(), choice.is_trip_in(@history), not @released.has(choice)
+  claim @lowest_total() <= choice.total()
+
+  stay = choice.flight.offer.stay
+  @offers_are_together(stay)
+  if @is_eager or @backlog.is_open_for(stay) {
+    prove @filed.has(choice.flight) and @filed.has(choice.room) and @filed.has(choice.transfer)
+    if @filed.find(choice.flight) is some(flight)
+        and @filed.find(choice.room) is some(room)
+        and @filed.find(choice.transfer) is some(transfer) {
+      entries: [u32; 3] = [u32(flight), u32(room), u32(transfer)]
+      prove @table.is_trip(entries) and @table.total(entries) == choice.total()
+      table_is_sorted(@filed, @history, @table)
+      @queue.lowest_is_cheapest(@table, entries)
+    }
+  } else {
+    prove @held.has(choice.flight) and @held.has(choice.room) and @held.has(choice.transfer)
+    if @held.find(choice.flight) is some(flight)
+        and @held.find(choice.room) is some(room)
+        and @held.find(choice.transfer) is some(transfer) {
+      @backlog.lowest_is_cheapest(@backlog.bucket_for(stay), flight, room, transfer)
+    }
+  }
+}
+
+// The bound knows of a pair that's as cheap as any that an open list could complete.
+pub proof fn Matcher.hides_no_pair(self, bound: Bound, a: Listing, b: Listing) {
+  require @fits(bound), a.offer.stay == b.offer.stay, a.kind != b.kind
+  claim if a.is_in(@history)
+      and b.is_in(@history)
+      and not bound.is_closed(third_kind(a.kind, b.kind)) {
+    bound.has_pair_within(a, b)
+  } by {
+    prove @is_live(a.offer.stay)
+  }
+}
