@@ -3,9 +3,11 @@
 
 pub module
 
+part proofs/rankjoin
+
 import time { Date }
 import ./internal/bound { Bound, Prospect }
-import ./internal/history { Listing, is_followed_by, is_in_order, next_listing, offers_of }
+import ./internal/history { Choice, Listing, is_followed_by, is_in_order, next_listing, offers_of }
 import ./internal/matcher { Matcher }
 
 // How many offers ahead `add_page` starts to load its page.
@@ -69,17 +71,27 @@ pub type RankJoin {
 }
   // No call accepts an offer that's out of order.
   claim is_in_order(@matcher.history)
+  // The bound has each list's first and last price, and no offer or pair that matters is lost.
   claim @bound.describes(@matcher.history)
   claim @matcher.is_valid() and @matcher.fits(@bound)
   // A join that has stopped stays stopped.
   claim every pub method {
     if old @problem is not none { @problem == old @problem }
   }
+  // It's caught up when it's new and after every call, so a caller never sees one that isn't.
+  claim every pub method {
+    if (old self).is_caught_up() { @is_caught_up() }
+  }
+  // A trip only counts as released if a call returned it.
+  claim every pub method except [next, step] { @released() == (old self).released() }
 
 // `max_offers` limits how many offers are kept in memory, and by default is as many as can be
 // indexed. The seed changes no result. Pass a random one if a supplier might choose its stays to
 // collide in the hash table.
 pub fn RankJoin.new(max_offers: u32 = 0xffff_ffff, seed: u64 = 0) -> RankJoin {
+  claim result.is_caught_up() and result.history().size == 0 and result.released().size == 0
+  claim result.problem is none and every list: Kind { not result.is_closed(list) }
+
   RankJoin { matcher: Matcher.new(max_offers, seed), bound: Bound.new(), problem: none }
 }
 
@@ -90,10 +102,19 @@ pub fn RankJoin.next<E>(edit self, draw: fn(Kind) -> Offer? fails E) -> Trip? fa
   claim if old @problem is not none { fails }
   claim if @problem is not none { fails }
   claim if old @problem is none { @has_taken((old self).history() + @drawn) }
+  claim if succeeds {
+    @matcher.has_released((old self).released(), result)
+  } else {
+    @released() == (old self).released()
+  }
+
+  claim if succeeds and (old self).is_caught_up() { @has_none_below(result?.total) }
 
   @drawn = proof_only([])
   loop {
     invariant @problem == old @problem and @history() == (old self).history() + @drawn
+    invariant @released() == (old self).released()
+    invariant if (old self).is_caught_up() { @is_caught_up() }
 
     match @step() {
       :trip(trip) => return trip
@@ -116,6 +137,23 @@ pub fn RankJoin.step(edit self) -> Step fails Problem {
     }
   }
 
+  // A trip is three accepted offers for its stay, has their sum, and hasn't been released before.
+  claim @history() == (old self).history()
+  claim if succeeds and result is :trip(trip) {
+    @matcher.has_released((old self).released(), trip)
+  } else {
+    @released() == (old self).released()
+  }
+
+  // No trip that's left is cheaper, however the lists go on, and after `done` none is left.
+  claim if succeeds and (old self).is_caught_up() {
+    match result {
+      :trip(trip) => @has_none_below(trip.total)
+      :done => @has_none_below(none)
+      :needs(_) => true
+    }
+  }
+
   if @problem is some(problem) { fail problem }
 
   if @bound.limit() is some(limit) {
@@ -123,6 +161,7 @@ pub fn RankJoin.step(edit self) -> Step fails Problem {
     if not is_certain { return :needs(limit.list) }
   }
 
+  proof @hides_no_trip()
   trip = @matcher.pop() else return :done
   @catch_up()
   :trip(trip)
@@ -181,6 +220,7 @@ pub fn RankJoin.add_page(edit self, list: Kind, page: [Offer]) fails Problem {
     invariant 0 <= at <= page.size and @has_added(old self, list, page[..at])
     invariant @problem == old @problem and (at == 0 or @problem is none)
     invariant page.is_empty() or not @is_closed(list)
+    invariant @released() == (old self).released()
 
     if @matcher.is_eager {
       @matcher.table.prefetch(page[at..])
@@ -198,6 +238,7 @@ pub fn RankJoin.add_page(edit self, list: Kind, page: [Offer]) fails Problem {
 // Says that a list has no more offers. Don't call it for a supplier that merely failed to answer,
 // since the join would then release trips that the rest of the list could beat.
 pub fn RankJoin.close(edit self, list: Kind) {
+  claim @is_caught_up() and @history() == (old self).history()
   claim @is_closed(list)
   claim every other: Kind {
     other == list or @bound.last_price(other) == (old @bound).last_price(other)
@@ -211,10 +252,12 @@ pub fn RankJoin.close(edit self, list: Kind) {
 // Returns the least that the next trip could cost, or none if there can't be one. A caller of
 // `step` can stop reading once this is over the traveler's budget.
 pub fn RankJoin.lowest_possible(self) -> Money? fails Problem {
+  claim if succeeds and @is_caught_up() { @has_none_below(result) }
   claim fails == (@problem is not none)
 
   if @problem is some(problem) { fail problem }
 
+  proof @hides_no_trip()
   limit = @bound.limit() else return @matcher.queue.lowest_total()
   min(limit.total, @matcher.queue.lowest_total() else limit.total)
 }
@@ -227,6 +270,7 @@ pub fn RankJoin.offers_read(self, list: Kind) -> Size { @bound.offers_read(list)
 // Takes any offer, and leaves it to the caller to catch up.
 fn RankJoin.add_with_care(edit self, list: Kind, offer: Offer) fails Problem {
   proved require not @is_closed(list)
+  claim @released() == (old self).released()
   claim not @is_closed(list) and @drawn == old @drawn
   claim fails == (@problem is not none)
   claim if old @problem is not none { @problem == old @problem }
@@ -255,12 +299,15 @@ fn RankJoin.add_with_care(edit self, list: Kind, offer: Offer) fails Problem {
 // than to be held. If `draw` fails, there's nothing to catch up with.
 fn RankJoin.draw_routine<E>(edit self, draw: fn(Kind) -> Offer? fails E) fails Problem | E {
   proved require @problem is none
+  claim @is_caught_up()
+  claim @released() == (old self).released()
   claim if @problem is not none { fails }
   claim @has_drawn_since(old self)
 
   lowest = @matcher.lowest_total()
   loop {
     invariant @problem is none and @has_drawn_since(old self)
+    invariant @released() == (old self).released() and lowest == @matcher.lowest_total()
 
     turn = @bound.turn()
     if turn.total >= lowest { break }
@@ -288,6 +335,10 @@ inline fn RankJoin.draw_run<E>(
 ) -> Bool fails Problem | E {
   proved require not @is_closed(list)
   proved require @problem is none
+  proved require @bound.turn().total < @matcher.lowest_total()
+  claim if fails { @is_caught_up() }
+  claim if succeeds and result { @matcher.lowest_total() == (old @matcher).lowest_total() }
+  claim @released() == (old self).released()
   claim if @problem is not none { fails }
   claim @has_drawn_since(old self)
 
@@ -295,6 +346,9 @@ inline fn RankJoin.draw_run<E>(
   for _ in 0..count {
     invariant @problem is none and @has_drawn_since(old self)
     invariant @bound.last_price(list) == price
+    invariant @bound.turn().total == (old @bound).turn().total
+    invariant @matcher.lowest_total() == (old @matcher).lowest_total()
+    invariant @released() == (old self).released()
 
     offer = @draw_one(list, draw) else {
       @close(list)
@@ -311,6 +365,7 @@ inline fn RankJoin.draw_run<E>(
     proof @bound.describes_next(before.bound, before.history(), list, offer)
     proof @matcher.still_fits(before.bound, @bound)
     if offer.price != price { break }
+    proof @bound.keeps_its_total(before.bound)
   }
 
   true
@@ -327,6 +382,7 @@ inline fn RankJoin.draw_one<E>(edit self, list: Kind, draw: fn(Kind) -> Offer? f
 // Takes offers up to the first that needs more than to be held, and returns how many it took.
 fn RankJoin.hold_routine(edit self, list: Kind, offers: [Offer]) -> Size {
   proved require not @is_closed(list)
+  claim @released() == (old self).released()
   claim not @is_closed(list) and @problem == old @problem
   claim result <= offers.size and @has_added(old self, list, offers[..result])
 
@@ -334,6 +390,7 @@ fn RankJoin.hold_routine(edit self, list: Kind, offers: [Offer]) -> Size {
 
   for at, offer in offers {
     invariant @matcher.is_valid() and @matcher.fits(@bound)
+    invariant @matcher.released == old @matcher.released
     invariant count == at
       and price == if at == 0 { @bound.last_price(list) } else { offers[at - 1].price }
     invariant every i in 0..at {
@@ -378,6 +435,37 @@ inline fn RankJoin.refusal(edit self, list: Kind, offer: Offer) -> Problem? {
 
 // The offers that it has accepted, in the order that they came.
 spec fn RankJoin.history(self) -> [Listing] { @matcher.history }
+
+// The offers of each trip that it has returned.
+spec fn RankJoin.released(self) -> [Choice] { @matcher.released }
+
+spec fn RankJoin.is_caught_up(self) -> Bool {
+  @problem is not none or @matcher.is_caught_up(@bound.limit()?.total)
+}
+
+// Whether no trip that may be left costs less than `total`. If that's none, no trip may be left.
+spec fn RankJoin.has_none_below(self, total: Money?) -> Bool {
+  every choice: Choice {
+    if @may_be_left(choice) { total is some(lowest) and lowest <= choice.total() }
+  }
+}
+
+// Whether a full join of the whole lists might have this trip, and it hasn't been released.
+spec fn RankJoin.may_be_left(self, choice: Choice) -> Bool {
+  choice.is_trip()
+    and not @released().has(choice)
+    and @may_be_listed(choice.flight)
+    and @may_be_listed(choice.room)
+    and @may_be_listed(choice.transfer)
+}
+
+// Whether the offer has been accepted, or could still come without its list going out of order.
+spec fn RankJoin.may_be_listed(self, listing: Listing) -> Bool {
+  listing.is_in(@history())
+    or (not @is_closed(listing.kind) and every earlier in offers_of(@history(), listing.kind) {
+      earlier.price <= listing.offer.price
+    })
+}
 
 // Whether it has accepted just these offers, or else all but the last, which stopped it.
 spec fn RankJoin.has_taken(self, offers: [Listing]) -> Bool {

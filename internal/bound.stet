@@ -96,6 +96,8 @@ pub inline fn Bound.limit(self) -> Limit? {
 // If several lists hold the bound down equally, it names the one that has been read least. Reading
 // just one of them could go on through a long run of equal prices, when the other would end it.
 pub inline fn Bound.turn(self) -> Turn {
+  claim if result.total < unavailable { not @is_closed(result.list) }
+
   total = min(
     @lowest_with_unread(:flight),
     min(@lowest_with_unread(:room), @lowest_with_unread(:transfer)),
@@ -166,6 +168,17 @@ pub proof fn Bound.describes_next(
   require @first_price(kind)
     == if before.offers_read(kind) == 0 { offer.price } else { before.first_price(kind) }
   claim @describes(history + [next_listing(history, kind, offer)])
+}
+
+// An offer at its list's last price doesn't move the limit.
+pub proof fn Bound.keeps_its_total(self, before: Bound) {
+  require every kind: Kind {
+    @first_price(kind) == before.first_price(kind)
+      and @last_price(kind) == before.last_price(kind)
+      and @cheapest_pair(kind) == before.cheapest_pair(kind)
+  }
+
+  claim @turn().total == before.turn().total
 }
 
 pub spec fn Bound.with_closed(self, kind: Kind) -> Bound {

@@ -1,0 +1,48 @@
+// Puts together what the matcher knows of the offers that were read, and the bound of the rest.
+
+part of rankjoin
+
+proof fn RankJoin.hides_no_trip(self) {
+  spec queued = @matcher.queue.lowest_total()
+  spec lowest = if @bound.limit() is some(limit) {
+    some(min(limit.total, queued else limit.total))
+  } else {
+    queued
+  }
+
+  claim if @problem is none and @is_caught_up() { @has_none_below(lowest) }
+
+  prove every choice: Choice {
+    if @may_be_left(choice) {
+      @matcher.lowest_total() <= choice.total()
+        or (@bound.limit() is some(limit) and limit.total <= choice.total())
+    }
+  } by {
+    if choice.is_trip_in(@history()) {
+      @matcher.hides_no_trip(choice)
+    } else {
+      @is_within_limit(choice)
+    }
+  }
+}
+
+// No trip with an unread offer costs less than the limit.
+proof fn RankJoin.is_within_limit(self, choice: Choice) {
+  require @may_be_left(choice), not choice.is_trip_in(@history())
+  claim @bound.limit() is some(limit) and limit.total <= choice.total()
+
+  Choice { flight, room, transfer } = choice
+  @matcher.hides_no_pair(@bound, flight, room)
+  @matcher.hides_no_pair(@bound, flight, transfer)
+  @matcher.hides_no_pair(@bound, room, transfer)
+  prospect = Prospect {
+    prices: [flight.offer.price, room.offer.price, transfer.offer.price],
+    is_unread: [
+      not flight.is_in(@history()),
+      not room.is_in(@history()),
+      not transfer.is_in(@history()),
+    ],
+  }
+
+  prove @bound.allows(prospect) and prospect.total() == choice.total()
+}
