@@ -102,15 +102,26 @@ bench/main.stet tries extremes, on lists of ten million offers each. Its times i
 
 ## What's proved
 
-- A trip that `step` releases costs no more than any trip with an unread offer could, given what the join has recorded: each list's first and last price, and the cheapest matching pairs. That it records the right first prices and pairs, and has no cheaper trip among the offers that it has read, is only tested.
-- A running join's `add` reports an offer as out of order exactly when it costs less than its list's last price, and an offer that's accepted becomes that last price. `next` and `add_page` have faster paths that do the same, and those are only tested.
-- A join that has stopped stays stopped, and `step` fails exactly when it has.
+These hold for any offers and any order of calls, whether an offer was held, filed or dropped. The claims are in rankjoin.stet, and the lemmas are in proofs/ and internal/proofs/.
+
+- A trip from `next` or `step` is a flight, a room and a transfer that you gave, all for its stay, with their ids and prices. Its total is their exact sum.
+- The same three offers never make a trip twice.
+- No trip that's left costs less than one that's released, or than `lowest_possible()`. That covers the offers that have been read, and any that an open list could go on with in order.
+- When `step` says `:done`, or `next` or `lowest_possible` returns none, no trip is left.
+- `add`, `add_page` and `next` take each offer in turn, until one stops the join. They report an offer as out of order exactly when it costs less than the one before it in its list, with the right list, position, id and prices.
+- A join that has stopped stays stopped. `next` then fails, and `step` fails exactly when it has stopped.
 - `step` never asks for a closed list.
+
+The proofs stop here:
+
+- They're about calls that return or fail. That no call panics or runs forever is only tested. Indexes and arithmetic that aren't proved safe are checked at run time.
+- The claims on `next` are proved for the closures that this project passes it. They know what `draw` gave because one helper, `draw_one`, makes every call of it.
+- The bound is proved never to be too high. A join that read further than it had to, or that reported `:too_many_offers` too soon or never, would meet every claim.
 
 ## What's only tested
 
-- The trips are those of a full join, in the same price order, with matching stays and exact totals. That's compared on generated lists, and on lists of 300,000 offers in test/large.stet.
-- A trip is released as soon as it's certain and no sooner, and a list is only asked for if it could supply the cheapest trip still possible. Each step is compared with a brute-force search of how the lists could go on.
-- Putting off the matching changes no answer, apart from the order of ties. Every call is compared with a plain rank join (tests/plain_join.tests), on generated searches with odd dates, huge prices, disorder, failing suppliers and `max_offers`.
-
-Indexes and arithmetic that aren't proved safe are checked at run time, and adding to a closed list panics.
+- A trip is released as soon as it's certain, and a list is only asked for if it could supply the cheapest trip still possible. Each step is compared with a brute-force search of how the lists could go on.
+- `max_offers` stops the join at the right offer, and `lowest_possible()` is as high as it can be. Every call is compared with a plain rank join (tests/plain_join.tests), on generated searches with odd dates, huge prices, disorder and failing suppliers.
+- The seed doesn't change the order of ties.
+- Large searches finish: lists of 300,000 offers in test/large.stet, and a join that gives up on its backlog with offers still waiting in test/waiting.stet.
+- Adding an offer to a closed list panics, by `add` or `add_page`. That's checked on every call. An empty page is allowed.
