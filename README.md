@@ -110,7 +110,7 @@ These hold for any offers and any order of calls, whether an offer was held, fil
 - When `step` says `:done`, or `next` or `lowest_possible` returns none, no trip is left.
 - `add`, `add_page` and `next` take each offer in turn, until one stops the join. They report an offer as out of order exactly when it costs less than the one before it in its list, with the right list, position, id and prices.
 - A join that has stopped stays stopped. `next` then fails, and `step` fails exactly when it has stopped.
-- `step` never asks for a closed list.
+- A list is only closed by `close`, or by `draw` returning none for it. `step` never asks for a closed list.
 
 The proofs stop here:
 

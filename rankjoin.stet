@@ -66,8 +66,9 @@ pub type RankJoin {
   matcher: Matcher,
   bound: Bound,
   problem: Problem?,
-  // The offers that `draw` gave in the latest call of `next`.
+  // The offers that `draw` gave in the latest call of `next`, and the lists that it said had ended.
   drawn: ProofOnly<List<Listing>> = proof_only([]),
+  drained: ProofOnly<List<Kind>> = proof_only([]),
 }
   // No call accepts an offer that's out of order.
   claim is_in_order(@matcher.history)
@@ -99,6 +100,8 @@ pub fn RankJoin.new(max_offers: u32 = 0xffff_ffff, seed: u64 = 0) -> RankJoin {
 // `draw` for each offer that it needs, which returns that list's next one, or none at its end. If
 // `draw` fails, nothing is lost, and calling this again asks for the same offer.
 pub fn RankJoin.next<E>(edit self, draw: fn(Kind) -> Offer? fails E) -> Trip? fails Problem | E {
+  claim if fails Problem(problem) { @problem == problem }
+  claim @has_closed(old self, @drained)
   claim if old @problem is not none { fails }
   claim if @problem is not none { fails }
   claim if old @problem is none { @has_taken((old self).history() + @drawn) }
@@ -110,10 +113,11 @@ pub fn RankJoin.next<E>(edit self, draw: fn(Kind) -> Offer? fails E) -> Trip? fa
 
   claim if succeeds and (old self).is_caught_up() { @has_none_below(result?.total) }
 
-  @drawn = proof_only([])
+  (@drawn, @drained) = (proof_only([]), proof_only([]))
   loop {
     invariant @problem == old @problem and @history() == (old self).history() + @drawn
     invariant @released() == (old self).released()
+    invariant @has_closed(old self, @drained)
     invariant if (old self).is_caught_up() { @is_caught_up() }
 
     match @step() {
@@ -128,6 +132,7 @@ pub fn RankJoin.next<E>(edit self, draw: fn(Kind) -> Offer? fails E) -> Trip? fa
 // to read, which the caller answers with `add`, `add_page` or `close`. It never names a closed
 // list.
 pub fn RankJoin.step(edit self) -> Step fails Problem {
+  claim if fails Problem(problem) { @problem == problem }
   claim fails == (old @problem is not none)
   claim @problem == old @problem and @bound == old @bound
   claim if succeeds and result is :needs(list) { not @is_closed(list) }
@@ -170,6 +175,8 @@ pub fn RankJoin.step(edit self) -> Step fails Problem {
 // Takes the next offer of a list. It needn't be the list that `step` asked for.
 pub fn RankJoin.add(edit self, list: Kind, offer: Offer) fails Problem {
   require not @is_closed(list)
+  claim if fails Problem(problem) { @problem == problem }
+  claim @has_closed(old self, [])
   claim fails == (@problem is not none)
   claim if old @problem is not none {
     @problem == old @problem
@@ -200,6 +207,8 @@ pub fn RankJoin.add(edit self, list: Kind, offer: Offer) fails Problem {
 // Takes a list's next offers, as `add` would one at a time, but faster.
 pub fn RankJoin.add_page(edit self, list: Kind, page: [Offer]) fails Problem {
   require page.is_empty() or not @is_closed(list)
+  claim if fails Problem(problem) { @problem == problem }
+  claim @has_closed(old self, [])
   claim if succeeds {
     @has_added(old self, list, page) and @problem == old @problem
   }
@@ -252,6 +261,7 @@ pub fn RankJoin.close(edit self, list: Kind) {
 // Returns the least that the next trip could cost, or none if there can't be one. A caller of
 // `step` can stop reading once this is over the traveler's budget.
 pub fn RankJoin.lowest_possible(self) -> Money? fails Problem {
+  claim if fails Problem(problem) { @problem == problem }
   claim if succeeds and @is_caught_up() { @has_none_below(result) }
   claim fails == (@problem is not none)
 
@@ -270,8 +280,10 @@ pub fn RankJoin.offers_read(self, list: Kind) -> Size { @bound.offers_read(list)
 // Takes any offer, and leaves it to the caller to catch up.
 fn RankJoin.add_with_care(edit self, list: Kind, offer: Offer) fails Problem {
   proved require not @is_closed(list)
+  claim if fails Problem(problem) { @problem == problem }
+  claim @has_closed(old self, [])
   claim @released() == (old self).released()
-  claim not @is_closed(list) and @drawn == old @drawn
+  claim @drawn == old @drawn and @drained == old @drained
   claim fails == (@problem is not none)
   claim if old @problem is not none { @problem == old @problem }
   claim if old @problem is none and fails { @has_refused(next_listing(@history(), list, offer)) }
@@ -299,6 +311,7 @@ fn RankJoin.add_with_care(edit self, list: Kind, offer: Offer) fails Problem {
 // than to be held. If `draw` fails, there's nothing to catch up with.
 fn RankJoin.draw_routine<E>(edit self, draw: fn(Kind) -> Offer? fails E) fails Problem | E {
   proved require @problem is none
+  claim if fails Problem(problem) { @problem == problem }
   claim @is_caught_up()
   claim @released() == (old self).released()
   claim if @problem is not none { fails }
@@ -336,6 +349,7 @@ inline fn RankJoin.draw_run<E>(
   proved require not @is_closed(list)
   proved require @problem is none
   proved require @bound.turn().total < @matcher.lowest_total()
+  claim if fails Problem(problem) { @problem == problem }
   claim if fails { @is_caught_up() }
   claim if succeeds and result { @matcher.lowest_total() == (old @matcher).lowest_total() }
   claim @released() == (old self).released()
@@ -374,7 +388,11 @@ inline fn RankJoin.draw_run<E>(
 // This is the only call of `draw`, so that the claims know of every offer that it gives.
 inline fn RankJoin.draw_one<E>(edit self, list: Kind, draw: fn(Kind) -> Offer? fails E) -> Offer?
     fails E {
-  offer = try draw(list)
+  offer = draw(list) else {
+    @drained = proof_only(@drained + [list])
+    return none
+  }
+
   @drawn = proof_only(@drawn + [next_listing(@history(), list, offer)])
   offer
 }
@@ -382,8 +400,9 @@ inline fn RankJoin.draw_one<E>(edit self, list: Kind, draw: fn(Kind) -> Offer? f
 // Takes offers up to the first that needs more than to be held, and returns how many it took.
 fn RankJoin.hold_routine(edit self, list: Kind, offers: [Offer]) -> Size {
   proved require not @is_closed(list)
+  claim @has_closed(old self, [])
   claim @released() == (old self).released()
-  claim not @is_closed(list) and @problem == old @problem
+  claim @problem == old @problem
   claim result <= offers.size and @has_added(old self, list, offers[..result])
 
   var price = @bound.last_price(list), count = 0
@@ -488,8 +507,18 @@ spec fn RankJoin.has_refused(self, refused: Listing) -> Bool {
   }
 }
 
+// Whether these are just the lists that it has closed since it was `before`.
+spec fn RankJoin.has_closed(self, before: RankJoin, lists: [Kind]) -> Bool {
+  every list: Kind {
+    @is_closed(list) == (before.is_closed(list) or lists.has(list))
+  }
+}
+
 spec fn RankJoin.has_drawn_since(self, before: RankJoin) -> Bool {
-  before.drawn.is_prefix_of(@drawn) and @has_taken(before.history() + @drawn[before.drawn.size..])
+  before.drained.is_prefix_of(@drained)
+    and @has_closed(before, @drained[before.drained.size..])
+    and before.drawn.is_prefix_of(@drawn)
+    and @has_taken(before.history() + @drawn[before.drawn.size..])
 }
 
 // Whether these are just the offers that it has accepted since it was `before`.
