@@ -109,6 +109,7 @@ These hold for any offers and any order of calls, whether an offer was held, fil
 - No trip that's left costs less than one that's released, or than `lowest_possible()`. That covers the offers that have been read, and any that an open list could go on with in order.
 - When `step` says `:done`, or `next` or `lowest_possible` returns none, no trip is left.
 - `add`, `add_page` and `next` take each offer in turn, until one stops the join. They report an offer as out of order exactly when it costs less than the one before it in its list, with the right list, position, id and prices.
+- The bound has each list's real first and last price, and each of its pairs is two offers that match.
 - A join that has stopped stays stopped. `next` then fails, and `step` fails exactly when it has stopped.
 - A list is only closed by `close`, or by `draw` returning none for it. `step` never asks for a closed list.
 

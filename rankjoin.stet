@@ -72,8 +72,10 @@ pub type RankJoin {
 }
   // No call accepts an offer that's out of order.
   claim is_in_order(@matcher.history)
-  // The bound has each list's first and last price, and no offer or pair that matters is lost.
+  // The bound has each list's first and last price, and only pairs that really match.
   claim @bound.describes(@matcher.history)
+  claim @bound.has_real_pairs(@matcher.history)
+  // No offer that matters is lost, and no pair that matters is cheaper than the bound's.
   claim @matcher.is_valid() and @matcher.fits(@bound)
   // A join that has stopped stays stopped.
   claim every pub method {

@@ -193,6 +193,22 @@ pub spec fn Bound.has_pair_within(self, a: Listing, b: Listing) -> Bool {
   a.kind == b.kind or @cheapest_pair(third_kind(a.kind, b.kind)) <= a.offer.price + b.offer.price
 }
 
+// Whether each cheapest pair that it has is the sum of two matching offers.
+pub spec fn Bound.has_real_pairs(self, history: [Listing]) -> Bool {
+  every missing: Kind { is_real_pair(history, missing, @cheapest_pair(missing)) }
+}
+
+pub spec fn is_real_pair(history: [Listing], missing: Kind, total: Money) -> Bool {
+  total == unavailable or any a in history {
+    any b in history {
+      a.kind != b.kind
+        and third_kind(a.kind, b.kind) == missing
+        and a.offer.stay == b.offer.stay
+        and a.offer.price + b.offer.price == total
+    }
+  }
+}
+
 pub spec fn third_kind(a: Kind, b: Kind) -> Kind {
   if a != :flight and b != :flight {
     :flight

@@ -9,7 +9,7 @@ part proofs/matcher
 import ./backlog {
   Backlog, Kinds, Plan, can_hold, has_kind, includes, max_bucket_bits, max_held, only,
 }
-import ./bound { Bound, third_kind, unavailable }
+import ./bound { Bound, is_real_pair, third_kind, unavailable }
 import ./history { Choice, Listing, is_in_order, next_listing }
 import ./offer_table { OfferTable, no_entry }
 import ./trip_queue { TripQueue, is_made_of }
@@ -88,6 +88,7 @@ pub inline fn Matcher.add(edit self, kind: Kind, offer: Offer, edit bound: Bound
     bound.last_price(kind) <= offer.price
   claim @is_valid() and @has_taken(old self, kind, offer)
   claim @fits(bound) and bound.has_prices_of(old bound)
+  claim if (old bound).has_real_pairs(old @history) { bound.has_real_pairs(@history) }
 
   if @is_eager or not @hold_or_open(kind, offer, bound) { @file_directly(kind, offer, edit bound) }
 }
@@ -251,6 +252,7 @@ inline fn Matcher.file_directly(edit self, kind: Kind, offer: Offer, edit bound:
   proved require @is_eager or @backlog.is_open_for(offer.stay)
   claim @is_valid() and @has_taken(old self, kind, offer)
   claim @fits(bound) and bound.has_prices_of(old bound)
+  claim if (old bound).has_real_pairs(old @history) { bound.has_real_pairs(@history) }
 
   if @ended != 0 and not @could_match(kind, offer.stay, @backlog.size()) {
     proof @live_stay_is_in_table(offer.stay)
@@ -265,6 +267,7 @@ inline fn Matcher.file_directly(edit self, kind: Kind, offer: Offer, edit bound:
   proof valid_after_filing(old self, self, kind, offer)
   if first_in is some(group) { record_pairs(edit bound, @table, group, kind, offer.price) }
   proof fits_after_filing(old self, self, old bound, bound, kind, offer)
+  proof pairs_stay_real(old self, self, old bound, bound, kind, offer)
 }
 
 // Pairs a group's first offer of one kind with its cheapest of each other kind. Later offers can't
@@ -272,6 +275,7 @@ inline fn Matcher.file_directly(edit self, kind: Kind, offer: Offer, edit bound:
 fn record_pairs(edit bound: Bound, table: OfferTable, group: u32, kind: Kind, price: Price) {
   proved require table.is_sorted()
   claim bound.has_prices_of(old bound) and has_paired(bound, table, group, kind, price)
+  claim has_only_paired(old bound, bound, table, group, kind, price)
 
   (one, other) = kind.partners()
   for (present, missing) in [(one, other), (other, one)] {

@@ -188,6 +188,24 @@ spec fn has_paired(bound: Bound, table: OfferTable, group: u32, kind: Kind, pric
   }
 }
 
+spec fn has_only_paired(
+  was: Bound,
+  bound: Bound,
+  table: OfferTable,
+  group: u32,
+  kind: Kind,
+  price: Price,
+) -> Bool {
+  every missing: Kind {
+    bound.cheapest_pair(missing) == was.cheapest_pair(missing) or any at, entry in table.entries {
+      entry.group == group
+        and table.kinds[at] != kind
+        and third_kind(kind, table.kinds[at]) == missing
+        and bound.cheapest_pair(missing) == price + entry.price
+    }
+  }
+}
+
 // Taking an offer
 
 proof fn history_grows(before: Matcher, now: Matcher, kind: Kind, offer: Offer) {
@@ -448,6 +466,28 @@ proof fn fits_after_filing(
     prove every each in before.history {
       if each.offer.stay == offer.stay { bound.has_pair_within(added, each) }
     }
+  }
+}
+
+proof fn pairs_stay_real(
+  before: Matcher,
+  now: Matcher,
+  was: Bound,
+  bound: Bound,
+  kind: Kind,
+  offer: Offer,
+) {
+  require now.is_valid(), now.has_filed(before, kind, offer)
+
+  spec group = now.table.entries[before.table.entries.size].group
+
+  require has_only_paired(was, bound, now.table, group, kind, offer.price)
+
+  claim if was.has_real_pairs(before.history) { bound.has_real_pairs(now.history) }
+
+  prove next_listing(before.history, kind, offer).is_in(now.history)
+  prove every at, each in now.filed {
+    each.is_in(now.history) and is_entry(now.table, at, each.kind, each.offer)
   }
 }
 
