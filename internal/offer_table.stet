@@ -156,7 +156,7 @@ inline fn OfferTable.probe(self, tag: u64, dates: u64, destination: u32) -> Int 
   proved require tag == @tag(dates, destination)
   claim 0 <= result < @slots.size
   claim if @slots[result] != 0 {
-    @groups.get(group_in(@slots[result])) is some(group)
+    @groups.get(number_in(@slots[result])) is some(group)
       and group.dates == dates
       and group.destination == destination
   } else {
@@ -239,6 +239,7 @@ fn hash(keys: (u64, u64), dates: u64, destination: u32) -> u64 {
 }
 
 fn home(tag: u64, slot_bits: Int) -> Int {
+  require initial_slot_bits <= slot_bits <= 34
   claim 0 <= result < 1 << slot_bits
 
   Int(tag >> (64 - slot_bits))
@@ -269,6 +270,10 @@ pub spec fn OfferTable.stay_of(self, at: Int) -> Stay {
   require 0 <= at < @entries.size
 
   @stays[@entries[at].group]
+}
+
+pub spec fn OfferTable.firsts(self, group: u32) -> [u32; 3] {
+  @groups.get(group)?.first else [no_entry; 3]
 }
 
 // Whether these entries are a flight, a room and a transfer for one stay.

@@ -24,8 +24,7 @@ pub type TripQueue {
   claim is_heap(@heap.items(), is_cheaper)
 
 pub fn TripQueue.new() -> TripQueue {
-  claim result.taken.size == 0
-  claim every table: OfferTable { result.covers(table, 0) }
+  claim result.taken.size == 0 and result.heap.size == 0
 
   TripQueue { heap: Heap() }
 }

@@ -26,7 +26,7 @@ spec fn leads_in_grid(
 
   if not table.is_trip(from) { return false }
 
-  starts_row = from[column] == table.cheapest_of_each(table.entries[from[0]].group)[column]
+  starts_row = from[column] == table.firsts(table.entries[from[0]].group)[column]
   trip[newest] == from[newest]
     and trip[row] < trip[newest]
     and trip[column] < trip[newest]
@@ -126,7 +126,7 @@ proof fn root_is_removed(before: TripQueue, now: TripQueue, table: OfferTable) {
 
 proof fn covers_with_no_new_trip(queue: TripQueue, table: OfferTable, entry: u32) {
   require entry == table.entries.size - 1, queue.covers(table, entry)
-  require table.cheapest_of_each(table.entries[entry].group).has(no_entry)
+  require table.firsts(table.entries[entry].group).has(no_entry)
   claim queue.covers(table, table.entries.size)
 
   prove every trip: [u32; 3] {
@@ -148,7 +148,7 @@ proof fn covers_with_corner(
       == if k == Int(table.kinds[entry]) {
         entry
       } else {
-        table.cheapest_of_each(table.entries[entry].group)[k]
+        table.firsts(table.entries[entry].group)[k]
       }
   }
 
