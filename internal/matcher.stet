@@ -103,15 +103,13 @@ pub inline fn Matcher.try_hold(edit self, kind: Kind, offer: Offer) -> Bool {
     if (old self).fits(bound) and bound.last_price(kind) <= offer.price { @fits(bound) }
   }
 
-  if @backlog.size() >= @routine_size or not @backlog.try_hold(kind, offer, @plans[Int(kind)]) {
-    return false
-  }
-
+  // An early return here makes `next` measurably slower.
+  is_taken = @backlog.size() < @routine_size and @backlog.try_hold(kind, offer, @plans[Int(kind)])
   spec listing = next_listing(@history, kind, offer)
   @held = proof_only(if @backlog.size() > @held.size { @held + [listing] } else { @held })
-  @history = proof_only(@history + [listing])
-  proof plan_is_safe(old self, self, kind, offer)
-  true
+  @history = proof_only(if is_taken { @history + [listing] } else { @history })
+  proof if is_taken { plan_is_safe(old self, self, kind, offer) }
+  is_taken
 }
 
 // Works out what `try_hold` may take, and has to follow each `add` until the matcher is eager.
