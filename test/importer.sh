@@ -1,6 +1,8 @@
 #!/bin/sh
-# Adds the package to a new program, as the README says to, and releases that program. A user's
-# release has none of this project's saved proofs, so it can fail where this project's passes.
+# Adds the package to a new program that makes every public call, and releases that program.
+#
+# A user's release has none of this project's saved proofs, so a search that passes here could fail
+# there, where the user can't mend it.
 set -eu
 
 package=$PWD
@@ -12,7 +14,7 @@ stet add "$package" travel/rankjoin
 
 cat > src/main.stet <<'END'
 import time { Date }
-import travel/rankjoin { Kind, Offer, RankJoin, Stay, Trip }
+import travel/rankjoin { Kind, Money, Offer, RankJoin, Stay, Trip }
 
 // Every list has the same two offers, one to a page.
 fn fetch(_list: Kind, from: Int) -> List<Offer> {
@@ -42,8 +44,52 @@ fn search_in_pages() -> List<Trip> {
   trips
 }
 
-fn main() { Console.print(search_in_pages().map(trip => trip.total.text()).join(" ")) }
+data TooFar {}
+
+fn search_singly(budget: Money) -> List<Trip> {
+  // claim if succeeds { result.size <= 10 }
+
+  var join = RankJoin.new(max_offers: 100, seed: 1), drawn = [0, 1, 0], trips = List<Trip>()
+  for offer in fetch(:room, 0) {
+    if not join.is_closed(:room) { join.add(:room, offer) }
+  }
+
+  while trips.size < 10 and join.lowest_possible() is some(lowest) and lowest <= budget {
+    trip = join.next(list => {
+      if drawn[Int(list)] > 2 { fail TooFar {} }
+      drawn[Int(list)] += 1
+      fetch(list, drawn[Int(list)] - 1).first()
+    }) else break
+
+    if trip.total <= budget { trips.push(trip) }
+  }
+
+  trips
+}
+
+fn show(trips: [Trip]) { Console.print(trips.map(trip => trip.total.text()).join(" ")) }
+
+fn main() {
+  show(search_in_pages())
+  show(search_singly(3.25))
+}
 END
 
-stet release
-test "$(out/main)" = "3.00 3.25 3.25 3.25 3.50 3.50 3.50 3.75"
+release() {
+  stet release > release.txt 2>&1 || { cat release.txt; exit 1; }
+  test "$(out/main)" = "3.00 3.25 3.25 3.25 3.50 3.50 3.50 3.75
+3.00 3.25 3.25 3.25"
+}
+
+# A program with no claims of its own has nothing to prove.
+release
+if grep '^Proved .* claims' release.txt; then
+  echo 'The release had to prove claims of the package. Does a pub fn have a `proved require`?'
+  exit 1
+fi
+
+# One that makes a claim about a search has to prove some of the package's again, and can.
+sed 's|// claim|claim|' src/main.stet > claiming.txt
+mv claiming.txt src/main.stet
+release
+grep '^Proved .* claims' release.txt
