@@ -199,6 +199,10 @@ pub fn RankJoin.add(edit self, list: Kind, offer: Offer) fails Problem {
       and offer.price >= @bound.last_price(list)
       and @matcher.try_hold(list, offer) {
     @bound.record_offer(list, offer.price)
+
+    // These steps save a long search in the programs that have to prove this again.
+    proof @bound.describes_next(old @bound, (old self).history(), list, offer)
+    proof @matcher.still_fits(old @bound, @bound)
   } else {
     @add_with_care(list, offer)
   }
@@ -432,6 +436,9 @@ fn RankJoin.hold_routine(edit self, list: Kind, offers: [Offer]) -> Size {
 
   if count > 0 {
     @bound.record_offers(list, count, offers[0].price, offers[count - 1].price)
+
+    // Without this step the search is so long that it fails in some programs that import this.
+    proof @matcher.still_fits(old @bound, @bound)
   }
 
   count
