@@ -4,7 +4,7 @@ A Stet package that finds the cheapest trips in three price-sorted lists of flig
 
 ## Using it
 
-Add it to your program with `stet add PATH/TO/THIS/FOLDER travel/rankjoin`.
+Add it to your program with `stet add PATH/TO/THIS/FOLDER travel/rankjoin`. If you put a claim on a function that uses it, Stet proves some of the package's claims again, which takes about half a minute the first time.
 
 ```stet
 import time { Date }
@@ -71,11 +71,11 @@ while trips.size < 10 {
 
 Most offers that are read never end up in a trip, so the join puts off matching them.
 
-- internal/backlog.stet holds each offer in 24 bytes, under the hash of its stay, and knows the least that a trip in each hash bucket could cost.
-- internal/matcher.stet opens a bucket once the search reaches that price, or once the bucket might have a cheapest pair. If most offers turn out to need matching, it stops using the backlog.
-- internal/offer_table.stet files an open bucket's offers by stay, in flat lists under an open-addressing index.
-- internal/trip_queue.stet matches each filed offer, but queues only its cheapest trip until that one is taken.
-- internal/bound.stet tracks the cheapest trip that unread offers could make, and names a list that could supply it.
+- backlog.stet holds each offer in 24 bytes, under the hash of its stay, and knows the least that a trip in each hash bucket could cost.
+- matcher.stet opens a bucket once the search reaches that price, or once the bucket might have a cheapest pair. If most offers turn out to need matching, it stops using the backlog.
+- offer_table.stet files an open bucket's offers by stay, in flat lists under an open-addressing index.
+- trip_queue.stet matches each filed offer, but queues only its cheapest trip until that one is taken.
+- bound.stet tracks the cheapest trip that unread offers could make, and names a list that could supply it.
 
 An offer that costs over about 42 million, or whose stay is backward or a year or longer, is filed at once. That's only slower.
 
@@ -102,7 +102,7 @@ bench/main.stet tries extremes, on lists of ten million offers each. Its times i
 
 ## What's proved
 
-These hold for any offers and any order of calls, whether an offer was held, filed or dropped. The claims are in rankjoin.stet, and the lemmas are in proofs/ and internal/proofs/.
+These hold for any offers and any order of calls, whether an offer was held, filed or dropped. The claims are in rankjoin.stet, and the lemmas are in proofs/.
 
 - A trip from `next` or `step` is a flight, a room and a transfer that you gave, all for its stay, with their ids and prices. Its total is their exact sum.
 - The same three offers never make a trip twice.
@@ -125,4 +125,5 @@ The proofs stop here:
 - `max_offers` stops the join at the right offer, and `lowest_possible()` is as high as it can be. Every call is compared with a plain rank join (tests/plain_join.tests), on generated searches with odd dates, huge prices, disorder and failing suppliers.
 - The seed doesn't change the order of ties.
 - Large searches finish: lists of 300,000 offers in test/large.stet, and a join that gives up on its backlog with offers still waiting in test/waiting.stet.
+- A program that adds the package can be released, with or without a claim of its own (test/importer.sh).
 - Adding an offer to a closed list panics, by `add` or `add_page`. That's checked on every call. An empty page is allowed.

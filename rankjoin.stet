@@ -6,9 +6,9 @@ pub module
 part proofs/rankjoin
 
 import time { Date }
-import ./internal/bound { Bound, Prospect }
-import ./internal/history { Choice, Listing, is_followed_by, is_in_order, next_listing, offers_of }
-import ./internal/matcher { Matcher }
+import ./bound { Bound, Prospect }
+import ./history { Choice, Listing, is_followed_by, is_in_order, next_listing, offers_of }
+import ./matcher { Matcher }
 
 // How many offers ahead `add_page` starts to load its page.
 const lookahead = 24

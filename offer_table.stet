@@ -10,10 +10,10 @@ part proofs/offer_table
 
 import splitmix
 import ./dates { pack_date, packing_keeps_dates_apart, unpack_date }
-import ../rankjoin { Kind, Money, Offer, Price, Stay }
+import ./rankjoin { Kind, Money, Offer, Price, Stay }
 
 // Ends a chain. It's greater than every entry's index.
-pub const no_entry: u32 = 0xffff_ffff
+internal const no_entry: u32 = 0xffff_ffff
 
 // A slot is 0 if it's vacant. Otherwise its high half is a tag, which is the top of a key's hash,
 // and its low half is one more than the index of the key's group. So a search seldom reads the
@@ -24,20 +24,20 @@ const initial_slot_bits = 6
 // How many offers ahead `prefetch` starts a lookup.
 const lookahead = 16
 
-pub data Entry { id: u64, price: Price, group: u32, next: u32 }
+internal data Entry { id: u64, price: Price, group: u32, next: u32 }
 
 // `first` and `last` are indexed by Kind.
 type Group { dates: u64, destination: u32, first: [u32; 3], last: [u32; 3] }
 
-pub type OfferTable {
+internal type OfferTable {
   slots: List<u64>,
   slot_bits: Int where initial_slot_bits <= it <= 34,
   groups: List<Group>,
-  pub readonly entries: List<Entry>,
+  internal readonly entries: List<Entry>,
   hash_keys: (u64, u64),
   // Each entry's kind, each group's stay, and the slot that leads to each group.
-  pub readonly kinds: ProofOnly<List<Kind>> = proof_only([]),
-  pub readonly stays: ProofOnly<List<Stay>> = proof_only([]),
+  internal readonly kinds: ProofOnly<List<Kind>> = proof_only([]),
+  internal readonly stays: ProofOnly<List<Stay>> = proof_only([]),
   places: ProofOnly<List<Int>> = proof_only([]),
 }
   claim @slots.size == 1 << @slot_bits
@@ -52,7 +52,7 @@ pub type OfferTable {
   claim is_index(@slots, @slot_bits, @hash_keys, @stays, @places)
   claim is_chained(@groups, @entries, @kinds)
 
-pub fn OfferTable.new(seed: u64) -> OfferTable {
+internal fn OfferTable.new(seed: u64) -> OfferTable {
   claim result.entries.size == 0 and result.stays.size == 0
 
   var state = seed
@@ -65,10 +65,10 @@ pub fn OfferTable.new(seed: u64) -> OfferTable {
   }
 }
 
-pub fn OfferTable.group_count(self) -> Size { @groups.size }
+internal fn OfferTable.group_count(self) -> Size { @groups.size }
 
 // Whether an offer of this kind has been filed for the stay.
-pub fn OfferTable.has(self, stay: Stay, kind: Kind) -> Bool {
+internal fn OfferTable.has(self, stay: Stay, kind: Kind) -> Bool {
   claim result == any at in 0..@entries.size { @stay_of(at) == stay and @kinds[at] == kind }
 
   dates = pack_dates(stay)
@@ -78,7 +78,7 @@ pub fn OfferTable.has(self, stay: Stay, kind: Kind) -> Bool {
 }
 
 // Returns the stay's group, and starts an empty one if the stay is new.
-pub fn OfferTable.find_or_add_group(edit self, stay: Stay) -> u32 {
+internal fn OfferTable.find_or_add_group(edit self, stay: Stay) -> u32 {
   claim result < @stays.size and @stays[result] == stay
   claim @stays == old @stays or @stays == old @stays + [stay]
   claim @entries == old @entries and @kinds == old @kinds
@@ -106,7 +106,7 @@ pub fn OfferTable.find_or_add_group(edit self, stay: Stay) -> u32 {
 
 // Starts the loads for offers that will soon be filed, and is called before each one with those
 // that are left. A lookup waits for memory twice: for a slot, and then for its group.
-pub fn OfferTable.prefetch(self, offers: [Offer]) {
+internal fn OfferTable.prefetch(self, offers: [Offer]) {
   if offers.get(lookahead) is some(later) { @slots.prefetch(@home_of(later.stay)) }
   if offers.get(lookahead / 2) is some(sooner) {
     @groups.prefetch(Int(u32.wrap(@slots[@home_of(sooner.stay)])) - 1)
@@ -114,7 +114,7 @@ pub fn OfferTable.prefetch(self, offers: [Offer]) {
 }
 
 // Puts an offer at the end of its chain in the group, and returns its entry's index.
-pub fn OfferTable.append(edit self, group: u32, kind: Kind, offer: Offer) -> u32 {
+internal fn OfferTable.append(edit self, group: u32, kind: Kind, offer: Offer) -> u32 {
   require @entries.size < no_entry
   claim result == old @entries.size and @kinds == old @kinds + [kind] and @stays == old @stays
   claim @entries[result].id == offer.id and @entries[result].price == offer.price
@@ -134,12 +134,14 @@ pub fn OfferTable.append(edit self, group: u32, kind: Kind, offer: Offer) -> u32
 }
 
 // Returns the entry of the group's cheapest offer of this kind, or no_entry if it has none.
-pub fn OfferTable.cheapest(self, group: u32, kind: Kind) -> u32 { @groups[group].first[Int(kind)] }
+internal fn OfferTable.cheapest(self, group: u32, kind: Kind) -> u32 {
+  @groups[group].first[Int(kind)]
+}
 
 // The same for all three kinds, indexed by Kind.
-pub fn OfferTable.cheapest_of_each(self, group: u32) -> [u32; 3] { @groups[group].first }
+internal fn OfferTable.cheapest_of_each(self, group: u32) -> [u32; 3] { @groups[group].first }
 
-pub fn OfferTable.stay(self, group: u32) -> Stay {
+internal fn OfferTable.stay(self, group: u32) -> Stay {
   claim result == @stays[group]
 
   dates = @groups[group].dates
@@ -266,18 +268,18 @@ fn pack_dates(stay: Stay) -> u64 {
 
 // Other modules' claims are written in terms of these definitions, which are never compiled.
 
-pub spec fn OfferTable.stay_of(self, at: Int) -> Stay {
+internal spec fn OfferTable.stay_of(self, at: Int) -> Stay {
   require 0 <= at < @entries.size
 
   @stays[@entries[at].group]
 }
 
-pub spec fn OfferTable.firsts(self, group: u32) -> [u32; 3] {
+internal spec fn OfferTable.firsts(self, group: u32) -> [u32; 3] {
   @groups.get(group)?.first else [no_entry; 3]
 }
 
 // Whether these entries are a flight, a room and a transfer for one stay.
-pub spec fn OfferTable.is_trip(self, trip: [u32; 3]) -> Bool {
+internal spec fn OfferTable.is_trip(self, trip: [u32; 3]) -> Bool {
   trip[0] < @entries.size
     and trip[1] < @entries.size
     and trip[2] < @entries.size
@@ -288,14 +290,14 @@ pub spec fn OfferTable.is_trip(self, trip: [u32; 3]) -> Bool {
     and @entries[trip[2]].group == @entries[trip[0]].group
 }
 
-pub spec fn OfferTable.total(self, trip: [u32; 3]) -> Money {
+internal spec fn OfferTable.total(self, trip: [u32; 3]) -> Money {
   require @is_trip(trip)
 
   @entries[trip[0]].price + @entries[trip[1]].price + @entries[trip[2]].price
 }
 
 // Whether prices rise along each chain.
-pub spec fn OfferTable.is_sorted(self) -> Bool {
+internal spec fn OfferTable.is_sorted(self) -> Bool {
   every later in 0..@entries.size {
     every at in 0..later {
       if @entries[at].group == @entries[later].group and @kinds[at] == @kinds[later] {
@@ -306,7 +308,7 @@ pub spec fn OfferTable.is_sorted(self) -> Bool {
 }
 
 // Whether it has all the entries of an earlier table, and only their links have changed.
-pub spec fn OfferTable.extends(self, earlier: OfferTable) -> Bool {
+internal spec fn OfferTable.extends(self, earlier: OfferTable) -> Bool {
   earlier.entries.size <= @entries.size and every at, entry in earlier.entries {
     @entries[at].id == entry.id
       and @entries[at].price == entry.price

@@ -1,16 +1,16 @@
 // The words that the claims use for the offers that a join has accepted. None of this is compiled.
 
-import ../rankjoin { Kind, Money, Offer, Part, Trip }
+import ./rankjoin { Kind, Money, Offer, Part, Trip }
 
 // An offer as it came from its list. Its number is its place in the history, which tells apart two
 // offers that are otherwise the same.
-pub spec data Listing { number: Int, kind: Kind, offer: Offer }
+internal spec data Listing { number: Int, kind: Kind, offer: Offer }
 
 // Three offers that might make a trip.
-pub spec data Choice { flight: Listing, room: Listing, transfer: Listing }
+internal spec data Choice { flight: Listing, room: Listing, transfer: Listing }
 
 // Whether they're one of each kind, for the same destination and dates.
-pub spec fn Choice.is_trip(self) -> Bool {
+internal spec fn Choice.is_trip(self) -> Bool {
   @flight.kind == :flight
     and @room.kind == :room
     and @transfer.kind == :transfer
@@ -18,17 +18,17 @@ pub spec fn Choice.is_trip(self) -> Bool {
     and @transfer.offer.stay == @flight.offer.stay
 }
 
-pub spec fn Choice.total(self) -> Money {
+internal spec fn Choice.total(self) -> Money {
   @flight.offer.price + @room.offer.price + @transfer.offer.price
 }
 
 // Whether a full join of the history would have it.
-pub spec fn Choice.is_trip_in(self, history: [Listing]) -> Bool {
+internal spec fn Choice.is_trip_in(self, history: [Listing]) -> Bool {
   @is_trip() and @flight.is_in(history) and @room.is_in(history) and @transfer.is_in(history)
 }
 
 // Whether the trip has these offers' stay, ids and prices, and their sum.
-pub spec fn Choice.is_shown_by(self, trip: Trip) -> Bool {
+internal spec fn Choice.is_shown_by(self, trip: Trip) -> Bool {
   trip.stay == @flight.offer.stay
     and trip.total == @total()
     and @flight.is_shown_by(trip.flight)
@@ -40,20 +40,20 @@ spec fn Listing.is_shown_by(self, part: Part) -> Bool {
   part.id == @offer.id and part.price == @offer.price
 }
 
-pub spec fn Listing.is_in(self, history: [Listing]) -> Bool {
+internal spec fn Listing.is_in(self, history: [Listing]) -> Bool {
   0 <= @number < history.size and history[@number] == self
 }
 
-pub spec fn next_listing(history: [Listing], kind: Kind, offer: Offer) -> Listing {
+internal spec fn next_listing(history: [Listing], kind: Kind, offer: Offer) -> Listing {
   Listing { number: history.size, kind, offer }
 }
 
-pub spec fn offers_of(history: [Listing], kind: Kind) -> [Offer] {
+internal spec fn offers_of(history: [Listing], kind: Kind) -> [Offer] {
   history.filter(each => each.kind == kind).map(each => each.offer)
 }
 
 // Whether no list's prices fall.
-pub spec fn is_in_order(history: [Listing]) -> Bool {
+internal spec fn is_in_order(history: [Listing]) -> Bool {
   every j in 0..history.size {
     every i in 0..j {
       if history[i].kind == history[j].kind { history[i].offer.price <= history[j].offer.price }
@@ -62,7 +62,12 @@ pub spec fn is_in_order(history: [Listing]) -> Bool {
 }
 
 // Whether `now` is `before` and then a page of one list's offers.
-pub spec fn is_followed_by(before: [Listing], now: [Listing], kind: Kind, page: [Offer]) -> Bool {
+internal spec fn is_followed_by(
+  before: [Listing],
+  now: [Listing],
+  kind: Kind,
+  page: [Offer],
+) -> Bool {
   now.size == before.size + page.size
     and (every i in 0..before.size { now[i] == before[i] })
     and (every i in before.size..now.size {

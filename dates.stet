@@ -2,11 +2,11 @@
 
 import time { Date }
 
-pub type PackedDate = Int where 0 <= it < 1 << 23
+internal type PackedDate = Int where 0 <= it < 1 << 23
 
-pub fn pack_date(date: Date) -> PackedDate { date.year * 512 + date.month * 32 + date.day }
+internal fn pack_date(date: Date) -> PackedDate { date.year * 512 + date.month * 32 + date.day }
 
-pub fn unpack_date(packed: u32) -> Date {
+internal fn unpack_date(packed: u32) -> Date {
   claim every date: Date {
     if pack_date(date) == packed { result == date }
   }
@@ -14,6 +14,6 @@ pub fn unpack_date(packed: u32) -> Date {
   Date.of(packed / 512, packed / 32 % 16, packed % 32) else panic("only real dates are packed")
 }
 
-pub proof fn packing_keeps_dates_apart(a: Date, b: Date) {
+internal proof fn packing_keeps_dates_apart(a: Date, b: Date) {
   claim if pack_date(a) == pack_date(b) { a == b }
 }

@@ -219,7 +219,7 @@ proof fn history_grows(before: Matcher, now: Matcher, kind: Kind, offer: Offer) 
 }
 
 // Prices only rise and pairs only get cheaper, so the plans stay safe.
-pub proof fn Matcher.still_fits(self, earlier: Bound, bound: Bound) {
+internal proof fn Matcher.still_fits(self, earlier: Bound, bound: Bound) {
   require @fits(earlier), bound.describes(@history)
   require every kind: Kind {
     bound.is_closed(kind) == earlier.is_closed(kind)
@@ -708,7 +708,7 @@ proof fn valid_after_popping(before: Matcher, now: Matcher, trip: Trip) {
 }
 
 // No trip that's still to be released costs less than `lowest_total`, wherever its offers are.
-pub proof fn Matcher.hides_no_trip(self, choice: Choice) {
+internal proof fn Matcher.hides_no_trip(self, choice: Choice) {
   require @is_valid(), choice.is_trip_in(@history), not @released.has(choice)
   claim @lowest_total() <= choice.total()
 
@@ -735,7 +735,7 @@ pub proof fn Matcher.hides_no_trip(self, choice: Choice) {
 }
 
 // The bound knows of a pair that's as cheap as any that an open list could complete.
-pub proof fn Matcher.hides_no_pair(self, bound: Bound, a: Listing, b: Listing) {
+internal proof fn Matcher.hides_no_pair(self, bound: Bound, a: Listing, b: Listing) {
   require @fits(bound), a.offer.stay == b.offer.stay, a.kind != b.kind
   claim if a.is_in(@history)
       and b.is_in(@history)

@@ -13,7 +13,7 @@ import ./bound { Bound, is_real_pair, third_kind, unavailable }
 import ./history { Choice, Listing, is_in_order, next_listing }
 import ./offer_table { OfferTable, no_entry }
 import ./trip_queue { TripQueue, is_made_of }
-import ../rankjoin { Kind, Money, Offer, Price, Stay, Trip }
+import ./rankjoin { Kind, Money, Offer, Price, Stay, Trip }
 
 const initial_bucket_bits = 8
 
@@ -26,15 +26,15 @@ const largest_batch = 2048
 
 const still_open = Int.max_value()
 
-pub type Matcher {
+internal type Matcher {
   backlog: Backlog,
-  pub readonly table: OfferTable,
-  pub readonly queue: TripQueue,
-  pub readonly max_offers: u32,
+  internal readonly table: OfferTable,
+  internal readonly queue: TripQueue,
+  internal readonly max_offers: u32,
   // How many offers have been filed without being held first.
   filed_directly: Size = 0,
   // Whether it has given up on the backlog, which then stays empty.
-  pub readonly is_eager: Bool = false,
+  internal readonly is_eager: Bool = false,
   // For each Kind, what `try_hold` may do with its offers.
   plans: [Plan; 3] = [Plan {}; 3],
   // The size at which the backlog next needs the care of `make_room`.
@@ -47,15 +47,15 @@ pub type Matcher {
   // The offers of the bucket that was last opened. It's only kept to save allocating it again.
   places: List<u32> = [],
   // Every offer that it has taken, in the order that they came.
-  pub readonly history: ProofOnly<List<Listing>> = proof_only([]),
+  internal readonly history: ProofOnly<List<Listing>> = proof_only([]),
   // Which of those each item of the backlog, each entry of the table and each popped trip is.
   held: ProofOnly<List<Listing>> = proof_only([]),
   filed: ProofOnly<List<Listing>> = proof_only([]),
-  pub readonly released: ProofOnly<List<Choice>> = proof_only([]),
+  internal readonly released: ProofOnly<List<Choice>> = proof_only([]),
 }
   claim @queue.covers(@table, @table.entries.size)
 
-pub fn Matcher.new(max_offers: u32, seed: u64) -> Matcher {
+internal fn Matcher.new(max_offers: u32, seed: u64) -> Matcher {
   claim result.is_valid() and result.fits(Bound.new()) and result.is_caught_up(none)
   claim result.history.size == 0 and result.released.size == 0
 
@@ -68,7 +68,7 @@ pub fn Matcher.new(max_offers: u32, seed: u64) -> Matcher {
 }
 
 // Gets ready for an offer, and returns false if keeping it would go over `max_offers`.
-pub inline fn Matcher.make_room(edit self, kind: Kind, stay: Stay) -> Bool {
+internal inline fn Matcher.make_room(edit self, kind: Kind, stay: Stay) -> Bool {
   proved require @is_valid()
   claim @is_valid() and @stands_in_for(old self)
 
@@ -81,7 +81,7 @@ pub inline fn Matcher.make_room(edit self, kind: Kind, stay: Stay) -> Bool {
 }
 
 // Takes an offer that there's room for, and tells the bound of any cheaper pair that it makes.
-pub inline fn Matcher.add(edit self, kind: Kind, offer: Offer, edit bound: Bound) {
+internal inline fn Matcher.add(edit self, kind: Kind, offer: Offer, edit bound: Bound) {
   proved require @is_valid(),
     @is_next(kind, offer),
     @fits(bound),
@@ -95,7 +95,7 @@ pub inline fn Matcher.add(edit self, kind: Kind, offer: Offer, edit bound: Bound
 
 // Takes an offer and returns true, if it only has to be held or dropped. It then makes no cheaper
 // pair, and no trip below `lowest_total`. Otherwise the offer has to go to `make_room` and `add`.
-pub inline fn Matcher.try_hold(edit self, kind: Kind, offer: Offer) -> Bool {
+internal inline fn Matcher.try_hold(edit self, kind: Kind, offer: Offer) -> Bool {
   proved require @is_valid(), @is_next(kind, offer)
   claim @is_valid() and @lowest_total() == (old self).lowest_total()
   claim if result { @has_taken(old self, kind, offer) } else { identical(self, old self) }
@@ -115,7 +115,7 @@ pub inline fn Matcher.try_hold(edit self, kind: Kind, offer: Offer) -> Bool {
 // Works out what `try_hold` may take, and has to follow each `add` until the matcher is eager.
 // Prices only rise and pairs only get cheaper, so an older plan for another kind is just more
 // careful than it need be.
-pub fn Matcher.plan(edit self, kind: Kind, bound: Bound) {
+internal fn Matcher.plan(edit self, kind: Kind, bound: Bound) {
   require not @is_eager
   proved require @is_valid(), @fits(bound)
   claim @is_valid() and @fits(bound) and @history == old @history and @released == old @released
@@ -150,7 +150,7 @@ fn plan_for(kind: Kind, bound: Bound) -> Plan {
   Plan { hold: hold & ~drop, drop }
 }
 
-pub fn Matcher.close(edit self, kind: Kind) {
+internal fn Matcher.close(edit self, kind: Kind) {
   proved require @is_valid()
   claim @is_valid() and @history == old @history and @released == old @released
   claim every bound: Bound {
@@ -174,7 +174,7 @@ pub fn Matcher.close(edit self, kind: Kind) {
 
 // Opens buckets until the queue has every trip that ties for cheapest, or until none that's held
 // could cost `limit` or less.
-pub inline fn Matcher.catch_up(edit self, limit: Money?) {
+internal inline fn Matcher.catch_up(edit self, limit: Money?) {
   proved require @is_valid()
   claim @is_caught_up(limit)
   claim @is_valid() and @stands_in_for(old self)
@@ -189,11 +189,11 @@ pub inline fn Matcher.catch_up(edit self, limit: Money?) {
 }
 
 // No trip of the offers so far costs less than this, which is `unavailable` if there are none.
-pub fn Matcher.lowest_total(self) -> Money {
+internal fn Matcher.lowest_total(self) -> Money {
   min(@backlog.lowest_total() else unavailable, @queue.lowest_total() else unavailable)
 }
 
-pub fn Matcher.pop(edit self) -> Trip? {
+internal fn Matcher.pop(edit self) -> Trip? {
   proved require @is_valid()
   claim @is_valid()
   claim identical(self, Matcher { ..old self, queue: @queue, released: @released })
@@ -435,11 +435,11 @@ fn Matcher.turn_eager(edit self) {
 // Other modules' claims are written in terms of these definitions, which are never compiled.
 
 // Whether every offer that could be in a trip is either filed once, or waiting in the backlog.
-pub spec fn Matcher.is_valid(self) -> Bool { @backlog.is_valid() and @has_every_offer() }
+internal spec fn Matcher.is_valid(self) -> Bool { @backlog.is_valid() and @has_every_offer() }
 
 // Whether the bound knows of the cheapest pairs and the lists that have ended, and no plan would
 // hide a cheaper pair from it.
-pub spec fn Matcher.fits(self, bound: Bound) -> Bool {
+internal spec fn Matcher.fits(self, bound: Bound) -> Bool {
   opaque
 
   (every kind: Kind {
@@ -462,24 +462,24 @@ pub spec fn Matcher.fits(self, bound: Bound) -> Bool {
 }
 
 // Whether every trip in the backlog costs more than the limit, or than one in the queue.
-pub spec fn Matcher.is_caught_up(self, limit: Money?) -> Bool {
+internal spec fn Matcher.is_caught_up(self, limit: Money?) -> Bool {
   lowest = @backlog.lowest_total() else return true
   lowest > (limit else lowest) or lowest > (@queue.lowest_total() else lowest)
 }
 
 // Whether the offer's list is open, and has had nothing dearer.
-pub spec fn Matcher.is_next(self, kind: Kind, offer: Offer) -> Bool {
+internal spec fn Matcher.is_next(self, kind: Kind, offer: Offer) -> Bool {
   not has_kind(@ended, kind)
     and every each in @history { each.kind != kind or each.offer.price <= offer.price }
 }
 
-pub spec fn Matcher.has_taken(self, before: Matcher, kind: Kind, offer: Offer) -> Bool {
+internal spec fn Matcher.has_taken(self, before: Matcher, kind: Kind, offer: Offer) -> Bool {
   @history == before.history + [next_listing(before.history, kind, offer)]
     and @released == before.released
 }
 
 // Whether it only differs from `before` in where it keeps its offers.
-pub spec fn Matcher.stands_in_for(self, before: Matcher) -> Bool {
+internal spec fn Matcher.stands_in_for(self, before: Matcher) -> Bool {
   @history == before.history
     and @released == before.released
     and @ended == before.ended
@@ -489,7 +489,7 @@ pub spec fn Matcher.stands_in_for(self, before: Matcher) -> Bool {
 }
 
 // Whether this is all that it has released since `before`, and is a real trip and a new one.
-pub spec fn Matcher.has_released(self, before: [Choice], given: Trip?) -> Bool {
+internal spec fn Matcher.has_released(self, before: [Choice], given: Trip?) -> Bool {
   trip = given else return @released == before
   @released.last() is some(choice)
     and @released == before + [choice]

@@ -11,26 +11,32 @@
 part proofs/trip_queue
 
 import ./offer_table { OfferTable, no_entry }
-import ../rankjoin { Kind, Money, Part, Trip }
+import ./rankjoin { Kind, Money, Part, Trip }
 
 // `entries` is indexed by Kind.
 type Candidate { total: Money, entries: [u32; 3] }
 
-pub type TripQueue {
+internal type TripQueue {
   heap: Heap<Candidate>,
   // The entries of each trip that has been popped.
-  pub readonly taken: ProofOnly<List<[u32; 3]>> = proof_only([]),
+  internal readonly taken: ProofOnly<List<[u32; 3]>> = proof_only([]),
 }
   claim is_heap(@heap.items(), is_cheaper)
 
-pub fn TripQueue.new() -> TripQueue {
+internal fn TripQueue.new() -> TripQueue {
   claim result.taken.size == 0 and result.heap.size == 0
 
   TripQueue { heap: Heap() }
 }
 
 // Queues the trips that the table's newest entry completes, if there are any.
-pub fn TripQueue.match_newest(edit self, table: OfferTable, group: u32, kind: Kind, entry: u32) {
+internal fn TripQueue.match_newest(
+  edit self,
+  table: OfferTable,
+  group: u32,
+  kind: Kind,
+  entry: u32,
+) {
   proved require entry == table.entries.size - 1, @covers(table, entry)
   proved require table.entries[entry].group == group, table.kinds[entry] == kind
   claim @covers(table, table.entries.size) and @taken == old @taken
@@ -47,9 +53,9 @@ pub fn TripQueue.match_newest(edit self, table: OfferTable, group: u32, kind: Ki
 }
 
 // Returns the total of the trip that `pop` would return.
-pub fn TripQueue.lowest_total(self) -> Money? { @heap.peek()?.total }
+internal fn TripQueue.lowest_total(self) -> Money? { @heap.peek()?.total }
 
-pub fn TripQueue.pop(edit self, table: OfferTable) -> Trip? {
+internal fn TripQueue.pop(edit self, table: OfferTable) -> Trip? {
   proved require @covers(table, table.entries.size)
   claim @covers(table, table.entries.size)
   claim result?.total == (old self).lowest_total()
@@ -136,7 +142,7 @@ fn is_cheaper(a: Candidate, b: Candidate) -> Bool { a.total < b.total }
 
 // Whether each trip of the table's first `size` entries has either been taken once, or will be
 // reached from just one candidate.
-pub spec fn TripQueue.covers(self, table: OfferTable, size: Int) -> Bool {
+internal spec fn TripQueue.covers(self, table: OfferTable, size: Int) -> Bool {
   opaque
 
   are_trips(@heap.items(), table)
@@ -148,7 +154,7 @@ pub spec fn TripQueue.covers(self, table: OfferTable, size: Int) -> Bool {
     })
 }
 
-pub spec fn is_made_of(trip: Trip, table: OfferTable, entries: [u32; 3]) -> Bool {
+internal spec fn is_made_of(trip: Trip, table: OfferTable, entries: [u32; 3]) -> Bool {
   table.is_trip(entries)
     and trip.stay == table.stay_of(entries[0])
     and trip.total == table.total(entries)

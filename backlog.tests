@@ -1,6 +1,6 @@
 import time { Date }
-import ../tests/plain { full_join }
-import ../tests/samples { Arrival, empty_lists, offer, stay_number }
+import ./tests/plain { full_join }
+import ./tests/samples { Arrival, empty_lists, offer, stay_number }
 
 fn Backlog.put(edit self, kind: Kind, held: Offer) {
   if not @try_hold(kind, held, Plan { hold: quiet_for(kind) }) {

@@ -1,5 +1,5 @@
 import time { Date }
-import ../tests/samples { offer, stay_number }
+import ./tests/samples { offer, stay_number }
 
 fn OfferTable.ids_in_chain(self, group: u32, kind: Kind) -> List<u64> {
   var ids = List<u64>(), at = @cheapest(group, kind)

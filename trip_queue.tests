@@ -1,6 +1,6 @@
-import ../rankjoin { Offer }
-import ../tests/plain { full_join }
-import ../tests/samples { Arrival, empty_lists, offer }
+import ./rankjoin { Offer }
+import ./tests/plain { full_join }
+import ./tests/samples { Arrival, empty_lists, offer }
 
 fn TripQueue.file(edit self, edit table: OfferTable, kind: Kind, filed: Offer) {
   group = table.find_or_add_group(filed.stay)

@@ -162,7 +162,7 @@ proof fn covers_with_corner(
   }
 }
 
-pub proof fn TripQueue.still_covers(self, earlier: OfferTable, table: OfferTable) {
+internal proof fn TripQueue.still_covers(self, earlier: OfferTable, table: OfferTable) {
   require @covers(earlier, earlier.entries.size), table.extends(earlier)
   claim @covers(table, earlier.entries.size)
 
@@ -210,7 +210,7 @@ proof fn leads_as_before(earlier: OfferTable, table: OfferTable, from: [u32; 3],
 }
 
 // No trip that's left costs less than the one that `pop` would return.
-pub proof fn TripQueue.lowest_is_cheapest(self, table: OfferTable, trip: [u32; 3]) {
+internal proof fn TripQueue.lowest_is_cheapest(self, table: OfferTable, trip: [u32; 3]) {
   require @covers(table, table.entries.size), table.is_sorted()
   require table.is_trip(trip), not @taken.has(trip)
   claim @lowest_total() is some(lowest) and lowest <= table.total(trip)

@@ -3,7 +3,7 @@
 part of backlog
 
 // All that a valid backlog has, apart from its heap.
-pub spec fn Backlog.is_whole(self) -> Bool {
+internal spec fn Backlog.is_whole(self) -> Bool {
   opaque
 
   claim if result { @has_shape() and @is_marked(@log.size) }
@@ -63,7 +63,7 @@ spec fn hashed_bucket(stay: Stay, bits: Int) -> Int {
   Int((key_of(stay) *% multiplier) >> (64 - bits))
 }
 
-pub proof fn growing_merges_no_buckets(before: Backlog, now: Backlog, a: Stay, b: Stay) {
+internal proof fn growing_merges_no_buckets(before: Backlog, now: Backlog, a: Stay, b: Stay) {
   require before.bucket_bits <= now.bucket_bits
   claim if now.bucket_for(a) == now.bucket_for(b) { before.bucket_for(a) == before.bucket_for(b) }
 
@@ -172,7 +172,7 @@ spec fn Backlog.first_cents(self, bucket: Int, kind: Kind) -> Int {
 
 // Each bucket that has all three kinds, other than `popped`, is in the heap at no more than its
 // first prices.
-pub spec fn Backlog.is_queued(self, popped: Int) -> Bool {
+internal spec fn Backlog.is_queued(self, popped: Int) -> Bool {
   is_heap(@ready.items(), is_less) and every bucket, state in @states {
     state != all_kinds or bucket == popped or any item in @ready.items() {
       bucket_in(item) == bucket and total_in(item) <= @first_total(bucket)
@@ -239,14 +239,20 @@ spec fn Backlog.has_listed(
     }
 }
 
-pub proof fn Backlog.state_is_exact(self, stay: Stay, kind: Kind) {
+internal proof fn Backlog.state_is_exact(self, stay: Stay, kind: Kind) {
   require @is_valid(), not @is_open_for(stay)
   claim has_kind(@state_for(stay), kind)
     == any at in 0..@size() { @is_in(at, @bucket_for(stay), kind) }
 }
 
 // No trip of three waiting offers costs less than `lowest_total`.
-pub proof fn Backlog.lowest_is_cheapest(self, bucket: Int, flight: Int, room: Int, transfer: Int) {
+internal proof fn Backlog.lowest_is_cheapest(
+  self,
+  bucket: Int,
+  flight: Int,
+  room: Int,
+  transfer: Int,
+) {
   require @is_valid(), @is_waiting_in(flight, bucket)
   require @is_in(flight, bucket, :flight),
     @is_in(room, bucket, :room),

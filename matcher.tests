@@ -1,4 +1,4 @@
-import ../tests/samples { offer }
+import ./tests/samples { offer }
 
 // Adds an offer for each stay, as if a pair that costs nothing had been found for every kind.
 fn Matcher.add_each(edit self, kind: Kind, from: Int, to: Int, cents: Int) {

@@ -15,23 +15,23 @@ part proofs/backlog
 
 import ./dates { pack_date, unpack_date }
 import ./offer_table { OfferTable }
-import ../rankjoin { Kind, Money, Offer, Stay }
+import ./rankjoin { Kind, Money, Offer, Stay }
 
 // A set of kinds has a bit for each. A bucket's state is such a set, or else `opened`.
-pub type Kinds = u8 where it <= 7
+internal type Kinds = u8 where it <= 7
 const all_kinds: u8 = 7
 const opened: u8 = 8
 
-pub type State = u8 where it <= 15
+internal type State = u8 where it <= 15
 
 // A set of states, with the bit `1 << state` for each.
-pub type States = u32
+internal type States = u32
 
 // The states of a bucket in which `try_hold` may hold an offer, and those in which it may drop one.
-pub data Plan { hold: States = 0, drop: States = 0 }
+internal data Plan { hold: States = 0, drop: States = 0 }
 
 // A link has 30 bits. It's 0 at the end of a chain, and otherwise an index in the log plus one.
-pub const max_held = (1 << 30) - 1
+internal const max_held = (1 << 30) - 1
 
 // An offer in a third of its usual space. Until it's linked, `place` is the index of its chain.
 // Afterward it has a link to the offer before it, and its kind in the low two bits.
@@ -48,25 +48,25 @@ const no_floor: u32 = 0xffff_ffff
 type Chain { link: u32 = 0, floor: u32 = no_floor }
 
 // An item of `ready` has the sum of the floors above the bucket's number.
-pub const max_bucket_bits = 28
+internal const max_bucket_bits = 28
 
-pub type Backlog {
+internal type Backlog {
   log: List<Held>,
   // The log is linked this far. Linking a batch at a time lets the waits for memory overlap.
-  pub readonly linked: Size = 0,
+  internal readonly linked: Size = 0,
   // For each Kind, the price of its last linked offer. None that's unlinked costs less.
   linked_cents: [u32; 3] = [0; 3],
   chains: List<Chain>,
   states: List<State>,
   ready: Heap<u64>,
-  pub readonly bucket_bits: Int where 1 <= it <= max_bucket_bits,
+  internal readonly bucket_bits: Int where 1 <= it <= max_bucket_bits,
   // What each item of the log was given as, and where each chain's first offer is in the log.
-  pub readonly kinds: ProofOnly<List<Kind>> = proof_only([]),
-  pub readonly offers: ProofOnly<List<Offer>> = proof_only([]),
+  internal readonly kinds: ProofOnly<List<Kind>> = proof_only([]),
+  internal readonly offers: ProofOnly<List<Offer>> = proof_only([]),
   firsts: ProofOnly<List<Int>>,
 }
 
-pub fn Backlog.new(bucket_bits: Int) -> Backlog {
+internal fn Backlog.new(bucket_bits: Int) -> Backlog {
   claim result.is_valid() and result.size() == 0
   claim every stay: Stay { not result.is_open_for(stay) }
 
@@ -81,29 +81,29 @@ pub fn Backlog.new(bucket_bits: Int) -> Backlog {
 }
 
 // How many offers it has been given, including those that it has handed over.
-pub fn Backlog.size(self) -> Size { @log.size }
+internal fn Backlog.size(self) -> Size { @log.size }
 
 // Whether the offer fits in the log, as it does if it costs less than about 42 million and is for
 // less than a year.
-pub fn can_hold(offer: Offer) -> Bool {
+internal fn can_hold(offer: Offer) -> Bool {
   offer.price.units < no_floor and u64.wrap(span(offer.stay)) < 512
 }
 
-pub fn Backlog.bucket(self, stay: Stay) -> Int {
+internal fn Backlog.bucket(self, stay: Stay) -> Int {
   claim result == @bucket_for(stay)
 
   @bucket_of_key(key_of(stay))
 }
 
-pub fn Backlog.is_open(self, bucket: Int) -> Bool { @states[bucket] == opened }
+internal fn Backlog.is_open(self, bucket: Int) -> Bool { @states[bucket] == opened }
 
 // Whether a bucket that isn't open has offers of all these kinds.
-pub fn Backlog.has_all(self, bucket: Int, kinds: Kinds) -> Bool {
+internal fn Backlog.has_all(self, bucket: Int, kinds: Kinds) -> Bool {
   (@states[bucket] & kinds) == kinds
 }
 
 // If a bucket that isn't open has offers of this kind, none of them costs less than this.
-pub fn Backlog.floor(self, bucket: Int, kind: Kind) -> Money? {
+internal fn Backlog.floor(self, bucket: Int, kind: Kind) -> Money? {
   proved require @is_valid(), 0 <= bucket < @bucket_count(), not @is_open(bucket)
   claim every at, offer in @offers {
     if @is_in(at, bucket, kind) { result is some(floor) and floor <= offer.price }
@@ -113,7 +113,7 @@ pub fn Backlog.floor(self, bucket: Int, kind: Kind) -> Money? {
 }
 
 // Takes an offer for its bucket, which isn't open. Each kind has to come in rising price order.
-pub fn Backlog.hold(edit self, bucket: Int, kind: Kind, offer: Offer) {
+internal fn Backlog.hold(edit self, bucket: Int, kind: Kind, offer: Offer) {
   require can_hold(offer), not @is_open(bucket), @size() < max_held
   proved require @is_valid(), bucket == @bucket_for(offer.stay), @is_next(kind, offer)
   claim @is_valid() and @has_held(old self, kind, offer)
@@ -125,7 +125,7 @@ pub fn Backlog.hold(edit self, bucket: Int, kind: Kind, offer: Offer) {
 
 // Holds or drops an offer and returns true, unless it doesn't fit or the plan says that it needs
 // more care. Nearly every offer comes this way.
-pub inline fn Backlog.try_hold(edit self, kind: Kind, offer: Offer, plan: Plan) -> Bool {
+internal inline fn Backlog.try_hold(edit self, kind: Kind, offer: Offer, plan: Plan) -> Bool {
   proved require @is_valid(), @is_next(kind, offer), plan.is_quiet_for(kind)
   spec was = (old self).state_for(offer.stay)
   spec is_held = can_hold(offer) and includes(plan.hold, was)
@@ -147,7 +147,7 @@ pub inline fn Backlog.try_hold(edit self, kind: Kind, offer: Offer, plan: Plan) 
 }
 
 // Links the offers that have come since the last call, which makes their floors exact.
-pub fn Backlog.link_all(edit self) {
+internal fn Backlog.link_all(edit self) {
   proved require @is_whole()
   claim @is_whole() and @linked == @log.size
   claim every popped: Int {
@@ -171,13 +171,13 @@ pub fn Backlog.link_all(edit self) {
 }
 
 // No trip of held offers costs less than this, and there's none if this is none.
-pub fn Backlog.lowest_total(self) -> Money? {
+internal fn Backlog.lowest_total(self) -> Money? {
   Money.units(Int((try @ready.peek()) >> max_bucket_bits))
 }
 
 // Removes the bucket that `lowest_total` is for from the heap, so that the caller can open it. It
 // may be open already.
-pub fn Backlog.pop_ready(edit self) -> Int? {
+internal fn Backlog.pop_ready(edit self) -> Int? {
   proved require @is_valid()
   claim @is_whole() and @is_queued(result else -1)
   claim @kinds == old @kinds and @offers == old @offers and @has_buckets_of(old self)
@@ -187,7 +187,7 @@ pub fn Backlog.pop_ready(edit self) -> Int? {
 
 // Opens a bucket, and sets `places` to where its offers are in the log. Read from the end, the
 // kinds come in the order that's given, and the offers of each kind in the order of their arrival.
-pub fn Backlog.open(edit self, bucket: Int, order: [Kind; 3], edit places: List<u32>) {
+internal fn Backlog.open(edit self, bucket: Int, order: [Kind; 3], edit places: List<u32>) {
   proved require @is_whole(), @is_queued(bucket), is_every_kind(order)
   claim @is_valid() and @has_opened(old self, bucket, places)
   claim is_backward(places, @kinds, order)
@@ -216,7 +216,7 @@ pub fn Backlog.open(edit self, bucket: Int, order: [Kind; 3], edit places: List<
 }
 
 // Returns an offer that has been linked, given its place in the log.
-pub fn Backlog.get(self, at: Int) -> (Kind, Offer) {
+internal fn Backlog.get(self, at: Int) -> (Kind, Offer) {
   proved require @is_valid(), 0 <= at < @linked
   claim result.0 == @kinds[at] and result.1 == @offers[at]
 
@@ -225,7 +225,7 @@ pub fn Backlog.get(self, at: Int) -> (Kind, Offer) {
 
 // Spreads the offers over more buckets. Those that have one of the stays in `handed_over` are open.
 // That has to have every stay that has offers outside the backlog, and only stays of open buckets.
-pub fn Backlog.grow(edit self, bucket_bits: Int, handed_over: OfferTable) {
+internal fn Backlog.grow(edit self, bucket_bits: Int, handed_over: OfferTable) {
   require @bucket_bits <= bucket_bits <= max_bucket_bits
   proved require @is_valid()
   claim @is_valid() and @kinds == old @kinds and @offers == old @offers
@@ -278,32 +278,32 @@ fn Backlog.spread(edit self) {
 }
 
 // Makes room in the log for this many offers in all.
-pub fn Backlog.reserve(edit self, size: Int) {
+internal fn Backlog.reserve(edit self, size: Int) {
   claim identical(self, old self)
 
   @log.reserve_exact(size - @log.size)
 }
 
-pub fn only(kind: Kind) -> Kinds { u8(1) << Int(kind) }
+internal fn only(kind: Kind) -> Kinds { u8(1) << Int(kind) }
 
 // The states of the buckets that have an offer of this kind.
-pub table having(kind: Kind) -> States {
+internal table having(kind: Kind) -> States {
   :flight   => 0b1010_1010
   :room     => 0b1100_1100
   :transfer => 0b1111_0000
 }
 
 // The states of the buckets that aren't open, and have no offer of this kind.
-pub fn lacking(kind: Kind) -> States { having(kind) ^ 0xff }
+internal fn lacking(kind: Kind) -> States { having(kind) ^ 0xff }
 
 // The states in which an offer of this kind wouldn't make a bucket ready, and it isn't open. A plan
 // mustn't hold in any other.
-pub fn quiet_for(kind: Kind) -> States {
+internal fn quiet_for(kind: Kind) -> States {
   (one, other) = kind.partners()
   having(kind) | lacking(one) | lacking(other)
 }
 
-pub fn includes(states: States, state: State) -> Bool { ((states >> Int(state)) & 1) != 0 }
+internal fn includes(states: States, state: State) -> Bool { ((states >> Int(state)) & 1) != 0 }
 
 inline fn Backlog.push(edit self, key: u64, bucket: Int, kind: Kind, offer: Offer) {
   proved require @is_valid(), @is_next(kind, offer), can_hold(offer)
@@ -438,43 +438,45 @@ fn is_less(a: u64, b: u64) -> Bool { a < b }
 // Other modules' claims are written in terms of these definitions, which are never compiled.
 
 // Whether its chains, states and heap all agree with the offers that it was given.
-pub spec fn Backlog.is_valid(self) -> Bool { @is_whole() and @is_queued(-1) }
+internal spec fn Backlog.is_valid(self) -> Bool { @is_whole() and @is_queued(-1) }
 
-pub spec fn Backlog.bucket_count(self) -> Int { @states.size }
+internal spec fn Backlog.bucket_count(self) -> Int { @states.size }
 
-pub spec fn Backlog.bucket_for(self, stay: Stay) -> Int { hashed_bucket(stay, @bucket_bits) }
+internal spec fn Backlog.bucket_for(self, stay: Stay) -> Int { hashed_bucket(stay, @bucket_bits) }
 
-pub spec fn Backlog.state_for(self, stay: Stay) -> State { @states.get(@bucket_for(stay)) else 0 }
+internal spec fn Backlog.state_for(self, stay: Stay) -> State {
+  @states.get(@bucket_for(stay)) else 0
+}
 
-pub spec fn Backlog.is_open_for(self, stay: Stay) -> Bool { @state_for(stay) == opened }
+internal spec fn Backlog.is_open_for(self, stay: Stay) -> Bool { @state_for(stay) == opened }
 
 // Whether the log has an offer of this bucket and kind at `at`.
-pub spec fn Backlog.is_in(self, at: Int, bucket: Int, kind: Kind) -> Bool {
+internal spec fn Backlog.is_in(self, at: Int, bucket: Int, kind: Kind) -> Bool {
   0 <= at < @offers.size
     and at < @kinds.size
     and @bucket_for(@offers[at].stay) == bucket
     and @kinds[at] == kind
 }
 
-pub spec fn Backlog.is_waiting_in(self, at: Int, bucket: Int) -> Bool {
+internal spec fn Backlog.is_waiting_in(self, at: Int, bucket: Int) -> Bool {
   0 <= at < @offers.size
     and @bucket_for(@offers[at].stay) == bucket
     and not @is_open_for(@offers[at].stay)
 }
 
 // Whether the offer costs no less than any of its kind that has been held.
-pub spec fn Backlog.is_next(self, kind: Kind, offer: Offer) -> Bool {
+internal spec fn Backlog.is_next(self, kind: Kind, offer: Offer) -> Bool {
   every at, held in @offers {
     if @kinds.get(at) == kind { held.price <= offer.price }
   }
 }
 
-pub spec fn Backlog.has_held(self, before: Backlog, kind: Kind, offer: Offer) -> Bool {
+internal spec fn Backlog.has_held(self, before: Backlog, kind: Kind, offer: Offer) -> Bool {
   @kinds == before.kinds + [kind] and @offers == before.offers + [offer] and @has_buckets_of(before)
 }
 
 // Whether this bucket has been opened, and `places` has just the offers that were waiting in it.
-pub spec fn Backlog.has_opened(self, before: Backlog, bucket: Int, places: [u32]) -> Bool {
+internal spec fn Backlog.has_opened(self, before: Backlog, bucket: Int, places: [u32]) -> Bool {
   @kinds == before.kinds
     and @offers == before.offers
     and @bucket_bits == before.bucket_bits
@@ -490,19 +492,19 @@ pub spec fn Backlog.has_opened(self, before: Backlog, bucket: Int, places: [u32]
 }
 
 // Whether it has the same buckets, and the same ones are open.
-pub spec fn Backlog.has_buckets_of(self, other: Backlog) -> Bool {
+internal spec fn Backlog.has_buckets_of(self, other: Backlog) -> Bool {
   @bucket_bits == other.bucket_bits
     and @states.size == other.states.size
     and every bucket, state in @states { (state == opened) == (other.states[bucket] == opened) }
 }
 
-pub spec fn Plan.is_quiet_for(self, kind: Kind) -> Bool {
+internal spec fn Plan.is_quiet_for(self, kind: Kind) -> Bool {
   every state: State {
     if includes(@hold, state) { state < opened and state != all_kinds ^ only(kind) }
   }
 }
 
-pub spec fn has_kind(state: u8, kind: Kind) -> Bool {
+internal spec fn has_kind(state: u8, kind: Kind) -> Bool {
   match kind {
     :flight => state is 1 | 3 | 5 | 7
     :room => state is 2 | 3 | 6 | 7
@@ -510,16 +512,16 @@ pub spec fn has_kind(state: u8, kind: Kind) -> Bool {
   }
 }
 
-pub spec fn is_every_kind(order: [Kind; 3]) -> Bool {
+internal spec fn is_every_kind(order: [Kind; 3]) -> Bool {
   order[0] != order[1] and order[0] != order[2] and order[1] != order[2]
 }
 
-pub spec fn turn_of(order: [Kind; 3], kind: Kind) -> Int {
+internal spec fn turn_of(order: [Kind; 3], kind: Kind) -> Int {
   if order[0] == kind { 0 } else if order[1] == kind { 1 } else { 2 }
 }
 
 // Whether the places are sorted by their kinds' turns and then by arrival, from last to first.
-pub spec fn is_backward(places: [u32], kinds: [Kind], order: [Kind; 3]) -> Bool {
+internal spec fn is_backward(places: [u32], kinds: [Kind], order: [Kind; 3]) -> Bool {
   (every at in places { at < kinds.size }) and every j in 0..places.size {
     every i in 0..j {
       turn_of(order, kinds[places[j]]) < turn_of(order, kinds[places[i]])

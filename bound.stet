@@ -7,11 +7,11 @@
 // they match, is lower and so reads further.
 
 import ./history { Listing, next_listing, offers_of }
-import ../rankjoin { Kind, Money, Offer, Price }
+import ./rankjoin { Kind, Money, Offer, Price }
 
 // The price of something that can't be had. It's above every real total, and three of it still fit
 // in a Money, so the sums need no special cases.
-pub const unavailable: Money = 20_000_000_000_000_000
+internal const unavailable: Money = 20_000_000_000_000_000
 
 type Floor = Money where 0 <= it <= unavailable
 
@@ -28,35 +28,43 @@ type Progress {
   claim @any_offer <= @unread_offer
 
 // `lists` is indexed by Kind.
-pub type Bound { lists: [Progress; 3] }
+internal type Bound { lists: [Progress; 3] }
 
 // No trip with an unread offer costs less than `total`, and reading this list could raise that.
-pub data Limit { total: Money, list: Kind }
+internal data Limit { total: Money, list: Kind }
 
 // A limit, which may be unavailable, and how many offers its list can give at its last price before
 // it's another list's turn.
-pub data Turn { total: Money, list: Kind, offers: Int }
+internal data Turn { total: Money, list: Kind, offers: Int }
 
-pub fn Bound.new() -> Bound { Bound { lists: [Progress {}; 3] } }
+internal fn Bound.new() -> Bound { Bound { lists: [Progress {}; 3] } }
 
-pub fn Bound.offers_read(self, kind: Kind) -> Size { @lists[Int(kind)].offers_read }
+internal fn Bound.offers_read(self, kind: Kind) -> Size { @lists[Int(kind)].offers_read }
 
-pub fn Bound.is_closed(self, kind: Kind) -> Bool { @lists[Int(kind)].unread_offer == unavailable }
+internal fn Bound.is_closed(self, kind: Kind) -> Bool {
+  @lists[Int(kind)].unread_offer == unavailable
+}
 
 // For an open list, returns the last price that was read, or 0 if none was.
-pub fn Bound.last_price(self, kind: Kind) -> Money { @lists[Int(kind)].unread_offer }
+internal fn Bound.last_price(self, kind: Kind) -> Money { @lists[Int(kind)].unread_offer }
 
 // Returns the least that two matching offers of the other kinds cost. If no two match, it's more
 // than any could.
-pub fn Bound.cheapest_pair(self, missing: Kind) -> Money { @lists[Int(missing)].partners }
+internal fn Bound.cheapest_pair(self, missing: Kind) -> Money { @lists[Int(missing)].partners }
 
 // Whether an unread offer of one kind, with any offer of another, could beat their cheapest pair.
-pub fn Bound.could_pair(self, unread: Kind, other: Kind, missing: Kind) -> Bool {
+internal fn Bound.could_pair(self, unread: Kind, other: Kind, missing: Kind) -> Bool {
   @last_price(unread) + @lists[Int(other)].any_offer < @cheapest_pair(missing)
 }
 
 // Records a list's next offers, given the prices of the first and the last.
-pub inline fn Bound.record_offers(edit self, kind: Kind, count: Size, first: Price, last: Price) {
+internal inline fn Bound.record_offers(
+  edit self,
+  kind: Kind,
+  count: Size,
+  first: Price,
+  last: Price,
+) {
   require count > 0, @last_price(kind) <= first <= last
 
   edit list = @lists[Int(kind)]
@@ -65,24 +73,24 @@ pub inline fn Bound.record_offers(edit self, kind: Kind, count: Size, first: Pri
   list.offers_read += count
 }
 
-pub inline fn Bound.record_offer(edit self, kind: Kind, price: Price) {
+internal inline fn Bound.record_offer(edit self, kind: Kind, price: Price) {
   @record_offers(kind, 1, price, price)
 }
 
 // Records two offers that match, and that would make a trip with one of the missing kind.
-pub fn Bound.record_pair(edit self, missing: Kind, a: Price, b: Price) {
+internal fn Bound.record_pair(edit self, missing: Kind, a: Price, b: Price) {
   edit list = @lists[Int(missing)]
   list.partners = min(list.partners, a + b)
 }
 
-pub fn Bound.close(edit self, kind: Kind) {
+internal fn Bound.close(edit self, kind: Kind) {
   edit list = @lists[Int(kind)]
   list.unread_offer = unavailable
   if list.offers_read == 0 { list.any_offer = unavailable }
 }
 
 // Returns none if no unread offer could be part of a trip.
-pub inline fn Bound.limit(self) -> Limit? {
+internal inline fn Bound.limit(self) -> Limit? {
   claim every prospect: Prospect {
     if @allows(prospect) { result is some(limit) and limit.total <= prospect.total() }
   }
@@ -95,7 +103,7 @@ pub inline fn Bound.limit(self) -> Limit? {
 
 // If several lists hold the bound down equally, it names the one that has been read least. Reading
 // just one of them could go on through a long run of equal prices, when the other would end it.
-pub inline fn Bound.turn(self) -> Turn {
+internal inline fn Bound.turn(self) -> Turn {
   claim if result.total < unavailable { not @is_closed(result.list) }
 
   total = min(
@@ -127,7 +135,7 @@ inline fn Bound.lowest_with_unread(self, kind: Kind) -> Money {
 // The claims are written in terms of these definitions, which are never compiled.
 
 // Whether it has the right count, first price and last price for each list.
-pub spec fn Bound.describes(self, history: [Listing]) -> Bool {
+internal spec fn Bound.describes(self, history: [Listing]) -> Bool {
   (every each in history {
     @first_price(each.kind) <= each.offer.price <= @last_price(each.kind)
   }) and (every kind: Kind { @describes_list(kind, history) })
@@ -140,10 +148,10 @@ spec fn Bound.describes_list(self, kind: Kind, history: [Listing]) -> Bool {
     and (@is_closed(kind) or @last_price(kind) == (list.last()?.price else 0))
 }
 
-pub spec fn Bound.first_price(self, kind: Kind) -> Money { @lists[Int(kind)].any_offer }
+internal spec fn Bound.first_price(self, kind: Kind) -> Money { @lists[Int(kind)].any_offer }
 
 // Whether it only differs from `before` in having cheaper pairs.
-pub spec fn Bound.has_prices_of(self, before: Bound) -> Bool {
+internal spec fn Bound.has_prices_of(self, before: Bound) -> Bool {
   every kind: Kind {
     @offers_read(kind) == before.offers_read(kind)
       and @first_price(kind) == before.first_price(kind)
@@ -152,7 +160,7 @@ pub spec fn Bound.has_prices_of(self, before: Bound) -> Bool {
   }
 }
 
-pub proof fn Bound.describes_next(
+internal proof fn Bound.describes_next(
   self,
   before: Bound,
   history: [Listing],
@@ -171,7 +179,7 @@ pub proof fn Bound.describes_next(
 }
 
 // An offer at its list's last price doesn't move the limit.
-pub proof fn Bound.keeps_its_total(self, before: Bound) {
+internal proof fn Bound.keeps_its_total(self, before: Bound) {
   require every kind: Kind {
     @first_price(kind) == before.first_price(kind)
       and @last_price(kind) == before.last_price(kind)
@@ -181,7 +189,7 @@ pub proof fn Bound.keeps_its_total(self, before: Bound) {
   claim @turn().total == before.turn().total
 }
 
-pub spec fn Bound.with_closed(self, kind: Kind) -> Bound {
+internal spec fn Bound.with_closed(self, kind: Kind) -> Bound {
   var bound = self
   bound.close(kind)
   bound
@@ -189,16 +197,16 @@ pub spec fn Bound.with_closed(self, kind: Kind) -> Bound {
 
 // Whether two offers are of one kind, or cost at least the cheapest pair that it has for their
 // kinds.
-pub spec fn Bound.has_pair_within(self, a: Listing, b: Listing) -> Bool {
+internal spec fn Bound.has_pair_within(self, a: Listing, b: Listing) -> Bool {
   a.kind == b.kind or @cheapest_pair(third_kind(a.kind, b.kind)) <= a.offer.price + b.offer.price
 }
 
 // Whether each cheapest pair that it has is the sum of two matching offers.
-pub spec fn Bound.has_real_pairs(self, history: [Listing]) -> Bool {
+internal spec fn Bound.has_real_pairs(self, history: [Listing]) -> Bool {
   every missing: Kind { is_real_pair(history, missing, @cheapest_pair(missing)) }
 }
 
-pub spec fn is_real_pair(history: [Listing], missing: Kind, total: Money) -> Bool {
+internal spec fn is_real_pair(history: [Listing], missing: Kind, total: Money) -> Bool {
   total == unavailable or any a in history {
     any b in history {
       a.kind != b.kind
@@ -209,7 +217,7 @@ pub spec fn is_real_pair(history: [Listing], missing: Kind, total: Money) -> Boo
   }
 }
 
-pub spec fn third_kind(a: Kind, b: Kind) -> Kind {
+internal spec fn third_kind(a: Kind, b: Kind) -> Kind {
   if a != :flight and b != :flight {
     :flight
   } else if a != :room and b != :room {
@@ -220,12 +228,12 @@ pub spec fn third_kind(a: Kind, b: Kind) -> Kind {
 }
 
 // A trip that might turn up. Both fields are indexed by Kind.
-pub data Prospect { prices: [Price; 3], is_unread: [Bool; 3] }
+internal data Prospect { prices: [Price; 3], is_unread: [Bool; 3] }
 
-pub spec fn Prospect.total(self) -> Money { @prices[0] + @prices[1] + @prices[2] }
+internal spec fn Prospect.total(self) -> Money { @prices[0] + @prices[1] + @prices[2] }
 
 // Whether the trip has an unread offer, and agrees with all that has been recorded.
-pub spec fn Bound.allows(self, trip: Prospect) -> Bool {
+internal spec fn Bound.allows(self, trip: Prospect) -> Bool {
   (trip.is_unread[0] or trip.is_unread[1] or trip.is_unread[2])
     and @allows_offer(trip, 0, 1, 2)
     and @allows_offer(trip, 1, 0, 2)
