@@ -116,7 +116,7 @@ These hold for any offers and any order of calls, whether an offer was held, fil
 The proofs stop here:
 
 - They're about calls that return or fail. That no call panics or runs forever is only tested. Indexes and arithmetic that aren't proved safe are checked at run time.
-- The claims on `next` are proved for the closures that this project passes it. They know what `draw` gave because one helper, `draw_one`, makes every call of it.
+- The claims on `next` cover a `draw` that may give any offer, end a list or fail (proofs/any_supplier.stet). They know what it gave because one helper, `draw_one`, makes every call of it.
 - The bound is proved never to be too high. A join that read further than it had to, or that reported `:too_many_offers` too soon or never, would meet every claim.
 
 ## What's only tested
