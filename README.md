@@ -109,6 +109,7 @@ These hold for any offers and any order of calls, whether an offer was held, fil
 - No trip that's left costs less than one that's released, or than `lowest_possible()`. That covers the offers that have been read, and any that an open list could go on with in order.
 - When `step` says `:done`, or `next` or `lowest_possible` returns none, no trip is left.
 - `add`, `add_page` and `next` take each offer in turn, until one stops the join. They report an offer as out of order exactly when it costs less than the one before it in its list, with the right list, position, id and prices.
+- `:too_many_offers` is never reported until at least `max_offers` offers have been accepted, and it gives that limit.
 - The bound has each list's real first and last price, and each of its pairs is two offers that match.
 - A join that has stopped stays stopped. `next` then fails, and `step` fails exactly when it has stopped.
 - A list is only closed by `close`, or by `draw` returning none for it. `step` never asks for a closed list.
@@ -117,7 +118,8 @@ The proofs stop here:
 
 - They're about calls that return or fail. That no call panics or runs forever is only tested. Indexes and arithmetic that aren't proved safe are checked at run time.
 - The claims on `next` cover a `draw` that may give any offer, end a list or fail (proofs/any_supplier.stet). They know what it gave because one helper, `draw_one`, makes every call of it.
-- The bound is proved never to be too high. A join that read further than it had to, or that reported `:too_many_offers` too soon or never, would meet every claim.
+- The bound is proved never to be too high. A join that read further than it had to would meet every claim.
+- So would one that kept more than `max_offers`, or counted the offers that it had dropped toward that limit.
 
 ## What's only tested
 

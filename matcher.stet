@@ -57,7 +57,7 @@ internal type Matcher {
 
 internal fn Matcher.new(max_offers: u32, seed: u64) -> Matcher {
   claim result.is_valid() and result.fits(Bound.new()) and result.is_caught_up(none)
-  claim result.history.size == 0 and result.released.size == 0
+  claim result.history.size == 0 and result.released.size == 0 and result.max_offers == max_offers
 
   Matcher {
     backlog: Backlog.new(initial_bucket_bits),
@@ -71,12 +71,14 @@ internal fn Matcher.new(max_offers: u32, seed: u64) -> Matcher {
 internal inline fn Matcher.make_room(edit self, kind: Kind, stay: Stay) -> Bool {
   proved require @is_valid()
   claim @is_valid() and @stands_in_for(old self)
+  claim result or @max_offers <= @history.size
 
   if not @is_eager {
     // This count includes held offers that can't match, so only the table can refuse one.
     if @admitted() >= @max_offers { @turn_eager() } else if @is_crowded() { @grow() }
   }
 
+  proof @files_no_more_than_it_took()
   @table.entries.size < @max_offers or not @could_match(kind, stay, @backlog.size())
 }
 

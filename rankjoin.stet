@@ -85,6 +85,8 @@ pub type RankJoin {
   claim every pub method {
     if (old self).is_caught_up() { @is_caught_up() }
   }
+  // The limit stays as it was given.
+  claim every pub method { @matcher.max_offers == old @matcher.max_offers }
   // A trip only counts as released if a call returned it.
   claim every pub method except [next, step] { @released() == (old self).released() }
 
@@ -94,6 +96,7 @@ pub type RankJoin {
 pub fn RankJoin.new(max_offers: u32 = 0xffff_ffff, seed: u64 = 0) -> RankJoin {
   claim result.is_caught_up() and result.history().size == 0 and result.released().size == 0
   claim result.problem is none and every list: Kind { not result.is_closed(list) }
+  claim result.matcher.max_offers == max_offers
 
   RankJoin { matcher: Matcher.new(max_offers, seed), bound: Bound.new(), problem: none }
 }
@@ -501,7 +504,8 @@ spec fn RankJoin.has_taken(self, offers: [Listing]) -> Bool {
   offers.last() is some(last) and @history() + [last] == offers and @has_refused(last)
 }
 
-// Whether it has stopped at this offer, and reports disorder exactly if the price fell.
+// Whether it has stopped at this offer, and reports disorder exactly if the price fell. Otherwise
+// it must have accepted at least `max_offers`.
 spec fn RankJoin.has_refused(self, refused: Listing) -> Bool {
   previous_price = @bound.last_price(refused.kind)
   match @problem {
@@ -511,7 +515,9 @@ spec fn RankJoin.has_refused(self, refused: Listing) -> Bool {
       and report.id == refused.offer.id
       and report.price == refused.offer.price
       and report.previous_price == previous_price
-    some(:too_many_offers(_)) => refused.offer.price >= previous_price
+    some(:too_many_offers(limit)) => refused.offer.price >= previous_price
+      and limit == @matcher.max_offers
+      and limit <= @history().size
     none => false
   }
 }

@@ -243,6 +243,14 @@ proof fn Matcher.offers_are_together(self, stay: Stay) {
   prove every at, each in @filed { @table.stay_of(at) == each.offer.stay }
 }
 
+// No offer is filed twice.
+proof fn Matcher.files_no_more_than_it_took(self) {
+  require @is_valid()
+  claim @table.entries.size <= @history.size
+
+  pigeonhole_in_range(@filed, each => each.number, 0, @history.size)
+}
+
 proof fn Matcher.state_has_held_kinds(self, stay: Stay, kind: Kind) {
   require @is_valid(), not @backlog.is_open_for(stay)
   claim has_kind(@backlog.state_for(stay), kind) == any each in @held {
