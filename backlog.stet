@@ -160,7 +160,6 @@ internal fn Backlog.link_all(edit self) {
     and @bucket_bits == old @bucket_bits
 
   for at in @linked..@log.size {
-    invariant @has_shape() and @has_prices_of(old self) and @has_log()
     invariant @is_linked(at) and @awaits_links(at)
 
     if @log.get(at + lookahead) is some(later) { @chains.prefetch(later.place) }
@@ -242,7 +241,6 @@ internal fn Backlog.grow(edit self, bucket_bits: Int, handed_over: OfferTable) {
   @ready.clear()
   @firsts = proof_only(List.filled(3 << bucket_bits, 0))
   for number in 0..handed_over.group_count() {
-    invariant @states.size == 1 << bucket_bits
     invariant every bucket, state in @states {
       (state == 0 or state == opened)
         and (state == opened)
@@ -336,7 +334,7 @@ inline fn Backlog.link(edit self, at: Int, chain_index: u32) {
   edit held = @log[at]
   edit chain = @chains[chain_index]
   kind = chain_index >> @bucket_bits
-  prove kind == Int(@kinds[at]) by { cases @kinds[at] }
+  prove kind == Int(@kinds[at])
   held.place = (chain.link << 2) | kind
   chain = Chain { link: u32(at + 1), floor: min(chain.floor, held.cents) }
   @linked_cents[kind] = held.cents
@@ -355,7 +353,6 @@ inline fn Backlog.mark(edit self, bucket: Int, kind: Kind, cents: u32, at: Proof
     (one, other) = kind.partners()
     total = u64(cents) + @floor_cents(bucket, one) + @floor_cents(bucket, other)
     prove total <= @first_total(bucket)
-    proof ready_item_has_both(total, bucket)
     @ready.push((total << max_bucket_bits) | u64(bucket), is_less)
   }
 }
@@ -392,6 +389,8 @@ fn Backlog.list_chain(self, bucket: Int, kind: Kind, edit places: List<u32>) {
   var link = @chains[@chain_at(bucket, kind)].link
   while link != 0 {
     invariant link == 0 or @is_in(link - 1, bucket, kind)
+
+    // It has listed every offer of the chain that's newer than the link.
     invariant @has_listed(old places, places, bucket, kind, link)
 
     places.push(link - 1)

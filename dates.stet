@@ -13,7 +13,3 @@ internal fn unpack_date(packed: u32) -> Date {
 
   Date.of(packed / 512, packed / 32 % 16, packed % 32) else panic("only real dates are packed")
 }
-
-internal proof fn packing_keeps_dates_apart(a: Date, b: Date) {
-  claim if pack_date(a) == pack_date(b) { a == b }
-}

@@ -357,8 +357,6 @@ fn Matcher.open(edit self, bucket: Int) {
       proof @opening_drops(bucket, left)
     }
   }
-
-  proof @opening_ends(bucket)
 }
 
 // Returns the offer's group if it's the first of its kind there.
@@ -414,7 +412,6 @@ fn Matcher.turn_eager(edit self) {
   claim @is_valid() and @stands_in_for(old self)
 
   for bucket in 0..1 << @backlog.bucket_bits {
-    invariant @is_valid() and @has_only_filed_since(old self)
     invariant every stay: Stay {
       @backlog.bucket_for(stay) >= bucket or @backlog.is_open_for(stay)
     }

@@ -9,7 +9,7 @@
 part proofs/offer_table
 
 import splitmix
-import ./dates { pack_date, packing_keeps_dates_apart, unpack_date }
+import ./dates { pack_date, unpack_date }
 import ./rankjoin { Kind, Money, Offer, Price, Stay }
 
 // Ends a chain. It's greater than every entry's index.
@@ -221,11 +221,7 @@ inline fn first_vacant(slots: [u64], start: Int) -> Int {
   claim 0 <= result < slots.size and slots[result] == 0 and is_reached(slots, start, result)
 
   var at = start
-  while slots[at] != 0 {
-    invariant is_reached(slots, start, at)
-
-    at = after(at, slots.size)
-  }
+  while slots[at] != 0 { at = after(at, slots.size) }
 
   at
 }

@@ -121,7 +121,6 @@ pub fn RankJoin.next<E>(edit self, draw: fn(Kind) -> Offer? fails E) -> Trip? fa
   (@drawn, @drained) = (proof_only([]), proof_only([]))
   loop {
     invariant @problem == old @problem and @history() == (old self).history() + @drawn
-    invariant @released() == (old self).released()
     invariant @has_closed(old self, @drained)
     invariant if (old self).is_caught_up() { @is_caught_up() }
 
@@ -237,8 +236,6 @@ pub fn RankJoin.add_page(edit self, list: Kind, page: [Offer]) fails Problem {
   while at < page.size {
     invariant 0 <= at <= page.size and @has_added(old self, list, page[..at])
     invariant @problem == old @problem and (at == 0 or @problem is none)
-    invariant page.is_empty() or not @is_closed(list)
-    invariant @released() == (old self).released()
 
     if @matcher.is_eager {
       @matcher.table.prefetch(page[at..])
@@ -369,9 +366,6 @@ inline fn RankJoin.draw_run<E>(
   for _ in 0..count {
     invariant @problem is none and @has_drawn_since(old self)
     invariant @bound.last_price(list) == price
-    invariant @bound.turn().total == (old @bound).turn().total
-    invariant @matcher.lowest_total() == (old @matcher).lowest_total()
-    invariant @released() == (old self).released()
 
     offer = @draw_one(list, draw) else {
       @close(list)
@@ -418,7 +412,6 @@ fn RankJoin.hold_routine(edit self, list: Kind, offers: [Offer]) -> Size {
 
   for at, offer in offers {
     invariant @matcher.is_valid() and @matcher.fits(@bound)
-    invariant @matcher.released == old @matcher.released
     invariant count == at
       and price == if at == 0 { @bound.last_price(list) } else { offers[at - 1].price }
     invariant every i in 0..at {

@@ -42,13 +42,12 @@ internal fn TripQueue.match_newest(
   claim @covers(table, table.entries.size) and @taken == old @taken
 
   var entries = table.cheapest_of_each(group)
-  if entries.has(no_entry) {
-    proof covers_with_no_new_trip(self, table, entry)
-    return
-  }
+  if entries.has(no_entry) { return }
 
   entries[Int(kind)] = entry
   @push(table, entries)
+
+  // That one candidate leads to every trip that the entry completes.
   proof covers_with_corner(old self, self, table, entry, entries)
 }
 
@@ -70,7 +69,6 @@ internal fn TripQueue.pop(edit self, table: OfferTable) -> Trip? {
   }
 
   Candidate { total, entries } = try @heap.pop(is_cheaper)
-  proof root_is_new(old self, table)
   spec popped = self
   proof root_is_removed(old self, popped, table)
   group = table.entries[entries[0]].group

@@ -66,18 +66,6 @@ spec fn hashed_bucket(stay: Stay, bits: Int) -> Int {
 internal proof fn growing_merges_no_buckets(before: Backlog, now: Backlog, a: Stay, b: Stay) {
   require before.bucket_bits <= now.bucket_bits
   claim if now.bucket_for(a) == now.bucket_for(b) { before.bucket_for(a) == before.bucket_for(b) }
-
-  top_bits_agree(
-    key_of(a) *% multiplier,
-    key_of(b) *% multiplier,
-    64 - now.bucket_bits,
-    64 - before.bucket_bits,
-  )
-}
-
-proof fn top_bits_agree(a: u64, b: u64, shift: Int, longer: Int) {
-  require 0 <= shift <= longer < 64
-  claim if a >> shift == b >> shift { a >> longer == b >> longer } by bits
 }
 
 spec fn Backlog.chain_for(self, bucket: Int, kind: Kind) -> Int {
@@ -184,17 +172,6 @@ spec fn bucket_in(item: u64) -> Int { Int(item & ((1 << max_bucket_bits) - 1)) }
 
 spec fn total_in(item: u64) -> Int { Int(item >> max_bucket_bits) }
 
-proof fn ready_item_has_both(total: u64, bucket: Int) {
-  require total < 1 << 36, 0 <= bucket < 1 << max_bucket_bits
-
-  spec item = u64(total << max_bucket_bits) | u64(bucket)
-  claim bucket_in(item) == bucket and total_in(item) == total
-}
-
-spec fn Backlog.has_prices_of(self, other: Backlog) -> Bool {
-  @log.size == other.log.size and every at, held in @log { held.cents == other.log[at].cents }
-}
-
 spec fn Backlog.has_pushed(self, before: Backlog, kind: Kind, offer: Offer) -> Bool {
   require @has_shape()
 
@@ -261,7 +238,6 @@ internal proof fn Backlog.lowest_is_cheapest(
   spec total = @offers[flight].price + @offers[room].price + @offers[transfer].price
   claim @lowest_total() is some(lowest) and lowest <= total
 
-  heap_root_is_minimum(@ready.items(), is_less)
   prove @has_log()
   prove @states[bucket] == all_kinds
   prove @first_total(bucket) <= total.units

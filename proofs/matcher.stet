@@ -239,8 +239,6 @@ proof fn Matcher.offers_are_together(self, stay: Stay) {
       if @is_eager or @backlog.is_open_for(stay) { @filed.has(each) } else { @held.has(each) }
     }
   }
-
-  prove every at, each in @filed { @table.stay_of(at) == each.offer.stay }
 }
 
 // No offer is filed twice.
@@ -281,10 +279,7 @@ proof fn Matcher.live_stay_is_in_table(self, stay: Stay) {
       any at in 0..@table.entries.size { @table.stay_of(at) == stay and @table.kinds[at] == kind }
     }
   } by {
-    @offers_are_together(stay)
-    prove has_kind(@ended, kind)
     prove has_offer(@history, kind, stay)
-    prove has_offer(@filed, kind, stay)
   }
 }
 
@@ -315,13 +310,9 @@ proof fn valid_after_holding(before: Matcher, now: Matcher, kind: Kind, offer: O
   claim now.is_valid()
 
   history_grows(before, now, kind, offer)
-  prove every stay: Stay {
-    now.backlog.is_open_for(stay) == before.backlog.is_open_for(stay)
-  }
 
   prove now.has_endings()
   prove have_rising_numbers(now.held)
-  prove now.is_consistent()
 }
 
 proof fn fits_after_holding(before: Matcher, now: Matcher, bound: Bound, kind: Kind, offer: Offer) {
@@ -382,14 +373,6 @@ proof fn Matcher.plan_hides_no_pair(self, bound: Bound, kind: Kind, offer: Offer
   claim @makes_no_cheaper_pair(bound, kind, offer)
 
   @state_has_held_kinds(offer.stay, kind)
-  prove every each in @held {
-    if @backlog.bucket_for(each.offer.stay) == @backlog.bucket_for(offer.stay) {
-      bound.has_pair_within(next_listing(@history, kind, offer), each)
-    }
-  } by {
-    @state_has_held_kinds(offer.stay, each.kind)
-    cases has_kind(@backlog.state_for(offer.stay), kind)
-  }
 }
 
 proof fn table_grows(
@@ -424,17 +407,7 @@ proof fn valid_after_filing(before: Matcher, now: Matcher, kind: Kind, offer: Of
   claim now.is_valid() and now.table.is_sorted()
 
   history_grows(before, now, kind, offer)
-  prove every each in before.filed { each.is_in(before.history) }
-  table_grows(
-    before.filed,
-    now.history,
-    before.table,
-    now.table,
-    next_listing(before.history, kind, offer),
-  )
   table_is_sorted(now.filed, now.history, now.table)
-  prove are_choices(now.released, now.filed, now.queue.taken)
-  prove now.is_consistent()
 }
 
 // The offer has been paired, unless its chain had an earlier one, whose pairs are no dearer.
@@ -493,7 +466,6 @@ proof fn pairs_stay_real(
 
   claim if was.has_real_pairs(before.history) { bound.has_real_pairs(now.history) }
 
-  prove next_listing(before.history, kind, offer).is_in(now.history)
   prove every at, each in now.filed {
     each.is_in(now.history) and is_entry(now.table, at, each.kind, each.offer)
   }
@@ -564,9 +536,7 @@ proof fn opening_files(before: Matcher, now: Matcher, bucket: Int, left: Int) {
   claim now.is_opening(bucket, left)
 
   table_grows(before.filed, now.history, before.table, now.table, added)
-  prove are_choices(now.released, now.filed, now.queue.taken)
   prove now.is_consistent()
-  prove every i in 0..left { may_precede(added, now.held[now.places[i]]) }
 }
 
 // A list that had ended when an offer came has an earlier turn, so its offers are filed by now.
@@ -590,19 +560,9 @@ proof fn Matcher.opening_drops(self, bucket: Int, left: Int) {
     }
   } by {
     prove has_kind(@ended, kind)
-    prove backlog.turn_of(@ending_order, kind)
-      < backlog.turn_of(@ending_order, @backlog.kinds[arrival])
-    prove every i in 0..=left { @held[@places[i]].kind != kind }
     prove has_offer(@history, kind, stay)
     prove has_offer(@filed, kind, stay)
   }
-
-  prove not @is_live(stay)
-}
-
-proof fn Matcher.opening_ends(self, bucket: Int) {
-  require @is_opening(bucket, 0)
-  claim @is_valid()
 }
 
 // Other changes
@@ -654,8 +614,6 @@ proof fn valid_when_eager(before: Matcher, now: Matcher) {
   })
 
   claim now.is_valid() and now.stands_in_for(before)
-
-  prove now.has_endings()
 }
 
 proof fn valid_after_closing(before: Matcher, now: Matcher, kind: Kind) {
@@ -749,7 +707,5 @@ internal proof fn Matcher.hides_no_pair(self, bound: Bound, a: Listing, b: Listi
       and b.is_in(@history)
       and not bound.is_closed(third_kind(a.kind, b.kind)) {
     bound.has_pair_within(a, b)
-  } by {
-    prove @is_live(a.offer.stay)
   }
 }

@@ -13,19 +13,10 @@ spec fn packed_dates(stay: Stay) -> u64 {
   pack_dates(stay)
 }
 
-proof fn keys_differ(a: Stay, b: Stay) {
-  claim if packed_dates(a) == packed_dates(b) and a.destination == b.destination { a == b }
-
-  packing_keeps_dates_apart(a.start, b.start)
-  packing_keeps_dates_apart(a.end, b.end)
-}
-
 proof fn OfferTable.keys_are_stays(self, stay: Stay) {
   claim every number, group in @groups {
     (group.dates == pack_dates(stay) and group.destination == stay.destination)
       == (@stays[number] == stay)
-  } by {
-    keys_differ(@stays[number], stay)
   }
 }
 

@@ -97,22 +97,9 @@ proof fn grid_splits(table: OfferTable, from: [u32; 3], trip: [u32; 3]) {
   spec column = newest.partners().1
   spec starts_row = from[Int(column)] == table.cheapest(table.entries[from[0]].group, column)
   claim Int(leads_to(table, from, trip))
-      == Int(trip == from)
-        + Int(next_leads_to(table, from, column, newest, trip))
-        + Int(starts_row and next_leads_to(table, from, row, newest, trip)) by {
-    cases newest
-  }
-}
-
-proof fn root_is_new(queue: TripQueue, table: OfferTable) {
-  require queue.covers(table, table.entries.size), queue.heap.size > 0
-
-  spec root = queue.heap.items()[0]
-  claim are_trips(queue.heap.items(), table) and not queue.taken.has(root.entries)
-
-  prove table.is_trip(root.entries)
-  prove leads_to(table, root.entries, root.entries)
-  prove leading_to(queue.heap.items(), table, root.entries) > 0
+    == Int(trip == from)
+      + Int(next_leads_to(table, from, column, newest, trip))
+      + Int(starts_row and next_leads_to(table, from, row, newest, trip))
 }
 
 proof fn root_is_removed(before: TripQueue, now: TripQueue, table: OfferTable) {
@@ -120,18 +107,6 @@ proof fn root_is_removed(before: TripQueue, now: TripQueue, table: OfferTable) {
   require is_permutation(now.heap.items() + [before.heap.items()[0]], before.heap.items())
   claim are_trips(now.heap.items(), table)
   claim has_one_more(now.heap.items(), before.heap.items(), table, before.heap.items()[0].entries)
-
-  one_more(now.heap.items(), before.heap.items(), table, before.heap.items()[0])
-}
-
-proof fn covers_with_no_new_trip(queue: TripQueue, table: OfferTable, entry: u32) {
-  require entry == table.entries.size - 1, queue.covers(table, entry)
-  require table.firsts(table.entries[entry].group).has(no_entry)
-  claim queue.covers(table, table.entries.size)
-
-  prove every trip: [u32; 3] {
-    if table.is_trip(trip) { is_within(trip, entry) }
-  }
 }
 
 // The corner of the newest entry's grid leads to all of its trips.
@@ -166,17 +141,11 @@ internal proof fn TripQueue.still_covers(self, earlier: OfferTable, table: Offer
   require @covers(earlier, earlier.entries.size), table.extends(earlier)
   claim @covers(table, earlier.entries.size)
 
-  prove are_trips(@heap.items(), earlier)
-  prove are_trips(@heap.items(), table)
   prove every trip: [u32; 3] {
     leading_to(@heap.items(), table, trip) == leading_to(@heap.items(), earlier, trip)
       and (is_within(trip, earlier.entries.size) or leading_to(@heap.items(), table, trip) == 0)
   } by {
     lead_as_before(@heap.items(), earlier, table, trip)
-  }
-
-  prove every trip: [u32; 3] {
-    is_within(trip, earlier.entries.size) or @taken.count_of(trip) == 0
   }
 }
 
