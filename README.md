@@ -57,12 +57,12 @@ while trips.size < 10 {
 
 | Call | What it does |
 |-|-|
-| `RankJoin.new(max_offers, seed)` | Starts a search. Both are optional. The first limits the offers kept in memory (2^32 - 1 by default), and a random seed makes it hard to choose stays that collide in the hash table. |
-| `next(draw)` | Returns the next trip, or none. If `draw` fails, so does the call, and you can try again. |
+| `RankJoin.new(max_offers, seed)` | Starts a search. Both are optional. The first limits the offers kept in memory (2^32 - 1 by default), and the second should be random if you don't trust a supplier, who could otherwise choose stays that make a search take minutes. |
+| `next(draw)` | Returns the next trip, or none. If `draw` fails, so does the call, and you can try again, so don't move on in a list until you have its offer. |
 | `step()` | Releases a trip, names the list to read next, or says that there are no more trips. |
 | `add(list, offer)`, `add_page(list, offers)` | Take a list's next offers, whether or not they were asked for. The list must be open. |
 | `close(list)` | Says that a list has ended. |
-| `lowest_possible()` | Returns the least that the next trip could cost, so that you can stop at a budget. |
+| `lowest_possible()` | Returns the least that the next trip could cost, so that you can stop at a budget. The trip may still cost more, so check its total too. |
 | `offers_read(list)`, `is_closed(list)` | Say how far a list has got. |
 
 **A list that goes out of order** fails the call with `:out_of_order`, which gives the list, the position, the offer's id and both prices. The join then gives no more trips, and those that it already gave may not have been the cheapest. It can only check the offers that it reads, so a bargain misplaced further down a list goes unnoticed.
