@@ -3,6 +3,9 @@
 // An offer starts in the backlog, which is cheap. It's only filed in the table, and its trips
 // queued, once its bucket could have the next trip or a cheapest pair. From then on that bucket's
 // offers are filed as they come. Only the order of ties shows that any offer had to wait.
+//
+// A search with limits files every offer as it comes, unless its stay is full. It has to know the
+// cheapest pairs that are left whenever a stay fills, and the backlog can't tell it those.
 
 part proofs/matcher
 
@@ -12,6 +15,7 @@ import ./backlog {
 import ./bound { Bound, is_real_pair, third_kind, unavailable }
 import ./history { Choice, Listing, is_in_order, next_listing }
 import ./offer_table { OfferTable, no_entry }
+import ./quota { Quota }
 import ./trip_queue { TripQueue, is_made_of }
 import ./rankjoin { Kind, Money, Offer, Price, Stay, Trip }
 
@@ -31,10 +35,11 @@ internal type Matcher {
   internal readonly table: OfferTable,
   internal readonly queue: TripQueue,
   internal readonly max_offers: u32,
+  internal readonly quota: Quota,
   // How many offers have been filed without being held first.
   filed_directly: Size = 0,
-  // Whether it has given up on the backlog, which then stays empty.
-  internal readonly is_eager: Bool = false,
+  // Whether it does without the backlog, which then stays empty.
+  internal readonly is_eager: Bool,
   // For each Kind, what `try_hold` may do with its offers.
   plans: [Plan; 3] = [Plan {}; 3],
   // The size at which the backlog next needs the care of `make_room`.
@@ -55,7 +60,7 @@ internal type Matcher {
 }
   claim @queue.covers(@table, @table.entries.size)
 
-internal fn Matcher.new(max_offers: u32, seed: u64) -> Matcher {
+internal fn Matcher.new(max_offers: u32, seed: u64, take quota: Quota) -> Matcher {
   claim result.is_valid() and result.fits(Bound.new()) and result.is_caught_up(none)
   claim result.history.size == 0 and result.released.size == 0 and result.max_offers == max_offers
 
@@ -64,6 +69,8 @@ internal fn Matcher.new(max_offers: u32, seed: u64) -> Matcher {
     table: OfferTable.new(seed),
     queue: TripQueue.new(),
     max_offers,
+    is_eager: quota.has_limits(),
+    quota,
   }
 }
 
@@ -79,7 +86,9 @@ internal inline fn Matcher.make_room(edit self, kind: Kind, stay: Stay) -> Bool 
   }
 
   proof @files_no_more_than_it_took()
-  @table.entries.size < @max_offers or not @could_match(kind, stay, @backlog.size())
+  @table.entries.size < @max_offers
+    or @quota.is_full(stay)
+    or not @could_match(kind, stay, @backlog.size())
 }
 
 // Takes an offer that there's room for, and tells the bound of any cheaper pair that it makes.
@@ -198,7 +207,7 @@ internal fn Matcher.lowest_total(self) -> Money {
 internal fn Matcher.pop(edit self) -> Trip? {
   proved require @is_valid()
   claim @is_valid()
-  claim identical(self, Matcher { ..old self, queue: @queue, released: @released })
+  claim identical(self, Matcher { ..old self, queue: @queue, quota: @quota, released: @released })
 
   claim result?.total == (old self).queue.lowest_total()
   claim @has_released(old @released, result)
@@ -206,6 +215,11 @@ internal fn Matcher.pop(edit self) -> Trip? {
   trip = try @queue.pop(@table)
   @released = proof_only(@released + last_choice(@filed, @queue.taken))
   proof valid_after_popping(old self, self, trip)
+  if @quota.has_limits() {
+    @quota.count_trip(trip.stay)
+    @queue.pass_over_full(@table, @quota)
+  }
+
   trip
 }
 
@@ -254,7 +268,8 @@ inline fn Matcher.file_directly(edit self, kind: Kind, offer: Offer, edit bound:
   claim @fits(bound) and bound.has_prices_of(old bound)
   claim if (old bound).has_real_pairs(old @history) { bound.has_real_pairs(@history) }
 
-  if @ended != 0 and not @could_match(kind, offer.stay, @backlog.size()) {
+  if @quota.is_full(offer.stay)
+      or (@ended != 0 and not @could_match(kind, offer.stay, @backlog.size())) {
     proof @live_stay_is_in_table(offer.stay)
     @note_dropped(kind, offer)
     return

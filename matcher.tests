@@ -12,7 +12,7 @@ fn Matcher.add_each(edit self, kind: Kind, from: Int, to: Int, cents: Int) {
 }
 
 test "offers aren't filed until the limit reaches their trips" {
-  var matcher = Matcher.new(0xffff_ffff, 0)
+  var matcher = Matcher.new(0xffff_ffff, 0, Quota.new(none, none))
   for kind in Kind.all { matcher.add_each(kind, 0, 2000, 100) }
   matcher.catch_up(Money(2.99))
   expect matcher.table.entries.is_empty()
@@ -21,7 +21,7 @@ test "offers aren't filed until the limit reaches their trips" {
 }
 
 test "a short list that has ended keeps the backlog small" {
-  var matcher = Matcher.new(0xffff_ffff, 0)
+  var matcher = Matcher.new(0xffff_ffff, 0, Quota.new(none, none))
   first = each(0, 30_000, 70_001)
   matcher.add_each(:flight, first, first + 10, 100)
   matcher.close(:flight)
@@ -31,14 +31,14 @@ test "a short list that has ended keeps the backlog small" {
 
 test "it gives up on the backlog if most offers are filed anyway" {
   set_time_limit(120s)
-  var matcher = Matcher.new(0xffff_ffff, 0)
+  var matcher = Matcher.new(0xffff_ffff, 0, Quota.new(none, none))
   matcher.add_each(:flight, 0, 40_000, 1 << 40)
   expect matcher.is_eager and matcher.table.entries.size == 40_000
 }
 
 test "offers that are waiting when it gives up on the backlog still make their trips" {
   set_time_limit(120s)
-  var matcher = Matcher.new(0xffff_ffff, 0)
+  var matcher = Matcher.new(0xffff_ffff, 0, Quota.new(none, none))
   for kind in Kind.all { matcher.add_each(kind, 50_000, 50_100, 100) }
   matcher.add_each(:flight, 0, 30_000, 1 << 40)
   expect not matcher.is_eager and matcher.table.entries.size < 30_300

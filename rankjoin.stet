@@ -9,6 +9,7 @@ import time { Date }
 import ./bound { Bound, Prospect }
 import ./history { Choice, Listing, is_followed_by, is_in_order, next_listing, offers_of }
 import ./matcher { Matcher }
+import ./quota { Quota }
 
 // How many offers ahead `add_page` starts to load its page.
 const lookahead = 24
@@ -33,6 +34,9 @@ pub data Offer { id: u64, stay: Stay, price: Price }
 pub data Part { id: u64, price: Price }
 
 pub data Trip { stay: Stay, total: Money, flight: Part, room: Part, transfer: Part }
+
+// The most trips that a search may give for any one destination, or for any one stay.
+pub type TripLimit = Int where it >= 1
 
 // The other two kinds that a trip needs.
 internal table Kind.partners(self) -> (Kind, Kind) {
@@ -93,12 +97,22 @@ pub type RankJoin {
 // `max_offers` limits how many offers are kept in memory, and by default is as many as can be
 // indexed. The seed changes no result. Pass a random one if a supplier might choose its stays to
 // collide in the hash table.
-pub fn RankJoin.new(max_offers: u32 = 0xffff_ffff, seed: u64 = 0) -> RankJoin {
+//
+// A stay is full once it has had `max_per_stay` trips, or its destination has had
+// `max_per_destination`. The search passes over the rest of its trips, and drops its later offers.
+// Asking for more trips than these limits can yield may read the lists to their ends.
+pub fn RankJoin.new(
+  max_offers: u32 = 0xffff_ffff,
+  seed: u64 = 0,
+  max_per_destination: TripLimit? = none,
+  max_per_stay: TripLimit? = none,
+) -> RankJoin {
   claim result.is_caught_up() and result.history().size == 0 and result.released().size == 0
   claim result.problem is none and every list: Kind { not result.is_closed(list) }
   claim result.matcher.max_offers == max_offers
 
-  RankJoin { matcher: Matcher.new(max_offers, seed), bound: Bound.new(), problem: none }
+  quota = Quota.new(max_per_destination, max_per_stay)
+  RankJoin { matcher: Matcher.new(max_offers, seed, quota), bound: Bound.new(), problem: none }
 }
 
 // Returns the cheapest trip that hasn't been returned, or none if there are no more. It calls

@@ -11,6 +11,7 @@
 part proofs/trip_queue
 
 import ./offer_table { OfferTable, no_entry }
+import ./quota { Quota }
 import ./rankjoin { Kind, Money, Part, Trip }
 
 // `entries` is indexed by Kind.
@@ -91,6 +92,15 @@ internal fn TripQueue.pop(edit self, table: OfferTable) -> Trip? {
   @taken = proof_only(@taken + [entries])
   (flight, room, transfer) = parts(table, entries)
   Trip { stay: table.stay(group), total, flight, room, transfer }
+}
+
+// Drops candidates until the cheapest is for a stay that isn't full. Nothing takes their place, so
+// the rest of their grids cost no time.
+internal fn TripQueue.pass_over_full(edit self, table: OfferTable, quota: Quota) {
+  while @heap.peek() is some(first)
+      and quota.is_full(table.stay(table.entries[first.entries[0]].group)) {
+    @heap.pop(is_cheaper)
+  }
 }
 
 // Queues the trip that has the next offer of one kind, unless that's beyond the grid's edge.

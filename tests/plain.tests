@@ -1,6 +1,6 @@
 // The slow and obvious versions that the package is tested against. They call none of its code.
 
-import ../rankjoin { Offer, Part, Stay, Trip }
+import ../rankjoin { Offer, Part, Stay, Trip, TripLimit }
 
 // Returns every trip, cheapest first. The lists are the flights, the rooms and the transfers.
 pub fn full_join(lists: [List<Offer>]) -> List<Trip> {
@@ -22,6 +22,27 @@ pub fn full_join(lists: [List<Offer>]) -> List<Trip> {
   }
 
   trips.sorted_by(trip => trip.total)
+}
+
+pub data Limits { per_destination: TripLimit? = none, per_stay: TripLimit? = none }
+
+// Whether a stay may have another trip, after those that have been given.
+pub fn Limits.allow(self, stay: Stay, given: [Trip]) -> Bool {
+  for_destination = given.count(trip => trip.stay.destination == stay.destination)
+  for_stay = given.count(trip => trip.stay == stay)
+  for_destination != @per_destination and for_stay != @per_stay
+}
+
+// Whether going down the full join, and passing over each trip whose stay is full, can give these
+// trips. The order of ties can decide which stays fill, so it follows the order that was found.
+pub fn is_limited_join(found: [Trip], lists: [List<Offer>], limits: Limits) -> Bool {
+  var left = full_join(lists)
+  for at, trip in found {
+    if not left.has(trip) or trip.total != left[0].total { return false }
+    left.retain(other => other != trip and limits.allow(other.stay, found[..at + 1]))
+  }
+
+  left.is_empty()
 }
 
 // The id of an offer that hasn't been read, but might come.
