@@ -5,6 +5,8 @@
 // unread offers can't beat that.) Some way for the lists to go on reaches each of those sums, so no
 // higher bound is safe. The textbook bound, which adds the other lists' first prices whether or not
 // they match, is lower and so reads further.
+//
+// In a search with limits, the known offers and pairs are only those of stays that aren't full.
 
 import ./history { Listing, next_listing, offers_of }
 import ./rankjoin { Kind, Money, Offer, Price }
@@ -18,11 +20,12 @@ type Floor = Money where 0 <= it <= unavailable
 // What's known about one list.
 type Progress {
   offers_read: Size = 0,
-  // No offer in the list costs less than this.
+  // No offer in the list costs less than this, unless it can't be in a trip that the limits allow.
   any_offer: Floor = 0,
   // No unread offer in the list costs less than this.
   unread_offer: Floor = 0,
-  // No two matching offers that were read from the other two lists cost less than this together.
+  // No two matching offers that were read from the other two lists cost less than this together,
+  // unless their stay is full.
   partners: Floor = unavailable,
 }
   claim @any_offer <= @unread_offer
@@ -81,6 +84,14 @@ internal inline fn Bound.record_offer(edit self, kind: Kind, price: Price) {
 internal fn Bound.record_pair(edit self, missing: Kind, a: Price, b: Price) {
   edit list = @lists[Int(missing)]
   list.partners = min(list.partners, a + b)
+}
+
+// Forgets the offers and pairs that it had, and takes the cheapest that still count, if any do. An
+// unread offer always counts, since it could be for a new destination.
+internal fn Bound.set_floors(edit self, kind: Kind, offer: Money?, partners: Money?) {
+  edit list = @lists[Int(kind)]
+  list.any_offer = min(offer else unavailable, list.unread_offer)
+  list.partners = partners else unavailable
 }
 
 internal fn Bound.close(edit self, kind: Kind) {
@@ -149,6 +160,13 @@ spec fn Bound.describes_list(self, kind: Kind, history: [Listing]) -> Bool {
 }
 
 internal spec fn Bound.first_price(self, kind: Kind) -> Money { @lists[Int(kind)].any_offer }
+
+// Whether each list is just where it was.
+internal spec fn Bound.has_read_as_far_as(self, before: Bound) -> Bool {
+  every kind: Kind {
+    @offers_read(kind) == before.offers_read(kind) and @last_price(kind) == before.last_price(kind)
+  }
+}
 
 // Whether it only differs from `before` in having cheaper pairs.
 internal spec fn Bound.has_prices_of(self, before: Bound) -> Bool {

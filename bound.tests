@@ -64,3 +64,16 @@ test "a turn lasts as long as the limit would name its list" (reads: [u8; 3], ri
     bound.record_offer(turn.list, Price(bound.last_price(turn.list)))
   }
 }
+
+test "once stays are full, it goes by the offers and pairs that are left" {
+  var bound = partly_read()
+  bound.record_pair(:flight, 200, 10)
+  bound.set_floors(:flight, Money(120), none)
+  bound.set_floors(:room, none, none)
+  bound.set_floors(:transfer, none, none)
+  expect bound.limit() == Limit { total: 120 + 210 + 50, list: :room }
+
+  bound.close(:flight)
+  bound.set_floors(:flight, none, none)
+  expect bound.limit() is none
+}

@@ -13,6 +13,7 @@ import ./backlog {
   Backlog, Kinds, Plan, can_hold, has_kind, includes, max_bucket_bits, max_held, only,
 }
 import ./bound { Bound, is_real_pair, third_kind, unavailable }
+import ./floors { Floors }
 import ./history { Choice, Listing, is_in_order, next_listing }
 import ./offer_table { OfferTable, no_entry }
 import ./quota { Quota }
@@ -36,6 +37,8 @@ internal type Matcher {
   internal readonly queue: TripQueue,
   internal readonly max_offers: u32,
   internal readonly quota: Quota,
+  // These stay empty unless the quota has limits.
+  floors: Floors,
   // How many offers have been filed without being held first.
   filed_directly: Size = 0,
   // Whether it does without the backlog, which then stays empty.
@@ -71,6 +74,7 @@ internal fn Matcher.new(max_offers: u32, seed: u64, take quota: Quota) -> Matche
     max_offers,
     is_eager: quota.has_limits(),
     quota,
+    floors: Floors.new(),
   }
 }
 
@@ -199,6 +203,13 @@ internal inline fn Matcher.catch_up(edit self, limit: Money?) {
   }
 }
 
+// Raises the bound of a search with limits, so that it leaves out the stays that are full.
+internal fn Matcher.raise(self, edit bound: Bound) {
+  for kind in Kind.all {
+    bound.set_floors(kind, @floors.offers[Int(kind)].lowest(), @floors.pairs[Int(kind)].lowest())
+  }
+}
+
 // No trip of the offers so far costs less than this, which is `unavailable` if there are none.
 internal fn Matcher.lowest_total(self) -> Money {
   min(@backlog.lowest_total() else unavailable, @queue.lowest_total() else unavailable)
@@ -207,7 +218,13 @@ internal fn Matcher.lowest_total(self) -> Money {
 internal fn Matcher.pop(edit self) -> Trip? {
   proved require @is_valid()
   claim @is_valid()
-  claim identical(self, Matcher { ..old self, queue: @queue, quota: @quota, released: @released })
+  claim identical(self, Matcher {
+    ..old self,
+    queue: @queue,
+    quota: @quota,
+    floors: @floors,
+    released: @released,
+  })
 
   claim result?.total == (old self).queue.lowest_total()
   claim @has_released(old @released, result)
@@ -218,6 +235,7 @@ internal fn Matcher.pop(edit self) -> Trip? {
   if @quota.has_limits() {
     @quota.count_trip(trip.stay)
     @queue.pass_over_full(@table, @quota)
+    @floors.pass_over_full(@quota)
   }
 
   trip
@@ -280,7 +298,11 @@ inline fn Matcher.file_directly(edit self, kind: Kind, offer: Offer, edit bound:
   @history = proof_only(@history + [next_listing(@history, kind, offer)])
   first_in = file(edit @table, edit @queue, kind, offer)
   proof valid_after_filing(old self, self, kind, offer)
-  if first_in is some(group) { record_pairs(edit bound, @table, group, kind, offer.price) }
+  if first_in is some(group) {
+    record_pairs(edit bound, @table, group, kind, offer.price)
+    if @quota.has_limits() { record_floors(edit @floors, @table, group, kind, offer) }
+  }
+
   proof fits_after_filing(old self, self, old bound, bound, kind, offer)
   proof pairs_stay_real(old self, self, old bound, bound, kind, offer)
 }
@@ -297,6 +319,18 @@ fn record_pairs(edit bound: Bound, table: OfferTable, group: u32, kind: Kind, pr
     partner = table.cheapest(group, present)
     if partner != no_entry {
       bound.record_pair(missing, price, table.entries[partner].price)
+    }
+  }
+}
+
+// Keeps that offer and its pairs, in case the stays that have cheaper ones fill.
+fn record_floors(edit floors: Floors, table: OfferTable, group: u32, kind: Kind, offer: Offer) {
+  floors.offers[Int(kind)].add(offer.stay, offer.price)
+  (one, other) = kind.partners()
+  for (present, missing) in [(one, other), (other, one)] {
+    partner = table.cheapest(group, present)
+    if partner != no_entry {
+      floors.pairs[Int(missing)].add(offer.stay, offer.price + table.entries[partner].price)
     }
   }
 }

@@ -152,11 +152,12 @@ pub fn RankJoin.next<E>(edit self, draw: fn(Kind) -> Offer? fails E) -> Trip? fa
 pub fn RankJoin.step(edit self) -> Step fails Problem {
   claim if fails Problem(problem) { @problem == problem }
   claim fails == (old @problem is not none)
-  claim @problem == old @problem and @bound == old @bound
+  claim @problem == old @problem and @bound.has_read_as_far_as(old @bound)
+  claim @matcher.quota.has_limits() or @bound == old @bound
   claim if succeeds and result is :needs(list) { not @is_closed(list) }
   claim if succeeds and result is :trip(trip) {
     every prospect: Prospect {
-      if @bound.allows(prospect) { trip.total <= prospect.total() }
+      if (old @bound).allows(prospect) { trip.total <= prospect.total() }
     }
   }
 
@@ -454,8 +455,12 @@ fn RankJoin.hold_routine(edit self, list: Kind, offers: [Offer]) -> Size {
   count
 }
 
-// Every call that changes the join ends with this, so that a trip that's certain is in the queue.
-inline fn RankJoin.catch_up(edit self) { @matcher.catch_up(@bound.limit()?.total) }
+// Every call that changes the join ends with this, so that a full stay doesn't hold the bound down,
+// and a trip that's certain is in the queue.
+inline fn RankJoin.catch_up(edit self) {
+  if @matcher.quota.has_limits() { @matcher.raise(edit @bound) }
+  @matcher.catch_up(@bound.limit()?.total)
+}
 
 inline fn RankJoin.refusal(edit self, list: Kind, offer: Offer) -> Problem? {
   previous_price = @bound.last_price(list)

@@ -3,7 +3,7 @@
 import random
 import sim
 import tasks
-import ../rankjoin { Kind, Money, Offer, RankJoin, Trip, TripLimit }
+import ../rankjoin { Kind, Money, Offer, OutOfOrder, RankJoin, Trip, TripLimit }
 import ./plain { Limits, is_limited_join }
 import ./samples { empty_lists, offer }
 
@@ -108,6 +108,58 @@ test "billions of trips are passed over at once" {
   list = priced(List.filled(2000, (lisbon_1, 1)) + [(naples, 50)])
   trips = all_trips(List.filled(3, list), Limits { per_stay: 3 }, each(Way.all))
   expect trips.map(trip => trip.total) == [3, 3, 3, 150]
+}
+
+// Has a trip to Lisbon and one to Naples, with all three lists open, and has given the first.
+fn after_lisbon(limits: Limits) -> RankJoin {
+  var join = start(limits)
+  join.add_page(:flight, priced([(lisbon_1, 100), (naples, 120)]))
+  join.add_page(:room, priced([(lisbon_1, 200), (naples, 205)]))
+  join.add_page(:transfer, priced([(lisbon_1, 10), (naples, 12)]))
+  expect join.step() is :trip(trip) and trip.total == 310
+  join
+}
+
+test "a full stay doesn't hold up the next trip" {
+  var join = after_lisbon(Limits { per_destination: 1 })
+  expect join.lowest_possible() == Money(337)
+  expect join.step() is :trip(trip) and trip.total == 337
+
+  var unlimited = after_lisbon(Limits {})
+  expect unlimited.lowest_possible() == Money(312)
+  expect unlimited.step() == :needs(:transfer)
+}
+
+test "the search is done once a closed list has only full stays" {
+  var join = after_lisbon(Limits { per_destination: 1 })
+  expect join.step() is :trip(_)
+  join.close(:flight)
+  expect join.lowest_possible() is none and join.step() == :done
+  expect not join.is_closed(:room) and not join.is_closed(:transfer)
+}
+
+test "offers for a full stay are read and checked for order, but need no room" {
+  var join = RankJoin.new(max_offers: 6, max_per_destination: 1)
+  for (list, cents) in [(Kind.flight, 100_00), (:room, 200_00), (:transfer, 10_00)] {
+    join.add(list, offer(0, lisbon_1, cents))
+  }
+
+  expect join.step() is :trip(first) and first.total == 310
+  join.add_page(:room, priced(List.filled(1000, (lisbon_2, 200))))
+  expect join.offers_read(:room) == 1001
+
+  for (list, cents) in [(Kind.flight, 120_00), (:room, 205_00), (:transfer, 12_00)] {
+    join.add(list, offer(1, naples, cents))
+  }
+
+  expect join.step() is :trip(second) and second.total == 337
+  expect join.add(:room, offer(7, lisbon_1, 204_99)) fails :out_of_order(OutOfOrder {
+    list: :room,
+    position: 1002,
+    id: 7,
+    price: 204.99,
+    previous_price: 205,
+  })
 }
 
 // There are up to four destinations, with four stays each, and many ties.
