@@ -1,8 +1,8 @@
 import random
 import sim
 import tasks
-import ./tests/plain { full_join, ids, imagined, possible_trips }
-import ./tests/samples { Arrival, empty_lists, offer, stay_number }
+import ./tests/plain { Limits, full_join, ids, imagined, possible_trips }
+import ./tests/samples { Arrival, empty_lists, limited_join, offer, stay_number }
 
 test "a trip waits until no unread offer could beat it" {
   var join = RankJoin.new()
@@ -108,25 +108,29 @@ test "an empty page for a closed list is harmless" {
 type Action = add(Arrival) | close(Kind) | step
 
 // Checks each step against every trip that's known, and every trip that could still come.
-fn check_against_plain(actions: [Action]) {
-  var join = RankJoin.new(), lists = empty_lists(), is_closed = [false; 3], released = Set<Trip>()
-  stays = List.filled_by(4, stay_number)  // No offer has the last of these.
+fn check_against_plain(actions: [Action], limits: Limits = Limits {}, spacing: Int = 1) {
+  var join = limited_join(limits), lists = empty_lists(), is_closed = [false; 3]
+  var released = List<Trip>()
+
+  // No offer has the last of these, or its destination.
+  stays = [0, spacing, 2 * spacing, 100].map(stay_number)
   for action in actions {
     match action {
       :add(arrival) => if not is_closed[Int(arrival.kind)] {
-        join.add(arrival.kind, arrival.add_to(edit lists))
+        join.add(arrival.kind, arrival.add_to(edit lists, spacing))
       }
       :close(kind) => {
         join.close(kind)
         is_closed[Int(kind)] = true
       }
       :step => {
-        known = full_join(lists).filter(trip => not released.has(trip))
-        possible = possible_trips(lists, is_closed, stays)
+        allowed = stays.filter(stay => limits.allow(stay, released))
+        known = full_join(lists).filter(trip => allowed.has(trip.stay) and not released.has(trip))
+        possible = possible_trips(lists, is_closed, allowed)
         expect join.lowest_possible() == (known + possible).map(trip => trip.total).min()
         step = join.step()
         expect is_right(step, known, possible)
-        if step is :trip(trip) { released.add(trip) }
+        if step is :trip(trip) { released.push(trip) }
       }
     }
 
@@ -155,7 +159,7 @@ test "a trip is released exactly when it's certain" (actions: List<Action>) {
 }
 
 // Generated lists close a list early, which leaves most of their steps with little to check.
-test "a trip is released exactly when it's certain, in a long search" (seed: u64) {
+fn long_search(seed: u64) -> List<Action> {
   var rng = random.new(seed), actions = List<Action>()
   for _ in 0..24 {
     kind = Kind.all[rng.below(3)]
@@ -164,5 +168,19 @@ test "a trip is released exactly when it's certain, in a long search" (seed: u64
     actions.grow_by(rng.below(3), :step)
   }
 
-  check_against_plain(actions)
+  actions
+}
+
+test "a trip is released exactly when it's certain, in a long search" (seed: u64) {
+  check_against_plain(long_search(seed))
+}
+
+test "a trip that the limits allow is released exactly when it's certain" (seed: u64) {
+  var rng = random.new(~seed)
+  limits = Limits {
+    per_destination: TripLimit.of(rng.below(5)),
+    per_stay: TripLimit.of(rng.below(4)),
+  }
+
+  for spacing in [1, 2, 4] { check_against_plain(long_search(seed), limits, spacing) }
 }

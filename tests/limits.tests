@@ -5,7 +5,7 @@ import sim
 import tasks
 import ../rankjoin { Kind, Money, Offer, OutOfOrder, RankJoin, Trip, TripLimit }
 import ./plain { Limits, is_limited_join }
-import ./samples { empty_lists, offer }
+import ./samples { empty_lists, limited_join, offer }
 
 // These are the numbers of stays. The first two are both in Lisbon.
 const lisbon_1 = 0
@@ -18,19 +18,11 @@ fn priced(offers: [(Int, Int)]) -> List<Offer> {
   List.filled_by(offers.size, id => offer(id, offers[id].0, offers[id].1 * 100))
 }
 
-fn start(limits: Limits, seed: u64 = 0) -> RankJoin {
-  RankJoin.new(
-    seed: seed,
-    max_per_destination: limits.per_destination,
-    max_per_stay: limits.per_stay,
-  )
-}
-
 // How the offers get to the join.
 type Way = drawn | singly | in_pages | all_at_once
 
 fn all_trips(lists: [List<Offer>], limits: Limits, way: Way, seed: u64 = 0) -> List<Trip> {
-  var join = start(limits, seed), trips = List<Trip>(), drawn = [0; 3]
+  var join = limited_join(limits, seed: seed), trips = List<Trip>(), drawn = [0; 3]
   if way == :drawn {
     loop {
       trips.push(
@@ -112,7 +104,7 @@ test "billions of trips are passed over at once" {
 
 // Has a trip to Lisbon and one to Naples, with all three lists open, and has given the first.
 fn after_lisbon(limits: Limits) -> RankJoin {
-  var join = start(limits)
+  var join = limited_join(limits)
   join.add_page(:flight, priced([(lisbon_1, 100), (naples, 120)]))
   join.add_page(:room, priced([(lisbon_1, 200), (naples, 205)]))
   join.add_page(:transfer, priced([(lisbon_1, 10), (naples, 12)]))

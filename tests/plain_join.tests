@@ -2,25 +2,29 @@
 // offer in a Map, lists every trip at once, and calls none of the package's code.
 
 import ../rankjoin { Kind, Money, Offer, OutOfOrder, Part, Problem, Stay, Step, Trip }
+import ./plain { Limits }
 
 // The arrays are indexed by Kind. `cheapest_pair` is for the two kinds other than its index.
 pub type PlainJoin {
   max_offers: u32,
+  limits: Limits,
+  given: List<Trip> = [],
   by_stay: Map<Stay, List<List<Part>>>,
-  // The trips that haven't been released, and their totals.
+  // The trips that haven't been released or passed over, and their totals.
   trips: Set<Trip>,
   totals: Heap<Money>,
   kept: Int = 0,
   pub readonly offers_read: [Int; 3] = [0; 3],
   pub readonly is_closed: [Bool; 3] = [false; 3],
-  first_price: [Money; 3] = [0; 3],
   last_price: [Money; 3] = [0; 3],
+  // These leave out the stays that are full.
+  cheapest_offer: [Money?; 3] = [none; 3],
   cheapest_pair: [Money?; 3] = [none; 3],
   pub readonly problem: Problem? = none,
 }
 
-pub fn PlainJoin.new(max_offers: u32) -> PlainJoin {
-  PlainJoin { max_offers, by_stay: Map(), trips: Set(), totals: Heap() }
+pub fn PlainJoin.new(max_offers: u32, limits: Limits) -> PlainJoin {
+  PlainJoin { max_offers, limits, by_stay: Map(), trips: Set(), totals: Heap() }
 }
 
 // An offer that's refused sets `problem`.
@@ -40,13 +44,15 @@ pub fn PlainJoin.add(edit self, list: Kind, offer: Offer) {
   }
 
   edit parts = @by_stay.get_or_insert(offer.stay, [[], [], []])
-  is_kept = others(own).all(other => not @is_closed[other] or not parts[other].is_empty())
+  is_allowed = @limits.allow(offer.stay, @given)
+  is_kept =
+    is_allowed and others(own).all(other => not @is_closed[other] or not parts[other].is_empty())
   if is_kept and @kept == @max_offers {
     @problem = :too_many_offers(@max_offers)
     return
   }
 
-  if @offers_read[own] == 0 { @first_price[own] = offer.price }
+  if is_allowed { lower(edit @cheapest_offer[own], offer.price) }
   @last_price[own] = offer.price
   @offers_read[own] += 1
   if not is_kept { return }
@@ -55,7 +61,7 @@ pub fn PlainJoin.add(edit self, list: Kind, offer: Offer) {
   parts[own].push(Part { id: offer.id, price: offer.price })
   for other in others(own) {
     pair = offer.price + (parts[other].first() else continue).price
-    @cheapest_pair[3 - own - other] = min(pair, @cheapest_pair[3 - own - other] else pair)
+    lower(edit @cheapest_pair[3 - own - other], pair)
   }
 
   for trip in trips_with_last(offer.stay, parts, own) {
@@ -76,8 +82,32 @@ pub fn PlainJoin.follow(edit self, step: Step) -> Bool {
   :trip(trip) = step else return false
   is_known = @trips.has(trip)
   _ = @trips.swap_remove(trip)
+  if @limits != Limits {} { @given.push(trip) }
+  if not @limits.allow(trip.stay, @given) { @forget_full_stays(trip.stay.destination) }
   is_known and trip.total == total
 }
+
+// Removes the destination's full stays, and works everything out again from those that are left.
+fn PlainJoin.forget_full_stays(edit self, destination: u32) {
+  @by_stay.retain((stay, _) => stay.destination != destination or @limits.allow(stay, @given))
+  @trips.retain(trip => @by_stay.has(trip.stay))
+  @totals = Heap.of(@trips.map(trip => trip.total), (a, b) => a < b)
+  (@cheapest_offer, @cheapest_pair) = ([none; 3], [none; 3])
+  for _, parts in @by_stay {
+    for own in 0..3 {
+      price = (parts[own].first() else continue).price
+      lower(edit @cheapest_offer[own], price)
+      for other in others(own) {
+        lower(
+          edit @cheapest_pair[3 - own - other],
+          price + (parts[other].first() else continue).price,
+        )
+      }
+    }
+  }
+}
+
+fn lower(edit lowest: Money?, price: Money) { lowest = min(price, lowest else price) }
 
 pub fn PlainJoin.lowest_possible(self) -> Money? {
   [@limit()?.0, @totals.peek()].filter_map(total => total).min()
@@ -95,8 +125,9 @@ fn PlainJoin.limit(self) -> (Money, Kind)? {
 
     for unread in others(own) {
       third = 3 - own - unread
-      if @is_closed[unread] or (@is_closed[third] and @offers_read[third] == 0) { continue }
-      total = @last_price[own] + @last_price[unread] + @first_price[third]
+      if @is_closed[unread] or (@is_closed[third] and @cheapest_offer[third] is none) { continue }
+      total =
+        @last_price[own] + @last_price[unread] + (@cheapest_offer[third] else @last_price[third])
       ways.push((total, @offers_read[own], own))
     }
   }

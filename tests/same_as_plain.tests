@@ -2,9 +2,10 @@
 
 import random
 import time { Date }
-import ../rankjoin { Kind, Money, Offer, RankJoin, Stay }
+import ../rankjoin { Kind, Money, Offer, RankJoin, Stay, TripLimit }
+import ./plain { Limits }
 import ./plain_join { PlainJoin }
-import ./samples { stay_number }
+import ./samples { limited_join, stay_number }
 
 // A few stays are on odd dates: backward, a year or more long, or at the ends of the calendar.
 fn any_stay(number: Int) -> Stay {
@@ -101,15 +102,15 @@ fn Rivals.act(edit self, edit rng: random.Rng, page_size: Int) -> Bool {
   @plain.lowest_possible() is not none
 }
 
-fn compare(seed: u64, longest_list: Int, calls: Int) {
+fn compare(seed: u64, longest_list: Int, calls: Int, limits: Limits = Limits {}) {
   var rng = random.new(seed)
   stays = 1 + longest_list * [1, 3, 10, 100][rng.below(4)] / 10
   lists = List.filled_by(3, _ => any_list(edit rng, rng.between(0, longest_list), stays))
   max_offers = if rng.chance(0.4) { u32(rng.below(longest_list * 2)) } else { 0xffff_ffff }
   var rivals = Rivals {
     lists,
-    join: RankJoin.new(max_offers, rng.next()),
-    plain: PlainJoin.new(max_offers),
+    join: limited_join(limits, max_offers, rng.next()),
+    plain: PlainJoin.new(max_offers, limits),
   }
 
   for _ in 0..calls {
@@ -135,4 +136,26 @@ test "every answer is the plain join's, on lists of hundreds" (seed: u64) {
 test "every answer is the plain join's, on lists of thousands" {
   set_time_limit(120s)
   compare(u64(each(0..12)), 5000, 1500)
+}
+
+// At least one of the two is set.
+fn any_limits(seed: u64) -> Limits {
+  var rng = random.new(~seed)
+  per_destination = TripLimit.of(rng.below(6))
+  Limits { per_destination, per_stay: TripLimit.of(rng.between(Int(per_destination is none), 3)) }
+}
+
+test "with limits, every answer is the plain join's, on short lists" (seed: u64) {
+  compare(seed, 30, 200, any_limits(seed))
+}
+
+test "with limits, every answer is the plain join's, on lists of hundreds" (seed: u64) {
+  set_time_limit(120s)
+  compare(seed, 400, 300, any_limits(seed))
+}
+
+test "with limits, every answer is the plain join's, on lists of thousands" {
+  set_time_limit(120s)
+  seed = u64(each(0..8))
+  compare(seed, 3000, 1000, any_limits(seed))
 }

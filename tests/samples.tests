@@ -1,7 +1,8 @@
 // Short ways to make the values that tests need.
 
 import time { Date }
-import ../rankjoin { Kind, Money, Offer, Stay }
+import ../rankjoin { Kind, Money, Offer, RankJoin, Stay }
+import ./plain { Limits }
 
 // Each number gives a different stay. Neighbors differ in only a date or the destination.
 pub fn stay_number(number: Int) -> Stay {
@@ -23,12 +24,18 @@ pub type Rise = Int where 0 <= it <= 6
 // An offer that costs `rise` cents more than the last one of its kind.
 pub data Arrival { kind: Kind, stay: StayNumber, rise: Rise }
 
-// Puts the arrival's offer at the end of its list, and returns it.
-pub fn Arrival.add_to(self, edit lists: [List<Offer>]) -> Offer {
+// Puts the arrival's offer at the end of its list, and returns it. With a spacing of 1 its stays
+// are all in one destination, with 2 they're in two, and with 4 in three.
+pub fn Arrival.add_to(self, edit lists: [List<Offer>], spacing: Int = 1) -> Offer {
   edit list = lists[Int(@kind)]
-  made = offer(list.size * 10 + Int(@kind), @stay, (list.last()?.price.units else 0) + @rise)
+  cents = (list.last()?.price.units else 0) + @rise
+  made = offer(list.size * 10 + Int(@kind), @stay * spacing, cents)
   list.push(made)
   made
 }
 
 pub fn empty_lists() -> List<List<Offer>> { [[], [], []] }
+
+pub fn limited_join(limits: Limits, max_offers: u32 = 0xffff_ffff, seed: u64 = 0) -> RankJoin {
+  RankJoin.new(max_offers, seed, limits.per_destination, limits.per_stay)
+}
