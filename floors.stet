@@ -4,36 +4,55 @@
 // A stay's first offer of a kind is its cheapest, so each stay is in each heap at most once. A full
 // stay is only removed once it comes to the top, and so filling a destination needs no search.
 
+import ./offer_table { OfferTable, no_entry }
 import ./quota { Quota }
-import ./rankjoin { Kind, Money, Stay }
+import ./rankjoin { Kind, Money, Price }
 
 // Both are indexed by Kind. `pairs` is for the two kinds other than its index.
-internal data Floors { offers: [CheapestStays; 3], pairs: [CheapestStays; 3] }
+internal type Floors { offers: [CheapestGroups; 3], pairs: [CheapestGroups; 3] }
 
 internal fn Floors.new() -> Floors {
-  Floors { offers: [CheapestStays {}; 3], pairs: [CheapestStays {}; 3] }
+  Floors { offers: [CheapestGroups {}; 3], pairs: [CheapestGroups {}; 3] }
 }
 
-// This has to follow each trip that fills a stay.
-internal fn Floors.pass_over_full(edit self, quota: Quota) {
-  for kind in Kind.all {
-    @offers[Int(kind)].pass_over_full(quota)
-    @pairs[Int(kind)].pass_over_full(quota)
+internal fn Floors.cheapest_offer(self, kind: Kind) -> Money? { @offers[Int(kind)].lowest() }
+
+internal fn Floors.cheapest_pair(self, missing: Kind) -> Money? { @pairs[Int(missing)].lowest() }
+
+// Records a group's first offer of one kind, and its pairs with the cheapest of each other kind.
+internal fn Floors.record(edit self, table: OfferTable, group: u32, kind: Kind, price: Price) {
+  @offers[Int(kind)].add(group, price)
+  (one, other) = kind.partners()
+  for (present, missing) in [(one, other), (other, one)] {
+    partner = table.cheapest(group, present)
+    if partner != no_entry {
+      @pairs[Int(missing)].add(group, price + table.entries[partner].price)
+    }
   }
 }
 
-type PricedStay { price: Money, stay: Stay }
-
-internal type CheapestStays { heap: Heap<PricedStay> = Heap() }
-
-internal fn CheapestStays.add(edit self, stay: Stay, price: Money) {
-  @heap.push(PricedStay { price, stay }, is_cheaper)
+// This has to follow each trip that fills a stay.
+internal fn Floors.pass_over_full(edit self, table: OfferTable, quota: Quota) {
+  for kind in Kind.all {
+    @offers[Int(kind)].pass_over_full(table, quota)
+    @pairs[Int(kind)].pass_over_full(table, quota)
+  }
 }
 
-internal fn CheapestStays.lowest(self) -> Money? { @heap.peek()?.price }
+type PricedGroup { price: Money, group: u32 }
 
-fn CheapestStays.pass_over_full(edit self, quota: Quota) {
-  while @heap.peek() is some(first) and quota.is_full(first.stay) { @heap.pop(is_cheaper) }
+type CheapestGroups { heap: Heap<PricedGroup> = Heap() }
+
+fn CheapestGroups.add(edit self, group: u32, price: Money) {
+  @heap.push(PricedGroup { price, group }, is_cheaper)
 }
 
-fn is_cheaper(a: PricedStay, b: PricedStay) -> Bool { a.price < b.price }
+fn CheapestGroups.lowest(self) -> Money? { @heap.peek()?.price }
+
+fn CheapestGroups.pass_over_full(edit self, table: OfferTable, quota: Quota) {
+  while @heap.peek() is some(first) and quota.is_full(table.stay(first.group)) {
+    @heap.pop(is_cheaper)
+  }
+}
+
+fn is_cheaper(a: PricedGroup, b: PricedGroup) -> Bool { a.price < b.price }

@@ -206,7 +206,7 @@ internal inline fn Matcher.catch_up(edit self, limit: Money?) {
 // Raises the bound of a search with limits, so that it leaves out the stays that are full.
 internal fn Matcher.raise(self, edit bound: Bound) {
   for kind in Kind.all {
-    bound.set_floors(kind, @floors.offers[Int(kind)].lowest(), @floors.pairs[Int(kind)].lowest())
+    bound.set_floors(kind, @floors.cheapest_offer(kind), @floors.cheapest_pair(kind))
   }
 }
 
@@ -235,7 +235,7 @@ internal fn Matcher.pop(edit self) -> Trip? {
   if @quota.has_limits() {
     @quota.count_trip(trip.stay)
     @queue.pass_over_full(@table, @quota)
-    @floors.pass_over_full(@quota)
+    @floors.pass_over_full(@table, @quota)
   }
 
   trip
@@ -300,7 +300,7 @@ inline fn Matcher.file_directly(edit self, kind: Kind, offer: Offer, edit bound:
   proof valid_after_filing(old self, self, kind, offer)
   if first_in is some(group) {
     record_pairs(edit bound, @table, group, kind, offer.price)
-    if @quota.has_limits() { record_floors(edit @floors, @table, group, kind, offer) }
+    if @quota.has_limits() { @floors.record(@table, group, kind, offer.price) }
   }
 
   proof fits_after_filing(old self, self, old bound, bound, kind, offer)
@@ -319,18 +319,6 @@ fn record_pairs(edit bound: Bound, table: OfferTable, group: u32, kind: Kind, pr
     partner = table.cheapest(group, present)
     if partner != no_entry {
       bound.record_pair(missing, price, table.entries[partner].price)
-    }
-  }
-}
-
-// Keeps that offer and its pairs, in case the stays that have cheaper ones fill.
-fn record_floors(edit floors: Floors, table: OfferTable, group: u32, kind: Kind, offer: Offer) {
-  floors.offers[Int(kind)].add(offer.stay, offer.price)
-  (one, other) = kind.partners()
-  for (present, missing) in [(one, other), (other, one)] {
-    partner = table.cheapest(group, present)
-    if partner != no_entry {
-      floors.pairs[Int(missing)].add(offer.stay, offer.price + table.entries[partner].price)
     }
   }
 }
