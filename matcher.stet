@@ -9,6 +9,7 @@
 
 part proofs/matcher
 
+import hint
 import ./backlog {
   Backlog, Kinds, Plan, can_hold, has_kind, includes, max_bucket_bits, max_held, only,
 }
@@ -72,7 +73,7 @@ internal fn Matcher.new(max_offers: u32, seed: u64, take quota: Quota) -> Matche
     table: OfferTable.new(seed),
     queue: TripQueue.new(),
     max_offers,
-    is_eager: quota.has_limits(),
+    is_eager: quota.has_limits,
     quota,
     floors: Floors.new(),
   }
@@ -232,7 +233,8 @@ internal fn Matcher.pop(edit self) -> Trip? {
   trip = try @queue.pop(@table)
   @released = proof_only(@released + last_choice(@filed, @queue.taken))
   proof valid_after_popping(old self, self, trip)
-  if @quota.has_limits() {
+  if @quota.has_limits {
+    hint.cold_path()
     @quota.count_trip(trip.stay)
     @queue.pass_over_full(@table, @quota)
     @floors.pass_over_full(@table, @quota)
@@ -300,7 +302,10 @@ inline fn Matcher.file_directly(edit self, kind: Kind, offer: Offer, edit bound:
   proof valid_after_filing(old self, self, kind, offer)
   if first_in is some(group) {
     record_pairs(edit bound, @table, group, kind, offer.price)
-    if @quota.has_limits() { @floors.record(@table, group, kind, offer.price) }
+    if @quota.has_limits {
+      hint.cold_path()
+      @floors.record(@table, group, kind, offer.price)
+    }
   }
 
   proof fits_after_filing(old self, self, old bound, bound, kind, offer)

@@ -5,6 +5,7 @@ pub module
 
 part proofs/rankjoin
 
+import hint
 import time { Date }
 import ./bound { Bound, Prospect }
 import ./history { Choice, Listing, is_followed_by, is_in_order, next_listing, offers_of }
@@ -153,7 +154,7 @@ pub fn RankJoin.step(edit self) -> Step fails Problem {
   claim if fails Problem(problem) { @problem == problem }
   claim fails == (old @problem is not none)
   claim @problem == old @problem and @bound.has_read_as_far_as(old @bound)
-  claim @matcher.quota.has_limits() or @bound == old @bound
+  claim @matcher.quota.has_limits or @bound == old @bound
   claim if succeeds and result is :needs(list) { not @is_closed(list) }
   claim if succeeds and result is :trip(trip) {
     every prospect: Prospect {
@@ -187,6 +188,7 @@ pub fn RankJoin.step(edit self) -> Step fails Problem {
 
   proof @hides_no_trip()
   trip = @matcher.pop() else return :done
+  @raise_bound()
   @catch_up()
   :trip(trip)
 }
@@ -227,8 +229,9 @@ pub fn RankJoin.add(edit self, list: Kind, offer: Offer) fails Problem {
   @catch_up()
 }
 
-// Takes a list's next offers, as `add` would one at a time, but faster.
-pub fn RankJoin.add_page(edit self, list: Kind, page: [Offer]) fails Problem {
+// Takes a list's next offers, as `add` would one at a time, but faster. Its loop is about 5% slower
+// if it isn't inlined.
+pub inline fn RankJoin.add_page(edit self, list: Kind, page: [Offer]) fails Problem {
   require page.is_empty() or not @is_closed(list)
   claim if fails Problem(problem) { @problem == problem }
   claim @has_closed(old self, [])
@@ -276,6 +279,7 @@ pub fn RankJoin.close(edit self, list: Kind) {
 
   @bound.close(list)
   @matcher.close(list)
+  @raise_bound()
   @catch_up()
 }
 
@@ -325,7 +329,7 @@ fn RankJoin.add_with_care(edit self, list: Kind, offer: Offer) fails Problem {
 
   @bound.record_offer(list, offer.price)
   @matcher.add(list, offer, edit @bound)
-  if not @matcher.is_eager { @matcher.plan(list, @bound) }
+  if @matcher.is_eager { @raise_bound() } else { @matcher.plan(list, @bound) }
 }
 
 // Draws the offers that `step` would ask for, until a trip might be certain, or an offer needs more
@@ -455,11 +459,16 @@ fn RankJoin.hold_routine(edit self, list: Kind, offers: [Offer]) -> Size {
   count
 }
 
-// Every call that changes the join ends with this, so that a full stay doesn't hold the bound down,
-// and a trip that's certain is in the queue.
-inline fn RankJoin.catch_up(edit self) {
-  if @matcher.quota.has_limits() { @matcher.raise(edit @bound) }
-  @matcher.catch_up(@bound.limit()?.total)
+// Every call that changes the join ends with this, so that a trip that's certain is in the queue.
+inline fn RankJoin.catch_up(edit self) { @matcher.catch_up(@bound.limit()?.total) }
+
+// This has to follow each offer, closing and trip, so that no full stay holds the bound down. The
+// offers that are only held needn't call it, since a search with limits holds none.
+inline fn RankJoin.raise_bound(edit self) {
+  if @matcher.quota.has_limits {
+    hint.cold_path()
+    @matcher.raise(edit @bound)
+  }
 }
 
 inline fn RankJoin.refusal(edit self, list: Kind, offer: Offer) -> Problem? {
