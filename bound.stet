@@ -145,18 +145,24 @@ inline fn Bound.lowest_with_unread(self, kind: Kind) -> Money {
 
 // The claims are written in terms of these definitions, which are never compiled.
 
-// Whether it has the right count, first price and last price for each list.
+// Whether it has the right count and last price for each list.
 internal spec fn Bound.describes(self, history: [Listing]) -> Bool {
-  (every each in history {
-    @first_price(each.kind) <= each.offer.price <= @last_price(each.kind)
-  }) and (every kind: Kind { @describes_list(kind, history) })
+  (every each in history { each.offer.price <= @last_price(each.kind) })
+    and (every kind: Kind { @describes_list(kind, history) })
 }
 
 spec fn Bound.describes_list(self, kind: Kind, history: [Listing]) -> Bool {
   list = offers_of(history, kind)
   @offers_read(kind) == list.size
-    and (list.size == 0 or @first_price(kind) == list[0].price)
     and (@is_closed(kind) or @last_price(kind) == (list.last()?.price else 0))
+}
+
+// Whether it has each list's first price, as it does until `set_floors` is called.
+internal spec fn Bound.has_first_prices(self, history: [Listing]) -> Bool {
+  (every each in history { @first_price(each.kind) <= each.offer.price }) and every kind: Kind {
+    list = offers_of(history, kind)
+    list.size == 0 or @first_price(kind) == list[0].price
+  }
 }
 
 internal spec fn Bound.first_price(self, kind: Kind) -> Money { @lists[Int(kind)].any_offer }
@@ -194,6 +200,9 @@ internal proof fn Bound.describes_next(
   require @first_price(kind)
     == if before.offers_read(kind) == 0 { offer.price } else { before.first_price(kind) }
   claim @describes(history + [next_listing(history, kind, offer)])
+  claim if before.has_first_prices(history) {
+    @has_first_prices(history + [next_listing(history, kind, offer)])
+  }
 }
 
 // An offer at its list's last price doesn't move the limit.

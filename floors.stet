@@ -4,9 +4,12 @@
 // A stay's first offer of a kind is its cheapest, so each stay is in each heap at most once. A full
 // stay is only removed once it comes to the top, and so filling a destination needs no search.
 
+part proofs/floors
+
+import ./bound { third_kind }
 import ./offer_table { OfferTable, no_entry }
 import ./quota { Quota }
-import ./rankjoin { Kind, Money, Price }
+import ./rankjoin { Kind, Money, Price, Stay }
 
 // Both are indexed by Kind. `pairs` is for the two kinds other than its index.
 internal type Floors { offers: [CheapestGroups; 3], pairs: [CheapestGroups; 3] }
@@ -21,6 +24,9 @@ internal fn Floors.cheapest_pair(self, missing: Kind) -> Money? { @pairs[Int(mis
 
 // Records a group's first offer of one kind, and its pairs with the cheapest of each other kind.
 internal fn Floors.record(edit self, table: OfferTable, group: u32, kind: Kind, price: Price) {
+  proved require table.is_sorted()
+  claim @keeps_all_of(old self) and @has_recorded(table, group, kind, price)
+
   @offers[Int(kind)].add(group, price)
   (one, other) = kind.partners()
   for (present, missing) in [(one, other), (other, one)] {
@@ -33,7 +39,12 @@ internal fn Floors.record(edit self, table: OfferTable, group: u32, kind: Kind, 
 
 // This has to follow each trip that fills a stay.
 internal fn Floors.pass_over_full(edit self, table: OfferTable, quota: Quota) {
+  proved require @covers(table, quota)
+  claim @covers(table, quota)
+
   for kind in Kind.all {
+    invariant @covers(table, quota)
+
     @offers[Int(kind)].pass_over_full(table, quota)
     @pairs[Int(kind)].pass_over_full(table, quota)
   }
@@ -42,17 +53,45 @@ internal fn Floors.pass_over_full(edit self, table: OfferTable, quota: Quota) {
 type PricedGroup { price: Money, group: u32 }
 
 type CheapestGroups { heap: Heap<PricedGroup> = Heap() }
+  claim is_heap(@heap.items(), is_cheaper)
 
 fn CheapestGroups.add(edit self, group: u32, price: Money) {
+  claim @has_within(group, price) and @keeps_all_of(old self)
+
   @heap.push(PricedGroup { price, group }, is_cheaper)
 }
 
-fn CheapestGroups.lowest(self) -> Money? { @heap.peek()?.price }
+fn CheapestGroups.lowest(self) -> Money? {
+  claim every each in @heap.items() { result is some(lowest) and lowest <= each.price }
+
+  proof heap_root_is_minimum(@heap.items(), is_cheaper)
+  @heap.peek()?.price
+}
 
 fn CheapestGroups.pass_over_full(edit self, table: OfferTable, quota: Quota) {
+  claim @keeps_allowed_of(old self, table, quota)
+
   while @heap.peek() is some(first) and quota.is_full(table.stay(first.group)) {
+    invariant @keeps_allowed_of(old self, table, quota)
+
     @heap.pop(is_cheaper)
   }
 }
 
 fn is_cheaper(a: PricedGroup, b: PricedGroup) -> Bool { a.price < b.price }
+
+// Other modules' claims are written in terms of this definition, which is never compiled.
+
+// Whether each filed offer and each pair of them is in its heap at no more than its price, unless
+// its stay is full.
+internal spec fn Floors.covers(self, table: OfferTable, quota: Quota) -> Bool {
+  opaque
+
+  every a in 0..table.entries.size {
+    every b in 0..table.entries.size {
+      if table.entries[a].group == table.entries[b].group and not quota.fills(table.stay_of(a)) {
+        @has_both(table, a, b)
+      }
+    }
+  }
+}

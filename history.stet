@@ -1,6 +1,6 @@
 // The words that the claims use for the offers that a join has accepted. None of this is compiled.
 
-import ./rankjoin { Kind, Money, Offer, Part, Trip }
+import ./rankjoin { Kind, Money, Offer, Part, Stay, Trip }
 
 // An offer as it came from its list. Its number is its place in the history, which tells apart two
 // offers that are otherwise the same.
@@ -50,6 +50,14 @@ internal spec fn next_listing(history: [Listing], kind: Kind, offer: Offer) -> L
 
 internal spec fn offers_of(history: [Listing], kind: Kind) -> [Offer] {
   history.filter(each => each.kind == kind).map(each => each.offer)
+}
+
+internal spec fn count_for_destination(trips: [Choice], destination: u32) -> Int {
+  trips.count(each => each.flight.offer.stay.destination == destination)
+}
+
+internal spec fn count_for_stay(trips: [Choice], stay: Stay) -> Int {
+  trips.count(each => each.flight.offer.stay == stay)
 }
 
 // Whether no list's prices fall.

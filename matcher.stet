@@ -63,8 +63,18 @@ internal type Matcher {
   internal readonly released: ProofOnly<List<Choice>> = proof_only([]),
 }
   claim @queue.covers(@table, @table.entries.size)
+  // No destination and no stay has had more trips than its limit.
+  claim @quota.is_respected_by(@released)
+  claim @quota.has_counted(@released)
+  claim if @quota.has_limits {
+    @is_eager and leave_out_full(@queue, @floors, @table, @quota)
+  } else {
+    @queue.passed.size == 0
+  }
 
 internal fn Matcher.new(max_offers: u32, seed: u64, take quota: Quota) -> Matcher {
+  proved require quota.has_counted([]), quota.is_respected_by([])
+  claim identical(result.quota, quota)
   claim result.is_valid() and result.fits(Bound.new()) and result.is_caught_up(none)
   claim result.history.size == 0 and result.released.size == 0 and result.max_offers == max_offers
 
@@ -83,7 +93,7 @@ internal fn Matcher.new(max_offers: u32, seed: u64, take quota: Quota) -> Matche
 internal inline fn Matcher.make_room(edit self, kind: Kind, stay: Stay) -> Bool {
   proved require @is_valid()
   claim @is_valid() and @stands_in_for(old self)
-  claim result or @max_offers <= @history.size
+  claim result or (@max_offers <= @history.size and not @quota.is_full_after(@released, stay))
 
   if not @is_eager {
     // This count includes held offers that can't match, so only the table can refuse one.
@@ -91,6 +101,7 @@ internal inline fn Matcher.make_room(edit self, kind: Kind, stay: Stay) -> Bool 
   }
 
   proof @files_no_more_than_it_took()
+  proof @quota.fills_as_counted(@released, stay)
   @table.entries.size < @max_offers
     or @quota.is_full(stay)
     or not @could_match(kind, stay, @backlog.size())
@@ -115,6 +126,7 @@ internal inline fn Matcher.try_hold(edit self, kind: Kind, offer: Offer) -> Bool
   proved require @is_valid(), @is_next(kind, offer)
   claim @is_valid() and @lowest_total() == (old self).lowest_total()
   claim if result { @has_taken(old self, kind, offer) } else { identical(self, old self) }
+  claim if result { not @quota.has_limits }
   claim every bound: Bound {
     if (old self).fits(bound) and bound.last_price(kind) <= offer.price { @fits(bound) }
   }
@@ -206,9 +218,14 @@ internal inline fn Matcher.catch_up(edit self, limit: Money?) {
 
 // Raises the bound of a search with limits, so that it leaves out the stays that are full.
 internal fn Matcher.raise(self, edit bound: Bound) {
+  proved require @is_valid(), @fits(bound), @quota.has_limits
+  claim @fits(bound) and bound.has_read_as_far_as(old bound)
+
   for kind in Kind.all {
     bound.set_floors(kind, @floors.cheapest_offer(kind), @floors.cheapest_pair(kind))
   }
+
+  proof @fits_its_floors(old bound, bound)
 }
 
 // No trip of the offers so far costs less than this, which is `unavailable` if there are none.
@@ -228,18 +245,23 @@ internal fn Matcher.pop(edit self) -> Trip? {
   })
 
   claim result?.total == (old self).queue.lowest_total()
-  claim @has_released(old @released, result)
+  claim @has_released(old @released, result) and @quota.has_limits_of(old @quota)
+  claim every bound: Bound {
+    if (old self).fits(bound) { @fits(bound) }
+  }
 
   trip = try @queue.pop(@table)
   @released = proof_only(@released + last_choice(@filed, @queue.taken))
-  proof valid_after_popping(old self, self, trip)
   if @quota.has_limits {
     hint.cold_path()
     @quota.count_trip(trip.stay)
     @queue.pass_over_full(@table, @quota)
+    proof @floors.covers_as_stays_fill(@table, old @quota, @quota)
     @floors.pass_over_full(@table, @quota)
   }
 
+  proof @quota.counts_one_more(old @quota, old @released, @released[@released.size - 1])
+  proof valid_after_popping(old self, self, trip)
   trip
 }
 
@@ -295,19 +317,23 @@ inline fn Matcher.file_directly(edit self, kind: Kind, offer: Offer, edit bound:
     return
   }
 
+  proof @has_nothing_dearer(kind, offer)
   @filed_directly += 1
   @filed = proof_only(@filed + [next_listing(@history, kind, offer)])
   @history = proof_only(@history + [next_listing(@history, kind, offer)])
   first_in = file(edit @table, edit @queue, kind, offer)
-  proof valid_after_filing(old self, self, kind, offer)
-  if first_in is some(group) {
-    record_pairs(edit bound, @table, group, kind, offer.price)
-    if @quota.has_limits {
-      hint.cold_path()
-      @floors.record(@table, group, kind, offer.price)
-    }
+  if @quota.has_limits {
+    hint.cold_path()
+    prove @table.is_sorted()
+    if first_in is some(group) { @floors.record(@table, group, kind, offer.price) }
+    proof @floors.covers_newest(old @floors, old @table, @table, @quota)
+
+    // A heap may put any of its cheapest items first, even one for a full stay.
+    @queue.pass_over_full(@table, @quota)
   }
 
+  proof valid_after_filing(old self, self, kind, offer)
+  if first_in is some(group) { record_pairs(edit bound, @table, group, kind, offer.price) }
   proof fits_after_filing(old self, self, old bound, bound, kind, offer)
   proof pairs_stay_real(old self, self, old bound, bound, kind, offer)
 }
@@ -479,15 +505,18 @@ fn Matcher.turn_eager(edit self) {
 internal spec fn Matcher.is_valid(self) -> Bool { @backlog.is_valid() and @has_every_offer() }
 
 // Whether the bound knows of the cheapest pairs and the lists that have ended, and no plan would
-// hide a cheaper pair from it.
+// hide a cheaper pair from it. A search with limits uses no plans.
 internal spec fn Matcher.fits(self, bound: Bound) -> Bool {
   opaque
 
   (every kind: Kind {
     bound.is_closed(kind) == has_kind(@ended, kind)
-      and holds_no_pair(@plans[Int(kind)], kind, bound)
+      and (@quota.has_limits or holds_no_pair(@plans[Int(kind)], kind, bound))
   })
-    and (every each in @history { bound.first_price(each.kind) <= each.offer.price })
+    and (every each in @history {
+      bound.first_price(each.kind) <= each.offer.price
+        or (@quota.has_limits and not @is_live(each.offer.stay))
+    })
     and (every a in @history {
       every b in @history {
         if a.offer.stay == b.offer.stay and @is_live(a.offer.stay) { bound.has_pair_within(a, b) }
@@ -529,7 +558,8 @@ internal spec fn Matcher.stands_in_for(self, before: Matcher) -> Bool {
     }
 }
 
-// Whether this is all that it has released since `before`, and is a real trip and a new one.
+// Whether this is all that it has released since `before`, and is a real trip, a new one, and one
+// that the limits allowed.
 internal spec fn Matcher.has_released(self, before: [Choice], given: Trip?) -> Bool {
   trip = given else return @released == before
   @released.last() is some(choice)
@@ -537,4 +567,5 @@ internal spec fn Matcher.has_released(self, before: [Choice], given: Trip?) -> B
     and not before.has(choice)
     and choice.is_trip_in(@history)
     and choice.is_shown_by(trip)
+    and not @quota.is_full_after(before, trip.stay)
 }

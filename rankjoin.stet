@@ -77,9 +77,11 @@ pub type RankJoin {
 }
   // No call accepts an offer that's out of order.
   claim is_in_order(@matcher.history)
-  // The bound has each list's first and last price, and only pairs that really match.
+  // The bound has each list's last price. With no limits it also has the first, and only pairs that
+  // really match.
   claim @bound.describes(@matcher.history)
-  claim @bound.has_real_pairs(@matcher.history)
+  claim @matcher.quota.has_limits or @bound.has_first_prices(@matcher.history)
+  claim @matcher.quota.has_limits or @bound.has_real_pairs(@matcher.history)
   // No offer that matters is lost, and no pair that matters is cheaper than the bound's.
   claim @matcher.is_valid() and @matcher.fits(@bound)
   // A join that has stopped stays stopped.
@@ -90,8 +92,9 @@ pub type RankJoin {
   claim every pub method {
     if (old self).is_caught_up() { @is_caught_up() }
   }
-  // The limit stays as it was given.
+  // The limits stay as they were given.
   claim every pub method { @matcher.max_offers == old @matcher.max_offers }
+  claim every pub method { @matcher.quota.has_limits_of(old @matcher.quota) }
   // A trip only counts as released if a call returned it.
   claim every pub method except [next, step] { @released() == (old self).released() }
 
@@ -111,6 +114,8 @@ pub fn RankJoin.new(
   claim result.is_caught_up() and result.history().size == 0 and result.released().size == 0
   claim result.problem is none and every list: Kind { not result.is_closed(list) }
   claim result.matcher.max_offers == max_offers
+  claim result.matcher.quota.max_per_destination == max_per_destination
+  claim result.matcher.quota.max_per_stay == max_per_stay
 
   quota = Quota.new(max_per_destination, max_per_stay)
   RankJoin { matcher: Matcher.new(max_offers, seed, quota), bound: Bound.new(), problem: none }
@@ -131,7 +136,9 @@ pub fn RankJoin.next<E>(edit self, draw: fn(Kind) -> Offer? fails E) -> Trip? fa
     @released() == (old self).released()
   }
 
-  claim if succeeds and (old self).is_caught_up() { @has_none_below(result?.total) }
+  claim if succeeds and (old self).is_caught_up() {
+    @has_none_below(result?.total, (old self).released())
+  }
 
   (@drawn, @drained) = (proof_only([]), proof_only([]))
   loop {
@@ -163,6 +170,7 @@ pub fn RankJoin.step(edit self) -> Step fails Problem {
   }
 
   // A trip is three accepted offers for its stay, has their sum, and hasn't been released before.
+  // Its stay wasn't full.
   claim @history() == (old self).history()
   claim if succeeds and result is :trip(trip) {
     @matcher.has_released((old self).released(), trip)
@@ -170,11 +178,12 @@ pub fn RankJoin.step(edit self) -> Step fails Problem {
     @released() == (old self).released()
   }
 
-  // No trip that's left is cheaper, however the lists go on, and after `done` none is left.
+  // No trip that was left and allowed is cheaper, however the lists go on, and after `done` there's
+  // none. That goes by what was full before the call, so it covers a stay that this trip fills.
   claim if succeeds and (old self).is_caught_up() {
     match result {
-      :trip(trip) => @has_none_below(trip.total)
-      :done => @has_none_below(none)
+      :trip(trip) => @has_none_below(trip.total, (old self).released())
+      :done => @has_none_below(none, @released())
       :needs(_) => true
     }
   }
@@ -287,7 +296,7 @@ pub fn RankJoin.close(edit self, list: Kind) {
 // `step` can stop reading once this is over the traveler's budget.
 pub fn RankJoin.lowest_possible(self) -> Money? fails Problem {
   claim if fails Problem(problem) { @problem == problem }
-  claim if succeeds and @is_caught_up() { @has_none_below(result) }
+  claim if succeeds and @is_caught_up() { @has_none_below(result, @released()) }
   claim fails == (@problem is not none)
 
   if @problem is some(problem) { fail problem }
@@ -431,6 +440,7 @@ fn RankJoin.hold_routine(edit self, list: Kind, offers: [Offer]) -> Size {
 
   for at, offer in offers {
     invariant @matcher.is_valid() and @matcher.fits(@bound)
+    invariant at == 0 or not @matcher.quota.has_limits
     invariant count == at
       and price == if at == 0 { @bound.last_price(list) } else { offers[at - 1].price }
     invariant every i in 0..at {
@@ -495,17 +505,20 @@ spec fn RankJoin.is_caught_up(self) -> Bool {
   @problem is not none or @matcher.is_caught_up(@bound.limit()?.total)
 }
 
-// Whether no trip that may be left costs less than `total`. If that's none, no trip may be left.
-spec fn RankJoin.has_none_below(self, total: Money?) -> Bool {
+// Whether no trip that may be left after those that were given costs less than `total`. If that's
+// none, no trip may be left.
+spec fn RankJoin.has_none_below(self, total: Money?, given: [Choice]) -> Bool {
   every choice: Choice {
-    if @may_be_left(choice) { total is some(lowest) and lowest <= choice.total() }
+    if @may_be_left(choice, given) { total is some(lowest) and lowest <= choice.total() }
   }
 }
 
-// Whether a full join of the whole lists might have this trip, and it hasn't been released.
-spec fn RankJoin.may_be_left(self, choice: Choice) -> Bool {
+// Whether a full join of the whole lists might have this trip, and those that were given neither
+// include it nor fill its stay.
+spec fn RankJoin.may_be_left(self, choice: Choice, given: [Choice]) -> Bool {
   choice.is_trip()
-    and not @released().has(choice)
+    and not given.has(choice)
+    and not @matcher.quota.is_full_after(given, choice.flight.offer.stay)
     and @may_be_listed(choice.flight)
     and @may_be_listed(choice.room)
     and @may_be_listed(choice.transfer)
@@ -526,7 +539,7 @@ spec fn RankJoin.has_taken(self, offers: [Listing]) -> Bool {
 }
 
 // Whether it has stopped at this offer, and reports disorder exactly if the price fell. Otherwise
-// it must have accepted at least `max_offers`.
+// it must have accepted at least `max_offers`, and the offer's stay mustn't be full.
 spec fn RankJoin.has_refused(self, refused: Listing) -> Bool {
   previous_price = @bound.last_price(refused.kind)
   match @problem {
@@ -539,6 +552,7 @@ spec fn RankJoin.has_refused(self, refused: Listing) -> Bool {
     some(:too_many_offers(limit)) => refused.offer.price >= previous_price
       and limit == @matcher.max_offers
       and limit <= @history().size
+      and not @matcher.quota.is_full_after(@released(), refused.offer.stay)
     none => false
   }
 }

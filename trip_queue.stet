@@ -12,7 +12,7 @@ part proofs/trip_queue
 
 import ./offer_table { OfferTable, no_entry }
 import ./quota { Quota }
-import ./rankjoin { Kind, Money, Part, Trip }
+import ./rankjoin { Kind, Money, Part, Stay, Trip }
 
 // `entries` is indexed by Kind.
 type Candidate { total: Money, entries: [u32; 3] }
@@ -21,11 +21,13 @@ internal type TripQueue {
   heap: Heap<Candidate>,
   // The entries of each trip that has been popped.
   internal readonly taken: ProofOnly<List<[u32; 3]>> = proof_only([]),
+  // The group of each candidate that has been passed over.
+  internal readonly passed: ProofOnly<List<u32>> = proof_only([]),
 }
   claim is_heap(@heap.items(), is_cheaper)
 
 internal fn TripQueue.new() -> TripQueue {
-  claim result.taken.size == 0 and result.heap.size == 0
+  claim result.taken.size == 0 and result.passed.size == 0 and result.heap.size == 0
 
   TripQueue { heap: Heap() }
 }
@@ -59,7 +61,8 @@ internal fn TripQueue.pop(edit self, table: OfferTable) -> Trip? {
   proved require @covers(table, table.entries.size)
   claim @covers(table, table.entries.size)
   claim result?.total == (old self).lowest_total()
-  claim if result is none { @taken == old @taken }
+  claim result?.stay == (old self).next_stay(table)
+  claim if result is none { identical(self, old self) }
 
   // It's one of the table's trips, and hasn't been taken before.
   claim if result is some(trip) {
@@ -97,9 +100,20 @@ internal fn TripQueue.pop(edit self, table: OfferTable) -> Trip? {
 // Drops candidates until the cheapest is for a stay that isn't full. Nothing takes their place, so
 // the rest of their grids cost no time.
 internal fn TripQueue.pass_over_full(edit self, table: OfferTable, quota: Quota) {
-  while @heap.peek() is some(first)
-      and quota.is_full(table.stay(table.entries[first.entries[0]].group)) {
+  proved require @covers(table, table.entries.size), @has_only_passed_full(table, quota)
+  claim @covers(table, table.entries.size) and @has_only_passed_full(table, quota)
+  claim @taken == old @taken and @next_is_allowed(table, quota)
+
+  while @heap.peek() is some(first) {
+    invariant @covers(table, table.entries.size) and @has_only_passed_full(table, quota)
+
+    group = table.entries[first.entries[0]].group
+    if not quota.is_full(table.stay(group)) { return }
+
+    spec before = self
     @heap.pop(is_cheaper)
+    @passed = proof_only(@passed + [group])
+    proof covers_after_passing(before, self, table)
   }
 }
 
@@ -149,7 +163,7 @@ fn is_cheaper(a: Candidate, b: Candidate) -> Bool { a.total < b.total }
 // Other modules' claims are written in terms of these definitions, which are never compiled.
 
 // Whether each trip of the table's first `size` entries has either been taken once, or will be
-// reached from just one candidate.
+// reached from just one candidate. In a group that has been passed over, it may be neither.
 internal spec fn TripQueue.covers(self, table: OfferTable, size: Int) -> Bool {
   opaque
 
@@ -157,9 +171,25 @@ internal spec fn TripQueue.covers(self, table: OfferTable, size: Int) -> Bool {
     and (every trip in @taken { table.is_trip(trip) })
     and (every trip: [u32; 3] {
       if table.is_trip(trip) {
-        leading_to(@heap.items(), table, trip) + @taken.count_of(trip) == Int(is_within(trip, size))
+        ways = leading_to(@heap.items(), table, trip) + @taken.count_of(trip)
+        ways == Int(is_within(trip, size))
+          or (ways == 0 and @passed.has(table.entries[trip[0]].group))
       }
     })
+}
+
+// The stay of the trip that `pop` would return.
+internal spec fn TripQueue.next_stay(self, table: OfferTable) -> Stay? {
+  first = try @heap.items().first()
+  table.stays[(try table.entries.get(first.entries[0])).group]
+}
+
+internal spec fn TripQueue.next_is_allowed(self, table: OfferTable, quota: Quota) -> Bool {
+  if @next_stay(table) is some(stay) { not quota.fills(stay) }
+}
+
+internal spec fn TripQueue.has_only_passed_full(self, table: OfferTable, quota: Quota) -> Bool {
+  every group in @passed { group < table.stays.size and quota.fills(table.stays[group]) }
 }
 
 internal spec fn is_made_of(trip: Trip, table: OfferTable, entries: [u32; 3]) -> Bool {

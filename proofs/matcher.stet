@@ -2,8 +2,20 @@
 
 part of matcher
 
-// Whether every list that has ended had an offer for the stay. If not, it can have no trip.
-spec fn Matcher.is_live(self, stay: Stay) -> Bool { is_live(@history, @ended, stay) }
+// Whether the stay isn't full, and every list that has ended had an offer for it. If not, it can
+// have no more trips.
+spec fn Matcher.is_live(self, stay: Stay) -> Bool {
+  is_live(@history, @ended, stay) and not @quota.fills(stay)
+}
+
+// Whether the queue and the floors have lost only full stays, and the next trip isn't for one.
+spec fn leave_out_full(queue: TripQueue, floors: Floors, table: OfferTable, quota: Quota) -> Bool {
+  opaque
+
+  queue.has_only_passed_full(table, quota)
+    and queue.next_is_allowed(table, quota)
+    and floors.covers(table, quota)
+}
 
 spec fn is_live(history: [Listing], ended: Kinds, stay: Stay) -> Bool {
   opaque
@@ -211,6 +223,7 @@ spec fn has_only_paired(
 proof fn history_grows(before: Matcher, now: Matcher, kind: Kind, offer: Offer) {
   require is_history(before.history), before.is_next(kind, offer)
   require now.has_taken(before, kind, offer), now.ended == before.ended
+  require identical(now.quota, before.quota)
   claim is_history(now.history)
   claim every stay: Stay { now.is_live(stay) == before.is_live(stay) }
   claim if is_table(before.filed, before.history, before.table) {
@@ -220,7 +233,7 @@ proof fn history_grows(before: Matcher, now: Matcher, kind: Kind, offer: Offer) 
 
 // Prices only rise and pairs only get cheaper, so the plans stay safe.
 internal proof fn Matcher.still_fits(self, earlier: Bound, bound: Bound) {
-  require @fits(earlier), bound.describes(@history)
+  require @fits(earlier), bound.has_first_prices(@history)
   require every kind: Kind {
     bound.is_closed(kind) == earlier.is_closed(kind)
       and bound.first_price(kind) >= earlier.first_price(kind)
@@ -399,7 +412,16 @@ spec fn Matcher.has_filed(self, before: Matcher, kind: Kind, offer: Offer) -> Bo
     and @filed == before.filed + [next_listing(before.history, kind, offer)]
     and @queue.taken == before.queue.taken
     and identical(@backlog, before.backlog)
+    and identical(@quota, before.quota)
     and @has_plans_of(before)
+}
+
+proof fn Matcher.has_nothing_dearer(self, kind: Kind, offer: Offer) {
+  require @is_valid(), @is_next(kind, offer)
+  claim @table.is_sorted()
+  claim every at, entry in @table.entries { @table.kinds[at] != kind or entry.price <= offer.price }
+
+  table_is_sorted(@filed, @history, @table)
 }
 
 proof fn valid_after_filing(before: Matcher, now: Matcher, kind: Kind, offer: Offer) {
@@ -485,6 +507,7 @@ spec fn Matcher.has_plans_of(self, before: Matcher) -> Bool {
 
 spec fn Matcher.has_only_filed_since(self, before: Matcher) -> Bool {
   @has_plans_of(before)
+    and identical(@quota, before.quota)
     and @history == before.history
     and @released == before.released
     and @backlog.bucket_bits == before.backlog.bucket_bits
@@ -655,9 +678,17 @@ proof fn valid_after_popping(before: Matcher, now: Matcher, trip: Trip) {
   require now.released == before.released + [before.choice(entries)]
   require now.has_plans_of(before), now.history == before.history, now.filed == before.filed
   require identical(now.backlog, before.backlog), identical(now.table, before.table)
+  require now.quota.has_limits_of(before.quota), not before.quota.fills(trip.stay)
+  require every stay: Stay {
+    if before.quota.fills(stay) { now.quota.fills(stay) }
+  }
 
   claim now.is_valid() and now.has_released(before.released, trip)
+  claim every bound: Bound {
+    if before.fits(bound) { now.fits(bound) }
+  }
 
+  before.quota.fills_as_counted(before.released, trip.stay)
   prove are_choices(now.released, now.filed, now.queue.taken)
   prove every a in 0..now.filed.size {
     every b in 0..now.filed.size {
@@ -673,9 +704,10 @@ proof fn valid_after_popping(before: Matcher, now: Matcher, trip: Trip) {
   prove before.choice(entries).is_shown_by(trip)
 }
 
-// No trip that's still to be released costs less than `lowest_total`, wherever its offers are.
+// No trip that the limits still allow costs less than `lowest_total`, wherever its offers are.
 internal proof fn Matcher.hides_no_trip(self, choice: Choice) {
   require @is_valid(), choice.is_trip_in(@history), not @released.has(choice)
+  require not @quota.fills(choice.flight.offer.stay)
   claim @lowest_total() <= choice.total()
 
   stay = choice.flight.offer.stay
@@ -703,9 +735,50 @@ internal proof fn Matcher.hides_no_trip(self, choice: Choice) {
 // The bound knows of a pair that's as cheap as any that an open list could complete.
 internal proof fn Matcher.hides_no_pair(self, bound: Bound, a: Listing, b: Listing) {
   require @fits(bound), a.offer.stay == b.offer.stay, a.kind != b.kind
+  require not @quota.fills(a.offer.stay)
   claim if a.is_in(@history)
       and b.is_in(@history)
       and not bound.is_closed(third_kind(a.kind, b.kind)) {
     bound.has_pair_within(a, b)
+  }
+}
+
+// It also knows of an offer that's as cheap as any that could still be in a trip.
+internal proof fn Matcher.hides_no_offer(self, bound: Bound, choice: Choice) {
+  spec parts = [choice.flight, choice.room, choice.transfer]
+
+  require @fits(bound), choice.is_trip(), not @quota.fills(choice.flight.offer.stay)
+  require every each in parts { each.is_in(@history) or not bound.is_closed(each.kind) }
+
+  claim every each in parts {
+    if each.is_in(@history) { bound.first_price(each.kind) <= each.offer.price }
+  }
+
+  prove @is_live(choice.flight.offer.stay)
+}
+
+// A search with limits has filed every offer of a live stay, so its floors have them all.
+proof fn Matcher.fits_its_floors(self, earlier: Bound, bound: Bound) {
+  require @is_valid(), @fits(earlier), @quota.has_limits
+  require every kind: Kind {
+    bound.is_closed(kind) == earlier.is_closed(kind)
+      and bound.first_price(kind) <= (@floors.cheapest_offer(kind) else unavailable)
+      and bound.cheapest_pair(kind) <= (@floors.cheapest_pair(kind) else unavailable)
+  }
+
+  claim @fits(bound)
+
+  prove every a in @history {
+    every b in @history {
+      if a.offer.stay == b.offer.stay and @is_live(a.offer.stay) {
+        bound.first_price(a.kind) <= a.offer.price and bound.has_pair_within(a, b)
+      }
+    }
+  } by {
+    prove @filed.has(a) and @filed.has(b)
+    if @filed.find(a) is some(one) and @filed.find(b) is some(other) {
+      prove is_entry(@table, one, a.kind, a.offer) and is_entry(@table, other, b.kind, b.offer)
+      @floors.hides_nothing(@table, @quota, one, other)
+    }
   }
 }

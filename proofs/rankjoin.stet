@@ -10,14 +10,15 @@ proof fn RankJoin.hides_no_trip(self) {
     queued
   }
 
-  claim if @problem is none and @is_caught_up() { @has_none_below(lowest) }
+  claim if @problem is none and @is_caught_up() { @has_none_below(lowest, @released()) }
 
   prove every choice: Choice {
-    if @may_be_left(choice) {
+    if @may_be_left(choice, @released()) {
       @matcher.lowest_total() <= choice.total()
         or (@bound.limit() is some(limit) and limit.total <= choice.total())
     }
   } by {
+    @matcher.quota.fills_as_counted(@released(), choice.flight.offer.stay)
     if choice.is_trip_in(@history()) {
       @matcher.hides_no_trip(choice)
     } else {
@@ -28,10 +29,12 @@ proof fn RankJoin.hides_no_trip(self) {
 
 // No trip with an unread offer costs less than the limit.
 proof fn RankJoin.is_within_limit(self, choice: Choice) {
-  require @may_be_left(choice), not choice.is_trip_in(@history())
+  require @may_be_left(choice, @released()), not choice.is_trip_in(@history())
   claim @bound.limit() is some(limit) and limit.total <= choice.total()
 
   Choice { flight, room, transfer } = choice
+  @matcher.quota.fills_as_counted(@released(), flight.offer.stay)
+  @matcher.hides_no_offer(@bound, choice)
   @matcher.hides_no_pair(@bound, flight, room)
   @matcher.hides_no_pair(@bound, flight, transfer)
   @matcher.hides_no_pair(@bound, room, transfer)

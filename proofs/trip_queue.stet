@@ -127,13 +127,33 @@ proof fn covers_with_corner(
       }
   }
 
-  require now.taken == before.taken, are_trips(now.heap.items(), table)
+  require now.taken == before.taken, now.passed == before.passed, are_trips(now.heap.items(), table)
   require has_one_more(before.heap.items(), now.heap.items(), table, corner)
   claim now.covers(table, table.entries.size)
 
   prove newest_kind(corner) == table.kinds[entry]
   prove every trip: [u32; 3] {
     if table.is_trip(trip) { leads_to(table, corner, trip) != is_within(trip, entry) }
+  }
+}
+
+// A candidate only leads to trips of its own group.
+proof fn covers_after_passing(before: TripQueue, now: TripQueue, table: OfferTable) {
+  require before.covers(table, table.entries.size), before.heap.size > 0
+  require is_permutation(now.heap.items() + [before.heap.items()[0]], before.heap.items())
+
+  spec first = before.heap.items()[0].entries
+
+  require first[0] < table.entries.size
+  require now.taken == before.taken, now.passed == before.passed + [table.entries[first[0]].group]
+
+  claim now.covers(table, table.entries.size)
+
+  root_is_removed(before, now, table)
+  prove every trip: [u32; 3] {
+    if table.is_trip(trip) and leads_to(table, first, trip) {
+      table.entries[trip[0]].group == table.entries[first[0]].group
+    }
   }
 }
 
@@ -181,7 +201,7 @@ proof fn leads_as_before(earlier: OfferTable, table: OfferTable, from: [u32; 3],
 // No trip that's left costs less than the one that `pop` would return.
 internal proof fn TripQueue.lowest_is_cheapest(self, table: OfferTable, trip: [u32; 3]) {
   require @covers(table, table.entries.size), table.is_sorted()
-  require table.is_trip(trip), not @taken.has(trip)
+  require table.is_trip(trip), not @taken.has(trip), not @passed.has(table.entries[trip[0]].group)
   claim @lowest_total() is some(lowest) and lowest <= table.total(trip)
 
   heap_root_is_minimum(@heap.items(), is_cheaper)
