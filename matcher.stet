@@ -9,7 +9,6 @@
 
 part proofs/matcher
 
-import hint
 import ./backlog {
   Backlog, Kinds, Plan, can_hold, has_kind, includes, max_bucket_bits, max_held, only,
 }
@@ -67,7 +66,9 @@ internal type Matcher {
   claim @quota.is_respected_by(@released)
   claim @quota.has_counted(@released)
   claim if @quota.has_limits {
-    @is_eager and leave_out_full(@queue, @floors, @table, @quota)
+    @is_eager
+      and @backlog.lowest_total() is none
+      and leave_out_full(@queue, @floors, @table, @quota)
   } else {
     @queue.passed.size == 0
   }
@@ -253,7 +254,6 @@ internal fn Matcher.pop(edit self) -> Trip? {
   trip = try @queue.pop(@table)
   @released = proof_only(@released + last_choice(@filed, @queue.taken))
   if @quota.has_limits {
-    hint.cold_path()
     @quota.count_trip(trip.stay)
     @queue.pass_over_full(@table, @quota)
     proof @floors.covers_as_stays_fill(@table, old @quota, @quota)
@@ -323,7 +323,6 @@ inline fn Matcher.file_directly(edit self, kind: Kind, offer: Offer, edit bound:
   @history = proof_only(@history + [next_listing(@history, kind, offer)])
   first_in = file(edit @table, edit @queue, kind, offer)
   if @quota.has_limits {
-    hint.cold_path()
     prove @table.is_sorted()
     if first_in is some(group) { @floors.record(@table, group, kind, offer.price) }
     proof @floors.covers_newest(old @floors, old @table, @table, @quota)

@@ -2,7 +2,6 @@
 
 part proofs/quota
 
-import hint
 import ./history { Choice, count_for_destination, count_for_stay }
 import ./rankjoin { Stay, TripLimit }
 
@@ -28,12 +27,7 @@ internal fn Quota.new(max_per_destination: TripLimit?, max_per_stay: TripLimit?)
 internal inline fn Quota.is_full(self, stay: Stay) -> Bool {
   claim result == @fills(stay)
 
-  @has_limits and @is_at_a_limit(stay)
-}
-
-// This is kept out of the code that a search with no limits runs.
-fn Quota.is_at_a_limit(self, stay: Stay) -> Bool {
-  hint.no_inline()
+  if not @has_limits { return false }
   (@max_per_destination is some(most) and (@by_destination.get(stay.destination) else 0) >= most)
     or (@max_per_stay is some(most) and (@by_stay.get(stay) else 0) >= most)
 }

@@ -5,7 +5,6 @@ pub module
 
 part proofs/rankjoin
 
-import hint
 import time { Date }
 import ./bound { Bound, Prospect }
 import ./history { Choice, Listing, is_followed_by, is_in_order, next_listing, offers_of }
@@ -197,8 +196,8 @@ pub fn RankJoin.step(edit self) -> Step fails Problem {
 
   proof @hides_no_trip()
   trip = @matcher.pop() else return :done
-  @raise_bound()
   @catch_up()
+  @raise_bound()
   :trip(trip)
 }
 
@@ -238,7 +237,7 @@ pub fn RankJoin.add(edit self, list: Kind, offer: Offer) fails Problem {
   @catch_up()
 }
 
-// Takes a list's next offers, as `add` would one at a time, but faster. Its loop is about 5% slower
+// Takes a list's next offers, as `add` would one at a time, but faster. Its loop is a little slower
 // if it isn't inlined.
 pub inline fn RankJoin.add_page(edit self, list: Kind, page: [Offer]) fails Problem {
   require page.is_empty() or not @is_closed(list)
@@ -288,8 +287,8 @@ pub fn RankJoin.close(edit self, list: Kind) {
 
   @bound.close(list)
   @matcher.close(list)
-  @raise_bound()
   @catch_up()
+  @raise_bound()
 }
 
 // Returns the least that the next trip could cost, or none if there can't be one. A caller of
@@ -469,16 +468,13 @@ fn RankJoin.hold_routine(edit self, list: Kind, offers: [Offer]) -> Size {
   count
 }
 
-// Every call that changes the join ends with this, so that a trip that's certain is in the queue.
+// Every call that changes the join has to call this, so that a trip that's certain is in the queue.
 inline fn RankJoin.catch_up(edit self) { @matcher.catch_up(@bound.limit()?.total) }
 
-// This has to follow each offer, closing and trip, so that no full stay holds the bound down. The
-// offers that are only held needn't call it, since a search with limits holds none.
+// This has to follow each offer, closing and trip, so that no full stay holds the bound down. A
+// search with limits holds no offers, so it never has any to catch up with.
 inline fn RankJoin.raise_bound(edit self) {
-  if @matcher.quota.has_limits {
-    hint.cold_path()
-    @matcher.raise(edit @bound)
-  }
+  if @matcher.quota.has_limits { @matcher.raise(edit @bound) }
 }
 
 inline fn RankJoin.refusal(edit self, list: Kind, offer: Offer) -> Problem? {
