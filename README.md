@@ -57,7 +57,7 @@ while trips.size < 10 {
 
 | Call | What it does |
 |-|-|
-| `RankJoin.new(max_offers, seed)` | Starts a search. Both are optional. The first limits the offers kept in memory (2^32 - 1 by default), and the second should be random if you don't trust a supplier, who could otherwise choose stays that make a search take minutes. |
+| `RankJoin.new(max_offers, seed, max_per_destination, max_per_stay)` | Starts a search. All are optional. The first limits the offers kept in memory (2^32 - 1 by default), and the second should be random if you don't trust a supplier, who could otherwise choose stays that make a search take minutes. The last two are described below. |
 | `next(draw)` | Returns the next trip, or none. If `draw` fails, so does the call, and you can try again, so don't move on in a list until you have its offer. |
 | `step()` | Releases a trip, names the list to read next, or says that there are no more trips. |
 | `add(list, offer)`, `add_page(list, offers)` | Take a list's next offers, whether or not they were asked for. The list must be open. |
@@ -66,6 +66,56 @@ while trips.size < 10 {
 | `offers_read(list)`, `is_closed(list)` | Say how far a list has got. |
 
 **A list that goes out of order** fails the call with `:out_of_order`, which gives the list, the position, the offer's id and both prices. The join then gives no more trips, and those that it already gave may not have been the cheapest. It can only check the offers that it reads, so a bargain misplaced further down a list goes unnoticed.
+
+## Limiting the trips for each destination and each stay
+
+The cheapest trips are often near copies. For more variety, set `max_per_destination`, `max_per_stay` or both. A stay is a destination with its two dates.
+
+```stet
+import time { Date }
+import travel/rankjoin { Offer, Price, RankJoin, Stay }
+
+const cities: List<Text> = ["Lisbon", "Naples"]
+
+// A week in one of the cities, from a day in June.
+fn week(id: u64, destination: u32, day: Int, price: Price) -> Offer {
+  start = Date { year: 2027, month: 6, day }
+  Offer { id, stay: Stay { destination, start, end: Date { ..start, day: day + 7 } }, price }
+}
+
+fn main() {
+  lists: List<List<Offer>> = [
+    [week(1, 0, 5, 100), week(2, 0, 5, 104), week(3, 0, 12, 110), week(4, 1, 5, 120)],
+    [week(5, 0, 5, 200), week(6, 0, 12, 201), week(7, 1, 5, 205)],
+    [week(8, 0, 5, 10), week(9, 0, 12, 11), week(10, 1, 5, 12)],
+  ]
+
+  var join = RankJoin.new(max_per_destination: 2, max_per_stay: 1), drawn = [0; 3]
+  for _ in 0..3 {
+    trip = join.next(list => {
+      drawn[Int(list)] += 1
+      lists[Int(list)].get(drawn[Int(list)] - 1)
+    }) else break
+
+    Console.print("{trip.total}: {cities[trip.stay.destination]} from {trip.stay.start}")
+  }
+}
+```
+
+That passes over the second trip for the first week in Lisbon, at 314.00, and prints:
+
+```text
+310.00: Lisbon from 2027-06-05
+322.00: Lisbon from 2027-06-12
+337.00: Naples from 2027-06-05
+```
+
+- A destination or a stay is *full* once you've been given that many of its trips, and so is every stay of a full destination. You get a full join's trips in order, less each one whose stay is full by then. A trip that's passed over counts toward neither limit, and takes no time.
+- A full stay doesn't hold the search up. `step`, `next` and `lowest_possible` leave it out, so a search can be done while lists are still open.
+- Later offers for a full stay are checked for order and count as read, but aren't kept and don't use up `max_offers`.
+- A limit is a `TripLimit`, which is a whole number from 1 up. A written 0 doesn't compile, and a computed one panics. Check a user's number with `TripLimit.of`, and refuse it if that gives none, since passing none sets no limit.
+
+**Asking for more trips than the limits can yield may read the lists to their ends.** The search can't know how many destinations there are, so if you want ten and there are only nine, it keeps looking. `max_offers` won't stop it, since it drops the offers for full stays. To bound the reading, check `lowest_possible()` or `offers_read(list)` between calls of `step`, or fail in `draw`.
 
 ## How it works
 
@@ -76,6 +126,7 @@ Most offers that are read never end up in a trip, so the join puts off matching 
 - offer_table.stet files an open bucket's offers by stay, in flat lists under an open-addressing index.
 - trip_queue.stet matches each filed offer, but queues only its cheapest trip until that one is taken.
 - bound.stet tracks the cheapest trip that unread offers could make, and names a list that could supply it.
+- quota.stet counts the trips given in a search with limits, and floors.stet keeps the cheapest offers and pairs of the stays that aren't full, for the bound. Such a search doesn't use the backlog.
 
 An offer that costs over about 42 million, or whose stay is backward or a year or longer, is filed at once. That's only slower.
 
@@ -100,17 +151,20 @@ bench/main.stet tries extremes, on lists of ten million offers each. Its times i
 | Only the very last offers match (2 GB) | 30 million | 16 s | 5 s |
 | The same, with just 100 flights | 20 million | 0.6 s | 0.7 s |
 
+A search with limits matches every offer that it keeps, so each one takes several times as long, and more memory. With `max_per_destination: 1`, bench/booking.stet's ten trips read 138,000 offers, in 14 ms one at a time or 10 ms in pages. test/limits.stet takes 200,000 trips for as many destinations in under a second.
+
 ## What's proved
 
-These hold for any offers and any order of calls, whether an offer was held, filed or dropped. The claims are in rankjoin.stet, and the lemmas are in proofs/.
+These hold for any offers, any limits and any order of calls, whether an offer was held, filed or dropped. The claims are in rankjoin.stet and on the type Matcher, and the lemmas are in proofs/. A trip is *left* if it hasn't been released and its stay isn't full. With no limits, no stay is ever full.
 
 - A trip from `next` or `step` is a flight, a room and a transfer that you gave, all for its stay, with their ids and prices. Its total is their exact sum.
 - The same three offers never make a trip twice.
-- No trip that's left costs less than one that's released, or than `lowest_possible()`. That covers the offers that have been read, and any that an open list could go on with in order.
+- No destination and no stay gets more trips than its limit. Only the trips that you were given count, and the limits stay as you set them.
+- No trip that's left costs less than the one that's about to be released, or than `lowest_possible()`. That covers the offers that have been read, and any that an open list could go on with in order.
 - When `step` says `:done`, or `next` or `lowest_possible` returns none, no trip is left.
 - `add`, `add_page` and `next` take each offer in turn, until one stops the join. They report an offer as out of order exactly when it costs less than the one before it in its list, with the right list, position, id and prices.
-- `:too_many_offers` is never reported until at least `max_offers` offers have been accepted, and it gives that limit.
-- The bound has each list's real first and last price, and each of its pairs is two offers that match.
+- `:too_many_offers` is never reported until at least `max_offers` offers have been accepted, or for an offer whose stay is full, and it gives that limit.
+- The bound has each open list's real last price. With no limits, it also has the real first price, and each of its pairs is two offers that match.
 - A join that has stopped stays stopped. `next` then fails, and `step` fails exactly when it has stopped.
 - A list is only closed by `close`, or by `draw` returning none for it. `step` never asks for a closed list.
 
@@ -118,14 +172,15 @@ The proofs stop here:
 
 - They're about calls that return or fail. That no call panics or runs forever is only tested. Indexes and arithmetic that aren't proved safe are checked at run time.
 - The claims on `next` cover a `draw` that may give any offer, end a list or fail (proofs/any_supplier.stet). They know what it gave because one helper, `draw_one`, makes every call of it.
-- The bound is proved never to be too high. A join that read further than it had to would meet every claim.
-- So would one that kept more than `max_offers`, or counted the offers that it had dropped toward that limit.
+- The bound is proved never to be too high. A join that read further than it had to would meet every claim, as would one that let a full stay hold it up.
+- So would one that kept more than `max_offers`, or counted the offers that it had dropped toward that limit, including those for full stays.
 
 ## What's only tested
 
-- A trip is released as soon as it's certain, and a list is only asked for if it could supply the cheapest trip still possible. Each step is compared with a brute-force search of how the lists could go on.
-- `max_offers` stops the join at the right offer, and `lowest_possible()` is as high as it can be. Every call is compared with a plain rank join (tests/plain_join.tests), on generated searches with odd dates, huge prices, disorder and failing suppliers.
-- The seed doesn't change the order of ties.
+- A trip is released as soon as it's certain, and a list is only asked for if it could supply the cheapest trip still possible. The search is done as soon as no trip can be left. Each step is compared with a brute-force search of how the lists could go on, with and without limits.
+- `max_offers` stops the join at the right offer, and `lowest_possible()` is as high as it can be. Every call is compared with a plain rank join (tests/plain_join.tests), on generated searches with limits, odd dates, huge prices, disorder and failing suppliers.
+- The seed doesn't change the order of ties, with or without limits.
+- The trips that are passed over take no time, even if there are quadrillions (test/limits.stet).
 - Large searches finish: lists of 300,000 offers in test/large.stet, and a join that gives up on its backlog with offers still waiting in test/waiting.stet.
-- A program that adds the package can be released, with or without a claim of its own (test/importer.sh).
+- A program that adds the package can be released, with or without a claim of its own, and the example of limits prints what it says above (test/importer.sh).
 - Adding an offer to a closed list panics, by `add` or `add_page`. That's checked on every call. An empty page is allowed.

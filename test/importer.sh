@@ -12,9 +12,18 @@ cd "$folder"
 stet new . tool empty
 stet add "$package" travel/rankjoin
 
+# Prints the README's block of one language, from its section on limits.
+limits_example() {
+  sed -n '/^## Limiting/,/^## How/p' "$package/README.md" | sed -n "/^\`\`\`$1/,/^\`\`\`\$/p" | grep -v '^```'
+}
+
+limits_example stet > src/main.stet
+expected=$(limits_example text)
+test "$(stet run src/main.stet)" = "$expected"
+
 cat > src/main.stet <<'END'
 import time { Date }
-import travel/rankjoin { Kind, Money, Offer, RankJoin, Stay, Trip }
+import travel/rankjoin { Kind, Money, Offer, RankJoin, Stay, Trip, TripLimit }
 
 // Every list has the same two offers, one to a page.
 fn fetch(_list: Kind, from: Int) -> List<Offer> {
@@ -46,10 +55,11 @@ fn search_in_pages() -> List<Trip> {
 
 data TooFar {}
 
-fn search_singly(budget: Money) -> List<Trip> {
+fn search_singly(budget: Money, max_per_stay: TripLimit?) -> List<Trip> {
   // claim if succeeds { result.size <= 10 }
 
-  var join = RankJoin.new(max_offers: 100, seed: 1), drawn = [0, 1, 0], trips = List<Trip>()
+  var join = RankJoin.new(max_offers: 100, seed: 1, max_per_stay: max_per_stay)
+  var drawn = [0, 1, 0], trips = List<Trip>()
   for offer in fetch(:room, 0) {
     if not join.is_closed(:room) { join.add(:room, offer) }
   }
@@ -71,14 +81,16 @@ fn show(trips: [Trip]) { Console.print(trips.map(trip => trip.total.text()).join
 
 fn main() {
   show(search_in_pages())
-  show(search_singly(3.25))
+  show(search_singly(3.25, none))
+  show(search_singly(3.25, 2))
 }
 END
 
 release() {
   stet release > release.txt 2>&1 || { cat release.txt; exit 1; }
   test "$(out/main)" = "3.00 3.25 3.25 3.25 3.50 3.50 3.50 3.75
-3.00 3.25 3.25 3.25"
+3.00 3.25 3.25 3.25
+3.00 3.25"
 }
 
 # A program with no claims of its own has nothing to prove.
