@@ -64,7 +64,6 @@ fn CheapestGroups.add(edit self, group: u32, price: Money) {
 fn CheapestGroups.lowest(self) -> Money? {
   claim every each in @heap.items() { result is some(lowest) and lowest <= each.price }
 
-  proof heap_root_is_minimum(@heap.items(), is_cheaper)
   @heap.peek()?.price
 }
 
@@ -72,8 +71,6 @@ fn CheapestGroups.pass_over_full(edit self, table: OfferTable, quota: Quota) {
   claim @keeps_allowed_of(old self, table, quota)
 
   while @heap.peek() is some(first) and quota.is_full(table.stay(first.group)) {
-    invariant @keeps_allowed_of(old self, table, quota)
-
     @heap.pop(is_cheaper)
   }
 }

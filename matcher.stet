@@ -102,7 +102,6 @@ internal inline fn Matcher.make_room(edit self, kind: Kind, stay: Stay) -> Bool 
   }
 
   proof @files_no_more_than_it_took()
-  proof @quota.fills_as_counted(@released, stay)
   @table.entries.size < @max_offers
     or @quota.is_full(stay)
     or not @could_match(kind, stay, @backlog.size())
@@ -323,7 +322,6 @@ inline fn Matcher.file_directly(edit self, kind: Kind, offer: Offer, edit bound:
   @history = proof_only(@history + [next_listing(@history, kind, offer)])
   first_in = file(edit @table, edit @queue, kind, offer)
   if @quota.has_limits {
-    prove @table.is_sorted()
     if first_in is some(group) { @floors.record(@table, group, kind, offer.price) }
     proof @floors.covers_newest(old @floors, old @table, @table, @quota)
 

@@ -143,7 +143,6 @@ pub fn RankJoin.next<E>(edit self, draw: fn(Kind) -> Offer? fails E) -> Trip? fa
   loop {
     invariant @problem == old @problem and @history() == (old self).history() + @drawn
     invariant @has_closed(old self, @drained)
-    invariant if (old self).is_caught_up() { @is_caught_up() }
 
     match @step() {
       :trip(trip) => return trip

@@ -105,8 +105,6 @@ internal fn TripQueue.pass_over_full(edit self, table: OfferTable, quota: Quota)
   claim @taken == old @taken and @next_is_allowed(table, quota)
 
   while @heap.peek() is some(first) {
-    invariant @covers(table, table.entries.size) and @has_only_passed_full(table, quota)
-
     group = table.entries[first.entries[0]].group
     if not quota.is_full(table.stay(group)) { return }
 

@@ -753,8 +753,6 @@ internal proof fn Matcher.hides_no_offer(self, bound: Bound, choice: Choice) {
   claim every each in parts {
     if each.is_in(@history) { bound.first_price(each.kind) <= each.offer.price }
   }
-
-  prove @is_live(choice.flight.offer.stay)
 }
 
 // A search with limits has filed every offer of a live stay, so its floors have them all.
@@ -775,7 +773,6 @@ proof fn Matcher.fits_its_floors(self, earlier: Bound, bound: Bound) {
       }
     }
   } by {
-    prove @filed.has(a) and @filed.has(b)
     if @filed.find(a) is some(one) and @filed.find(b) is some(other) {
       prove is_entry(@table, one, a.kind, a.offer) and is_entry(@table, other, b.kind, b.offer)
       @floors.hides_nothing(@table, @quota, one, other)

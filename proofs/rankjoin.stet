@@ -18,6 +18,7 @@ proof fn RankJoin.hides_no_trip(self) {
         or (@bound.limit() is some(limit) and limit.total <= choice.total())
     }
   } by {
+    // The matcher goes by the quota's counts, and the claim by the trips that were released.
     @matcher.quota.fills_as_counted(@released(), choice.flight.offer.stay)
     if choice.is_trip_in(@history()) {
       @matcher.hides_no_trip(choice)
@@ -33,11 +34,12 @@ proof fn RankJoin.is_within_limit(self, choice: Choice) {
   claim @bound.limit() is some(limit) and limit.total <= choice.total()
 
   Choice { flight, room, transfer } = choice
-  @matcher.quota.fills_as_counted(@released(), flight.offer.stay)
   @matcher.hides_no_offer(@bound, choice)
   @matcher.hides_no_pair(@bound, flight, room)
   @matcher.hides_no_pair(@bound, flight, transfer)
   @matcher.hides_no_pair(@bound, room, transfer)
+
+  // So the trip is one of those that the bound allows for.
   prospect = Prospect {
     prices: [flight.offer.price, room.offer.price, transfer.offer.price],
     is_unread: [
@@ -47,5 +49,6 @@ proof fn RankJoin.is_within_limit(self, choice: Choice) {
     ],
   }
 
+  // The limit is no higher than any of those.
   prove @bound.allows(prospect) and prospect.total() == choice.total()
 }

@@ -130,14 +130,8 @@ proof fn covers_with_corner(
   require now.taken == before.taken, now.passed == before.passed, are_trips(now.heap.items(), table)
   require has_one_more(before.heap.items(), now.heap.items(), table, corner)
   claim now.covers(table, table.entries.size)
-
-  prove newest_kind(corner) == table.kinds[entry]
-  prove every trip: [u32; 3] {
-    if table.is_trip(trip) { leads_to(table, corner, trip) != is_within(trip, entry) }
-  }
 }
 
-// A candidate only leads to trips of its own group.
 proof fn covers_after_passing(before: TripQueue, now: TripQueue, table: OfferTable) {
   require before.covers(table, table.entries.size), before.heap.size > 0
   require is_permutation(now.heap.items() + [before.heap.items()[0]], before.heap.items())
@@ -150,6 +144,8 @@ proof fn covers_after_passing(before: TripQueue, now: TripQueue, table: OfferTab
   claim now.covers(table, table.entries.size)
 
   root_is_removed(before, now, table)
+
+  // A candidate only leads to trips of its own group.
   prove every trip: [u32; 3] {
     if table.is_trip(trip) and leads_to(table, first, trip) {
       table.entries[trip[0]].group == table.entries[first[0]].group
