@@ -151,7 +151,7 @@ bench/main.stet tries extremes, on lists of ten million offers each. Its times i
 | Only the very last offers match (2 GB) | 30 million | 16 s | 5 s |
 | The same, with just 100 flights | 20 million | 0.6 s | 0.7 s |
 
-A search with limits matches every offer that it keeps, so each one takes several times as long, and more memory. With `max_per_destination: 1`, bench/booking.stet's ten trips read 138,000 offers, in 14 ms one at a time or 10 ms in pages. test/limits.stet takes 200,000 trips for as many destinations in under a second.
+A search with limits matches every offer that it keeps, so each one takes up to ten times as long, and more memory. With `max_per_destination: 1`, bench/booking.stet's ten trips read 138,000 offers, in about 18 ms one at a time or 13 ms in pages. test/limits.stet takes 200,000 trips for as many destinations in under a second.
 
 ## What's proved
 
@@ -163,7 +163,7 @@ These hold for any offers, any limits and any order of calls, whether an offer w
 - No trip that's left costs less than the one that's about to be released, or than `lowest_possible()`. That covers the offers that have been read, and any that an open list could go on with in order.
 - When `step` says `:done`, or `next` or `lowest_possible` returns none, no trip is left.
 - `add`, `add_page` and `next` take each offer in turn, until one stops the join. They report an offer as out of order exactly when it costs less than the one before it in its list, with the right list, position, id and prices.
-- `:too_many_offers` is never reported until at least `max_offers` offers have been accepted, or for an offer whose stay is full, and it gives that limit.
+- `:too_many_offers` is never reported until at least `max_offers` offers have been accepted, and it gives that limit. It's never reported for an offer whose stay is full.
 - The bound has each open list's real last price. With no limits, it also has the real first price, and each of its pairs is two offers that match.
 - A join that has stopped stays stopped. `next` then fails, and `step` fails exactly when it has stopped.
 - A list is only closed by `close`, or by `draw` returning none for it. `step` never asks for a closed list.
