@@ -1,65 +1,11 @@
 // Searches that limit the trips for each destination and each stay.
 
-import random
 import sim
 import tasks
-import ../rankjoin { Kind, Money, Offer, OutOfOrder, RankJoin, Trip, TripLimit }
+import ../rankjoin { Kind, Money, OutOfOrder, RankJoin, TripLimit }
 import ./plain { Limits, is_limited_join }
-import ./samples { empty_lists, limited_join, offer }
-
-// These are the numbers of stays. The first two are both in Lisbon.
-const lisbon_1 = 0
-const lisbon_2 = 1
-const naples = 4
-const porto = 8
-
-// Makes a list from each offer's stay and whole price.
-fn priced(offers: [(Int, Int)]) -> List<Offer> {
-  List.filled_by(offers.size, id => offer(id, offers[id].0, offers[id].1 * 100))
-}
-
-// How the offers get to the join.
-type Way = drawn | singly | in_pages | all_at_once
-
-fn all_trips(lists: [List<Offer>], limits: Limits, way: Way, seed: u64 = 0) -> List<Trip> {
-  var join = limited_join(limits, seed: seed), trips = List<Trip>(), drawn = [0; 3]
-  if way == :drawn {
-    loop {
-      trips.push(
-        join.next(list => {
-          drawn[Int(list)] += 1
-          lists[Int(list)].get(drawn[Int(list)] - 1)
-        }) else return trips
-      )
-    }
-  }
-
-  if way == :all_at_once {
-    for list in Kind.all { join.add_page(list, lists[Int(list)]) }
-  }
-
-  loop {
-    match join.step() {
-      :trip(trip) => trips.push(trip)
-      :needs(list) => match lists[Int(list)][join.offers_read(list)..] {
-        [] => join.close(list)
-        [first, ..] if way == :singly => join.add(list, first)
-        rest => join.add_page(list, rest.first_items(3))
-      }
-      :done => return trips
-    }
-  }
-}
-
-fn totals(limits: Limits) -> List<Money> {
-  lists = [
-    priced([(lisbon_1, 100), (lisbon_1, 104), (lisbon_2, 110), (naples, 120), (porto, 150)]),
-    priced([(lisbon_1, 200), (lisbon_2, 201), (naples, 205), (lisbon_1, 207), (porto, 210)]),
-    priced([(lisbon_1, 10), (lisbon_2, 11), (naples, 12), (porto, 13)]),
-  ]
-
-  all_trips(lists, limits, each(Way.all)).map(trip => trip.total)
-}
+import ./samples { limited_join, offer }
+import ./whole_search { Way, all_trips, lisbon_1, lisbon_2, naples, priced, random_search, totals }
 
 test "with no limits, every trip is given" {
   expect totals(Limits {}) == [310, 314, 317, 321, 322, 337, 373]
@@ -152,24 +98,6 @@ test "offers for a full stay are read and checked for order, but need no room" {
     price: 204.99,
     previous_price: 205,
   })
-}
-
-// There are up to four destinations, with four stays each, and many ties.
-fn random_search(seed: u64) -> (List<List<Offer>>, Limits) {
-  var rng = random.new(seed), lists = empty_lists()
-  (stays, widest_rise) = (rng.between(1, 16), rng.between(1, 6))
-  for edit list in lists {
-    var cents = 0
-    for id in 0..rng.below(20) {
-      cents += rng.below(widest_rise)
-      list.push(offer(id, rng.below(stays), cents))
-    }
-  }
-
-  (
-    lists,
-    Limits { per_destination: TripLimit.of(rng.below(6)), per_stay: TripLimit.of(rng.below(4)) },
-  )
 }
 
 test "the trips are a full join's, less those for full stays, whatever the seed" (seed: u64) {

@@ -1,0 +1,79 @@
+// Lists and whole searches that the tests of the limits and of the budget share.
+
+import random
+import ../rankjoin { Kind, Money, Offer, Trip, TripLimit }
+import ./plain { Limits }
+import ./samples { empty_lists, limited_join, offer }
+
+// These are the numbers of stays. The first two are both in Lisbon.
+pub const lisbon_1 = 0
+pub const lisbon_2 = 1
+pub const naples = 4
+pub const porto = 8
+
+// Makes a list from each offer's stay and whole price.
+pub fn priced(offers: [(Int, Int)]) -> List<Offer> {
+  List.filled_by(offers.size, id => offer(id, offers[id].0, offers[id].1 * 100))
+}
+
+// How the offers get to the join.
+pub type Way = drawn | singly | in_pages | all_at_once
+
+pub fn all_trips(lists: [List<Offer>], limits: Limits, way: Way, seed: u64 = 0) -> List<Trip> {
+  var join = limited_join(limits, seed: seed), trips = List<Trip>(), drawn = [0; 3]
+  if way == :drawn {
+    loop {
+      trips.push(
+        join.next(list => {
+          drawn[Int(list)] += 1
+          lists[Int(list)].get(drawn[Int(list)] - 1)
+        }) else return trips
+      )
+    }
+  }
+
+  if way == :all_at_once {
+    for list in Kind.all { join.add_page(list, lists[Int(list)]) }
+  }
+
+  loop {
+    match join.step() {
+      :trip(trip) => trips.push(trip)
+      :needs(list) => match lists[Int(list)][join.offers_read(list)..] {
+        [] => join.close(list)
+        [first, ..] if way == :singly => join.add(list, first)
+        rest => join.add_page(list, rest.first_items(3))
+      }
+      :done => return trips
+    }
+  }
+}
+
+// Runs a whole search of the tickets' lists, once in each way.
+pub fn totals(limits: Limits) -> List<Money> {
+  lists = [
+    priced([(lisbon_1, 100), (lisbon_1, 104), (lisbon_2, 110), (naples, 120), (porto, 150)]),
+    priced([(lisbon_1, 200), (lisbon_2, 201), (naples, 205), (lisbon_1, 207), (porto, 210)]),
+    priced([(lisbon_1, 10), (lisbon_2, 11), (naples, 12), (porto, 13)]),
+  ]
+
+  all_trips(lists, limits, each(Way.all)).map(trip => trip.total)
+}
+
+// There are up to four destinations, with four stays each, and many ties.
+pub fn random_search(seed: u64) -> (List<List<Offer>>, Limits) {
+  var rng = random.new(seed), lists = empty_lists()
+  (stays, widest_rise) = (rng.between(1, 16), rng.between(1, 6))
+  for edit list in lists {
+    var cents = 0
+    for id in 0..rng.below(20) {
+      cents += rng.below(widest_rise)
+      list.push(offer(id, rng.below(stays), cents))
+    }
+  }
+
+  (
+    lists,
+    Limits { per_destination: TripLimit.of(rng.below(6)), per_stay: TripLimit.of(rng.below(4)) },
+  )
+}
