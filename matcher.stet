@@ -18,7 +18,7 @@ import ./history { Choice, Listing, is_in_order, next_listing }
 import ./offer_table { OfferTable, no_entry }
 import ./quota { Quota }
 import ./trip_queue { TripQueue, is_made_of }
-import ./rankjoin { Kind, Money, Offer, Price, Stay, Trip }
+import ./rankjoin { Budget, Kind, Money, Offer, Price, Stay, Trip }
 
 const initial_bucket_bits = 8
 
@@ -37,6 +37,7 @@ internal type Matcher {
   internal readonly queue: TripQueue,
   internal readonly max_offers: u32,
   internal readonly quota: Quota,
+  internal readonly budget: Budget,
   // These stay empty unless the quota has limits.
   floors: Floors,
   // How many offers have been filed without being held first.
@@ -73,7 +74,7 @@ internal type Matcher {
     @queue.passed.size == 0
   }
 
-internal fn Matcher.new(max_offers: u32, seed: u64, take quota: Quota) -> Matcher {
+internal fn Matcher.new(max_offers: u32, seed: u64, take quota: Quota, budget: Budget) -> Matcher {
   proved require quota.has_counted([]), quota.is_respected_by([])
   claim identical(result.quota, quota)
   claim result.is_valid() and result.fits(Bound.new()) and result.is_caught_up(none)
@@ -86,6 +87,7 @@ internal fn Matcher.new(max_offers: u32, seed: u64, take quota: Quota) -> Matche
     max_offers,
     is_eager: quota.has_limits,
     quota,
+    budget,
     floors: Floors.new(),
   }
 }
@@ -201,7 +203,7 @@ internal fn Matcher.close(edit self, kind: Kind) {
 }
 
 // Opens buckets until the queue has every trip that ties for cheapest, or until none that's held
-// could cost `limit` or less.
+// could be within both `limit` and the budget.
 internal inline fn Matcher.catch_up(edit self, limit: Money?) {
   proved require @is_valid()
   claim @is_caught_up(limit)
@@ -209,6 +211,7 @@ internal inline fn Matcher.catch_up(edit self, limit: Money?) {
 
   while @backlog.lowest_total() is some(lowest)
       and lowest <= (limit else lowest)
+      and lowest <= @budget
       and lowest <= (@queue.lowest_total() else lowest) {
     invariant @is_valid() and @has_only_filed_since(old self)
 
@@ -233,6 +236,7 @@ internal fn Matcher.lowest_total(self) -> Money {
   min(@backlog.lowest_total() else unavailable, @queue.lowest_total() else unavailable)
 }
 
+// Returns the queue's cheapest trip, unless it's over the budget.
 internal fn Matcher.pop(edit self) -> Trip? {
   proved require @is_valid()
   claim @is_valid()
@@ -249,6 +253,8 @@ internal fn Matcher.pop(edit self) -> Trip? {
   claim every bound: Bound {
     if (old self).fits(bound) { @fits(bound) }
   }
+
+  if @queue.lowest_total() is some(total) and total > @budget { return none }
 
   trip = try @queue.pop(@table)
   @released = proof_only(@released + last_choice(@filed, @queue.taken))

@@ -1,3 +1,4 @@
+import ./rankjoin { no_budget }
 import ./tests/samples { offer }
 
 // Adds an offer for each stay, as if a pair that costs nothing had been found for every kind.
@@ -12,7 +13,7 @@ fn Matcher.add_each(edit self, kind: Kind, from: Int, to: Int, cents: Int) {
 }
 
 test "offers aren't filed until the limit reaches their trips" {
-  var matcher = Matcher.new(0xffff_ffff, 0, Quota.new(none, none))
+  var matcher = Matcher.new(0xffff_ffff, 0, Quota.new(none, none), no_budget)
   for kind in Kind.all { matcher.add_each(kind, 0, 2000, 100) }
   matcher.catch_up(Money(2.99))
   expect matcher.table.entries.is_empty()
@@ -20,8 +21,16 @@ test "offers aren't filed until the limit reaches their trips" {
   expect matcher.table.entries.size == 6000
 }
 
+test "offers aren't filed for trips that are over the budget, even with no limit" {
+  (budget, filed) = each((Budget(2.99), 0), (Budget(3.00), 6000))
+  var matcher = Matcher.new(0xffff_ffff, 0, Quota.new(none, none), budget)
+  for kind in Kind.all { matcher.add_each(kind, 0, 2000, 100) }
+  matcher.catch_up(none)
+  expect matcher.table.entries.size == filed
+}
+
 test "a short list that has ended keeps the backlog small" {
-  var matcher = Matcher.new(0xffff_ffff, 0, Quota.new(none, none))
+  var matcher = Matcher.new(0xffff_ffff, 0, Quota.new(none, none), no_budget)
   first = each(0, 30_000, 70_001)
   matcher.add_each(:flight, first, first + 10, 100)
   matcher.close(:flight)
@@ -31,14 +40,14 @@ test "a short list that has ended keeps the backlog small" {
 
 test "it gives up on the backlog if most offers are filed anyway" {
   set_time_limit(120s)
-  var matcher = Matcher.new(0xffff_ffff, 0, Quota.new(none, none))
+  var matcher = Matcher.new(0xffff_ffff, 0, Quota.new(none, none), no_budget)
   matcher.add_each(:flight, 0, 40_000, 1 << 40)
   expect matcher.is_eager and matcher.table.entries.size == 40_000
 }
 
 test "offers that are waiting when it gives up on the backlog still make their trips" {
   set_time_limit(120s)
-  var matcher = Matcher.new(0xffff_ffff, 0, Quota.new(none, none))
+  var matcher = Matcher.new(0xffff_ffff, 0, Quota.new(none, none), no_budget)
   for kind in Kind.all { matcher.add_each(kind, 50_000, 50_100, 100) }
   matcher.add_each(:flight, 0, 30_000, 1 << 40)
   expect not matcher.is_eager and matcher.table.entries.size < 30_300

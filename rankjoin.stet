@@ -38,6 +38,12 @@ pub data Trip { stay: Stay, total: Money, flight: Part, room: Part, transfer: Pa
 // The most trips that a search may give for any one destination, or for any one stay.
 pub type TripLimit = Int where it >= 1
 
+// The most that a whole trip may cost.
+pub type Budget = Money where it >= 0
+
+// The largest amount there is, which every trip is within.
+internal const no_budget: Budget = Money.units(Int.max_value())
+
 // The other two kinds that a trip needs.
 internal table Kind.partners(self) -> (Kind, Kind) {
   :flight   => (:room, :transfer)
@@ -104,11 +110,14 @@ pub type RankJoin {
 // A stay is full once it has had `max_per_stay` trips, or its destination has had
 // `max_per_destination`. The search passes over the rest of its trips, and drops its later offers.
 // Asking for more trips than these limits can yield may read the lists to their ends.
+//
+// No trip costs more than `budget`, and the search is done as soon as the next one would have to.
 pub fn RankJoin.new(
   max_offers: u32 = 0xffff_ffff,
   seed: u64 = 0,
   max_per_destination: TripLimit? = none,
   max_per_stay: TripLimit? = none,
+  budget: Budget? = none,
 ) -> RankJoin {
   claim result.is_caught_up() and result.history().size == 0 and result.released().size == 0
   claim result.problem is none and every list: Kind { not result.is_closed(list) }
@@ -117,7 +126,8 @@ pub fn RankJoin.new(
   claim result.matcher.quota.max_per_stay == max_per_stay
 
   quota = Quota.new(max_per_destination, max_per_stay)
-  RankJoin { matcher: Matcher.new(max_offers, seed, quota), bound: Bound.new(), problem: none }
+  matcher = Matcher.new(max_offers, seed, quota, budget else no_budget)
+  RankJoin { matcher, bound: Bound.new(), problem: none }
 }
 
 // Returns the cheapest trip that hasn't been returned, or none if there are no more. It calls
@@ -188,7 +198,7 @@ pub fn RankJoin.step(edit self) -> Step fails Problem {
 
   if @problem is some(problem) { fail problem }
 
-  if @bound.limit() is some(limit) {
+  if @bound.limit() is some(limit) and limit.total <= @matcher.budget {
     is_certain = @matcher.queue.lowest_total() is some(total) and total <= limit.total
     if not is_certain { return :needs(limit.list) }
   }
@@ -290,8 +300,7 @@ pub fn RankJoin.close(edit self, list: Kind) {
   @raise_bound()
 }
 
-// Returns the least that the next trip could cost, or none if there can't be one. A caller of
-// `step` can stop reading once this is over the traveler's budget.
+// Returns the least that the next trip could cost, or none if there can't be one within the budget.
 pub fn RankJoin.lowest_possible(self) -> Money? fails Problem {
   claim if fails Problem(problem) { @problem == problem }
   claim if succeeds and @is_caught_up() { @has_none_below(result, @released()) }
@@ -300,8 +309,14 @@ pub fn RankJoin.lowest_possible(self) -> Money? fails Problem {
   if @problem is some(problem) { fail problem }
 
   proof @hides_no_trip()
-  limit = @bound.limit() else return @matcher.queue.lowest_total()
-  min(limit.total, @matcher.queue.lowest_total() else limit.total)
+  queued = @matcher.queue.lowest_total()
+  lowest = if @bound.limit() is some(limit) {
+    min(limit.total, queued else limit.total)
+  } else {
+    try queued
+  }
+
+  if lowest <= @matcher.budget { lowest } else { none }
 }
 
 pub fn RankJoin.is_closed(self, list: Kind) -> Bool { @bound.is_closed(list) }
@@ -339,8 +354,8 @@ fn RankJoin.add_with_care(edit self, list: Kind, offer: Offer) fails Problem {
   if @matcher.is_eager { @raise_bound() } else { @matcher.plan(list, @bound) }
 }
 
-// Draws the offers that `step` would ask for, until a trip might be certain, or an offer needs more
-// than to be held. If `draw` fails, there's nothing to catch up with.
+// Draws the offers that `step` would ask for, until a trip might be certain, or the search might be
+// done, or an offer needs more than to be held. If `draw` fails, there's nothing to catch up with.
 fn RankJoin.draw_routine<E>(edit self, draw: fn(Kind) -> Offer? fails E) fails Problem | E {
   proved require @problem is none
   claim if fails Problem(problem) { @problem == problem }
@@ -355,7 +370,7 @@ fn RankJoin.draw_routine<E>(edit self, draw: fn(Kind) -> Offer? fails E) fails P
     invariant @released() == (old self).released() and lowest == @matcher.lowest_total()
 
     turn = @bound.turn()
-    if turn.total >= lowest { break }
+    if turn.total >= lowest or turn.total > @matcher.budget { break }
 
     // With a loop for each list, the processor can tell their runs apart.
     was_routine = match turn.list {

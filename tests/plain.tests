@@ -1,6 +1,6 @@
 // The slow and obvious versions that the package is tested against. They call none of its code.
 
-import ../rankjoin { Offer, Part, Stay, Trip, TripLimit }
+import ../rankjoin { Budget, Offer, Part, Stay, Trip, TripLimit }
 
 // Returns every trip, cheapest first. The lists are the flights, the rooms and the transfers.
 pub fn full_join(lists: [List<Offer>]) -> List<Trip> {
@@ -24,7 +24,11 @@ pub fn full_join(lists: [List<Offer>]) -> List<Trip> {
   trips.sorted_by(trip => trip.total)
 }
 
-pub data Limits { per_destination: TripLimit? = none, per_stay: TripLimit? = none }
+pub data Limits {
+  per_destination: TripLimit? = none,
+  per_stay: TripLimit? = none,
+  budget: Budget? = none,
+}
 
 // Whether a stay may have another trip, after those that have been given.
 pub fn Limits.allow(self, stay: Stay, given: [Trip]) -> Bool {

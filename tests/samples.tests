@@ -37,5 +37,5 @@ pub fn Arrival.add_to(self, edit lists: [List<Offer>], spacing: Int = 1) -> Offe
 pub fn empty_lists() -> List<List<Offer>> { [[], [], []] }
 
 pub fn limited_join(limits: Limits, max_offers: u32 = 0xffff_ffff, seed: u64 = 0) -> RankJoin {
-  RankJoin.new(max_offers, seed, limits.per_destination, limits.per_stay)
+  RankJoin.new(max_offers, seed, limits.per_destination, limits.per_stay, limits.budget)
 }
