@@ -15,7 +15,7 @@ part proofs/backlog
 
 import ./dates { pack_date, unpack_date }
 import ./offer_table { OfferTable }
-import ./rankjoin { Kind, Money, Offer, Stay }
+import ./rankjoin { Budget, Kind, Money, Offer, Stay }
 
 // A set of kinds has a bit for each. A bucket's state is such a set, or else `opened`.
 internal type Kinds = u8 where it <= 7
@@ -28,7 +28,8 @@ internal type State = u8 where it <= 15
 internal type States = u32
 
 // The states of a bucket in which `try_hold` may hold an offer, and those in which it may drop one.
-internal data Plan { hold: States = 0, drop: States = 0 }
+// It only does either with an offer that costs fewer cents than `ceiling`.
+internal data Plan { hold: States = 0, drop: States = 0, ceiling: u32 = 0 }
 
 // A link has 30 bits. It's 0 at the end of a chain, and otherwise an index in the log plus one.
 internal const max_held = (1 << 30) - 1
@@ -85,8 +86,16 @@ internal fn Backlog.size(self) -> Size { @log.size }
 
 // Whether the offer fits in the log, as it does if it costs less than about 42 million and is for
 // less than a year.
-internal fn can_hold(offer: Offer) -> Bool {
-  offer.price.units < no_floor and u64.wrap(span(offer.stay)) < 512
+internal fn can_hold(offer: Offer) -> Bool { can_hold_below(offer, no_floor) }
+
+// One comparison serves for both the log and the budget, so a budget costs `try_hold` nothing.
+fn can_hold_below(offer: Offer, ceiling: u32) -> Bool {
+  offer.price.units < ceiling and u64.wrap(span(offer.stay)) < 512
+}
+
+// The ceiling that keeps a plan from taking an offer that's over the budget.
+internal fn ceiling_for(budget: Budget) -> u32 {
+  if budget.units < no_floor { u32(budget.units + 1) } else { no_floor }
 }
 
 internal fn Backlog.bucket(self, stay: Stay) -> Int {
@@ -128,12 +137,12 @@ internal fn Backlog.hold(edit self, bucket: Int, kind: Kind, offer: Offer) {
 internal inline fn Backlog.try_hold(edit self, kind: Kind, offer: Offer, plan: Plan) -> Bool {
   proved require @is_valid(), @is_next(kind, offer), plan.is_quiet_for(kind)
   spec was = (old self).state_for(offer.stay)
-  spec is_held = can_hold(offer) and includes(plan.hold, was)
+  spec is_held = can_hold_below(offer, plan.ceiling) and includes(plan.hold, was)
   claim @is_valid() and @lowest_total() == (old self).lowest_total()
   claim if is_held { @has_held(old self, kind, offer) } else { identical(self, old self) }
-  claim result == (is_held or (can_hold(offer) and includes(plan.drop, was)))
+  claim result == (is_held or (can_hold_below(offer, plan.ceiling) and includes(plan.drop, was)))
 
-  if not can_hold(offer) { return false }
+  if not can_hold_below(offer, plan.ceiling) { return false }
 
   key = key_of(offer.stay)
   bucket = @bucket_of_key(key)

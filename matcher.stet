@@ -6,11 +6,13 @@
 //
 // A search with limits files every offer as it comes, unless its stay is full. It has to know the
 // cheapest pairs that are left whenever a stay fills, and the backlog can't tell it those.
+//
+// An offer that's over the budget on its own is neither held nor filed.
 
 part proofs/matcher
 
 import ./backlog {
-  Backlog, Kinds, Plan, can_hold, has_kind, includes, max_bucket_bits, max_held, only,
+  Backlog, Kinds, Plan, can_hold, ceiling_for, has_kind, includes, max_bucket_bits, max_held, only,
 }
 import ./bound { Bound, is_real_pair, third_kind, unavailable }
 import ./floors { Floors }
@@ -92,6 +94,9 @@ internal fn Matcher.new(max_offers: u32, seed: u64, take quota: Quota, budget: B
   }
 }
 
+// Whether the offer is over the budget on its own, so that it needs no room and isn't to be added.
+internal inline fn Matcher.is_too_dear(self, offer: Offer) -> Bool { offer.price > @budget }
+
 // Gets ready for an offer, and returns false if keeping it would go over `max_offers`.
 internal inline fn Matcher.make_room(edit self, kind: Kind, stay: Stay) -> Bool {
   proved require @is_valid()
@@ -155,10 +160,10 @@ internal fn Matcher.plan(edit self, kind: Kind, bound: Bound) {
   if @backlog.size() >= @backlog.linked + batch { @backlog.link_all() }
   room = min(capacity(@backlog.bucket_bits), @max_offers - @filed_directly)
   @routine_size = min(room, @backlog.linked + max(batch, smallest_batch))
-  @plans[Int(kind)] = plan_for(kind, bound)
+  @plans[Int(kind)] = plan_for(kind, bound, @budget)
 }
 
-fn plan_for(kind: Kind, bound: Bound) -> Plan {
+fn plan_for(kind: Kind, bound: Bound, budget: Budget) -> Plan {
   claim result.is_quiet_for(kind) and holds_no_pair(result, kind, bound)
   claim every state: backlog.State {
     if includes(result.drop, state) {
@@ -177,7 +182,7 @@ fn plan_for(kind: Kind, bound: Bound) -> Plan {
     if bound.is_closed(present) { drop |= backlog.lacking(present) }
   }
 
-  Plan { hold: hold & ~drop, drop }
+  Plan { hold: hold & ~drop, drop, ceiling: ceiling_for(budget) }
 }
 
 internal fn Matcher.close(edit self, kind: Kind) {
@@ -358,7 +363,7 @@ fn record_pairs(edit bound: Bound, table: OfferTable, group: u32, kind: Kind, pr
 }
 
 // This compiles to nothing. It puts an offer in the history, if no trip could have it.
-inline fn Matcher.note_dropped(edit self, kind: Kind, offer: Offer) {
+internal inline fn Matcher.note_dropped(edit self, kind: Kind, offer: Offer) {
   proved require @is_valid(), @is_next(kind, offer), not @is_live(offer.stay)
   claim @is_valid() and @has_taken(old self, kind, offer)
   claim every bound: Bound {

@@ -112,6 +112,7 @@ pub type RankJoin {
 // Asking for more trips than these limits can yield may read the lists to their ends.
 //
 // No trip costs more than `budget`, and the search is done as soon as the next one would have to.
+// An offer that's over it is checked for order and counted as read, but isn't kept.
 pub fn RankJoin.new(
   max_offers: u32 = 0xffff_ffff,
   seed: u64 = 0,
@@ -350,6 +351,12 @@ fn RankJoin.add_with_care(edit self, list: Kind, offer: Offer) fails Problem {
   if @problem is some(problem) { fail problem }
 
   @bound.record_offer(list, offer.price)
+  if @matcher.is_too_dear(offer) {
+    @matcher.note_dropped(list, offer)
+    @raise_bound()
+    return
+  }
+
   @matcher.add(list, offer, edit @bound)
   if @matcher.is_eager { @raise_bound() } else { @matcher.plan(list, @bound) }
 }
@@ -496,7 +503,7 @@ inline fn RankJoin.refusal(edit self, list: Kind, offer: Offer) -> Problem? {
   if offer.price < previous_price {
     position = @offers_read(list)
     :out_of_order(OutOfOrder { list, position, id: offer.id, price: offer.price, previous_price })
-  } else if not @matcher.make_room(list, offer.stay) {
+  } else if not @matcher.is_too_dear(offer) and not @matcher.make_room(list, offer.stay) {
     :too_many_offers(@matcher.max_offers)
   } else {
     none

@@ -2,9 +2,9 @@
 
 import sim
 import tasks
-import ../rankjoin { Budget, Kind, Money, RankJoin }
+import ../rankjoin { Budget, Kind, Money, Offer, OutOfOrder, RankJoin, TripLimit }
 import ./plain { Limits }
-import ./samples { offer }
+import ./samples { limited_join, offer }
 import ./whole_search { Way, all_trips, lisbon_1, naples, priced, totals }
 
 test "trips are given up to and including the budget" {
@@ -76,4 +76,61 @@ test "a budget below zero is refused" {
     reason: :panic,
     ..,
   }
+}
+
+// Hands in offers as a page, or else one at a time.
+fn hand_in(edit join: RankJoin, list: Kind, offers: [Offer]) {
+  if each(false, true) {
+    join.add_page(list, offers)
+  } else {
+    for each_offer in offers { join.add(list, each_offer) }
+  }
+}
+
+// Keeps at most three offers, and has had one flight within its budget and a thousand that aren't.
+fn past_the_budget() -> RankJoin {
+  var join = limited_join(Limits { per_stay: each(none, some(TripLimit(2))), budget: 400 }, 3)
+  too_dear = List.filled(1000, offer(1, lisbon_1, 400_01))
+  hand_in(edit join, :flight, [offer(0, lisbon_1, 100_00)] + too_dear)
+  join
+}
+
+test "offers over the budget are read but need no room, and their list stays open" {
+  var join = past_the_budget()
+  expect join.offers_read(:flight) == 1001 and not join.is_closed(:flight)
+
+  join.add(:room, offer(2, lisbon_1, 200_00))
+  join.add(:transfer, offer(3, lisbon_1, 10_00))
+  expect join.step() is :trip(trip) and trip.total == 310
+  expect join.lowest_possible() == Money(310) and join.step() is :needs(:room | :transfer)
+
+  // There's no room left, and a later page needs none.
+  hand_in(edit join, :flight, priced([(lisbon_1, 500), (naples, 600)]))
+  expect join.offers_read(:flight) == 1003
+
+  join.close(:room)
+  join.close(:transfer)
+  expect join.lowest_possible() is none and join.step() == :done and not join.is_closed(:flight)
+}
+
+test "disorder past the budget is still reported" {
+  var join = past_the_budget()
+  late = offer(7, lisbon_1, each(100_00, 499_99))
+  expect hand_in(edit join, :flight, [offer(6, naples, 500_00), late]) fails :out_of_order(
+    OutOfOrder { list: :flight, position: 1002, id: 7, price: late.price, previous_price: 500 }
+  )
+
+  expect join.step() fails :out_of_order(_)
+}
+
+test "an offer that costs exactly the budget is kept" {
+  free = priced([(lisbon_1, 0)])
+  trips = all_trips([priced([(lisbon_1, 400)]), free, free], Limits { budget: 400 }, each(Way.all))
+  expect trips.map(trip => trip.total) == [400]
+}
+
+test "an offer over the budget needs no room when it's drawn" {
+  var join = RankJoin.new(max_offers: 0, budget: 400)
+  expect join.next(_ => offer(0, lisbon_1, 400_01)) is none
+  expect Kind.all.map(list => Int(join.offers_read(list))) == [1, 0, 0]
 }
