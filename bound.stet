@@ -9,7 +9,7 @@
 // In a search with limits, the known offers and pairs are only those of stays that aren't full.
 
 import ./history { Listing, next_listing, offers_of }
-import ./rankjoin { Kind, Money, Offer, Price }
+import ./rankjoin { Budget, Kind, Money, Offer, Price }
 
 // The price of something that can't be had. It's above every real total, and three of it still fit
 // in a Money, so the sums need no special cases.
@@ -25,8 +25,8 @@ type Progress {
   // No unread offer in the list costs less than this.
   unread_offer: Floor = 0,
   // No two matching offers that were read from the other two lists cost less than this together,
-  // unless their stay is full.
-  partners: Floor = unavailable,
+  // unless their stay is full or one of them is over the budget.
+  partners: Floor,
 }
   claim @any_offer <= @unread_offer
 
@@ -40,7 +40,12 @@ internal data Limit { total: Money, list: Kind }
 // it's another list's turn.
 internal data Turn { total: Money, list: Kind, offers: Int }
 
-internal fn Bound.new() -> Bound { Bound { lists: [Progress {}; 3] } }
+// It starts as if it knew of pairs that are just over the budget, so that no time goes into finding
+// a dearer one.
+internal fn Bound.new(budget: Budget) -> Bound {
+  partners = if budget < unavailable { budget + 0.01 } else { unavailable }
+  Bound { lists: [Progress { partners }; 3] }
+}
 
 internal fn Bound.offers_read(self, kind: Kind) -> Size { @lists[Int(kind)].offers_read }
 
@@ -51,8 +56,8 @@ internal fn Bound.is_closed(self, kind: Kind) -> Bool {
 // For an open list, returns the last price that was read, or 0 if none was.
 internal fn Bound.last_price(self, kind: Kind) -> Money { @lists[Int(kind)].unread_offer }
 
-// Returns the least that two matching offers of the other kinds cost. If no two match, it's more
-// than any could.
+// Returns the least that two matching offers of the other kinds cost. If no two match within the
+// budget, it's more than any that did could.
 internal fn Bound.cheapest_pair(self, missing: Kind) -> Money { @lists[Int(missing)].partners }
 
 // Whether an unread offer of one kind, with any offer of another, could beat their cheapest pair.

@@ -1,6 +1,8 @@
+import ./rankjoin { no_budget }
+
 // Flights have been read from 100 to 130, rooms from 200 to 210, and transfers from 10 to 50.
 fn partly_read() -> Bound {
-  var bound = Bound.new()
+  var bound = Bound.new(no_budget)
   for price in [Price(100), 120, 130] { bound.record_offer(:flight, price) }
   for price in [Price(200), 210] { bound.record_offer(:room, price) }
   for price in [Price(10), 50] { bound.record_offer(:transfer, price) }
@@ -8,7 +10,7 @@ fn partly_read() -> Bound {
 }
 
 test "at first, anything is possible and each list is read in turn" {
-  var bound = Bound.new()
+  var bound = Bound.new(no_budget)
   expect bound.limit() == Limit { total: 0, list: :flight }
   bound.record_offer(:flight, 100)
   expect bound.limit() == Limit { total: 100, list: :room }
@@ -38,19 +40,19 @@ test "a closed list has no unread offers" {
 }
 
 test "an empty list rules out every trip" {
-  var bound = Bound.new()
+  var bound = Bound.new(no_budget)
   bound.close(each(Kind.all))
   expect bound.limit() is none
 }
 
 test "the highest prices aren't mistaken for unavailable ones" {
-  var bound = Bound.new()
+  var bound = Bound.new(no_budget)
   for kind in Kind.all { bound.record_offer(kind, 1_000_000_000_000_000) }
   expect bound.limit()?.total == Money(3_000_000_000_000_000)
 }
 
 test "a turn lasts as long as the limit would name its list" (reads: [u8; 3], rises: [Bool; 3]) {
-  var bound = Bound.new()
+  var bound = Bound.new(no_budget)
   for kind in Kind.all {
     bound.record_offer(kind, 1)
     last = Price(if rises[Int(kind)] { 2 } else { 1 })

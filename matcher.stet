@@ -79,7 +79,7 @@ internal type Matcher {
 internal fn Matcher.new(max_offers: u32, seed: u64, take quota: Quota, budget: Budget) -> Matcher {
   proved require quota.has_counted([]), quota.is_respected_by([])
   claim identical(result.quota, quota)
-  claim result.is_valid() and result.fits(Bound.new()) and result.is_caught_up(none)
+  claim result.is_valid() and result.fits(Bound.new(budget)) and result.is_caught_up(none)
   claim result.history.size == 0 and result.released.size == 0 and result.max_offers == max_offers
 
   Matcher {

@@ -3,7 +3,7 @@ import ./tests/samples { offer }
 
 // Adds an offer for each stay, as if a pair that costs nothing had been found for every kind.
 fn Matcher.add_each(edit self, kind: Kind, from: Int, to: Int, cents: Int) {
-  var bound = Bound.new()
+  var bound = Bound.new(@budget)
   for missing in Kind.all { bound.record_pair(missing, 0, 0) }
   for stay in from..to {
     added = offer(stay, stay, cents)

@@ -128,7 +128,7 @@ pub fn RankJoin.new(
 
   quota = Quota.new(max_per_destination, max_per_stay)
   matcher = Matcher.new(max_offers, seed, quota, budget else no_budget)
-  RankJoin { matcher, bound: Bound.new(), problem: none }
+  RankJoin { matcher, bound: Bound.new(matcher.budget), problem: none }
 }
 
 // Returns the cheapest trip that hasn't been returned, or none if there are no more. It calls

@@ -184,3 +184,11 @@ test "a trip that the limits allow is released exactly when it's certain" (seed:
 
   for spacing in [1, 2, 4] { check_against_plain(long_search(seed), limits, spacing) }
 }
+
+test "offers aren't matched to find a pair that would be over the budget" {
+  var join = RankJoin.new(budget: 400)
+  join.add_page(:flight, List.filled_by(1000, stay => offer(stay, stay, 300_00)))
+  (cents, is_matched) = each((100_00, true), (100_01, false))
+  join.add_page(:room, List.filled_by(1000, stay => offer(stay, stay, cents)))
+  expect join.matcher.table.entries.is_empty() == not is_matched
+}
