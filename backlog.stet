@@ -28,8 +28,7 @@ internal type State = u8 where it <= 15
 internal type States = u32
 
 // The states of a bucket in which `try_hold` may hold an offer, and those in which it may drop one.
-// It only does either with an offer that costs fewer cents than `ceiling`.
-internal data Plan { hold: States = 0, drop: States = 0, ceiling: u32 = 0 }
+internal data Plan { hold: States = 0, drop: States = 0 }
 
 // A link has 30 bits. It's 0 at the end of a chain, and otherwise an index in the log plus one.
 internal const max_held = (1 << 30) - 1
@@ -93,7 +92,7 @@ fn can_hold_below(offer: Offer, ceiling: u32) -> Bool {
   offer.price.units < ceiling and u64.wrap(span(offer.stay)) < 512
 }
 
-// The ceiling that keeps a plan from taking an offer that's over the budget.
+// The ceiling that keeps `try_hold` from taking an offer that's over the budget.
 internal fn ceiling_for(budget: Budget) -> u32 {
   if budget.units < no_floor { u32(budget.units + 1) } else { no_floor }
 }
@@ -132,17 +131,23 @@ internal fn Backlog.hold(edit self, bucket: Int, kind: Kind, offer: Offer) {
   proof links_after_push(old self, self, kind, offer)
 }
 
-// Holds or drops an offer and returns true, unless it doesn't fit or the plan says that it needs
-// more care. Nearly every offer comes this way.
-internal inline fn Backlog.try_hold(edit self, kind: Kind, offer: Offer, plan: Plan) -> Bool {
+// Holds or drops an offer and returns true, unless it doesn't fit, or its cents reach the ceiling,
+// or the plan says that it needs more care. Nearly every offer comes this way.
+internal inline fn Backlog.try_hold(
+  edit self,
+  kind: Kind,
+  offer: Offer,
+  plan: Plan,
+  ceiling: u32,
+) -> Bool {
   proved require @is_valid(), @is_next(kind, offer), plan.is_quiet_for(kind)
   spec was = (old self).state_for(offer.stay)
-  spec is_held = can_hold_below(offer, plan.ceiling) and includes(plan.hold, was)
+  spec is_held = can_hold_below(offer, ceiling) and includes(plan.hold, was)
   claim @is_valid() and @lowest_total() == (old self).lowest_total()
   claim if is_held { @has_held(old self, kind, offer) } else { identical(self, old self) }
-  claim result == (is_held or (can_hold_below(offer, plan.ceiling) and includes(plan.drop, was)))
+  claim result == (is_held or (can_hold_below(offer, ceiling) and includes(plan.drop, was)))
 
-  if not can_hold_below(offer, plan.ceiling) { return false }
+  if not can_hold_below(offer, ceiling) { return false }
 
   key = key_of(offer.stay)
   bucket = @bucket_of_key(key)

@@ -3,7 +3,7 @@ import ./tests/plain { full_join }
 import ./tests/samples { Arrival, empty_lists, offer, stay_number }
 
 fn Backlog.put(edit self, kind: Kind, held: Offer) {
-  if not @try_hold(kind, held, Plan { hold: quiet_for(kind) }) {
+  if not @try_hold(kind, held, Plan { hold: quiet_for(kind) }, no_floor) {
     @hold(@bucket(held.stay), kind, held)
   }
 }

@@ -40,6 +40,8 @@ internal type Matcher {
   internal readonly max_offers: u32,
   internal readonly quota: Quota,
   internal readonly budget: Budget,
+  // `try_hold` only takes an offer that costs fewer cents than this.
+  ceiling: u32,
   // These stay empty unless the quota has limits.
   floors: Floors,
   // How many offers have been filed without being held first.
@@ -90,6 +92,7 @@ internal fn Matcher.new(max_offers: u32, seed: u64, take quota: Quota, budget: B
     is_eager: quota.has_limits,
     quota,
     budget,
+    ceiling: ceiling_for(budget),
     floors: Floors.new(),
   }
 }
@@ -139,7 +142,8 @@ internal inline fn Matcher.try_hold(edit self, kind: Kind, offer: Offer) -> Bool
   }
 
   // An early return here makes `next` measurably slower.
-  is_taken = @backlog.size() < @routine_size and @backlog.try_hold(kind, offer, @plans[Int(kind)])
+  is_taken =
+    @backlog.size() < @routine_size and @backlog.try_hold(kind, offer, @plans[Int(kind)], @ceiling)
   spec listing = next_listing(@history, kind, offer)
   @held = proof_only(if @backlog.size() > @held.size { @held + [listing] } else { @held })
   @history = proof_only(if is_taken { @history + [listing] } else { @history })
@@ -160,10 +164,10 @@ internal fn Matcher.plan(edit self, kind: Kind, bound: Bound) {
   if @backlog.size() >= @backlog.linked + batch { @backlog.link_all() }
   room = min(capacity(@backlog.bucket_bits), @max_offers - @filed_directly)
   @routine_size = min(room, @backlog.linked + max(batch, smallest_batch))
-  @plans[Int(kind)] = plan_for(kind, bound, @budget)
+  @plans[Int(kind)] = plan_for(kind, bound)
 }
 
-fn plan_for(kind: Kind, bound: Bound, budget: Budget) -> Plan {
+fn plan_for(kind: Kind, bound: Bound) -> Plan {
   claim result.is_quiet_for(kind) and holds_no_pair(result, kind, bound)
   claim every state: backlog.State {
     if includes(result.drop, state) {
@@ -182,7 +186,7 @@ fn plan_for(kind: Kind, bound: Bound, budget: Budget) -> Plan {
     if bound.is_closed(present) { drop |= backlog.lacking(present) }
   }
 
-  Plan { hold: hold & ~drop, drop, ceiling: ceiling_for(budget) }
+  Plan { hold: hold & ~drop, drop }
 }
 
 internal fn Matcher.close(edit self, kind: Kind) {

@@ -347,16 +347,17 @@ fn RankJoin.add_with_care(edit self, list: Kind, offer: Offer) fails Problem {
     other == list or @bound.last_price(other) == (old @bound).last_price(other)
   }
 
-  if @problem is none { @problem = @refusal(list, offer) }
-  if @problem is some(problem) { fail problem }
-
-  @bound.record_offer(list, offer.price)
-  if @matcher.is_too_dear(offer) {
+  if @matcher.is_too_dear(offer) and @problem is none and offer.price >= @bound.last_price(list) {
+    @bound.record_offer(list, offer.price)
     @matcher.note_dropped(list, offer)
     @raise_bound()
     return
   }
 
+  if @problem is none { @problem = @refusal(list, offer) }
+  if @problem is some(problem) { fail problem }
+
+  @bound.record_offer(list, offer.price)
   @matcher.add(list, offer, edit @bound)
   if @matcher.is_eager { @raise_bound() } else { @matcher.plan(list, @bound) }
 }
@@ -503,7 +504,7 @@ inline fn RankJoin.refusal(edit self, list: Kind, offer: Offer) -> Problem? {
   if offer.price < previous_price {
     position = @offers_read(list)
     :out_of_order(OutOfOrder { list, position, id: offer.id, price: offer.price, previous_price })
-  } else if not @matcher.is_too_dear(offer) and not @matcher.make_room(list, offer.stay) {
+  } else if not @matcher.make_room(list, offer.stay) {
     :too_many_offers(@matcher.max_offers)
   } else {
     none
