@@ -125,8 +125,11 @@ fn check_against_plain(actions: [Action], limits: Limits = Limits {}, spacing: I
       }
       :step => {
         allowed = stays.filter(stay => limits.allow(stay, released))
-        known = full_join(lists).filter(trip => allowed.has(trip.stay) and not released.has(trip))
-        possible = possible_trips(lists, is_closed, allowed)
+        known = full_join(lists)
+          .filter(trip => allowed.has(trip.stay) and not released.has(trip))
+          .filter(trip => limits.can_afford(trip.total))
+        possible =
+          possible_trips(lists, is_closed, allowed).filter(trip => limits.can_afford(trip.total))
         expect join.lowest_possible() == (known + possible).map(trip => trip.total).min()
         step = join.step()
         expect is_right(step, known, possible)
@@ -180,6 +183,20 @@ test "a trip that the limits allow is released exactly when it's certain" (seed:
   limits = Limits {
     per_destination: TripLimit.of(rng.below(5)),
     per_stay: TripLimit.of(rng.below(4)),
+  }
+
+  for spacing in [1, 2, 4] { check_against_plain(long_search(seed), limits, spacing) }
+}
+
+test "a list is only asked for while a trip within the budget could be left" (seed: u64) {
+  var rng = random.new(~seed)
+  budget = Budget(Money.units(rng.below(40)))
+  check_against_plain(long_search(seed), Limits { budget })
+
+  limits = Limits {
+    per_destination: TripLimit.of(rng.below(5)),
+    per_stay: TripLimit.of(rng.below(4)),
+    budget,
   }
 
   for spacing in [1, 2, 4] { check_against_plain(long_search(seed), limits, spacing) }

@@ -3,9 +3,9 @@
 import sim
 import tasks
 import ../rankjoin { Budget, Kind, Money, Offer, OutOfOrder, RankJoin, TripLimit }
-import ./plain { Limits }
+import ./plain { Limits, is_limited_join }
 import ./samples { limited_join, offer }
-import ./whole_search { Way, all_trips, lisbon_1, naples, priced, totals }
+import ./whole_search { Way, all_trips, lisbon_1, naples, priced, random_search, totals }
 
 test "trips are given up to and including the budget" {
   expect totals(Limits { budget: 321 }) == [310, 314, 317, 321]
@@ -133,4 +133,16 @@ test "an offer over the budget needs no room when it's drawn" {
   var join = RankJoin.new(max_offers: 0, budget: 400)
   expect join.next(_ => offer(0, lisbon_1, 400_01)) is none
   expect Kind.all.map(list => Int(join.offers_read(list))) == [1, 0, 0]
+}
+
+test "the trips are a full join's, as far as the budget, whatever the seed" (seed: u64) {
+  (lists, quota) = random_search(seed)
+  budget = Budget(Money.units(Int(seed % 60)))
+  for limits in [Limits { budget }, Limits { ..quota, budget }] {
+    for way in Way.all {
+      trips = all_trips(lists, limits, way)
+      expect is_limited_join(trips, lists, limits)
+      expect all_trips(lists, limits, way, seed) == trips
+    }
+  }
 }

@@ -1,6 +1,6 @@
 // The slow and obvious versions that the package is tested against. They call none of its code.
 
-import ../rankjoin { Budget, Offer, Part, Stay, Trip, TripLimit }
+import ../rankjoin { Budget, Money, Offer, Part, Stay, Trip, TripLimit }
 
 // Returns every trip, cheapest first. The lists are the flights, the rooms and the transfers.
 pub fn full_join(lists: [List<Offer>]) -> List<Trip> {
@@ -30,6 +30,8 @@ pub data Limits {
   budget: Budget? = none,
 }
 
+pub fn Limits.can_afford(self, amount: Money) -> Bool { amount <= (@budget else amount) }
+
 // Whether a stay may have another trip, after those that have been given.
 pub fn Limits.allow(self, stay: Stay, given: [Trip]) -> Bool {
   for_destination = given.count(trip => trip.stay.destination == stay.destination)
@@ -38,9 +40,10 @@ pub fn Limits.allow(self, stay: Stay, given: [Trip]) -> Bool {
 }
 
 // Whether going down the full join, and passing over each trip whose stay is full, can give these
-// trips. The order of ties can decide which stays fill, so it follows the order that was found.
+// trips before it passes the budget. The order of ties can decide which stays fill, so it follows
+// the order that was found.
 pub fn is_limited_join(found: [Trip], lists: [List<Offer>], limits: Limits) -> Bool {
-  var left = full_join(lists)
+  var left = full_join(lists).filter(trip => limits.can_afford(trip.total))
   for at, trip in found {
     if not left.has(trip) or trip.total != left[0].total { return false }
     left.retain(other => other != trip and limits.allow(other.stay, found[..at + 1]))

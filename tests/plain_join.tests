@@ -16,6 +16,7 @@ pub type PlainJoin {
   kept: Int = 0,
   pub readonly offers_read: [Int; 3] = [0; 3],
   pub readonly is_closed: [Bool; 3] = [false; 3],
+  is_past_budget: [Bool; 3] = [false; 3],
   last_price: [Money; 3] = [0; 3],
   // These leave out the stays that are full.
   cheapest_offer: [Money?; 3] = [none; 3],
@@ -40,6 +41,13 @@ pub fn PlainJoin.add(edit self, list: Kind, offer: Offer) {
       previous_price: @last_price[own],
     })
 
+    return
+  }
+
+  if not @limits.can_afford(offer.price) { @is_past_budget[own] = true }
+  if @is_past_budget[own] {
+    @last_price[own] = offer.price
+    @offers_read[own] += 1
     return
   }
 
@@ -74,15 +82,16 @@ pub fn PlainJoin.close(edit self, list: Kind) { @is_closed[Int(list)] = true }
 
 // Returns whether this is a right step, and takes it. Of trips that tie, any can be next.
 pub fn PlainJoin.follow(edit self, step: Step) -> Bool {
+  if @lowest_possible() is none { return step == :done }
   if @limit() is some((total, list)) and total < (@totals.peek() else total + 1) {
     return step == :needs(list)
   }
 
-  total = @totals.pop((a, b) => a < b) else return step == :done
+  total = @totals.pop((a, b) => a < b) else return false
   :trip(trip) = step else return false
   is_known = @trips.has(trip)
   _ = @trips.swap_remove(trip)
-  if @limits != Limits {} { @given.push(trip) }
+  if (@limits.per_destination else @limits.per_stay) is not none { @given.push(trip) }
   if not @limits.allow(trip.stay, @given) { @forget_full_stays(trip.stay.destination) }
   is_known and trip.total == total
 }
@@ -110,7 +119,8 @@ fn PlainJoin.forget_full_stays(edit self, destination: u32) {
 fn lower(edit lowest: Money?, price: Money) { lowest = min(price, lowest else price) }
 
 pub fn PlainJoin.lowest_possible(self) -> Money? {
-  [@limit()?.0, @totals.peek()].filter_map(total => total).min()
+  lowest = try [@limit()?.0, @totals.peek()].filter_map(total => total).min()
+  if @limits.can_afford(lowest) { lowest } else { none }
 }
 
 // The least that a trip with an unread offer could cost, and the least read list that could have

@@ -2,7 +2,7 @@
 
 import random
 import time { Date }
-import ../rankjoin { Kind, Money, Offer, RankJoin, Stay, TripLimit }
+import ../rankjoin { Budget, Kind, Money, Offer, RankJoin, Stay, TripLimit }
 import ./plain { Limits }
 import ./plain_join { PlainJoin }
 import ./samples { limited_join, stay_number }
@@ -102,11 +102,28 @@ fn Rivals.act(edit self, edit rng: random.Rng, page_size: Int) -> Bool {
   @plain.lowest_possible() is not none
 }
 
-fn compare(seed: u64, longest_list: Int, calls: Int, limits: Limits = Limits {}) {
+// It's within a cent of what one, two or three of the offers cost, so that lists often pass it.
+fn any_budget(edit rng: random.Rng, lists: [List<Offer>]) -> Budget {
+  var cents = rng.between(-1, 1)
+  for list in lists {
+    if rng.chance(0.7) { cents += rng.choice(list)?.price.units else 0 }
+  }
+
+  Budget(Money.units(cents.abs()))
+}
+
+fn compare(
+  seed: u64,
+  longest_list: Int,
+  calls: Int,
+  take limits: Limits = Limits {},
+  has_budget: Bool = false,
+) {
   var rng = random.new(seed)
   stays = 1 + longest_list * [1, 3, 10, 100][rng.below(4)] / 10
   lists = List.filled_by(3, _ => any_list(edit rng, rng.between(0, longest_list), stays))
   max_offers = if rng.chance(0.4) { u32(rng.below(longest_list * 2)) } else { 0xffff_ffff }
+  if has_budget { limits.budget = any_budget(edit rng, lists) }
   var rivals = Rivals {
     lists,
     join: limited_join(limits, max_offers, rng.next()),
@@ -123,7 +140,8 @@ fn compare(seed: u64, longest_list: Int, calls: Int, limits: Limits = Limits {})
       expect rivals.join.offers_read(list) == rivals.plain.offers_read[Int(list)]
     }
 
-    if not goes_on { break }
+    // Pages can still come once the budget has ended a search.
+    if not goes_on and (not has_budget or rivals.plain.problem is not none) { break }
   }
 }
 
@@ -158,4 +176,24 @@ test "with limits, every answer is the plain join's, on lists of thousands" {
   set_time_limit(120s)
   seed = u64(each(0..8))
   compare(seed, 3000, 1000, any_limits(seed))
+}
+
+fn compare_with_budget(seed: u64, longest_list: Int, calls: Int) {
+  for limits in [Limits {}, any_limits(seed)] {
+    compare(seed, longest_list, calls, limits, has_budget: true)
+  }
+}
+
+test "with a budget, every answer is the plain join's, on short lists" (seed: u64) {
+  compare_with_budget(seed, 30, 200)
+}
+
+test "with a budget, every answer is the plain join's, on lists of hundreds" (seed: u64) {
+  set_time_limit(120s)
+  compare_with_budget(seed, 400, 300)
+}
+
+test "with a budget, every answer is the plain join's, on lists of thousands" {
+  set_time_limit(120s)
+  compare_with_budget(u64(each(0..8)), 3000, 1000)
 }
