@@ -146,3 +146,12 @@ test "the trips are a full join's, as far as the budget, whatever the seed" (see
     }
   }
 }
+
+test "an offer over the budget ends the search at once, if its list only had full stays" {
+  var join = RankJoin.new(max_per_destination: 1, budget: 400)
+  for list in Kind.all { join.add(list, offer(0, lisbon_1, 1_00)) }
+  expect join.step() is :trip(_) and join.lowest_possible() == Money(3)
+
+  hand_in(edit join, each(Kind.all), [offer(1, naples, 400_01)])
+  expect join.lowest_possible() is none and join.step() == :done
+}
