@@ -233,9 +233,11 @@ internal spec fn Bound.has_pair_within(self, a: Listing, b: Listing) -> Bool {
   a.kind == b.kind or @cheapest_pair(third_kind(a.kind, b.kind)) <= a.offer.price + b.offer.price
 }
 
-// Whether each cheapest pair that it has is the sum of two matching offers.
-internal spec fn Bound.has_real_pairs(self, history: [Listing]) -> Bool {
-  every missing: Kind { is_real_pair(history, missing, @cheapest_pair(missing)) }
+// Whether each cheapest pair that it has within the budget is the sum of two matching offers.
+internal spec fn Bound.has_real_pairs(self, history: [Listing], budget: Money) -> Bool {
+  every missing: Kind {
+    @cheapest_pair(missing) > budget or is_real_pair(history, missing, @cheapest_pair(missing))
+  }
 }
 
 internal spec fn is_real_pair(history: [Listing], missing: Kind, total: Money) -> Bool {

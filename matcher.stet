@@ -80,7 +80,7 @@ internal type Matcher {
 
 internal fn Matcher.new(max_offers: u32, seed: u64, take quota: Quota, budget: Budget) -> Matcher {
   proved require quota.has_counted([]), quota.is_respected_by([])
-  claim identical(result.quota, quota)
+  claim identical(result.quota, quota) and result.budget == budget
   claim result.is_valid() and result.fits(Bound.new(budget)) and result.is_caught_up(none)
   claim result.history.size == 0 and result.released.size == 0 and result.max_offers == max_offers
 
@@ -125,7 +125,9 @@ internal inline fn Matcher.add(edit self, kind: Kind, offer: Offer, edit bound: 
     bound.last_price(kind) <= offer.price
   claim @is_valid() and @has_taken(old self, kind, offer)
   claim @fits(bound) and bound.has_prices_of(old bound)
-  claim if (old bound).has_real_pairs(old @history) { bound.has_real_pairs(@history) }
+  claim if (old bound).has_real_pairs(old @history, @budget) {
+    bound.has_real_pairs(@history, @budget)
+  }
 
   if @is_eager or not @hold_or_open(kind, offer, bound) { @file_directly(kind, offer, edit bound) }
 }
@@ -257,7 +259,12 @@ internal fn Matcher.pop(edit self) -> Trip? {
     released: @released,
   })
 
-  claim result?.total == (old self).queue.lowest_total()
+  claim if (old self).queue.lowest_total() is some(total) and total <= @budget {
+    result?.total == total
+  } else {
+    result is none
+  }
+
   claim @has_released(old @released, result) and @quota.has_limits_of(old @quota)
   claim every bound: Bound {
     if (old self).fits(bound) { @fits(bound) }
@@ -322,7 +329,9 @@ inline fn Matcher.file_directly(edit self, kind: Kind, offer: Offer, edit bound:
   proved require @is_eager or @backlog.is_open_for(offer.stay)
   claim @is_valid() and @has_taken(old self, kind, offer)
   claim @fits(bound) and bound.has_prices_of(old bound)
-  claim if (old bound).has_real_pairs(old @history) { bound.has_real_pairs(@history) }
+  claim if (old bound).has_real_pairs(old @history, @budget) {
+    bound.has_real_pairs(@history, @budget)
+  }
 
   if @quota.is_full(offer.stay)
       or (@ended != 0 and not @could_match(kind, offer.stay, @backlog.size())) {
@@ -366,9 +375,10 @@ fn record_pairs(edit bound: Bound, table: OfferTable, group: u32, kind: Kind, pr
   }
 }
 
-// This compiles to nothing. It puts an offer in the history, if no trip could have it.
+// This compiles to nothing. It puts an offer in the history, if no trip that's wanted could have
+// it.
 internal inline fn Matcher.note_dropped(edit self, kind: Kind, offer: Offer) {
-  proved require @is_valid(), @is_next(kind, offer), not @is_live(offer.stay)
+  proved require @is_valid(), @is_next(kind, offer), not @matters(offer)
   claim @is_valid() and @has_taken(old self, kind, offer)
   claim every bound: Bound {
     if (old self).fits(bound) and bound.last_price(kind) <= offer.price { @fits(bound) }
@@ -513,7 +523,8 @@ fn Matcher.turn_eager(edit self) {
 
 // Other modules' claims are written in terms of these definitions, which are never compiled.
 
-// Whether every offer that could be in a trip is either filed once, or waiting in the backlog.
+// Whether every offer that could be in a trip within the budget is either filed once, or waiting in
+// the backlog.
 internal spec fn Matcher.is_valid(self) -> Bool { @backlog.is_valid() and @has_every_offer() }
 
 // Whether the bound knows of the cheapest pairs and the lists that have ended, and no plan would
@@ -527,11 +538,13 @@ internal spec fn Matcher.fits(self, bound: Bound) -> Bool {
   })
     and (every each in @history {
       bound.first_price(each.kind) <= each.offer.price
-        or (@quota.has_limits and not @is_live(each.offer.stay))
+        or (@quota.has_limits and not @matters(each.offer))
     })
     and (every a in @history {
       every b in @history {
-        if a.offer.stay == b.offer.stay and @is_live(a.offer.stay) { bound.has_pair_within(a, b) }
+        if a.offer.stay == b.offer.stay and @matters(a.offer) and @matters(b.offer) {
+          bound.has_pair_within(a, b)
+        }
       }
     })
     and (every a in @held {
@@ -543,10 +556,10 @@ internal spec fn Matcher.fits(self, bound: Bound) -> Bool {
     })
 }
 
-// Whether every trip in the backlog costs more than the limit, or than one in the queue.
+// Whether every trip in the backlog costs more than the limit, the budget or one in the queue.
 internal spec fn Matcher.is_caught_up(self, limit: Money?) -> Bool {
   lowest = @backlog.lowest_total() else return true
-  lowest > (limit else lowest) or lowest > (@queue.lowest_total() else lowest)
+  lowest > (limit else lowest) or lowest > @budget or lowest > (@queue.lowest_total() else lowest)
 }
 
 // Whether the offer's list is open, and has had nothing dearer.

@@ -83,10 +83,10 @@ pub type RankJoin {
   // No call accepts an offer that's out of order.
   claim is_in_order(@matcher.history)
   // The bound has each list's last price. With no limits it also has the first, and only pairs that
-  // really match.
+  // really match or are over the budget.
   claim @bound.describes(@matcher.history)
   claim @matcher.quota.has_limits or @bound.has_first_prices(@matcher.history)
-  claim @matcher.quota.has_limits or @bound.has_real_pairs(@matcher.history)
+  claim @matcher.quota.has_limits or @bound.has_real_pairs(@matcher.history, @matcher.budget)
   // No offer that matters is lost, and no pair that matters is cheaper than the bound's.
   claim @matcher.is_valid() and @matcher.fits(@bound)
   // A join that has stopped stays stopped.
@@ -97,7 +97,8 @@ pub type RankJoin {
   claim every pub method {
     if (old self).is_caught_up() { @is_caught_up() }
   }
-  // The limits stay as they were given.
+  // The limits and the budget stay as they were given.
+  claim every pub method { @matcher.budget == old @matcher.budget }
   claim every pub method { @matcher.max_offers == old @matcher.max_offers }
   claim every pub method { @matcher.quota.has_limits_of(old @matcher.quota) }
   // A trip only counts as released if a call returned it.
@@ -125,6 +126,11 @@ pub fn RankJoin.new(
   claim result.matcher.max_offers == max_offers
   claim result.matcher.quota.max_per_destination == max_per_destination
   claim result.matcher.quota.max_per_stay == max_per_stay
+  claim if budget is some(most) {
+    result.matcher.budget == most
+  } else {
+    every choice: Choice { choice.total() <= result.matcher.budget }
+  }
 
   quota = Quota.new(max_per_destination, max_per_stay)
   matcher = Matcher.new(max_offers, seed, quota, budget else no_budget)
@@ -146,6 +152,7 @@ pub fn RankJoin.next<E>(edit self, draw: fn(Kind) -> Offer? fails E) -> Trip? fa
     @released() == (old self).released()
   }
 
+  claim if succeeds and result is some(trip) { trip.total <= @matcher.budget }
   claim if succeeds and (old self).is_caught_up() {
     @has_none_below(result?.total, (old self).released())
   }
@@ -171,7 +178,8 @@ pub fn RankJoin.step(edit self) -> Step fails Problem {
   claim fails == (old @problem is not none)
   claim @problem == old @problem and @bound.has_read_as_far_as(old @bound)
   claim @matcher.quota.has_limits or @bound == old @bound
-  claim if succeeds and result is :needs(list) { not @is_closed(list) }
+  claim if succeeds and result is :needs(list) { not @is_closed(list) and @may_ask(list) }
+  claim if succeeds and result is :trip(trip) { trip.total <= @matcher.budget }
   claim if succeeds and result is :trip(trip) {
     every prospect: Prospect {
       if (old @bound).allows(prospect) { trip.total <= prospect.total() }
@@ -305,6 +313,7 @@ pub fn RankJoin.close(edit self, list: Kind) {
 pub fn RankJoin.lowest_possible(self) -> Money? fails Problem {
   claim if fails Problem(problem) { @problem == problem }
   claim if succeeds and @is_caught_up() { @has_none_below(result, @released()) }
+  claim if succeeds and result is some(lowest) { lowest <= @matcher.budget }
   claim fails == (@problem is not none)
 
   if @problem is some(problem) { fail problem }
@@ -403,7 +412,7 @@ inline fn RankJoin.draw_run<E>(
 ) -> Bool fails Problem | E {
   proved require not @is_closed(list)
   proved require @problem is none
-  proved require @bound.turn().total < @matcher.lowest_total()
+  proved require @bound.turn().total < @matcher.lowest_total(), @may_ask(list)
   claim if fails Problem(problem) { @problem == problem }
   claim if fails { @is_caught_up() }
   claim if succeeds and result { @matcher.lowest_total() == (old @matcher).lowest_total() }
@@ -414,7 +423,7 @@ inline fn RankJoin.draw_run<E>(
   price = @bound.last_price(list)
   for _ in 0..count {
     invariant @problem is none and @has_drawn_since(old self)
-    invariant @bound.last_price(list) == price
+    invariant @bound.last_price(list) == price and @may_ask(list)
 
     offer = @draw_one(list, draw) else {
       @close(list)
@@ -440,6 +449,8 @@ inline fn RankJoin.draw_run<E>(
 // This is the only call of `draw`, so that the claims know of every offer that it gives.
 inline fn RankJoin.draw_one<E>(edit self, list: Kind, draw: fn(Kind) -> Offer? fails E) -> Offer?
     fails E {
+  proved require @may_ask(list)
+
   offer = draw(list) else {
     @drained = proof_only(@drained + [list])
     return none
@@ -523,6 +534,11 @@ spec fn RankJoin.is_caught_up(self) -> Bool {
   @problem is not none or @matcher.is_caught_up(@bound.limit()?.total)
 }
 
+// Whether neither the bound nor the list's last offer is over the budget.
+spec fn RankJoin.may_ask(self, list: Kind) -> Bool {
+  @bound.turn().total <= @matcher.budget and @bound.last_price(list) <= @matcher.budget
+}
+
 // Whether no trip that may be left after those that were given costs less than `total`. If that's
 // none, no trip may be left.
 spec fn RankJoin.has_none_below(self, total: Money?, given: [Choice]) -> Bool {
@@ -531,10 +547,11 @@ spec fn RankJoin.has_none_below(self, total: Money?, given: [Choice]) -> Bool {
   }
 }
 
-// Whether a full join of the whole lists might have this trip, and those that were given neither
-// include it nor fill its stay.
+// Whether a full join of the whole lists might have this trip, it's within the budget, and those
+// that were given neither include it nor fill its stay.
 spec fn RankJoin.may_be_left(self, choice: Choice, given: [Choice]) -> Bool {
   choice.is_trip()
+    and choice.total() <= @matcher.budget
     and not given.has(choice)
     and not @matcher.quota.is_full_after(given, choice.flight.offer.stay)
     and @may_be_listed(choice.flight)
@@ -557,7 +574,8 @@ spec fn RankJoin.has_taken(self, offers: [Listing]) -> Bool {
 }
 
 // Whether it has stopped at this offer, and reports disorder exactly if the price fell. Otherwise
-// it must have accepted at least `max_offers`, and the offer's stay mustn't be full.
+// it must have accepted at least `max_offers`, the offer must be within the budget, and its stay
+// mustn't be full.
 spec fn RankJoin.has_refused(self, refused: Listing) -> Bool {
   previous_price = @bound.last_price(refused.kind)
   match @problem {
@@ -570,6 +588,7 @@ spec fn RankJoin.has_refused(self, refused: Listing) -> Bool {
     some(:too_many_offers(limit)) => refused.offer.price >= previous_price
       and limit == @matcher.max_offers
       and limit <= @history().size
+      and refused.offer.price <= @matcher.budget
       and not @matcher.quota.is_full_after(@released(), refused.offer.stay)
     none => false
   }

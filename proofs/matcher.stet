@@ -2,10 +2,15 @@
 
 part of matcher
 
-// Whether the stay isn't full, and every list that has ended had an offer for it. If not, it can
-// have no more trips.
+// Whether the stay isn't full, and every list that has ended had an offer for it within the budget.
+// If not, it can have no more trips.
 spec fn Matcher.is_live(self, stay: Stay) -> Bool {
-  is_live(@history, @ended, stay) and not @quota.fills(stay)
+  is_live(@history, @ended, stay, @budget) and not @quota.fills(stay)
+}
+
+// Whether the offer could still be in a trip that's given.
+spec fn Matcher.matters(self, offer: Offer) -> Bool {
+  @is_live(offer.stay) and offer.price <= @budget
 }
 
 // Whether the queue and the floors have lost only full stays, and the next trip isn't for one.
@@ -17,21 +22,23 @@ spec fn leave_out_full(queue: TripQueue, floors: Floors, table: OfferTable, quot
     and floors.covers(table, quota)
 }
 
-spec fn is_live(history: [Listing], ended: Kinds, stay: Stay) -> Bool {
+spec fn is_live(history: [Listing], ended: Kinds, stay: Stay, budget: Money) -> Bool {
   opaque
 
-  (not has_kind(ended, :flight) or has_offer(history, :flight, stay))
-    and (not has_kind(ended, :room) or has_offer(history, :room, stay))
-    and (not has_kind(ended, :transfer) or has_offer(history, :transfer, stay))
+  (not has_kind(ended, :flight) or has_offer(history, :flight, stay, budget))
+    and (not has_kind(ended, :room) or has_offer(history, :room, stay, budget))
+    and (not has_kind(ended, :transfer) or has_offer(history, :transfer, stay, budget))
 }
 
-spec fn has_offer(listings: [Listing], kind: Kind, stay: Stay) -> Bool {
-  any each in listings { each.kind == kind and each.offer.stay == stay }
+spec fn has_offer(listings: [Listing], kind: Kind, stay: Stay, budget: Money) -> Bool {
+  any each in listings {
+    each.kind == kind and each.offer.stay == stay and each.offer.price <= budget
+  }
 }
 
 spec fn Matcher.has_every_offer(self) -> Bool {
   @is_consistent() and every each in @history {
-    not @is_live(each.offer.stay)
+    not @matters(each.offer)
       or @filed.has(each)
       or (@held.has(each) and not @backlog.is_open_for(each.offer.stay))
   }
@@ -223,7 +230,7 @@ spec fn has_only_paired(
 proof fn history_grows(before: Matcher, now: Matcher, kind: Kind, offer: Offer) {
   require is_history(before.history), before.is_next(kind, offer)
   require now.has_taken(before, kind, offer), now.ended == before.ended
-  require identical(now.quota, before.quota)
+  require identical(now.quota, before.quota), now.budget == before.budget
   claim is_history(now.history)
   claim every stay: Stay { now.is_live(stay) == before.is_live(stay) }
   claim if is_table(before.filed, before.history, before.table) {
@@ -244,11 +251,11 @@ internal proof fn Matcher.still_fits(self, earlier: Bound, bound: Bound) {
   claim @fits(bound)
 }
 
-// The offers for a live stay are all filed if its bucket is open, and otherwise all held.
+// The offers that matter for a stay are all filed if its bucket is open, and otherwise all held.
 proof fn Matcher.offers_are_together(self, stay: Stay) {
   require @is_valid(), @is_live(stay)
   claim every each in @history {
-    if each.offer.stay == stay {
+    if each.offer.stay == stay and each.offer.price <= @budget {
       if @is_eager or @backlog.is_open_for(stay) { @filed.has(each) } else { @held.has(each) }
     }
   }
@@ -278,7 +285,7 @@ proof fn Matcher.lacking_is_hopeless(self, stay: Stay) {
   if @is_live(stay) {
     @offers_are_together(stay)
     prove every kind: Kind {
-      if has_offer(@history, kind, stay) { has_kind(@backlog.state_for(stay), kind) }
+      if has_offer(@history, kind, stay, @budget) { has_kind(@backlog.state_for(stay), kind) }
     } by {
       @state_has_held_kinds(stay, kind)
     }
@@ -292,12 +299,12 @@ proof fn Matcher.live_stay_is_in_table(self, stay: Stay) {
       any at in 0..@table.entries.size { @table.stay_of(at) == stay and @table.kinds[at] == kind }
     }
   } by {
-    prove has_offer(@history, kind, stay)
+    prove has_offer(@history, kind, stay, @budget)
   }
 }
 
 proof fn valid_after_dropping(before: Matcher, now: Matcher, kind: Kind, offer: Offer) {
-  require before.is_valid(), before.is_next(kind, offer), not before.is_live(offer.stay)
+  require before.is_valid(), before.is_next(kind, offer), not before.matters(offer)
   require now.has_taken(before, kind, offer),
     identical(now, Matcher { ..before, history: now.history })
   claim now.is_valid()
@@ -339,7 +346,7 @@ proof fn fits_after_holding(before: Matcher, now: Matcher, bound: Bound, kind: K
   if before.is_live(offer.stay) {
     before.offers_are_together(offer.stay)
     prove every each in before.history {
-      if each.offer.stay == offer.stay {
+      if each.offer.stay == offer.stay and before.matters(each.offer) {
         bound.has_pair_within(next_listing(before.history, kind, offer), each)
       }
     }
@@ -454,7 +461,7 @@ proof fn fits_after_filing(
 
   history_grows(before, now, kind, offer)
   prove before.fits(bound)
-  if before.is_live(offer.stay) {
+  if before.matters(offer) {
     added = next_listing(before.history, kind, offer)
     prove every at in 0..entry {
       before.filed[at].is_in(before.history)
@@ -462,12 +469,16 @@ proof fn fits_after_filing(
     }
 
     prove every each in before.filed {
-      if each.offer.stay == offer.stay { bound.has_pair_within(added, each) }
+      if each.offer.stay == offer.stay and before.matters(each.offer) {
+        bound.has_pair_within(added, each)
+      }
     }
 
     before.offers_are_together(offer.stay)
     prove every each in before.history {
-      if each.offer.stay == offer.stay { bound.has_pair_within(added, each) }
+      if each.offer.stay == offer.stay and before.matters(each.offer) {
+        bound.has_pair_within(added, each)
+      }
     }
   }
 }
@@ -486,7 +497,9 @@ proof fn pairs_stay_real(
 
   require has_only_paired(was, bound, now.table, group, kind, offer.price)
 
-  claim if was.has_real_pairs(before.history) { bound.has_real_pairs(now.history) }
+  claim if was.has_real_pairs(before.history, before.budget) {
+    bound.has_real_pairs(now.history, now.budget)
+  }
 
   prove every at, each in now.filed {
     each.is_in(now.history) and is_entry(now.table, at, each.kind, each.offer)
@@ -497,6 +510,7 @@ proof fn pairs_stay_real(
 
 spec fn Matcher.has_plans_of(self, before: Matcher) -> Bool {
   @held == before.held
+    and @budget == before.budget
     and @plans == before.plans
     and @is_eager == before.is_eager
     and @routine_size == before.routine_size
@@ -527,7 +541,7 @@ spec fn Matcher.is_opening(self, bucket: Int, left: Int) -> Bool {
       every i in 0..left { may_precede(each, @held[@places[i]]) }
     })
     and every each in @history {
-      not @is_live(each.offer.stay)
+      not @matters(each.offer)
         or @filed.has(each)
         or (@held.has(each) and not @backlog.is_open_for(each.offer.stay))
         or any i in 0..left { @held[@places[i]] == each }
@@ -583,8 +597,8 @@ proof fn Matcher.opening_drops(self, bucket: Int, left: Int) {
     }
   } by {
     prove has_kind(@ended, kind)
-    prove has_offer(@history, kind, stay)
-    prove has_offer(@filed, kind, stay)
+    prove has_offer(@history, kind, stay, @budget)
+    prove has_offer(@filed, kind, stay, @budget)
   }
 }
 
@@ -704,10 +718,11 @@ proof fn valid_after_popping(before: Matcher, now: Matcher, trip: Trip) {
   prove before.choice(entries).is_shown_by(trip)
 }
 
-// No trip that the limits still allow costs less than `lowest_total`, wherever its offers are.
+// No trip that the limits and the budget allow costs less than `lowest_total`, wherever its offers
+// are.
 internal proof fn Matcher.hides_no_trip(self, choice: Choice) {
   require @is_valid(), choice.is_trip_in(@history), not @released.has(choice)
-  require not @quota.fills(choice.flight.offer.stay)
+  require not @quota.fills(choice.flight.offer.stay), choice.total() <= @budget
   claim @lowest_total() <= choice.total()
 
   stay = choice.flight.offer.stay
@@ -735,7 +750,7 @@ internal proof fn Matcher.hides_no_trip(self, choice: Choice) {
 // The bound knows of a pair that's as cheap as any that an open list could complete.
 internal proof fn Matcher.hides_no_pair(self, bound: Bound, a: Listing, b: Listing) {
   require @fits(bound), a.offer.stay == b.offer.stay, a.kind != b.kind
-  require not @quota.fills(a.offer.stay)
+  require not @quota.fills(a.offer.stay), a.offer.price <= @budget, b.offer.price <= @budget
   claim if a.is_in(@history)
       and b.is_in(@history)
       and not bound.is_closed(third_kind(a.kind, b.kind)) {
@@ -748,6 +763,7 @@ internal proof fn Matcher.hides_no_offer(self, bound: Bound, choice: Choice) {
   spec parts = [choice.flight, choice.room, choice.transfer]
 
   require @fits(bound), choice.is_trip(), not @quota.fills(choice.flight.offer.stay)
+  require choice.total() <= @budget
   require every each in parts { each.is_in(@history) or not bound.is_closed(each.kind) }
 
   claim every each in parts {
@@ -755,7 +771,7 @@ internal proof fn Matcher.hides_no_offer(self, bound: Bound, choice: Choice) {
   }
 }
 
-// A search with limits has filed every offer of a live stay, so its floors have them all.
+// A search with limits has filed every offer that matters, so its floors have them all.
 proof fn Matcher.fits_its_floors(self, earlier: Bound, bound: Bound) {
   require @is_valid(), @fits(earlier), @quota.has_limits
   require every kind: Kind {
@@ -768,7 +784,7 @@ proof fn Matcher.fits_its_floors(self, earlier: Bound, bound: Bound) {
 
   prove every a in @history {
     every b in @history {
-      if a.offer.stay == b.offer.stay and @is_live(a.offer.stay) {
+      if a.offer.stay == b.offer.stay and @matters(a.offer) and @matters(b.offer) {
         bound.first_price(a.kind) <= a.offer.price and bound.has_pair_within(a, b)
       }
     }
