@@ -57,15 +57,57 @@ while trips.size < 10 {
 
 | Call | What it does |
 |-|-|
-| `RankJoin.new(max_offers, seed, max_per_destination, max_per_stay)` | Starts a search. All are optional. The first limits the offers kept in memory (2^32 - 1 by default), and the second should be random if you don't trust a supplier, who could otherwise choose stays that make a search take minutes. The last two are described below. |
+| `RankJoin.new(max_offers, seed, max_per_destination, max_per_stay, budget)` | Starts a search. All are optional. The first limits the offers kept in memory (2^32 - 1 by default), and the second should be random if you don't trust a supplier, who could otherwise choose stays that make a search take minutes. The last three are described below. |
 | `next(draw)` | Returns the next trip, or none. If `draw` fails, so does the call, and you can try again, so don't move on in a list until you have its offer. |
 | `step()` | Releases a trip, names the list to read next, or says that there are no more trips. |
 | `add(list, offer)`, `add_page(list, offers)` | Take a list's next offers, whether or not they were asked for. The list must be open. |
 | `close(list)` | Says that a list has ended. |
-| `lowest_possible()` | Returns the least that the next trip could cost, so that you can stop at a budget. The trip may still cost more, so check its total too. |
+| `lowest_possible()` | Returns the least that the next trip could cost, or none if there can't be one. |
 | `offers_read(list)`, `is_closed(list)` | Say how far a list has got. |
 
 **A list that goes out of order** fails the call with `:out_of_order`, which gives the list, the position, the offer's id and both prices. The join then gives no more trips, and those that it already gave may not have been the cheapest. It can only check the offers that it reads, so a bargain misplaced further down a list goes unnoticed.
+
+## Stopping at a budget
+
+Set `budget` to the most that a whole trip may cost. The search is done as soon as the next trip would have to cost more, even with lists still open.
+
+```stet
+import time { Date }
+import travel/rankjoin { Money, Offer, RankJoin, Stay }
+
+fn main() {
+  (start, end) = (Date { year: 2027, month: 6, day: 5 }, Date { year: 2027, month: 6, day: 12 })
+  stay = Stay { destination: 1, start, end }
+
+  var join = RankJoin.new(budget: 400.00), drawn = [0; 3]
+  loop {
+    // Each list goes on forever, with offers at 100.00, 200.00, 300.00 and so on.
+    trip = join.next(list => {
+      drawn[Int(list)] += 1
+      number = drawn[Int(list)]
+      Offer { id: u64(number), stay, price: Money.units(number * 100_00) }
+    }) else break
+
+    Console.print("{trip.total}")
+  }
+
+  Console.print("Done after {drawn.sum()} offers")
+}
+```
+
+That prints:
+
+```text
+300.00
+400.00
+400.00
+400.00
+Done after 9 offers
+```
+
+- You get every trip up to and including the budget. After that, `step` says `:done`, and `next` and `lowest_possible` return none. It works with the limits below, and however the offers come.
+- An offer that's over the budget on its own is thrown away, and so is the rest of its list. Those offers are checked for order and count as read, but don't use up `max_offers`. The list stays open until you close it, but is never asked for again.
+- A `Budget` is any `Money` from 0 up. A written negative one doesn't compile, and a computed one panics. Check a user's amount with `Budget.of`, and refuse it if that gives none, since passing none sets no budget.
 
 ## Limiting the trips for each destination and each stay
 
@@ -115,7 +157,7 @@ That passes over the second trip for the first week in Lisbon, at 314.00, and pr
 - Later offers for a full stay are checked for order and count as read, but aren't kept and don't use up `max_offers`.
 - A limit is a `TripLimit`, which is a whole number from 1 up. A written 0 doesn't compile, and a computed one panics. Check a user's number with `TripLimit.of`, and refuse it if that gives none, since passing none sets no limit.
 
-**Asking for more trips than the limits can yield may read the lists to their ends.** The search can't know how many destinations there are, so if you want ten and there are only nine, it keeps looking. `max_offers` won't stop it, since it drops the offers for full stays. To bound the reading, check `lowest_possible()` or `offers_read(list)` between calls of `step`, or fail in `draw`.
+**Asking for more trips than the limits can yield may read the lists to their ends.** The search can't know how many destinations there are, so if you want ten and there are only nine, it keeps looking. `max_offers` won't stop it, since it drops the offers for full stays. A `budget` stops it once prices have risen that far. To bound the number of offers, check `offers_read(list)` between calls of `step`, or fail in `draw`.
 
 ## How it works
 
@@ -153,18 +195,22 @@ bench/main.stet tries extremes, on lists of ten million offers each. Its times i
 
 A search with limits matches every offer that it keeps, so each one takes up to ten times as long, and more memory. With `max_per_destination: 1`, bench/booking.stet's ten trips read 138,000 offers, in about 18 ms one at a time or 13 ms in pages. test/limits.stet takes 200,000 trips for as many destinations in under a second.
 
+A budget adds no time. test/budget.stet hands in three million offers that are nearly all over its budget, which takes about 20 ms, against 180 ms with no budget.
+
 ## What's proved
 
-These hold for any offers, any limits and any order of calls, whether an offer was held, filed or dropped. The claims are in rankjoin.stet and on the type Matcher, and the lemmas are in proofs/. A trip is *left* if it hasn't been released and its stay isn't full. With no limits, no stay is ever full.
+These hold for any offers, any limits, any budget and any order of calls, whether an offer was held, filed or dropped. The claims are in rankjoin.stet and on the type Matcher, and the lemmas are in proofs/. A trip is *left* if it's within the budget, it hasn't been released and its stay isn't full. With no limits, no stay is ever full, and with no budget, every trip is within it.
 
 - A trip from `next` or `step` is a flight, a room and a transfer that you gave, all for its stay, with their ids and prices. Its total is their exact sum.
 - The same three offers never make a trip twice.
 - No destination and no stay gets more trips than its limit. Only the trips that you were given count, and the limits stay as you set them.
+- No trip that you're given is over the budget, and nor is `lowest_possible()`. The budget stays as you set it.
+- Neither `step` nor `next` asks for an offer once the bound on trips with an unread offer is over the budget, or asks a list that has had an offer over it.
 - No trip that's left costs less than the one that's about to be released, or than `lowest_possible()`. That covers the offers that have been read, and any that an open list could go on with in order.
 - When `step` says `:done`, or `next` or `lowest_possible` returns none, no trip is left.
 - `add`, `add_page` and `next` take each offer in turn, until one stops the join. They report an offer as out of order exactly when it costs less than the one before it in its list, with the right list, position, id and prices.
-- `:too_many_offers` is never reported until at least `max_offers` offers have been accepted, and it gives that limit. It's never reported for an offer whose stay is full.
-- The bound has each open list's real last price. With no limits, it also has the real first price, and each of its pairs is two offers that match.
+- `:too_many_offers` is never reported until at least `max_offers` offers have been accepted, and it gives that limit. It's never reported for an offer that's over the budget, or whose stay is full.
+- The bound has each open list's real last price. With no limits, it also has the real first price, and each of its pairs within the budget is two offers that match.
 - A join that has stopped stays stopped. `next` then fails, and `step` fails exactly when it has stopped.
 - A list is only closed by `close`, or by `draw` returning none for it. `step` never asks for a closed list.
 
@@ -172,15 +218,15 @@ The proofs stop here:
 
 - They're about calls that return or fail. That no call panics or runs forever is only tested. Indexes and arithmetic that aren't proved safe are checked at run time.
 - The claims on `next` cover a `draw` that may give any offer, end a list or fail (proofs/any_supplier.stet). They know what it gave because one helper, `draw_one`, makes every call of it.
-- The bound is proved never to be too high. A join that read further than it had to would meet every claim, as would one that let a full stay hold it up.
-- So would one that kept more than `max_offers`, or counted the offers that it had dropped toward that limit, including those for full stays.
+- The bound is proved never to be too high. A join that read further than it had to would meet every claim, as would one that let a full stay hold it up, or whose bound was slow to pass the budget.
+- So would one that kept more than `max_offers`, or counted the offers that it had dropped toward that limit, including those for full stays and those over the budget.
 
 ## What's only tested
 
-- A trip is released as soon as it's certain, and a list is only asked for if it could supply the cheapest trip still possible. The search is done as soon as no trip can be left. Each step is compared with a brute-force search of how the lists could go on, with and without limits.
-- `max_offers` stops the join at the right offer, and `lowest_possible()` is as high as it can be. Every call is compared with a plain rank join (tests/plain_join.tests), on generated searches with limits, odd dates, huge prices, disorder and failing suppliers.
-- The seed doesn't change the order of ties, with or without limits.
+- A trip is released as soon as it's certain, and a list is only asked for if it could supply the cheapest trip still possible. The search is done, and no supplier is asked, as soon as no trip within the budget can be left. Each step is compared with a brute-force search of how the lists could go on, with and without limits and a budget.
+- `max_offers` stops the join at the right offer, and `lowest_possible()` is as high as it can be. Every call is compared with a plain rank join (tests/plain_join.tests), on generated searches with limits, budgets, odd dates, huge prices, disorder and failing suppliers.
+- The seed doesn't change the order of ties, with or without limits or a budget.
 - The trips that are passed over take no time, even if there are quadrillions (test/limits.stet).
-- Large searches finish: lists of 300,000 offers in test/large.stet, and a join that gives up on its backlog with offers still waiting in test/waiting.stet.
-- A program that adds the package can be released, with or without a claim of its own, and the example of limits prints what it says above (test/importer.sh).
+- Large searches finish: lists of 300,000 offers in test/large.stet, pages of a million past the budget in test/budget.stet, and a join that gives up on its backlog with offers still waiting in test/waiting.stet.
+- A program that adds the package can be released, with or without a claim of its own, and the examples of a budget and of limits print what they say above (test/importer.sh).
 - Adding an offer to a closed list panics, by `add` or `add_page`. That's checked on every call. An empty page is allowed.

@@ -198,7 +198,11 @@ internal fn Matcher.close(edit self, kind: Kind) {
     if (old self).fits(bound) and bound.describes(@history) { @fits(bound.with_closed(kind)) }
   }
 
-  if @ended_at[Int(kind)] != still_open { return }
+  if @ended_at[Int(kind)] != still_open {
+    // Without this step the search is so long that it fails in some programs that import this.
+    proof @fits_after_closing_again(kind)
+    return
+  }
 
   place = @ending_order.find(kind) else panic("every kind is listed")
   @ending_order.swap(place, @ended.count_ones())

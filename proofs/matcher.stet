@@ -680,6 +680,31 @@ proof fn valid_after_closing(before: Matcher, now: Matcher, kind: Kind) {
   prove are_plans(now.plans, now.ended)
 }
 
+proof fn Matcher.fits_after_closing_again(self, kind: Kind) {
+  require has_kind(@ended, kind)
+  claim every bound: Bound {
+    if @fits(bound) and bound.describes(@history) { @fits(bound.with_closed(kind)) }
+  } by {
+    prove bound.is_closed(kind)
+    @fits_higher_first_prices(bound, bound.with_closed(kind))
+  }
+}
+
+proof fn Matcher.fits_higher_first_prices(self, earlier: Bound, bound: Bound) {
+  require @fits(earlier),
+    every each in @history {
+      bound.first_price(each.kind) == earlier.first_price(each.kind)
+    }
+
+  require every kind: Kind {
+    bound.first_price(kind) >= earlier.first_price(kind)
+      and bound.last_price(kind) == earlier.last_price(kind)
+      and bound.cheapest_pair(kind) == earlier.cheapest_pair(kind)
+  }
+
+  claim @fits(bound)
+}
+
 // Trips
 
 proof fn valid_after_popping(before: Matcher, now: Matcher, trip: Trip) {

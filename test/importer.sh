@@ -12,18 +12,20 @@ cd "$folder"
 stet new . tool empty
 stet add "$package" travel/rankjoin
 
-# Prints the README's block of one language, from its section on limits.
-limits_example() {
-  sed -n '/^## Limiting/,/^## How/p' "$package/README.md" | sed -n "/^\`\`\`$1/,/^\`\`\`\$/p" | grep -v '^```'
+# Prints the README's block of one language, from the section whose title begins with a word.
+example() {
+  sed -n "/^## $2/,/^## /p" "$package/README.md" | sed -n "/^\`\`\`$1/,/^\`\`\`\$/p" | grep -v '^```'
 }
 
-limits_example stet > src/main.stet
-expected=$(limits_example text)
-test "$(stet run src/main.stet)" = "$expected"
+for section in Stopping Limiting; do
+  example stet "$section" > src/main.stet
+  expected=$(example text "$section")
+  test "$(stet run src/main.stet)" = "$expected"
+done
 
 cat > src/main.stet <<'END'
 import time { Date }
-import travel/rankjoin { Kind, Money, Offer, RankJoin, Stay, Trip, TripLimit }
+import travel/rankjoin { Budget, Kind, Offer, RankJoin, Stay, Trip, TripLimit }
 
 // Every list has the same two offers, one to a page.
 fn fetch(_list: Kind, from: Int) -> List<Offer> {
@@ -55,23 +57,23 @@ fn search_in_pages() -> List<Trip> {
 
 data TooFar {}
 
-fn search_singly(budget: Money, max_per_stay: TripLimit?) -> List<Trip> {
+fn search_singly(budget: Budget, max_per_stay: TripLimit?) -> List<Trip> {
   // claim if succeeds { result.size <= 10 }
 
-  var join = RankJoin.new(max_offers: 100, seed: 1, max_per_stay: max_per_stay)
+  var join = RankJoin.new(max_offers: 100, seed: 1, max_per_stay: max_per_stay, budget: budget)
   var drawn = [0, 1, 0], trips = List<Trip>()
   for offer in fetch(:room, 0) {
     if not join.is_closed(:room) { join.add(:room, offer) }
   }
 
-  while trips.size < 10 and join.lowest_possible() is some(lowest) and lowest <= budget {
+  while trips.size < 10 and join.lowest_possible() is not none {
     trip = join.next(list => {
       if drawn[Int(list)] > 2 { fail TooFar {} }
       drawn[Int(list)] += 1
       fetch(list, drawn[Int(list)] - 1).first()
     }) else break
 
-    if trip.total <= budget { trips.push(trip) }
+    trips.push(trip)
   }
 
   trips
