@@ -282,14 +282,7 @@ proof fn Matcher.lacking_is_hopeless(self, stay: Stay) {
   require @is_valid(), not @is_eager, lacks_one_of(@backlog.state_for(stay), @ended)
   claim not @is_live(stay)
 
-  if @is_live(stay) {
-    @offers_are_together(stay)
-    prove every kind: Kind {
-      if has_offer(@history, kind, stay, @budget) { has_kind(@backlog.state_for(stay), kind) }
-    } by {
-      @state_has_held_kinds(stay, kind)
-    }
-  }
+  if @is_live(stay) { @offers_are_together(stay) }
 }
 
 proof fn Matcher.live_stay_is_in_table(self, stay: Stay) {
@@ -727,7 +720,6 @@ proof fn valid_after_popping(before: Matcher, now: Matcher, trip: Trip) {
     if before.fits(bound) { now.fits(bound) }
   }
 
-  before.quota.fills_as_counted(before.released, trip.stay)
   prove are_choices(now.released, now.filed, now.queue.taken)
   prove every a in 0..now.filed.size {
     every b in 0..now.filed.size {
@@ -735,9 +727,7 @@ proof fn valid_after_popping(before: Matcher, now: Matcher, trip: Trip) {
     }
   }
 
-  prove every at in 0..before.released.size { before.released[at] != before.choice(entries) } by {
-    prove before.queue.taken[at] != entries
-  }
+  prove every at in 0..before.released.size { before.released[at] != before.choice(entries) }
 
   prove before.choice(entries).is_trip_in(now.history)
   prove before.choice(entries).is_shown_by(trip)

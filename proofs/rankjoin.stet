@@ -34,6 +34,8 @@ proof fn RankJoin.is_within_limit(self, choice: Choice) {
   claim @bound.limit() is some(limit) and limit.total <= choice.total()
 
   Choice { flight, room, transfer } = choice
+
+  // The bound has an offer and a pair that are as cheap as any of the trip's that have been read.
   @matcher.hides_no_offer(@bound, choice)
   @matcher.hides_no_pair(@bound, flight, room)
   @matcher.hides_no_pair(@bound, flight, transfer)

@@ -143,8 +143,6 @@ proof fn covers_after_passing(before: TripQueue, now: TripQueue, table: OfferTab
 
   claim now.covers(table, table.entries.size)
 
-  root_is_removed(before, now, table)
-
   // A candidate only leads to trips of its own group.
   prove every trip: [u32; 3] {
     if table.is_trip(trip) and leads_to(table, first, trip) {
