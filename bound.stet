@@ -57,7 +57,7 @@ internal fn Bound.is_closed(self, kind: Kind) -> Bool {
 internal fn Bound.last_price(self, kind: Kind) -> Money { @lists[Int(kind)].unread_offer }
 
 // Returns the least that two matching offers of the other kinds cost. If no two match within the
-// budget, it's more than any that did could.
+// budget, it's either over the budget or unavailable.
 internal fn Bound.cheapest_pair(self, missing: Kind) -> Money { @lists[Int(missing)].partners }
 
 // Whether an unread offer of one kind, with any offer of another, could beat their cheapest pair.

@@ -356,6 +356,7 @@ fn RankJoin.add_with_care(edit self, list: Kind, offer: Offer) fails Problem {
     other == list or @bound.last_price(other) == (old @bound).last_price(other)
   }
 
+  // Disorder is reported even past the budget, since it could hide a trip that's within it.
   if @matcher.is_too_dear(offer) and @problem is none and offer.price >= @bound.last_price(list) {
     @bound.record_offer(list, offer.price)
     @matcher.note_dropped(list, offer)
