@@ -426,6 +426,9 @@ inline fn RankJoin.draw_run<E>(
     invariant @problem is none and @has_drawn_since(old self)
     invariant @bound.last_price(list) == price and @may_ask(list)
 
+    // This saves a long search in the programs that have to prove this again.
+    invariant @matcher.is_valid() and @matcher.fits(@bound)
+
     offer = @draw_one(list, draw) else {
       @close(list)
       return false
