@@ -424,10 +424,7 @@ inline fn RankJoin.draw_run<E>(
   price = @bound.last_price(list)
   for _ in 0..count {
     invariant @problem is none and @has_drawn_since(old self)
-    invariant @bound.last_price(list) == price and @may_ask(list)
-
-    // This saves a long search in the programs that have to prove this again.
-    invariant @matcher.is_valid() and @matcher.fits(@bound)
+    invariant @bound.last_price(list) == price and @bound.turn().total == (old @bound).turn().total
 
     offer = @draw_one(list, draw) else {
       @close(list)
@@ -441,6 +438,10 @@ inline fn RankJoin.draw_run<E>(
     }
 
     @bound.record_offer(list, offer.price)
+
+    // These steps save a long search in the programs that have to prove this again.
+    prove @history() == before.history() + [next_listing(before.history(), list, offer)]
+    prove @has_drawn_since(old self)
     proof @bound.describes_next(before.bound, before.history(), list, offer)
     proof @matcher.still_fits(before.bound, @bound)
     if offer.price != price { break }
