@@ -199,27 +199,37 @@ A budget adds no time. test/budget.stet hands in three million offers that are n
 
 ## What's proved
 
-These hold for any offers, any limits, any budget and any order of calls, whether an offer was held, filed or dropped. The claims are in rankjoin.stet and on the type Matcher, and the lemmas are in proofs/. A trip is *left* if it's within the budget, it hasn't been released and its stay isn't full. With no limits, no stay is ever full, and with no budget, every trip is within it.
+These hold for any offers, any limits, any budget and any order of calls. A trip is *left* if it's within the budget, you haven't been given it and its stay isn't full. That includes any trip that the unread offers could make, as long as they come in order.
 
-- A trip from `next` or `step` is a flight, a room and a transfer that you gave, all for its stay, with their ids and prices. Its total is their exact sum.
-- The same three offers never make a trip twice.
-- No destination and no stay gets more trips than its limit. Only the trips that you were given count, and the limits stay as you set them.
-- No trip that you're given is over the budget, and nor is `lowest_possible()`. The budget stays as you set it.
-- Neither `step` nor `next` asks for an offer once the bound on trips with an unread offer is over the budget, or asks a list that has had an offer over it.
-- No trip that's left costs less than the one that's about to be released, or than `lowest_possible()`. That covers the offers that have been read, and any that an open list could go on with in order.
+The trips:
+
+- Each trip is a flight, a room and a transfer that you gave, all for its stay, with their ids and prices. Its total is their exact sum.
+- The same three offers never make a trip twice. An offer that you give twice counts as two offers.
+- No trip that's left costs less than the one that you're being given, or than `lowest_possible()`.
 - When `step` says `:done`, or `next` or `lowest_possible` returns none, no trip is left.
-- `add`, `add_page` and `next` take each offer in turn, until one stops the join. They report an offer as out of order exactly when it costs less than the one before it in its list, with the right list, position, id and prices.
-- `:too_many_offers` is never reported until at least `max_offers` offers have been accepted, and it gives that limit. It's never reported for an offer that's over the budget, or whose stay is full.
-- The bound has each open list's real last price. With no limits, it also has the real first price, and each of its pairs within the budget is two offers that match.
-- A join that has stopped stays stopped. `next` then fails, and `step` fails exactly when it has stopped.
-- A list is only closed by `close`, or by `draw` returning none for it. `step` never asks for a closed list.
 
-The proofs stop here:
+The limits and the budget, which stay as you set them:
 
-- They're about calls that return or fail. That no call panics or runs forever is only tested. Indexes and arithmetic that aren't proved safe are checked at run time.
-- The claims on `next` cover a `draw` that may give any offer, end a list or fail (proofs/any_supplier.stet). They know what it gave because one helper, `draw_one`, makes every call of it.
-- The bound is proved never to be too high. A join that read further than it had to would meet every claim, as would one that let a full stay hold it up, or whose bound was slow to pass the budget.
-- So would one that kept more than `max_offers`, or counted the offers that it had dropped toward that limit, including those for full stays and those over the budget.
+- No destination and no stay gets more trips than its limit. Only the trips that you were given count.
+- No trip that you're given is over the budget, and nor is `lowest_possible()`.
+- A list that has had an offer over the budget is never asked for another.
+- No supplier is asked once no trip within the budget can be left. The proved part is that none is asked once the search has worked that out. That it does so as early as it could is only tested.
+
+The lists:
+
+- `add`, `add_page` and `next` take each offer in turn, until one stops the search. `offers_read` is the number that they've accepted from a list.
+- They report an offer as out of order exactly when it costs less than the one before it in its list, with the right list, position, id and prices.
+- `:too_many_offers` gives your `max_offers`, and is never reported until at least that many offers have been read. It's never reported for an offer that's over the budget, or whose stay is full.
+- Once either of those problems has stopped a search, `next`, `step` and `lowest_possible` always fail. The last two fail for no other reason.
+- A list is only closed by `close`, or by `draw` returning none for it. A closed list is never asked for more.
+
+These aren't proved, and are only tested:
+
+- **That the search stops reading as early as it can.** The proofs would allow it to read further than it has to, and `lowest_possible()` to be lower than it need be, or to give a price when no trip is left.
+- **That `max_offers` bounds the memory.** They would allow it to keep more offers than that, or to count those that it has thrown away toward the limit.
+- **That no call panics or runs forever.** They cover the calls that return or fail. Indexes and arithmetic that aren't proved safe are checked at run time.
+
+The claims are in rankjoin.stet and on the type Matcher, and the lemmas are in proofs/. Those on `next` cover a `draw` that may give any offer, end a list or fail (proofs/any_supplier.stet). They rely on one helper, `draw_one`, making every call of it.
 
 ## What's only tested
 
