@@ -51,3 +51,23 @@ README.md or NOTES.md names each of these, so I don't count them as bugs. I saw 
 6. **Asking for more trips than the limits can yield reads everything.** Asking for ten trips, one for each of nine destinations, read all 15 million offers, with `max_offers` at 1,000. A budget of 400, where each trip cost 300, only cut that to 10 million.
 7. **The default seed lets a supplier stall a search.** With 200,000 destinations chosen to collide in each list, and `max_per_stay: 1`, ten trips took 39 s. With another seed they took 37 ms.
 8. **A page that's sent twice gives its trips twice,** with the same ids and no report, if its prices are all equal.
+
+## 2027-01-09, a second review, at 55c8579
+I found no new bug. The code hasn't changed since the review above, so its bug and its eight gaps still stand.
+
+### What I tried
+That review compared the trips, so I compared the answer to every call. Apart from the benchmarks and the demo, all of it was from a program that adds the package.
+- 223,340 generated searches against a separate model, 340 of them with lists of up to 250,000 or 1.2 million offers. They mixed `next`, `step`, unasked offers and pages, closing twice, failing suppliers, disorder, limits and budgets. Every `lowest_possible()` and `offers_read` was exact, and no list was asked for needlessly. In the 37,873 that ran out of room, `max_offers` stopped the search at the right offer.
+- The ticket's six cases and README.md's first example. Limits of the largest `Int`, `max_offers` of 0, and odd text through `Money.read` and `Price.of`, which never rounded a price.
+- 200 searches at once, whose suppliers wait, time out and are tried again.
+- Destinations and dates in regular patterns, and destinations chosen to share one bucket of the backlog. None stalled a search.
+- Peak memory. It stayed under 1 MB through 90 million offers that were nearly all past a budget, and through 50 million for stays that a closed list of 100 lacked.
+- 648 pairs of searches, timed with a budget and without. Both benchmarks, which are close to README.md's tables. `stet prove deps`, which passes.
+
+I didn't try the package built for JavaScript or for any other language.
+
+### For the owner to decide
+I saw both of these. Neither gives a wrong answer, and I don't count them as bugs.
+
+1. **A second way for a budget to add time, for whoever fixes the bug above.** Offer n of each list is for destination n, at 100.00 plus n cents. There are 100 flights, a million rooms and a million transfers. When `step` asks for a list, hand it in as one page and close it. With a budget of 400, the same ten trips took 174 million instructions, against 99 million with none. The time was 1.0 to 1.4 times as long, on about 13 ms, which is too little to call noticeable. But with a budget of 3.00 and prices from 0 it was up to twice as long, even with the offers handed in unasked by pages of 256. So "A budget adds no time" is untrue here too.
+2. **Offers that can't match go on using memory when the list that has ended is long.** NOTES.md says that most are dropped at once. I gave 500,000 flights, closed them, and then gave rooms for other stays only. Memory went from 14 MB to 46 MB after a million rooms, 143 MB after ten million, and 373 MB after 50 million. With `max_offers` at 600,000 it stopped at 62 MB, and the search went on. So it only hurts a caller who keeps the default.
