@@ -2,10 +2,10 @@
 
 import sim
 import tasks
-import ../rankjoin { Budget, Kind, Money, Offer, OutOfOrder, RankJoin, TripLimit }
+import ../rankjoin { Budget, Kind, Money, Offer, OutOfOrder, RankJoin, Trip, TripLimit }
 import ./plain { Limits, is_limited_join }
 import ./samples { limited_join, offer }
-import ./whole_search { Way, all_trips, lisbon_1, naples, priced, random_search, totals }
+import ./whole_search { Way, all_trips, lisbon_1, naples, porto, priced, random_search, totals }
 
 test "trips are given up to and including the budget" {
   expect totals(Limits { budget: 321 }) == [310, 314, 317, 321]
@@ -154,4 +154,82 @@ test "an offer over the budget ends the search at once, if its list only had ful
 
   hand_in(edit join, each(Kind.all), [offer(1, naples, 400_01)])
   expect join.lowest_possible() is none and join.step() == :done
+}
+
+// Its stays are all on the same dates.
+fn offer_to(destination: Int, cents: Int) -> Offer { offer(destination, destination * 4, cents) }
+
+// Only the last of its 200,000 offers is for a destination that has a flight.
+fn mostly_unreachable(cents: Int) -> List<Offer> {
+  List.filled_by(199_999, at => offer_to(1000 + at, cents)) + [offer_to(0, cents)]
+}
+
+fn search_to_end(edit join: RankJoin, lists: [List<Offer>], is_paged: Bool) -> List<Trip> {
+  var trips = List<Trip>(), drawn = [0; 3]
+  while not is_paged {
+    trips.push(
+      join.next(list => {
+        drawn[Int(list)] += 1
+        lists[Int(list)].get(drawn[Int(list)] - 1)
+      }) else return trips
+    )
+  }
+
+  loop {
+    match join.step() {
+      :trip(trip) => trips.push(trip)
+      :needs(list) => {
+        page = lists[Int(list)][join.offers_read(list)..].first_items(256)
+        if page.is_empty() { join.close(list) } else { join.add_page(list, page) }
+      }
+      :done => return trips
+    }
+  }
+}
+
+test "a search doesn't run out of room for stays that a list past the budget lacks" {
+  set_time_limit(120s)
+  flights = List.filled_by(100, at => offer_to(at, 100_00)) + [offer_to(100, 400_01)]
+  lists = [flights, mostly_unreachable(200_00), mostly_unreachable(10_00)]
+  var join = limited_join(Limits { per_stay: each(none, some(TripLimit(1))), budget: 400 }, 1000)
+  expect search_to_end(edit join, lists, each(false, true)).map(trip => trip.total) == [310]
+  expect Kind.all.map(list => Int(join.offers_read(list))) == [101, 200_000, 200_000]
+  expect not join.is_closed(:flight)
+}
+
+fn with_room_for_three() -> RankJoin {
+  limited_join(Limits { per_stay: each(none, some(TripLimit(2))), budget: 400 }, 3)
+}
+
+// The only flight to Naples is over the budget, and there's none to Porto.
+fn hand_in_flights(edit join: RankJoin) {
+  hand_in(edit join, :flight, [offer(0, lisbon_1, 100_00), offer(1, naples, 400_01)])
+}
+
+test "a list that's past the budget lacks each stay for which it had no offer within it" {
+  var join = with_room_for_three()
+  hand_in_flights(edit join)
+  hand_in(edit join, :room, priced([(naples, 150), (porto, 160), (lisbon_1, 200)]))
+  hand_in(edit join, :transfer, priced([(porto, 5), (naples, 6), (lisbon_1, 10)]))
+  expect join.step() is :trip(trip) and trip.total == 310
+  expect join.lowest_possible() == Money(310) and join.step() is :needs(:room | :transfer)
+}
+
+test "offers that were kept before a list went past the budget go on counting" {
+  var join = with_room_for_three()
+  hand_in(edit join, :room, priced([(naples, 150), (porto, 160)]))
+  hand_in_flights(edit join)
+  expect hand_in(edit join, :room, priced([(lisbon_1, 200)])) fails :too_many_offers(3)
+}
+
+test "disorder is still reported in every list once one is past the budget" {
+  var join = RankJoin.new(budget: 400)
+  hand_in_flights(edit join)
+  (list, offers, at) = each(
+    (Kind.room, priced([(porto, 160), (porto, 150)]), 1),
+    (Kind.flight, priced([(naples, 400)]), 2),
+  )
+
+  expect hand_in(edit join, list, offers) fails :out_of_order(_)
+  expect join.step() fails :out_of_order(OutOfOrder { list, position: at, .. })
 }
