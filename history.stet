@@ -52,6 +52,13 @@ internal spec fn offers_of(history: [Listing], kind: Kind) -> [Offer] {
   history.filter(each => each.kind == kind).map(each => each.offer)
 }
 
+// Whether there's an offer of this kind for the stay, within the budget.
+internal spec fn has_offer(listings: [Listing], kind: Kind, stay: Stay, budget: Money) -> Bool {
+  any each in listings {
+    each.kind == kind and each.offer.stay == stay and each.offer.price <= budget
+  }
+}
+
 internal spec fn count_for_destination(trips: [Choice], destination: u32) -> Int {
   trips.count(each => each.flight.offer.stay.destination == destination)
 }

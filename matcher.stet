@@ -16,7 +16,7 @@ import ./backlog {
 }
 import ./bound { Bound, is_real_pair, third_kind, unavailable }
 import ./floors { Floors }
-import ./history { Choice, Listing, is_in_order, next_listing }
+import ./history { Choice, Listing, has_offer, is_in_order, next_listing }
 import ./offer_table { OfferTable, no_entry }
 import ./quota { Quota }
 import ./trip_queue { TripQueue, is_made_of }

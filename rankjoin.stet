@@ -7,7 +7,9 @@ part proofs/rankjoin
 
 import time { Date }
 import ./bound { Bound, Prospect }
-import ./history { Choice, Listing, is_followed_by, is_in_order, next_listing, offers_of }
+import ./history {
+  Choice, Listing, has_offer, is_followed_by, is_in_order, next_listing, offers_of,
+}
 import ./matcher { Matcher }
 import ./quota { Quota }
 
@@ -580,7 +582,7 @@ spec fn RankJoin.has_taken(self, offers: [Listing]) -> Bool {
 
 // Whether it has stopped at this offer, and reports disorder exactly if the price fell. Otherwise
 // it must have accepted at least `max_offers`, the offer must be within the budget, and its stay
-// mustn't be full.
+// mustn't be full, or lacking from another list.
 spec fn RankJoin.has_refused(self, refused: Listing) -> Bool {
   previous_price = @bound.last_price(refused.kind)
   match @problem {
@@ -595,8 +597,15 @@ spec fn RankJoin.has_refused(self, refused: Listing) -> Bool {
       and limit <= @history().size
       and refused.offer.price <= @matcher.budget
       and not @matcher.quota.is_full_after(@released(), refused.offer.stay)
+      and every list: Kind { list == refused.kind or not @lacks(list, refused.offer.stay) }
     none => false
   }
+}
+
+// Whether the list has been closed or gone past the budget, with no offer within it for the stay.
+spec fn RankJoin.lacks(self, list: Kind, stay: Stay) -> Bool {
+  (@is_closed(list) or @bound.last_price(list) > @matcher.budget)
+    and not has_offer(@history(), list, stay, @matcher.budget)
 }
 
 // Whether these are just the lists that it has closed since it was `before`.

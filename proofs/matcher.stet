@@ -30,12 +30,6 @@ spec fn is_live(history: [Listing], ended: Kinds, stay: Stay, budget: Money) -> 
     and (not has_kind(ended, :transfer) or has_offer(history, :transfer, stay, budget))
 }
 
-spec fn has_offer(listings: [Listing], kind: Kind, stay: Stay, budget: Money) -> Bool {
-  any each in listings {
-    each.kind == kind and each.offer.stay == stay and each.offer.price <= budget
-  }
-}
-
 spec fn Matcher.has_every_offer(self) -> Bool {
   @is_consistent() and every each in @history {
     not @matters(each.offer)

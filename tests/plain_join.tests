@@ -53,8 +53,11 @@ pub fn PlainJoin.add(edit self, list: Kind, offer: Offer) {
 
   edit parts = @by_stay.get_or_insert(offer.stay, [[], [], []])
   is_allowed = @limits.allow(offer.stay, @given)
-  is_kept =
-    is_allowed and others(own).all(other => not @is_closed[other] or not parts[other].is_empty())
+  is_lacking = others(own).any(other => {
+    (@is_closed[other] or @is_past_budget[other]) and parts[other].is_empty()
+  })
+
+  is_kept = is_allowed and not is_lacking
   if is_kept and @kept == @max_offers {
     @problem = :too_many_offers(@max_offers)
     return
