@@ -107,6 +107,7 @@ Done after 9 offers
 
 - You get every trip up to and including the budget. After that, `step` says `:done`, and `next` and `lowest_possible` return none. It works with the limits below, and however the offers come.
 - An offer that's over the budget on its own is thrown away, and so is the rest of its list. Those offers are checked for order and count as read, but don't use up `max_offers`. The list stays open until you close it, but is never asked for again.
+- Once a list is past the budget, it lacks every stay for which it had no offer within it. The other lists' later offers for those stays don't use up `max_offers`, just as if you had closed it.
 - A `Budget` is any `Money` from 0 up. A written negative one doesn't compile, and a computed one panics. Check a user's amount with `Budget.of`, and refuse it if that gives none, since passing none sets no budget.
 
 ## Limiting the trips for each destination and each stay
@@ -219,7 +220,7 @@ The lists:
 
 - `add`, `add_page` and `next` take each offer in turn, until one stops the search. `offers_read` is the number that they've accepted from a list.
 - They report an offer as out of order exactly when it costs less than the one before it in its list, with the right list, position, id and prices.
-- `:too_many_offers` gives your `max_offers`, and is never reported until at least that many offers have been read. It's never reported for an offer that's over the budget, or whose stay is full.
+- `:too_many_offers` gives your `max_offers`, and is never reported until at least that many offers have been read. It's never reported for an offer that's over the budget, or whose stay is full. Nor is it if another list is closed or past the budget, and had no offer within the budget for that stay.
 - Once either of those problems has stopped a search, `next`, `step` and `lowest_possible` always fail. The last two fail for no other reason.
 - A list is only closed by `close`, or by `draw` returning none for it. A closed list is never asked for more.
 

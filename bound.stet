@@ -31,7 +31,7 @@ type Progress {
   claim @any_offer <= @unread_offer
 
 // `lists` is indexed by Kind.
-internal type Bound { lists: [Progress; 3] }
+internal type Bound { lists: [Progress; 3], internal readonly budget: Budget }
 
 // No trip with an unread offer costs less than `total`, and reading this list could raise that.
 internal data Limit { total: Money, list: Kind }
@@ -44,13 +44,18 @@ internal data Turn { total: Money, list: Kind, offers: Int }
 // a dearer one.
 internal fn Bound.new(budget: Budget) -> Bound {
   partners = if budget < unavailable { budget + 0.01 } else { unavailable }
-  Bound { lists: [Progress { partners }; 3] }
+  Bound { lists: [Progress { partners }; 3], budget }
 }
 
 internal fn Bound.offers_read(self, kind: Kind) -> Size { @lists[Int(kind)].offers_read }
 
 internal fn Bound.is_closed(self, kind: Kind) -> Bool {
   @lists[Int(kind)].unread_offer == unavailable
+}
+
+// Whether the list has no more offers within the budget, because it's closed or has gone past it.
+internal fn Bound.has_ended(self, kind: Kind) -> Bool {
+  @is_closed(kind) or @last_price(kind) > @budget
 }
 
 // For an open list, returns the last price that was read, or 0 if none was.
@@ -174,14 +179,14 @@ internal spec fn Bound.first_price(self, kind: Kind) -> Money { @lists[Int(kind)
 
 // Whether each list is just where it was.
 internal spec fn Bound.has_read_as_far_as(self, before: Bound) -> Bool {
-  every kind: Kind {
+  @budget == before.budget and every kind: Kind {
     @offers_read(kind) == before.offers_read(kind) and @last_price(kind) == before.last_price(kind)
   }
 }
 
 // Whether it only differs from `before` in having cheaper pairs.
 internal spec fn Bound.has_prices_of(self, before: Bound) -> Bool {
-  every kind: Kind {
+  @budget == before.budget and every kind: Kind {
     @offers_read(kind) == before.offers_read(kind)
       and @first_price(kind) == before.first_price(kind)
       and @last_price(kind) == before.last_price(kind)
@@ -221,10 +226,16 @@ internal proof fn Bound.keeps_its_total(self, before: Bound) {
   claim @turn().total == before.turn().total
 }
 
-internal spec fn Bound.with_closed(self, kind: Kind) -> Bound {
-  var bound = self
-  bound.close(kind)
-  bound
+// Whether it only differs from `before` in that this list has now ended.
+internal spec fn Bound.has_only_ended(self, before: Bound, kind: Kind, history: [Listing]) -> Bool {
+  @budget == before.budget
+    and (every each in history { @first_price(each.kind) == before.first_price(each.kind) })
+    and every other: Kind {
+      @has_ended(other) == (other == kind or before.has_ended(other))
+        and @first_price(other) >= before.first_price(other)
+        and @last_price(other) >= before.last_price(other)
+        and @cheapest_pair(other) == before.cheapest_pair(other)
+    }
 }
 
 // Whether two offers are of one kind, or cost at least the cheapest pair that it has for their

@@ -7,7 +7,8 @@
 // A search with limits files every offer as it comes, unless its stay is full. It has to know the
 // cheapest pairs that are left whenever a stay fills, and the backlog can't tell it those.
 //
-// An offer that's over the budget on its own is neither held nor filed.
+// An offer that's over the budget on its own is neither held nor filed. No later offer of its list
+// can be within the budget, so here that list has *ended*, just like one that has been closed.
 
 part proofs/matcher
 
@@ -67,6 +68,7 @@ internal type Matcher {
   internal readonly released: ProofOnly<List<Choice>> = proof_only([]),
 }
   claim @queue.covers(@table, @table.entries.size)
+  claim @ceiling <= @budget.units + 1
   // No destination and no stay has had more trips than its limit.
   claim @quota.is_respected_by(@released)
   claim @quota.has_counted(@released)
@@ -105,6 +107,9 @@ internal inline fn Matcher.make_room(edit self, kind: Kind, stay: Stay) -> Bool 
   proved require @is_valid()
   claim @is_valid() and @stands_in_for(old self)
   claim result or (@max_offers <= @history.size and not @quota.is_full_after(@released, stay))
+  claim result or every other: Kind {
+    if other != kind and has_kind(@ended, other) { has_offer(@history, other, stay, @budget) }
+  }
 
   if not @is_eager {
     // This count includes held offers that can't match, so only the table can refuse one.
@@ -121,6 +126,7 @@ internal inline fn Matcher.make_room(edit self, kind: Kind, stay: Stay) -> Bool 
 internal inline fn Matcher.add(edit self, kind: Kind, offer: Offer, edit bound: Bound) {
   proved require @is_valid(),
     @is_next(kind, offer),
+    not @is_too_dear(offer),
     @fits(bound),
     bound.last_price(kind) <= offer.price
   claim @is_valid() and @has_taken(old self, kind, offer)
@@ -138,7 +144,7 @@ internal inline fn Matcher.try_hold(edit self, kind: Kind, offer: Offer) -> Bool
   proved require @is_valid(), @is_next(kind, offer)
   claim @is_valid() and @lowest_total() == (old self).lowest_total()
   claim if result { @has_taken(old self, kind, offer) } else { identical(self, old self) }
-  claim if result { not @quota.has_limits }
+  claim if result { not @quota.has_limits and not @is_too_dear(offer) }
   claim every bound: Bound {
     if (old self).fits(bound) and bound.last_price(kind) <= offer.price { @fits(bound) }
   }
@@ -191,16 +197,15 @@ fn plan_for(kind: Kind, bound: Bound) -> Plan {
   Plan { hold: hold & ~drop, drop }
 }
 
-internal fn Matcher.close(edit self, kind: Kind) {
+// Notes that a list has no more offers within the budget, which it may have been told already.
+internal fn Matcher.end(edit self, kind: Kind) {
   proved require @is_valid()
   claim @is_valid() and @history == old @history and @released == old @released
-  claim every bound: Bound {
-    if (old self).fits(bound) and bound.describes(@history) { @fits(bound.with_closed(kind)) }
-  }
+  claim @follows_ending(old self, kind)
 
   if @ended_at[Int(kind)] != still_open {
     // Without this step the search is so long that it fails in some programs that import this.
-    proof @fits_after_closing_again(kind)
+    proof @fits_after_ending_again(kind)
     return
   }
 
@@ -214,7 +219,7 @@ internal fn Matcher.close(edit self, kind: Kind) {
   }
 
   prove @has_endings()
-  proof valid_after_closing(old self, self, kind)
+  proof valid_after_ending(old self, self, kind)
 }
 
 // Opens buckets until the queue has every trip that ties for cheapest, or until none that's held
@@ -294,6 +299,7 @@ internal fn Matcher.pop(edit self) -> Trip? {
 fn Matcher.hold_or_open(edit self, kind: Kind, offer: Offer, bound: Bound) -> Bool {
   proved require @is_valid(),
     @is_next(kind, offer),
+    not @is_too_dear(offer),
     @fits(bound),
     bound.last_price(kind) <= offer.price
   proved require not @is_eager
@@ -328,6 +334,7 @@ fn Matcher.hold_or_open(edit self, kind: Kind, offer: Offer, bound: Bound) -> Bo
 inline fn Matcher.file_directly(edit self, kind: Kind, offer: Offer, edit bound: Bound) {
   proved require @is_valid(),
     @is_next(kind, offer),
+    not @is_too_dear(offer),
     @fits(bound),
     bound.last_price(kind) <= offer.price
   proved require @is_eager or @backlog.is_open_for(offer.stay)
@@ -536,10 +543,11 @@ internal spec fn Matcher.is_valid(self) -> Bool { @backlog.is_valid() and @has_e
 internal spec fn Matcher.fits(self, bound: Bound) -> Bool {
   opaque
 
-  (every kind: Kind {
-    bound.is_closed(kind) == has_kind(@ended, kind)
-      and (@quota.has_limits or holds_no_pair(@plans[Int(kind)], kind, bound))
-  })
+  bound.budget == @budget
+    and (every kind: Kind {
+      bound.has_ended(kind) == has_kind(@ended, kind)
+        and (@quota.has_limits or holds_no_pair(@plans[Int(kind)], kind, bound))
+    })
     and (every each in @history {
       bound.first_price(each.kind) <= each.offer.price
         or (@quota.has_limits and not @matters(each.offer))
@@ -566,10 +574,19 @@ internal spec fn Matcher.is_caught_up(self, limit: Money?) -> Bool {
   lowest > (limit else lowest) or lowest > @budget or lowest > (@queue.lowest_total() else lowest)
 }
 
-// Whether the offer's list is open, and has had nothing dearer.
+// Whether the offer's list has had nothing dearer, and hasn't ended unless this is over the budget.
 internal spec fn Matcher.is_next(self, kind: Kind, offer: Offer) -> Bool {
-  not has_kind(@ended, kind)
+  (not has_kind(@ended, kind) or @is_too_dear(offer))
     and every each in @history { each.kind != kind or each.offer.price <= offer.price }
+}
+
+// Whether it fits any bound that fitted `before`, once that list has ended there too.
+internal spec fn Matcher.follows_ending(self, before: Matcher, kind: Kind) -> Bool {
+  every was: Bound {
+    every bound: Bound {
+      if before.fits(was) and bound.has_only_ended(was, kind, @history) { @fits(bound) }
+    }
+  }
 }
 
 internal spec fn Matcher.has_taken(self, before: Matcher, kind: Kind, offer: Offer) -> Bool {

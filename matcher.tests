@@ -33,7 +33,7 @@ test "a short list that has ended keeps the backlog small" {
   var matcher = Matcher.new(0xffff_ffff, 0, Quota.new(none, none), no_budget)
   first = each(0, 30_000, 70_001)
   matcher.add_each(:flight, first, first + 10, 100)
-  matcher.close(:flight)
+  matcher.end(:flight)
   matcher.add_each(:room, 10, 20_000, 100)
   expect matcher.admitted() < 500
 }

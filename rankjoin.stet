@@ -115,7 +115,8 @@ pub type RankJoin {
 // Asking for more trips than these limits can yield may read the lists to their ends.
 //
 // No trip costs more than `budget`, and the search is done as soon as the next one would have to.
-// An offer that's over it is checked for order and counted as read, but isn't kept.
+// An offer that's over it is checked for order and counted as read, but isn't kept. From then on,
+// nor are the other lists' offers for the stays that its list lacks.
 pub fn RankJoin.new(
   max_offers: u32 = 0xffff_ffff,
   seed: u64 = 0,
@@ -306,7 +307,7 @@ pub fn RankJoin.close(edit self, list: Kind) {
   }
 
   @bound.close(list)
-  @matcher.close(list)
+  @matcher.end(list)
   @catch_up()
   @raise_bound()
 }
@@ -361,6 +362,7 @@ fn RankJoin.add_with_care(edit self, list: Kind, offer: Offer) fails Problem {
   // Disorder is reported even past the budget, since it could hide a trip that's within it.
   if @matcher.is_too_dear(offer) and @problem is none and offer.price >= @bound.last_price(list) {
     @bound.record_offer(list, offer.price)
+    @matcher.end(list)
     @matcher.note_dropped(list, offer)
     @raise_bound()
     return

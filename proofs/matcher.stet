@@ -43,6 +43,8 @@ spec fn Matcher.is_consistent(self) -> Bool {
     and is_log(@held, @history, @backlog.kinds, @backlog.offers)
     and is_table(@filed, @history, @table)
     and are_choices(@released, @filed, @queue.taken)
+    and are_within(@held, @budget)
+    and are_within(@filed, @budget)
     and @has_endings()
     and are_plans(@plans, @ended)
     and (if @is_eager {
@@ -56,6 +58,12 @@ spec fn is_history(history: [Listing]) -> Bool {
   opaque
 
   is_in_order(history) and every number, each in history { each.number == number }
+}
+
+spec fn are_within(listings: [Listing], budget: Money) -> Bool {
+  opaque
+
+  every each in listings { each.offer.price <= budget }
 }
 
 spec fn is_log(held: [Listing], history: [Listing], kinds: [Kind], offers: [Offer]) -> Bool {
@@ -234,9 +242,9 @@ proof fn history_grows(before: Matcher, now: Matcher, kind: Kind, offer: Offer) 
 
 // Prices only rise and pairs only get cheaper, so the plans stay safe.
 internal proof fn Matcher.still_fits(self, earlier: Bound, bound: Bound) {
-  require @fits(earlier), bound.has_first_prices(@history)
+  require @fits(earlier), bound.has_first_prices(@history), bound.budget == earlier.budget
   require every kind: Kind {
-    bound.is_closed(kind) == earlier.is_closed(kind)
+    bound.has_ended(kind) == earlier.has_ended(kind)
       and bound.first_price(kind) >= earlier.first_price(kind)
       and bound.last_price(kind) >= earlier.last_price(kind)
       and bound.cheapest_pair(kind) <= earlier.cheapest_pair(kind)
@@ -304,6 +312,7 @@ proof fn valid_after_dropping(before: Matcher, now: Matcher, kind: Kind, offer: 
 
 spec fn Matcher.has_held(self, before: Matcher, kind: Kind, offer: Offer) -> Bool {
   not @is_eager
+    and not @is_too_dear(offer)
     and @has_taken(before, kind, offer)
     and @backlog.is_valid()
     and @backlog.has_held(before.backlog, kind, offer)
@@ -401,6 +410,7 @@ proof fn table_is_sorted(filed: [Listing], history: [Listing], table: OfferTable
 
 spec fn Matcher.has_filed(self, before: Matcher, kind: Kind, offer: Offer) -> Bool {
   (@is_eager or @backlog.is_open_for(offer.stay))
+    and not @is_too_dear(offer)
     and @has_taken(before, kind, offer)
     and has_appended(before.table, @table, kind, offer)
     and @filed == before.filed + [next_listing(before.history, kind, offer)]
@@ -640,7 +650,7 @@ proof fn valid_when_eager(before: Matcher, now: Matcher) {
   claim now.is_valid() and now.stands_in_for(before)
 }
 
-proof fn valid_after_closing(before: Matcher, now: Matcher, kind: Kind) {
+proof fn valid_after_ending(before: Matcher, now: Matcher, kind: Kind) {
   require before.is_valid(), now.has_endings()
   require every other: Kind {
     has_kind(now.ended, other) == (other == kind or has_kind(before.ended, other))
@@ -654,10 +664,7 @@ proof fn valid_after_closing(before: Matcher, now: Matcher, kind: Kind) {
     ending_order: now.ending_order,
   })
 
-  claim now.is_valid()
-  claim every bound: Bound {
-    if before.fits(bound) and bound.describes(now.history) { now.fits(bound.with_closed(kind)) }
-  }
+  claim now.is_valid() and now.follows_ending(before, kind)
 
   prove every state: backlog.State { not includes(0, state) }
   prove every stay: Stay {
@@ -667,29 +674,9 @@ proof fn valid_after_closing(before: Matcher, now: Matcher, kind: Kind) {
   prove are_plans(now.plans, now.ended)
 }
 
-proof fn Matcher.fits_after_closing_again(self, kind: Kind) {
+proof fn Matcher.fits_after_ending_again(self, kind: Kind) {
   require has_kind(@ended, kind)
-  claim every bound: Bound {
-    if @fits(bound) and bound.describes(@history) { @fits(bound.with_closed(kind)) }
-  } by {
-    prove bound.is_closed(kind)
-    @fits_higher_first_prices(bound, bound.with_closed(kind))
-  }
-}
-
-proof fn Matcher.fits_higher_first_prices(self, earlier: Bound, bound: Bound) {
-  require @fits(earlier),
-    every each in @history {
-      bound.first_price(each.kind) == earlier.first_price(each.kind)
-    }
-
-  require every kind: Kind {
-    bound.first_price(kind) >= earlier.first_price(kind)
-      and bound.last_price(kind) == earlier.last_price(kind)
-      and bound.cheapest_pair(kind) == earlier.cheapest_pair(kind)
-  }
-
-  claim @fits(bound)
+  claim @follows_ending(self, kind)
 }
 
 // Trips
@@ -756,13 +743,13 @@ internal proof fn Matcher.hides_no_trip(self, choice: Choice) {
   }
 }
 
-// The bound knows of a pair that's as cheap as any that an open list could complete.
+// The bound knows of a pair that's as cheap as any that an unread offer could complete.
 internal proof fn Matcher.hides_no_pair(self, bound: Bound, a: Listing, b: Listing) {
   require @fits(bound), a.offer.stay == b.offer.stay, a.kind != b.kind
   require not @quota.fills(a.offer.stay), a.offer.price <= @budget, b.offer.price <= @budget
   claim if a.is_in(@history)
       and b.is_in(@history)
-      and not bound.is_closed(third_kind(a.kind, b.kind)) {
+      and not bound.has_ended(third_kind(a.kind, b.kind)) {
     bound.has_pair_within(a, b)
   }
 }
@@ -773,7 +760,7 @@ internal proof fn Matcher.hides_no_offer(self, bound: Bound, choice: Choice) {
 
   require @fits(bound), choice.is_trip(), not @quota.fills(choice.flight.offer.stay)
   require choice.total() <= @budget
-  require every each in parts { each.is_in(@history) or not bound.is_closed(each.kind) }
+  require every each in parts { each.is_in(@history) or not bound.has_ended(each.kind) }
 
   claim every each in parts {
     if each.is_in(@history) { bound.first_price(each.kind) <= each.offer.price }
@@ -782,9 +769,9 @@ internal proof fn Matcher.hides_no_offer(self, bound: Bound, choice: Choice) {
 
 // A search with limits has filed every offer that matters, so its floors have them all.
 proof fn Matcher.fits_its_floors(self, earlier: Bound, bound: Bound) {
-  require @is_valid(), @fits(earlier), @quota.has_limits
+  require @is_valid(), @fits(earlier), @quota.has_limits, bound.budget == earlier.budget
   require every kind: Kind {
-    bound.is_closed(kind) == earlier.is_closed(kind)
+    bound.has_ended(kind) == earlier.has_ended(kind)
       and bound.first_price(kind) <= (@floors.cheapest_offer(kind) else unavailable)
       and bound.cheapest_pair(kind) <= (@floors.cheapest_pair(kind) else unavailable)
   }
