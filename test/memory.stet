@@ -1,8 +1,9 @@
 // Floods searches with offers that can't match a list that has ended, and checks the peak memory.
 
+import random
 import time { Date }
 import unix { Process }
-import ../rankjoin { Budget, Kind, Money, Offer, RankJoin, Stay }
+import ../rankjoin { Budget, Kind, Money, Offer, RankJoin, Stay, TripLimit }
 
 const budget: Budget = 400
 
@@ -28,6 +29,54 @@ fn check_peak(name: Str, megabytes: Int) {
   if peak >= megabytes * 1_000_000 { panic("useless offers took up memory") }
 }
 
+// Hands in offers at one price, singly if the page size is 1.
+fn supply(
+  edit join: RankJoin,
+  list: Kind,
+  count: Int,
+  page_size: Int,
+  destination: fn(Int) -> Int,
+) {
+  var page = List<Offer>()
+  for at in 0..count {
+    page.push(offer(destination(at), 100_00))
+    if page.size < page_size and at + 1 < count { continue }
+    if page_size == 1 { join.add(list, page[0]) } else { join.add_page(list, page) }
+    page.clear()
+  }
+}
+
+// The first list has one offer for each of up to 40,000 destinations, and ends. The others each
+// have a flood of useless offers, with one here and there for each even destination. The second
+// list may end too, which makes the odd destinations useless to the third.
+fn any_flood(seed: u64) {
+  var rng = random.new(seed), lists = copy Kind.all
+  rng.shuffle(edit lists)
+  stays = 2 * [1, 50, 1000, 20_000][rng.below(4)]
+  gap = 4_000_000 / stays
+  max_per_stay = if rng.chance(0.2) { some(TripLimit(1)) } else { none }
+  var join = RankJoin.new(seed: seed, max_per_stay: max_per_stay, budget: budget)
+  supply(edit join, lists[0], stays, 256, at => at)
+  end(edit join, lists[0], Ending.all[rng.below(2)])
+
+  var lacks_odd = false
+  for list in lists[1..] {
+    // A flood may have a few destinations over and over, or hardly any twice.
+    variety = [1, 30, 100_000, 1_000_000_000][rng.below(4)]
+    supply(edit join, list, stays * gap, [1, 256, 10_000][rng.below(3)], at => {
+      if at % (2 * gap) == 0 { return at / gap }
+      if lacks_odd { 2 * (at % variety) + 1 } else { stays + at % variety }
+    })
+
+    lacks_odd = rng.chance(0.5)
+    if lacks_odd { end(edit join, list, Ending.all[rng.below(2)]) }
+  }
+
+  var found = List<Int>()
+  while join.step() is :trip(trip) { found.push(trip.stay.destination) }
+  if found.sorted() != List.filled_by(stays / 2, at => 2 * at) { panic("the trips are wrong") }
+}
+
 fn long_list(ending: Ending) {
   var join = if ending == :closed { RankJoin.new() } else { RankJoin.new(budget: budget) }
   for destination in 0..500_000 { join.add(:flight, offer(destination, 100_00)) }
@@ -39,6 +88,9 @@ fn long_list(ending: Ending) {
 }
 
 fn main() {
+  for seed in 0..60 { any_flood(u64(seed)) }
+  check_peak("floods of eight million", 50)
+
   for ending in Ending.all {
     long_list(ending)
     check_peak("50 million rooms after 500,000 flights, {ending.name}", 100)
