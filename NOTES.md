@@ -15,6 +15,7 @@ A destination or a stay is *full* once I've been given as many of its trips as m
 7. I never get a trip that costs more than my budget, and the budget never costs me a trip that's within it.
 8. No supplier is asked for another offer once no trip within my budget can be left.
 9. An offer never uses up `max_offers` if another list had already ended with no offer within my budget for its stay.
+10. However many such offers I hand in, memory doesn't keep growing with them.
 
 ## Other rules
 - Equal prices in a list are in order.

@@ -165,7 +165,7 @@ That passes over the second trip for the first week in Lisbon, at 314.00, and pr
 Most offers that are read never end up in a trip, so the join puts off matching them.
 
 - backlog.stet holds each offer in 24 bytes, under the hash of its stay, and knows the least that a trip in each hash bucket could cost.
-- matcher.stet opens a bucket once the search reaches that price, or once the bucket might have a cheapest pair. If most offers turn out to need matching, it stops using the backlog.
+- matcher.stet opens a bucket once the search reaches that price, or once the bucket might have a cheapest pair. If most offers turn out to need matching, it stops using the backlog. If the backlog is filling up with offers for stays that a closed or past-budget list lacks, it gives it a sieve of the stays that are left.
 - offer_table.stet files an open bucket's offers by stay, in flat lists under an open-addressing index.
 - trip_queue.stet matches each filed offer, but queues only its cheapest trip until that one is taken.
 - bound.stet tracks the cheapest trip that unread offers could make, and names a list that could supply it.
@@ -176,6 +176,8 @@ An offer that costs over about 42 million, or whose stay is backward or a year o
 ## Speed and memory
 
 Memory grows with the offers read and the trips taken. A search that keeps over 4,000 offers has 1.6 MB of buckets, and one that reads 336,000 takes about 10 MB in all. The times below are from a noisy virtual machine.
+
+Once a list is closed or past the budget, memory levels off however many offers follow for the stays that it lacks. That happens at about 15 MB, or at a few times what the kept offers take if that's more. After 500,000 flights, which take 14 MB, 50 million such rooms take it to 65 MB, in 1.3 s. If more than about one offer in eight can still match, the others are left in memory beside them.
 
 bench/booking.stet runs 1,000 searches over 500,000 flights, a million rooms and 200,000 transfers, in about 2 s (`stet build bench/booking.stet -o tmp/booking && tmp/booking`).
 
@@ -239,5 +241,6 @@ The claims are in rankjoin.stet and on the type Matcher, and the lemmas are in p
 - The seed doesn't change the order of ties, with or without limits or a budget.
 - The trips that are passed over take no time, even if there are quadrillions (test/limits.stet).
 - Large searches finish: lists of 300,000 offers in test/large.stet, pages of a million past the budget in test/budget.stet, and a join that gives up on its backlog with offers still waiting in test/waiting.stet.
+- Memory levels off after a list is closed or past the budget, on generated floods of offers that can't match it (test/memory.stet).
 - A program that adds the package can be released, with or without a claim of its own, and the examples of a budget and of limits print what they say above (test/importer.sh).
 - Adding an offer to a closed list panics, by `add` or `add_page`. That's checked on every call. An empty page is allowed.

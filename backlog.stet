@@ -13,6 +13,7 @@
 
 part proofs/backlog
 
+import hint
 import ./dates { pack_date, unpack_date }
 import ./offer_table { OfferTable }
 import ./rankjoin { Budget, Kind, Money, Offer, Stay }
@@ -27,8 +28,12 @@ internal type State = u8 where it <= 15
 // A set of states, with the bit `1 << state` for each.
 internal type States = u32
 
-// The states of a bucket in which `try_hold` may hold an offer, and those in which it may drop one.
-internal data Plan { hold: States = 0, drop: States = 0 }
+// The states of a bucket in which `try_hold` may hold an offer, those in which it leaves that to
+// the sieve, and those in which it may drop one.
+internal data Plan { hold: States = 0, sift: States = 0, drop: States = 0 }
+
+// Knows which stays are worth holding offers for. With no keys, it lets every stay through.
+internal type Sieve { keys: Set<u64>? }
 
 // A link has 30 bits. It's 0 at the end of a chain, and otherwise an index in the log plus one.
 internal const max_held = (1 << 30) - 1
@@ -78,6 +83,16 @@ internal fn Backlog.new(bucket_bits: Int) -> Backlog {
     bucket_bits,
     firsts: proof_only(List.filled(3 << bucket_bits, 0)),
   }
+}
+
+internal fn Sieve.new() -> Sieve { Sieve { keys: none } }
+
+internal fn Sieve.is_in_use(self) -> Bool { @keys is not none }
+
+// Inlining this would slow the searches that have no sieve.
+fn Sieve.passes(self, key: u64) -> Bool {
+  hint.no_inline()
+  @keys?.has(key) else true
 }
 
 // How many offers it has been given, including those that it has handed over.
@@ -139,20 +154,26 @@ internal inline fn Backlog.try_hold(
   offer: Offer,
   plan: Plan,
   ceiling: u32,
+  sieve: Sieve,
 ) -> Bool {
   proved require @is_valid(), @is_next(kind, offer), plan.is_quiet_for(kind)
   spec was = (old self).state_for(offer.stay)
-  spec is_held = can_hold_below(offer, ceiling) and includes(plan.hold, was)
+  spec is_held = can_hold_below(offer, ceiling) and plan.holds(was, sieve, offer.stay)
   claim @is_valid() and @lowest_total() == (old self).lowest_total()
   claim if is_held { @has_held(old self, kind, offer) } else { identical(self, old self) }
-  claim result == (is_held or (can_hold_below(offer, ceiling) and includes(plan.drop, was)))
+  claim result
+    == (can_hold_below(offer, ceiling) and (plan.may_hold(was) or includes(plan.drop, was)))
 
   if not can_hold_below(offer, ceiling) { return false }
 
   key = key_of(offer.stay)
   bucket = @bucket_of_key(key)
   state = @states[bucket]
-  if not includes(plan.hold, state) { return includes(plan.drop, state) }
+  if not includes(plan.hold, state) {
+    if not includes(plan.sift, state) { return includes(plan.drop, state) }
+    hint.cold_path()
+    if not sieve.passes(key) { return true }
+  }
 
   @push(key, bucket, kind, offer)
   @add_kind(bucket, state, kind, proof_only(@log.size - 1))
@@ -234,6 +255,34 @@ internal fn Backlog.get(self, at: Int) -> (Kind, Offer) {
   claim result.0 == @kinds[at] and result.1 == @offers[at]
 
   (Kind.all[@log[at].place & 3], @log[at].offer())
+}
+
+// Whether an offer that has been linked has one of this kind for its stay. That isn't known once
+// its bucket is open, so then it's supposed to.
+internal fn Backlog.has_partner(self, at: Int, kind: Kind) -> Bool {
+  key = @log[at].key
+  bucket = @bucket_of_key(key)
+  if @is_open(bucket) { return true }
+
+  var link = @chains[@chain_at(bucket, kind)].link
+  while link != 0 and @log[link - 1].key != key { link = @log[link - 1].place >> 2 }
+
+  link != 0
+}
+
+// Returns a sieve for the stays that pass this one, and have an offer of this kind in the log.
+internal fn Backlog.narrow(self, sieve: Sieve, kind: Kind) -> Sieve {
+  proved require @is_valid(), @linked == @size()
+  claim every at, offer in @offers {
+    if @kinds[at] == kind and sieve.lets_through(offer.stay) { result.lets_through(offer.stay) }
+  }
+
+  var keys = Set<u64>()
+  for held in @log {
+    if (held.place & 3) == Int(kind) and sieve.passes(held.key) { keys.add(held.key) }
+  }
+
+  Sieve { keys }
 }
 
 // Spreads the offers over more buckets. Those that have one of the stays in `handed_over` are open.
@@ -513,9 +562,19 @@ internal spec fn Backlog.has_buckets_of(self, other: Backlog) -> Bool {
 
 internal spec fn Plan.is_quiet_for(self, kind: Kind) -> Bool {
   every state: State {
-    if includes(@hold, state) { state < opened and state != all_kinds ^ only(kind) }
+    if @may_hold(state) { state < opened and state != all_kinds ^ only(kind) }
   }
 }
+
+internal spec fn Plan.may_hold(self, state: State) -> Bool {
+  includes(@hold, state) or includes(@sift, state)
+}
+
+internal spec fn Plan.holds(self, state: State, sieve: Sieve, stay: Stay) -> Bool {
+  includes(@hold, state) or (includes(@sift, state) and sieve.lets_through(stay))
+}
+
+internal spec fn Sieve.lets_through(self, stay: Stay) -> Bool { @keys?.has(key_of(stay)) else true }
 
 internal spec fn has_kind(state: u8, kind: Kind) -> Bool {
   match kind {

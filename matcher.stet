@@ -9,11 +9,18 @@
 //
 // An offer that's over the budget on its own is neither held nor filed. No later offer of its list
 // can be within the budget, so here that list has *ended*, just like one that has been closed.
+//
+// Once a list has ended, an offer for a stay that it lacks is useless. The table never takes one,
+// but the backlog can only tell if the whole bucket lacks that list. So when it's filling up with
+// them, it's given a sieve of the stays that are left. That costs a lookup for each offer, which is
+// why it isn't used from the start.
 
 part proofs/matcher
 
+import splitmix
 import ./backlog {
-  Backlog, Kinds, Plan, can_hold, ceiling_for, has_kind, includes, max_bucket_bits, max_held, only,
+  Backlog, Kinds, Plan, Sieve, can_hold, ceiling_for, has_kind, includes, max_bucket_bits, max_held,
+  only,
 }
 import ./bound { Bound, is_real_pair, third_kind, unavailable }
 import ./floors { Floors }
@@ -31,6 +38,14 @@ const cached_bucket_bits = 16
 // The limits on how many offers `try_hold` takes before `plan` links them.
 const smallest_batch = 64
 const largest_batch = 2048
+
+// Holding an offer is quicker than sifting it until the backlog outgrows its cached buckets, which
+// it does just above this size.
+const smallest_sifted = 500_000
+
+// The backlog is flooded if fewer than an eighth of a sample of its newest offers could match.
+const sample_size = 64
+const fewest_useful = sample_size / 8
 
 const still_open = Int.max_value()
 
@@ -58,6 +73,9 @@ internal type Matcher {
   ended_at: [Int; 3] = [still_open; 3],
   // The lists that have ended come first, in the order that they did.
   ending_order: [Kind; 3] = [:flight, :room, :transfer],
+  sieve: Sieve = Sieve.new(),
+  // The size at which the backlog is next checked for a flood of useless offers.
+  next_check: Int = Int.max_value(),
   // The offers of the bucket that was last opened. It's only kept to save allocating it again.
   places: List<u32> = [],
   // Every offer that it has taken, in the order that they came.
@@ -114,6 +132,7 @@ internal inline fn Matcher.make_room(edit self, kind: Kind, stay: Stay) -> Bool 
   if not @is_eager {
     // This count includes held offers that can't match, so only the table can refuse one.
     if @admitted() >= @max_offers { @turn_eager() } else if @is_crowded() { @grow() }
+    if @backlog.size() >= @next_check { @sift_if_flooded() }
   }
 
   proof @files_no_more_than_it_took()
@@ -150,8 +169,8 @@ internal inline fn Matcher.try_hold(edit self, kind: Kind, offer: Offer) -> Bool
   }
 
   // An early return here makes `next` measurably slower.
-  is_taken =
-    @backlog.size() < @routine_size and @backlog.try_hold(kind, offer, @plans[Int(kind)], @ceiling)
+  is_taken = @backlog.size() < @routine_size
+    and @backlog.try_hold(kind, offer, @plans[Int(kind)], @ceiling, @sieve)
   spec listing = next_listing(@history, kind, offer)
   @held = proof_only(if @backlog.size() > @held.size { @held + [listing] } else { @held })
   @history = proof_only(if is_taken { @history + [listing] } else { @history })
@@ -172,10 +191,10 @@ internal fn Matcher.plan(edit self, kind: Kind, bound: Bound) {
   if @backlog.size() >= @backlog.linked + batch { @backlog.link_all() }
   room = min(capacity(@backlog.bucket_bits), @max_offers - @filed_directly)
   @routine_size = min(room, @backlog.linked + max(batch, smallest_batch))
-  @plans[Int(kind)] = plan_for(kind, bound)
+  @plans[Int(kind)] = plan_for(kind, bound, @sieve.is_in_use())
 }
 
-fn plan_for(kind: Kind, bound: Bound) -> Plan {
+fn plan_for(kind: Kind, bound: Bound, has_sieve: Bool) -> Plan {
   claim result.is_quiet_for(kind) and holds_no_pair(result, kind, bound)
   claim every state: backlog.State {
     if includes(result.drop, state) {
@@ -194,7 +213,7 @@ fn plan_for(kind: Kind, bound: Bound) -> Plan {
     if bound.is_closed(present) { drop |= backlog.lacking(present) }
   }
 
-  Plan { hold: hold & ~drop, drop }
+  if has_sieve { Plan { sift: hold & ~drop, drop } } else { Plan { hold: hold & ~drop, drop } }
 }
 
 // Notes that a list has no more offers within the budget, which it may have been told already.
@@ -203,7 +222,7 @@ internal fn Matcher.end(edit self, kind: Kind) {
   claim @is_valid() and @history == old @history and @released == old @released
   claim @follows_ending(old self, kind)
 
-  if @ended_at[Int(kind)] != still_open {
+  if @has_ended(kind) {
     // Without this step the search is so long that it fails in some programs that import this.
     proof @fits_after_ending_again(kind)
     return
@@ -214,6 +233,9 @@ internal fn Matcher.end(edit self, kind: Kind) {
   @ended |= only(kind)
   @plans = [Plan {}; 3]
   @ended_at[Int(kind)] = @backlog.size()
+
+  // A sieve takes about twice as long to make as its offers took to hold, so it waits that long.
+  @next_check = min(@next_check, max(3 * @backlog.size(), smallest_sifted))
   prove every other: Kind {
     has_kind(@ended, other) == (other == kind or has_kind(old @ended, other))
   }
@@ -401,6 +423,8 @@ internal inline fn Matcher.note_dropped(edit self, kind: Kind, offer: Offer) {
   proof valid_after_dropping(old self, self, kind, offer)
 }
 
+fn Matcher.has_ended(self, kind: Kind) -> Bool { @ended_at[Int(kind)] != still_open }
+
 fn Matcher.admitted(self) -> Int { @backlog.size() + @filed_directly }
 
 // Whether the offer and one that's held might be the cheapest pair of their kinds.
@@ -508,6 +532,37 @@ fn Matcher.grow(edit self) {
   proof valid_after_growing(old self, self)
 }
 
+// The useless offers that it already holds stay where they are.
+fn Matcher.sift_if_flooded(edit self) {
+  proved require @is_valid()
+  claim @is_valid() and @stands_in_for(old self)
+
+  @next_check = @backlog.size() + @backlog.size() / 4
+  @backlog.link_all()
+  if not @is_flooded() { return }
+
+  for kind in Kind.all {
+    invariant is_sieve(@sieve, @held, @ended, @budget)
+
+    if @has_ended(kind) { @sieve = @backlog.narrow(@sieve, kind) }
+  }
+
+  @plans = [Plan {}; 3]
+  proof valid_after_sifting(old self, self)
+}
+
+// It samples the newest fifth of the backlog, all of which has come since the last check. It
+// mustn't use the seed, since a sieve can change the order of ties.
+fn Matcher.is_flooded(self) -> Bool {
+  var state = u64(@backlog.size()), useful = 0
+  for _ in 0..sample_size {
+    at = @backlog.size() - 1 - Int(splitmix.next(edit state) % u64(@backlog.size() / 5))
+    useful += Int(Kind.all.all(kind => not @has_ended(kind) or @backlog.has_partner(at, kind)))
+  }
+
+  useful < fewest_useful
+}
+
 fn Matcher.turn_eager(edit self) {
   proved require @is_valid(), not @is_eager
   claim @is_valid() and @stands_in_for(old self)
@@ -522,6 +577,7 @@ fn Matcher.turn_eager(edit self) {
 
   spec emptied = self
   @backlog = Backlog.new(1)
+  @sieve = Sieve.new()
   @held = proof_only([])
   for edit size in @ended_at {
     if size != still_open { size = 0 }

@@ -57,3 +57,18 @@ test "offers that are waiting when it gives up on the backlog still make their t
   rooms = List.filled_by(101, _ => matcher.pop()).filter_map(trip => trip?.room.id)
   expect rooms.sorted() == List.filled_by(100, n => u64(50_000 + n))
 }
+
+test "the sieve is only used if nearly all of the newest offers are useless" {
+  var matcher = Matcher.new(0xffff_ffff, 0, Quota.new(none, none), no_budget)
+  matcher.add_each(:flight, 0, 1000, 100)
+  (one_useful_in, is_sifted) = each((1, false), (3, false), (50, true))
+  for at in 0..3000 {
+    stay = if at % one_useful_in == 0 { at % 1000 } else { 1000 + at % 300 }
+    matcher.add_each(:room, stay, stay + 1, 100)
+  }
+
+  // The flights only end now, so that none of the rooms has been dropped for its bucket.
+  matcher.end(:flight)
+  matcher.sift_if_flooded()
+  expect matcher.sieve.is_in_use() == is_sifted
+}

@@ -47,6 +47,7 @@ spec fn Matcher.is_consistent(self) -> Bool {
     and are_within(@filed, @budget)
     and @has_endings()
     and are_plans(@plans, @ended)
+    and is_sieve(@sieve, @held, @ended, @budget)
     and (if @is_eager {
       @held.size == 0 and @routine_size == 0
     } else {
@@ -175,6 +176,15 @@ spec fn are_plans(plans: [Plan; 3], ended: Kinds) -> Bool {
   }
 }
 
+// Whether it lets through each stay that has a held offer from every list that has ended.
+spec fn is_sieve(sieve: Sieve, held: [Listing], ended: Kinds, budget: Money) -> Bool {
+  opaque
+
+  every stay: Stay {
+    if is_live(held, ended, stay, budget) { sieve.lets_through(stay) }
+  }
+}
+
 spec fn lacks_one_of(state: u8, kinds: Kinds) -> Bool {
   state < 8
     and ((has_kind(kinds, :flight) and not has_kind(state, :flight))
@@ -186,7 +196,7 @@ spec fn lacks_one_of(state: u8, kinds: Kinds) -> Bool {
 spec fn holds_no_pair(plan: Plan, kind: Kind, bound: Bound) -> Bool {
   every state: backlog.State {
     every other: Kind {
-      if includes(plan.hold, state) and has_kind(state, other) and not has_kind(state, kind) {
+      if plan.may_hold(state) and has_kind(state, other) and not has_kind(state, kind) {
         not bound.could_pair(kind, other, third_kind(kind, other))
       }
     }
@@ -287,6 +297,16 @@ proof fn Matcher.lacking_is_hopeless(self, stay: Stay) {
   if @is_live(stay) { @offers_are_together(stay) }
 }
 
+proof fn Matcher.sifted_is_hopeless(self, stay: Stay) {
+  require @is_valid(), not @is_eager, not @backlog.is_open_for(stay), not @sieve.lets_through(stay)
+  claim not @is_live(stay)
+
+  if @is_live(stay) {
+    @offers_are_together(stay)
+    prove is_live(@held, @ended, stay, @budget)
+  }
+}
+
 proof fn Matcher.live_stay_is_in_table(self, stay: Stay) {
   require @is_valid(), @is_eager or @backlog.is_open_for(stay)
   claim every kind: Kind {
@@ -329,6 +349,10 @@ proof fn valid_after_holding(before: Matcher, now: Matcher, kind: Kind, offer: O
 
   prove now.has_endings()
   prove have_rising_numbers(now.held)
+  prove every stay: Stay {
+    is_live(now.held, now.ended, stay, now.budget)
+      == is_live(before.held, now.ended, stay, now.budget)
+  }
 }
 
 proof fn fits_after_holding(before: Matcher, now: Matcher, bound: Bound, kind: Kind, offer: Offer) {
@@ -356,10 +380,11 @@ proof fn plan_is_safe(before: Matcher, now: Matcher, kind: Kind, offer: Offer) {
 
   require before.is_valid(), before.is_next(kind, offer), not before.is_eager
   require now.has_taken(before, kind, offer)
-  require if includes(plan.hold, state) {
+  require plan.may_hold(state) or includes(plan.drop, state)
+  require if plan.holds(state, before.sieve, offer.stay) {
     now.has_held(before, kind, offer)
   } else {
-    includes(plan.drop, state) and identical(now, Matcher { ..before, history: now.history })
+    identical(now, Matcher { ..before, history: now.history })
   }
 
   claim now.is_valid()
@@ -367,7 +392,7 @@ proof fn plan_is_safe(before: Matcher, now: Matcher, kind: Kind, offer: Offer) {
     if before.fits(bound) and bound.last_price(kind) <= offer.price { now.fits(bound) }
   }
 
-  if includes(plan.hold, state) {
+  if plan.holds(state, before.sieve, offer.stay) {
     prove not before.backlog.is_open_for(offer.stay)
     valid_after_holding(before, now, kind, offer)
     prove every bound: Bound {
@@ -377,7 +402,12 @@ proof fn plan_is_safe(before: Matcher, now: Matcher, kind: Kind, offer: Offer) {
       fits_after_holding(before, now, bound, kind, offer)
     }
   } else {
-    before.lacking_is_hopeless(offer.stay)
+    if plan.may_hold(state) {
+      before.sifted_is_hopeless(offer.stay)
+    } else {
+      before.lacking_is_hopeless(offer.stay)
+    }
+
     valid_after_dropping(before, now, kind, offer)
   }
 }
@@ -385,7 +415,7 @@ proof fn plan_is_safe(before: Matcher, now: Matcher, kind: Kind, offer: Offer) {
 proof fn Matcher.plan_hides_no_pair(self, bound: Bound, kind: Kind, offer: Offer) {
   require @is_valid(), @is_next(kind, offer), @fits(bound), bound.last_price(kind) <= offer.price
   require not @backlog.is_open_for(offer.stay),
-    includes(@plans[Int(kind)].hold, @backlog.state_for(offer.stay))
+    @plans[Int(kind)].may_hold(@backlog.state_for(offer.stay))
   claim @makes_no_cheaper_pair(bound, kind, offer)
 
   @state_has_held_kinds(offer.stay, kind)
@@ -509,6 +539,7 @@ spec fn Matcher.has_plans_of(self, before: Matcher) -> Bool {
   @held == before.held
     and @budget == before.budget
     and @plans == before.plans
+    and identical(@sieve, before.sieve)
     and @is_eager == before.is_eager
     and @routine_size == before.routine_size
     and @ended == before.ended
@@ -631,9 +662,28 @@ proof fn valid_after_growing(before: Matcher, now: Matcher) {
   }
 }
 
+proof fn valid_after_sifting(before: Matcher, now: Matcher) {
+  require before.is_valid(), now.backlog.is_valid(), now.backlog.has_buckets_of(before.backlog)
+  require now.backlog.kinds == before.backlog.kinds, now.backlog.offers == before.backlog.offers
+  require is_sieve(now.sieve, now.held, now.ended, now.budget)
+  require identical(now, Matcher {
+    ..before,
+    backlog: now.backlog,
+    plans: [Plan {}; 3],
+    sieve: now.sieve,
+    next_check: now.next_check,
+  })
+
+  claim now.is_valid() and now.stands_in_for(before)
+
+  prove every state: backlog.State { not includes(0, state) }
+  prove are_plans(now.plans, now.ended)
+}
+
 proof fn valid_when_eager(before: Matcher, now: Matcher) {
   require before.is_valid(), every stay: Stay { before.backlog.is_open_for(stay) }
   require now.backlog.is_valid(), now.backlog.size() == 0, now.held.size == 0
+  require not now.sieve.is_in_use()
   require every k in 0..3 {
     now.ended_at[k] == if before.ended_at[k] == still_open { still_open } else { 0 }
   }
@@ -642,6 +692,7 @@ proof fn valid_when_eager(before: Matcher, now: Matcher) {
     ..before,
     backlog: now.backlog,
     held: now.held,
+    sieve: now.sieve,
     ended_at: now.ended_at,
     is_eager: true,
     routine_size: 0,
@@ -662,6 +713,7 @@ proof fn valid_after_ending(before: Matcher, now: Matcher, kind: Kind) {
     ended: now.ended,
     ended_at: now.ended_at,
     ending_order: now.ending_order,
+    next_check: now.next_check,
   })
 
   claim now.is_valid() and now.follows_ending(before, kind)
