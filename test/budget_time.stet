@@ -85,7 +85,27 @@ fn few_flights() {
   expect_trips(Market { lists, is_closed: true }.check("few flights", 10, 3.00), 10, 0, 0.27)
 }
 
+// Tries budgets all the way up to the dearest offer. The lists may be short or long,
+// and their offers may match often or hardly ever.
+fn any_market(seed: u64) {
+  var rng = random.new(seed)
+  size = rng.between(100_000, 400_000)
+  destinations = size * [1, 5, 50, 1000][rng.below(4)]
+  lists = List.filled_by(3, _ => {
+    priced_by_position(if rng.chance(0.2) { 100 } else { size }, _ => rng.below(destinations))
+  })
+
+  market = Market { lists, is_closed: rng.chance(0.5) }
+  wanted = [10, 1000][rng.below(2)]
+  for tenths in 1..=10 {
+    budget = Budget(Money.units(size * tenths / 10 - rng.below(size / 10)))
+    _ = market.check("market {seed}", wanted, budget, tolerance: 25)
+  }
+}
+
 fn main() {
+  for seed in 0..30 { any_market(u64(seed)) }
+
   long_lists()
   few_flights()
   very_long_lists()
