@@ -69,6 +69,8 @@ internal type Matcher {
   // The size at which the backlog next needs the care of `make_room`.
   routine_size: Int = 0,
   ended: Kinds = 0,
+  // Whether any list has ended by going past the budget.
+  is_cut_short: Bool = false,
   // For each Kind, the size of the backlog when its list ended.
   ended_at: [Int; 3] = [still_open; 3],
   // The lists that have ended come first, in the order that they did.
@@ -217,7 +219,7 @@ fn plan_for(kind: Kind, bound: Bound, has_sieve: Bool) -> Plan {
 }
 
 // Notes that a list has no more offers within the budget, which it may have been told already.
-internal fn Matcher.end(edit self, kind: Kind) {
+internal fn Matcher.end(edit self, kind: Kind, is_past_budget: Bool = false) {
   proved require @is_valid()
   claim @is_valid() and @history == old @history and @released == old @released
   claim @follows_ending(old self, kind)
@@ -231,6 +233,7 @@ internal fn Matcher.end(edit self, kind: Kind) {
   place = @ending_order.find(kind) else panic("every kind is listed")
   @ending_order.swap(place, @ended.count_ones())
   @ended |= only(kind)
+  if is_past_budget { @is_cut_short = true }
   @plans = [Plan {}; 3]
   @ended_at[Int(kind)] = @backlog.size()
 
@@ -245,8 +248,8 @@ internal fn Matcher.end(edit self, kind: Kind) {
 }
 
 // Opens buckets until the queue has every trip that ties for cheapest, or until none that's held
-// could be within both `limit` and the budget.
-internal inline fn Matcher.catch_up(edit self, limit: Money?) {
+// could be within both `limit` and the budget. `offers_read` includes those that weren't kept.
+internal inline fn Matcher.catch_up(edit self, limit: Money?, offers_read: Int) {
   proved require @is_valid()
   claim @is_caught_up(limit)
   claim @is_valid() and @stands_in_for(old self)
@@ -255,9 +258,13 @@ internal inline fn Matcher.catch_up(edit self, limit: Money?) {
       and lowest <= (limit else lowest)
       and lowest <= @budget
       and lowest <= (@queue.lowest_total() else lowest) {
-    invariant @is_valid() and @has_only_filed_since(old self)
+    invariant @is_valid() and @stands_in_for(old self)
 
-    @open(@backlog.pop_ready() else panic("a bucket is ready"))
+    if @is_stunted(offers_read) {
+      @grow()
+    } else {
+      @open(@backlog.pop_ready() else panic("a bucket is ready"))
+    }
   }
 }
 
@@ -508,6 +515,16 @@ fn file(edit table: OfferTable, edit queue: TripQueue, kind: Kind, offer: Offer)
 fn Matcher.is_crowded(self) -> Bool {
   @backlog.size() >= capacity(@backlog.bucket_bits)
     or @table.group_count() * 2 > 1 << @backlog.bucket_bits
+}
+
+// Whether the backlog would have grown by now with no budget. It then has the same cheap offers in
+// fewer buckets, so far more of them are opened for nothing. Growing only pays once a 64th of the
+// offers have been filed. It also has to be half full, or the offers over the budget would take up
+// memory.
+fn Matcher.is_stunted(self, offers_read: Int) -> Bool {
+  @is_cut_short
+    and min(offers_read - @filed_directly, 2 * @backlog.size()) >= capacity(@backlog.bucket_bits)
+    and @table.entries.size * 64 > @backlog.size()
 }
 
 // Buckets cost little while they're cached, so until then there's one for each offer.

@@ -15,9 +15,9 @@ fn Matcher.add_each(edit self, kind: Kind, from: Int, to: Int, cents: Int) {
 test "offers aren't filed until the limit reaches their trips" {
   var matcher = Matcher.new(0xffff_ffff, 0, Quota.new(none, none), no_budget)
   for kind in Kind.all { matcher.add_each(kind, 0, 2000, 100) }
-  matcher.catch_up(Money(2.99))
+  matcher.catch_up(Money(2.99), 6000)
   expect matcher.table.entries.is_empty()
-  matcher.catch_up(Money(3.00))
+  matcher.catch_up(Money(3.00), 6000)
   expect matcher.table.entries.size == 6000
 }
 
@@ -25,7 +25,7 @@ test "offers aren't filed for trips that are over the budget, even with no limit
   (budget, filed) = each((Budget(2.99), 0), (Budget(3.00), 6000))
   var matcher = Matcher.new(0xffff_ffff, 0, Quota.new(none, none), budget)
   for kind in Kind.all { matcher.add_each(kind, 0, 2000, 100) }
-  matcher.catch_up(none)
+  matcher.catch_up(none, 6000)
   expect matcher.table.entries.size == filed
 }
 
@@ -71,4 +71,15 @@ test "the sieve is only used if nearly all of the newest offers are useless" {
   matcher.end(:flight)
   matcher.sift_if_flooded()
   expect matcher.sieve.is_in_use() == is_sifted
+}
+
+test "the backlog grows as it would have, if a budget has left its buckets crowded" {
+  (is_past_budget, offers_read, bucket_bits) =
+    each((true, 4096, 16), (true, 4095, 12), (false, 4096, 12))
+
+  var matcher = Matcher.new(0xffff_ffff, 0, Quota.new(none, none), 400)
+  for kind in Kind.all { matcher.add_each(kind, 0, 700, 100) }
+  matcher.end(:transfer, is_past_budget)
+  matcher.catch_up(none, offers_read)
+  expect matcher.backlog.bucket_bits == bucket_bits and matcher.table.entries.size == 2100
 }

@@ -362,7 +362,7 @@ fn RankJoin.add_with_care(edit self, list: Kind, offer: Offer) fails Problem {
   // Disorder is reported even past the budget, since it could hide a trip that's within it.
   if @matcher.is_too_dear(offer) and @problem is none and offer.price >= @bound.last_price(list) {
     @bound.record_offer(list, offer.price)
-    @matcher.end(list)
+    @matcher.end(list, is_past_budget: true)
     @matcher.note_dropped(list, offer)
     @raise_bound()
     return
@@ -511,7 +511,10 @@ fn RankJoin.hold_routine(edit self, list: Kind, offers: [Offer]) -> Size {
 }
 
 // Every call that changes the join has to call this, so that a trip that's certain is in the queue.
-inline fn RankJoin.catch_up(edit self) { @matcher.catch_up(@bound.limit()?.total) }
+inline fn RankJoin.catch_up(edit self) {
+  offers_read = Int(@offers_read(:flight)) + @offers_read(:room) + @offers_read(:transfer)
+  @matcher.catch_up(@bound.limit()?.total, offers_read)
+}
 
 // This has to follow each offer, closing and trip, so that no full stay holds the bound down. A
 // search with limits holds no offers, so it never has any to catch up with.

@@ -711,6 +711,7 @@ proof fn valid_after_ending(before: Matcher, now: Matcher, kind: Kind) {
     ..before,
     plans: [Plan {}; 3],
     ended: now.ended,
+    is_cut_short: now.is_cut_short,
     ended_at: now.ended_at,
     ending_order: now.ending_order,
     next_check: now.next_check,
