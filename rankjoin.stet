@@ -469,19 +469,21 @@ inline fn RankJoin.draw_one<E>(edit self, list: Kind, draw: fn(Kind) -> Offer? f
   offer
 }
 
-// Takes offers up to the first that needs more than to be held, and returns how many it took.
+// Takes offers up to the first that needs more than to be held or dropped, and returns how many it
+// took.
 fn RankJoin.hold_routine(edit self, list: Kind, offers: [Offer]) -> Size {
-  proved require not @is_closed(list)
+  proved require not @is_closed(list), not @matcher.is_eager
   claim @has_closed(old self, [])
   claim @released() == (old self).released()
   claim @problem == old @problem
   claim result <= offers.size and @has_added(old self, list, offers[..result])
 
   var price = @bound.last_price(list), count = 0
+  is_past_budget = price > @matcher.budget
 
   for at, offer in offers {
     invariant @matcher.is_valid() and @matcher.fits(@bound)
-    invariant at == 0 or not @matcher.quota.has_limits
+    invariant not @matcher.quota.has_limits and (price > @matcher.budget) == is_past_budget
     invariant count == at
       and price == if at == 0 { @bound.last_price(list) } else { offers[at - 1].price }
     invariant every i in 0..at {
@@ -496,7 +498,12 @@ fn RankJoin.hold_routine(edit self, list: Kind, offers: [Offer]) -> Size {
     }
 
     offers.prefetch(at + lookahead)
-    if offer.price < price or not @matcher.try_hold(list, offer) { break }
+    if offer.price < price { break }
+    if not @matcher.try_hold(list, offer) {
+      if not is_past_budget { break }
+      @matcher.note_dropped(list, offer)
+    }
+
     (price, count) = (offer.price, at + 1)
   }
 
