@@ -25,7 +25,7 @@ type Progress {
   // No unread offer in the list costs less than this.
   unread_offer: Floor = 0,
   // No two matching offers that were read from the other two lists cost less than this together,
-  // unless their stay is full or one of them is over the budget.
+  // unless their stay is full, one of them is over the budget, or this list has ended.
   partners: Floor,
 }
   claim @any_offer <= @unread_offer
@@ -66,8 +66,11 @@ internal fn Bound.last_price(self, kind: Kind) -> Money { @lists[Int(kind)].unre
 internal fn Bound.cheapest_pair(self, missing: Kind) -> Money { @lists[Int(missing)].partners }
 
 // Whether an unread offer of one kind, with any offer of another, could beat their cheapest pair.
+// That doesn't matter once the third list has ended, and then a pair might never be found, since
+// the offers that it can't match are dropped.
 internal fn Bound.could_pair(self, unread: Kind, other: Kind, missing: Kind) -> Bool {
-  @last_price(unread) + @lists[Int(other)].any_offer < @cheapest_pair(missing)
+  not @has_ended(missing)
+    and @last_price(unread) + @lists[Int(other)].any_offer < @cheapest_pair(missing)
 }
 
 // Records a list's next offers, given the prices of the first and the last.
@@ -238,10 +241,13 @@ internal spec fn Bound.has_only_ended(self, before: Bound, kind: Kind, history: 
     }
 }
 
-// Whether two offers are of one kind, or cost at least the cheapest pair that it has for their
-// kinds.
+// Whether two offers are of one kind, or no unread offer could complete them, or they cost at least
+// the cheapest pair that it has for their kinds.
 internal spec fn Bound.has_pair_within(self, a: Listing, b: Listing) -> Bool {
-  a.kind == b.kind or @cheapest_pair(third_kind(a.kind, b.kind)) <= a.offer.price + b.offer.price
+  missing = third_kind(a.kind, b.kind)
+  a.kind == b.kind
+    or @has_ended(missing)
+    or @cheapest_pair(missing) <= a.offer.price + b.offer.price
 }
 
 // Whether each cheapest pair that it has within the budget is the sum of two matching offers.

@@ -209,3 +209,14 @@ test "offers aren't matched to find a pair that would be over the budget" {
   join.add_page(:room, List.filled_by(1000, stay => offer(stay, stay, cents)))
   expect join.matcher.table.entries.is_empty() == not is_matched
 }
+
+test "offers aren't matched to find a pair that only a list that has ended could complete" {
+  var join = RankJoin.new(budget: 400)
+  join.add_page(:flight, List.filled_by(2000, stay => offer(stay, stay, 390_00)))
+  if each(false, true) { join.close(:flight) } else { join.add(:flight, offer(0, 0, 400_01)) }
+  for list in [Kind.room, :transfer] {
+    join.add_page(list, List.filled_by(2000, stay => offer(stay, stay, 20_00)))
+  }
+
+  expect join.matcher.table.entries.is_empty() and join.step() == :done
+}
