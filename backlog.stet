@@ -13,7 +13,6 @@
 
 part proofs/backlog
 
-import hint
 import ./dates { pack_date, unpack_date }
 import ./offer_table { OfferTable }
 import ./rankjoin { Budget, Kind, Money, Offer, Stay }
@@ -89,11 +88,7 @@ internal fn Sieve.new() -> Sieve { Sieve { keys: none } }
 
 internal fn Sieve.is_in_use(self) -> Bool { @keys is not none }
 
-// Inlining this would slow the searches that have no sieve.
-fn Sieve.passes(self, key: u64) -> Bool {
-  hint.no_inline()
-  @keys?.has(key) else true
-}
+fn Sieve.passes(self, key: u64) -> Bool { @keys?.has(key) else true }
 
 // How many offers it has been given, including those that it has handed over.
 internal fn Backlog.size(self) -> Size { @log.size }
@@ -171,7 +166,6 @@ internal inline fn Backlog.try_hold(
   state = @states[bucket]
   if not includes(plan.hold, state) {
     if not includes(plan.sift, state) { return includes(plan.drop, state) }
-    hint.cold_path()
     if not sieve.passes(key) { return true }
   }
 

@@ -75,7 +75,7 @@ internal type Matcher {
   ended_at: [Int; 3] = [still_open; 3],
   // The lists that have ended come first, in the order that they did.
   ending_order: [Kind; 3] = [:flight, :room, :transfer],
-  sieve: Sieve = Sieve.new(),
+  internal readonly sieve: Sieve = Sieve.new(),
   // The size at which the backlog is next checked for a flood of useless offers.
   next_check: Int = Int.max_value(),
   // The offers of the bucket that was last opened. It's only kept to save allocating it again.
@@ -161,7 +161,13 @@ internal inline fn Matcher.add(edit self, kind: Kind, offer: Offer, edit bound: 
 
 // Takes an offer and returns true, if it only has to be held or dropped. It then makes no cheaper
 // pair, and no trip below `lowest_total`. Otherwise the offer has to go to `make_room` and `add`.
-internal inline fn Matcher.try_hold(edit self, kind: Kind, offer: Offer) -> Bool {
+// A literal false for `may_sift` keeps the sieve's code out of the caller's loop.
+internal inline fn Matcher.try_hold(
+  edit self,
+  kind: Kind,
+  offer: Offer,
+  may_sift: Bool = true,
+) -> Bool {
   proved require @is_valid(), @is_next(kind, offer)
   claim @is_valid() and @lowest_total() == (old self).lowest_total()
   claim if result { @has_taken(old self, kind, offer) } else { identical(self, old self) }
@@ -170,9 +176,11 @@ internal inline fn Matcher.try_hold(edit self, kind: Kind, offer: Offer) -> Bool
     if (old self).fits(bound) and bound.last_price(kind) <= offer.price { @fits(bound) }
   }
 
+  plan = if may_sift { @plans[Int(kind)] } else { Plan { ..@plans[Int(kind)], sift: 0 } }
+
   // An early return here makes `next` measurably slower.
-  is_taken = @backlog.size() < @routine_size
-    and @backlog.try_hold(kind, offer, @plans[Int(kind)], @ceiling, @sieve)
+  is_taken =
+    @backlog.size() < @routine_size and @backlog.try_hold(kind, offer, plan, @ceiling, @sieve)
   spec listing = next_listing(@history, kind, offer)
   @held = proof_only(if @backlog.size() > @held.size { @held + [listing] } else { @held })
   @history = proof_only(if is_taken { @history + [listing] } else { @history })

@@ -287,7 +287,12 @@ pub inline fn RankJoin.add_page(edit self, list: Kind, page: [Offer]) fails Prob
     if @matcher.is_eager {
       @matcher.table.prefetch(page[at..])
     } else if @problem is none {
-      at += @hold_routine(list, page[at..])
+      // With a loop of its own, the sieve doesn't slow the searches that have none.
+      at += if @matcher.sieve.is_in_use() {
+        @hold_routine(list, page[at..], may_sift: true)
+      } else {
+        @hold_routine(list, page[at..], may_sift: false)
+      }
     }
 
     @add_with_care(list, page.get(at) else break)
@@ -471,7 +476,7 @@ inline fn RankJoin.draw_one<E>(edit self, list: Kind, draw: fn(Kind) -> Offer? f
 
 // Takes offers up to the first that needs more than to be held or dropped, and returns how many it
 // took.
-fn RankJoin.hold_routine(edit self, list: Kind, offers: [Offer]) -> Size {
+inline fn RankJoin.hold_routine(edit self, list: Kind, offers: [Offer], may_sift: Bool) -> Size {
   proved require not @is_closed(list), not @matcher.is_eager
   claim @has_closed(old self, [])
   claim @released() == (old self).released()
@@ -499,7 +504,7 @@ fn RankJoin.hold_routine(edit self, list: Kind, offers: [Offer]) -> Size {
 
     offers.prefetch(at + lookahead)
     if offer.price < price { break }
-    if not @matcher.try_hold(list, offer) {
+    if not @matcher.try_hold(list, offer, may_sift) {
       if not is_past_budget { break }
       @matcher.note_dropped(list, offer)
     }

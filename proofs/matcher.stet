@@ -377,14 +377,16 @@ proof fn fits_after_holding(before: Matcher, now: Matcher, bound: Bound, kind: K
 proof fn plan_is_safe(before: Matcher, now: Matcher, kind: Kind, offer: Offer) {
   spec state = before.backlog.state_for(offer.stay)
   spec plan = before.plans[Int(kind)]
+  spec is_held = now.held.size > before.held.size
+  spec is_sifted_out = plan.may_hold(state) and not before.sieve.lets_through(offer.stay)
 
   require before.is_valid(), before.is_next(kind, offer), not before.is_eager
   require now.has_taken(before, kind, offer)
-  require plan.may_hold(state) or includes(plan.drop, state)
-  require if plan.holds(state, before.sieve, offer.stay) {
-    now.has_held(before, kind, offer)
+  require if is_held {
+    plan.may_hold(state) and now.has_held(before, kind, offer)
   } else {
-    identical(now, Matcher { ..before, history: now.history })
+    (is_sifted_out or includes(plan.drop, state))
+      and identical(now, Matcher { ..before, history: now.history })
   }
 
   claim now.is_valid()
@@ -392,7 +394,7 @@ proof fn plan_is_safe(before: Matcher, now: Matcher, kind: Kind, offer: Offer) {
     if before.fits(bound) and bound.last_price(kind) <= offer.price { now.fits(bound) }
   }
 
-  if plan.holds(state, before.sieve, offer.stay) {
+  if is_held {
     prove not before.backlog.is_open_for(offer.stay)
     valid_after_holding(before, now, kind, offer)
     prove every bound: Bound {
@@ -402,7 +404,7 @@ proof fn plan_is_safe(before: Matcher, now: Matcher, kind: Kind, offer: Offer) {
       fits_after_holding(before, now, bound, kind, offer)
     }
   } else {
-    if plan.may_hold(state) {
+    if is_sifted_out {
       before.sifted_is_hopeless(offer.stay)
     } else {
       before.lacking_is_hopeless(offer.stay)
