@@ -16,6 +16,7 @@ A destination or a stay is *full* once I've been given as many of its trips as m
 8. No supplier is asked for another offer once no trip within my budget can be left.
 9. An offer never uses up `max_offers` if another list had already ended with no offer within my budget for its stay.
 10. However many such offers I hand in, memory doesn't keep growing with them.
+11. Setting a budget doesn't make a search noticeably slower. The exception is the price of rule 10: one in which nearly all of a great many offers can't match a list that has ended may take two or three times as long.
 
 ## Other rules
 - Equal prices in a list are in order.

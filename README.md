@@ -177,7 +177,7 @@ An offer that costs over about 42 million, or whose stay is backward or a year o
 
 Memory grows with the offers read and the trips taken. A search that keeps over 4,000 offers has 1.6 MB of buckets, and one that reads 336,000 takes about 10 MB in all. The times below are from a noisy virtual machine.
 
-Once a list is closed or past the budget, memory levels off however many offers follow for the stays that it lacks. That happens at about 15 MB, or at a few times what the kept offers take if that's more. After 500,000 flights, which take 14 MB, 50 million such rooms take it to 65 MB, in 1.3 s. If more than about one offer in eight can still match, the others are left in memory beside them.
+Once a list is closed or past the budget, memory levels off however many offers follow for the stays that it lacks. It does so at about 15 MB if few offers are kept, and otherwise at a size that depends on how many are. After 500,000 flights, which take 14 MB, 50 million such rooms take it to 65 MB, in 1.2 s. If the search also has to match all of those flights, it's 125 MB. While more than about one offer in eight can match, the others may stay in memory beside them.
 
 bench/booking.stet runs 1,000 searches over 500,000 flights, a million rooms and 200,000 transfers, in about 2 s (`stet build bench/booking.stet -o tmp/booking && tmp/booking`).
 
@@ -198,7 +198,17 @@ bench/main.stet tries extremes, on lists of ten million offers each. Its times i
 
 A search with limits matches every offer that it keeps, so each one takes up to ten times as long, and more memory. With `max_per_destination: 1`, bench/booking.stet's ten trips read 138,000 offers, in about 18 ms one at a time or 13 ms in pages. test/limits.stet takes 200,000 trips for as many destinations in under a second.
 
-A budget adds no time. test/budget.stet hands in three million offers that are nearly all over its budget, which takes about 20 ms, against 180 ms with no budget.
+A search takes about as long with a budget as without one, or less. These are from test/budget_time.stet, with whole lists as single pages and the same trips either way. Each time is the best of nine runs.
+
+| Offers | Trips | Budget | With it | With none |
+|-|-:|-:|-:|-:|
+| Three lists of 200,000 | 10 | 1,600 | 15 ms | 21 ms |
+| The same | 10 | 1,700 | 18 ms | 23 ms |
+| The same | 10 | 1,900 | 19 ms | 22 ms |
+| Three lists of three million | 363 | 27,900 | 700 ms | 720 ms |
+| 100 flights, a million rooms and a million transfers | 10 | 3.00 | 4.2 ms | 6.3 ms |
+
+The exception is a search in which a list goes past the budget, and over half a million offers follow that nearly all can't match it. Keeping those out of memory has taken up to 1.6 times as long as holding them all with no budget, as in 39 ms against 24 ms.
 
 ## What's proved
 
@@ -237,10 +247,11 @@ The claims are in rankjoin.stet and on the type Matcher, and the lemmas are in p
 ## What's only tested
 
 - A trip is released as soon as it's certain, and a list is only asked for if it could supply the cheapest trip still possible. The search is done, and no supplier is asked, as soon as no trip within the budget can be left. Each step is compared with a brute-force search of how the lists could go on, with and without limits and a budget.
-- `max_offers` stops the join at the right offer, and `lowest_possible()` is as high as it can be. Every call is compared with a plain rank join (tests/plain_join.tests), on generated searches with limits, budgets, odd dates, huge prices, disorder and failing suppliers.
+- `max_offers` stops the join at the right offer, which leaves out those for stays that a closed or past-budget list lacks, and `lowest_possible()` is as high as it can be. Every call is compared with a plain rank join (tests/plain_join.tests), on generated searches with limits, budgets, odd dates, huge prices, disorder and failing suppliers.
 - The seed doesn't change the order of ties, with or without limits or a budget.
 - The trips that are passed over take no time, even if there are quadrillions (test/limits.stet).
 - Large searches finish: lists of 300,000 offers in test/large.stet, pages of a million past the budget in test/budget.stet, and a join that gives up on its backlog with offers still waiting in test/waiting.stet.
 - Memory levels off after a list is closed or past the budget, on generated floods of offers that can't match it (test/memory.stet).
+- A budget doesn't slow a search noticeably, on generated markets with budgets of any amount (test/budget_time.stet).
 - A program that adds the package can be released, with or without a claim of its own, and the examples of a budget and of limits print what they say above (test/importer.sh).
 - Adding an offer to a closed list panics, by `add` or `add_page`. That's checked on every call. An empty page is allowed.
