@@ -678,7 +678,6 @@ proof fn valid_after_sifting(before: Matcher, now: Matcher) {
 
   claim now.is_valid() and now.stands_in_for(before)
 
-  prove every state: backlog.State { not includes(0, state) }
   prove are_plans(now.plans, now.ended)
 }
 
@@ -721,7 +720,6 @@ proof fn valid_after_ending(before: Matcher, now: Matcher, kind: Kind) {
 
   claim now.is_valid() and now.follows_ending(before, kind)
 
-  prove every state: backlog.State { not includes(0, state) }
   prove every stay: Stay {
     if now.is_live(stay) { before.is_live(stay) }
   }
