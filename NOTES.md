@@ -1,7 +1,7 @@
 # Notes
 
 ## Open questions about the spec
-None.
+- Is it all right that rule 10 wins where it clashes with rule 11? If a list goes past the budget, and over half a million offers follow that nearly all can't match it, dropping them can take about one and a half times as long as holding them all with no budget. The ticket lets such a search take two or three times as long to save the memory, so I took it that it is.
 
 ## Rules that must always hold
 A destination or a stay is *full* once I've been given as many of its trips as my limit for it, and so is every stay of a full destination. The limits *allow* a trip if its stay isn't full. With no limits, they allow every trip. A trip is *within my budget* if its total is no more than the budget, or if I set none. A list has *ended* once it's closed, or has had an offer that's over my budget on its own.
@@ -16,7 +16,7 @@ A destination or a stay is *full* once I've been given as many of its trips as m
 8. No supplier is asked for another offer once no trip within my budget can be left.
 9. An offer never uses up `max_offers` if another list had already ended with no offer within my budget for its stay.
 10. However many such offers I hand in, memory doesn't keep growing with them.
-11. Setting a budget doesn't make a search noticeably slower. The exception is the price of rule 10: one in which nearly all of a great many offers can't match a list that has ended may take two or three times as long.
+11. Setting a budget doesn't make a search noticeably slower.
 
 ## Other rules
 - Equal prices in a list are in order.
