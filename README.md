@@ -251,7 +251,7 @@ The claims are in rankjoin.stet and on the type Matcher, and the lemmas are in p
 - The seed doesn't change the order of ties, with or without limits or a budget.
 - The trips that are passed over take no time, even if there are quadrillions (test/limits.stet).
 - Large searches finish: lists of 300,000 offers in test/large.stet, pages of a million past the budget in test/budget.stet, and a join that gives up on its backlog with offers still waiting in test/waiting.stet.
-- Memory levels off after a list is closed or past the budget, on generated floods of offers that can't match it (test/memory.stet).
+- Memory levels off after a list is closed or past the budget, on generated floods of offers that can't match it (test/memory.sh).
 - A budget doesn't slow a search noticeably, on generated markets with budgets of any amount (test/budget_time.stet).
 - A program that adds the package can be released, with or without a claim of its own, and the examples of a budget and of limits print what they say above (test/importer.sh).
 - Adding an offer to a closed list panics, by `add` or `add_page`. That's checked on every call. An empty page is allowed.

@@ -1,4 +1,6 @@
-// Floods searches with offers that can't match a list that has ended, and checks the peak memory.
+// Floods one search with offers that can't match a list that has ended, checks its trips, and
+// prints the peak memory in MB. Its argument is the seed of a search, or how a long list of flights
+// ends.
 
 import random
 import time { Date }
@@ -20,13 +22,6 @@ fn end(edit join: RankJoin, list: Kind, ending: Ending) {
     :closed => join.close(list)
     :past_budget => join.add(list, offer(0, budget.units + 1))
   }
-}
-
-// The peak is the whole program's, so the smaller searches have to come first.
-fn check_peak(name: Str, megabytes: Int) {
-  :ok(_, _, peak) = Process.resource_usage() else panic("the peak memory can't be read")
-  Console.print("{name}: {peak / 1_000_000} MB")
-  if peak >= megabytes * 1_000_000 { panic("useless offers took up memory") }
 }
 
 // Hands in offers at one price, singly if the page size is 1.
@@ -87,12 +82,18 @@ fn long_list(ending: Ending) {
   if not (join.step() is :trip(trip) and trip.total == 310) { panic("the trip is missing") }
 }
 
-fn main() {
-  for seed in 0..60 { any_flood(u64(seed)) }
-  check_peak("floods of eight million", 50)
-
-  for ending in Ending.all {
-    long_list(ending)
-    check_peak("50 million rooms after 500,000 flights, {ending.name}", 100)
+fn main() -> u8 {
+  match Env.args() {
+    [word] if word.to_u64() is some(seed) => any_flood(seed)
+    ["closed"] => long_list(:closed)
+    ["past_budget"] => long_list(:past_budget)
+    else => {
+      Log.line("usage: flood SEED | closed | past_budget")
+      return 2
+    }
   }
+
+  :ok(_, _, peak) = Process.resource_usage() else panic("the peak memory can't be read")
+  Console.print("{peak / 1_000_000}")
+  0
 }
