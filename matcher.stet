@@ -220,6 +220,8 @@ fn plan_for(kind: Kind, bound: Bound, has_sieve: Bool) -> Plan {
       hold &= backlog.having(kind) | backlog.lacking(present)
     }
 
+    // A list that's only past the budget is left to the sieve. This branch is often mispredicted,
+    // which would make a small search slower than with no budget.
     if bound.is_closed(present) { drop |= backlog.lacking(present) }
   }
 
@@ -245,7 +247,8 @@ internal fn Matcher.end(edit self, kind: Kind, is_past_budget: Bool = false) {
   @plans = [Plan {}; 3]
   @ended_at[Int(kind)] = @backlog.size()
 
-  // A sieve takes about twice as long to make as its offers took to hold, so it waits that long.
+  // Making a sieve takes as long as holding twice as many offers, so it waits until that many more
+  // have come.
   @next_check = min(@next_check, max(3 * @backlog.size(), smallest_sifted))
   prove every other: Kind {
     has_kind(@ended, other) == (other == kind or has_kind(old @ended, other))
