@@ -198,7 +198,7 @@ bench/main.stet tries extremes, on lists of ten million offers each. Its times i
 
 A search with limits matches every offer that it keeps, so each one takes up to ten times as long, and more memory. With `max_per_destination: 1`, bench/booking.stet's ten trips read 138,000 offers, in about 18 ms one at a time or 13 ms in pages. test/limits.stet takes 200,000 trips for as many destinations in under a second.
 
-A search takes about as long with a budget as without one, or less. These are from test/budget_time.stet, with whole lists as single pages and the same trips either way. Each time is the best of nine runs.
+A search takes about as long with a budget as without one, or less. These are the searches that end bench/budget.stet, with whole lists as single pages and the same trips either way. Each time is the best of nine runs.
 
 | Offers | Trips | Budget | With it | With none |
 |-|-:|-:|-:|-:|
@@ -252,6 +252,6 @@ The claims are in rankjoin.stet and on the type Matcher, and the lemmas are in p
 - The trips that are passed over take no time, even if there are quadrillions (test/limits.stet).
 - Large searches finish: lists of 300,000 offers in test/large.stet, pages of a million past the budget in test/budget.stet, and a join that gives up on its backlog with offers still waiting in test/waiting.stet.
 - Memory levels off after a list is closed or past the budget, on generated floods of offers that can't match it (test/memory.sh).
-- A budget doesn't slow a search noticeably, on generated markets with budgets of any amount (test/budget_time.stet).
+- A budget doesn't slow a search noticeably, on generated markets with budgets of any amount (test/budget_time.sh).
 - A program that adds the package can be released, with or without a claim of its own, and the examples of a budget and of limits print what they say above (test/importer.sh).
 - Adding an offer to a closed list panics, by `add` or `add_page`. That's checked on every call. An empty page is allowed.

@@ -1,4 +1,5 @@
-// Times searches with a budget and without, for the same trips.
+// Times searches with a budget and without, for the same trips, and panics if one is slower with
+// it.
 
 import random
 import time { Date }

@@ -1,0 +1,9 @@
+#!/bin/sh
+# Checks that a budget doesn't slow a search. A .stet script would get a development build, whose
+# times aren't a user's.
+set -eu
+
+folder=$(mktemp -d)
+trap 'rm -rf "$folder"' EXIT
+stet build bench/budget.stet -o "$folder/budget"
+"$folder/budget"
