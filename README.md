@@ -198,15 +198,15 @@ bench/main.stet tries extremes, on lists of ten million offers each. Its times i
 
 A search with limits matches every offer that it keeps, so each one takes up to ten times as long, and more memory. With `max_per_destination: 1`, bench/booking.stet's ten trips read 138,000 offers, in about 18 ms one at a time or 13 ms in pages. test/limits.stet takes 200,000 trips for as many destinations in under a second.
 
-A search takes about as long with a budget as without one, or less. These are the searches that end bench/budget.stet, with whole lists as single pages and the same trips either way. Each time is the best of nine runs.
+A search takes about as long with a budget as without one, or less. These are the searches that end bench/budget.stet, with whole lists as single pages and the same trips either way. Each time is the best of nine runs, and can be off by a tenth.
 
 | Offers | Trips | Budget | With it | With none |
 |-|-:|-:|-:|-:|
-| Three lists of 200,000 | 10 | 1,600 | 15 ms | 21 ms |
-| The same | 10 | 1,700 | 18 ms | 23 ms |
-| The same | 10 | 1,900 | 19 ms | 22 ms |
-| Three lists of three million | 363 | 27,900 | 700 ms | 720 ms |
-| 100 flights, a million rooms and a million transfers | 10 | 3.00 | 4.2 ms | 6.3 ms |
+| Three lists of 200,000 | 10 | 1,600 | 17 ms | 24 ms |
+| The same | 10 | 1,700 | 19 ms | 25 ms |
+| The same | 10 | 1,900 | 20 ms | 25 ms |
+| Three lists of three million | 363 | 27,900 | 710 ms | 670 ms |
+| 100 flights, a million rooms and a million transfers | 10 | 3.00 | 4.4 ms | 6.7 ms |
 
 The exception is a search in which a list goes past the budget, and over half a million offers follow that nearly all can't match it. Keeping those out of memory has taken up to 1.6 times as long as holding them all with no budget, as in 39 ms against 24 ms.
 
