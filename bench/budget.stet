@@ -2,18 +2,13 @@
 // it.
 
 import random
-import time { Date }
 import unix { Process }
-import ../rankjoin { Budget, Kind, Money, Offer, RankJoin, Stay }
+import ../rankjoin { Budget, Kind, Money, Offer, RankJoin }
+import ../tests/suppliers { offer_to }
 
 // Offer n of each list costs n cents.
 fn priced_by_position(size: Int, destination: fn(Int) -> Int) -> List<Offer> {
-  day = Date { year: 2027, month: 6, day: 5 }
-  List.filled_by(size, at => Offer {
-    id: u64(at),
-    stay: Stay { destination: u32(destination(at)), start: day, end: day },
-    price: Money.units(at),
-  })
+  List.filled_by(size, at => offer_to(destination(at), at))
 }
 
 // Each list is handed in whole, as one page, before any trip is taken.

@@ -3,24 +3,18 @@
 // ends.
 
 import random
-import time { Date }
 import unix { Process }
-import ../rankjoin { Budget, Kind, Money, Offer, RankJoin, Stay, TripLimit }
+import ../rankjoin { Budget, Kind, Offer, RankJoin, TripLimit }
+import ../tests/suppliers { offer_to }
 
 const budget: Budget = 400
-
-fn offer(destination: Int, cents: Int) -> Offer {
-  day = Date { year: 2027, month: 6, day: 1 }
-  stay = Stay { destination: u32(destination), start: day, end: day }
-  Offer { id: u64(destination), stay, price: Money.units(cents) }
-}
 
 type Ending = closed | past_budget
 
 fn end(edit join: RankJoin, list: Kind, ending: Ending) {
   match ending {
     :closed => join.close(list)
-    :past_budget => join.add(list, offer(0, budget.units + 1))
+    :past_budget => join.add(list, offer_to(0, budget.units + 1))
   }
 }
 
@@ -34,7 +28,7 @@ fn supply(
 ) {
   var page = List<Offer>()
   for at in 0..count {
-    page.push(offer(destination(at), 100_00))
+    page.push(offer_to(destination(at), 100_00))
     if page.size < page_size and at + 1 < count { continue }
     if page_size == 1 { join.add(list, page[0]) } else { join.add_page(list, page) }
     page.clear()
@@ -74,11 +68,11 @@ fn any_flood(seed: u64) {
 
 fn long_list(ending: Ending) {
   var join = if ending == :closed { RankJoin.new() } else { RankJoin.new(budget: budget) }
-  for destination in 0..500_000 { join.add(:flight, offer(destination, 100_00)) }
+  for destination in 0..500_000 { join.add(:flight, offer_to(destination, 100_00)) }
   end(edit join, :flight, ending)
-  join.add(:room, offer(0, 200_00))
-  for at in 0..50_000_000 { join.add(:room, offer(500_000 + at, 200_00)) }
-  join.add(:transfer, offer(0, 10_00))
+  join.add(:room, offer_to(0, 200_00))
+  for at in 0..50_000_000 { join.add(:room, offer_to(500_000 + at, 200_00)) }
+  join.add(:transfer, offer_to(0, 10_00))
   if not (join.step() is :trip(trip) and trip.total == 310) { panic("the trip is missing") }
 }
 

@@ -1,15 +1,9 @@
 // Hands in pages that run far past the budget, and checks the answers, the room and the time.
 
-import time { Date }
-import ../rankjoin { Budget, Kind, Money, Offer, RankJoin, Stay, TripLimit }
+import ../rankjoin { Budget, Kind, Money, Offer, RankJoin, TripLimit }
+import ../tests/suppliers { offer_to }
 
 const list_size = 1_000_000
-
-fn offer(destination: Int, cents: Int) -> Offer {
-  day = Date { year: 2027, month: 6, day: 1 }
-  stay = Stay { destination: u32(destination), start: day, end: day }
-  Offer { id: u64(destination), stay, price: Money.units(cents) }
-}
 
 // Hands in the whole lists, and returns the totals of up to a thousand trips.
 fn search(take join: RankJoin, lists: [List<Offer>]) -> List<Money> {
@@ -43,7 +37,7 @@ fn check(name: Str, lists: [List<Offer>], budget: Budget, max_per_stay: TripLimi
 }
 
 fn main() {
-  lists = List.filled(3, List.filled_by(list_size, at => offer(at, at)))
+  lists = List.filled(3, List.filled_by(list_size, at => offer_to(at, at)))
   check("long pages", lists, 10.00)
   check("long pages, with a limit", lists, 10.00, 1)
 }

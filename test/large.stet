@@ -4,6 +4,7 @@
 import random
 import time { Date }
 import ../rankjoin { Kind, Money, Offer, RankJoin, Stay }
+import ../tests/suppliers { search_to_end }
 
 const list_size = 300_000
 
@@ -40,21 +41,16 @@ fn full_join(lists: [List<Offer>]) -> List<Row> {
 }
 
 fn rank_join(lists: [List<Offer>], given_whole: [Kind]) -> List<Row> {
-  var join = RankJoin.new(), drawn = [0; 3], rows = List<Row>()
+  var join = RankJoin.new()
   for list in given_whole {
     join.add_page(list, lists[Int(list)])
     join.close(list)
   }
 
-  loop {
-    trip = join.next(list => {
-      drawn[Int(list)] += 1
-      lists[Int(list)].get(drawn[Int(list)] - 1)
-    }) else return rows
-
+  search_to_end(edit join, lists, :drawn).map(trip => {
     if trip.stay != lists[0][Int(trip.flight.id)].stay { panic("a trip has the wrong stay") }
-    rows.push((trip.total, trip.flight.id, trip.room.id, trip.transfer.id))
-  }
+    (trip.total, trip.flight.id, trip.room.id, trip.transfer.id)
+  })
 }
 
 fn main() {

@@ -1,31 +1,15 @@
 // Runs searches with limits that would take minutes or more if a full stay cost any time.
 
-import time { Date }
-import ../rankjoin { Kind, Money, Offer, RankJoin, Stay, Trip }
-
-// An offer's id is its position, and each `day` gives the destination another stay.
-fn offer(position: Int, destination: Int, day: Int, cents: Int) -> Offer {
-  start = Date.from_day_number(day)
-  stay = Stay { destination: u32(destination), start, end: start }
-  Offer { id: u64(position), stay, price: Money.units(cents) }
-}
+import ../rankjoin { Kind, Offer, RankJoin, Trip }
+import ../tests/suppliers { offer_to, search_to_end }
 
 // Returns every trip of three lists that are all the same, either drawn or handed in whole.
 fn all_trips(take join: RankJoin, offers: [Offer], is_given_whole: Bool) -> List<Trip> {
-  var drawn = [0; 3], trips = List<Trip>()
   if is_given_whole {
     for list in Kind.all { join.add_page(list, offers) }
-    drawn = [offers.size; 3]
   }
 
-  loop {
-    trips.push(
-      join.next(list => {
-        drawn[Int(list)] += 1
-        offers.get(drawn[Int(list)] - 1)
-      }) else return trips
-    )
-  }
+  search_to_end(edit join, List.filled(3, copy offers), :drawn)
 }
 
 // `expected` has each trip's destination, and its total in cents. Each search takes under a second
@@ -47,22 +31,22 @@ fn main() {
   check(
     "two offers for each of many destinations",
     RankJoin.new(max_per_destination: 1),
-    List.filled_by(2 * size, at => offer(at, at / 2 + 1, 0, at / 2 + 1)),
+    List.filled_by(2 * size, at => offer_to(at / 2 + 1, at / 2 + 1)),
     List.filled_by(size, at => (at + 1, 3 * (at + 1))),
   )
 
-  last = offer(size, 2, 0, 50_00)
+  last = offer_to(2, 50_00)
   check(
     "one stay with quadrillions of trips",
     RankJoin.new(max_per_stay: 3),
-    List.filled_by(size, at => offer(at, 1, 0, 1_00)) + [last],
+    List.filled(size, offer_to(1, 1_00)) + [last],
     [(1, 3_00), (1, 3_00), (1, 3_00), (2, 150_00)],
   )
 
   check(
     "one destination with many stays",
     RankJoin.new(max_per_destination: 2, max_per_stay: 1),
-    List.filled_by(size, at => offer(at, 1, at, 1_00)) + [last],
+    List.filled_by(size, at => offer_to(1, 1_00, day: at)) + [last],
     [(1, 3_00), (1, 3_00), (2, 150_00)],
   )
 }

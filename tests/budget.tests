@@ -2,10 +2,11 @@
 
 import sim
 import tasks
-import ../rankjoin { Budget, Kind, Money, Offer, OutOfOrder, RankJoin, Trip, TripLimit }
+import ../rankjoin { Budget, Kind, Money, Offer, OutOfOrder, RankJoin, TripLimit }
 import ./plain { Limits, is_limited_join }
 import ./samples { limited_join, offer }
-import ./whole_search { Way, all_trips, lisbon_1, naples, porto, priced, random_search, totals }
+import ./suppliers { Way, offer_to, search_to_end }
+import ./whole_search { all_trips, lisbon_1, naples, porto, priced, random_search, totals }
 
 test "trips are given up to and including the budget" {
   expect totals(Limits { budget: 321 }) == [310, 314, 317, 321]
@@ -156,35 +157,9 @@ test "an offer over the budget ends the search at once, if its list only had ful
   expect join.lowest_possible() is none and join.step() == :done
 }
 
-// Its stays are all on the same dates.
-fn offer_to(destination: Int, cents: Int) -> Offer { offer(destination, destination * 4, cents) }
-
 // Only the last of its 200,000 offers is for a destination that has a flight.
 fn mostly_unreachable(cents: Int) -> List<Offer> {
   List.filled_by(199_999, at => offer_to(1000 + at, cents)) + [offer_to(0, cents)]
-}
-
-fn search_to_end(edit join: RankJoin, lists: [List<Offer>], is_paged: Bool) -> List<Trip> {
-  var trips = List<Trip>(), drawn = [0; 3]
-  while not is_paged {
-    trips.push(
-      join.next(list => {
-        drawn[Int(list)] += 1
-        lists[Int(list)].get(drawn[Int(list)] - 1)
-      }) else return trips
-    )
-  }
-
-  loop {
-    match join.step() {
-      :trip(trip) => trips.push(trip)
-      :needs(list) => {
-        page = lists[Int(list)][join.offers_read(list)..].first_items(256)
-        if page.is_empty() { join.close(list) } else { join.add_page(list, page) }
-      }
-      :done => return trips
-    }
-  }
 }
 
 test "a search doesn't run out of room for stays that a list past the budget lacks" {
@@ -192,7 +167,8 @@ test "a search doesn't run out of room for stays that a list past the budget lac
   flights = List.filled_by(100, at => offer_to(at, 100_00)) + [offer_to(100, 400_01)]
   lists = [flights, mostly_unreachable(200_00), mostly_unreachable(10_00)]
   var join = limited_join(Limits { per_stay: each(none, some(TripLimit(1))), budget: 400 }, 1000)
-  expect search_to_end(edit join, lists, each(false, true)).map(trip => trip.total) == [310]
+  trips = search_to_end(edit join, lists, each(Way.drawn, :in_pages), page_size: 256)
+  expect trips.map(trip => trip.total) == [310]
   expect Kind.all.map(list => Int(join.offers_read(list))) == [101, 200_000, 200_000]
   expect not join.is_closed(:flight)
 }

@@ -5,7 +5,8 @@ import tasks
 import ../rankjoin { Kind, Money, OutOfOrder, RankJoin, TripLimit }
 import ./plain { Limits, is_limited_join }
 import ./samples { limited_join, offer }
-import ./whole_search { Way, all_trips, lisbon_1, lisbon_2, naples, priced, random_search, totals }
+import ./suppliers { Way }
+import ./whole_search { all_trips, lisbon_1, lisbon_2, naples, priced, random_search, totals }
 
 test "with no limits, every trip is given" {
   expect totals(Limits {}) == [310, 314, 317, 321, 322, 337, 373]

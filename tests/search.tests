@@ -4,21 +4,11 @@ import random
 import ../rankjoin { Kind, Money, Offer, OutOfOrder, RankJoin, Trip }
 import ./plain { full_join, same_ranking }
 import ./samples { Arrival, empty_lists, offer }
-
-type Suppliers { lists: List<List<Offer>>, drawn: [Int; 3] = [0; 3] }
-
-// It panics if a list is asked again after it has ended.
-fn Suppliers.draw(edit self, kind: Kind) -> Offer? {
-  at = @drawn[Int(kind)]
-  if at > @lists[Int(kind)].size { panic("the list has ended") }
-  @drawn[Int(kind)] += 1
-  @lists[Int(kind)].get(at)
-}
+import ./suppliers { Suppliers }
 
 fn Suppliers.cheapest(edit self, count: Int = Int.max_value(), seed: u64 = 0) -> List<Trip> {
-  var join = RankJoin.new(seed: seed), trips = List<Trip>()
-  while trips.size < count and join.next(kind => @draw(kind)) is some(trip) { trips.push(trip) }
-  trips
+  var join = RankJoin.new(seed: seed)
+  @draw_trips(edit join, count)
 }
 
 fn random_lists(seed: u64) -> List<List<Offer>> {

@@ -1,9 +1,10 @@
 // Lists and whole searches that the tests of the limits and of the budget share.
 
 import random
-import ../rankjoin { Kind, Money, Offer, Trip, TripLimit }
+import ../rankjoin { Money, Offer, Trip, TripLimit }
 import ./plain { Limits }
 import ./samples { empty_lists, limited_join, offer }
+import ./suppliers { Way, search_to_end }
 
 // These are the numbers of stays. The first two are both in Lisbon.
 pub const lisbon_1 = 0
@@ -16,40 +17,14 @@ pub fn priced(offers: [(Int, Int)]) -> List<Offer> {
   List.filled_by(offers.size, id => offer(id, offers[id].0, offers[id].1 * 100))
 }
 
-// How the offers get to the join.
-pub type Way = drawn | singly | in_pages | all_at_once
-
 pub fn all_trips(lists: [List<Offer>], limits: Limits, way: Way, seed: u64 = 0) -> List<Trip> {
-  var join = limited_join(limits, seed: seed), trips = List<Trip>(), drawn = [0; 3]
-  if way == :drawn {
-    loop {
-      trips.push(
-        join.next(list => {
-          drawn[Int(list)] += 1
-          lists[Int(list)].get(drawn[Int(list)] - 1)
-        }) else return trips
-      )
-    }
-  }
-
-  if way == :all_at_once {
-    for list in Kind.all { join.add_page(list, lists[Int(list)]) }
-  }
-
-  loop {
-    match join.step() {
-      :trip(trip) => trips.push(trip)
-      :needs(list) => match lists[Int(list)][join.offers_read(list)..] {
-        [] => join.close(list)
-        [first, ..] if way == :singly => join.add(list, first)
-        rest => join.add_page(list, rest.first_items(3))
-      }
-      :done => return trips
-    }
-  }
+  var join = limited_join(limits, seed: seed)
+  search_to_end(edit join, lists, way)
 }
 
-// Runs a whole search of the tickets' lists, once in each way.
+// Searches a small market, once in each way, and returns the totals of its trips. A full join has
+// four trips for lisbon_1, at 310, 314, 317 and 321. It has one for lisbon_2 at 322, one for naples
+// at 337 and one for porto at 373.
 pub fn totals(limits: Limits) -> List<Money> {
   lists = [
     priced([(lisbon_1, 100), (lisbon_1, 104), (lisbon_2, 110), (naples, 120), (porto, 150)]),
