@@ -114,6 +114,33 @@ test "offers over the budget are read but need no room, and their list stays ope
   expect join.lowest_possible() is none and join.step() == :done and not join.is_closed(:flight)
 }
 
+test "a list that's past the budget can be closed, and closed again" {
+  var join = RankJoin.new(budget: 400)
+  hand_in(edit join, :flight, priced([(lisbon_1, 100)]) + [offer(1, naples, 400_01)])
+  for _ in 0..2 { join.close(:flight) }
+  join.add(:room, offer(2, lisbon_1, 200_00))
+  join.add(:transfer, offer(3, lisbon_1, 10_00))
+  expect join.step() is :trip(trip) and trip.total == 310
+  expect join.lowest_possible() == Money(310)
+
+  join.close(:room)
+  join.close(:transfer)
+  expect join.step() == :done
+}
+
+// The backlog only holds an offer that costs less than 42,949,672.95.
+test "a budget is exact around the highest price that can be held" {
+  amounts = [Money(42_949_672.94), 42_949_672.95, 42_949_672.96]
+  (price, budget) = (each(amounts), each(amounts))
+  var join = RankJoin.new(budget: Budget(budget))
+  for list in [Kind.room, :transfer] { join.add(list, offer(0, lisbon_1, 0)) }
+  join.add(:flight, offer(0, naples, 0))
+  hand_in(edit join, :flight, [offer(1, lisbon_1, price.units)])
+  for list in Kind.all { join.close(list) }
+  if price <= budget { expect join.step() is :trip(trip) and trip.total == price }
+  expect join.step() == :done
+}
+
 test "disorder past the budget is still reported" {
   var join = past_the_budget()
   late = offer(7, lisbon_1, each(100_00, 499_99))

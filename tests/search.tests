@@ -1,10 +1,10 @@
 // Whole searches, through the calls that a user has.
 
 import random
-import ../rankjoin { Kind, Money, Offer, OutOfOrder, RankJoin, Trip }
+import ../rankjoin { Kind, Money, Offer, OutOfOrder, Problem, RankJoin, Trip, TripLimit }
 import ./plain { full_join, same_ranking }
 import ./samples { Arrival, empty_lists, offer }
-import ./suppliers { Suppliers }
+import ./suppliers { Suppliers, offer_to }
 
 fn Suppliers.cheapest(edit self, count: Int = Int.max_value(), seed: u64 = 0) -> List<Trip> {
   var join = RankJoin.new(seed: seed)
@@ -130,6 +130,49 @@ test "a list that goes out of order fails the search" {
   }
 
   expect suppliers.cheapest() fails :out_of_order(OutOfOrder { list: :room, position: 1, .. })
+}
+
+test "a search that has stopped still takes an empty page and a closing, and nothing else" {
+  var join = RankJoin.new()
+  report = Problem.out_of_order(OutOfOrder {
+    list: :room,
+    position: 1,
+    id: 0,
+    price: 199,
+    previous_price: 200,
+  })
+
+  expect join.add_page(:room, [offer_to(0, 200_00), offer_to(0, 199_00)]) fails report
+  join.add_page(:flight, [])
+  join.add_page(:room, [])
+  join.close(:room)
+  expect join.step() fails report
+  expect join.lowest_possible() fails report
+  expect join.add(:flight, offer_to(0, 100_00)) fails report
+  expect Kind.all.map(list => Int(join.offers_read(list))) == [0, 1, 0]
+}
+
+test "a page that's handed in twice gives its trips twice" {
+  (max_per_stay, count) = each((none, 2), (some(TripLimit(1)), 1))
+  var join = RankJoin.new(max_per_stay: max_per_stay)
+  for _ in 0..2 { join.add_page(:flight, [offer(7, 0, 100_00)]) }
+  join.add(:room, offer(1, 0, 200_00))
+  join.add(:transfer, offer(2, 0, 10_00))
+  for list in Kind.all { join.close(list) }
+  for _ in 0..count {
+    expect join.step() is :trip(trip) and trip.total == 310 and trip.flight.id == 7
+  }
+
+  expect join.step() == :done
+}
+
+test "a page that runs out of room stops the search, even if a trip was certain" {
+  var join = RankJoin.new(max_offers: 3)
+  join.add(:flight, offer_to(0, 100_00))
+  join.add(:transfer, offer_to(0, 10_00))
+  expect join.add_page(:room, [offer_to(0, 200_00), offer_to(0, 201_00)]) fails :too_many_offers(3)
+  expect join.offers_read(:room) == 1
+  expect join.step() fails :too_many_offers(3)
 }
 
 data Unreachable {}
