@@ -186,7 +186,7 @@ bench/booking.stet runs 1,000 searches over 500,000 flights, a million rooms and
 | Ten trips | 101,000 | 1.8 ms | 1.2 ms |
 | A thousand trips | 336,000 | 9 ms | 6 ms |
 
-bench/main.stet tries extremes, on lists of ten million offers each. Its times include making the offers.
+bench/extremes.stet tries extremes, on lists of ten million offers each. Its times include making the offers.
 
 | Search | Offers read | One at a time | In pages of 256 |
 |-|-:|-:|-:|
@@ -198,7 +198,7 @@ bench/main.stet tries extremes, on lists of ten million offers each. Its times i
 
 A search with limits matches every offer that it keeps, so each one takes up to ten times as long, and more memory. With `max_per_destination: 1`, bench/booking.stet's ten trips read 138,000 offers, in about 18 ms one at a time or 13 ms in pages. test/limits.stet takes 200,000 trips for as many destinations in under a second.
 
-A search takes about as long with a budget as without one, or less. These are the searches that end bench/budget.stet, with whole lists as single pages and the same trips either way. Each time is the best of nine runs, and can be off by a tenth.
+A search takes about as long with a budget as without one, or less. These are the searches that end test/optimized/budget_time.stet, with whole lists as single pages and the same trips either way. Each time is the best of nine runs, and can be off by a tenth.
 
 | Offers | Trips | Budget | With it | With none |
 |-|-:|-:|-:|-:|

@@ -6,10 +6,10 @@ set -eu
 
 folder=$(mktemp -d)
 trap 'rm -rf "$folder"' EXIT
-stet build bench/flood.stet -o "$folder/flood"
+stet build test/optimized/memory.stet -o "$folder/memory"
 
 check() {
-  peak=$("$folder/flood" "$1")
+  peak=$("$folder/memory" "$1")
   echo "flood $1: $peak MB"
   test "$peak" -lt "$2"
 }

@@ -1,4 +1,4 @@
-// Times searches on made-up lists. Its argument is how many offers each list has.
+// Times extreme searches on made-up lists. Its argument is how many offers each list has.
 
 import splitmix
 import time { Date }
@@ -70,7 +70,7 @@ fn main() -> u8 {
     [] => 10_000_000
     [word] if word.to_int() is some(number) and number >= 100 => number
     else => {
-      Log.line("usage: bench [OFFERS], where each list has at least 100 offers")
+      Log.line("usage: extremes [OFFERS], where each list has at least 100 offers")
       return 2
     }
   }

@@ -1,11 +1,11 @@
 // Floods one search with offers that can't match a list that has ended, checks its trips, and
 // prints the peak memory in MB. Its argument is the seed of a search, or how a long list of flights
-// ends.
+// ends. test/memory.sh builds it, and judges the peak.
 
 import random
 import unix { Process }
-import ../rankjoin { Budget, Kind, Offer, RankJoin, TripLimit }
-import ../tests/suppliers { offer_to }
+import ../../rankjoin { Budget, Kind, Offer, RankJoin, TripLimit }
+import ../../tests/suppliers { offer_to }
 
 const budget: Budget = 400
 
@@ -82,7 +82,7 @@ fn main() -> u8 {
     ["closed"] => long_list(:closed)
     ["past_budget"] => long_list(:past_budget)
     else => {
-      Log.line("usage: flood SEED | closed | past_budget")
+      Log.line("usage: memory SEED | closed | past_budget")
       return 2
     }
   }

@@ -1,10 +1,10 @@
 // Times searches with a budget and without, for the same trips, and panics if one is slower with
-// it.
+// it. test/budget_time.sh builds and runs it.
 
 import random
 import unix { Process }
-import ../rankjoin { Budget, Kind, Money, Offer, RankJoin }
-import ../tests/suppliers { offer_to }
+import ../../rankjoin { Budget, Kind, Money, Offer, RankJoin }
+import ../../tests/suppliers { offer_to }
 
 // Offer n of each list costs n cents.
 fn priced_by_position(size: Int, destination: fn(Int) -> Int) -> List<Offer> {
