@@ -3,7 +3,7 @@
 
 import random
 import unix { Process }
-import ../../rankjoin { Budget, Kind, Money, Offer, RankJoin }
+import ../../rankjoin { Budget, Kind, Money, Offer, RankJoin, TripLimit }
 import ../../tests/suppliers { offer_to }
 
 // Offer n of each list costs n cents.
@@ -12,7 +12,13 @@ fn priced_by_position(size: Int, destination: fn(Int) -> Int) -> List<Offer> {
 }
 
 // Each list is handed in whole, as one page, before any trip is taken.
-type Market { lists: List<List<Offer>>, is_closed: Bool = false }
+type Market {
+  lists: List<List<Offer>>,
+  is_closed: Bool = false,
+  max_per_stay: TripLimit? = none,
+  // This only applies to the search with the budget.
+  max_offers: u32 = 0xffff_ffff,
+}
 
 fn random_market(size: Int, destinations: Int) -> Market {
   var rng = random.new(1)
@@ -20,7 +26,9 @@ fn random_market(size: Int, destinations: Int) -> Market {
 }
 
 fn Market.totals(self, wanted: Int, budget: Budget?) -> List<Money> {
-  var join = RankJoin.new(budget: budget), totals = List<Money>()
+  max_offers = if budget is none { 0xffff_ffff } else { @max_offers }
+  var join = RankJoin.new(max_offers, max_per_stay: @max_per_stay, budget: budget)
+  var totals = List<Money>()
   for list in Kind.all {
     join.add_page(list, @lists[Int(list)])
     if @is_closed { join.close(list) }
@@ -81,6 +89,13 @@ fn few_flights() {
   expect_trips(Market { lists, is_closed: true }.check("few flights", 10, 3.00), 10, 0, 0.27)
 }
 
+// Only 1,001 offers of each list are within the budget, and there's just room for those.
+fn far_past_the_budget(max_per_stay: TripLimit?) {
+  lists = List.filled(3, priced_by_position(1_000_000, at => at))
+  market = Market { lists, max_per_stay, max_offers: 3003 }
+  expect_trips(market.check("far past the budget", 1000, 10.00), 334, 0, 9.99)
+}
+
 // Tries budgets all the way up to the dearest offer. The lists may be short or long,
 // and their offers may match often or hardly ever.
 fn any_market(seed: u64) {
@@ -104,5 +119,7 @@ fn main() {
 
   long_lists()
   few_flights()
+  far_past_the_budget(max_per_stay: none)
+  far_past_the_budget(max_per_stay: 1)
   very_long_lists()
 }
