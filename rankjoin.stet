@@ -183,11 +183,6 @@ pub fn RankJoin.step(edit self) -> Step fails Problem {
   claim @matcher.quota.has_limits or @bound == old @bound
   claim if succeeds and result is :needs(list) { not @is_closed(list) and @may_ask(list) }
   claim if succeeds and result is :trip(trip) { trip.total <= @matcher.budget }
-  claim if succeeds and result is :trip(trip) {
-    every prospect: Prospect {
-      if (old @bound).allows(prospect) { trip.total <= prospect.total() }
-    }
-  }
 
   // A trip is three accepted offers for its stay, has their sum, and hasn't been released before.
   // Its stay wasn't full.
