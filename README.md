@@ -61,7 +61,7 @@ while trips.size < 10 {
 | `next(draw)` | Returns the next trip, or none. If `draw` fails, so does the call, and you can try again, so don't move on in a list until you have its offer. |
 | `step()` | Releases a trip, names the list to read next, or says that there are no more trips. |
 | `add(list, offer)`, `add_page(list, offers)` | Take a list's next offers, whether or not they were asked for. The list must be open. |
-| `close(list)` | Says that a list has ended. |
+| `close(list)` | Says that a list has no more offers. |
 | `lowest_possible()` | Returns the least that the next trip could cost, or none if there can't be one. |
 | `offers_read(list)`, `is_closed(list)` | Say how far a list has got. |
 
@@ -169,7 +169,7 @@ Most offers that are read never end up in a trip, so the join puts off matching 
 - offer_table.stet files an open bucket's offers by stay, in flat lists under an open-addressing index.
 - trip_queue.stet matches each filed offer, but queues only its cheapest trip until that one is taken.
 - bound.stet tracks the cheapest trip that unread offers could make, and names a list that could supply it.
-- quota.stet counts the trips given in a search with limits, and floors.stet keeps the cheapest offers and pairs of the stays that aren't full, for the bound. Such a search doesn't use the backlog.
+- quota.stet counts the trips given in a search with limits, and cheapest.stet keeps the cheapest offers and pairs of the stays that aren't full, for the bound. Such a search doesn't use the backlog.
 
 An offer that costs over about 42 million, or whose stay is backward or a year or longer, is filed at once. That's only slower.
 

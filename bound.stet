@@ -1,4 +1,4 @@
-// Tracks the least that a trip could cost if it uses an offer that hasn't been read.
+// Tracks the threshold, which is the least that a trip could cost if it uses an unread offer.
 //
 // An unread offer costs at least as much as the last one read from its list. Its two partners are
 // either a pair that's already known to match, or one known offer and another unread one. (Three
@@ -15,29 +15,29 @@ import ./rankjoin { Budget, Kind, Money, Offer, Price }
 // in a Money, so the sums need no special cases.
 internal const unavailable: Money = 20_000_000_000_000_000
 
-type Floor = Money where 0 <= it <= unavailable
+type LowerBound = Money where 0 <= it <= unavailable
 
 // What's known about one list.
 type Progress {
   offers_read: Size = 0,
   // No offer in the list costs less than this, unless it can't be in a trip that the limits allow.
-  any_offer: Floor = 0,
+  cheapest_offer: LowerBound = 0,
   // No unread offer in the list costs less than this.
-  unread_offer: Floor = 0,
+  unread_offer: LowerBound = 0,
   // No two matching offers that were read from the other two lists cost less than this together,
   // unless their stay is full, one of them is over the budget, or this list has ended.
-  partners: Floor,
+  partners: LowerBound,
 }
-  claim @any_offer <= @unread_offer
+  claim @cheapest_offer <= @unread_offer
 
 // `lists` is indexed by Kind.
 internal type Bound { lists: [Progress; 3], internal readonly budget: Budget }
 
 // No trip with an unread offer costs less than `total`, and reading this list could raise that.
-internal data Limit { total: Money, list: Kind }
+internal data Threshold { total: Money, list: Kind }
 
-// A limit, which may be unavailable, and how many offers its list can give at its last price before
-// it's another list's turn.
+// A threshold, which may be unavailable, and how many offers its list can give at its last price
+// before it's another list's turn.
 internal data Turn { total: Money, list: Kind, offers: Int }
 
 // It starts as if it knew of pairs that are just over the budget, so that no time goes into finding
@@ -70,7 +70,7 @@ internal fn Bound.cheapest_pair(self, missing: Kind) -> Money { @lists[Int(missi
 // the offers that it can't match are dropped.
 internal fn Bound.could_pair(self, unread: Kind, other: Kind, missing: Kind) -> Bool {
   not @has_ended(missing)
-    and @last_price(unread) + @lists[Int(other)].any_offer < @cheapest_pair(missing)
+    and @last_price(unread) + @lists[Int(other)].cheapest_offer < @cheapest_pair(missing)
 }
 
 // Records a list's next offers, given the prices of the first and the last.
@@ -85,7 +85,7 @@ internal inline fn Bound.record_offers(
 
   edit list = @lists[Int(kind)]
   list.unread_offer = last
-  if list.offers_read == 0 { list.any_offer = first }
+  if list.offers_read == 0 { list.cheapest_offer = first }
   list.offers_read += count
 }
 
@@ -101,28 +101,30 @@ internal fn Bound.record_pair(edit self, missing: Kind, a: Price, b: Price) {
 
 // Forgets the offers and pairs that it had, and takes the cheapest that still count, if any do. An
 // unread offer always counts, since it could be for a new destination.
-internal fn Bound.set_floors(edit self, kind: Kind, offer: Money?, partners: Money?) {
+internal fn Bound.set_cheapest(edit self, kind: Kind, offer: Money?, partners: Money?) {
   edit list = @lists[Int(kind)]
-  list.any_offer = min(offer else unavailable, list.unread_offer)
+  list.cheapest_offer = min(offer else unavailable, list.unread_offer)
   list.partners = partners else unavailable
 }
 
 internal fn Bound.close(edit self, kind: Kind) {
   edit list = @lists[Int(kind)]
   list.unread_offer = unavailable
-  if list.offers_read == 0 { list.any_offer = unavailable }
+  if list.offers_read == 0 { list.cheapest_offer = unavailable }
 }
 
 // Returns none if no unread offer could be part of a trip.
-internal inline fn Bound.limit(self) -> Limit? {
+internal inline fn Bound.threshold(self) -> Threshold? {
   claim every prospect: Prospect {
-    if @allows(prospect) { result is some(limit) and limit.total <= prospect.total() }
+    if @allows(prospect) {
+      result is some(threshold) and threshold.total <= prospect.total()
+    }
   }
 
-  claim if result is some(limit) { not @is_closed(limit.list) }
+  claim if result is some(threshold) { not @is_closed(threshold.list) }
 
   turn = @turn()
-  if turn.total < unavailable { Limit { total: turn.total, list: turn.list } } else { none }
+  if turn.total < unavailable { Threshold { total: turn.total, list: turn.list } } else { none }
 }
 
 // If several lists hold the bound down equally, it names the one that has been read least. Reading
@@ -152,7 +154,7 @@ inline fn Bound.rank(self, kind: Kind, total: Money) -> Int {
 inline fn Bound.lowest_with_unread(self, kind: Kind) -> Money {
   (one, other) = kind.partners()
   (own, a, b) = (@lists[Int(kind)], @lists[Int(one)], @lists[Int(other)])
-  with_another_unread = min(a.any_offer + b.unread_offer, a.unread_offer + b.any_offer)
+  with_another_unread = min(a.cheapest_offer + b.unread_offer, a.unread_offer + b.cheapest_offer)
   own.unread_offer + min(own.partners, with_another_unread)
 }
 
@@ -170,15 +172,17 @@ spec fn Bound.describes_list(self, kind: Kind, history: [Listing]) -> Bool {
     and (@is_closed(kind) or @last_price(kind) == (list.last()?.price else 0))
 }
 
-// Whether it has each list's first price, as it does until `set_floors` is called.
+// Whether each list's cheapest offer is its first, as it is until `set_cheapest` is called.
 internal spec fn Bound.has_first_prices(self, history: [Listing]) -> Bool {
-  (every each in history { @first_price(each.kind) <= each.offer.price }) and every kind: Kind {
+  (every each in history { @cheapest_offer(each.kind) <= each.offer.price }) and every kind: Kind {
     list = offers_of(history, kind)
-    list.size == 0 or @first_price(kind) == list[0].price
+    list.size == 0 or @cheapest_offer(kind) == list[0].price
   }
 }
 
-internal spec fn Bound.first_price(self, kind: Kind) -> Money { @lists[Int(kind)].any_offer }
+internal spec fn Bound.cheapest_offer(self, kind: Kind) -> Money {
+  @lists[Int(kind)].cheapest_offer
+}
 
 // Whether each list is just where it was.
 internal spec fn Bound.has_read_as_far_as(self, before: Bound) -> Bool {
@@ -191,7 +195,7 @@ internal spec fn Bound.has_read_as_far_as(self, before: Bound) -> Bool {
 internal spec fn Bound.has_prices_of(self, before: Bound) -> Bool {
   @budget == before.budget and every kind: Kind {
     @offers_read(kind) == before.offers_read(kind)
-      and @first_price(kind) == before.first_price(kind)
+      and @cheapest_offer(kind) == before.cheapest_offer(kind)
       and @last_price(kind) == before.last_price(kind)
       and @cheapest_pair(kind) <= before.cheapest_pair(kind)
   }
@@ -210,18 +214,18 @@ internal proof fn Bound.describes_next(
   }
 
   require @offers_read(kind) == before.offers_read(kind) + 1, @last_price(kind) == offer.price
-  require @first_price(kind)
-    == if before.offers_read(kind) == 0 { offer.price } else { before.first_price(kind) }
+  require @cheapest_offer(kind)
+    == if before.offers_read(kind) == 0 { offer.price } else { before.cheapest_offer(kind) }
   claim @describes(history + [next_listing(history, kind, offer)])
   claim if before.has_first_prices(history) {
     @has_first_prices(history + [next_listing(history, kind, offer)])
   }
 }
 
-// An offer at its list's last price doesn't move the limit.
+// An offer at its list's last price doesn't move the threshold.
 internal proof fn Bound.keeps_its_total(self, before: Bound) {
   require every kind: Kind {
-    @first_price(kind) == before.first_price(kind)
+    @cheapest_offer(kind) == before.cheapest_offer(kind)
       and @last_price(kind) == before.last_price(kind)
       and @cheapest_pair(kind) == before.cheapest_pair(kind)
   }
@@ -232,10 +236,12 @@ internal proof fn Bound.keeps_its_total(self, before: Bound) {
 // Whether it only differs from `before` in that this list has now ended.
 internal spec fn Bound.has_only_ended(self, before: Bound, kind: Kind, history: [Listing]) -> Bool {
   @budget == before.budget
-    and (every each in history { @first_price(each.kind) == before.first_price(each.kind) })
+    and (every each in history {
+      @cheapest_offer(each.kind) == before.cheapest_offer(each.kind)
+    })
     and every other: Kind {
       @has_ended(other) == (other == kind or before.has_ended(other))
-        and @first_price(other) >= before.first_price(other)
+        and @cheapest_offer(other) >= before.cheapest_offer(other)
         and @last_price(other) >= before.last_price(other)
         and @cheapest_pair(other) == before.cheapest_pair(other)
     }
@@ -295,7 +301,7 @@ spec fn Bound.allows_offer(self, trip: Prospect, own: Int, a: Int, b: Int) -> Bo
   require 0 <= own < 3, 0 <= a < 3, 0 <= b < 3
 
   list = @lists[own]
-  if not trip.is_unread[own] { return trip.prices[own] >= list.any_offer }
+  if not trip.is_unread[own] { return trip.prices[own] >= list.cheapest_offer }
   trip.prices[own] >= list.unread_offer
     and (trip.is_unread[a] or trip.is_unread[b] or trip.prices[a] + trip.prices[b] >= list.partners)
 }

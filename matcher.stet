@@ -23,7 +23,7 @@ import ./backlog {
   only,
 }
 import ./bound { Bound, is_real_pair, third_kind, unavailable }
-import ./floors { Floors }
+import ./cheapest { Cheapest }
 import ./history { Choice, Listing, has_offer, is_in_order, next_listing }
 import ./offer_table { OfferTable, no_entry }
 import ./quota { Quota }
@@ -35,7 +35,7 @@ const initial_bucket_bits = 8
 // The buckets of a backlog of this size still fit in a processor's second-level cache.
 const cached_bucket_bits = 16
 
-// The limits on how many offers `try_hold` takes before `plan` links them.
+// The fewest and the most offers that `try_hold` takes before `plan` links them.
 const smallest_batch = 64
 const largest_batch = 2048
 
@@ -58,8 +58,8 @@ internal type Matcher {
   internal readonly budget: Budget,
   // `try_hold` only takes an offer that costs fewer cents than this.
   ceiling: u32,
-  // These stay empty unless the quota has limits.
-  floors: Floors,
+  // This stays empty unless the quota has limits.
+  cheapest: Cheapest,
   // How many offers have been filed without being held first.
   filed_directly: Size = 0,
   // Whether it does without the backlog, which then stays empty.
@@ -95,7 +95,7 @@ internal type Matcher {
   claim if @quota.has_limits {
     @is_eager
       and @backlog.lowest_total() is none
-      and leave_out_full(@queue, @floors, @table, @quota)
+      and leave_out_full(@queue, @cheapest, @table, @quota)
   } else {
     @queue.passed.size == 0
   }
@@ -115,7 +115,7 @@ internal fn Matcher.new(max_offers: u32, seed: u64, take quota: Quota, budget: B
     quota,
     budget,
     ceiling: ceiling_for(budget),
-    floors: Floors.new(),
+    cheapest: Cheapest.new(),
   }
 }
 
@@ -259,14 +259,14 @@ internal fn Matcher.end(edit self, kind: Kind, is_past_budget: Bool = false) {
 }
 
 // Opens buckets until the queue has every trip that ties for cheapest, or until none that's held
-// could be within both `limit` and the budget. `offers_read` includes those that weren't kept.
-internal inline fn Matcher.catch_up(edit self, limit: Money?, offers_read: Int) {
+// could be within both `threshold` and the budget. `offers_read` includes those that weren't kept.
+internal inline fn Matcher.catch_up(edit self, threshold: Money?, offers_read: Int) {
   proved require @is_valid()
-  claim @is_caught_up(limit)
+  claim @is_caught_up(threshold)
   claim @is_valid() and @stands_in_for(old self)
 
   while @backlog.lowest_total() is some(lowest)
-      and lowest <= (limit else lowest)
+      and lowest <= (threshold else lowest)
       and lowest <= @budget
       and lowest <= (@queue.lowest_total() else lowest) {
     invariant @is_valid() and @stands_in_for(old self)
@@ -285,10 +285,10 @@ internal fn Matcher.raise(self, edit bound: Bound) {
   claim @fits(bound) and bound.has_read_as_far_as(old bound)
 
   for kind in Kind.all {
-    bound.set_floors(kind, @floors.cheapest_offer(kind), @floors.cheapest_pair(kind))
+    bound.set_cheapest(kind, @cheapest.offer(kind), @cheapest.pair(kind))
   }
 
-  proof @fits_its_floors(old bound, bound)
+  proof @fits_its_cheapest(old bound, bound)
 }
 
 // No trip of the offers so far costs less than this, which is `unavailable` if there are none.
@@ -304,7 +304,7 @@ internal fn Matcher.pop(edit self) -> Trip? {
     ..old self,
     queue: @queue,
     quota: @quota,
-    floors: @floors,
+    cheapest: @cheapest,
     released: @released,
   })
 
@@ -326,8 +326,8 @@ internal fn Matcher.pop(edit self) -> Trip? {
   if @quota.has_limits {
     @quota.count_trip(trip.stay)
     @queue.pass_over_full(@table, @quota)
-    proof @floors.covers_as_stays_fill(@table, old @quota, @quota)
-    @floors.pass_over_full(@table, @quota)
+    proof @cheapest.covers_as_stays_fill(@table, old @quota, @quota)
+    @cheapest.pass_over_full(@table, @quota)
   }
 
   proof @quota.counts_one_more(old @quota, old @released, @released[@released.size - 1])
@@ -397,8 +397,8 @@ inline fn Matcher.file_directly(edit self, kind: Kind, offer: Offer, edit bound:
   @history = proof_only(@history + [next_listing(@history, kind, offer)])
   first_in = file(edit @table, edit @queue, kind, offer)
   if @quota.has_limits {
-    if first_in is some(group) { @floors.record(@table, group, kind, offer.price) }
-    proof @floors.covers_newest(old @floors, old @table, @table, @quota)
+    if first_in is some(group) { @cheapest.record(@table, group, kind, offer.price) }
+    proof @cheapest.covers_newest(old @cheapest, old @table, @table, @quota)
 
     // A heap may put any of its cheapest items first, even one for a full stay.
     @queue.pass_over_full(@table, @quota)
@@ -633,7 +633,7 @@ internal spec fn Matcher.fits(self, bound: Bound) -> Bool {
         and (@quota.has_limits or holds_no_pair(@plans[Int(kind)], kind, bound))
     })
     and (every each in @history {
-      bound.first_price(each.kind) <= each.offer.price
+      bound.cheapest_offer(each.kind) <= each.offer.price
         or (@quota.has_limits and not @matters(each.offer))
     })
     and (every a in @history {
@@ -652,10 +652,12 @@ internal spec fn Matcher.fits(self, bound: Bound) -> Bool {
     })
 }
 
-// Whether every trip in the backlog costs more than the limit, the budget or one in the queue.
-internal spec fn Matcher.is_caught_up(self, limit: Money?) -> Bool {
+// Whether every trip in the backlog costs more than the threshold, the budget or one in the queue.
+internal spec fn Matcher.is_caught_up(self, threshold: Money?) -> Bool {
   lowest = @backlog.lowest_total() else return true
-  lowest > (limit else lowest) or lowest > @budget or lowest > (@queue.lowest_total() else lowest)
+  lowest > (threshold else lowest)
+    or lowest > @budget
+    or lowest > (@queue.lowest_total() else lowest)
 }
 
 // Whether the offer's list has had nothing dearer, and hasn't ended unless this is over the budget.

@@ -16,7 +16,7 @@ fn Matcher.add_each(edit self, kind: Kind, from: Int, to: Int, cents: Int) {
   }
 }
 
-test "offers aren't filed until the limit reaches their trips" {
+test "offers aren't filed until the threshold reaches their trips" {
   var matcher = new_matcher()
   for kind in Kind.all { matcher.add_each(kind, 0, 2000, 100) }
   matcher.catch_up(Money(2.99), 6000)
@@ -25,7 +25,7 @@ test "offers aren't filed until the limit reaches their trips" {
   expect matcher.table.entries.size == 6000
 }
 
-test "offers aren't filed for trips that are over the budget, even with no limit" {
+test "offers aren't filed for trips that are over the budget, even with no threshold" {
   (budget, filed) = each((Budget(2.99), 0), (Budget(3.00), 6000))
   var matcher = new_matcher(budget)
   for kind in Kind.all { matcher.add_each(kind, 0, 2000, 100) }

@@ -19,7 +19,7 @@ const lookahead = 24
 // An exact amount, in whichever one currency all the suppliers quote.
 pub type Money = Decimal(2)
 
-// What one offer costs. The upper limit keeps every total and bound within 64 bits.
+// What one offer costs. The maximum keeps every total and bound within 64 bits.
 pub type Price = Money where 0 <= it <= 1_000_000_000_000_000
 
 // What an offer is for, which also names the list that it comes from.
@@ -53,7 +53,7 @@ internal table Kind.partners(self) -> (Kind, Kind) {
   :transfer => (:flight, :room)
 }
 
-// What the join can do next: release a trip, ask for more of one list, or end.
+// What the join can do next: release a trip, ask for more of one list, or say that it's done.
 pub type Step = trip(Trip) | needs(Kind) | done
 
 // Why a join has stopped. From then on, every call that could give a trip fails in the same way.
@@ -68,7 +68,7 @@ Problem is Shown {
     match self {
       :out_of_order(e) => "the {e.list.name} list is out of order at position {e.position}: "
         + "offer {e.id} costs {e.price}, after one at {e.previous_price}"
-      :too_many_offers(limit) => "the join can't keep more than {limit} offers (max_offers)"
+      :too_many_offers(most) => "the join can't keep more than {most} offers (max_offers)"
     }
   }
 }
@@ -78,7 +78,7 @@ pub type RankJoin {
   matcher: Matcher,
   bound: Bound,
   problem: Problem?,
-  // The offers that `draw` gave in the latest call of `next`, and the lists that it said had ended.
+  // The offers that `draw` gave in the latest call of `next`, and the lists that it had no more of.
   drawn: ProofOnly<List<Listing>> = proof_only([]),
   drained: ProofOnly<List<Kind>> = proof_only([]),
 }
@@ -106,7 +106,7 @@ pub type RankJoin {
   // A trip only counts as released if a call returned it.
   claim every pub method except [next, step] { @released() == (old self).released() }
 
-// `max_offers` limits how many offers are kept in memory, and by default is as many as can be
+// `max_offers` is the most offers that are kept in memory, and by default is as many as can be
 // indexed. The seed changes no result. Pass a random one if a supplier might choose its stays to
 // collide in the hash table.
 //
@@ -205,9 +205,9 @@ pub fn RankJoin.step(edit self) -> Step fails Problem {
 
   if @problem is some(problem) { fail problem }
 
-  if @bound.limit() is some(limit) and limit.total <= @matcher.budget {
-    is_certain = @matcher.queue.lowest_total() is some(total) and total <= limit.total
-    if not is_certain { return :needs(limit.list) }
+  if @bound.threshold() is some(threshold) and threshold.total <= @matcher.budget {
+    is_certain = @matcher.queue.lowest_total() is some(total) and total <= threshold.total
+    if not is_certain { return :needs(threshold.list) }
   }
 
   proof @hides_no_trip()
@@ -323,8 +323,8 @@ pub fn RankJoin.lowest_possible(self) -> Money? fails Problem {
 
   proof @hides_no_trip()
   queued = @matcher.queue.lowest_total()
-  lowest = if @bound.limit() is some(limit) {
-    min(limit.total, queued else limit.total)
+  lowest = if @bound.threshold() is some(threshold) {
+    min(threshold.total, queued else threshold.total)
   } else {
     try queued
   }
@@ -408,7 +408,8 @@ fn RankJoin.draw_routine<E>(edit self, draw: fn(Kind) -> Offer? fails E) fails P
 }
 
 // Draws up to `count` offers from one list, and stops when its price rises, since nothing else can
-// move the limit. Returns false if the last one needed more than to be held, or the list ended.
+// move the threshold. Returns false if the last one needed more than to be held, or the list was
+// closed.
 inline fn RankJoin.draw_run<E>(
   edit self,
   list: Kind,
@@ -520,7 +521,7 @@ inline fn RankJoin.hold_routine(edit self, list: Kind, offers: [Offer], may_sift
 // Every call that changes the join has to call this, so that a trip that's certain is in the queue.
 inline fn RankJoin.catch_up(edit self) {
   offers_read = Int(@offers_read(:flight)) + @offers_read(:room) + @offers_read(:transfer)
-  @matcher.catch_up(@bound.limit()?.total, offers_read)
+  @matcher.catch_up(@bound.threshold()?.total, offers_read)
 }
 
 // This has to follow each offer, closing and trip, so that no full stay holds the bound down. A
@@ -550,7 +551,7 @@ spec fn RankJoin.history(self) -> [Listing] { @matcher.history }
 spec fn RankJoin.released(self) -> [Choice] { @matcher.released }
 
 spec fn RankJoin.is_caught_up(self) -> Bool {
-  @problem is not none or @matcher.is_caught_up(@bound.limit()?.total)
+  @problem is not none or @matcher.is_caught_up(@bound.threshold()?.total)
 }
 
 // Whether neither the bound nor the list's last offer is over the budget.
@@ -604,9 +605,9 @@ spec fn RankJoin.has_refused(self, refused: Listing) -> Bool {
       and report.id == refused.offer.id
       and report.price == refused.offer.price
       and report.previous_price == previous_price
-    some(:too_many_offers(limit)) => refused.offer.price >= previous_price
-      and limit == @matcher.max_offers
-      and limit <= @history().size
+    some(:too_many_offers(most)) => refused.offer.price >= previous_price
+      and most == @matcher.max_offers
+      and most <= @history().size
       and refused.offer.price <= @matcher.budget
       and not @matcher.quota.is_full_after(@released(), refused.offer.stay)
       and every list: Kind { list == refused.kind or not @lacks(list, refused.offer.stay) }

@@ -1,8 +1,8 @@
 import random
 import sim
 import tasks
-import ./tests/plain { Limits, full_join, ids, imagined, possible_trips }
-import ./tests/samples { Arrival, empty_lists, limited_join, offer, stay_number }
+import ./tests/plain { Options, full_join, ids, imagined, possible_trips }
+import ./tests/samples { Arrival, empty_lists, new_join, offer, stay_number }
 
 test "a trip waits until no unread offer could beat it" {
   var join = RankJoin.new()
@@ -65,7 +65,7 @@ test "an offer that there's no room for stops the join" {
   expect "{Problem.too_many_offers(3)}" == "the join can't keep more than 3 offers (max_offers)"
 }
 
-test "an offer isn't kept if a list has ended without a match for it" {
+test "an offer isn't kept if a list was closed without a match for it" {
   var join = RankJoin.new(max_offers: 4)
   join.add(:flight, offer(1, 0, 100))
   join.add(:transfer, offer(2, 1, 100))
@@ -108,8 +108,8 @@ test "an empty page for a closed list is harmless" {
 type Action = add(Arrival) | close(Kind) | step
 
 // Checks each step against every trip that's known, and every trip that could still come.
-fn check_against_plain(actions: [Action], limits: Limits = Limits {}, spacing: Int = 1) {
-  var join = limited_join(limits), lists = empty_lists(), is_closed = [false; 3]
+fn check_against_plain(actions: [Action], options: Options = Options {}, spacing: Int = 1) {
+  var join = new_join(options), lists = empty_lists(), is_closed = [false; 3]
   var released = List<Trip>()
 
   // No offer has the last of these, or its destination.
@@ -124,12 +124,12 @@ fn check_against_plain(actions: [Action], limits: Limits = Limits {}, spacing: I
         is_closed[Int(kind)] = true
       }
       :step => {
-        allowed = stays.filter(stay => limits.allow(stay, released))
+        allowed = stays.filter(stay => options.allow(stay, released))
         known = full_join(lists)
           .filter(trip => allowed.has(trip.stay) and not released.has(trip))
-          .filter(trip => limits.can_afford(trip.total))
+          .filter(trip => options.can_afford(trip.total))
         possible =
-          possible_trips(lists, is_closed, allowed).filter(trip => limits.can_afford(trip.total))
+          possible_trips(lists, is_closed, allowed).filter(trip => options.can_afford(trip.total))
         expect join.lowest_possible() == (known + possible).map(trip => trip.total).min()
         step = join.step()
         expect is_right(step, known, possible)
@@ -180,26 +180,26 @@ test "a trip is released exactly when it's certain, in a long search" (seed: u64
 
 test "a trip that the limits allow is released exactly when it's certain" (seed: u64) {
   var rng = random.new(~seed)
-  limits = Limits {
+  options = Options {
     per_destination: TripLimit.of(rng.below(5)),
     per_stay: TripLimit.of(rng.below(4)),
   }
 
-  for spacing in [1, 2, 4] { check_against_plain(long_search(seed), limits, spacing) }
+  for spacing in [1, 2, 4] { check_against_plain(long_search(seed), options, spacing) }
 }
 
 test "a list is only asked for while a trip within the budget could be left" (seed: u64) {
   var rng = random.new(~seed)
   budget = Budget(Money.units(rng.below(40)))
-  check_against_plain(long_search(seed), Limits { budget })
+  check_against_plain(long_search(seed), Options { budget })
 
-  limits = Limits {
+  options = Options {
     per_destination: TripLimit.of(rng.below(5)),
     per_stay: TripLimit.of(rng.below(4)),
     budget,
   }
 
-  for spacing in [1, 2, 4] { check_against_plain(long_search(seed), limits, spacing) }
+  for spacing in [1, 2, 4] { check_against_plain(long_search(seed), options, spacing) }
 }
 
 test "offers aren't matched to find a pair that would be over the budget" {

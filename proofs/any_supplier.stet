@@ -1,5 +1,5 @@
 // A generic function is only proved for the closures that it's given. This gives `next` one that
-// may answer with any offer, end a list or fail, so that its claims cover any supplier.
+// may answer with any offer, close a list or fail, so that its claims cover any supplier.
 
 import ../rankjoin { Kind, Offer, RankJoin, Trip }
 

@@ -13,13 +13,18 @@ spec fn Matcher.matters(self, offer: Offer) -> Bool {
   @is_live(offer.stay) and offer.price <= @budget
 }
 
-// Whether the queue and the floors have lost only full stays, and the next trip isn't for one.
-spec fn leave_out_full(queue: TripQueue, floors: Floors, table: OfferTable, quota: Quota) -> Bool {
+// Whether the queue and `cheapest` have lost only full stays, and the next trip isn't for one.
+spec fn leave_out_full(
+  queue: TripQueue,
+  cheapest: Cheapest,
+  table: OfferTable,
+  quota: Quota,
+) -> Bool {
   opaque
 
   queue.has_only_passed_full(table, quota)
     and queue.next_is_allowed(table, quota)
-    and floors.covers(table, quota)
+    and cheapest.covers(table, quota)
 }
 
 spec fn is_live(history: [Listing], ended: Kinds, stay: Stay, budget: Money) -> Bool {
@@ -255,7 +260,7 @@ internal proof fn Matcher.still_fits(self, earlier: Bound, bound: Bound) {
   require @fits(earlier), bound.has_first_prices(@history), bound.budget == earlier.budget
   require every kind: Kind {
     bound.has_ended(kind) == earlier.has_ended(kind)
-      and bound.first_price(kind) >= earlier.first_price(kind)
+      and bound.cheapest_offer(kind) >= earlier.cheapest_offer(kind)
       and bound.last_price(kind) >= earlier.last_price(kind)
       and bound.cheapest_pair(kind) <= earlier.cheapest_pair(kind)
   }
@@ -816,17 +821,17 @@ internal proof fn Matcher.hides_no_offer(self, bound: Bound, choice: Choice) {
   require every each in parts { each.is_in(@history) or not bound.has_ended(each.kind) }
 
   claim every each in parts {
-    if each.is_in(@history) { bound.first_price(each.kind) <= each.offer.price }
+    if each.is_in(@history) { bound.cheapest_offer(each.kind) <= each.offer.price }
   }
 }
 
-// A search with limits has filed every offer that matters, so its floors have them all.
-proof fn Matcher.fits_its_floors(self, earlier: Bound, bound: Bound) {
+// A search with limits has filed every offer that matters, so `cheapest` has them all.
+proof fn Matcher.fits_its_cheapest(self, earlier: Bound, bound: Bound) {
   require @is_valid(), @fits(earlier), @quota.has_limits, bound.budget == earlier.budget
   require every kind: Kind {
     bound.has_ended(kind) == earlier.has_ended(kind)
-      and bound.first_price(kind) <= (@floors.cheapest_offer(kind) else unavailable)
-      and bound.cheapest_pair(kind) <= (@floors.cheapest_pair(kind) else unavailable)
+      and bound.cheapest_offer(kind) <= (@cheapest.offer(kind) else unavailable)
+      and bound.cheapest_pair(kind) <= (@cheapest.pair(kind) else unavailable)
   }
 
   claim @fits(bound)
@@ -834,13 +839,13 @@ proof fn Matcher.fits_its_floors(self, earlier: Bound, bound: Bound) {
   prove every a in @history {
     every b in @history {
       if a.offer.stay == b.offer.stay and @matters(a.offer) and @matters(b.offer) {
-        bound.first_price(a.kind) <= a.offer.price and bound.has_pair_within(a, b)
+        bound.cheapest_offer(a.kind) <= a.offer.price and bound.has_pair_within(a, b)
       }
     }
   } by {
     if @filed.find(a) is some(one) and @filed.find(b) is some(other) {
       prove is_entry(@table, one, a.kind, a.offer) and is_entry(@table, other, b.kind, b.offer)
-      @floors.hides_nothing(@table, @quota, one, other)
+      @cheapest.hides_nothing(@table, @quota, one, other)
     }
   }
 }

@@ -4,8 +4,8 @@ part of rankjoin
 
 proof fn RankJoin.hides_no_trip(self) {
   spec queued = @matcher.queue.lowest_total()
-  spec lowest = if @bound.limit() is some(limit) {
-    some(min(limit.total, queued else limit.total))
+  spec lowest = if @bound.threshold() is some(threshold) {
+    some(min(threshold.total, queued else threshold.total))
   } else {
     queued
   }
@@ -15,7 +15,7 @@ proof fn RankJoin.hides_no_trip(self) {
   prove every choice: Choice {
     if @may_be_left(choice, @released()) {
       @matcher.lowest_total() <= choice.total()
-        or (@bound.limit() is some(limit) and limit.total <= choice.total())
+        or (@bound.threshold() is some(threshold) and threshold.total <= choice.total())
     }
   } by {
     // The matcher goes by the quota's counts, and the claim by the trips that were released.
@@ -23,15 +23,15 @@ proof fn RankJoin.hides_no_trip(self) {
     if choice.is_trip_in(@history()) {
       @matcher.hides_no_trip(choice)
     } else {
-      @is_within_limit(choice)
+      @is_at_least_threshold(choice)
     }
   }
 }
 
-// No trip with an unread offer costs less than the limit.
-proof fn RankJoin.is_within_limit(self, choice: Choice) {
+// No trip with an unread offer costs less than the threshold.
+proof fn RankJoin.is_at_least_threshold(self, choice: Choice) {
   require @may_be_left(choice, @released()), not choice.is_trip_in(@history())
-  claim @bound.limit() is some(limit) and limit.total <= choice.total()
+  claim @bound.threshold() is some(threshold) and threshold.total <= choice.total()
 
   Choice { flight, room, transfer } = choice
 
@@ -51,6 +51,6 @@ proof fn RankJoin.is_within_limit(self, choice: Choice) {
     ],
   }
 
-  // The limit is no higher than any of those.
+  // The threshold is no higher than any of those.
   prove @bound.allows(prospect) and prospect.total() == choice.total()
 }

@@ -3,20 +3,20 @@
 import sim
 import tasks
 import ../rankjoin { Budget, Kind, Money, Offer, OutOfOrder, RankJoin, TripLimit }
-import ./plain { Limits, is_limited_join }
-import ./samples { limited_join, offer }
+import ./plain { Options, is_right_answer }
+import ./samples { new_join, offer }
 import ./suppliers { Way, offer_to, search_to_end }
 import ./whole_search { all_trips, lisbon_1, naples, porto, priced, random_search, totals }
 
 test "trips are given up to and including the budget" {
-  expect totals(Limits { budget: 321 }) == [310, 314, 317, 321]
-  expect totals(Limits { budget: 320.99 }) == [310, 314, 317]
-  expect totals(Limits { budget: 309.99 }) == []
-  expect totals(Limits { budget: 1000 }) == [310, 314, 317, 321, 322, 337, 373]
+  expect totals(Options { budget: 321 }) == [310, 314, 317, 321]
+  expect totals(Options { budget: 320.99 }) == [310, 314, 317]
+  expect totals(Options { budget: 309.99 }) == []
+  expect totals(Options { budget: 1000 }) == [310, 314, 317, 321, 322, 337, 373]
 }
 
 test "a budget works with a limit for each destination" {
-  expect totals(Limits { per_destination: 1, budget: 340 }) == [310, 337]
+  expect totals(Options { per_destination: 1, budget: 340 }) == [310, 337]
 }
 
 // Has a flight to Lisbon and a room in Naples, which cost 300 together.
@@ -56,7 +56,7 @@ test "a budget ends a search of endless lists whose only destination is full" {
 test "a budget of zero allows a trip that's free" {
   free = offer(0, lisbon_1, 0)
   trips =
-    all_trips([[free, offer(1, lisbon_1, 1)], [free], [free]], Limits { budget: 0 }, each(Way.all))
+    all_trips([[free, offer(1, lisbon_1, 1)], [free], [free]], Options { budget: 0 }, each(Way.all))
   expect trips.map(trip => trip.total) == [0]
 }
 
@@ -65,8 +65,8 @@ test "a budget may be above the highest price, and is exact there" {
   (cents, count) =
     each((299_999_999_999_999_999, 0), (300_000_000_000_000_000, 1), (Int.max_value(), 1))
 
-  limits = Limits { budget: Budget(Money.units(cents)) }
-  expect all_trips(List.filled(3, dearest), limits, each(Way.all)).size == count
+  options = Options { budget: Budget(Money.units(cents)) }
+  expect all_trips(List.filled(3, dearest), options, each(Way.all)).size == count
 }
 
 test "a budget below zero is refused" {
@@ -90,7 +90,7 @@ fn hand_in(edit join: RankJoin, list: Kind, offers: [Offer]) {
 
 // Keeps at most three offers, and has had one flight within its budget and a thousand that aren't.
 fn past_the_budget() -> RankJoin {
-  var join = limited_join(Limits { per_stay: each(none, some(TripLimit(2))), budget: 400 }, 3)
+  var join = new_join(Options { per_stay: each(none, some(TripLimit(2))), budget: 400 }, 3)
   too_dear = List.filled(1000, offer(1, lisbon_1, 400_01))
   hand_in(edit join, :flight, [offer(0, lisbon_1, 100_00)] + too_dear)
   join
@@ -153,7 +153,7 @@ test "disorder past the budget is still reported" {
 
 test "an offer that costs exactly the budget is kept" {
   free = priced([(lisbon_1, 0)])
-  trips = all_trips([priced([(lisbon_1, 400)]), free, free], Limits { budget: 400 }, each(Way.all))
+  trips = all_trips([priced([(lisbon_1, 400)]), free, free], Options { budget: 400 }, each(Way.all))
   expect trips.map(trip => trip.total) == [400]
 }
 
@@ -164,13 +164,13 @@ test "an offer over the budget needs no room when it's drawn" {
 }
 
 test "the trips are a full join's, as far as the budget, whatever the seed" (seed: u64) {
-  (lists, quota) = random_search(seed)
+  (lists, limits) = random_search(seed)
   budget = Budget(Money.units(Int(seed % 60)))
-  for limits in [Limits { budget }, Limits { ..quota, budget }] {
+  for options in [Options { budget }, Options { ..limits, budget }] {
     for way in Way.all {
-      trips = all_trips(lists, limits, way)
-      expect is_limited_join(trips, lists, limits)
-      expect all_trips(lists, limits, way, seed) == trips
+      trips = all_trips(lists, options, way)
+      expect is_right_answer(trips, lists, options)
+      expect all_trips(lists, options, way, seed) == trips
     }
   }
 }
@@ -193,7 +193,7 @@ test "a search doesn't run out of room for stays that a list past the budget lac
   set_time_limit(120s)
   flights = List.filled_by(100, at => offer_to(at, 100_00)) + [offer_to(100, 400_01)]
   lists = [flights, mostly_unreachable(200_00), mostly_unreachable(10_00)]
-  var join = limited_join(Limits { per_stay: each(none, some(TripLimit(1))), budget: 400 }, 1000)
+  var join = new_join(Options { per_stay: each(none, some(TripLimit(1))), budget: 400 }, 1000)
   trips = search_to_end(edit join, lists, each(Way.drawn, :in_pages), page_size: 256)
   expect trips.map(trip => trip.total) == [310]
   expect Kind.all.map(list => Int(join.offers_read(list))) == [101, 200_000, 200_000]
@@ -201,7 +201,7 @@ test "a search doesn't run out of room for stays that a list past the budget lac
 }
 
 fn with_room_for_three() -> RankJoin {
-  limited_join(Limits { per_stay: each(none, some(TripLimit(2))), budget: 400 }, 3)
+  new_join(Options { per_stay: each(none, some(TripLimit(2))), budget: 400 }, 3)
 }
 
 // The only flight to Naples is over the budget, and there's none to Porto.

@@ -3,31 +3,31 @@
 import sim
 import tasks
 import ../rankjoin { Kind, Money, OutOfOrder, RankJoin, TripLimit }
-import ./plain { Limits, is_limited_join }
-import ./samples { limited_join, offer }
+import ./plain { Options, is_right_answer }
+import ./samples { new_join, offer }
 import ./suppliers { Way }
 import ./whole_search { all_trips, lisbon_1, lisbon_2, naples, priced, random_search, totals }
 
 test "with no limits, every trip is given" {
-  expect totals(Limits {}) == [310, 314, 317, 321, 322, 337, 373]
+  expect totals(Options {}) == [310, 314, 317, 321, 322, 337, 373]
 }
 
 test "a full destination has no more trips, on any dates" {
-  expect totals(Limits { per_destination: 1 }) == [310, 337, 373]
-  expect totals(Limits { per_destination: 2, per_stay: 5 }) == [310, 314, 337, 373]
+  expect totals(Options { per_destination: 1 }) == [310, 337, 373]
+  expect totals(Options { per_destination: 2, per_stay: 5 }) == [310, 314, 337, 373]
 }
 
 test "a full stay has no more trips, but other dates there do" {
-  expect totals(Limits { per_stay: 1 }) == [310, 322, 337, 373]
+  expect totals(Options { per_stay: 1 }) == [310, 322, 337, 373]
 }
 
 test "a trip that's passed over doesn't count toward its destination's limit" {
-  expect totals(Limits { per_destination: 3, per_stay: 2 }) == [310, 314, 322, 337, 373]
+  expect totals(Options { per_destination: 3, per_stay: 2 }) == [310, 314, 322, 337, 373]
 }
 
 test "the highest limits pass over nothing" {
   most = Int.max_value()
-  expect totals(Limits { per_destination: most, per_stay: most }).size == 7
+  expect totals(Options { per_destination: most, per_stay: most }).size == 7
 }
 
 test "a limit below one is refused" {
@@ -45,13 +45,13 @@ test "a limit below one is refused" {
 
 test "billions of trips are passed over at once" {
   list = priced(List.filled(2000, (lisbon_1, 1)) + [(naples, 50)])
-  trips = all_trips(List.filled(3, list), Limits { per_stay: 3 }, each(Way.all))
+  trips = all_trips(List.filled(3, list), Options { per_stay: 3 }, each(Way.all))
   expect trips.map(trip => trip.total) == [3, 3, 3, 150]
 }
 
 // Has a trip to Lisbon and one to Naples, with all three lists open, and has given the first.
-fn after_lisbon(limits: Limits) -> RankJoin {
-  var join = limited_join(limits)
+fn after_lisbon(options: Options) -> RankJoin {
+  var join = new_join(options)
   join.add_page(:flight, priced([(lisbon_1, 100), (naples, 120)]))
   join.add_page(:room, priced([(lisbon_1, 200), (naples, 205)]))
   join.add_page(:transfer, priced([(lisbon_1, 10), (naples, 12)]))
@@ -60,17 +60,17 @@ fn after_lisbon(limits: Limits) -> RankJoin {
 }
 
 test "a full stay doesn't hold up the next trip" {
-  var join = after_lisbon(Limits { per_destination: 1 })
+  var join = after_lisbon(Options { per_destination: 1 })
   expect join.lowest_possible() == Money(337)
   expect join.step() is :trip(trip) and trip.total == 337
 
-  var unlimited = after_lisbon(Limits {})
+  var unlimited = after_lisbon(Options {})
   expect unlimited.lowest_possible() == Money(312)
   expect unlimited.step() == :needs(:transfer)
 }
 
 test "the search is done once a closed list has only full stays" {
-  var join = after_lisbon(Limits { per_destination: 1 })
+  var join = after_lisbon(Options { per_destination: 1 })
   expect join.step() is :trip(_)
   join.close(:flight)
   expect join.lowest_possible() is none and join.step() == :done
@@ -102,10 +102,10 @@ test "offers for a full stay are read and checked for order, but need no room" {
 }
 
 test "the trips are a full join's, less those for full stays, whatever the seed" (seed: u64) {
-  (lists, limits) = random_search(seed)
+  (lists, options) = random_search(seed)
   for way in Way.all {
-    trips = all_trips(lists, limits, way)
-    expect is_limited_join(trips, lists, limits)
-    expect all_trips(lists, limits, way, seed) == trips
+    trips = all_trips(lists, options, way)
+    expect is_right_answer(trips, lists, options)
+    expect all_trips(lists, options, way, seed) == trips
   }
 }

@@ -24,16 +24,17 @@ pub fn full_join(lists: [List<Offer>]) -> List<Trip> {
   trips.sorted_by(trip => trip.total)
 }
 
-pub data Limits {
+// What a traveler can ask of a search: its two limits, and its budget.
+pub data Options {
   per_destination: TripLimit? = none,
   per_stay: TripLimit? = none,
   budget: Budget? = none,
 }
 
-pub fn Limits.can_afford(self, amount: Money) -> Bool { amount <= (@budget else amount) }
+pub fn Options.can_afford(self, amount: Money) -> Bool { amount <= (@budget else amount) }
 
 // Whether a stay may have another trip, after those that have been given.
-pub fn Limits.allow(self, stay: Stay, given: [Trip]) -> Bool {
+pub fn Options.allow(self, stay: Stay, given: [Trip]) -> Bool {
   for_destination = given.count(trip => trip.stay.destination == stay.destination)
   for_stay = given.count(trip => trip.stay == stay)
   for_destination != @per_destination and for_stay != @per_stay
@@ -42,11 +43,11 @@ pub fn Limits.allow(self, stay: Stay, given: [Trip]) -> Bool {
 // Whether going down the full join, and passing over each trip whose stay is full, can give these
 // trips before it passes the budget. The order of ties can decide which stays fill, so it follows
 // the order that was found.
-pub fn is_limited_join(found: [Trip], lists: [List<Offer>], limits: Limits) -> Bool {
-  var left = full_join(lists).filter(trip => limits.can_afford(trip.total))
+pub fn is_right_answer(found: [Trip], lists: [List<Offer>], options: Options) -> Bool {
+  var left = full_join(lists).filter(trip => options.can_afford(trip.total))
   for at, trip in found {
     if not left.has(trip) or trip.total != left[0].total { return false }
-    left.retain(other => other != trip and limits.allow(other.stay, found[..at + 1]))
+    left.retain(other => other != trip and options.allow(other.stay, found[..at + 1]))
   }
 
   left.is_empty()

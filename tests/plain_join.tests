@@ -2,12 +2,12 @@
 // offer in a Map, lists every trip at once, and calls none of the package's code.
 
 import ../rankjoin { Kind, Money, Offer, OutOfOrder, Part, Problem, Stay, Step, Trip }
-import ./plain { Limits }
+import ./plain { Options }
 
 // The arrays are indexed by Kind. `cheapest_pair` is for the two kinds other than its index.
 pub type PlainJoin {
   max_offers: u32,
-  limits: Limits,
+  options: Options,
   given: List<Trip> = [],
   by_stay: Map<Stay, List<List<Part>>>,
   // The trips that haven't been released or passed over, and their totals.
@@ -24,8 +24,8 @@ pub type PlainJoin {
   pub readonly problem: Problem? = none,
 }
 
-pub fn PlainJoin.new(max_offers: u32, limits: Limits) -> PlainJoin {
-  PlainJoin { max_offers, limits, by_stay: Map(), trips: Set(), totals: Heap() }
+pub fn PlainJoin.new(max_offers: u32, options: Options) -> PlainJoin {
+  PlainJoin { max_offers, options, by_stay: Map(), trips: Set(), totals: Heap() }
 }
 
 // An offer that's refused sets `problem`.
@@ -44,7 +44,7 @@ pub fn PlainJoin.add(edit self, list: Kind, offer: Offer) {
     return
   }
 
-  if not @limits.can_afford(offer.price) { @is_past_budget[own] = true }
+  if not @options.can_afford(offer.price) { @is_past_budget[own] = true }
   if @is_past_budget[own] {
     @last_price[own] = offer.price
     @offers_read[own] += 1
@@ -52,7 +52,7 @@ pub fn PlainJoin.add(edit self, list: Kind, offer: Offer) {
   }
 
   edit parts = @by_stay.get_or_insert(offer.stay, [[], [], []])
-  is_allowed = @limits.allow(offer.stay, @given)
+  is_allowed = @options.allow(offer.stay, @given)
   is_lacking = others(own).any(other => {
     (@is_closed[other] or @is_past_budget[other]) and parts[other].is_empty()
   })
@@ -86,7 +86,7 @@ pub fn PlainJoin.close(edit self, list: Kind) { @is_closed[Int(list)] = true }
 // Returns whether this is a right step, and takes it. Of trips that tie, any can be next.
 pub fn PlainJoin.follow(edit self, step: Step) -> Bool {
   if @lowest_possible() is none { return step == :done }
-  if @limit() is some((total, list)) and total < (@totals.peek() else total + 1) {
+  if @threshold() is some((total, list)) and total < (@totals.peek() else total + 1) {
     return step == :needs(list)
   }
 
@@ -94,14 +94,14 @@ pub fn PlainJoin.follow(edit self, step: Step) -> Bool {
   :trip(trip) = step else return false
   is_known = @trips.has(trip)
   _ = @trips.swap_remove(trip)
-  if (@limits.per_destination else @limits.per_stay) is not none { @given.push(trip) }
-  if not @limits.allow(trip.stay, @given) { @forget_full_stays(trip.stay.destination) }
+  if (@options.per_destination else @options.per_stay) is not none { @given.push(trip) }
+  if not @options.allow(trip.stay, @given) { @forget_full_stays(trip.stay.destination) }
   is_known and trip.total == total
 }
 
 // Removes the destination's full stays, and works everything out again from those that are left.
 fn PlainJoin.forget_full_stays(edit self, destination: u32) {
-  @by_stay.retain((stay, _) => stay.destination != destination or @limits.allow(stay, @given))
+  @by_stay.retain((stay, _) => stay.destination != destination or @options.allow(stay, @given))
   @trips.retain(trip => @by_stay.has(trip.stay))
   @totals = Heap.of(@trips.map(trip => trip.total), (a, b) => a < b)
   (@cheapest_offer, @cheapest_pair) = ([none; 3], [none; 3])
@@ -122,13 +122,13 @@ fn PlainJoin.forget_full_stays(edit self, destination: u32) {
 fn lower(edit lowest: Money?, price: Money) { lowest = min(price, lowest else price) }
 
 pub fn PlainJoin.lowest_possible(self) -> Money? {
-  lowest = try [@limit()?.0, @totals.peek()].filter_map(total => total).min()
-  if @limits.can_afford(lowest) { lowest } else { none }
+  lowest = try [@threshold()?.0, @totals.peek()].filter_map(total => total).min()
+  if @options.can_afford(lowest) { lowest } else { none }
 }
 
 // The least that a trip with an unread offer could cost, and the least read list that could have
 // it.
-fn PlainJoin.limit(self) -> (Money, Kind)? {
+fn PlainJoin.threshold(self) -> (Money, Kind)? {
   var ways = List<(Money, Int, Int)>()
   for own in 0..3 {
     if @is_closed[own] { continue }

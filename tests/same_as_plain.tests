@@ -3,9 +3,9 @@
 import random
 import time { Date }
 import ../rankjoin { Budget, Kind, Money, Offer, RankJoin, Stay, TripLimit }
-import ./plain { Limits }
+import ./plain { Options }
 import ./plain_join { PlainJoin }
-import ./samples { limited_join, stay_number }
+import ./samples { new_join, stay_number }
 
 // A few stays are on odd dates: backward, a year or more long, or at the ends of the calendar.
 fn any_stay(number: Int) -> Stay {
@@ -116,18 +116,18 @@ fn compare(
   seed: u64,
   longest_list: Int,
   calls: Int,
-  take limits: Limits = Limits {},
+  take options: Options = Options {},
   has_budget: Bool = false,
 ) {
   var rng = random.new(seed)
   stays = 1 + longest_list * [1, 3, 10, 100][rng.below(4)] / 10
   lists = List.filled_by(3, _ => any_list(edit rng, rng.between(0, longest_list), stays))
   max_offers = if rng.chance(0.4) { u32(rng.below(longest_list * 2)) } else { 0xffff_ffff }
-  if has_budget { limits.budget = any_budget(edit rng, lists) }
+  if has_budget { options.budget = any_budget(edit rng, lists) }
   var rivals = Rivals {
     lists,
-    join: limited_join(limits, max_offers, rng.next()),
-    plain: PlainJoin.new(max_offers, limits),
+    join: new_join(options, max_offers, rng.next()),
+    plain: PlainJoin.new(max_offers, options),
   }
 
   for _ in 0..calls {
@@ -157,10 +157,10 @@ test "every answer is the plain join's, on lists of thousands" {
 }
 
 // At least one of the two is set.
-fn any_limits(seed: u64) -> Limits {
+fn any_limits(seed: u64) -> Options {
   var rng = random.new(~seed)
   per_destination = TripLimit.of(rng.below(6))
-  Limits { per_destination, per_stay: TripLimit.of(rng.between(Int(per_destination is none), 3)) }
+  Options { per_destination, per_stay: TripLimit.of(rng.between(Int(per_destination is none), 3)) }
 }
 
 test "with limits, every answer is the plain join's, on short lists" (seed: u64) {
@@ -179,8 +179,8 @@ test "with limits, every answer is the plain join's, on lists of thousands" {
 }
 
 fn compare_with_budget(seed: u64, longest_list: Int, calls: Int) {
-  for limits in [Limits {}, any_limits(seed)] {
-    compare(seed, longest_list, calls, limits, has_budget: true)
+  for options in [Options {}, any_limits(seed)] {
+    compare(seed, longest_list, calls, options, has_budget: true)
   }
 }
 

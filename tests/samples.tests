@@ -2,7 +2,7 @@
 
 import time { Date }
 import ../rankjoin { Kind, Money, Offer, RankJoin, Stay }
-import ./plain { Limits }
+import ./plain { Options }
 
 // Each number gives a different stay. Neighbors differ in only a date or the destination.
 pub fn stay_number(number: Int) -> Stay {
@@ -36,6 +36,6 @@ pub fn Arrival.add_to(self, edit lists: [List<Offer>], spacing: Int = 1) -> Offe
 
 pub fn empty_lists() -> List<List<Offer>> { [[], [], []] }
 
-pub fn limited_join(limits: Limits, max_offers: u32 = 0xffff_ffff, seed: u64 = 0) -> RankJoin {
-  RankJoin.new(max_offers, seed, limits.per_destination, limits.per_stay, limits.budget)
+pub fn new_join(options: Options, max_offers: u32 = 0xffff_ffff, seed: u64 = 0) -> RankJoin {
+  RankJoin.new(max_offers, seed, options.per_destination, options.per_stay, options.budget)
 }

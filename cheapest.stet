@@ -4,7 +4,7 @@
 // A stay's first offer of a kind is its cheapest, so each stay is in each heap at most once. A full
 // stay is only removed once it comes to the top, and so filling a destination needs no search.
 
-part proofs/floors
+part proofs/cheapest
 
 import ./bound { third_kind }
 import ./offer_table { OfferTable, no_entry }
@@ -12,18 +12,18 @@ import ./quota { Quota }
 import ./rankjoin { Kind, Money, Price, Stay }
 
 // Both are indexed by Kind. `pairs` is for the two kinds other than its index.
-internal type Floors { offers: [CheapestGroups; 3], pairs: [CheapestGroups; 3] }
+internal type Cheapest { offers: [CheapestGroups; 3], pairs: [CheapestGroups; 3] }
 
-internal fn Floors.new() -> Floors {
-  Floors { offers: [CheapestGroups {}; 3], pairs: [CheapestGroups {}; 3] }
+internal fn Cheapest.new() -> Cheapest {
+  Cheapest { offers: [CheapestGroups {}; 3], pairs: [CheapestGroups {}; 3] }
 }
 
-internal fn Floors.cheapest_offer(self, kind: Kind) -> Money? { @offers[Int(kind)].lowest() }
+internal fn Cheapest.offer(self, kind: Kind) -> Money? { @offers[Int(kind)].lowest() }
 
-internal fn Floors.cheapest_pair(self, missing: Kind) -> Money? { @pairs[Int(missing)].lowest() }
+internal fn Cheapest.pair(self, missing: Kind) -> Money? { @pairs[Int(missing)].lowest() }
 
 // Records a group's first offer of one kind, and its pairs with the cheapest of each other kind.
-internal fn Floors.record(edit self, table: OfferTable, group: u32, kind: Kind, price: Price) {
+internal fn Cheapest.record(edit self, table: OfferTable, group: u32, kind: Kind, price: Price) {
   proved require table.is_sorted()
   claim @keeps_all_of(old self) and @has_recorded(table, group, kind, price)
 
@@ -38,7 +38,7 @@ internal fn Floors.record(edit self, table: OfferTable, group: u32, kind: Kind, 
 }
 
 // This has to follow each trip that fills a stay.
-internal fn Floors.pass_over_full(edit self, table: OfferTable, quota: Quota) {
+internal fn Cheapest.pass_over_full(edit self, table: OfferTable, quota: Quota) {
   proved require @covers(table, quota)
   claim @covers(table, quota)
 
@@ -81,7 +81,7 @@ fn is_cheaper(a: PricedGroup, b: PricedGroup) -> Bool { a.price < b.price }
 
 // Whether each filed offer and each pair of them is in its heap at no more than its price, unless
 // its stay is full.
-internal spec fn Floors.covers(self, table: OfferTable, quota: Quota) -> Bool {
+internal spec fn Cheapest.covers(self, table: OfferTable, quota: Quota) -> Bool {
   opaque
 
   every a in 0..table.entries.size {

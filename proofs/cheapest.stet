@@ -1,9 +1,9 @@
-// Why the floors lose no offer or pair of a stay that isn't full.
+// Why the heaps lose no offer or pair of a stay that isn't full.
 
-part of floors
+part of cheapest
 
 // Whether it has the first of two entries of a group, and their pair if their kinds differ.
-spec fn Floors.has_both(self, table: OfferTable, a: Int, b: Int) -> Bool {
+spec fn Cheapest.has_both(self, table: OfferTable, a: Int, b: Int) -> Bool {
   require 0 <= a < table.entries.size, 0 <= b < table.entries.size
 
   (one, other) = (table.entries[a], table.entries[b])
@@ -16,7 +16,13 @@ spec fn Floors.has_both(self, table: OfferTable, a: Int, b: Int) -> Bool {
 }
 
 // Whether it has an offer of the group, and that offer's pair with each of another kind.
-spec fn Floors.has_recorded(self, table: OfferTable, group: u32, kind: Kind, price: Price) -> Bool {
+spec fn Cheapest.has_recorded(
+  self,
+  table: OfferTable,
+  group: u32,
+  kind: Kind,
+  price: Price,
+) -> Bool {
   @offers[Int(kind)].has_within(group, price) and every at, entry in table.entries {
     if entry.group == group and table.kinds[at] != kind {
       @pairs[Int(third_kind(kind, table.kinds[at]))].has_within(group, price + entry.price)
@@ -24,7 +30,7 @@ spec fn Floors.has_recorded(self, table: OfferTable, group: u32, kind: Kind, pri
   }
 }
 
-spec fn Floors.keeps_all_of(self, before: Floors) -> Bool {
+spec fn Cheapest.keeps_all_of(self, before: Cheapest) -> Bool {
   every k in 0..3 {
     @offers[k].keeps_all_of(before.offers[k]) and @pairs[k].keeps_all_of(before.pairs[k])
   }
@@ -50,9 +56,9 @@ spec fn CheapestGroups.keeps_allowed_of(
 }
 
 // The newest entry has been recorded, unless its chain had an earlier one, which is no dearer.
-internal proof fn Floors.covers_newest(
+internal proof fn Cheapest.covers_newest(
   self,
-  before: Floors,
+  before: Cheapest,
   earlier: OfferTable,
   table: OfferTable,
   quota: Quota,
@@ -104,7 +110,7 @@ internal proof fn Floors.covers_newest(
   }
 }
 
-internal proof fn Floors.covers_as_stays_fill(
+internal proof fn Cheapest.covers_as_stays_fill(
   self,
   table: OfferTable,
   before: Quota,
@@ -119,12 +125,12 @@ internal proof fn Floors.covers_as_stays_fill(
 }
 
 // No offer or pair of a stay that isn't full costs less than the cheapest that it has.
-internal proof fn Floors.hides_nothing(self, table: OfferTable, quota: Quota, a: Int, b: Int) {
+internal proof fn Cheapest.hides_nothing(self, table: OfferTable, quota: Quota, a: Int, b: Int) {
   require @covers(table, quota), 0 <= a < table.entries.size, 0 <= b < table.entries.size
   require table.stay_of(a) == table.stay_of(b), not quota.fills(table.stay_of(a))
-  claim @cheapest_offer(table.kinds[a]) is some(lowest) and lowest <= table.entries[a].price
+  claim @offer(table.kinds[a]) is some(lowest) and lowest <= table.entries[a].price
   claim if table.kinds[a] != table.kinds[b] {
-    @cheapest_pair(third_kind(table.kinds[a], table.kinds[b])) is some(lowest)
+    @pair(third_kind(table.kinds[a], table.kinds[b])) is some(lowest)
       and lowest <= table.entries[a].price + table.entries[b].price
   }
 }
