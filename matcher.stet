@@ -19,11 +19,11 @@ part proofs/matcher
 
 import splitmix
 import ./backlog {
-  Backlog, Kinds, Plan, Sieve, can_hold, ceiling_for, has_kind, includes, max_bucket_bits, max_held,
-  only,
+  Backlog, Plan, Sieve, can_hold, ceiling_for, has_kind, includes, max_bucket_bits, max_held,
 }
 import ./bound { Bound, is_real_pair, third_kind, unavailable }
 import ./cheapest { Cheapest }
+import ./endings { Endings }
 import ./history { Choice, Listing, has_offer, is_in_order, next_listing }
 import ./offer_table { OfferTable, no_entry }
 import ./quota { Quota }
@@ -47,8 +47,6 @@ const smallest_sifted = 500_000
 const sample_size = 64
 const fewest_useful = sample_size / 8
 
-const still_open = Int.max_value()
-
 internal type Matcher {
   backlog: Backlog,
   internal readonly table: OfferTable,
@@ -68,13 +66,7 @@ internal type Matcher {
   plans: [Plan; 3] = [Plan {}; 3],
   // The size at which the backlog next needs the care of `make_room`.
   routine_size: Int = 0,
-  ended: Kinds = 0,
-  // Whether any list has ended by going past the budget.
-  is_cut_short: Bool = false,
-  // For each Kind, the size of the backlog when its list ended.
-  ended_at: [Int; 3] = [still_open; 3],
-  // The lists that have ended come first, in the order that they did.
-  ending_order: [Kind; 3] = [:flight, :room, :transfer],
+  endings: Endings = Endings.new(),
   internal readonly sieve: Sieve = Sieve.new(),
   // The size at which the backlog is next checked for a flood of useless offers.
   next_check: Int = Int.max_value(),
@@ -128,7 +120,7 @@ internal inline fn Matcher.make_room(edit self, kind: Kind, stay: Stay) -> Bool 
   claim @is_valid() and @stands_in_for(old self)
   claim result or (@max_offers <= @history.size and not @quota.is_full_after(@released, stay))
   claim result or every other: Kind {
-    if other != kind and has_kind(@ended, other) { has_offer(@history, other, stay, @budget) }
+    if other != kind and @endings.has(other) { has_offer(@history, other, stay, @budget) }
   }
 
   if not @is_eager {
@@ -140,7 +132,7 @@ internal inline fn Matcher.make_room(edit self, kind: Kind, stay: Stay) -> Bool 
   proof @files_no_more_than_it_took()
   @table.entries.size < @max_offers
     or @quota.is_full(stay)
-    or not @could_match(kind, stay, @backlog.size())
+    or not @endings.could_match(@table, kind, stay)
 }
 
 // Takes an offer that there's room for, and tells the bound of any cheaper pair that it makes.
@@ -234,27 +226,18 @@ internal fn Matcher.end(edit self, kind: Kind, is_past_budget: Bool = false) {
   claim @is_valid() and @history == old @history and @released == old @released
   claim @follows_ending(old self, kind)
 
-  if @has_ended(kind) {
+  if @endings.has(kind) {
     // Without this step the search is so long that it fails in some programs that import this.
     proof @fits_after_ending_again(kind)
     return
   }
 
-  place = @ending_order.find(kind) else panic("every kind is listed")
-  @ending_order.swap(place, @ended.count_ones())
-  @ended |= only(kind)
-  if is_past_budget { @is_cut_short = true }
+  @endings.record(kind, @backlog.size(), is_past_budget)
   @plans = [Plan {}; 3]
-  @ended_at[Int(kind)] = @backlog.size()
 
   // Making a sieve takes as long as holding twice as many offers, so it waits until that many more
   // have come.
   @next_check = min(@next_check, max(3 * @backlog.size(), smallest_sifted))
-  prove every other: Kind {
-    has_kind(@ended, other) == (other == kind or has_kind(old @ended, other))
-  }
-
-  prove @has_endings()
   proof valid_after_ending(old self, self, kind)
 }
 
@@ -336,7 +319,7 @@ internal fn Matcher.pop(edit self) -> Trip? {
 }
 
 // Returns true if the offer has been held or dropped, and otherwise leaves its bucket open.
-fn Matcher.hold_or_open(edit self, kind: Kind, offer: Offer, bound: Bound) -> Bool {
+inline fn Matcher.hold_or_open(edit self, kind: Kind, offer: Offer, bound: Bound) -> Bool {
   proved require @is_valid(),
     @is_next(kind, offer),
     not @is_too_dear(offer),
@@ -352,7 +335,7 @@ fn Matcher.hold_or_open(edit self, kind: Kind, offer: Offer, bound: Bound) -> Bo
 
   bucket = @backlog.bucket(offer.stay)
   if @backlog.is_open(bucket) { return false }
-  if not @backlog.has_all(bucket, @ended) {
+  if not @backlog.has_all(bucket, @endings.kinds) {
     proof @lacking_is_hopeless(offer.stay)
     @note_dropped(kind, offer)
     return true
@@ -384,8 +367,7 @@ inline fn Matcher.file_directly(edit self, kind: Kind, offer: Offer, edit bound:
     bound.has_real_pairs(@history, @budget)
   }
 
-  if @quota.is_full(offer.stay)
-      or (@ended != 0 and not @could_match(kind, offer.stay, @backlog.size())) {
+  if @quota.is_full(offer.stay) or not @endings.could_match(@table, kind, offer.stay) {
     proof @live_stay_is_in_table(offer.stay)
     @note_dropped(kind, offer)
     return
@@ -441,8 +423,6 @@ internal inline fn Matcher.note_dropped(edit self, kind: Kind, offer: Offer) {
   proof valid_after_dropping(old self, self, kind, offer)
 }
 
-fn Matcher.has_ended(self, kind: Kind) -> Bool { @ended_at[Int(kind)] != still_open }
-
 fn Matcher.admitted(self) -> Int { @backlog.size() + @filed_directly }
 
 // Whether the offer and one that's held might be the cheapest pair of their kinds.
@@ -459,23 +439,6 @@ fn Matcher.might_pair(self, bucket: Int, kind: Kind, offer: Offer, bound: Bound)
   })
 }
 
-fn Matcher.could_match(self, kind: Kind, stay: Stay, arrival: Int) -> Bool {
-  could_match(@table, @ended_at, kind, stay, arrival)
-}
-
-// An offer is of no use if another list had ended without one for its stay. Dropping it lets one
-// short list keep the whole table small. `arrival` is the size of the backlog when the offer came.
-fn could_match(
-  table: OfferTable,
-  ended_at: [Int; 3],
-  kind: Kind,
-  stay: Stay,
-  arrival: Int,
-) -> Bool {
-  (one, other) = kind.partners()
-  [one, other].all(partner => arrival < ended_at[Int(partner)] or table.has(stay, partner))
-}
-
 // Lists that have ended are filed first, so that `could_match` finds their offers.
 fn Matcher.open(edit self, bucket: Int) {
   proved require @has_every_offer(), @backlog.is_whole(), @backlog.is_queued(bucket)
@@ -485,14 +448,14 @@ fn Matcher.open(edit self, bucket: Int) {
       == ((old @backlog).is_open_for(stay) or @backlog.bucket_for(stay) == bucket)
   }
 
-  @backlog.open(bucket, @ending_order, edit @places)
+  @backlog.open(bucket, @endings.order, edit @places)
   proof opening_starts(old self, self, bucket)
   for left, arrival in reverse @places {
     invariant @queue.covers(@table, @table.entries.size) and @is_opening(bucket, left)
 
     spec before = self
     (kind, offer) = @backlog.get(arrival)
-    if could_match(@table, @ended_at, kind, offer.stay, arrival) {
+    if @endings.could_match(@table, kind, offer.stay, arrival) {
       _ = file(edit @table, edit @queue, kind, offer)
       @filed = proof_only(@filed + [@held[arrival]])
       proof opening_files(before, self, bucket, left)
@@ -533,7 +496,7 @@ fn Matcher.is_crowded(self) -> Bool {
 // offers have been filed. It also has to be half full, or the offers over the budget would take up
 // memory.
 fn Matcher.is_stunted(self, offers_read: Int) -> Bool {
-  @is_cut_short
+  @endings.any_past_budget
     and min(offers_read - @filed_directly, 2 * @backlog.size()) >= capacity(@backlog.bucket_bits)
     and @table.entries.size * 64 > @backlog.size()
 }
@@ -570,9 +533,9 @@ fn Matcher.sift_if_flooded(edit self) {
   if not @is_flooded() { return }
 
   for kind in Kind.all {
-    invariant is_sieve(@sieve, @held, @ended, @budget)
+    invariant is_sieve(@sieve, @held, @endings, @budget)
 
-    if @has_ended(kind) { @sieve = @backlog.narrow(@sieve, kind) }
+    if @endings.has(kind) { @sieve = @backlog.narrow(@sieve, kind) }
   }
 
   @plans = [Plan {}; 3]
@@ -585,7 +548,7 @@ fn Matcher.is_flooded(self) -> Bool {
   var state = u64(@backlog.size()), useful = 0
   for _ in 0..sample_size {
     at = @backlog.size() - 1 - Int(splitmix.next(edit state) % u64(@backlog.size() / 5))
-    useful += Int(Kind.all.all(kind => not @has_ended(kind) or @backlog.has_partner(at, kind)))
+    useful += Int(Kind.all.all(kind => not @endings.has(kind) or @backlog.has_partner(at, kind)))
   }
 
   useful < fewest_useful
@@ -607,10 +570,6 @@ fn Matcher.turn_eager(edit self) {
   @backlog = Backlog.new(1)
   @sieve = Sieve.new()
   @held = proof_only([])
-  for edit size in @ended_at {
-    if size != still_open { size = 0 }
-  }
-
   @is_eager = true
   @routine_size = 0
   proof valid_when_eager(emptied, self)
@@ -629,7 +588,7 @@ internal spec fn Matcher.fits(self, bound: Bound) -> Bool {
 
   bound.budget == @budget
     and (every kind: Kind {
-      bound.has_ended(kind) == has_kind(@ended, kind)
+      bound.has_ended(kind) == @endings.has(kind)
         and (@quota.has_limits or holds_no_pair(@plans[Int(kind)], kind, bound))
     })
     and (every each in @history {
@@ -662,7 +621,7 @@ internal spec fn Matcher.is_caught_up(self, threshold: Money?) -> Bool {
 
 // Whether the offer's list has had nothing dearer, and hasn't ended unless this is over the budget.
 internal spec fn Matcher.is_next(self, kind: Kind, offer: Offer) -> Bool {
-  (not has_kind(@ended, kind) or @is_too_dear(offer))
+  (not @endings.has(kind) or @is_too_dear(offer))
     and every each in @history { each.kind != kind or each.offer.price <= offer.price }
 }
 
@@ -684,7 +643,7 @@ internal spec fn Matcher.has_taken(self, before: Matcher, kind: Kind, offer: Off
 internal spec fn Matcher.stands_in_for(self, before: Matcher) -> Bool {
   @history == before.history
     and @released == before.released
-    and @ended == before.ended
+    and @endings == before.endings
     and every bound: Bound {
       if before.fits(bound) { @fits(bound) }
     }

@@ -69,7 +69,7 @@ internal fn OfferTable.group_count(self) -> Size { @groups.size }
 
 // Whether an offer of this kind has been filed for the stay.
 internal fn OfferTable.has(self, stay: Stay, kind: Kind) -> Bool {
-  claim result == any at in 0..@entries.size { @stay_of(at) == stay and @kinds[at] == kind }
+  claim result == @has_entry(stay, kind)
 
   dates = pack_dates(stay)
   proof @keys_are_stays(stay)
@@ -268,6 +268,10 @@ internal spec fn OfferTable.stay_of(self, at: Int) -> Stay {
   require 0 <= at < @entries.size
 
   @stays[@entries[at].group]
+}
+
+internal spec fn OfferTable.has_entry(self, stay: Stay, kind: Kind) -> Bool {
+  any at in 0..@entries.size { @stay_of(at) == stay and @kinds[at] == kind }
 }
 
 internal spec fn OfferTable.firsts(self, group: u32) -> [u32; 3] {

@@ -5,7 +5,7 @@ part of matcher
 // Whether the stay isn't full, and every list that has ended had an offer for it within the budget.
 // If not, it can have no more trips.
 spec fn Matcher.is_live(self, stay: Stay) -> Bool {
-  is_live(@history, @ended, stay, @budget) and not @quota.fills(stay)
+  is_live(@history, @endings, stay, @budget) and not @quota.fills(stay)
 }
 
 // Whether the offer could still be in a trip that's given.
@@ -27,12 +27,12 @@ spec fn leave_out_full(
     and cheapest.covers(table, quota)
 }
 
-spec fn is_live(history: [Listing], ended: Kinds, stay: Stay, budget: Money) -> Bool {
+spec fn is_live(history: [Listing], endings: Endings, stay: Stay, budget: Money) -> Bool {
   opaque
 
-  (not has_kind(ended, :flight) or has_offer(history, :flight, stay, budget))
-    and (not has_kind(ended, :room) or has_offer(history, :room, stay, budget))
-    and (not has_kind(ended, :transfer) or has_offer(history, :transfer, stay, budget))
+  (not endings.has(:flight) or has_offer(history, :flight, stay, budget))
+    and (not endings.has(:room) or has_offer(history, :room, stay, budget))
+    and (not endings.has(:transfer) or has_offer(history, :transfer, stay, budget))
 }
 
 spec fn Matcher.has_every_offer(self) -> Bool {
@@ -51,8 +51,8 @@ spec fn Matcher.is_consistent(self) -> Bool {
     and are_within(@held, @budget)
     and are_within(@filed, @budget)
     and @has_endings()
-    and are_plans(@plans, @ended)
-    and is_sieve(@sieve, @held, @ended, @budget)
+    and are_plans(@plans, @endings)
+    and is_sieve(@sieve, @held, @endings, @budget)
     and (if @is_eager {
       @held.size == 0 and @routine_size == 0
     } else {
@@ -150,51 +150,39 @@ spec fn last_choice(filed: [Listing], taken: [[u32; 3]]) -> [Choice] {
   [Choice { flight, room, transfer }]
 }
 
-spec fn Matcher.has_endings(self) -> Bool {
-  are_endings(@ended, @ended_at, @ending_order, @backlog.kinds)
-}
+// Only the backlog's offers are compared with where a list ended, and an eager matcher has none.
+spec fn Matcher.has_endings(self) -> Bool { @is_eager or are_endings(@endings, @backlog.kinds) }
 
-spec fn are_endings(ended: Kinds, ended_at: [Int; 3], order: [Kind; 3], kinds: [Kind]) -> Bool {
+spec fn are_endings(endings: Endings, kinds: [Kind]) -> Bool {
   opaque
 
-  claim if result { backlog.is_every_kind(order) }
-
-  backlog.is_every_kind(order)
-    and ended_at[Int(order[0])] <= ended_at[Int(order[1])] <= ended_at[Int(order[2])]
-    and (every kind: Kind {
-      if has_kind(ended, kind) {
-        0 <= ended_at[Int(kind)] <= kinds.size
-      } else {
-        ended_at[Int(kind)] == still_open
-      }
-    })
-    and every at, kind in kinds { at < ended_at[Int(kind)] }
+  endings.agree_with(kinds)
 }
 
-spec fn are_plans(plans: [Plan; 3], ended: Kinds) -> Bool {
+spec fn are_plans(plans: [Plan; 3], endings: Endings) -> Bool {
   opaque
 
   every kind: Kind {
     plans[Int(kind)].is_quiet_for(kind) and every state: backlog.State {
-      if includes(plans[Int(kind)].drop, state) { lacks_one_of(state, ended) }
+      if includes(plans[Int(kind)].drop, state) { lacks_one_of(state, endings) }
     }
   }
 }
 
 // Whether it lets through each stay that has a held offer from every list that has ended.
-spec fn is_sieve(sieve: Sieve, held: [Listing], ended: Kinds, budget: Money) -> Bool {
+spec fn is_sieve(sieve: Sieve, held: [Listing], endings: Endings, budget: Money) -> Bool {
   opaque
 
   every stay: Stay {
-    if is_live(held, ended, stay, budget) { sieve.lets_through(stay) }
+    if is_live(held, endings, stay, budget) { sieve.lets_through(stay) }
   }
 }
 
-spec fn lacks_one_of(state: u8, kinds: Kinds) -> Bool {
+spec fn lacks_one_of(state: u8, endings: Endings) -> Bool {
   state < 8
-    and ((has_kind(kinds, :flight) and not has_kind(state, :flight))
-      or (has_kind(kinds, :room) and not has_kind(state, :room))
-      or (has_kind(kinds, :transfer) and not has_kind(state, :transfer)))
+    and ((endings.has(:flight) and not has_kind(state, :flight))
+      or (endings.has(:room) and not has_kind(state, :room))
+      or (endings.has(:transfer) and not has_kind(state, :transfer)))
 }
 
 // Whether the plan only holds a bucket's first offer of a kind if that can't make a cheaper pair.
@@ -246,7 +234,7 @@ spec fn has_only_paired(
 
 proof fn history_grows(before: Matcher, now: Matcher, kind: Kind, offer: Offer) {
   require is_history(before.history), before.is_next(kind, offer)
-  require now.has_taken(before, kind, offer), now.ended == before.ended
+  require now.has_taken(before, kind, offer), now.endings == before.endings
   require identical(now.quota, before.quota), now.budget == before.budget
   claim is_history(now.history)
   claim every stay: Stay { now.is_live(stay) == before.is_live(stay) }
@@ -296,7 +284,7 @@ proof fn Matcher.state_has_held_kinds(self, stay: Stay, kind: Kind) {
 }
 
 proof fn Matcher.lacking_is_hopeless(self, stay: Stay) {
-  require @is_valid(), not @is_eager, lacks_one_of(@backlog.state_for(stay), @ended)
+  require @is_valid(), not @is_eager, lacks_one_of(@backlog.state_for(stay), @endings)
   claim not @is_live(stay)
 
   if @is_live(stay) { @offers_are_together(stay) }
@@ -308,14 +296,14 @@ proof fn Matcher.sifted_is_hopeless(self, stay: Stay) {
 
   if @is_live(stay) {
     @offers_are_together(stay)
-    prove is_live(@held, @ended, stay, @budget)
+    prove is_live(@held, @endings, stay, @budget)
   }
 }
 
 proof fn Matcher.live_stay_is_in_table(self, stay: Stay) {
   require @is_valid(), @is_eager or @backlog.is_open_for(stay)
   claim every kind: Kind {
-    if @is_live(stay) and @ended_at[Int(kind)] != still_open {
+    if @is_live(stay) and @endings.has(kind) {
       any at in 0..@table.entries.size { @table.stay_of(at) == stay and @table.kinds[at] == kind }
     }
   } by {
@@ -355,8 +343,8 @@ proof fn valid_after_holding(before: Matcher, now: Matcher, kind: Kind, offer: O
   prove now.has_endings()
   prove have_rising_numbers(now.held)
   prove every stay: Stay {
-    is_live(now.held, now.ended, stay, now.budget)
-      == is_live(before.held, now.ended, stay, now.budget)
+    is_live(now.held, now.endings, stay, now.budget)
+      == is_live(before.held, now.endings, stay, now.budget)
   }
 }
 
@@ -549,9 +537,7 @@ spec fn Matcher.has_plans_of(self, before: Matcher) -> Bool {
     and identical(@sieve, before.sieve)
     and @is_eager == before.is_eager
     and @routine_size == before.routine_size
-    and @ended == before.ended
-    and @ended_at == before.ended_at
-    and @ending_order == before.ending_order
+    and @endings == before.endings
 }
 
 spec fn Matcher.has_only_filed_since(self, before: Matcher) -> Bool {
@@ -567,7 +553,7 @@ spec fn Matcher.is_opening(self, bucket: Int, left: Int) -> Bool {
   @backlog.is_valid()
     and @is_consistent()
     and 0 <= left <= @places.size
-    and backlog.is_backward(@places, @backlog.kinds, @ending_order)
+    and backlog.is_backward(@places, @backlog.kinds, @endings.order)
     and (every at in @places {
       @backlog.bucket_for(@held[at].offer.stay) == bucket
         and @backlog.is_open_for(@held[at].offer.stay)
@@ -587,7 +573,7 @@ proof fn opening_starts(before: Matcher, now: Matcher, bucket: Int) {
   require before.has_every_offer(), now.backlog.is_valid()
   require identical(now, Matcher { ..before, backlog: now.backlog, places: now.places })
   require now.backlog.has_opened(before.backlog, bucket, now.places)
-  require backlog.is_backward(now.places, now.backlog.kinds, now.ending_order)
+  require backlog.is_backward(now.places, now.backlog.kinds, now.endings.order)
   claim now.is_opening(bucket, now.places.size)
 
   prove now.is_consistent()
@@ -619,7 +605,7 @@ proof fn Matcher.opening_drops(self, bucket: Int, left: Int) {
   spec stay = @held[arrival].offer.stay
 
   require any kind: Kind {
-    arrival >= @ended_at[Int(kind)] and every at in 0..@table.entries.size {
+    @endings.had(kind, arrival) and every at in 0..@table.entries.size {
       @table.stay_of(at) != stay or @table.kinds[at] != kind
     }
   }
@@ -627,11 +613,10 @@ proof fn Matcher.opening_drops(self, bucket: Int, left: Int) {
   claim @is_opening(bucket, left)
 
   prove every kind: Kind {
-    if @is_live(stay) and arrival >= @ended_at[Int(kind)] {
+    if @is_live(stay) and @endings.had(kind, arrival) {
       any at in 0..@table.entries.size { @table.stay_of(at) == stay and @table.kinds[at] == kind }
     }
   } by {
-    prove has_kind(@ended, kind)
     prove has_offer(@history, kind, stay, @budget)
     prove has_offer(@filed, kind, stay, @budget)
   }
@@ -672,7 +657,7 @@ proof fn valid_after_growing(before: Matcher, now: Matcher) {
 proof fn valid_after_sifting(before: Matcher, now: Matcher) {
   require before.is_valid(), now.backlog.is_valid(), now.backlog.has_buckets_of(before.backlog)
   require now.backlog.kinds == before.backlog.kinds, now.backlog.offers == before.backlog.offers
-  require is_sieve(now.sieve, now.held, now.ended, now.budget)
+  require is_sieve(now.sieve, now.held, now.endings, now.budget)
   require identical(now, Matcher {
     ..before,
     backlog: now.backlog,
@@ -683,23 +668,18 @@ proof fn valid_after_sifting(before: Matcher, now: Matcher) {
 
   claim now.is_valid() and now.stands_in_for(before)
 
-  prove are_plans(now.plans, now.ended)
+  prove are_plans(now.plans, now.endings)
 }
 
 proof fn valid_when_eager(before: Matcher, now: Matcher) {
   require before.is_valid(), every stay: Stay { before.backlog.is_open_for(stay) }
   require now.backlog.is_valid(), now.backlog.size() == 0, now.held.size == 0
   require not now.sieve.is_in_use()
-  require every k in 0..3 {
-    now.ended_at[k] == if before.ended_at[k] == still_open { still_open } else { 0 }
-  }
-
   require identical(now, Matcher {
     ..before,
     backlog: now.backlog,
     held: now.held,
     sieve: now.sieve,
-    ended_at: now.ended_at,
     is_eager: true,
     routine_size: 0,
   })
@@ -710,16 +690,13 @@ proof fn valid_when_eager(before: Matcher, now: Matcher) {
 proof fn valid_after_ending(before: Matcher, now: Matcher, kind: Kind) {
   require before.is_valid(), now.has_endings()
   require every other: Kind {
-    has_kind(now.ended, other) == (other == kind or has_kind(before.ended, other))
+    now.endings.has(other) == (other == kind or before.endings.has(other))
   }
 
   require identical(now, Matcher {
     ..before,
     plans: [Plan {}; 3],
-    ended: now.ended,
-    is_cut_short: now.is_cut_short,
-    ended_at: now.ended_at,
-    ending_order: now.ending_order,
+    endings: now.endings,
     next_check: now.next_check,
   })
 
@@ -729,11 +706,11 @@ proof fn valid_after_ending(before: Matcher, now: Matcher, kind: Kind) {
     if now.is_live(stay) { before.is_live(stay) }
   }
 
-  prove are_plans(now.plans, now.ended)
+  prove are_plans(now.plans, now.endings)
 }
 
 proof fn Matcher.fits_after_ending_again(self, kind: Kind) {
-  require has_kind(@ended, kind)
+  require @endings.has(kind)
   claim @follows_ending(self, kind)
 }
 
