@@ -31,7 +31,7 @@ type Progress {
   claim @cheapest_offer <= @unread_offer
 
 // `lists` is indexed by Kind.
-internal type Bound { lists: [Progress; 3], internal readonly budget: Budget }
+internal type Bound { lists: [Progress; 3] }
 
 // No trip with an unread offer costs less than `total`, and reading this list could raise that.
 internal data Threshold { total: Money, list: Kind }
@@ -44,18 +44,13 @@ internal data Turn { total: Money, list: Kind, offers: Int }
 // a dearer one.
 internal fn Bound.new(budget: Budget) -> Bound {
   partners = if budget < unavailable { budget + 0.01 } else { unavailable }
-  Bound { lists: [Progress { partners }; 3], budget }
+  Bound { lists: [Progress { partners }; 3] }
 }
 
 internal fn Bound.offers_read(self, kind: Kind) -> Size { @lists[Int(kind)].offers_read }
 
 internal fn Bound.is_closed(self, kind: Kind) -> Bool {
   @lists[Int(kind)].unread_offer == unavailable
-}
-
-// Whether the list has no more offers within the budget, because it's closed or has gone past it.
-internal fn Bound.has_ended(self, kind: Kind) -> Bool {
-  @is_closed(kind) or @last_price(kind) > @budget
 }
 
 // For an open list, returns the last price that was read, or 0 if none was.
@@ -66,11 +61,8 @@ internal fn Bound.last_price(self, kind: Kind) -> Money { @lists[Int(kind)].unre
 internal fn Bound.cheapest_pair(self, missing: Kind) -> Money { @lists[Int(missing)].partners }
 
 // Whether an unread offer of one kind, with any offer of another, could beat their cheapest pair.
-// That doesn't matter once the third list has ended, and then a pair might never be found, since
-// the offers that it can't match are dropped.
 internal fn Bound.could_pair(self, unread: Kind, other: Kind, missing: Kind) -> Bool {
-  not @has_ended(missing)
-    and @last_price(unread) + @lists[Int(other)].cheapest_offer < @cheapest_pair(missing)
+  @last_price(unread) + @lists[Int(other)].cheapest_offer < @cheapest_pair(missing)
 }
 
 // Records a list's next offers, given the prices of the first and the last.
@@ -160,6 +152,11 @@ inline fn Bound.lowest_with_unread(self, kind: Kind) -> Money {
 
 // The claims are written in terms of these definitions, which are never compiled.
 
+// Whether the list has no more offers within the budget, because it's closed or has gone past it.
+internal spec fn Bound.has_ended(self, kind: Kind, budget: Money) -> Bool {
+  @is_closed(kind) or @last_price(kind) > budget
+}
+
 // Whether it has the right count and last price for each list.
 internal spec fn Bound.describes(self, history: [Listing]) -> Bool {
   (every each in history { each.offer.price <= @last_price(each.kind) })
@@ -186,14 +183,14 @@ internal spec fn Bound.cheapest_offer(self, kind: Kind) -> Money {
 
 // Whether each list is just where it was.
 internal spec fn Bound.has_read_as_far_as(self, before: Bound) -> Bool {
-  @budget == before.budget and every kind: Kind {
+  every kind: Kind {
     @offers_read(kind) == before.offers_read(kind) and @last_price(kind) == before.last_price(kind)
   }
 }
 
 // Whether it only differs from `before` in having cheaper pairs.
 internal spec fn Bound.has_prices_of(self, before: Bound) -> Bool {
-  @budget == before.budget and every kind: Kind {
+  every kind: Kind {
     @offers_read(kind) == before.offers_read(kind)
       and @cheapest_offer(kind) == before.cheapest_offer(kind)
       and @last_price(kind) == before.last_price(kind)
@@ -234,13 +231,18 @@ internal proof fn Bound.keeps_its_total(self, before: Bound) {
 }
 
 // Whether it only differs from `before` in that this list has now ended.
-internal spec fn Bound.has_only_ended(self, before: Bound, kind: Kind, history: [Listing]) -> Bool {
-  @budget == before.budget
-    and (every each in history {
-      @cheapest_offer(each.kind) == before.cheapest_offer(each.kind)
-    })
+internal spec fn Bound.has_only_ended(
+  self,
+  before: Bound,
+  kind: Kind,
+  history: [Listing],
+  budget: Money,
+) -> Bool {
+  (every each in history {
+    @cheapest_offer(each.kind) == before.cheapest_offer(each.kind)
+  })
     and every other: Kind {
-      @has_ended(other) == (other == kind or before.has_ended(other))
+      @has_ended(other, budget) == (other == kind or before.has_ended(other, budget))
         and @cheapest_offer(other) >= before.cheapest_offer(other)
         and @last_price(other) >= before.last_price(other)
         and @cheapest_pair(other) == before.cheapest_pair(other)
@@ -249,10 +251,10 @@ internal spec fn Bound.has_only_ended(self, before: Bound, kind: Kind, history: 
 
 // Whether two offers are of one kind, or no unread offer could complete them, or they cost at least
 // the cheapest pair that it has for their kinds.
-internal spec fn Bound.has_pair_within(self, a: Listing, b: Listing) -> Bool {
+internal spec fn Bound.has_pair_within(self, a: Listing, b: Listing, budget: Money) -> Bool {
   missing = third_kind(a.kind, b.kind)
   a.kind == b.kind
-    or @has_ended(missing)
+    or @has_ended(missing, budget)
     or @cheapest_pair(missing) <= a.offer.price + b.offer.price
 }
 

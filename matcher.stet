@@ -193,11 +193,11 @@ internal fn Matcher.plan(edit self, kind: Kind, bound: Bound) {
   if @backlog.size() >= @backlog.linked + batch { @backlog.link_all() }
   room = min(capacity(@backlog.bucket_bits), @max_offers - @filed_directly)
   @routine_size = min(room, @backlog.linked + max(batch, smallest_batch))
-  @plans[Int(kind)] = plan_for(kind, bound, @sieve.is_in_use())
+  @plans[Int(kind)] = plan_for(kind, bound, @endings, @sieve.is_in_use())
 }
 
-fn plan_for(kind: Kind, bound: Bound, has_sieve: Bool) -> Plan {
-  claim result.is_quiet_for(kind) and holds_no_pair(result, kind, bound)
+fn plan_for(kind: Kind, bound: Bound, endings: Endings, has_sieve: Bool) -> Plan {
+  claim result.is_quiet_for(kind) and holds_no_pair(result, kind, bound, endings)
   claim every state: backlog.State {
     if includes(result.drop, state) {
       state < 8 and any other: Kind { bound.is_closed(other) and not has_kind(state, other) }
@@ -208,7 +208,7 @@ fn plan_for(kind: Kind, bound: Bound, has_sieve: Bool) -> Plan {
   var hold = backlog.quiet_for(kind), drop: backlog.States = 0
   for (present, missing) in [(one, other), (other, one)] {
     // Only a bucket's first offer of a kind can lower its floors.
-    if bound.could_pair(kind, present, missing) {
+    if wants_pair(bound, endings, kind, present, missing) {
       hold &= backlog.having(kind) | backlog.lacking(present)
     }
 
@@ -218,6 +218,13 @@ fn plan_for(kind: Kind, bound: Bound, has_sieve: Bool) -> Plan {
   }
 
   if has_sieve { Plan { sift: hold & ~drop, drop } } else { Plan { hold: hold & ~drop, drop } }
+}
+
+// Whether an unread offer and one of another kind could make a cheaper pair that matters. None does
+// once the third list has ended, and then a pair might never be found, since the offers that it
+// can't match are dropped.
+fn wants_pair(bound: Bound, endings: Endings, unread: Kind, other: Kind, missing: Kind) -> Bool {
+  not endings.has(missing) and bound.could_pair(unread, other, missing)
 }
 
 // Notes that a list has no more offers within the budget, which it may have been told already.
@@ -433,7 +440,7 @@ fn Matcher.might_pair(self, bucket: Int, kind: Kind, offer: Offer, bound: Bound)
 
   (one, other) = kind.partners()
   [(one, other), (other, one)].any(((present, missing)) => {
-    bound.could_pair(kind, present, missing)
+    wants_pair(bound, @endings, kind, present, missing)
       and @backlog.floor(bucket, present) is some(floor)
       and offer.price + floor < bound.cheapest_pair(missing)
   })
@@ -586,11 +593,10 @@ internal spec fn Matcher.is_valid(self) -> Bool { @backlog.is_valid() and @has_e
 internal spec fn Matcher.fits(self, bound: Bound) -> Bool {
   opaque
 
-  bound.budget == @budget
-    and (every kind: Kind {
-      bound.has_ended(kind) == @endings.has(kind)
-        and (@quota.has_limits or holds_no_pair(@plans[Int(kind)], kind, bound))
-    })
+  (every kind: Kind {
+    bound.has_ended(kind, @budget) == @endings.has(kind)
+      and (@quota.has_limits or holds_no_pair(@plans[Int(kind)], kind, bound, @endings))
+  })
     and (every each in @history {
       bound.cheapest_offer(each.kind) <= each.offer.price
         or (@quota.has_limits and not @matters(each.offer))
@@ -598,14 +604,14 @@ internal spec fn Matcher.fits(self, bound: Bound) -> Bool {
     and (every a in @history {
       every b in @history {
         if a.offer.stay == b.offer.stay and @matters(a.offer) and @matters(b.offer) {
-          bound.has_pair_within(a, b)
+          bound.has_pair_within(a, b, @budget)
         }
       }
     })
     and (every a in @held {
       every b in @held {
         if @backlog.bucket_for(a.offer.stay) == @backlog.bucket_for(b.offer.stay) {
-          bound.has_pair_within(a, b)
+          bound.has_pair_within(a, b, @budget)
         }
       }
     })
@@ -629,7 +635,7 @@ internal spec fn Matcher.is_next(self, kind: Kind, offer: Offer) -> Bool {
 internal spec fn Matcher.follows_ending(self, before: Matcher, kind: Kind) -> Bool {
   every was: Bound {
     every bound: Bound {
-      if before.fits(was) and bound.has_only_ended(was, kind, @history) { @fits(bound) }
+      if before.fits(was) and bound.has_only_ended(was, kind, @history, @budget) { @fits(bound) }
     }
   }
 }

@@ -186,11 +186,11 @@ spec fn lacks_one_of(state: u8, endings: Endings) -> Bool {
 }
 
 // Whether the plan only holds a bucket's first offer of a kind if that can't make a cheaper pair.
-spec fn holds_no_pair(plan: Plan, kind: Kind, bound: Bound) -> Bool {
+spec fn holds_no_pair(plan: Plan, kind: Kind, bound: Bound, endings: Endings) -> Bool {
   every state: backlog.State {
     every other: Kind {
       if plan.may_hold(state) and has_kind(state, other) and not has_kind(state, kind) {
-        not bound.could_pair(kind, other, third_kind(kind, other))
+        not wants_pair(bound, endings, kind, other, third_kind(kind, other))
       }
     }
   }
@@ -199,7 +199,7 @@ spec fn holds_no_pair(plan: Plan, kind: Kind, bound: Bound) -> Bool {
 spec fn Matcher.makes_no_cheaper_pair(self, bound: Bound, kind: Kind, offer: Offer) -> Bool {
   every each in @held {
     if @backlog.bucket_for(each.offer.stay) == @backlog.bucket_for(offer.stay) {
-      bound.has_pair_within(next_listing(@history, kind, offer), each)
+      bound.has_pair_within(next_listing(@history, kind, offer), each, @budget)
     }
   }
 }
@@ -245,9 +245,9 @@ proof fn history_grows(before: Matcher, now: Matcher, kind: Kind, offer: Offer) 
 
 // Prices only rise and pairs only get cheaper, so the plans stay safe.
 internal proof fn Matcher.still_fits(self, earlier: Bound, bound: Bound) {
-  require @fits(earlier), bound.has_first_prices(@history), bound.budget == earlier.budget
+  require @fits(earlier), bound.has_first_prices(@history)
   require every kind: Kind {
-    bound.has_ended(kind) == earlier.has_ended(kind)
+    bound.has_ended(kind, @budget) == earlier.has_ended(kind, @budget)
       and bound.cheapest_offer(kind) >= earlier.cheapest_offer(kind)
       and bound.last_price(kind) >= earlier.last_price(kind)
       and bound.cheapest_pair(kind) <= earlier.cheapest_pair(kind)
@@ -360,7 +360,7 @@ proof fn fits_after_holding(before: Matcher, now: Matcher, bound: Bound, kind: K
     before.offers_are_together(offer.stay)
     prove every each in before.history {
       if each.offer.stay == offer.stay and before.matters(each.offer) {
-        bound.has_pair_within(next_listing(before.history, kind, offer), each)
+        bound.has_pair_within(next_listing(before.history, kind, offer), each, before.budget)
       }
     }
   }
@@ -492,14 +492,14 @@ proof fn fits_after_filing(
 
     prove every each in before.filed {
       if each.offer.stay == offer.stay and before.matters(each.offer) {
-        bound.has_pair_within(added, each)
+        bound.has_pair_within(added, each, before.budget)
       }
     }
 
     before.offers_are_together(offer.stay)
     prove every each in before.history {
       if each.offer.stay == offer.stay and before.matters(each.offer) {
-        bound.has_pair_within(added, each)
+        bound.has_pair_within(added, each, before.budget)
       }
     }
   }
@@ -784,8 +784,8 @@ internal proof fn Matcher.hides_no_pair(self, bound: Bound, a: Listing, b: Listi
   require not @quota.fills(a.offer.stay), a.offer.price <= @budget, b.offer.price <= @budget
   claim if a.is_in(@history)
       and b.is_in(@history)
-      and not bound.has_ended(third_kind(a.kind, b.kind)) {
-    bound.has_pair_within(a, b)
+      and not bound.has_ended(third_kind(a.kind, b.kind), @budget) {
+    bound.has_pair_within(a, b, @budget)
   }
 }
 
@@ -795,7 +795,9 @@ internal proof fn Matcher.hides_no_offer(self, bound: Bound, choice: Choice) {
 
   require @fits(bound), choice.is_trip(), not @quota.fills(choice.flight.offer.stay)
   require choice.total() <= @budget
-  require every each in parts { each.is_in(@history) or not bound.has_ended(each.kind) }
+  require every each in parts {
+    each.is_in(@history) or not bound.has_ended(each.kind, @budget)
+  }
 
   claim every each in parts {
     if each.is_in(@history) { bound.cheapest_offer(each.kind) <= each.offer.price }
@@ -804,9 +806,9 @@ internal proof fn Matcher.hides_no_offer(self, bound: Bound, choice: Choice) {
 
 // A search with limits has filed every offer that matters, so `cheapest` has them all.
 proof fn Matcher.fits_its_cheapest(self, earlier: Bound, bound: Bound) {
-  require @is_valid(), @fits(earlier), @quota.has_limits, bound.budget == earlier.budget
+  require @is_valid(), @fits(earlier), @quota.has_limits
   require every kind: Kind {
-    bound.has_ended(kind) == earlier.has_ended(kind)
+    bound.has_ended(kind, @budget) == earlier.has_ended(kind, @budget)
       and bound.cheapest_offer(kind) <= (@cheapest.offer(kind) else unavailable)
       and bound.cheapest_pair(kind) <= (@cheapest.pair(kind) else unavailable)
   }
@@ -816,7 +818,7 @@ proof fn Matcher.fits_its_cheapest(self, earlier: Bound, bound: Bound) {
   prove every a in @history {
     every b in @history {
       if a.offer.stay == b.offer.stay and @matters(a.offer) and @matters(b.offer) {
-        bound.cheapest_offer(a.kind) <= a.offer.price and bound.has_pair_within(a, b)
+        bound.cheapest_offer(a.kind) <= a.offer.price and bound.has_pair_within(a, b, @budget)
       }
     }
   } by {
