@@ -18,22 +18,16 @@
 part proofs/matcher
 
 import splitmix
-import ./backlog {
-  Backlog, Plan, Sieve, can_hold, ceiling_for, has_kind, includes, max_bucket_bits, max_held,
-}
+import ./backlog { Backlog, Plan, Sieve, can_hold, ceiling_for, has_kind, includes }
 import ./bound { Bound, is_real_pair, third_kind, unavailable }
 import ./cheapest { Cheapest }
 import ./endings { Endings }
 import ./history { Choice, Listing, has_offer, is_in_order, next_listing }
 import ./offer_table { OfferTable, no_entry }
 import ./quota { Quota }
+import ./sizing
 import ./trip_queue { TripQueue, is_made_of }
 import ./rankjoin { Budget, Kind, Money, Offer, Price, Stay, Trip }
-
-const initial_bucket_bits = 8
-
-// The buckets of a backlog of this size still fit in a processor's second-level cache.
-const cached_bucket_bits = 16
 
 // The fewest and the most offers that `try_hold` takes before `plan` links them.
 const smallest_batch = 64
@@ -99,7 +93,7 @@ internal fn Matcher.new(max_offers: u32, seed: u64, take quota: Quota, budget: B
   claim result.history.size == 0 and result.released.size == 0 and result.max_offers == max_offers
 
   Matcher {
-    backlog: Backlog.new(initial_bucket_bits),
+    backlog: Backlog.new(sizing.initial_bucket_bits),
     table: OfferTable.new(seed),
     queue: TripQueue.new(),
     max_offers,
@@ -125,7 +119,12 @@ internal inline fn Matcher.make_room(edit self, kind: Kind, stay: Stay) -> Bool 
 
   if not @is_eager {
     // This count includes held offers that can't match, so only the table can refuse one.
-    if @admitted() >= @max_offers { @turn_eager() } else if @is_crowded() { @grow() }
+    if @admitted() >= @max_offers {
+      @turn_eager()
+    } else if sizing.is_crowded(@backlog, @table) {
+      @grow()
+    }
+
     if @backlog.size() >= @next_check { @sift_if_flooded() }
   }
 
@@ -191,7 +190,7 @@ internal fn Matcher.plan(edit self, kind: Kind, bound: Bound) {
   // Floors are loose until they're linked, so the batch is a small part of the whole.
   batch = min(@backlog.size() / 16, largest_batch)
   if @backlog.size() >= @backlog.linked + batch { @backlog.link_all() }
-  room = min(capacity(@backlog.bucket_bits), @max_offers - @filed_directly)
+  room = min(sizing.capacity(@backlog.bucket_bits), @max_offers - @filed_directly)
   @routine_size = min(room, @backlog.linked + max(batch, smallest_batch))
   @plans[Int(kind)] = plan_for(kind, bound, @endings, @sieve.is_in_use())
 }
@@ -261,7 +260,8 @@ internal inline fn Matcher.catch_up(edit self, threshold: Money?, offers_read: I
       and lowest <= (@queue.lowest_total() else lowest) {
     invariant @is_valid() and @stands_in_for(old self)
 
-    if @is_stunted(offers_read) {
+    if @endings.any_past_budget
+        and sizing.should_grow_early(@backlog, @table, offers_read - @filed_directly) {
       @grow()
     } else {
       @open(@backlog.pop_ready() else panic("a bucket is ready"))
@@ -492,41 +492,17 @@ fn file(edit table: OfferTable, edit queue: TripQueue, kind: Kind, offer: Offer)
   if table.cheapest(group, kind) == entry { group } else { none }
 }
 
-// The more stays share a bucket, the more buckets are opened for nothing.
-fn Matcher.is_crowded(self) -> Bool {
-  @backlog.size() >= capacity(@backlog.bucket_bits)
-    or @table.group_count() * 2 > 1 << @backlog.bucket_bits
-}
-
-// Whether the backlog would have grown by now with no budget. It then has the same cheap offers in
-// fewer buckets, so far more of them are opened for nothing. Growing only pays once a 64th of the
-// offers have been filed. It also has to be half full, or the offers over the budget would take up
-// memory.
-fn Matcher.is_stunted(self, offers_read: Int) -> Bool {
-  @endings.any_past_budget
-    and min(offers_read - @filed_directly, 2 * @backlog.size()) >= capacity(@backlog.bucket_bits)
-    and @table.entries.size * 64 > @backlog.size()
-}
-
-// Buckets cost little while they're cached, so until then there's one for each offer.
-fn capacity(bucket_bits: Int) -> Int {
-  if bucket_bits < cached_bucket_bits { 1 << bucket_bits } else { min(8 << bucket_bits, max_held) }
-}
-
 fn Matcher.grow(edit self) {
   proved require @is_valid(), not @is_eager
   claim @is_valid() and @stands_in_for(old self)
 
-  bits = @backlog.bucket_bits
-  is_mostly_filed = @table.entries.size * 2 > @admitted()
-  if bits + 2 > max_bucket_bits or (bits >= cached_bucket_bits and is_mostly_filed) {
+  bits = sizing.next_bucket_bits(@backlog.bucket_bits, @table.entries.size, @admitted()) else {
     @turn_eager()
     return
   }
 
-  more_bits = if bits < cached_bucket_bits { bits + 4 } else { bits + 2 }
-  @backlog.grow(more_bits, @table)
-  @backlog.reserve(min(capacity(more_bits), @max_offers))
+  @backlog.grow(bits, @table)
+  @backlog.reserve(min(sizing.capacity(bits), @max_offers))
   proof valid_after_growing(old self, self)
 }
 
