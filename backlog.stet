@@ -15,6 +15,7 @@ part proofs/backlog
 
 import ./dates { pack_date, unpack_date }
 import ./offer_table { OfferTable }
+import ./sieve { Sieve }
 import ./rankjoin { Budget, Kind, Money, Offer, Stay }
 
 // A set of kinds has a bit for each. A bucket's state is such a set, or else `opened`.
@@ -30,9 +31,6 @@ internal type States = u32
 // The states of a bucket in which `try_hold` may hold an offer, those in which it leaves that to
 // the sieve, and those in which it may drop one.
 internal data Plan { hold: States = 0, sift: States = 0, drop: States = 0 }
-
-// Knows which stays are worth holding offers for. With no keys, it lets every stay through.
-internal type Sieve { keys: Set<u64>? }
 
 // A link has 30 bits. It's 0 at the end of a chain, and otherwise an index in the log plus one.
 internal const max_held = (1 << 30) - 1
@@ -83,12 +81,6 @@ internal fn Backlog.new(bucket_bits: Int) -> Backlog {
     firsts: proof_only(List.filled(3 << bucket_bits, 0)),
   }
 }
-
-internal fn Sieve.new() -> Sieve { Sieve { keys: none } }
-
-internal fn Sieve.is_in_use(self) -> Bool { @keys is not none }
-
-fn Sieve.passes(self, key: u64) -> Bool { @keys?.has(key) else true }
 
 // How many offers it has been given, including those that it has handed over.
 internal fn Backlog.size(self) -> Size { @log.size }
@@ -264,19 +256,12 @@ internal fn Backlog.has_partner(self, at: Int, kind: Kind) -> Bool {
   link != 0
 }
 
-// Returns a sieve for the stays that pass this one, and have an offer of this kind in the log.
-internal fn Backlog.narrow(self, sieve: Sieve, kind: Kind) -> Sieve {
-  proved require @is_valid(), @linked == @size()
-  claim every at, offer in @offers {
-    if @kinds[at] == kind and sieve.lets_through(offer.stay) { result.lets_through(offer.stay) }
-  }
+// Returns the key of an offer that has been linked, if it's of this kind.
+internal fn Backlog.key_if(self, at: Int, kind: Kind) -> u64? {
+  proved require @is_valid(), 0 <= at < @linked
+  claim result == if @kinds[at] == kind { some(key_of(@offers[at].stay)) } else { none }
 
-  var keys = Set<u64>()
-  for held in @log {
-    if (held.place & 3) == Int(kind) and sieve.passes(held.key) { keys.add(held.key) }
-  }
-
-  Sieve { keys }
+  if (@log[at].place & 3) == Int(kind) { @log[at].key } else { none }
 }
 
 // Spreads the offers over more buckets. Those that have one of the stays in `handed_over` are open.
@@ -470,7 +455,7 @@ fn Backlog.bucket_of_key(self, key: u64) -> Int { Int((key *% multiplier) >> (64
 
 // A key has 32 bits of destination, 23 of first day and 9 of span. A longer span spills over the
 // other fields, which leaves the key good only for choosing a bucket.
-fn key_of(stay: Stay) -> u64 {
+internal fn key_of(stay: Stay) -> u64 {
   (u64(stay.destination) << 32) ^ (u64(pack_date(stay.start)) << 9) ^ u64.wrap(span(stay))
 }
 
@@ -567,8 +552,6 @@ internal spec fn Plan.may_hold(self, state: State) -> Bool {
 internal spec fn Plan.holds(self, state: State, sieve: Sieve, stay: Stay) -> Bool {
   includes(@hold, state) or (includes(@sift, state) and sieve.lets_through(stay))
 }
-
-internal spec fn Sieve.lets_through(self, stay: Stay) -> Bool { @keys?.has(key_of(stay)) else true }
 
 internal spec fn has_kind(state: u8, kind: Kind) -> Bool {
   match kind {

@@ -1,6 +1,6 @@
 import time { Date }
 import ./tests/plain { full_join }
-import ./tests/samples { Arrival, empty_lists, offer, stay_number }
+import ./tests/samples { Arrival, empty_lists, offer }
 
 fn Backlog.put(edit self, kind: Kind, held: Offer) {
   if not @try_hold(kind, held, Plan { hold: quiet_for(kind) }, no_floor, Sieve.new()) {
@@ -90,21 +90,4 @@ test "each set of states has the states that it names" {
   expect includes(lacking(kind), State(state)) != includes(having(kind), State(state))
   expect includes(quiet_for(kind), State(state)) == (state != all_kinds ^ only(kind))
   expect not includes(having(kind) | lacking(kind) | quiet_for(kind), opened)
-}
-
-test "a sieve lets through just the stays that have every kind that it was narrowed by" (
-  arrivals: List<Arrival>,
-) {
-  var backlog = Backlog.new(1), lists = empty_lists(), sieve = Sieve.new()
-  for arrival in arrivals { backlog.put(arrival.kind, arrival.add_to(edit lists)) }
-  backlog.link_all()
-
-  kinds = Kind.all[each(0..=3)..]
-  for kind in kinds { sieve = backlog.narrow(sieve, kind) }
-  for at, arrival in arrivals {
-    stay = stay_number(arrival.stay)
-    is_shared = kinds.all(kind => lists[Int(kind)].any(held => held.stay == stay))
-    expect sieve.passes(key_of(stay)) == is_shared
-    expect kinds.all(kind => backlog.has_partner(at, kind)) == is_shared
-  }
 }

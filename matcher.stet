@@ -10,21 +10,19 @@
 // An offer that's over the budget on its own is neither held nor filed. No later offer of its list
 // can be within the budget, so here that list has *ended*, just like one that has been closed.
 //
-// Once a list has ended, an offer for a stay that it lacks is useless. The table never takes one,
-// but the backlog can only tell if the whole bucket lacks that list. So when it's filling up with
-// them, it's given a sieve of the stays that are left. That costs a lookup for each offer, which is
-// why it isn't used from the start.
+// The matcher carries out two policies that it doesn't decide: sizing.stet says when the backlog
+// grows or is given up, and sieve.stet keeps a flood of useless offers out of it.
 
 part proofs/matcher
 
-import splitmix
-import ./backlog { Backlog, Plan, Sieve, can_hold, ceiling_for, has_kind, includes }
+import ./backlog { Backlog, Plan, can_hold, ceiling_for, has_kind, includes }
 import ./bound { Bound, is_real_pair, third_kind, unavailable }
 import ./cheapest { Cheapest }
 import ./endings { Endings }
 import ./history { Choice, Listing, has_offer, is_in_order, next_listing }
 import ./offer_table { OfferTable, no_entry }
 import ./quota { Quota }
+import ./sieve { Sieve, is_in_each }
 import ./sizing
 import ./trip_queue { TripQueue, is_made_of }
 import ./rankjoin { Budget, Kind, Money, Offer, Price, Stay, Trip }
@@ -32,14 +30,6 @@ import ./rankjoin { Budget, Kind, Money, Offer, Price, Stay, Trip }
 // The fewest and the most offers that `try_hold` takes before `plan` links them.
 const smallest_batch = 64
 const largest_batch = 2048
-
-// Holding an offer is quicker than sifting it until the backlog outgrows its cached buckets, which
-// it does just above this size.
-const smallest_sifted = 500_000
-
-// The backlog is flooded if fewer than an eighth of a sample of its newest offers could match.
-const sample_size = 64
-const fewest_useful = sample_size / 8
 
 internal type Matcher {
   backlog: Backlog,
@@ -62,8 +52,6 @@ internal type Matcher {
   routine_size: Int = 0,
   endings: Endings = Endings.new(),
   internal readonly sieve: Sieve = Sieve.new(),
-  // The size at which the backlog is next checked for a flood of useless offers.
-  next_check: Int = Int.max_value(),
   // The offers of the bucket that was last opened. It's only kept to save allocating it again.
   places: List<u32> = [],
   // Every offer that it has taken, in the order that they came.
@@ -125,7 +113,7 @@ internal inline fn Matcher.make_room(edit self, kind: Kind, stay: Stay) -> Bool 
       @grow()
     }
 
-    if @backlog.size() >= @next_check { @sift_if_flooded() }
+    if @sieve.is_due(@backlog) { @sift_if_flooded() }
   }
 
   proof @files_no_more_than_it_took()
@@ -240,10 +228,7 @@ internal fn Matcher.end(edit self, kind: Kind, is_past_budget: Bool = false) {
 
   @endings.record(kind, @backlog.size(), is_past_budget)
   @plans = [Plan {}; 3]
-
-  // Making a sieve takes as long as holding twice as many offers, so it waits until that many more
-  // have come.
-  @next_check = min(@next_check, max(3 * @backlog.size(), smallest_sifted))
+  @sieve.note_ending(@backlog)
   proof valid_after_ending(old self, self, kind)
 }
 
@@ -506,35 +491,13 @@ fn Matcher.grow(edit self) {
   proof valid_after_growing(old self, self)
 }
 
-// The useless offers that it already holds stay where they are.
 fn Matcher.sift_if_flooded(edit self) {
   proved require @is_valid()
   claim @is_valid() and @stands_in_for(old self)
 
-  @next_check = @backlog.size() + @backlog.size() / 4
   @backlog.link_all()
-  if not @is_flooded() { return }
-
-  for kind in Kind.all {
-    invariant is_sieve(@sieve, @held, @endings, @budget)
-
-    if @endings.has(kind) { @sieve = @backlog.narrow(@sieve, kind) }
-  }
-
-  @plans = [Plan {}; 3]
+  if @sieve.check(@backlog, @endings) { @plans = [Plan {}; 3] }
   proof valid_after_sifting(old self, self)
-}
-
-// It samples the newest fifth of the backlog, all of which has come since the last check. It
-// mustn't use the seed, since a sieve can change the order of ties.
-fn Matcher.is_flooded(self) -> Bool {
-  var state = u64(@backlog.size()), useful = 0
-  for _ in 0..sample_size {
-    at = @backlog.size() - 1 - Int(splitmix.next(edit state) % u64(@backlog.size() / 5))
-    useful += Int(Kind.all.all(kind => not @endings.has(kind) or @backlog.has_partner(at, kind)))
-  }
-
-  useful < fewest_useful
 }
 
 fn Matcher.turn_eager(edit self) {

@@ -657,13 +657,18 @@ proof fn valid_after_growing(before: Matcher, now: Matcher) {
 proof fn valid_after_sifting(before: Matcher, now: Matcher) {
   require before.is_valid(), now.backlog.is_valid(), now.backlog.has_buckets_of(before.backlog)
   require now.backlog.kinds == before.backlog.kinds, now.backlog.offers == before.backlog.offers
-  require is_sieve(now.sieve, now.held, now.endings, now.budget)
+  require now.plans == before.plans or now.plans == [Plan {}; 3]
+  require every stay: Stay {
+    if before.sieve.lets_through(stay) and is_in_each(now.backlog, now.endings, stay) {
+      now.sieve.lets_through(stay)
+    }
+  }
+
   require identical(now, Matcher {
     ..before,
     backlog: now.backlog,
-    plans: [Plan {}; 3],
+    plans: now.plans,
     sieve: now.sieve,
-    next_check: now.next_check,
   })
 
   claim now.is_valid() and now.stands_in_for(before)
@@ -689,6 +694,10 @@ proof fn valid_when_eager(before: Matcher, now: Matcher) {
 
 proof fn valid_after_ending(before: Matcher, now: Matcher, kind: Kind) {
   require before.is_valid(), now.has_endings()
+  require every stay: Stay {
+    now.sieve.lets_through(stay) == before.sieve.lets_through(stay)
+  }
+
   require every other: Kind {
     now.endings.has(other) == (other == kind or before.endings.has(other))
   }
@@ -697,7 +706,7 @@ proof fn valid_after_ending(before: Matcher, now: Matcher, kind: Kind) {
     ..before,
     plans: [Plan {}; 3],
     endings: now.endings,
-    next_check: now.next_check,
+    sieve: now.sieve,
   })
 
   claim now.is_valid() and now.follows_ending(before, kind)
