@@ -7,7 +7,7 @@
 part proofs/cheapest
 
 import ./bound { third_kind }
-import ./offer_table { OfferTable, no_entry }
+import ./offer_table { OfferTable }
 import ./quota { Quota }
 import ./rankjoin { Kind, Money, Price, Stay }
 
@@ -22,19 +22,16 @@ internal fn Cheapest.offer(self, kind: Kind) -> Money? { @offers[Int(kind)].lowe
 
 internal fn Cheapest.pair(self, missing: Kind) -> Money? { @pairs[Int(missing)].lowest() }
 
-// Records a group's first offer of one kind, and its pairs with the cheapest of each other kind.
-internal fn Cheapest.record(edit self, table: OfferTable, group: u32, kind: Kind, price: Price) {
-  proved require table.is_sorted()
-  claim @keeps_all_of(old self) and @has_recorded(table, group, kind, price)
+internal fn Cheapest.record_offer(edit self, kind: Kind, group: u32, price: Price) {
+  claim @keeps_all_of(old self) and @has_offer(kind, group, price)
 
   @offers[Int(kind)].add(group, price)
-  (one, other) = kind.partners()
-  for (present, missing) in [(one, other), (other, one)] {
-    partner = table.cheapest(group, present)
-    if partner != no_entry {
-      @pairs[Int(missing)].add(group, price + table.entries[partner].price)
-    }
-  }
+}
+
+internal fn Cheapest.record_pair(edit self, missing: Kind, group: u32, total: Money) {
+  claim @keeps_all_of(old self) and @has_pair(missing, group, total)
+
+  @pairs[Int(missing)].add(group, total)
 }
 
 // This has to follow each trip that fills a stay.

@@ -370,8 +370,11 @@ inline fn Matcher.file_directly(edit self, kind: Kind, offer: Offer, edit bound:
   @filed = proof_only(@filed + [next_listing(@history, kind, offer)])
   @history = proof_only(@history + [next_listing(@history, kind, offer)])
   first_in = file(edit @table, edit @queue, kind, offer)
+  if first_in is some(group) {
+    record_first(edit bound, edit @cheapest, @quota, @table, group, kind, offer.price)
+  }
+
   if @quota.has_limits {
-    if first_in is some(group) { @cheapest.record(@table, group, kind, offer.price) }
     proof @cheapest.covers_newest(old @cheapest, old @table, @table, @quota)
 
     // A heap may put any of its cheapest items first, even one for a full stay.
@@ -379,24 +382,36 @@ inline fn Matcher.file_directly(edit self, kind: Kind, offer: Offer, edit bound:
   }
 
   proof valid_after_filing(old self, self, kind, offer)
-  if first_in is some(group) { record_pairs(edit bound, @table, group, kind, offer.price) }
   proof fits_after_filing(old self, self, old bound, bound, kind, offer)
   proof pairs_stay_real(old self, self, old bound, bound, kind, offer)
 }
 
 // Pairs a group's first offer of one kind with its cheapest of each other kind. Later offers can't
-// make cheaper pairs.
-fn record_pairs(edit bound: Bound, table: OfferTable, group: u32, kind: Kind, price: Price) {
+// make cheaper pairs. A search with limits also keeps the offer and its pairs in `cheapest`.
+fn record_first(
+  edit bound: Bound,
+  edit cheapest: Cheapest,
+  quota: Quota,
+  table: OfferTable,
+  group: u32,
+  kind: Kind,
+  price: Price,
+) {
   proved require table.is_sorted()
   claim bound.has_prices_of(old bound) and has_paired(bound, table, group, kind, price)
   claim has_only_paired(old bound, bound, table, group, kind, price)
+  claim if quota.has_limits {
+    cheapest.keeps_all_of(old cheapest) and cheapest.has_recorded(table, group, kind, price)
+  }
 
+  if quota.has_limits { cheapest.record_offer(kind, group, price) }
   (one, other) = kind.partners()
   for (present, missing) in [(one, other), (other, one)] {
     partner = table.cheapest(group, present)
-    if partner != no_entry {
-      bound.record_pair(missing, price, table.entries[partner].price)
-    }
+    if partner == no_entry { continue }
+    partner_price = table.entries[partner].price
+    bound.record_pair(missing, price, partner_price)
+    if quota.has_limits { cheapest.record_pair(missing, group, price + partner_price) }
   }
 }
 

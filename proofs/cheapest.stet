@@ -16,21 +16,29 @@ spec fn Cheapest.has_both(self, table: OfferTable, a: Int, b: Int) -> Bool {
 }
 
 // Whether it has an offer of the group, and that offer's pair with each of another kind.
-spec fn Cheapest.has_recorded(
+internal spec fn Cheapest.has_recorded(
   self,
   table: OfferTable,
   group: u32,
   kind: Kind,
   price: Price,
 ) -> Bool {
-  @offers[Int(kind)].has_within(group, price) and every at, entry in table.entries {
+  @has_offer(kind, group, price) and every at, entry in table.entries {
     if entry.group == group and table.kinds[at] != kind {
-      @pairs[Int(third_kind(kind, table.kinds[at]))].has_within(group, price + entry.price)
+      @has_pair(third_kind(kind, table.kinds[at]), group, price + entry.price)
     }
   }
 }
 
-spec fn Cheapest.keeps_all_of(self, before: Cheapest) -> Bool {
+internal spec fn Cheapest.has_offer(self, kind: Kind, group: u32, price: Money) -> Bool {
+  @offers[Int(kind)].has_within(group, price)
+}
+
+internal spec fn Cheapest.has_pair(self, missing: Kind, group: u32, total: Money) -> Bool {
+  @pairs[Int(missing)].has_within(group, total)
+}
+
+internal spec fn Cheapest.keeps_all_of(self, before: Cheapest) -> Bool {
   every k in 0..3 {
     @offers[k].keeps_all_of(before.offers[k]) and @pairs[k].keeps_all_of(before.pairs[k])
   }
