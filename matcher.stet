@@ -48,7 +48,7 @@ internal type Matcher {
   internal readonly is_eager: Bool,
   // For each Kind, what `try_hold` may do with its offers.
   plans: [Plan; 3] = [Plan {}; 3],
-  // The size at which the backlog next needs the care of `make_room`.
+  // The size at which the backlog next needs `tend_backlog`.
   routine_size: Int = 0,
   endings: Endings = Endings.new(),
   internal readonly sieve: Sieve = Sieve.new(),
@@ -96,24 +96,48 @@ internal fn Matcher.new(max_offers: u32, seed: u64, take quota: Quota, budget: B
 // Whether the offer is over the budget on its own, so that it needs no room and isn't to be added.
 internal inline fn Matcher.is_too_dear(self, offer: Offer) -> Bool { offer.price > @budget }
 
-// Gets ready for an offer, and returns false if keeping it would go over `max_offers`.
-internal inline fn Matcher.make_room(edit self, kind: Kind, stay: Stay) -> Bool {
+// Takes an offer that's too dear, which ends its list.
+internal inline fn Matcher.discard(edit self, kind: Kind, offer: Offer) {
+  proved require @is_valid(), @is_next(kind, offer), @is_too_dear(offer)
+  claim @is_valid() and @has_taken(old self, kind, offer)
+  claim every was: Bound {
+    every bound: Bound {
+      if (old self).fits(was)
+          and bound.has_only_ended(was, kind, old @history, @budget)
+          and bound.last_price(kind) <= offer.price {
+        @fits(bound)
+      }
+    }
+  }
+
+  if not @endings.has(kind) { @end(kind, is_past_budget: true) }
+  @note_dropped(kind, offer)
+}
+
+// Grows the backlog, sifts it or gives it up, if the time has come. This has to come before each
+// `has_room` and `add`.
+internal inline fn Matcher.tend_backlog(edit self) {
   proved require @is_valid()
   claim @is_valid() and @stands_in_for(old self)
+
+  if @is_eager { return }
+
+  // This count includes held offers that can't match, so only the table can refuse one.
+  if @admitted() >= @max_offers {
+    @turn_eager()
+  } else if sizing.is_crowded(@backlog, @table) {
+    @grow()
+  }
+
+  if @sieve.is_due(@backlog) { @sift_if_flooded() }
+}
+
+// Whether an offer can be added without going over `max_offers`. One that won't be kept always can.
+internal inline fn Matcher.has_room(self, kind: Kind, stay: Stay) -> Bool {
+  proved require @is_valid()
   claim result or (@max_offers <= @history.size and not @quota.is_full_after(@released, stay))
   claim result or every other: Kind {
     if other != kind and @endings.has(other) { has_offer(@history, other, stay, @budget) }
-  }
-
-  if not @is_eager {
-    // This count includes held offers that can't match, so only the table can refuse one.
-    if @admitted() >= @max_offers {
-      @turn_eager()
-    } else if sizing.is_crowded(@backlog, @table) {
-      @grow()
-    }
-
-    if @sieve.is_due(@backlog) { @sift_if_flooded() }
   }
 
   proof @files_no_more_than_it_took()
@@ -136,10 +160,11 @@ internal inline fn Matcher.add(edit self, kind: Kind, offer: Offer, edit bound: 
   }
 
   if @is_eager or not @hold_or_open(kind, offer, bound) { @file_directly(kind, offer, edit bound) }
+  if not @is_eager { @plan(kind, bound) }
 }
 
 // Takes an offer and returns true, if it only has to be held or dropped. It then makes no cheaper
-// pair, and no trip below `lowest_total`. Otherwise the offer has to go to `make_room` and `add`.
+// pair, and no trip below `lowest_total`. Otherwise the offer has to go to `discard` or `add`.
 // A literal false for `may_sift` keeps the sieve's code out of the caller's loop.
 internal inline fn Matcher.try_hold(
   edit self,
@@ -167,10 +192,10 @@ internal inline fn Matcher.try_hold(
   is_taken
 }
 
-// Works out what `try_hold` may take, and has to follow each `add` until the matcher is eager.
+// Works out what `try_hold` may take, after each `add` until the matcher is eager.
 // Prices only rise and pairs only get cheaper, so an older plan for another kind is just more
 // careful than it need be.
-internal fn Matcher.plan(edit self, kind: Kind, bound: Bound) {
+fn Matcher.plan(edit self, kind: Kind, bound: Bound) {
   require not @is_eager
   proved require @is_valid(), @fits(bound)
   claim @is_valid() and @fits(bound) and @history == old @history and @released == old @released

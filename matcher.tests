@@ -11,7 +11,8 @@ fn Matcher.add_each(edit self, kind: Kind, from: Int, to: Int, cents: Int) {
   for missing in Kind.all { bound.record_pair(missing, 0, 0) }
   for stay in from..to {
     added = offer(stay, stay, cents)
-    expect @make_room(kind, added.stay)
+    @tend_backlog()
+    expect @has_room(kind, added.stay)
     @add(kind, added, edit bound)
   }
 }

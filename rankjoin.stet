@@ -247,7 +247,7 @@ pub fn RankJoin.add(edit self, list: Kind, offer: Offer) fails Problem {
     proof @bound.describes_next(old @bound, (old self).history(), list, offer)
     proof @matcher.still_fits(old @bound, @bound)
   } else {
-    @add_with_care(list, offer)
+    @take_offer(list, offer)
   }
 
   @catch_up()
@@ -284,13 +284,13 @@ pub inline fn RankJoin.add_page(edit self, list: Kind, page: [Offer]) fails Prob
     } else if @problem is none {
       // With a loop of its own, the sieve doesn't slow the searches that have none.
       at += if @matcher.sieve.is_in_use() {
-        @hold_routine(list, page[at..], may_sift: true)
+        @take_run(list, page[at..], may_sift: true)
       } else {
-        @hold_routine(list, page[at..], may_sift: false)
+        @take_run(list, page[at..], may_sift: false)
       }
     }
 
-    @add_with_care(list, page.get(at) else break)
+    @take_offer(list, page.get(at) else break)
     at += 1
   }
 
@@ -337,8 +337,13 @@ pub fn RankJoin.is_closed(self, list: Kind) -> Bool { @bound.is_closed(list) }
 // How many of a list's offers have been accepted, which is also the position of its next one.
 pub fn RankJoin.offers_read(self, list: Kind) -> Size { @bound.offers_read(list) }
 
-// Takes any offer, and leaves it to the caller to catch up.
-fn RankJoin.add_with_care(edit self, list: Kind, offer: Offer) fails Problem {
+// Decides what happens to an offer, whichever call brought it. The caller has to catch up
+// afterward.
+//
+// Nearly every offer only has to be held or dropped, so for speed `add`, `draw_run` and `take_run`
+// try a shortcut first. That only takes an offer that's in order, for a join that hasn't stopped.
+// Anything that it won't take comes here.
+fn RankJoin.take_offer(edit self, list: Kind, offer: Offer) fails Problem {
   proved require not @is_closed(list)
   claim if fails Problem(problem) { @problem == problem }
   claim @has_closed(old self, [])
@@ -359,21 +364,34 @@ fn RankJoin.add_with_care(edit self, list: Kind, offer: Offer) fails Problem {
     other == list or @bound.last_price(other) == (old @bound).last_price(other)
   }
 
-  // Disorder is reported even past the budget, since it could hide a trip that's within it.
-  if @matcher.is_too_dear(offer) and @problem is none and offer.price >= @bound.last_price(list) {
-    @bound.record_offer(list, offer.price)
-    @matcher.end(list, is_past_budget: true)
-    @matcher.note_dropped(list, offer)
-    @raise_bound()
-    return
-  }
-
-  if @problem is none { @problem = @refusal(list, offer) }
   if @problem is some(problem) { fail problem }
 
-  @bound.record_offer(list, offer.price)
-  @matcher.add(list, offer, edit @bound)
-  if @matcher.is_eager { @raise_bound() } else { @matcher.plan(list, @bound) }
+  // Disorder is reported even past the budget, since it could hide a trip that's within it.
+  if offer.price < @bound.last_price(list) { fail @stop(@disorder(list, offer)) }
+
+  if @matcher.is_too_dear(offer) {
+    @bound.record_offer(list, offer.price)
+    @matcher.discard(list, offer)
+  } else {
+    @matcher.tend_backlog()
+    if not @matcher.has_room(list, offer.stay) { fail @stop(:too_many_offers(@matcher.max_offers)) }
+    @bound.record_offer(list, offer.price)
+    @matcher.add(list, offer, edit @bound)
+  }
+
+  @raise_bound()
+}
+
+// Stops the join for good, and returns the reason to fail with.
+inline fn RankJoin.stop(edit self, problem: Problem) -> Problem {
+  @problem = problem
+  problem
+}
+
+// The report of an offer that costs less than the one before it.
+inline fn RankJoin.disorder(self, list: Kind, offer: Offer) -> Problem {
+  (position, previous_price) = (@offers_read(list), @bound.last_price(list))
+  :out_of_order(OutOfOrder { list, position, id: offer.id, price: offer.price, previous_price })
 }
 
 // Draws the offers that `step` would ask for, until a trip might be certain, or the search might be
@@ -438,7 +456,7 @@ inline fn RankJoin.draw_run<E>(
 
     spec before = self
     if offer.price < price or not @matcher.try_hold(list, offer) {
-      @add_with_care(list, offer)
+      @take_offer(list, offer)
       return false
     }
 
@@ -472,7 +490,7 @@ inline fn RankJoin.draw_one<E>(edit self, list: Kind, draw: fn(Kind) -> Offer? f
 
 // Takes offers up to the first that needs more than to be held or dropped, and returns how many it
 // took.
-inline fn RankJoin.hold_routine(edit self, list: Kind, offers: [Offer], may_sift: Bool) -> Size {
+inline fn RankJoin.take_run(edit self, list: Kind, offers: [Offer], may_sift: Bool) -> Size {
   proved require not @is_closed(list), not @matcher.is_eager
   claim @has_closed(old self, [])
   claim @released() == (old self).released()
@@ -528,18 +546,6 @@ inline fn RankJoin.catch_up(edit self) {
 // search with limits holds no offers, so it never has any to catch up with.
 inline fn RankJoin.raise_bound(edit self) {
   if @matcher.quota.has_limits { @matcher.raise(edit @bound) }
-}
-
-inline fn RankJoin.refusal(edit self, list: Kind, offer: Offer) -> Problem? {
-  previous_price = @bound.last_price(list)
-  if offer.price < previous_price {
-    position = @offers_read(list)
-    :out_of_order(OutOfOrder { list, position, id: offer.id, price: offer.price, previous_price })
-  } else if not @matcher.make_room(list, offer.stay) {
-    :too_many_offers(@matcher.max_offers)
-  } else {
-    none
-  }
 }
 
 // The claims are written in terms of these definitions, which are never compiled.
