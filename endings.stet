@@ -44,25 +44,28 @@ internal fn Endings.has(self, kind: Kind) -> Bool {
   (@kinds & only(kind)) != 0
 }
 
-// Whether the table has the stay from each other list that had ended when an offer came. For an
-// offer that was held, `arrival` is its place in the backlog.
+// Whether the table has the stay from each list that had ended when an offer came. For an offer
+// that was held, `arrival` is its place in the backlog.
 internal inline fn Endings.could_match(
   self,
   table: OfferTable,
-  kind: Kind,
   stay: Stay,
   arrival: Int = just_now,
 ) -> Bool {
-  claim result == every other: Kind {
-    if other != kind and @had(other, arrival) { table.has_entry(stay, other) }
+  claim result or any kind: Kind { @had(kind, arrival) and not table.has_entry(stay, kind) }
+  claim if result and arrival == just_now {
+    every kind: Kind { not @has(kind) or table.has_entry(stay, kind) }
   }
 
   // Most offers come while every list is open, and this test is quicker than the loop's.
   if @kinds == 0 { return true }
 
-  @order[..@kinds.count_ones()].all(ended => {
-    ended == kind or arrival < @backlog_sizes[Int(ended)] or table.has(stay, ended)
-  })
+  for ended in @order[..@kinds.count_ones()] {
+    if arrival < @backlog_sizes[Int(ended)] { break }
+    if not table.has(stay, ended) { return false }
+  }
+
+  true
 }
 
 // Other modules' claims are written in terms of these definitions, which are never compiled.

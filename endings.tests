@@ -18,8 +18,8 @@ test "an offer is only useless if it came after another list had ended without i
   _ = table.append(table.find_or_add_group(listed.stay), :flight, listed)
   endings.record(:flight, 5, is_past_budget: each(false, true))
 
-  expect endings.could_match(table, :room, listed.stay)
-  expect not endings.could_match(table, :room, lacking.stay)
-  expect not endings.could_match(table, :room, lacking.stay, arrival: 5)
-  expect endings.could_match(table, :room, lacking.stay, arrival: 4)
+  expect endings.could_match(table, listed.stay)
+  expect not endings.could_match(table, lacking.stay)
+  expect not endings.could_match(table, lacking.stay, arrival: 5)
+  expect endings.could_match(table, lacking.stay, arrival: 4)
 }

@@ -15,17 +15,22 @@
 
 part proofs/matcher
 
-import ./backlog { Backlog, Plan, can_hold, ceiling_for, has_kind, includes }
+import ./backlog { Backlog, Plan, can_hold, ceiling_for, has_kind, having, includes, lacking }
 import ./bound { Bound, is_real_pair, third_kind, unavailable }
 import ./cheapest { Cheapest }
 import ./endings { Endings }
-import ./history { Choice, Listing, has_offer, is_in_order, next_listing }
+import ./history {
+  Choice, Listing, has_offer, is_followed_by, is_in_order, next_listing, offers_of,
+}
 import ./offer_table { OfferTable, no_entry }
 import ./quota { Quota }
 import ./sieve { Sieve, is_in_each }
 import ./sizing
 import ./trip_queue { TripQueue, is_made_of }
 import ./rankjoin { Budget, Kind, Money, Offer, Price, Stay, Trip }
+
+// How many offers ahead `take_run` starts to load its page.
+const lookahead = 24
 
 // The fewest and the most offers that `try_hold` takes before `plan` links them.
 const smallest_batch = 64
@@ -45,13 +50,13 @@ internal type Matcher {
   // How many offers have been filed without being held first.
   filed_directly: Size = 0,
   // Whether it does without the backlog, which then stays empty.
-  internal readonly is_eager: Bool,
+  is_eager: Bool,
   // For each Kind, what `try_hold` may do with its offers.
   plans: [Plan; 3] = [Plan {}; 3],
   // The size at which the backlog next needs `tend_backlog`.
   routine_size: Int = 0,
   endings: Endings = Endings.new(),
-  internal readonly sieve: Sieve = Sieve.new(),
+  sieve: Sieve = Sieve.new(),
   // The offers of the bucket that was last opened. It's only kept to save allocating it again.
   places: List<u32> = [],
   // Every offer that it has taken, in the order that they came.
@@ -133,17 +138,17 @@ internal inline fn Matcher.tend_backlog(edit self) {
 }
 
 // Whether an offer can be added without going over `max_offers`. One that won't be kept always can.
-internal inline fn Matcher.has_room(self, kind: Kind, stay: Stay) -> Bool {
+internal inline fn Matcher.has_room(self, stay: Stay) -> Bool {
   proved require @is_valid()
   claim result or (@max_offers <= @history.size and not @quota.is_full_after(@released, stay))
-  claim result or every other: Kind {
-    if other != kind and @endings.has(other) { has_offer(@history, other, stay, @budget) }
+  claim result or every kind: Kind {
+    if @endings.has(kind) { has_offer(@history, kind, stay, @budget) }
   }
 
   proof @files_no_more_than_it_took()
   @table.entries.size < @max_offers
     or @quota.is_full(stay)
-    or not @endings.could_match(@table, kind, stay)
+    or not @endings.could_match(@table, stay)
 }
 
 // Takes an offer that there's room for, and tells the bound of any cheaper pair that it makes.
@@ -165,13 +170,7 @@ internal inline fn Matcher.add(edit self, kind: Kind, offer: Offer, edit bound: 
 
 // Takes an offer and returns true, if it only has to be held or dropped. It then makes no cheaper
 // pair, and no trip below `lowest_total`. Otherwise the offer has to go to `discard` or `add`.
-// A literal false for `may_sift` keeps the sieve's code out of the caller's loop.
-internal inline fn Matcher.try_hold(
-  edit self,
-  kind: Kind,
-  offer: Offer,
-  may_sift: Bool = true,
-) -> Bool {
+internal inline fn Matcher.try_hold(edit self, kind: Kind, offer: Offer) -> Bool {
   proved require @is_valid(), @is_next(kind, offer)
   claim @is_valid() and @lowest_total() == (old self).lowest_total()
   claim if result { @has_taken(old self, kind, offer) } else { identical(self, old self) }
@@ -180,7 +179,7 @@ internal inline fn Matcher.try_hold(
     if (old self).fits(bound) and bound.last_price(kind) <= offer.price { @fits(bound) }
   }
 
-  plan = if may_sift { @plans[Int(kind)] } else { Plan { ..@plans[Int(kind)], sift: 0 } }
+  plan = @plans[Int(kind)]
 
   // An early return here makes `next` measurably slower.
   is_taken =
@@ -192,9 +191,61 @@ internal inline fn Matcher.try_hold(
   is_taken
 }
 
-// Works out what `try_hold` may take, after each `add` until the matcher is eager.
-// Prices only rise and pairs only get cheaper, so an older plan for another kind is just more
-// careful than it need be.
+// Takes the first offers of a page, up to one that's out of order or needs more care, and returns
+// how many it took. It does just what `discard` or `try_hold` would do with each. Speed needs these
+// second copies, whose loops leave the bound to be told once at the end.
+internal inline fn Matcher.take_run(edit self, kind: Kind, offers: [Offer], bound: Bound) -> Size {
+  proved require @may_take_run(kind, bound)
+  claim result <= offers.size and @has_taken_run(old self, kind, offers[..result], bound)
+  claim result == 0 or @endings.has(kind) or not @quota.has_limits
+
+  if @endings.has(kind) { return @discard_run(kind, offers, bound) }
+  if not @is_eager { return @hold_run(kind, offers, bound) }
+
+  // Each offer has to be filed, so all that can be done is to start its lookup early.
+  @table.prefetch(offers)
+  0
+}
+
+// The list has already gone past the budget, so each offer that's in order is too dear.
+inline fn Matcher.discard_run(edit self, kind: Kind, offers: [Offer], bound: Bound) -> Size {
+  proved require @may_take_run(kind, bound), @endings.has(kind)
+  claim result <= offers.size and @has_taken_run(old self, kind, offers[..result], bound)
+
+  var price = bound.last_price(kind)
+  for at, offer in offers {
+    invariant @has_taken_run(old self, kind, offers[..at], bound)
+    invariant price == if at == 0 { bound.last_price(kind) } else { offers[at - 1].price }
+
+    offers.prefetch(at + lookahead)
+    if offer.price < price { return at }
+    @note_dropped(kind, offer)
+    price = offer.price
+  }
+
+  offers.size
+}
+
+inline fn Matcher.hold_run(edit self, kind: Kind, offers: [Offer], bound: Bound) -> Size {
+  proved require @may_take_run(kind, bound), not @endings.has(kind)
+  claim result <= offers.size and @has_taken_run(old self, kind, offers[..result], bound)
+
+  var price = bound.last_price(kind)
+  for at, offer in offers {
+    invariant @has_taken_run(old self, kind, offers[..at], bound)
+    invariant price == if at == 0 { bound.last_price(kind) } else { offers[at - 1].price }
+
+    offers.prefetch(at + lookahead)
+    if offer.price < price or not @try_hold(kind, offer) { return at }
+    price = offer.price
+  }
+
+  offers.size
+}
+
+// Works out what `try_hold` may take, after each `add` until the matcher is eager. Prices only rise
+// and pairs only get cheaper, so an older plan for another kind is just more careful than it need
+// be.
 fn Matcher.plan(edit self, kind: Kind, bound: Bound) {
   require not @is_eager
   proved require @is_valid(), @fits(bound)
@@ -218,16 +269,15 @@ fn plan_for(kind: Kind, bound: Bound, endings: Endings, has_sieve: Bool) -> Plan
 
   (one, other) = kind.partners()
   var hold = backlog.quiet_for(kind), drop: backlog.States = 0
-  for (present, missing) in [(one, other), (other, one)] {
-    // Only a bucket's first offer of a kind can lower its floors.
-    if wants_pair(bound, endings, kind, present, missing) {
-      hold &= backlog.having(kind) | backlog.lacking(present)
-    }
 
-    // A list that's only past the budget is left to the sieve. This branch is often mispredicted,
-    // which would make a small search slower than with no budget.
-    if bound.is_closed(present) { drop |= backlog.lacking(present) }
-  }
+  // Only a bucket's first offer of a kind can lower its floors.
+  if wants_pair(bound, endings, kind, one, other) { hold &= having(kind) | lacking(one) }
+  if wants_pair(bound, endings, kind, other, one) { hold &= having(kind) | lacking(other) }
+
+  // A list that's only past the budget is left to the sieve. These branches are often mispredicted,
+  // which would make a small search slower than with no budget.
+  if bound.is_closed(one) { drop |= lacking(one) }
+  if bound.is_closed(other) { drop |= lacking(other) }
 
   if has_sieve { Plan { sift: hold & ~drop, drop } } else { Plan { hold: hold & ~drop, drop } }
 }
@@ -384,7 +434,7 @@ inline fn Matcher.file_directly(edit self, kind: Kind, offer: Offer, edit bound:
     bound.has_real_pairs(@history, @budget)
   }
 
-  if @quota.is_full(offer.stay) or not @endings.could_match(@table, kind, offer.stay) {
+  if @quota.is_full(offer.stay) or not @endings.could_match(@table, offer.stay) {
     proof @live_stay_is_in_table(offer.stay)
     @note_dropped(kind, offer)
     return
@@ -487,7 +537,7 @@ fn Matcher.open(edit self, bucket: Int) {
 
     spec before = self
     (kind, offer) = @backlog.get(arrival)
-    if @endings.could_match(@table, kind, offer.stay, arrival) {
+    if @endings.could_match(@table, offer.stay, arrival) {
       _ = file(edit @table, edit @queue, kind, offer)
       @filed = proof_only(@filed + [@held[arrival]])
       proof opening_files(before, self, bucket, left)
@@ -622,6 +672,34 @@ internal spec fn Matcher.follows_ending(self, before: Matcher, kind: Kind) -> Bo
 internal spec fn Matcher.has_taken(self, before: Matcher, kind: Kind, offer: Offer) -> Bool {
   @history == before.history + [next_listing(before.history, kind, offer)]
     and @released == before.released
+}
+
+internal spec fn Matcher.may_take_run(self, kind: Kind, bound: Bound) -> Bool {
+  @is_valid() and @fits(bound) and bound.describes(@history) and not bound.is_closed(kind)
+}
+
+// Whether these are just the offers that it has taken since `before`. They're in order after the
+// bound's last price, and they're only over the budget if their list had already ended.
+internal spec fn Matcher.has_taken_run(
+  self,
+  before: Matcher,
+  kind: Kind,
+  offers: [Offer],
+  bound: Bound,
+) -> Bool {
+  @is_valid()
+    and @fits(bound)
+    and @released == before.released
+    and (every offer in offers {
+      bound.last_price(kind) <= offers[0].price <= offer.price <= offers[offers.size - 1].price
+        and @is_too_dear(offer) == @endings.has(kind)
+    })
+    and is_in_order(@history)
+    and is_followed_by(before.history, @history, kind, offers)
+    and every other: Kind {
+      offers_of(@history, other)
+        == offers_of(before.history, other) + offers[..if other == kind { offers.size } else { 0 }]
+    }
 }
 
 // Whether it only differs from `before` in where it keeps its offers.

@@ -12,7 +12,7 @@ fn Matcher.add_each(edit self, kind: Kind, from: Int, to: Int, cents: Int) {
   for stay in from..to {
     added = offer(stay, stay, cents)
     @tend_backlog()
-    expect @has_room(kind, added.stay)
+    expect @has_room(added.stay)
     @add(kind, added, edit bound)
   }
 }

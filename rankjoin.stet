@@ -13,9 +13,6 @@ import ./history {
 import ./matcher { Matcher }
 import ./quota { Quota }
 
-// How many offers ahead `add_page` starts to load its page.
-const lookahead = 24
-
 // An exact amount, in whichever one currency all the suppliers quote.
 pub type Money = Decimal(2)
 
@@ -238,6 +235,7 @@ pub fn RankJoin.add(edit self, list: Kind, offer: Offer) fails Problem {
     other == list or @bound.last_price(other) == (old @bound).last_price(other)
   }
 
+  // This is the shortcut that `take_offer` describes.
   if @problem is none
       and offer.price >= @bound.last_price(list)
       and @matcher.try_hold(list, offer) {
@@ -279,17 +277,7 @@ pub inline fn RankJoin.add_page(edit self, list: Kind, page: [Offer]) fails Prob
     invariant 0 <= at <= page.size and @has_added(old self, list, page[..at])
     invariant @problem == old @problem and (at == 0 or @problem is none)
 
-    if @matcher.is_eager {
-      @matcher.table.prefetch(page[at..])
-    } else if @problem is none {
-      // With a loop of its own, the sieve doesn't slow the searches that have none.
-      at += if @matcher.sieve.is_in_use() {
-        @take_run(list, page[at..], may_sift: true)
-      } else {
-        @take_run(list, page[at..], may_sift: false)
-      }
-    }
-
+    if @problem is none { at += @take_run(list, page[at..]) }
     @take_offer(list, page.get(at) else break)
     at += 1
   }
@@ -374,7 +362,7 @@ fn RankJoin.take_offer(edit self, list: Kind, offer: Offer) fails Problem {
     @matcher.discard(list, offer)
   } else {
     @matcher.tend_backlog()
-    if not @matcher.has_room(list, offer.stay) { fail @stop(:too_many_offers(@matcher.max_offers)) }
+    if not @matcher.has_room(offer.stay) { fail @stop(:too_many_offers(@matcher.max_offers)) }
     @bound.record_offer(list, offer.price)
     @matcher.add(list, offer, edit @bound)
   }
@@ -454,6 +442,7 @@ inline fn RankJoin.draw_run<E>(
       return false
     }
 
+    // This is a copy of `add`'s shortcut, which spares the loop a catching up for each offer.
     spec before = self
     if offer.price < price or not @matcher.try_hold(list, offer) {
       @take_offer(list, offer)
@@ -488,44 +477,18 @@ inline fn RankJoin.draw_one<E>(edit self, list: Kind, draw: fn(Kind) -> Offer? f
   offer
 }
 
-// Takes offers up to the first that needs more than to be held or dropped, and returns how many it
-// took.
-inline fn RankJoin.take_run(edit self, list: Kind, offers: [Offer], may_sift: Bool) -> Size {
-  proved require not @is_closed(list), not @matcher.is_eager
+// The shortcut for a page. It takes offers up to the first that needs `take_offer`, and returns how
+// many it took.
+inline fn RankJoin.take_run(edit self, list: Kind, offers: [Offer]) -> Size {
+  proved require not @is_closed(list)
   claim @has_closed(old self, [])
   claim @released() == (old self).released()
   claim @problem == old @problem
   claim result <= offers.size and @has_added(old self, list, offers[..result])
 
-  var price = @bound.last_price(list), count = 0
-  is_past_budget = price > @matcher.budget
-
-  for at, offer in offers {
-    invariant @matcher.is_valid() and @matcher.fits(@bound)
-    invariant not @matcher.quota.has_limits and (price > @matcher.budget) == is_past_budget
-    invariant count == at
-      and price == if at == 0 { @bound.last_price(list) } else { offers[at - 1].price }
-    invariant every i in 0..at {
-      @bound.last_price(list) <= offers[0].price <= offers[i].price <= price
-    }
-
-    invariant is_in_order(@matcher.history)
-      and is_followed_by((old self).history(), @matcher.history, list, offers[..at])
-    invariant every kind: Kind {
-      offers_of(@matcher.history, kind)
-        == offers_of((old self).history(), kind) + offers[..if kind == list { at } else { 0 }]
-    }
-
-    offers.prefetch(at + lookahead)
-    if offer.price < price { break }
-    if not @matcher.try_hold(list, offer, may_sift) {
-      if not is_past_budget { break }
-      @matcher.note_dropped(list, offer)
-    }
-
-    (price, count) = (offer.price, at + 1)
-  }
-
+  // It needn't call `raise_bound`. In a search with limits it only takes the rest of a list that's
+  // past the budget, and those prices can't decide anything within it.
+  count = @matcher.take_run(list, offers, @bound)
   if count > 0 {
     @bound.record_offers(list, count, offers[0].price, offers[count - 1].price)
 

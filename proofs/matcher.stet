@@ -245,7 +245,9 @@ proof fn history_grows(before: Matcher, now: Matcher, kind: Kind, offer: Offer) 
 
 // Prices only rise and pairs only get cheaper, so the plans stay safe.
 internal proof fn Matcher.still_fits(self, earlier: Bound, bound: Bound) {
-  require @fits(earlier), bound.has_first_prices(@history)
+  require @fits(earlier)
+  require bound.has_first_prices(@history)
+    or every kind: Kind { bound.cheapest_offer(kind) == earlier.cheapest_offer(kind) }
   require every kind: Kind {
     bound.has_ended(kind, @budget) == earlier.has_ended(kind, @budget)
       and bound.cheapest_offer(kind) >= earlier.cheapest_offer(kind)
