@@ -15,5 +15,5 @@ My *limits* are the most trips that I want for one destination and for one stay.
 - Equal prices in a list are in order. Trips with equal totals come in no promised order, which a budget may change, but the same calls always give the same order, whatever the seed.
 - Dates are only compared for equality, so a stay that ends before it starts isn't refused. A flight that lands the next day has to be given the dates of the stay.
 - The offer that goes over `max_offers` stops the join for good, even if it's in the unneeded end of a page, and even if some trips are certain.
-- An offer that has been kept goes on counting toward `max_offers`, even once its stay is full or another list has ended without it. An offer that's within the budget on its own is kept even if all its trips are over it.
-- The least that the next trip could cost is as high as what has been read permits. It always supposes that an open list could go on with a new destination.
+- An offer that has been kept goes on counting toward `max_offers`, even once its stay is full or another list has ended without it. One that's within the budget on its own isn't thrown away for its price, even if all its trips are over the budget.
+- The least that the next trip could cost leaves out full stays, and is as high as what has been read permits. It always supposes that an open list could go on with a new destination.

@@ -1,5 +1,6 @@
 #!/bin/sh
-# Adds the package to a new program that makes every public call, and releases that program.
+# Follows README.md from an empty folder. Then it gives that program every public call to make, and
+# releases it.
 #
 # A user's release has none of this project's saved proofs, so a search that passes here could fail
 # there, where the user can't mend it.
@@ -9,19 +10,20 @@ package=$PWD
 folder=$(mktemp -d)
 trap 'rm -rf "$folder"' EXIT
 cd "$folder"
-stet new . tool empty
-stet add "$package" travel/rankjoin
 
-# Prints the README's block of one language, from the section whose title begins with a word.
+# Prints the README's block of one language, from the section on getting started.
 example() {
-  sed -n "/^## $2/,/^## /p" "$package/README.md" | sed -n "/^\`\`\`$1/,/^\`\`\`\$/p" | grep -v '^```'
+  sed -n '/^## Getting started/,/^## /p' "$package/README.md" |
+    sed -n "/^\`\`\`$1/,/^\`\`\`\$/p" | grep -v '^```'
 }
 
-for section in Stopping Limiting; do
-  example stet "$section" > src/main.stet
-  expected=$(example text "$section")
-  test "$(stet run src/main.stet)" = "$expected"
-done
+eval "$(example sh | sed 's|PATH/TO/RANKJOIN|"$package"|')"
+example stet > src/main.stet
+test "$(stet run)" = "$(example text)"
+
+# This is the README's example of the options.
+example stet | sed 's|RankJoin.new()|RankJoin.new(max_per_stay: 1, budget: 430.00)|' > src/main.stet
+test "$(stet run)" = "$(example text | head -n 1)"
 
 cat > src/main.stet <<'END'
 import time { Date }
