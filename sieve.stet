@@ -58,12 +58,6 @@ internal fn Sieve.check(edit self, backlog: Backlog, endings: Endings) -> Bool {
   if not is_flooded(backlog, endings) { return false }
 
   for kind in Kind.all {
-    invariant every stay: Stay {
-      if (old self).lets_through(stay) and is_in_each(backlog, endings, stay) {
-        @lets_through(stay)
-      }
-    }
-
     if endings.has(kind) { @narrow(backlog, kind) }
   }
 

@@ -89,7 +89,6 @@ internal proof fn Cheapest.covers_newest(
 
   claim @covers(table, quota)
 
-  prove every at in 0..newest { table.stay_of(at) == earlier.stay_of(at) }
   prove every a in 0..table.entries.size {
     every b in 0..table.entries.size {
       if table.entries[a].group == table.entries[b].group and not quota.fills(table.stay_of(a)) {

@@ -620,7 +620,6 @@ proof fn Matcher.opening_drops(self, bucket: Int, left: Int) {
     }
   } by {
     prove has_offer(@history, kind, stay, @budget)
-    prove has_offer(@filed, kind, stay, @budget)
   }
 }
 
@@ -648,6 +647,7 @@ proof fn valid_after_growing(before: Matcher, now: Matcher) {
       }
     }
   } by {
+    // Stays that share a bucket now shared one before.
     backlog.growing_merges_no_buckets(before.backlog, now.backlog, a, b)
   }
 
