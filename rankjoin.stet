@@ -400,6 +400,9 @@ fn RankJoin.draw_routine<E>(edit self, draw: fn(Kind) -> Offer? fails E) fails P
     turn = @bound.turn()
     if turn.total >= lowest or turn.total > @matcher.budget { break }
 
+    // This step saves a long search in the programs that have to prove this again.
+    proof @goes_on_drawing(old self)
+
     // With a loop for each list, the processor can tell their runs apart.
     was_routine = match turn.list {
       :flight => @draw_run(:flight, turn.offers, draw)

@@ -54,3 +54,11 @@ proof fn RankJoin.is_at_least_threshold(self, choice: Choice) {
   // The threshold is no higher than any of those.
   prove @bound.allows(prospect) and prospect.total() == choice.total()
 }
+
+// What's drawn from now on follows what has been drawn since `before`.
+proof fn RankJoin.goes_on_drawing(self, before: RankJoin) {
+  require @problem is none, @has_drawn_since(before)
+  claim every later: RankJoin {
+    if later.has_drawn_since(self) { later.has_drawn_since(before) }
+  }
+}
