@@ -200,11 +200,16 @@ internal inline fn Matcher.take_run(edit self, kind: Kind, offers: [Offer], boun
   claim result == 0 or @endings.has(kind) or not @quota.has_limits
 
   if @endings.has(kind) { return @discard_run(kind, offers, bound) }
-  if not @is_eager { return @hold_run(kind, offers, bound) }
 
   // Each offer has to be filed, so all that can be done is to start its lookup early.
-  @table.prefetch(offers)
-  0
+  if @is_eager {
+    @table.prefetch(offers)
+    return 0
+  }
+
+  // The two calls are the same, but the compiler leaves the sieve's code out of the second's loop.
+  // That saves a tenth of the loop's instructions in bench/booking.stet.
+  if @sieve.is_in_use() { @hold_run(kind, offers, bound) } else { @hold_run(kind, offers, bound) }
 }
 
 // The list has already gone past the budget, so each offer that's in order is too dear.
