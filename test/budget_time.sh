@@ -5,5 +5,5 @@ set -eu
 
 folder=$(mktemp -d)
 trap 'rm -rf "$folder"' EXIT
-stet build test/optimized/budget_time.stet -o "$folder/budget"
+stet build measure/budget_time.stet -o "$folder/budget"
 "$folder/budget"

@@ -6,7 +6,7 @@ set -eu
 
 folder=$(mktemp -d)
 trap 'rm -rf "$folder"' EXIT
-stet build test/optimized/memory.stet -o "$folder/memory"
+stet build measure/memory.stet -o "$folder/memory"
 
 check() {
   peak=$("$folder/memory" "$1")

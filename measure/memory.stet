@@ -4,8 +4,8 @@
 
 import random
 import unix { Process }
-import ../../rankjoin { Budget, Kind, Offer, RankJoin, TripLimit }
-import ../../tests/suppliers { offer_to }
+import ../rankjoin { Budget, Kind, Offer, RankJoin, TripLimit }
+import ../tests/suppliers { offer_to }
 
 const budget: Budget = 400
 

@@ -3,8 +3,8 @@
 
 import random
 import unix { Process }
-import ../../rankjoin { Budget, Kind, Money, Offer, RankJoin, TripLimit }
-import ../../tests/suppliers { offer_to }
+import ../rankjoin { Budget, Kind, Money, Offer, RankJoin, TripLimit }
+import ../tests/suppliers { offer_to }
 
 // Offer n of each list costs n cents.
 fn priced_by_position(size: Int, destination: fn(Int) -> Int) -> List<Offer> {
