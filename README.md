@@ -147,6 +147,6 @@ Most offers that are read never end up in a trip, so the join puts off matching 
 - rankjoin.stet has the public calls, and its `take_offer` decides what happens to each offer.
 - bound.stet tracks the least that a trip with an unread offer could cost, and names a list that could supply it.
 - backlog.stet holds offers cheaply, in hash buckets. sizing.stet decides when it grows, and sieve.stet keeps a flood of useless offers out of it.
-- matcher.stet opens a bucket once it could matter. It files the offers by stay in offer_table.stet, and trip_queue.stet gives out their trips in order.
+- matcher.stet opens a bucket once it could matter. It files the offers by stay in offer_table.stet, and trip_queue.stet gives out their trips in order. shortcut.stet is its quick way to take an offer that only has to be held.
 - endings.stet records which lists are closed or past the budget.
 - quota.stet counts trips toward the limits, and cheapest.stet keeps the cheapest offers and pairs of the stays that aren't full.

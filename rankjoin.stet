@@ -329,8 +329,8 @@ pub fn RankJoin.offers_read(self, list: Kind) -> Size { @bound.offers_read(list)
 // afterward.
 //
 // Nearly every offer only has to be held or dropped, so for speed `add`, `draw_run` and `take_run`
-// try a shortcut first. That only takes an offer that's in order, for a join that hasn't stopped.
-// Anything that it won't take comes here.
+// try a shortcut first (shortcut.stet). That only takes an offer that's in order, for a join that
+// hasn't stopped. Anything that it won't take comes here.
 fn RankJoin.take_offer(edit self, list: Kind, offer: Offer) fails Problem {
   proved require not @is_closed(list)
   claim if fails Problem(problem) { @problem == problem }
